@@ -1,0 +1,40 @@
+# Notes
+
+## Open questions
+The brief is silent on these. Each says what the app does until the owner decides otherwise.
+
+- **Is a variety scarce at its level, or only below it?** At it. With a level of 5, the variety is marked scarce once 5 packets are left, since the next gift would leave 4. So the mark is on exactly when the rule applies.
+- **Can an overdue promise be put right?** Yes. Listing the seed late keeps it, and the record says that it was late. A curator can also release someone else's promise, as when a crop fails or a packet is lost in the mail. Otherwise one bad summer would shut a grower out for good.
+- **How far off may a promise's date be?** Three years, which is enough for a biennial. With no limit, a promise for the year 9999 would never be overdue.
+- **Whose midnight ends a promise's last day?** UTC's.
+- **Who checks that listed packets exist?** Nobody can. Someone could list packets that they don't have, to lift a variety above its level or to keep a promise. So every change to a total is shown under the member's name, and a curator can take a listing down.
+
+## Who may see and do what
+- **A visitor** can only join, sign in or reset a password.
+- **A member** sees every variety, its total, its listings and its history. They list their own packets, ask for other people's, and answer the requests for their own.
+- **A giver** is a member who has been asked for a packet. They see the request, and the asker's promises while it waits.
+- **A curator** is a member who also keeps the catalog and sets the scarce levels. They see everyone's promises, release promises, take listings down, and invite or disable members.
+- **An admin** is a curator who also gives out roles.
+
+## Rules that must always hold
+1. A gift that would leave a variety below its scarce level goes only to someone who promises seed and has no overdue promise, even when two givers act at once.
+2. Only a packet's owner can give it.
+3. Each gift takes exactly one packet from its listing, and no request is answered twice.
+4. A variety's total is the sum of the packets that all members have listed.
+5. Only a curator can change the catalog or a scarce level.
+6. Only its owner can add or change a listing. A curator can only take it down.
+7. Nobody asks in someone else's name, changes someone else's request, or asks for their own packets.
+8. A promise begins with its gift, just as it was offered, and is never overdue on the day that it begins. Nobody can move its date or erase it.
+9. A promise is kept only by its grower's listing new, home-saved packets of that variety. Only a curator can release one, and never their own.
+10. A mailing address is seen only by the person who wrote it, and by the giver between giving the packet and mailing it.
+11. Someone's overdue promises are seen only by them, by curators, and by a giver whose answer they're waiting for. A giver also sees what became of the promise made for their own gift.
+
+## Other rules
+- A request is for one packet from one listing. A member can have one request waiting for each variety.
+- Anyone may ask for a scarce variety, and is warned if they can't be given it yet. The rule is applied when the gift is made.
+- A request can be changed or withdrawn until it's answered. If its promised date passes while it waits, it can't be given until the asker picks a new one.
+- When a listing runs out or is taken down, the requests that were waiting for it are closed.
+- A scarce level is at least 1, so a variety's last packet always goes to a seed saver.
+- Listing home-saved seed keeps the member's open promise for that variety, if it was harvested in the year of the gift or later. If they have several, it keeps the one that's due first.
+- If that listing is taken down within 90 days, before anyone has had a packet from it, the promise is open again.
+- A variety can be removed from the catalog only if nobody has ever listed it.
