@@ -1,0 +1,36 @@
+// The rows that the server saves, and their indexes. A form shows the message that follows each
+// `where`.
+import unicode
+import server/store
+import ../share/crops { Crop }
+
+pub type UserName = Text
+  where not it.is_blank() and it.char_count() <= 100, "Enter a name of up to 100 characters."
+
+pub type Year = Int where 1800 <= it <= 9999, "Enter a year, such as 2019."
+
+// ## Varieties
+
+pub type VarietyName = Text
+  where not it.is_blank() and it.char_count() <= 60, "Enter a name of up to 60 characters."
+
+pub type Paragraph = Text where it.char_count() <= 1_000, "Keep this to 1,000 characters."
+pub type ScarceLevel = Int where 1 <= it <= 999, "Choose a level from 1 to 999 packets."
+
+pub data Variety {
+  name: VarietyName,
+  crop: Crop,
+  last_sold: Year,
+  description: Paragraph,
+  saving_tips: Paragraph,
+  scarce_level: ScarceLevel,
+}
+
+// A bean and a tomato may share a name, but two beans would split one variety's total.
+pub fn Variety.identity(self) -> (Text, Text) { (@crop.name, unicode.name_key(@name)) }
+
+pub data VarietyIndexes { identity: store.Index<(Text, Text)> }
+
+pub VarietyIndexes is store.Indexes<Text, Variety> {
+  fn add_keys(edit self, _id: Text, variety: Variety) { @identity.add_unique(variety.identity()) }
+}

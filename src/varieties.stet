@@ -1,0 +1,52 @@
+// The catalog of varieties that the company no longer sells. Curators keep it, and every member may
+// read it.
+import calls
+import time
+import unicode
+import server/backend { Staff, Tx, User }
+import ../share/crops { Crop }
+import ./rows { Paragraph, ScarceLevel, Variety, VarietyName, Year }
+import ./state { State }
+
+// What a curator fills in.
+pub data Details {
+  name: VarietyName,
+  crop: Crop = :tomato,
+  last_sold: Year,
+  description: Paragraph = "",
+  saving_tips: Paragraph = "",
+  scarce_level: ScarceLevel = 5,
+}
+
+pub data Summary { key id: Text, name: Text, crop: Crop, last_sold: Int, scarce_level: Int }
+
+export query catalog(_user: User, db: State) -> List<Summary> {
+  summaries = db.varieties.all().map(row => summary(row.key(), row.value()))
+  summaries.sorted_by(variety => unicode.name_key(variety.name))
+}
+
+fn summary(id: Str, variety: Variety) -> Summary {
+  Variety { name, crop, last_sold, scarce_level, .. } = variety
+  Summary { id, name, crop, last_sold, scarce_level }
+}
+
+export mutation add(_: Staff, edit db: State, edit tx: Tx, details: Details) -> Text {
+  id = tx.new_id()
+  db.varieties.insert(id, checked(db, id, details, tx.now))
+  id
+}
+
+// Returns the row to save under `id`, or refuses details that can't be right.
+fn checked(db: State, id: Str, details: Details, now: Moment) -> Variety {
+  Details { name, crop, last_sold, description, saving_tips, scarce_level } = details
+  if last_sold > time.date(now).year {
+    fail calls.invalid("That year hasn't come yet.", field: "last_sold")
+  }
+
+  variety = Variety { name, crop, last_sold, description, saving_tips, scarce_level }
+  if db.varieties.find(it => it.identity, variety.identity()) is some((other, _)) and other != id {
+    fail calls.invalid("That variety is already in the catalog.", field: "name")
+  }
+
+  variety
+}
