@@ -13,6 +13,7 @@ test "each route keeps users apart" with scenarios {
     :shared("/_calls/account/join"),
     :shared("/_calls/reset/*"),
     :shared("/_calls/varieties/catalog"),
+    :shared("/_calls/varieties/profile"),
   ])
 }
 
@@ -31,6 +32,9 @@ test "only staff can tell what a member's email address is" with scenarios {
   })
 }
 
+const only_for_curators =
+  "/_calls/varieties/* except /_calls/varieties/catalog /_calls/varieties/profile"
+
 // List what a lower role may use after `except`, so that a route that's added later is refused too.
 const only_for_admins = """
   /_calls/people/* except /_calls/people/list /_calls/people/invite /_calls/people/withdraw
@@ -47,7 +51,7 @@ fn set_up_users(name: Str) -> Customer {
   Customer {
     people: [user],
     staff: [copy admin, copy clerk],  // They may see every user's data.
-    staff_only: ["/_calls/people/*", "/_calls/varieties/add"],
+    staff_only: ["/_calls/people/*", only_for_curators],
     refused: [(signed_out, "/_calls/account/my_name"), (clerk, only_for_admins)],
     leavers: [(leaver, admin.new_call(Server.people.set_disabled(leaver_id, true)))],
   }

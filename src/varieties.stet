@@ -1,10 +1,11 @@
 // The catalog of varieties that the company no longer sells. Curators keep it, and every member may
 // read it.
-import calls
+import calls { Edit, Seen }
 import time
 import unicode
 import server/backend { Staff, Tx, User }
 import ../share/crops { Crop }
+import ./access
 import ./rows { Paragraph, ScarceLevel, Variety, VarietyName, Year }
 import ./state { State }
 
@@ -16,6 +17,11 @@ pub data Details {
   description: Paragraph = "",
   saving_tips: Paragraph = "",
   scarce_level: ScarceLevel = 5,
+}
+
+fn Details.new(variety: Variety) -> Details {
+  Variety { name, crop, last_sold, description, saving_tips, scarce_level } = variety
+  Details { name, crop, last_sold, description, saving_tips, scarce_level }
 }
 
 pub data Summary { key id: Text, name: Text, crop: Crop, last_sold: Int, scarce_level: Int }
@@ -30,10 +36,33 @@ fn summary(id: Str, variety: Variety) -> Summary {
   Summary { id, name, crop, last_sold, scarce_level }
 }
 
+pub data Profile { details: Details, may_edit: Bool }
+
+export query profile(user: User, db: State, id: Text) -> Profile {
+  Profile { details: Details(access.variety(db, id)), may_edit: access.is_curator(user) }
+}
+
 export mutation add(_: Staff, edit db: State, edit tx: Tx, details: Details) -> Text {
   id = tx.new_id()
   db.varieties.insert(id, checked(db, id, details, tx.now))
   id
+}
+
+export mutation update(
+  _: Staff,
+  edit db: State,
+  edit tx: Tx,
+  id: Text,
+  change: Edit<Details>,
+) -> Details {
+  details = change.over(Details(access.variety(db, id)))
+  db.varieties.put(id, checked(db, id, details, tx.now))
+  details
+}
+
+export mutation remove(_: Staff, edit db: State, id: Text, seen: Seen<Details>) {
+  seen.check_unchanged(Details(access.variety(db, id)))
+  db.varieties.remove(id)
 }
 
 // Returns the row to save under `id`, or refuses details that can't be right.

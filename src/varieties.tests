@@ -44,3 +44,49 @@ test "a member can't add a variety, and a visitor can't see any" with scenarios 
     expect anonymous().send(Server.varieties.catalog()) fails e and e.kind is :signed_out
   })
 }
+
+// Has the admin change a variety's scarce level.
+pub fn set_level(id: Str, scarce_level: Int) {
+  curator = signed_in("admin")
+  was = copy curator.send(Server.varieties.profile(id)).details
+  _ = curator.send(Server.varieties.update(id, Edit.of(was, Details { ..was, scarce_level })))
+}
+
+test "a curator edits a variety and removes it" with scenarios, test_tabs {
+  play(() => {
+    id = add_variety("Lazy Wife", 3)
+    tab = signed_in("admin").open_tab("/")
+    tab.click("Lazy Wife")
+    tab.click("Edit variety")
+    tab.type("How to save its seed", "Let the pods rattle.")
+    tab.type("Scarce level", "0")
+    tab.click("Save")
+    expect tab.is_visible("Choose a level from 1 to 999 packets.")
+    tab.type("Scarce level", "4")
+    tab.click("Save")
+    expect tab.is_visible("Let the pods rattle.")
+
+    tab.click("Remove variety")
+    tab.click("Remove it")
+    expect tab.is_visible("The catalog is empty")
+    tab.visit("/varieties/{id}")
+    expect tab.is_visible("That variety isn't in the catalog.")
+  })
+}
+
+test "only a curator can edit or remove a variety, and not from an old screen"
+    with scenarios, test_tabs {
+  play(() => {
+    (id, ann) = (add_variety("Lazy Wife", 3), joined("ann"))
+    expect not ann.open_tab("/varieties/{id}").is_visible("Edit variety")
+    was = copy ann.send(Server.varieties.profile(id)).details
+    lowering = Server.varieties.update(id, Edit.of(was, Details { ..was, scarce_level: 1 }))
+    removing = Server.varieties.remove(id, Seen.of(was))
+    expect ann.send(lowering) fails e and e.kind is :forbidden
+    expect ann.send(removing) fails e and e.kind is :forbidden
+
+    set_level(id, 8)
+    expect signed_in("admin").send(lowering) fails e and e.code == "changed_elsewhere"
+    expect signed_in("admin").send(removing) fails e and e.code == "changed_elsewhere"
+  })
+}

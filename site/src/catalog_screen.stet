@@ -2,6 +2,7 @@
 import icons { Icon }
 import ../../src/account
 import ../../src/varieties { Summary }
+import ./crop_art { CropArt }
 import ./layout { Empty, Shell }
 import ./variety_form { NewVarietyDialog }
 
@@ -32,7 +33,8 @@ view CatalogScreen() at "/" in Shell {
 
 view Packet(variety: Summary) {
   <li class="packet">
-    <h2>{variety.name}</h2>
+    <CropArt crop={variety.crop} class="picture"/>
+    <h2><a href="/varieties/{variety.id}">{variety.name}</a></h2>
     <p class="origin">"{variety.crop.label} · last sold {variety.last_sold}"</p>
   </li>
 }

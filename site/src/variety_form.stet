@@ -1,5 +1,6 @@
-// The curator's form for a variety.
+// The curator's forms for a variety.
 import editing { Draft }
+import router
 import widgets/dialog
 import ../../share/crops { Crop }
 import ../../src/varieties { Details }
@@ -13,9 +14,9 @@ pub view NewVarietyDialog(on.close) {
       edits={edit @draft}
       key={1}
       on.submit={
-        _ = await Server.varieties.add(form)
+        id = await Server.varieties.add(form)
         form.reset()
-        on.close()
+        router.push("/varieties/{id}")
       }
     >
       <h2>"New variety"</h2>
@@ -23,6 +24,28 @@ pub view NewVarietyDialog(on.close) {
       <footer>
         <button type="button" on.click={on.close()}>"Cancel"</button>
         <button class="primary">"Add to the catalog"</button>
+      </footer>
+    </form>
+  </dialog.Dialog>
+}
+
+pub view EditVarietyDialog(id: Text, details: Details, on.close) {
+  var draft = Draft.of(details)
+
+  <dialog.Dialog aria-label="Edit this variety" on.close={on.close()}>
+    <form
+      edits={edit @draft}
+      key={id}
+      on.submit={
+        await Server.varieties.update(id, form)
+        on.close()
+      }
+    >
+      <h2>"Edit this variety"</h2>
+      <VarietyFields draft={edit @draft}/>
+      <footer>
+        <button type="button" on.click={on.close()}>"Cancel"</button>
+        <button class="primary">"Save"</button>
       </footer>
     </form>
   </dialog.Dialog>

@@ -1,0 +1,53 @@
+// One variety: what it is, and who has packets of it.
+import calls
+import icons { Icon }
+import router
+import widgets/dialog
+import ../../src/varieties { Details, Profile }
+import ./crop_art { CropArt }
+import ./layout { Shell }
+import ./variety_form { EditVarietyDialog }
+
+view VarietyScreen(id: Text) at "/varieties/{id}" in Shell {
+  live profile = await Server.varieties.profile(id)
+  live details = @profile.details
+
+  <title>{@details.name}</title>
+  <div class="hero">
+    <CropArt crop={@details.crop} class="portrait"/>
+    <div class="stack">
+      <hgroup>
+        <h1>{@details.name}</h1>
+        <p>"{@details.crop.label} · last sold {@details.last_sold}"</p>
+      </hgroup>
+      if not @details.description.is_blank() { <p class="prose">{@details.description}</p> }
+      if @profile.may_edit { <CuratorButtons id={id} profile={@profile}/> }
+    </div>
+  </div>
+  if not @details.saving_tips.is_blank() {
+    <section><h2>"Saving its seed"</h2><p class="prose">{@details.saving_tips}</p></section>
+  }
+}
+
+view CuratorButtons(id: Text, profile: Profile) {
+  live decision = calls.deciding_on(profile.details)
+  var is_editing = false
+
+  fn remove() {
+    question = "Remove {profile.details.name} from the catalog?"
+    if await dialog.confirm(question, accept: "Remove it", is_destructive: true) {
+      await Server.varieties.remove(id, @decision.seen)
+      router.push("/")
+    }
+  }
+
+  <div class="row">
+    <button class="small" on.click={@is_editing = true}>
+      <Icon name={icons.pencil}/>"Edit variety"
+    </button>
+    <button class="ghost small" on.click={await remove()}>"Remove variety"</button>
+  </div>
+  if @is_editing {
+    <EditVarietyDialog id={id} details={profile.details} on.close={@is_editing = false}/>
+  }
+}
