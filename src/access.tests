@@ -2,8 +2,10 @@ import server/access_test { Customer }
 import server/scenarios { anonymous }
 import server/two_worlds
 import ./account { joined, signed_in }
+import ./listings { list_packets }
 import ./main { play }
 import ./people { invited }
+import ./varieties { add_variety }
 
 // This fails if a user can see or change what's another's, or use what's only for staff. It finds
 // each export by itself. What the exchange is meant to share is listed here.
@@ -14,6 +16,9 @@ test "each route keeps users apart" with scenarios {
     :shared("/_calls/reset/*"),
     :shared("/_calls/varieties/catalog"),
     :shared("/_calls/varieties/profile"),
+    :shared("/_calls/listings/of_variety"),
+    :shared_input("/_calls/listings/add", "variety_id"),
+    :shared_table("totals"),
   ])
 }
 
@@ -48,6 +53,7 @@ fn set_up_users(name: Str) -> Customer {
   expect signed_out.post("/_calls/sign_out", "").status() == 204
   ((clerk, _), (leaver, leaver_id)) =
     (invited("clerk-{name}", :curator), invited("left-{name}", :curator))
+  _ = list_packets(user, add_variety("Bean {access_test.names.find(name) else 0}", 2), 3)
   Customer {
     people: [user],
     staff: [copy admin, copy clerk],  // They may see every user's data.

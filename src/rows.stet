@@ -34,3 +34,28 @@ pub data VarietyIndexes { identity: store.Index<(Text, Text)> }
 pub VarietyIndexes is store.Indexes<Text, Variety> {
   fn add_keys(edit self, _id: Text, variety: Variety) { @identity.add_unique(variety.identity()) }
 }
+
+// ## Listings
+
+pub type Packets = Int where 1 <= it <= 999, "Enter from 1 to 999 packets."
+pub type Note = Text where it.char_count() <= 300, "Keep this to 300 characters."
+pub type Source = company | home_saved
+
+// One member's spare packets of one variety. The row goes when its last packet does.
+pub data Listing {
+  owner_id: Text,
+  variety_id: Text,
+  packets: Packets,
+  source: Source,
+  year: Year,  // when it was harvested, or the year on the company's packet
+  note: Note,
+}
+
+pub data ListingIndexes { owner: store.Index<Text>, variety: store.Index<Text> }
+
+pub ListingIndexes is store.Indexes<Text, Listing> {
+  fn add_keys(edit self, _id: Text, listing: Listing) {
+    @owner.add(listing.owner_id)
+    @variety.add(listing.variety_id)
+  }
+}

@@ -2,7 +2,8 @@
 // rule were weakened or removed.
 import server/saved_state
 import ./roles { Role }
-import ./rows { Variety }
+import ./rows { Listing, Variety }
+import ./stock
 
 const bean = Variety {
   name: "Lazy Wife",
@@ -13,9 +14,15 @@ const bean = Variety {
   scarce_level: 3,
 }
 
+fn beans(owner_id: Str, packets: Int) -> Listing {
+  Listing { owner_id, variety_id: "bean", packets, source: :company, year: 1969, note: "" }
+}
+
+// Ann has listed three packets of the bean, which is its scarce level.
 fn sample() -> State {
   var db = State {}
   db.varieties.insert("bean", bean)
+  stock.add_listing(edit db, "anns", beans("ann", 3))
   db
 }
 
@@ -39,5 +46,28 @@ test "only a curator can change the catalog or a scarce level" {
   lowered = Variety { ..bean, scarce_level: 1 }
   expect broken_by("cora", db => db.varieties.put("bean", lowered)) == ""
   expect broken_by("ann", db => db.varieties.put("bean", lowered)).contains("the catalog")
-  expect broken_by("ann", db => db.varieties.remove("bean")).contains("the catalog")
+  expect broken_by("ann", db => db.varieties.remove("bean")).contains("change the catalog")
+}
+
+test "only its owner can add or change a listing" {
+  rule = "only its owner can add or change a listing"
+  other = each("bo", "cora")
+  expect broken_by("ann", db => stock.replace_listing(edit db, "anns", beans("ann", 9))) == ""
+  expect broken_by(other, db => stock.replace_listing(edit db, "anns", beans("ann", 9))) == rule
+  expect broken_by(other, db => stock.replace_listing(edit db, "anns", beans(other, 3))) == rule
+  expect broken_by(other, db => stock.add_listing(edit db, "more", beans("ann", 1))) == rule
+  expect broken_by("bo", db => stock.remove_listing(edit db, "anns")) == rule
+  expect broken_by("cora", db => stock.remove_listing(edit db, "anns")) == ""
+}
+
+test "a variety's total is the sum of its listings" {
+  expect broken_by("ann", db => db.totals.put("bean", 4)).contains("the sum")
+  expect broken_by("ann", db => db.listings.remove("anns")).contains("the sum")
+}
+
+test "a variety that has been listed is in the catalog" {
+  stray = Listing { ..beans("ann", 1), variety_id: "unknown" }
+  expect broken_by("ann", db => stock.add_listing(edit db, "more", stray))
+    .contains("in the catalog")
+  expect broken_by("cora", db => db.varieties.remove("bean")).contains("in the catalog")
 }

@@ -4,7 +4,7 @@ import server/members
 import server/saved_state
 import server/store
 import ./roles { Role }
-import ./rows { UserName, Variety, VarietyIndexes }
+import ./rows { Listing, ListingIndexes, UserName, Variety, VarietyIndexes }
 import ./rules
 
 // Each table is by id, unless it says otherwise.
@@ -12,6 +12,10 @@ pub type State {
   // By user id. Show these to others, and not email addresses.
   pub names: store.Table<Text, UserName> = store.Table(),
   pub varieties: store.Table<Text, Variety, store.InMemory, VarietyIndexes> = store.Table(),
+  pub listings: store.Table<Text, Listing, store.InMemory, ListingIndexes> = store.Table(),
+
+  // The packets left across all members, by the id of each variety that has ever been listed.
+  pub totals: store.Table<Text, Size> = store.Table(),
 }
 
 pub State is store.Tables
@@ -38,7 +42,7 @@ pub State is saved_state.Stored {
   // nothing is saved. Each `proved require` has `stet prove` show that no change can break one.
   fn rules(before: State, after: State, edit tx: saved_state.Tx) {
     // A new table won't compile until it's listed here, as a reminder to give it a rule.
-    State { names, varieties: _ } = after
+    State { names, varieties: _, listings: _, totals: _ } = after
     actor = rules.Actor { id: tx.user_id, is_curator: tx.role >= Role.curator.rank() }
 
     only_own_name = names.all_changes(before.names, (member_id, _, _) => member_id == tx.user_id)
@@ -49,5 +53,25 @@ pub State is saved_state.Stored {
       rules.curators_keep_catalog(before, after, actor),
     )
     proved require kept_catalog
+
+    kept_listings = tx.keeps_rule(
+      "only its owner can add or change a listing",
+      rules.owners_keep_listings(before, after, actor),
+    )
+    proved require kept_listings
+  }
+
+  // These are about how rows agree, so a new release also tests them on the rows that it finds.
+  fn invariants(before: State, after: State, edit checks: saved_state.Checks) {
+    kept_totals = checks.keeps_rule(
+      "a variety's total is the sum of its listings",
+      rules.totals_add_up(before, after),
+    )
+    proved require kept_totals
+
+    checks.guard_rule(
+      "a variety that has been listed is in the catalog",
+      rules.listed_varieties_exist(before, after),
+    )
   }
 }

@@ -5,9 +5,11 @@ import time
 import unicode
 import server/backend { Staff, Tx, User }
 import ../share/crops { Crop }
+import ../share/scarcity { Supply }
 import ./access
 import ./rows { Paragraph, ScarceLevel, Variety, VarietyName, Year }
 import ./state { State }
+import ./stock
 
 // What a curator fills in.
 pub data Details {
@@ -24,22 +26,37 @@ fn Details.new(variety: Variety) -> Details {
   Details { name, crop, last_sold, description, saving_tips, scarce_level }
 }
 
-pub data Summary { key id: Text, name: Text, crop: Crop, last_sold: Int, scarce_level: Int }
+pub data Summary {
+  key id: Text,
+  name: Text,
+  crop: Crop,
+  last_sold: Int,
+  scarce_level: Int,
+  packets_left: Int,
+  supply: Supply,
+}
 
 export query catalog(_user: User, db: State) -> List<Summary> {
-  summaries = db.varieties.all().map(row => summary(row.key(), row.value()))
+  summaries = db.varieties.all().keys().map(id => summary(db, id))
   summaries.sorted_by(variety => unicode.name_key(variety.name))
 }
 
-fn summary(id: Str, variety: Variety) -> Summary {
-  Variety { name, crop, last_sold, scarce_level, .. } = variety
-  Summary { id, name, crop, last_sold, scarce_level }
+pub fn summary(db: State, id: Str) -> Summary {
+  Variety { name, crop, last_sold, scarce_level, .. } = access.variety(db, id)
+  packets_left = stock.packets_left(db, id)
+  supply = scarcity.supply(packets_left, scarce_level)
+  Summary { id, name, crop, last_sold, scarce_level, packets_left, supply }
 }
 
-pub data Profile { details: Details, may_edit: Bool }
+pub data Profile { summary: Summary, details: Details, may_edit: Bool, may_remove: Bool }
 
 export query profile(user: User, db: State, id: Text) -> Profile {
-  Profile { details: Details(access.variety(db, id)), may_edit: access.is_curator(user) }
+  Profile {
+    summary: summary(db, id),
+    details: Details(access.variety(db, id)),
+    may_edit: access.is_curator(user),
+    may_remove: access.is_curator(user) and not db.totals.has(id),
+  }
 }
 
 export mutation add(_: Staff, edit db: State, edit tx: Tx, details: Details) -> Text {
@@ -62,6 +79,10 @@ export mutation update(
 
 export mutation remove(_: Staff, edit db: State, id: Text, seen: Seen<Details>) {
   seen.check_unchanged(Details(access.variety(db, id)))
+  if db.totals.has(id) {
+    fail calls.invalid("Members have listed this variety, so it has to stay in the catalog.")
+  }
+
   db.varieties.remove(id)
 }
 

@@ -1,5 +1,5 @@
 import test_tabs { css }
-import server/scenarios { anonymous }
+import server/scenarios { TestClient, anonymous }
 import ./account { joined, signed_in }
 import ./main { play }
 
@@ -7,6 +7,10 @@ import ./main { play }
 pub fn add_variety(name: Str, scarce_level: Int, crop: Crop = :bean) -> Text {
   details = Details { name, crop, last_sold: 2011, scarce_level }
   signed_in("admin").send(Server.varieties.add(details))
+}
+
+pub fn summary_of(member: TestClient, id: Str) -> Summary {
+  copy member.send(Server.varieties.profile(id)).summary
 }
 
 test "a curator adds varieties, and members see them in order" with scenarios, test_tabs {

@@ -45,7 +45,9 @@ view CuratorButtons(id: Text, profile: Profile) {
     <button class="small" on.click={@is_editing = true}>
       <Icon name={icons.pencil}/>"Edit variety"
     </button>
-    <button class="ghost small" on.click={await remove()}>"Remove variety"</button>
+    if profile.may_remove {
+      <button class="ghost small" on.click={await remove()}>"Remove variety"</button>
+    }
   </div>
   if @is_editing {
     <EditVarietyDialog id={id} details={profile.details} on.close={@is_editing = false}/>

@@ -1,0 +1,78 @@
+// The spare packets that members have listed.
+import calls { Edit, Seen }
+import time
+import server/backend { Tx, User }
+import ./access
+import ./account
+import ./rows { Listing, Note, Packets, Source, Year }
+import ./state { State }
+import ./stock
+
+// What a member fills in to list packets.
+pub data NewListing { packets: Packets, source: Source, year: Year, note: Note = "" }
+
+// What they can correct afterward.
+pub data Count { packets: Packets, note: Note }
+
+pub data ShownListing {
+  key id: Text,
+  variety_id: Text,
+  variety_name: Text,
+  owner_name: Text,
+  count: Count,
+  source: Source,
+  year: Int,
+  is_mine: Bool,
+  may_take_down: Bool,
+}
+
+fn Count.new(listing: Listing) -> Count { Count { packets: listing.packets, note: listing.note } }
+
+fn shown(db: State, user: User, id: Str, listing: Listing) -> ShownListing {
+  ShownListing {
+    id,
+    variety_id: listing.variety_id,
+    variety_name: access.variety(db, listing.variety_id).name,
+    owner_name: account.name_of(db, listing.owner_id),
+    count: Count(listing),
+    source: listing.source,
+    year: listing.year,
+    is_mine: access.listing_refusal(user, listing, :change) is none,
+    may_take_down: access.listing_refusal(user, listing, :take_down) is none,
+  }
+}
+
+// The freshest seed comes first.
+export query of_variety(user: User, db: State, variety_id: Text) -> List<ShownListing> {
+  found = db.listings.all_with_key(it => it.variety, variety_id).to_list()
+  found.map(((id, listing)) => shown(db, user, id, listing)).sorted_by(listing => -listing.year)
+}
+
+export query mine(user: User, db: State) -> List<ShownListing> {
+  found = db.listings.all_with_key(it => it.owner, user.id).reversed().to_list()
+  found.map(((id, listing)) => shown(db, user, id, listing))
+}
+
+export mutation add(user: User, edit db: State, edit tx: Tx, variety_id: Text, new: NewListing) {
+  _ = access.variety(db, variety_id)
+  NewListing { packets, source, year, note } = new
+  if year > time.date(tx.now).year {
+    fail calls.invalid("That year hasn't come yet.", field: "year")
+  }
+
+  listing = Listing { owner_id: user.id, variety_id, packets, source, year, note }
+  stock.add_listing(edit db, tx.new_id(), listing)
+}
+
+// The Edit keeps a form that was opened before a gift from putting that packet back.
+export mutation recount(user: User, edit db: State, id: Text, change: Edit<Count>) -> Count {
+  saved = access.listing(db, user, id, :change)
+  count = change.over(Count(saved))
+  stock.replace_listing(edit db, id, Listing { ..saved, packets: count.packets, note: count.note })
+  count
+}
+
+export mutation take_down(user: User, edit db: State, id: Text, seen: Seen<Count>) {
+  seen.check_unchanged(Count(access.listing(db, user, id, :take_down)))
+  stock.remove_listing(edit db, id)
+}

@@ -1,0 +1,82 @@
+import server/scenarios { TestClient }
+import ./account { joined, signed_in }
+import ./main { play }
+import ./varieties { Summary, add_variety, summary_of }
+
+// Lists the company's packets, and returns the listing's id.
+pub fn list_packets(owner: TestClient, variety_id: Str, packets: Int) -> Text {
+  _ = owner.send(Server.listings.add(variety_id, NewListing {
+    packets,
+    source: :company,
+    year: 2024,
+  }))
+
+  copy owner.send(Server.listings.mine())[0].id
+}
+
+pub fn count_of(owner: TestClient, id: Str) -> Count {
+  copy (owner.send(Server.listings.mine()).first_where(it => it.id == id) else never).count
+}
+
+pub fn recount_to(owner: TestClient, id: Str, packets: Int) {
+  was = count_of(owner, id)
+  _ = owner.send(Server.listings.recount(id, Edit.of(was, Count { ..was, packets })))
+}
+
+pub fn take_back(owner: TestClient, id: Str) {
+  owner.send(Server.listings.take_down(id, Seen.of(count_of(owner, id))))
+}
+
+test "a variety's total follows every member's listings, and it's scarce at its level"
+    with scenarios {
+  play(() => {
+    (bean, pea, ann, bo) =
+      (add_variety("Bean", 5), add_variety("Pea", 5), joined("ann"), joined("bo"))
+    (anns, bos) = (list_packets(ann, bean, 4), list_packets(bo, bean, 2))
+    _ = list_packets(bo, pea, 30)
+    expect summary_of(ann, bean) is Summary { packets_left: 6, supply: :plenty, .. }
+    recount_to(ann, anns, 3)
+    expect summary_of(ann, bean) is Summary { packets_left: 5, supply: :scarce, .. }
+    take_back(ann, anns)
+    take_back(bo, bos)
+    expect summary_of(ann, bean) is Summary { packets_left: 0, supply: :gone, .. }
+    expect summary_of(ann, pea).packets_left == 30
+  })
+}
+
+test "only its owner can change a listing, though a curator can take it down" with scenarios {
+  play(() => {
+    (bean, ann, bo, curator) =
+      (add_variety("Bean", 5), joined("ann"), joined("bo"), signed_in("admin"))
+    id = list_packets(ann, bean, 4)
+    was = count_of(ann, id)
+    recounting = Server.listings.recount(id, Edit.of(was, Count { ..was, packets: 40 }))
+    taking_down = Server.listings.take_down(id, Seen.of(was))
+    expect bo.send(recounting) fails e and e.message == "Those aren't your packets."
+    expect curator.send(recounting) fails e and e.kind is :forbidden
+    expect bo.send(taking_down) fails e and e.kind is :forbidden
+    curator.send(taking_down)
+    expect ann.send(recounting) fails e and e.message == "Those packets are no longer listed."
+  })
+}
+
+test "packets can't come from next year, or from a variety that's not in the catalog"
+    with scenarios {
+  play(() => {
+    (bean, ann) = (add_variety("Bean", 5), joined("ann"))
+    early = NewListing { packets: 1, source: :home_saved, year: 2028 }
+    expect ann.send(Server.listings.add(bean, early)) fails e
+      and e.message == "That year hasn't come yet."
+    expect list_packets(ann, "unknown", 1) fails e and e.kind is :not_found
+  })
+}
+
+test "a variety that has been listed stays in the catalog" with scenarios {
+  play(() => {
+    (bean, ann) = (add_variety("Bean", 5), joined("ann"))
+    take_back(ann, list_packets(ann, bean, 1))
+    seen = Seen.of(ann.send(Server.varieties.profile(bean)).details)
+    expect signed_in("admin").send(Server.varieties.remove(bean, seen)) fails e
+      and e.message.contains("has to stay")
+  })
+}
