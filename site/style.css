@@ -8,14 +8,24 @@
   --font-size: 15px;
   --background: light-dark(#faf6ec, #191a15);
   --card: light-dark(#fffdf8, #23241e);
+  --reserved: #d9962b;
+  --spare: #5f9b4d;
 }
 
 h1 { font-size: clamp(1.6rem, 4vw, 2.2rem); letter-spacing: -0.01em }
-h2 { font-size: 1.35rem }
+h2 { font-family: var(--font-heading); font-size: 1.35rem }
 .brand { font-family: var(--font-heading); font-size: 1.2rem; color: var(--primary-text) }
 .account { text-decoration: none }
 
+/* Rows */
+.list > li > div { overflow-wrap: anywhere }
+.list:empty { display: none }
+.note { margin: 0.25rem 0 0; white-space: pre-line }
+
 /* Forms */
+.choices { display: grid; gap: 0.5rem }
+.choices label { padding: 0.6rem 0.75rem; border: 1px solid var(--border); border-radius: var(--radius) }
+.choices label:has(:checked) { border-color: var(--primary); background: color-mix(in oklab, var(--primary) 8%, transparent) }
 .short-form { max-width: 28rem }
 .field-row { display: grid; grid-template-columns: repeat(auto-fit, minmax(7.5rem, 1fr)); gap: 1rem; align-items: start }
 .hint { color: var(--muted-foreground); font-size: 0.875rem }

@@ -1,3 +1,4 @@
+import test_tabs { BrowserTab, css }
 import server/scenarios { TestClient }
 import ./account { joined, signed_in }
 import ./main { play }
@@ -79,4 +80,61 @@ test "a variety that has been listed stays in the catalog" with scenarios {
     expect signed_in("admin").send(Server.varieties.remove(bean, seen)) fails e
       and e.message.contains("has to stay")
   })
+}
+
+// ## Through the page
+
+test "a member lists packets, corrects the count and takes them down" with scenarios, test_tabs {
+  play(() => {
+    bean = add_variety("Lazy Wife", 5)
+    _ = list_packets(joined("bo"), bean, 1)
+    tab = joined("ann").open_tab("/varieties/{bean}")
+    expect not tab.is_visible("Take down bo's 2024 packets")
+    tab.click("List my packets")
+    tab.click("I saved it myself")
+    tab.type("Packets", "0")
+    tab.type("Year harvested", "2026")
+    tab.click("List them")
+    expect tab.is_visible("Enter from 1 to 999 packets.")
+    tab.type("Packets", "7")
+    tab.click("List them")
+    expect tab.texts(css(".listings .facts"))
+      == ["7 packets · home-saved in 2026", "1 packet · packed by the company for 2024"]
+    expect tab.is_visible("8 packets left") and tab.has_text(css(".supply"), "the next 3 packets")
+
+    tab.click("Edit ann's 2026 packets")
+    tab.type("Packets", "4")
+    tab.click("Save")
+    expect tab.is_visible("5 packets left") and tab.texts(css(".supply .badge")) == ["Scarce"]
+    tab.click("Take down ann's 2026 packets")
+    tab.click("Take them down")
+    expect tab.is_visible("1 packet left") and tab.texts(css(".listings strong")) == ["bo"]
+  })
+}
+
+test "the catalog shows each total and mark, and can be narrowed" with scenarios, test_tabs {
+  play(() => {
+    (ann, bo) = (joined("ann"), joined("bo"))
+    (amish, lazy) = (add_variety("Amish Paste", 2, crop: :tomato), add_variety("Lazy Wife", 4))
+    _ = add_variety("Zuni Gold", 5)
+    _ = (list_packets(ann, amish, 7), list_packets(bo, amish, 3), list_packets(bo, lazy, 3))
+    tab = ann.open_tab("/")
+    expect tab.is_visible("Members have 13 packets left of 3 discontinued varieties.")
+    expect tab.texts(css(".packet .count")) == ["10 packets", "3 packets", "0 packets"]
+    expect tab.texts(css(".packet .badge")) == ["Available", "Scarce", "None left"]
+
+    tab.click("Scarce (1)")
+    expect tab.texts(css(".packet h2")) == ["Lazy Wife"]
+    expect gauge(tab) == ["width: 25%;", "width: 0%;", "left: 33%;"]
+    tab.click("All")
+    tab.type("Search", "tomato amish")
+    expect tab.texts(css(".packet h2")) == ["Amish Paste"]
+    expect gauge(tab) == ["width: 20%;", "width: 80%;", "left: 20%;"]
+    tab.type("Search", "okra")
+    expect tab.is_visible("No variety matches")
+  })
+}
+
+fn gauge(tab: BrowserTab) -> List<Text> {
+  [css(".reserved"), css(".spare"), css(".notch")].map(part => tab.attribute(part, "style") else "")
 }

@@ -3,13 +3,17 @@ import calls
 import icons { Icon }
 import router
 import widgets/dialog
-import ../../src/varieties { Details, Profile }
+import ../../src/varieties { Profile, Summary }
 import ./crop_art { CropArt }
 import ./layout { Shell }
+import ./supply { Gauge, SupplyBadge, packets }
 import ./variety_form { EditVarietyDialog }
+import ./variety_listings { VarietyListings }
+import ../../src/listings
 
 view VarietyScreen(id: Text) at "/varieties/{id}" in Shell {
   live profile = await Server.varieties.profile(id)
+  live listings = await Server.listings.of_variety(id)
   live details = @profile.details
 
   <title>{@details.name}</title>
@@ -24,9 +28,31 @@ view VarietyScreen(id: Text) at "/varieties/{id}" in Shell {
       if @profile.may_edit { <CuratorButtons id={id} profile={@profile}/> }
     </div>
   </div>
-  if not @details.saving_tips.is_blank() {
-    <section><h2>"Saving its seed"</h2><p class="prose">{@details.saving_tips}</p></section>
-  }
+  <div class="columns">
+    <section class="wide">
+      <VarietyListings variety={@profile.summary} listings={@listings}/>
+    </section>
+    <aside class="stack">
+      <SupplyCard variety={@profile.summary}/>
+      if not @details.saving_tips.is_blank() {
+        <div class="card stack">
+          <h2>"Saving its seed"</h2><p class="prose">{@details.saving_tips}</p>
+        </div>
+      }
+    </aside>
+  </div>
+}
+
+view SupplyCard(variety: Summary) {
+  <div class="card stack supply">
+    <div class="row">
+      <h2>"{packets(variety.packets_left)} left"</h2>
+      <SupplyBadge supply={variety.supply} class="end"/>
+    </div>
+    <Gauge variety={variety}/>
+    <small class="muted">"Scarce at {variety.scarce_level} or fewer"</small>
+    <p>{supply.explanation(variety)}</p>
+  </div>
 }
 
 view CuratorButtons(id: Text, profile: Profile) {

@@ -1,0 +1,81 @@
+// The forms that list packets and correct a listing.
+import editing { Draft }
+import widgets/dialog
+import widgets/toasts
+import ../../src/listings { NewListing, ShownListing }
+import ./layout { Field, LongField }
+
+pub view ListPacketsDialog(variety_id: Text, variety_name: Text, on.close) {
+  var draft = Draft<NewListing>.blank().preset((edit new) => new.source.set(:company))
+
+  <dialog.Dialog aria-label="List {variety_name}" on.close={on.close()}>
+    <form
+      edits={edit @draft}
+      key={variety_id}
+      on.submit={
+        await Server.listings.add(variety_id, form)
+        form.reset()
+        toasts.show("Your packets are listed.", kind: :success)
+        on.close()
+      }
+    >
+      <h2>"List {variety_name}"</h2>
+      <fieldset class="choices">
+        <legend>"Where is the seed from?"</legend>
+        <label>
+          <input type="radio" value="company" checked={edit @draft.source}/>"The company's packets"
+        </label>
+        <label>
+          <input type="radio" value="home_saved" checked={edit @draft.source}/>"I saved it myself"
+        </label>
+      </fieldset>
+      <div class="field-row">
+        <Field label="Packets" type="number" value={edit @draft.packets} required/>
+        <Field
+          label={
+            if @draft.source.value() is some(:home_saved) {
+              "Year harvested"
+            } else {
+              "Year on the packet"
+            }
+          }
+          inputmode="numeric"
+          value={edit @draft.year}
+          required
+        />
+      </div>
+      <LongField
+        label="Note"
+        placeholder="Seeds per packet, how they were stored…"
+        value={edit @draft.note}
+      />
+      <footer>
+        <button type="button" on.click={on.close()}>"Cancel"</button>
+        <button class="primary">"List them"</button>
+      </footer>
+    </form>
+  </dialog.Dialog>
+}
+
+pub view RecountDialog(listing: ShownListing, on.close) {
+  var draft = Draft.of(listing.count)
+
+  <dialog.Dialog aria-label="Your {listing.variety_name}" on.close={on.close()}>
+    <form
+      edits={edit @draft}
+      key={listing.id}
+      on.submit={
+        await Server.listings.recount(listing.id, form)
+        on.close()
+      }
+    >
+      <h2>"Your {listing.variety_name}"</h2>
+      <Field label="Packets" type="number" value={edit @draft.packets} required autofocus/>
+      <LongField label="Note" value={edit @draft.note}/>
+      <footer>
+        <button type="button" on.click={on.close()}>"Cancel"</button>
+        <button class="primary">"Save"</button>
+      </footer>
+    </form>
+  </dialog.Dialog>
+}

@@ -1,0 +1,4 @@
+.gauge { position: relative; display: flex; height: 0.5rem; border-radius: 0.25rem; background: var(--border) }
+.reserved { border-radius: 0.25rem 0 0 0.25rem; background: var(--reserved) }
+.spare { border-radius: 0 0.25rem 0.25rem 0; background: var(--spare) }
+.notch { position: absolute; inset-block: -0.2rem; width: 2px; margin-left: -1px; border-radius: 1px; background: var(--foreground) }
