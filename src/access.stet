@@ -2,8 +2,9 @@
 // test the user themselves.
 import calls
 import server/backend { User }
+import server/private_rows
 import ./roles { Role }
-import ./rows { Listing, Variety }
+import ./rows { Address, Listing, Request, Status, Variety }
 import ./state { State }
 
 pub fn is_curator(user: User) -> Bool { user.role >= Role.curator.rank() }
@@ -16,7 +17,7 @@ pub fn variety(db: State, id: Str) -> Variety {
 // ## Listings
 // Every member may read every listing.
 
-pub type ListingAction = change | take_down
+pub type ListingAction = ask | change | take_down
 
 // Returns why `user` may not do `action` to this listing, or none if they may.
 pub fn listing_refusal(user: User, saved: Listing, action: ListingAction) -> Str? {
@@ -25,6 +26,8 @@ pub fn listing_refusal(user: User, saved: Listing, action: ListingAction) -> Str
 
 // The first row that matches wins.
 table listing_rules(action: ListingAction, is_owner: Bool, is_curator: Bool) -> Str? {
+  :ask       | true  | _    => "Those are your own packets."
+  :ask       | false | _    => none
   _          | true  | _    => none
   :take_down | false | true => none
   _          | false | _    => "Those aren't your packets."
@@ -34,4 +37,51 @@ pub fn listing(db: State, user: User, id: Str, action: ListingAction) -> Listing
   saved = db.listings.get(id) else fail calls.not_found("Those packets are no longer listed.")
   if listing_refusal(user, saved, action) is some(reason) { fail calls.forbidden(reason) }
   saved
+}
+
+// ## Requests
+// A request is between its asker and its giver. To anyone else, it doesn't exist.
+
+pub type Party = asker | giver
+
+// The user's own requests, newest first.
+pub fn requests_by(db: State, user: User) -> List<(Text, Request)> {
+  db.requests.all_with_key(it => it.asker, user.id).reversed().to_list()
+}
+
+pub fn request(db: State, user: User, id: Str, party: Party) -> Request {
+  if db.requests.get(id) is some(saved) {
+    party_id = if party is :asker { saved.asker_id } else { saved.giver_id }
+    if party_id == user.id { return saved }
+  }
+
+  fail calls.not_found("That isn't one of your requests.")
+}
+
+pub fn waiting_request(db: State, user: User, id: Str, party: Party) -> Request {
+  saved = request(db, user, id, party)
+  if why_closed(saved.status) is some(reason) { fail calls.invalid(reason) }
+  saved
+}
+
+table why_closed(status: Status) -> Str? {
+  :waiting          => none
+  :withdrawn        => "That request has been withdrawn."
+  :declined         => "That request has already been declined."
+  :lapsed           => "That request is closed, since the packets are no longer listed."
+  :given or :mailed => "That packet has already been given."
+}
+
+// Returns where a request's packet goes, or none if the user may not know.
+pub fn address(db: State, user: User, request_id: Str) -> Address? {
+  claim if result is not none {
+    db.requests.row(request_id) is some(asked)
+      and (user.id == asked.asker_id or (user.id == asked.giver_id and asked.status is :given))
+  }
+
+  saved = try db.requests.get(request_id)
+  has_to_mail = saved.giver_id == user.id and saved.status is :given
+  if saved.asker_id != user.id and not has_to_mail { return none }
+  stored = try db.addresses.get(request_id)
+  copy try stored.read(private_rows.read_as(saved.asker_id))
 }

@@ -72,7 +72,7 @@ export mutation recount(user: User, edit db: State, id: Text, change: Edit<Count
   count
 }
 
-export mutation take_down(user: User, edit db: State, id: Text, seen: Seen<Count>) {
+export mutation take_down(user: User, edit db: State, edit tx: Tx, id: Text, seen: Seen<Count>) {
   seen.check_unchanged(Count(access.listing(db, user, id, :take_down)))
-  stock.remove_listing(edit db, id)
+  stock.remove_listing(edit db, id, tx.now)
 }

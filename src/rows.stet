@@ -3,6 +3,7 @@
 import unicode
 import server/store
 import ../share/crops { Crop }
+import ../share/purposes { Purpose }
 
 pub type UserName = Text
   where not it.is_blank() and it.char_count() <= 100, "Enter a name of up to 100 characters."
@@ -57,5 +58,44 @@ pub ListingIndexes is store.Indexes<Text, Listing> {
   fn add_keys(edit self, _id: Text, listing: Listing) {
     @owner.add(listing.owner_id)
     @variety.add(listing.variety_id)
+  }
+}
+
+// ## Requests
+
+pub type Address = Text
+  where not it.is_blank() and it.char_count() <= 300, "Enter an address of up to 300 characters."
+
+// A request has lapsed if its listing ran out or was taken down while it waited.
+pub type Status = waiting | withdrawn | declined | lapsed | given | mailed
+
+// A request for one packet from one listing.
+pub data Request {
+  asker_id: Text,
+  giver_id: Text,
+  listing_id: Text,
+  variety_id: Text,
+  purpose: Purpose,
+  message: Note,
+  asked_at: Moment,
+  status: Status,
+  since: Moment,  // when it got that status
+}
+
+pub fn Request.moved_to(self, status: Status, now: Moment) -> Request {
+  Request { ..self, status, since: now }
+}
+
+pub data RequestIndexes {
+  asker: store.Index<Text>,
+  giver: store.Index<Text>,
+  waiting_for: store.Index<Text>,  // by listing
+}
+
+pub RequestIndexes is store.Indexes<Text, Request> {
+  fn add_keys(edit self, _id: Text, request: Request) {
+    @asker.add(request.asker_id)
+    @giver.add(request.giver_id)
+    if request.status is :waiting { @waiting_for.add(request.listing_id) }
   }
 }

@@ -1,5 +1,6 @@
 // What every change to the saved data has to satisfy. Each function compares the State before a
 // change with the one after it, and `State.rules` gives it a name and enforces it.
+import ./rows { Request }
 import ./state { State }
 
 // Whoever is making the change.
@@ -17,6 +18,50 @@ pub fn owners_keep_listings(before: State, after: State, actor: Actor) -> Bool {
     (none, none) => true
   })
 }
+
+// ## Requests
+
+pub fn requests_go_in_order(before: State, after: State, actor: Actor) -> Bool {
+  after.requests.all_changes(before.requests, (_, was, now) => match (was, now) {
+    (none, some(request)) => is_fair_to_ask(before, request, actor)
+    (some(old_request), some(request)) =>
+      keeps_terms(old_request, request) and may_move(after, old_request, request, actor)
+    (_, none) => false
+  })
+}
+
+fn is_fair_to_ask(before: State, request: Request, actor: Actor) -> Bool {
+  listing = before.listings.get(request.listing_id) else return false
+  request.status is :waiting
+    and request.asker_id == actor.id
+    and request.giver_id != actor.id
+    and (request.giver_id, request.variety_id) == (listing.owner_id, listing.variety_id)
+}
+
+// What was asked for never changes, and why it was asked for changes only while it waits.
+fn keeps_terms(was: Request, now: Request) -> Bool {
+  kept = Request { ..was, status: now.status, since: now.since }
+  now == kept
+    or (now.status is :waiting
+      and now == Request { ..kept, purpose: now.purpose, message: now.message })
+}
+
+fn may_move(after: State, was: Request, now: Request, actor: Actor) -> Bool {
+  match (was.status, now.status) {
+    (:waiting, :waiting | :withdrawn) => actor.id == was.asker_id
+    (:waiting, :declined | :given) | (:given, :mailed) => actor.id == was.giver_id
+    (:waiting, :lapsed) => not after.listings.has(was.listing_id)
+    else => false
+  }
+}
+
+pub fn askers_keep_addresses(before: State, after: State, actor: Actor) -> Bool {
+  after.addresses.all_changes(before.addresses, (id, _, now) => {
+    now?.owner == actor.id and after.requests.get(id)?.asker_id == actor.id
+  })
+}
+
+// ## How rows agree
 
 pub fn totals_add_up(before: State, after: State) -> Bool {
   after.listings.totals_match(

@@ -1,9 +1,14 @@
 // These tests break each rule on purpose. The mutations never do, so nothing else would notice if a
 // rule were weakened or removed.
+import time
+import server/private_rows { Private }
 import server/saved_state
 import ./roles { Role }
-import ./rows { Listing, Variety }
+import ./rows { Listing, Status, Variety }
 import ./stock
+
+const today = time.Date { year: 2027, month: 3, day: 1 }
+const now = today.start_of_day()
 
 const bean = Variety {
   name: "Lazy Wife",
@@ -15,14 +20,35 @@ const bean = Variety {
 }
 
 fn beans(owner_id: Str, packets: Int) -> Listing {
-  Listing { owner_id, variety_id: "bean", packets, source: :company, year: 1969, note: "" }
+  Listing { owner_id, variety_id: "bean", packets, source: :company, year: 2024, note: "" }
 }
 
-// Ann has listed three packets of the bean, which is its scarce level.
+fn request_by(asker_id: Str) -> Request {
+  Request {
+    asker_id,
+    giver_id: "ann",
+    listing_id: "anns",
+    variety_id: "bean",
+    purpose: :grow,
+    message: "",
+    asked_at: now,
+    status: :waiting,
+    since: now,
+  }
+}
+
+fn move(edit db: State, request_id: Str, status: Status) {
+  _ = db.requests.update(request_id, request => { request.status = status })
+}
+
+// Ann has listed three packets of the bean, which is its scarce level. Bo is waiting for one to
+// grow, and she has declined an earlier request of his.
 fn sample() -> State {
   var db = State {}
   db.varieties.insert("bean", bean)
   stock.add_listing(edit db, "anns", beans("ann", 3))
+  db.requests.insert("bo", request_by("bo"))
+  db.requests.insert("declined", request_by("bo").moved_to(:declined, now))
   db
 }
 
@@ -31,7 +57,7 @@ fn sample() -> State {
 fn broken_by(user_id: Str, make_edit: fn(edit State)) -> Text {
   role: Role = if user_id == "cora" { :curator } else { :member }
   before = sample()
-  var after = copy before, tx = saved_state.fake_tx(user_id, Moment.epoch(), role.rank())
+  var after = copy before, tx = saved_state.fake_tx(user_id, now, role.rank())
   make_edit(edit after)
   saved_state.run_rules(before, after, edit tx)
   if tx.broken_rule is some(rule) { "{rule.text()}" } else { "" }
@@ -56,8 +82,37 @@ test "only its owner can add or change a listing" {
   expect broken_by(other, db => stock.replace_listing(edit db, "anns", beans("ann", 9))) == rule
   expect broken_by(other, db => stock.replace_listing(edit db, "anns", beans(other, 3))) == rule
   expect broken_by(other, db => stock.add_listing(edit db, "more", beans("ann", 1))) == rule
-  expect broken_by("bo", db => stock.remove_listing(edit db, "anns")) == rule
-  expect broken_by("cora", db => stock.remove_listing(edit db, "anns")) == ""
+  expect broken_by("bo", db => stock.remove_listing(edit db, "anns", now)) == rule
+  expect broken_by("cora", db => stock.remove_listing(edit db, "anns", now)) == ""
+}
+
+test "a request is made by its asker, and answered once by its giver" {
+  rule = "a request is made by its asker, and answered once by its giver"
+  expect broken_by("zed", db => db.requests.put("new", request_by("zed"))) == ""
+  expect broken_by("bo", db => db.requests.put("new", request_by("zed"))) == rule
+  expect broken_by("ann", db => db.requests.put("new", request_by("ann"))) == rule
+  expect broken_by("zed", db => db.requests.put("new", Request {
+    ..request_by("zed"),
+    giver_id: "bo",
+  })) == rule
+
+  reworded = Request { ..request_by("bo"), message: "Please" }
+  expect broken_by("bo", db => db.requests.put("bo", reworded)) == ""
+  expect broken_by("ann", db => db.requests.put("bo", reworded)) == rule
+  expect broken_by("ann", db => db.requests.put("bo", reworded.moved_to(:declined, now))) == rule
+
+  expect broken_by("ann", db => move(edit db, "bo", :declined)) == ""
+  expect broken_by(each("bo", "cora"), db => move(edit db, "bo", each(:declined, :given))) == rule
+  expect broken_by("ann", db => move(edit db, "bo", each(:withdrawn, :lapsed, :mailed))) == rule
+  expect broken_by(each("ann", "bo"), db => move(edit db, "declined", each(:waiting, :given)))
+    == rule
+  expect broken_by("bo", db => db.requests.remove("bo")) == rule
+}
+
+test "only the asker says where a packet goes" {
+  expect broken_by("bo", db => db.addresses.put("bo", Private("bo", "7 Elm Row"))) == ""
+  redirected = Private<rows.Address>(each("ann", "bo"), "1 Oak Lane")
+  expect broken_by("ann", db => db.addresses.put("bo", redirected)).contains("only the asker")
 }
 
 test "a variety's total is the sum of its listings" {

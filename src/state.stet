@@ -1,10 +1,13 @@
 // What the server saves, and the rules that it follows. Rows are held in memory, and each change is
 // synced to a log on disk before the reply is sent.
 import server/members
+import server/private_rows { Private }
 import server/saved_state
 import server/store
 import ./roles { Role }
-import ./rows { Listing, ListingIndexes, UserName, Variety, VarietyIndexes }
+import ./rows {
+  Address, Listing, ListingIndexes, Request, RequestIndexes, UserName, Variety, VarietyIndexes,
+}
 import ./rules
 
 // Each table is by id, unless it says otherwise.
@@ -16,6 +19,10 @@ pub type State {
 
   // The packets left across all members, by the id of each variety that has ever been listed.
   pub totals: store.Table<Text, Size> = store.Table(),
+  pub requests: store.Table<Text, Request, store.InMemory, RequestIndexes> = store.Table(),
+
+  // Where to mail each request's packet, by the request's id. Only access.address can read one.
+  pub addresses: store.Table<Text, Private<Address>> = store.Table(),
 }
 
 pub State is store.Tables
@@ -42,7 +49,7 @@ pub State is saved_state.Stored {
   // nothing is saved. Each `proved require` has `stet prove` show that no change can break one.
   fn rules(before: State, after: State, edit tx: saved_state.Tx) {
     // A new table won't compile until it's listed here, as a reminder to give it a rule.
-    State { names, varieties: _, listings: _, totals: _ } = after
+    State { names, varieties: _, listings: _, totals: _, requests: _, addresses: _ } = after
     actor = rules.Actor { id: tx.user_id, is_curator: tx.role >= Role.curator.rank() }
 
     only_own_name = names.all_changes(before.names, (member_id, _, _) => member_id == tx.user_id)
@@ -59,6 +66,18 @@ pub State is saved_state.Stored {
       rules.owners_keep_listings(before, after, actor),
     )
     proved require kept_listings
+
+    kept_requests = tx.keeps_rule(
+      "a request is made by its asker, and answered once by its giver",
+      rules.requests_go_in_order(before, after, actor),
+    )
+    proved require kept_requests
+
+    kept_addresses = tx.keeps_rule(
+      "only the asker says where a packet goes",
+      rules.askers_keep_addresses(before, after, actor),
+    )
+    proved require kept_addresses
   }
 
   // These are about how rows agree, so a new release also tests them on the rows that it finds.

@@ -17,10 +17,15 @@ pub fn replace_listing(edit db: State, id: Str, listing: Listing) {
   add_to_total(edit db, saved.variety_id, listing.packets - saved.packets)
 }
 
-pub fn remove_listing(edit db: State, id: Str) {
+// Also closes the requests that were waiting for it, so that their askers can look elsewhere.
+pub fn remove_listing(edit db: State, id: Str, now: Moment) {
   saved = db.listings.get(id) else panic("the caller has just read it")
   db.listings.remove(id)
   add_to_total(edit db, saved.variety_id, -saved.packets)
+  for request_id in db.requests.all_with_key(it => it.waiting_for, id).keys() {
+    request = db.requests.get(request_id) else panic("the index has just found it")
+    db.requests.put(request_id, request.moved_to(:lapsed, now))
+  }
 }
 
 fn add_to_total(edit db: State, variety_id: Str, change: Int) {

@@ -1,0 +1,116 @@
+// Asking for a packet, and following what becomes of the request.
+import calls { Edit }
+import time
+import server/backend { Tx, User }
+import server/private_rows { Private }
+import ../share/purposes { Purpose }
+import ./access
+import ./account
+import ./rows { Address, Note, Request, Status }
+import ./state { State }
+import ./varieties { Summary }
+
+// What the asker fills in.
+pub data Terms { purpose: Purpose, message: Note = "", address: Address }
+
+pub data MyRequest {
+  key id: Text,
+  listing_id: Text,
+  variety: Summary,
+  giver_name: Text,
+  terms: Terms,
+  status: Status,
+  since: Moment,
+}
+
+// Each request is emailed to a giver, so one member mustn't be able to make any number.
+const max_per_day = 20
+
+fn terms_of(db: State, user: User, id: Str, request: Request) -> Terms {
+  address = access.address(db, user, id) else panic("a request is saved with its address")
+  Terms { purpose: request.purpose, message: request.message, address }
+}
+
+// The newest comes first.
+export query mine(user: User, db: State) -> List<MyRequest> {
+  access.requests_by(db, user).map(((id, request)) => MyRequest {
+    id,
+    listing_id: request.listing_id,
+    variety: varieties.summary(db, request.variety_id),
+    giver_name: account.name_of(db, request.giver_id),
+    terms: terms_of(db, user, id, request),
+    status: request.status,
+    since: request.since,
+  })
+}
+
+export mutation ask(
+  user: User,
+  edit db: State,
+  edit tx: Tx,
+  listing_id: Text,
+  terms: Terms,
+) -> Text {
+  listing = access.listing(db, user, listing_id, :ask)
+  check_room_to_ask(db, user, listing.variety_id, tx.now)
+  check_date(terms.purpose, time.date(tx.now))
+
+  id = tx.new_id()
+  db.addresses.insert(id, Private(user.id, terms.address))
+  db.requests.insert(id, Request {
+    asker_id: user.id,
+    giver_id: listing.owner_id,
+    listing_id,
+    variety_id: listing.variety_id,
+    purpose: terms.purpose,
+    message: terms.message,
+    asked_at: tx.now,
+    status: :waiting,
+    since: tx.now,
+  })
+
+  id
+}
+
+export mutation change(
+  user: User,
+  edit db: State,
+  edit tx: Tx,
+  id: Text,
+  change: Edit<Terms>,
+) -> Terms {
+  saved = access.waiting_request(db, user, id, :asker)
+  terms = change.over(terms_of(db, user, id, saved))
+  check_date(terms.purpose, time.date(tx.now))
+  db.addresses.put(id, Private(user.id, terms.address))
+  db.requests.put(id, Request { ..saved, purpose: terms.purpose, message: terms.message })
+  terms
+}
+
+export mutation withdraw(user: User, edit db: State, edit tx: Tx, id: Text) {
+  saved = access.waiting_request(db, user, id, :asker)
+  db.requests.put(id, saved.moved_to(:withdrawn, tx.now))
+}
+
+fn check_room_to_ask(db: State, user: User, variety_id: Str, now: Moment) {
+  earlier = access.requests_by(db, user).map(((_, request)) => request)
+  if earlier.any(request => request.variety_id == variety_id and request.status is :waiting) {
+    fail calls.invalid("You're already waiting for this variety. Withdraw that request first.")
+  }
+
+  if earlier.count(request => request.asked_at > now - 24h) >= max_per_day {
+    fail calls.invalid("You've made {max_per_day} requests in a day. Please come back tomorrow.")
+  }
+}
+
+fn check_date(purpose: Purpose, today: time.Date) {
+  :save_seed(due) = purpose else return
+  if due <= today {
+    fail calls.invalid("Choose a date after today.", field: "purpose.save_seed.due")
+  }
+
+  if due > purposes.latest_due(today) {
+    message = "Choose a date within {purposes.longest_promise_years} years."
+    fail calls.invalid(message, field: "purpose.save_seed.due")
+  }
+}

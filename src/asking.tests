@@ -1,0 +1,87 @@
+import server/scenarios { TestClient, wait }
+import ./account { joined }
+import ./listings { list_packets, take_back }
+import ./main { play }
+import ./varieties { add_variety }
+
+// A scene starts on 2027-03-01.
+pub fn promising(due: Str) -> Purpose { :save_seed(time.Date.parse(due) else never) }
+
+// Returns the request's id.
+pub fn ask_for(asker: TestClient, listing_id: Str, purpose: Purpose) -> Text {
+  asker.send(Server.asking.ask(listing_id, Terms { purpose, address: "7 Elm Row" }))
+}
+
+pub fn request_of(asker: TestClient, id: Str) -> MyRequest {
+  copy (asker.send(Server.asking.mine()).first_where(it => it.id == id) else never)
+}
+
+pub fn change_purpose(asker: TestClient, id: Str, purpose: Purpose) {
+  was = copy request_of(asker, id).terms
+  _ = asker.send(Server.asking.change(id, Edit.of(was, Terms { ..was, purpose })))
+}
+
+test "a member waits for one packet of a variety at a time, and never their own" with scenarios {
+  play(() => {
+    (bean, ann, bo, cy) = (add_variety("Bean", 2), joined("ann"), joined("bo"), joined("cy"))
+    (anns, bos) = (list_packets(ann, bean, 3), list_packets(bo, bean, 3))
+    expect ask_for(ann, anns, :grow) fails e and e.message == "Those are your own packets."
+    first = ask_for(cy, anns, :grow)
+    expect ask_for(cy, bos, :grow) fails e and e.message.contains("already waiting")
+    cy.send(Server.asking.withdraw(first))
+    _ = ask_for(cy, bos, :grow)
+    expect cy.send(Server.asking.mine()).map(it => it.status) == [:waiting, :withdrawn]
+  })
+}
+
+test "a promise's date is after today and within three years" with scenarios {
+  play(() => {
+    (anns, bo) = (list_packets(joined("ann"), add_variety("Bean", 2), 3), joined("bo"))
+    id = ask_for(bo, anns, promising("2027-03-02"))
+    change_purpose(bo, id, promising("2030-03-01"))
+    bad_dates = ["2026-10-01", "2027-03-01", "2030-03-02", "9999-12-31"]
+    for due in bad_dates {
+      expect change_purpose(bo, id, promising(due)) fails e and e.message.contains("Choose a date")
+    }
+
+    bo.send(Server.asking.withdraw(id))
+    for due in bad_dates {
+      expect ask_for(bo, anns, promising(due)) fails e and e.message.contains("Choose a date")
+    }
+  })
+}
+
+test "nobody else can change or withdraw a request, not even its giver" with scenarios {
+  play(() => {
+    (ann, bo) = (joined("ann"), joined("bo"))
+    id = ask_for(bo, list_packets(ann, add_variety("Bean", 2), 3), :grow)
+    was = copy request_of(bo, id).terms
+    promise = Edit.of(was, Terms { ..was, purpose: promising("2027-10-01") })
+    for other in [ann, joined("cy")] {
+      expect other.send(Server.asking.change(id, promise)) fails e and e.kind is :not_found
+      expect other.send(Server.asking.withdraw(id)) fails e and e.kind is :not_found
+    }
+  })
+}
+
+test "taking a listing down closes the requests for it, and no others" with scenarios {
+  play(() => {
+    (bean, ann, bo, cy) = (add_variety("Bean", 2), joined("ann"), joined("bo"), joined("cy"))
+    (old_seed, new_seed) = (list_packets(ann, bean, 3), list_packets(ann, bean, 3))
+    (bos, cys) = (ask_for(bo, old_seed, :grow), ask_for(cy, new_seed, :grow))
+    take_back(ann, old_seed)
+    expect request_of(bo, bos).status is :lapsed and request_of(cy, cys).status is :waiting
+    expect bo.send(Server.asking.withdraw(bos)) fails e and e.message.contains("no longer listed")
+    expect ask_for(bo, old_seed, :grow) fails e and e.message.contains("no longer listed")
+  })
+}
+
+test "a member makes up to 20 requests in a day" with scenarios {
+  play(() => {
+    (anns, bo) = (list_packets(joined("ann"), add_variety("Bean", 2), 3), joined("bo"))
+    for _ in 0..20 { bo.send(Server.asking.withdraw(ask_for(bo, anns, :grow))) }
+    expect ask_for(bo, anns, :grow) fails e and e.message.contains("come back tomorrow")
+    wait(24h)
+    _ = ask_for(bo, anns, :grow)
+  })
+}
