@@ -17,7 +17,7 @@ pub fn variety(db: State, id: Str) -> Variety {
 // ## Listings
 // Every member may read every listing.
 
-pub type ListingAction = ask | change | take_down
+pub type ListingAction = ask | give | change | take_down
 
 // Returns why `user` may not do `action` to this listing, or none if they may.
 pub fn listing_refusal(user: User, saved: Listing, action: ListingAction) -> Str? {

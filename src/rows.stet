@@ -1,9 +1,11 @@
 // The rows that the server saves, and their indexes. A form shows the message that follows each
 // `where`.
+import time
 import unicode
 import server/store
 import ../share/crops { Crop }
 import ../share/purposes { Purpose }
+import ../share/scarcity { ScarceLevel }
 
 pub type UserName = Text
   where not it.is_blank() and it.char_count() <= 100, "Enter a name of up to 100 characters."
@@ -16,7 +18,6 @@ pub type VarietyName = Text
   where not it.is_blank() and it.char_count() <= 60, "Enter a name of up to 60 characters."
 
 pub type Paragraph = Text where it.char_count() <= 1_000, "Keep this to 1,000 characters."
-pub type ScarceLevel = Int where 1 <= it <= 999, "Choose a level from 1 to 999 packets."
 
 pub data Variety {
   name: VarietyName,
@@ -98,4 +99,26 @@ pub RequestIndexes is store.Indexes<Text, Request> {
     @giver.add(request.giver_id)
     if request.status is :waiting { @waiting_for.add(request.listing_id) }
   }
+}
+
+// ## Promises
+
+pub type Outcome = open | kept
+
+// A promise to list new packets by `due`. It begins with a gift, and has the id of that request.
+pub data Promise {
+  grower_id: Text,
+  giver_id: Text,
+  variety_id: Text,
+  made_on: time.Date,
+  due: time.Date,
+  outcome: Outcome = :open,
+}
+
+pub fn Promise.is_overdue(self, today: time.Date) -> Bool { @outcome is :open and today > @due }
+
+pub data PromiseIndexes { grower: store.Index<Text> }
+
+pub PromiseIndexes is store.Indexes<Text, Promise> {
+  fn add_keys(edit self, _id: Text, promise: Promise) { @grower.add(promise.grower_id) }
 }

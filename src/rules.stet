@@ -1,6 +1,8 @@
 // What every change to the saved data has to satisfy. Each function compares the State before a
 // change with the one after it, and `State.rules` gives it a name and enforces it.
-import ./rows { Request }
+import time
+import ./records
+import ./rows { Promise, Request }
 import ./state { State }
 
 // Whoever is making the change.
@@ -58,6 +60,47 @@ fn may_move(after: State, was: Request, now: Request, actor: Actor) -> Bool {
 pub fn askers_keep_addresses(before: State, after: State, actor: Actor) -> Bool {
   after.addresses.all_changes(before.addresses, (id, _, now) => {
     now?.owner == actor.id and after.requests.get(id)?.asker_id == actor.id
+  })
+}
+
+// ## Gifts
+
+// Whether `rule` is true of each request that this change has given a packet to.
+fn every_gift(before: State, after: State, rule: fn(Text, Request) -> Bool) -> Bool {
+  after.requests.all_changes(before.requests, (id, was, now) => {
+    request = now else return true
+    request.status is not :given or was?.status == :given or rule(id, request)
+  })
+}
+
+pub fn scarce_gifts_go_to_savers(before: State, after: State, today: time.Date) -> Bool {
+  every_gift(before, after, (_, gift) => {
+    variety = before.varieties.get(gift.variety_id) else return false
+    (after.totals.get(gift.variety_id) else 0) >= variety.scarce_level
+      or (gift.purpose is :save_seed(_) and not records.has_overdue(before, gift.asker_id, today))
+  })
+}
+
+// Two gifts in one change could share a packet, so a change may make only one.
+pub fn gifts_come_from_owners(before: State, after: State, actor: Actor) -> Bool {
+  gift_count = after.requests.total_change(before.requests, request => {
+    if request.status is :given | :mailed { 1 } else { 0 }
+  })
+
+  gift_count <= 1 and every_gift(before, after, (_, gift) => {
+    listing = before.listings.get(gift.listing_id) else return false
+    listing.owner_id == actor.id
+      and listing.variety_id == gift.variety_id
+      and (after.listings.get(gift.listing_id)?.packets else 0) == listing.packets - 1
+  })
+}
+
+pub fn gifts_begin_promises(before: State, after: State, today: time.Date) -> Bool {
+  every_gift(before, after, (id, gift) => {
+    :save_seed(due) = gift.purpose else return true
+    Request { asker_id, giver_id, variety_id, .. } = gift
+    promise = Promise { grower_id: asker_id, giver_id, variety_id, made_on: today, due }
+    due >= today and after.promises.get(id) == promise
   })
 }
 

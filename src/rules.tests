@@ -8,6 +8,7 @@ import ./rows { Listing, Status, Variety }
 import ./stock
 
 const today = time.Date { year: 2027, month: 3, day: 1 }
+const yesterday = time.Date { year: 2027, month: 2, day: 28 }
 const now = today.start_of_day()
 
 const bean = Variety {
@@ -41,14 +42,34 @@ fn move(edit db: State, request_id: Str, status: Status) {
   _ = db.requests.update(request_id, request => { request.status = status })
 }
 
+fn promise_by(grower_id: Str, due: time.Date) -> Promise {
+  Promise { grower_id, giver_id: "ann", variety_id: "bean", made_on: today, due }
+}
+
+// Makes a gift with none of the mutation's checks.
+fn force_gift(edit db: State, request_id: Str) {
+  request = db.requests.get(request_id) else never
+  move(edit db, request_id, :given)
+  stock.take_one(edit db, request.listing_id, now)
+  if request.purpose is :save_seed(due) {
+    db.promises.put(request_id, promise_by(request.asker_id, due))
+  }
+}
+
 // Ann has listed three packets of the bean, which is its scarce level. Bo is waiting for one to
-// grow, and she has declined an earlier request of his.
+// grow, and she has declined an earlier request of his. Cy, Di and Ed have offered promises, but Di
+// has one that's overdue, and Ed's date has passed.
 fn sample() -> State {
   var db = State {}
   db.varieties.insert("bean", bean)
   stock.add_listing(edit db, "anns", beans("ann", 3))
   db.requests.insert("bo", request_by("bo"))
   db.requests.insert("declined", request_by("bo").moved_to(:declined, now))
+  for (name, due) in [("cy", today), ("di", today), ("ed", yesterday)] {
+    db.requests.insert(name, Request { ..request_by(name), purpose: :save_seed(due) })
+  }
+
+  db.promises.insert("overdue", promise_by("di", yesterday))
   db
 }
 
@@ -113,6 +134,36 @@ test "only the asker says where a packet goes" {
   expect broken_by("bo", db => db.addresses.put("bo", Private("bo", "7 Elm Row"))) == ""
   redirected = Private<rows.Address>(each("ann", "bo"), "1 Oak Lane")
   expect broken_by("ann", db => db.addresses.put("bo", redirected)).contains("only the asker")
+}
+
+test "a scarce packet goes only to someone who promises seed and has no overdue promise" {
+  expect broken_by("ann", db => force_gift(edit db, "cy")) == ""
+  expect broken_by("ann", db => force_gift(edit db, each("bo", "di"))).contains("a scarce packet")
+}
+
+test "a gift takes one packet from its giver's own listing" {
+  no_packet = broken_by("ann", db => {
+    force_gift(edit db, "cy")
+    stock.replace_listing(edit db, "anns", beans("ann", each(1, 3)))
+  })
+
+  shared_packet = broken_by("ann", db => {
+    stock.add_listing(edit db, "more", beans("ann", 9))
+    force_gift(edit db, "cy")
+    move(edit db, "bo", :given)
+  })
+
+  expect no_packet.contains("takes one packet") and shared_packet.contains("takes one packet")
+}
+
+test "a gift for a promise begins that promise" {
+  expect broken_by("ann", db => force_gift(edit db, "ed")).contains("begins that promise")
+  forgotten = broken_by("ann", db => {
+    force_gift(edit db, "cy")
+    db.promises.remove("cy")
+  })
+
+  expect forgotten.contains("begins that promise")
 }
 
 test "a variety's total is the sum of its listings" {

@@ -1,14 +1,18 @@
 // What the server saves, and the rules that it follows. Rows are held in memory, and each change is
 // synced to a log on disk before the reply is sent.
+import time
 import server/members
 import server/private_rows { Private }
 import server/saved_state
 import server/store
 import ./roles { Role }
 import ./rows {
-  Address, Listing, ListingIndexes, Request, RequestIndexes, UserName, Variety, VarietyIndexes,
+  Address, Listing, ListingIndexes, Promise, PromiseIndexes, Request, RequestIndexes, UserName,
+  Variety, VarietyIndexes,
 }
 import ./rules
+
+pub type Requests = store.Table<Text, Request, store.InMemory, RequestIndexes>
 
 // Each table is by id, unless it says otherwise.
 pub type State {
@@ -19,10 +23,11 @@ pub type State {
 
   // The packets left across all members, by the id of each variety that has ever been listed.
   pub totals: store.Table<Text, Size> = store.Table(),
-  pub requests: store.Table<Text, Request, store.InMemory, RequestIndexes> = store.Table(),
+  pub requests: Requests = store.Table(),
 
   // Where to mail each request's packet, by the request's id. Only access.address can read one.
   pub addresses: store.Table<Text, Private<Address>> = store.Table(),
+  pub promises: store.Table<Text, Promise, store.InMemory, PromiseIndexes> = store.Table(),
 }
 
 pub State is store.Tables
@@ -49,8 +54,10 @@ pub State is saved_state.Stored {
   // nothing is saved. Each `proved require` has `stet prove` show that no change can break one.
   fn rules(before: State, after: State, edit tx: saved_state.Tx) {
     // A new table won't compile until it's listed here, as a reminder to give it a rule.
-    State { names, varieties: _, listings: _, totals: _, requests: _, addresses: _ } = after
+    State { names, varieties: _, listings: _, totals: _, requests: _, addresses: _, promises: _ } =
+      after
     actor = rules.Actor { id: tx.user_id, is_curator: tx.role >= Role.curator.rank() }
+    today = time.date(tx.now)
 
     only_own_name = names.all_changes(before.names, (member_id, _, _) => member_id == tx.user_id)
     tx.guard_rule("only a curator can set someone else's name", only_own_name or actor.is_curator)
@@ -78,6 +85,24 @@ pub State is saved_state.Stored {
       rules.askers_keep_addresses(before, after, actor),
     )
     proved require kept_addresses
+
+    kept_scarcity = tx.keeps_rule(
+      "a scarce packet goes only to someone who promises seed and has no overdue promise",
+      rules.scarce_gifts_go_to_savers(before, after, today),
+    )
+    proved require kept_scarcity
+
+    kept_ownership = tx.keeps_rule(
+      "a gift takes one packet from its giver's own listing",
+      rules.gifts_come_from_owners(before, after, actor),
+    )
+    proved require kept_ownership
+
+    kept_promised = tx.keeps_rule(
+      "a gift for a promise begins that promise",
+      rules.gifts_begin_promises(before, after, today),
+    )
+    proved require kept_promised
   }
 
   // These are about how rows agree, so a new release also tests them on the rows that it finds.

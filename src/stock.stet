@@ -1,7 +1,7 @@
 // Every change to the number of packets goes through here, which keeps each variety's total in step
 // with its listings.
-import ./rows { Listing }
-import ./state { State }
+import ./rows { Listing, Packets }
+import ./state { Requests, State }
 
 pub fn packets_left(db: State, variety_id: Str) -> Size { db.totals.get(variety_id) else 0 }
 
@@ -17,14 +17,37 @@ pub fn replace_listing(edit db: State, id: Str, listing: Listing) {
   add_to_total(edit db, saved.variety_id, listing.packets - saved.packets)
 }
 
+pub fn take_one(edit db: State, id: Str, now: Moment) {
+  saved = db.listings.get(id) else panic("the caller has just read it")
+  if Packets.of(saved.packets - 1) is some(packets) {
+    replace_listing(edit db, id, Listing { ..saved, packets })
+  } else {
+    remove_listing(edit db, id, now)
+  }
+}
+
 // Also closes the requests that were waiting for it, so that their askers can look elsewhere.
 pub fn remove_listing(edit db: State, id: Str, now: Moment) {
   saved = db.listings.get(id) else panic("the caller has just read it")
   db.listings.remove(id)
   add_to_total(edit db, saved.variety_id, -saved.packets)
-  for request_id in db.requests.all_with_key(it => it.waiting_for, id).keys() {
-    request = db.requests.get(request_id) else panic("the index has just found it")
-    db.requests.put(request_id, request.moved_to(:lapsed, now))
+  lapse_requests(edit db.requests, id, now)
+}
+
+fn lapse_requests(edit requests: Requests, listing_id: Str, now: Moment) {
+  original = copy requests
+  for id in original.all_with_key(it => it.waiting_for, listing_id).keys() {
+    // This tells the proofs of the rules that nothing else happens to any request.
+    invariant every other: Text {
+      requests.row(other) == original.row(other)
+        or (original.row(other) is some(was)
+          and was.status is :waiting
+          and was.listing_id == listing_id
+          and requests.row(other) == was.moved_to(:lapsed, now))
+    }
+
+    request = original.get(id) else panic("the index has just found it")
+    requests.put(id, request.moved_to(:lapsed, now))
   }
 }
 

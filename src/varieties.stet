@@ -5,9 +5,9 @@ import time
 import unicode
 import server/backend { Staff, Tx, User }
 import ../share/crops { Crop }
-import ../share/scarcity { Supply }
+import ../share/scarcity { ScarceLevel, Supply }
 import ./access
-import ./rows { Paragraph, ScarceLevel, Variety, VarietyName, Year }
+import ./rows { Paragraph, Variety, VarietyName, Year }
 import ./state { State }
 import ./stock
 
@@ -31,7 +31,7 @@ pub data Summary {
   name: Text,
   crop: Crop,
   last_sold: Int,
-  scarce_level: Int,
+  scarce_level: ScarceLevel,
   packets_left: Int,
   supply: Supply,
 }

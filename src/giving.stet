@@ -1,0 +1,82 @@
+// Answering the requests for one's own packets.
+import calls { Seen }
+import time
+import server/backend { Tx, User }
+import ../share/purposes { Purpose }
+import ../share/scarcity { Obstacle }
+import ./access
+import ./account
+import ./records
+import ./rows { Promise, Request }
+import ./state { State }
+import ./stock
+
+// What a giver decides on. If the asker changes it first, the giver is asked to look again.
+pub data Offer { key id: Text, purpose: Purpose, message: Text }
+
+fn Offer.new(id: Str, request: Request) -> Offer {
+  Offer { id, purpose: request.purpose, message: request.message }
+}
+
+// Changes are made one at a time, so the total that this reads is still true when it's saved. Of
+// two givers who act at once, the second sees what the first has left.
+export mutation give(user: User, edit db: State, edit tx: Tx, seen: Seen<Offer>) {
+  (id, today) = (seen.value.id, time.date(tx.now))
+  request = access.waiting_request(db, user, id, :giver)
+  listing = access.listing(db, user, request.listing_id, :give)
+  if listing.variety_id != request.variety_id { panic("a listing's variety never changes") }
+  seen.check_unchanged(Offer(id, request))
+  if obstacle_to(db, request, today) is some(obstacle) {
+    fail calls.invalid(explain(db, request, obstacle))
+  }
+
+  db.requests.put(id, request.moved_to(:given, tx.now))
+  if request.purpose is :save_seed(due) {
+    Request { asker_id, giver_id, variety_id, .. } = request
+    db.promises.insert(id, Promise {
+      grower_id: asker_id,
+      giver_id,
+      variety_id,
+      made_on: today,
+      due,
+    })
+  }
+
+  stock.take_one(edit db, request.listing_id, tx.now)
+}
+
+fn obstacle_to(db: State, request: Request, today: time.Date) -> Obstacle? {
+  scarcity.obstacle(
+    stock.packets_left(db, request.variety_id),
+    access.variety(db, request.variety_id).scarce_level,
+    request.purpose,
+    records.has_overdue(db, request.asker_id, today),
+    today,
+  )
+}
+
+fn explain(db: State, request: Request, obstacle: Obstacle) -> Text {
+  asker = account.name_of(db, request.asker_id)
+  variety = access.variety(db, request.variety_id)
+  too_few = "This gift would leave {variety.name} below its scarce level of {variety.scarce_level}"
+  match obstacle {
+    :date_has_passed =>
+      "The date that {asker} promised has passed, so they need to choose a new one."
+    :no_promise => "{too_few}, and {asker} hasn't promised seed."
+    :overdue_promise => "{too_few}, and {asker} has an overdue promise."
+  }
+}
+
+export mutation decline(user: User, edit db: State, edit tx: Tx, seen: Seen<Offer>) {
+  id = seen.value.id
+  request = access.waiting_request(db, user, id, :giver)
+  seen.check_unchanged(Offer(id, request))
+  db.requests.put(id, request.moved_to(:declined, tx.now))
+}
+
+export mutation mark_mailed(user: User, edit db: State, edit tx: Tx, id: Text) {
+  request = access.request(db, user, id, :giver)
+  if request.status is :mailed { return }
+  if request.status is not :given { fail calls.invalid("That packet hasn't been given.") }
+  db.requests.put(id, request.moved_to(:mailed, tx.now))
+}

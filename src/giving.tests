@@ -1,0 +1,123 @@
+import calls { ExportCall }
+import tasks
+import server/scenarios { TestClient, wait }
+import ./account { joined, signed_in }
+import ./asking { ask_for, change_purpose, promising, request_of }
+import ./listings { count_of, list_packets }
+import ./main { play }
+import ./varieties { add_variety, set_level, summary_of }
+
+// The call that gives a packet, from a screen that shows the request as it is now.
+pub fn gift(asker: TestClient, id: Str) -> ExportCall<()> {
+  Server.giving.give(seen_offer(asker, id))
+}
+
+pub fn seen_offer(asker: TestClient, id: Str) -> Seen<Offer> {
+  terms = copy request_of(asker, id).terms
+  Seen.of(Offer { id, purpose: terms.purpose, message: terms.message })
+}
+
+// Has `giver` list a packet and give it for a promise, and returns the id of the promise.
+pub fn owe(grower: TestClient, giver: TestClient, variety_id: Str, due: Str) -> Text {
+  id = ask_for(grower, list_packets(giver, variety_id, 1), promising(due))
+  giver.send(gift(grower, id))
+  id
+}
+
+test "anyone may have a packet down to the scarce level, and below it takes a promise"
+    with scenarios {
+  play(() => {
+    (bean, ann, bo, cy) = (add_variety("Bean", 3), joined("ann"), joined("bo"), joined("cy"))
+    anns = list_packets(ann, bean, 2)
+    _ = list_packets(joined("di"), bean, 2)
+    (bos, cys) = (ask_for(bo, anns, :grow), ask_for(cy, anns, :grow))
+    ann.send(gift(bo, bos))
+    expect summary_of(ann, bean).packets_left == 3 and count_of(ann, anns).packets == 1
+    expect ann.send(gift(cy, cys)) fails e
+      and e.message
+        == "This gift would leave Bean below its scarce level of 3, and cy hasn't promised seed."
+
+    change_purpose(cy, cys, promising("2027-10-01"))
+    ann.send(gift(cy, cys))
+    expect summary_of(ann, bean).packets_left == 2 and ann.send(Server.listings.mine()).is_empty()
+  })
+}
+
+test "a promise is overdue from the day after its date, and then bars only scarce gifts"
+    with scenarios {
+  play(() => {
+    (bean, pea, ann, bo) =
+      (add_variety("Bean", 9), add_variety("Pea", 1), joined("ann"), joined("bo"))
+    _ = owe(bo, ann, pea, "2027-03-02")
+    (beans, later) = (list_packets(ann, bean, 5), promising("2027-10-01"))
+    wait(38h)  // It's just after 23:00 on the promise's last day.
+    ann.send(gift(bo, ask_for(bo, beans, later)))
+
+    second = ask_for(bo, beans, later)
+    wait(1h)
+    expect ann.send(gift(bo, second)) fails e and e.message.ends_with("bo has an overdue promise.")
+    set_level(bean, 3)
+    ann.send(gift(bo, second))
+  })
+}
+
+test "a promise whose date passed while it waited needs a new date" with scenarios {
+  play(() => {
+    (ann, bo) = (joined("ann"), joined("bo"))
+    id = ask_for(bo, list_packets(ann, add_variety("Bean", each(1, 9)), 5), promising("2027-03-02"))
+    wait(48h)
+    expect ann.send(gift(bo, id)) fails e and e.message.contains("need to choose a new one")
+    change_purpose(bo, id, promising("2027-10-01"))
+    ann.send(gift(bo, id))
+  })
+}
+
+test "only a packet's owner can give it, and only once" with scenarios {
+  play(() => {
+    (bean, ann, bo, cy) = (add_variety("Bean", 1), joined("ann"), joined("bo"), joined("cy"))
+    _ = list_packets(cy, bean, 5)
+    id = ask_for(bo, list_packets(ann, bean, 5), :grow)
+    declining = Server.giving.decline(seen_offer(bo, id))
+    for other in [copy bo, cy, signed_in("admin")] {
+      for call in [gift(bo, id), copy declining, Server.giving.mark_mailed(id)] {
+        expect other.send(call) fails e and e.kind is :not_found
+      }
+    }
+
+    expect ann.send(Server.giving.mark_mailed(id)) fails e
+      and e.message == "That packet hasn't been given."
+    ann.send(gift(bo, id))
+    expect ann.send(gift(bo, id)) fails e and e.message == "That packet has already been given."
+    expect ann.send(declining) fails e and e.message == "That packet has already been given."
+    expect summary_of(ann, bean).packets_left == 9
+  })
+}
+
+test "an asker can't drop their promise unseen just before the gift" with scenarios {
+  play(() => {
+    (ann, bo) = (joined("ann"), joined("bo"))
+    id = ask_for(bo, list_packets(ann, add_variety("Bean", 1), 5), promising("2027-10-01"))
+    as_ann_saw_it = gift(bo, id)
+    change_purpose(bo, id, :grow)
+    expect ann.send(as_ann_saw_it) fails e and e.code == "changed_elsewhere"
+  })
+}
+
+test "of four givers who act at once, only as many succeed as there are packets to spare"
+    with scenarios {
+  play(() => {
+    bean = add_variety("Bean", 6)
+    givers = ["ann", "bo", "cy", "di"].map(name => joined(name))
+    gifts = [0, 1, 2, 3].map(i => {
+      asker = joined("asker{i}")
+      gift(asker, ask_for(asker, list_packets(givers[i], bean, 2), :grow))
+    })
+
+    simulate(only: [], () => {
+      replies = tasks.map_index(givers.size, i => givers[i].post_call(gifts[i]))
+      expect replies.count(reply => reply.status() == 200) == 2
+      expect replies.count(reply => reply.contains("hasn't promised seed")) == 2
+      expect summary_of(givers[0], bean).packets_left == 6
+    })
+  })
+}
