@@ -9,3 +9,11 @@ pub const longest_promise_years = 3
 pub fn latest_due(today: time.Date) -> time.Date {
   today.plus_months(12 * longest_promise_years) else today
 }
+
+// The date that a form suggests: the end of the first November that's a whole season away.
+pub fn usual_due(today: time.Date) -> time.Date {
+  time.Date.of(if today.month <= 5 { today.year } else { today.year + 1 }, 11, 30) else today
+}
+
+expect [5, 6].map(month => "{usual_due(time.Date { year: 2027, month, day: 1 })}")
+  == ["2027-11-30", "2028-11-30"]

@@ -20,6 +20,10 @@ h2 { font-family: var(--font-heading); font-size: 1.35rem }
 /* Rows */
 .list > li > div { overflow-wrap: anywhere }
 .list:empty { display: none }
+.thumb { width: 3rem; height: 3rem; border-radius: 0.6rem }
+.title { font: 700 1.1rem var(--font-heading); color: inherit; text-decoration: none }
+a.title:hover { text-decoration: underline }
+.list .alert { margin-top: 0.5rem }
 .note { margin: 0.25rem 0 0; white-space: pre-line }
 
 /* Forms */

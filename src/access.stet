@@ -49,6 +49,11 @@ pub fn requests_by(db: State, user: User) -> List<(Text, Request)> {
   db.requests.all_with_key(it => it.asker, user.id).reversed().to_list()
 }
 
+pub fn is_waiting_for(db: State, user: User, listing_id: Str) -> Bool {
+  waiting = db.requests.all_with_key(it => it.waiting_for, listing_id).values()
+  waiting.any(asked => asked.asker_id == user.id)
+}
+
 pub fn request(db: State, user: User, id: Str, party: Party) -> Request {
   if db.requests.get(id) is some(saved) {
     party_id = if party is :asker { saved.asker_id } else { saved.giver_id }

@@ -1,11 +1,12 @@
 // Asking for a packet, and following what becomes of the request.
 import calls { Edit }
 import time
-import server/backend { Tx, User }
+import server/backend { Now, Tx, User }
 import server/private_rows { Private }
 import ../share/purposes { Purpose }
 import ./access
 import ./account
+import ./records
 import ./rows { Address, Note, Request, Status }
 import ./state { State }
 import ./varieties { Summary }
@@ -42,6 +43,20 @@ export query mine(user: User, db: State) -> List<MyRequest> {
     status: request.status,
     since: request.since,
   })
+}
+
+// What a form needs to know about the member who is asking.
+pub data Standing { today: time.Date, has_overdue: Bool, last_address: Address? }
+
+export query standing(user: User, now: Now, db: State) -> Standing {
+  today = time.date(now)
+  last_address = if access.requests_by(db, user).first() is some((id, _)) {
+    access.address(db, user, id)
+  } else {
+    none
+  }
+
+  Standing { today, has_overdue: records.has_overdue(db, user.id, today), last_address }
 }
 
 export mutation ask(
@@ -106,11 +121,11 @@ fn check_room_to_ask(db: State, user: User, variety_id: Str, now: Moment) {
 fn check_date(purpose: Purpose, today: time.Date) {
   :save_seed(due) = purpose else return
   if due <= today {
-    fail calls.invalid("Choose a date after today.", field: "purpose.save_seed.due")
+    fail calls.invalid("Choose a date after today.", field: "purpose.save_seed")
   }
 
   if due > purposes.latest_due(today) {
     message = "Choose a date within {purposes.longest_promise_years} years."
-    fail calls.invalid(message, field: "purpose.save_seed.due")
+    fail calls.invalid(message, field: "purpose.save_seed")
   }
 }

@@ -1,5 +1,7 @@
+import test_tabs { css }
 import server/scenarios { TestClient, wait }
 import ./account { joined }
+import ./giving { owe }
 import ./listings { list_packets, take_back }
 import ./main { play }
 import ./varieties { add_variety }
@@ -83,5 +85,52 @@ test "a member makes up to 20 requests in a day" with scenarios {
     expect ask_for(bo, anns, :grow) fails e and e.message.contains("come back tomorrow")
     wait(24h)
     _ = ask_for(bo, anns, :grow)
+  })
+}
+
+// ## Through the page
+
+test "a member asks to grow a scarce variety, is warned, and later promises seed"
+    with scenarios, test_tabs {
+  play(() => {
+    (bean, bo) = (add_variety("Bean", 3), joined("bo"))
+    _ = list_packets(joined("ann"), bean, 3)
+    tab = bo.open_tab("/varieties/{bean}")
+    tab.click("Ask for one of ann's 2024 packets")
+    expect tab.value("I'll list them by") == "2027-11-30" and tab.count(css("dialog .alert")) == 0
+    tab.click("Simply to grow")
+    expect tab.has_text(css("dialog .alert"), "Unless you promise seed")
+    tab.type("Your name and mailing address", "7 Elm Row")
+    tab.click("Send request")
+    tab.click("You've asked")
+    expect tab.texts(css("#requests small"))
+      == ["Waiting for ann since Mar 1, 2027", "Simply to grow"]
+    expect tab.has_text(css("#requests .alert"), "Bean is scarce")
+
+    tab.click("Change your request for Bean")
+    tab.click("I promise to save seed and list new packets")
+    tab.type("I'll list them by", "2031-01-01")
+    tab.click("Save")
+    expect tab.is_visible("Choose a date within 3 years.")
+    tab.type("I'll list them by", "2027-10-15")
+    tab.click("Save")
+    expect tab.is_visible("Promises seed by Oct 15, 2027") and tab.count(css(".alert")) == 0
+
+    tab.click("Withdraw your request for Bean")
+    expect tab.texts(css("#earlier .progress")) == ["You withdrew this on Mar 1, 2027"]
+    expect tab.is_visible("You aren't waiting for anything")
+  })
+}
+
+test "the form remembers an address, and warns someone who is overdue" with scenarios, test_tabs {
+  play(() => {
+    (bean, ann, bo) = (add_variety("Bean", 3), joined("ann"), joined("bo"))
+    _ = owe(bo, ann, bean, "2027-03-02")
+    _ = list_packets(ann, bean, 3)
+    wait(48h)
+    tab = bo.open_tab("/varieties/{bean}")
+    tab.click("Ask for one of ann's 2024 packets")
+    expect tab.value("Your name and mailing address") == "7 Elm Row"
+    expect tab.has_text(css("dialog .alert"), "while you have an overdue promise")
   })
 }

@@ -23,6 +23,7 @@ pub data ShownListing {
   source: Source,
   year: Int,
   is_mine: Bool,
+  is_asked_for: Bool,  // by this user, who is still waiting
   may_take_down: Bool,
 }
 
@@ -38,6 +39,7 @@ fn shown(db: State, user: User, id: Str, listing: Listing) -> ShownListing {
     source: listing.source,
     year: listing.year,
     is_mine: access.listing_refusal(user, listing, :change) is none,
+    is_asked_for: access.is_waiting_for(db, user, id),
     may_take_down: access.listing_refusal(user, listing, :take_down) is none,
   }
 }

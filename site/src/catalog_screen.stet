@@ -6,8 +6,9 @@ import ../../src/account
 import ../../src/varieties { Summary }
 import ./crop_art { CropArt }
 import ./layout { Empty, Shell }
-import ./supply { Gauge, SupplyBadge, packets }
+import ./supply { Gauge, SupplyBadge }
 import ./variety_form { NewVarietyDialog }
+import ./wording { packets }
 
 view CatalogScreen(edit search: Text = "", edit only: Supply? = none) at "/" in Shell {
   live catalog = await Server.varieties.catalog()

@@ -48,6 +48,9 @@ pub view Shell(children: view()) in Layout {
         <NavLink href="/" sections={["", "varieties"]}>
           <Icon name={icons.library_big}/>"Varieties"
         </NavLink>
+        <NavLink href="/garden" sections={["garden"]}>
+          <Icon name={icons.sprout}/>"My garden"
+        </NavLink>
         if @is_curator {
           <NavLink href="/people" sections={["people"]}><Icon name={icons.users}/>"People"</NavLink>
         }

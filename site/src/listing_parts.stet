@@ -3,7 +3,7 @@ import calls
 import widgets/dialog
 import ../../src/listings { ShownListing }
 import ./listing_forms { RecountDialog }
-import ./supply { packets }
+import ./wording { packets }
 
 pub view ListingFacts(listing: ShownListing) {
   <small class="facts">

@@ -1,8 +1,7 @@
 // The ways that a variety's total is shown against its scarce level.
 import ../../share/scarcity { Supply }
 import ../../src/varieties { Summary }
-
-pub fn packets(count: Int) -> Text { count.with_noun("packet", "packets") }
+import ./wording { packets }
 
 pub view SupplyBadge(supply: Supply, ...span) {
   <span class="badge" class.success={supply is :plenty} class.warning={supply is :scarce} ...>

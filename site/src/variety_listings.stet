@@ -1,13 +1,16 @@
 // The part of a variety's screen that shows who has packets of it.
 import avatar { Avatar }
 import icons { Icon }
+import ../../src/asking { Standing }
 import ../../src/listings { ShownListing }
 import ../../src/varieties { Summary }
 import ./layout { Empty }
 import ./listing_forms { ListPacketsDialog }
 import ./listing_parts { ListingButtons, ListingFacts }
+import ./request_forms { AskDialog }
 
-pub view VarietyListings(variety: Summary, listings: [ShownListing]) {
+pub view VarietyListings(variety: Summary, listings: [ShownListing], standing: Standing) {
+  live may_ask = not listings.any(listing => listing.is_asked_for)
   var is_listing = false
 
   <header>
@@ -20,7 +23,9 @@ pub view VarietyListings(variety: Summary, listings: [ShownListing]) {
     </Empty>
   }
   <ul class="list listings">
-    for listing in listings { <ListingRow listing={listing}/> }
+    for listing in listings {
+      <ListingRow variety={variety} listing={listing} standing={standing} may_ask={@may_ask}/>
+    }
   </ul>
   if @is_listing {
     <ListPacketsDialog
@@ -31,7 +36,10 @@ pub view VarietyListings(variety: Summary, listings: [ShownListing]) {
   }
 }
 
-view ListingRow(listing: ShownListing) {
+view ListingRow(variety: Summary, listing: ShownListing, standing: Standing, may_ask: Bool) {
+  live name = "{listing.owner_name}'s {listing.year} packets"
+  var is_asking = false
+
   <li>
     <Avatar name={listing.owner_name}/>
     <div>
@@ -40,6 +48,25 @@ view ListingRow(listing: ShownListing) {
       </strong>
       <ListingFacts listing={listing}/>
     </div>
-    <ListingButtons listing={listing} name="{listing.owner_name}'s {listing.year} packets"/>
+    <ListingButtons listing={listing} name={@name}/>
+    if listing.is_asked_for {
+      <a class="badge primary" href="/garden">"You've asked"</a>
+    } else if may_ask and not listing.is_mine {
+      <button
+        class="primary small"
+        aria-label="Ask for one of {@name}"
+        on.click={@is_asking = true}
+      >
+        "Ask for one"
+      </button>
+    }
+    if @is_asking {
+      <AskDialog
+        variety={variety}
+        listing={listing}
+        standing={standing}
+        on.close={@is_asking = false}
+      />
+    }
   </li>
 }

@@ -6,14 +6,17 @@ import widgets/dialog
 import ../../src/varieties { Profile, Summary }
 import ./crop_art { CropArt }
 import ./layout { Shell }
-import ./supply { Gauge, SupplyBadge, packets }
+import ./supply { Gauge, SupplyBadge }
 import ./variety_form { EditVarietyDialog }
 import ./variety_listings { VarietyListings }
+import ./wording { packets }
 import ../../src/listings
+import ../../src/asking
 
 view VarietyScreen(id: Text) at "/varieties/{id}" in Shell {
   live profile = await Server.varieties.profile(id)
   live listings = await Server.listings.of_variety(id)
+  live standing = await Server.asking.standing()
   live details = @profile.details
 
   <title>{@details.name}</title>
@@ -30,7 +33,7 @@ view VarietyScreen(id: Text) at "/varieties/{id}" in Shell {
   </div>
   <div class="columns">
     <section class="wide">
-      <VarietyListings variety={@profile.summary} listings={@listings}/>
+      <VarietyListings variety={@profile.summary} listings={@listings} standing={@standing}/>
     </section>
     <aside class="stack">
       <SupplyCard variety={@profile.summary}/>

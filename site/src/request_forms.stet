@@ -1,0 +1,103 @@
+// The forms that ask for a packet and change a request.
+import editing { Draft }
+import widgets/dialog
+import widgets/toasts
+import ../../share/purposes { Purpose }
+import ../../share/scarcity
+import ../../src/asking { MyRequest, Standing, Terms }
+import ../../src/listings { ShownListing }
+import ../../src/varieties { Summary }
+import ./layout { Field, LongField }
+
+pub view AskDialog(variety: Summary, listing: ShownListing, standing: Standing, on.close) {
+  var draft = Draft<Terms>.blank().preset((edit new) => {
+    suggested: Purpose = :save_seed(purposes.usual_due(standing.today))
+    new.purpose.set(if variety.supply is :plenty { :grow } else { suggested })
+    if standing.last_address is some(address) { new.address.set(address) }
+  })
+
+  <dialog.Dialog aria-label="Ask for a packet" on.close={on.close()}>
+    <form
+      edits={edit @draft}
+      key={listing.id}
+      on.submit={
+        _ = await Server.asking.ask(listing.id, form)
+        form.reset()
+        toasts.show("Your request is with {listing.owner_name}.", kind: :success)
+        on.close()
+      }
+    >
+      <h2>"Ask {listing.owner_name} for a packet of {variety.name}"</h2>
+      <TermsFields draft={edit @draft} variety={variety} standing={standing}/>
+      <footer>
+        <button type="button" on.click={on.close()}>"Cancel"</button>
+        <button class="primary">"Send request"</button>
+      </footer>
+    </form>
+  </dialog.Dialog>
+}
+
+pub view ChangeRequestDialog(request: MyRequest, standing: Standing, on.close) {
+  var draft = Draft.of(request.terms)
+
+  <dialog.Dialog aria-label="Change your request" on.close={on.close()}>
+    <form
+      edits={edit @draft}
+      key={request.id}
+      on.submit={
+        await Server.asking.change(request.id, form)
+        on.close()
+      }
+    >
+      <h2>"Your request for {request.variety.name}"</h2>
+      <TermsFields draft={edit @draft} variety={request.variety} standing={standing}/>
+      <footer>
+        <button type="button" on.click={on.close()}>"Cancel"</button>
+        <button class="primary">"Save"</button>
+      </footer>
+    </form>
+  </dialog.Dialog>
+}
+
+view TermsFields(edit draft: Draft<Terms>, variety: Summary, standing: Standing) {
+  <fieldset class="choices">
+    <legend>"What's it for?"</legend>
+    <label><input type="radio" value="grow" checked={edit @draft.purpose}/>"Simply to grow"</label>
+    <label>
+      <input type="radio" value="save_seed" checked={edit @draft.purpose}/>
+      "I promise to save seed and list new packets"
+    </label>
+  </fieldset>
+  if @draft.purpose.save_seed.is_on() {
+    <Field label="I'll list them by" type="date" value={edit @draft.purpose.save_seed} required/>
+  }
+  if @draft.purpose.value() is some(purpose) {
+    <ObstacleWarning variety={variety} purpose={purpose} standing={standing}/>
+  }
+  <LongField label="Message" placeholder="Where will you grow it?" value={edit @draft.message}/>
+  <LongField
+    label="Your name and mailing address"
+    autocomplete="street-address"
+    value={edit @draft.address}
+    required
+  />
+  <p class="hint">
+    "The giver sees your promises while they decide, and your address only if they say yes."
+  </p>
+}
+
+// Tells an asker if they couldn't be given the packet today, and what would help.
+pub view ObstacleWarning(variety: Summary, purpose: Purpose, standing: Standing) {
+  found = scarcity.obstacle(
+    variety.packets_left, variety.scarce_level, purpose, standing.has_overdue, standing.today,
+  )
+  obstacle = found else return
+
+  <p class="alert warning">
+    match obstacle {
+      :date_has_passed => "That date has passed. You can't be given the packet until you choose a new one."
+      :no_promise => "{variety.name} is scarce. Unless you promise seed, you'll have to wait until more is listed."
+      :overdue_promise => "{variety.name} is scarce, so you can't be given it while you have an overdue promise."
+    }
+  </p>
+}

@@ -1,0 +1,58 @@
+// The requests that a member has made.
+import locale
+import ../../src/asking { MyRequest, Standing }
+import ./crop_art { CropArt }
+import ./request_forms { ChangeRequestDialog, ObstacleWarning }
+import ./wording
+
+pub view RequestRow(request: MyRequest, standing: Standing) {
+  live name = request.variety.name
+  var is_changing = false
+
+  <li>
+    <CropArt crop={request.variety.crop} class="thumb"/>
+    <div>
+      <a class="title" href="/varieties/{request.variety.id}">{@name}</a>
+      <small class="progress">{progress(request)}</small>
+      <small class="purpose">{wording.purpose_text(request.terms.purpose)}</small>
+      if request.status is :waiting {
+        <ObstacleWarning
+          variety={request.variety}
+          purpose={request.terms.purpose}
+          standing={standing}
+        />
+      }
+    </div>
+    if request.status is :waiting {
+      <button
+        class="small"
+        aria-label="Change your request for {@name}"
+        on.click={@is_changing = true}
+      >
+        "Change"
+      </button>
+      <button
+        class="ghost small"
+        aria-label="Withdraw your request for {@name}"
+        on.click={await Server.asking.withdraw(request.id)}
+      >
+        "Withdraw"
+      </button>
+    }
+    if @is_changing {
+      <ChangeRequestDialog request={request} standing={standing} on.close={@is_changing = false}/>
+    }
+  </li>
+}
+
+fn progress(request: MyRequest) -> Text {
+  (giver, day) = (request.giver_name, locale.moment_date(request.since))
+  match request.status {
+    :waiting => "Waiting for {giver} since {day}"
+    :withdrawn => "You withdrew this on {day}"
+    :declined => "{giver} declined on {day}"
+    :lapsed => "{giver} had none left on {day}"
+    :given => "{giver} said yes on {day}, and will mail it"
+    :mailed => "{giver} mailed it on {day}"
+  }
+}
