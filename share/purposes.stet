@@ -6,6 +6,9 @@ pub type Purpose = grow | save_seed(due: time.Date)
 // A biennial, such as a beet, sets no seed until its second summer.
 pub const longest_promise_years = 3
 
+// Returned seed has to stay listed this long, or be shared, for its promise to stay kept.
+pub const days_to_stay_listed = 90
+
 pub fn latest_due(today: time.Date) -> time.Date {
   today.plus_months(12 * longest_promise_years) else today
 }

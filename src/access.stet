@@ -4,7 +4,7 @@ import calls
 import server/backend { User }
 import server/private_rows
 import ./roles { Role }
-import ./rows { Address, Listing, Request, Status, Variety }
+import ./rows { Address, Listing, Promise, Request, Status, Variety }
 import ./state { State }
 
 pub fn is_curator(user: User) -> Bool { user.role >= Role.curator.rank() }
@@ -89,4 +89,18 @@ pub fn address(db: State, user: User, request_id: Str) -> Address? {
   if saved.asker_id != user.id and not has_to_mail { return none }
   stored = try db.addresses.get(request_id)
   copy try stored.read(private_rows.read_as(saved.asker_id))
+}
+
+// ## Promises
+
+// Returns why this curator may not release this promise, or none if they may.
+pub fn release_refusal(curator_id: Str, promise: Promise) -> Str? {
+  if promise.grower_id == curator_id { return "Another curator has to release your own promise." }
+  if promise.outcome is :open { none } else { "That promise is no longer open." }
+}
+
+pub fn promise_to_release(db: State, curator_id: Str, id: Str) -> Promise {
+  saved = db.promises.get(id) else fail calls.not_found()
+  if release_refusal(curator_id, saved) is some(reason) { fail calls.forbidden(reason) }
+  saved
 }

@@ -41,6 +41,8 @@ test "only staff can tell what a member's email address is" with scenarios {
 const only_for_curators =
   "/_calls/varieties/* except /_calls/varieties/catalog /_calls/varieties/profile"
 
+const others_promises = "/_calls/promises/* except /_calls/promises/mine"
+
 // List what a lower role may use after `except`, so that a route that's added later is refused too.
 const only_for_admins = """
   /_calls/people/* except /_calls/people/list /_calls/people/invite /_calls/people/withdraw
@@ -58,7 +60,7 @@ fn set_up_users(name: Str) -> Customer {
   Customer {
     people: [user],
     staff: [copy admin, copy clerk],  // They may see every user's data.
-    staff_only: ["/_calls/people/*", only_for_curators],
+    staff_only: ["/_calls/people/*", only_for_curators, others_promises],
     refused: [(signed_out, "/_calls/account/my_name"), (clerk, only_for_admins)],
     leavers: [(leaver, admin.new_call(Server.people.set_disabled(leaver_id, true)))],
   }

@@ -4,6 +4,7 @@ import time
 import server/backend { Tx, User }
 import ./access
 import ./account
+import ./promises
 import ./rows { Listing, Note, Packets, Source, Year }
 import ./state { State }
 import ./stock
@@ -55,15 +56,24 @@ export query mine(user: User, db: State) -> List<ShownListing> {
   found.map(((id, listing)) => shown(db, user, id, listing))
 }
 
-export mutation add(user: User, edit db: State, edit tx: Tx, variety_id: Text, new: NewListing) {
+// Returns whether the listing has kept one of the member's promises.
+export mutation add(
+  user: User,
+  edit db: State,
+  edit tx: Tx,
+  variety_id: Text,
+  new: NewListing,
+) -> Bool {
+  (id, today) = (tx.new_id(), time.date(tx.now))
   _ = access.variety(db, variety_id)
   NewListing { packets, source, year, note } = new
-  if year > time.date(tx.now).year {
+  if year > today.year {
     fail calls.invalid("That year hasn't come yet.", field: "year")
   }
 
   listing = Listing { owner_id: user.id, variety_id, packets, source, year, note }
-  stock.add_listing(edit db, tx.new_id(), listing)
+  stock.add_listing(edit db, id, listing)
+  promises.keep_with(edit db, id, listing, today)
 }
 
 // The Edit keeps a form that was opened before a gift from putting that packet back.
@@ -75,6 +85,11 @@ export mutation recount(user: User, edit db: State, id: Text, change: Edit<Count
 }
 
 export mutation take_down(user: User, edit db: State, edit tx: Tx, id: Text, seen: Seen<Count>) {
-  seen.check_unchanged(Count(access.listing(db, user, id, :take_down)))
+  saved = access.listing(db, user, id, :take_down)
+  seen.check_unchanged(Count(saved))
+  if promises.resting_on(db, id, saved, time.date(tx.now)) is some(promise_id) {
+    promises.reopen(edit db, promise_id, id)
+  }
+
   stock.remove_listing(edit db, id, tx.now)
 }

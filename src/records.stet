@@ -1,6 +1,56 @@
 // A member's record: the promises that they've made, and what became of them.
 import time
+import ../share/crops { Crop }
+import ./rows { Promise }
 import ./state { State }
+
+pub type Progress = overdue | growing | kept | kept_late | released
+
+// A promise as it's shown in a record.
+pub data Entry {
+  key id: Text,
+  variety_id: Text,
+  variety_name: Text,
+  crop: Crop,
+  made_on: time.Date,
+  due: time.Date,
+  progress: Progress,
+  settled_on: time.Date?,
+  packets_returned: Int,
+}
+
+pub fn entry(db: State, id: Str, promise: Promise, today: time.Date) -> Entry {
+  variety = db.varieties.get(promise.variety_id) else panic("a listed variety stays in the catalog")
+  Entry {
+    id,
+    variety_id: promise.variety_id,
+    variety_name: variety.name,
+    crop: variety.crop,
+    made_on: promise.made_on,
+    due: promise.due,
+    progress: progress(promise, today),
+    settled_on: match promise.outcome {
+      :open => none
+      :kept(harvest) => harvest.on
+      :released(release) => release.on
+    },
+    packets_returned: if promise.outcome is :kept(harvest) { harvest.packets } else { 0 },
+  }
+}
+
+fn progress(promise: Promise, today: time.Date) -> Progress {
+  match promise.outcome {
+    :open => if promise.is_overdue(today) { :overdue } else { :growing }
+    :kept(harvest) => if harvest.on > promise.due { :kept_late } else { :kept }
+    :released(_) => :released
+  }
+}
+
+// The open ones come first, and each kind is in the order of their dates.
+pub fn promises_by(db: State, member_id: Str) -> List<(Text, Promise)> {
+  promises = db.promises.all_with_key(it => it.grower, member_id).to_list()
+  promises.sorted_by(((_, promise)) => (promise.outcome is not :open, promise.due))
+}
 
 pub fn has_overdue(db: State, member_id: Str, today: time.Date) -> Bool {
   // The gift and its rule both call this, so only this claim would notice a mistake in it.

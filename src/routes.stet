@@ -7,6 +7,7 @@ import ./asking
 import ./giving
 import ./listings
 import ./people
+import ./promises
 import ./reset
 import ./state { database }
 import ./varieties
@@ -25,6 +26,7 @@ pub fn add(edit router: backend.Router) {
   giving.add_routes(edit router)
   listings.add_routes(edit router)
   people.add_routes(edit router)
+  promises.add_routes(edit router)
   reset.add_routes(edit router)
   varieties.add_routes(edit router)
   backend.add_sign_out(edit router, database)

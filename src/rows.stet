@@ -103,7 +103,12 @@ pub RequestIndexes is store.Indexes<Text, Request> {
 
 // ## Promises
 
-pub type Outcome = open | kept
+pub type Reason = Text
+  where not it.is_blank() and it.char_count() <= 300, "Give a reason of up to 300 characters."
+
+pub data Harvest { on: time.Date, listing_id: Text, packets: Packets }
+pub data Release { on: time.Date, curator_id: Text, reason: Reason }
+pub type Outcome = open | kept(Harvest) | released(Release)
 
 // A promise to list new packets by `due`. It begins with a gift, and has the id of that request.
 pub data Promise {

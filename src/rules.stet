@@ -2,7 +2,7 @@
 // change with the one after it, and `State.rules` gives it a name and enforces it.
 import time
 import ./records
-import ./rows { Promise, Request }
+import ./rows { Harvest, Promise, Request }
 import ./state { State }
 
 // Whoever is making the change.
@@ -102,6 +102,39 @@ pub fn gifts_begin_promises(before: State, after: State, today: time.Date) -> Bo
     promise = Promise { grower_id: asker_id, giver_id, variety_id, made_on: today, due }
     due >= today and after.promises.get(id) == promise
   })
+}
+
+// ## Promises
+
+pub fn promises_stand(before: State, after: State, actor: Actor, today: time.Date) -> Bool {
+  after.promises.all_changes(before.promises, (id, was, now) => {
+    promise = now else return false
+    old_promise = was else return is_new_gift_for_seed(before, after, id)
+    promise == Promise { ..old_promise, outcome: promise.outcome }
+      and match (old_promise.outcome, promise.outcome) {
+        (:open, :kept(harvest)) =>
+          harvest.on == today and is_new_seed(before, after, promise, harvest)
+        (:open, :released(_)) => actor.is_curator and actor.id != promise.grower_id
+        (:kept(harvest), :open) => not after.listings.has(harvest.listing_id)
+        else => false
+      }
+  })
+}
+
+fn is_new_gift_for_seed(before: State, after: State, request_id: Str) -> Bool {
+  before.requests.get(request_id)?.status == :waiting
+    and after.requests.get(request_id) is some(gift)
+    and gift.status is :given
+    and gift.purpose is :save_seed(_)
+}
+
+fn is_new_seed(before: State, after: State, promise: Promise, harvest: Harvest) -> Bool {
+  not before.listings.has(harvest.listing_id)
+    and after.listings.get(harvest.listing_id) is some(listing)
+    and listing.owner_id == promise.grower_id
+    and listing.variety_id == promise.variety_id
+    and listing.source is :home_saved
+    and listing.year >= promise.made_on.year
 }
 
 // ## How rows agree

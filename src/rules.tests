@@ -4,7 +4,7 @@ import time
 import server/private_rows { Private }
 import server/saved_state
 import ./roles { Role }
-import ./rows { Listing, Status, Variety }
+import ./rows { Listing, Outcome, Release, Status, Variety }
 import ./stock
 
 const today = time.Date { year: 2027, month: 3, day: 1 }
@@ -70,6 +70,7 @@ fn sample() -> State {
   }
 
   db.promises.insert("overdue", promise_by("di", yesterday))
+  db.promises.insert("coras", promise_by("cora", today))
   db
 }
 
@@ -164,6 +165,42 @@ test "a gift for a promise begins that promise" {
   })
 
   expect forgotten.contains("begins that promise")
+}
+
+fn settle(edit db: State, promise_id: Str, outcome: Outcome) {
+  _ = db.promises.update(promise_id, promise => { promise.outcome = outcome })
+}
+
+const stands = "a promise stands until its grower lists new seed or a curator releases it"
+
+test "a promise can't be made up, put off or erased" {
+  anyone = each("ann", "di", "cora")
+  expect broken_by(anyone, db => db.promises.put("bo", promise_by("bo", today))) == stands
+  expect broken_by(anyone, db => db.promises.put("overdue", promise_by("di", today))) == stands
+  expect broken_by(anyone, db => db.promises.remove("overdue")) == stands
+}
+
+fn broken_by_keeping_with(listing: Listing) -> Text {
+  broken_by(listing.owner_id, db => {
+    stock.add_listing(edit db, "new", listing)
+    settle(edit db, "overdue", :kept(Harvest { on: today, listing_id: "new", packets: 2 }))
+  })
+}
+
+test "a promise is kept only by its grower's new, home-saved seed" {
+  seed = Listing { ..beans("di", 2), source: :home_saved, year: 2027 }
+  expect broken_by_keeping_with(seed) == ""
+  expect broken_by_keeping_with(Listing { ..seed, owner_id: "bo" }) == stands
+  expect broken_by_keeping_with(Listing { ..seed, variety_id: "pea" }) == stands
+  expect broken_by_keeping_with(Listing { ..seed, source: :company }) == stands
+  expect broken_by_keeping_with(Listing { ..seed, year: 2026 }) == stands
+}
+
+test "a promise is released only by a curator, and never their own" {
+  released = Outcome.released(Release { on: today, curator_id: "cora", reason: "Hail" })
+  expect broken_by("cora", db => settle(edit db, "overdue", released)) == ""
+  expect broken_by("cora", db => settle(edit db, "coras", released)) == stands
+  expect broken_by(each("ann", "di"), db => settle(edit db, "overdue", released)) == stands
 }
 
 test "a variety's total is the sum of its listings" {

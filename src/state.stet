@@ -103,6 +103,12 @@ pub State is saved_state.Stored {
       rules.gifts_begin_promises(before, after, today),
     )
     proved require kept_promised
+
+    kept_outcomes = tx.keeps_rule(
+      "a promise stands until its grower lists new seed or a curator releases it",
+      rules.promises_stand(before, after, actor, today),
+    )
+    proved require kept_outcomes
   }
 
   // These are about how rows agree, so a new release also tests them on the rows that it finds.

@@ -13,7 +13,7 @@ pub view ListPacketsDialog(variety_id: Text, variety_name: Text, on.close) {
       edits={edit @draft}
       key={variety_id}
       on.submit={
-        await Server.listings.add(variety_id, form)
+        _ = await Server.listings.add(variety_id, form)
         form.reset()
         toasts.show("Your packets are listed.", kind: :success)
         on.close()

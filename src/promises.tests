@@ -1,0 +1,107 @@
+import server/scenarios { TestClient, wait }
+import ./account { joined, signed_in }
+import ./asking { ask_for, promising }
+import ./giving { gift, owe }
+import ./listings { NewListing, list_packets, take_back }
+import ./main { play }
+import ./people { invited }
+import ./records { Progress }
+import ./varieties { add_variety }
+
+// Lists home-saved packets, and returns the listing's id.
+pub fn list_harvest(grower: TestClient, variety_id: Str, packets: Int, year: Int = 2027) -> Text {
+  _ = grower.send(Server.listings.add(variety_id, NewListing {
+    packets,
+    source: :home_saved,
+    year,
+  }))
+
+  copy grower.send(Server.listings.mine())[0].id
+}
+
+pub fn progress_of(grower: TestClient, id: Str) -> Progress {
+  (grower.send(Server.promises.mine()).first_where(it => it.entry.id == id)
+    else never).entry.progress
+}
+
+test "only the grower's own new seed of that variety keeps a promise" with scenarios {
+  play(() => {
+    (bean, pea, ann, bo) =
+      (add_variety("Bean", 3), add_variety("Pea", 3), joined("ann"), joined("bo"))
+    id = owe(bo, ann, bean, "2027-10-01")
+    _ = list_harvest(ann, bean, 5)
+    _ = list_harvest(bo, pea, 5)
+    _ = list_harvest(bo, bean, 5, year: 2026)
+    _ = bo.send(Server.listings.add(bean, NewListing { packets: 5, source: :company, year: 2027 }))
+    expect progress_of(bo, id) is :growing
+    _ = list_harvest(bo, bean, 5)
+    expect progress_of(bo, id) is :kept
+  })
+}
+
+test "one listing keeps one promise, the one that's due first" with scenarios {
+  play(() => {
+    (bean, ann, bo) = (add_variety("Bean", 3), joined("ann"), joined("bo"))
+    (later, sooner) = (owe(bo, ann, bean, "2028-10-01"), owe(bo, ann, bean, "2027-03-02"))
+    wait(24h)  // Seed that's listed on the date itself is on time.
+    _ = list_harvest(bo, bean, 5)
+    expect progress_of(bo, sooner) is :kept and progress_of(bo, later) is :growing
+  })
+}
+
+test "keeping a promise late lifts the bar, unless the seed is taken straight back" with scenarios {
+  play(() => {
+    (bean, pea, ann, bo) =
+      (add_variety("Bean", 3), add_variety("Pea", 3), joined("ann"), joined("bo"))
+    id = owe(bo, ann, bean, "2027-03-02")
+    giving_peas = gift(bo, ask_for(bo, list_packets(ann, pea, 2), promising("2027-10-01")))
+    wait(48h)
+    expect progress_of(bo, id) is :overdue
+    take_back(bo, list_harvest(bo, bean, 1))
+    expect ann.send(giving_peas) fails e and e.message.contains("has an overdue promise")
+    _ = list_harvest(bo, bean, 1)
+    expect progress_of(bo, id) is :kept_late
+    ann.send(giving_peas)
+  })
+}
+
+test "a promise stays kept once its seed has been shared" with scenarios {
+  play(() => {
+    (bean, ann, bo) = (add_variety("Bean", 1), joined("ann"), joined("bo"))
+    id = owe(bo, ann, bean, "2027-10-01")
+    harvest = list_harvest(bo, bean, 5)
+    bo.send(gift(ann, ask_for(ann, harvest, :grow)))
+    take_back(bo, harvest)
+    expect progress_of(bo, id) is :kept
+  })
+}
+
+test "a promise stays kept once its seed has been listed for 90 days" with scenarios {
+  play(() => {
+    (bean, bo) = (add_variety("Bean", 1), joined("bo"))
+    id = owe(bo, joined("ann"), bean, "2027-10-01")
+    harvest = list_harvest(bo, bean, 5)
+    (days, expected) = each((89, Progress.growing), (90, Progress.kept))
+    wait(24h * days)
+    later = signed_in("bo")
+    take_back(later, harvest)
+    expect progress_of(later, id) == expected
+  })
+}
+
+test "only a curator can release a promise, and not their own" with scenarios {
+  play(() => {
+    (bean, ann, (cora, _)) = (add_variety("Bean", 3), joined("ann"), invited("cora", :curator))
+    id = owe(cora, ann, bean, "2027-03-02")
+    wait(48h)
+    releasing = Server.promises.release(id, "Hail took the crop.")
+    expect ann.send(releasing) fails e and e.kind is :forbidden
+    expect cora.send(releasing) fails e
+      and e.message == "Another curator has to release your own promise."
+    signed_in("admin").send(releasing)
+    expect progress_of(cora, id) is :released
+      and not cora.send(Server.asking.standing()).has_overdue
+    expect signed_in("admin").send(releasing) fails e
+      and e.message == "That promise is no longer open."
+  })
+}
