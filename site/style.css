@@ -19,7 +19,9 @@ h2 { font-family: var(--font-heading); font-size: 1.35rem }
 
 /* Rows */
 .list > li > div { overflow-wrap: anywhere }
-.list:empty { display: none }
+.list:empty, .cards:empty { display: none }
+.cards { display: grid; gap: 1rem; padding: 0; list-style: none }
+.tiles { grid-template-columns: repeat(auto-fill, minmax(min(19rem, 100%), 1fr)) }
 .thumb { width: 3rem; height: 3rem; border-radius: 0.6rem }
 .title { font: 700 1.1rem var(--font-heading); color: inherit; text-decoration: none }
 a.title:hover { text-decoration: underline }

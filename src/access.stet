@@ -3,6 +3,7 @@
 import calls
 import server/backend { User }
 import server/private_rows
+import ./records
 import ./roles { Role }
 import ./rows { Address, Listing, Promise, Request, Status, Variety }
 import ./state { State }
@@ -49,6 +50,11 @@ pub fn requests_by(db: State, user: User) -> List<(Text, Request)> {
   db.requests.all_with_key(it => it.asker, user.id).reversed().to_list()
 }
 
+// The requests for the user's packets, oldest first.
+pub fn requests_to(db: State, user: User) -> List<(Text, Request)> {
+  db.requests.all_with_key(it => it.giver, user.id).to_list()
+}
+
 pub fn is_waiting_for(db: State, user: User, listing_id: Str) -> Bool {
   waiting = db.requests.all_with_key(it => it.waiting_for, listing_id).values()
   waiting.any(asked => asked.asker_id == user.id)
@@ -92,6 +98,17 @@ pub fn address(db: State, user: User, request_id: Str) -> Address? {
 }
 
 // ## Promises
+
+// A giver sees all of an asker's promises, but only until the request is answered.
+pub fn askers_promises(db: State, user: User, request_id: Str) -> List<(Text, Promise)> {
+  records.promises_by(db, waiting_request(db, user, request_id, :giver).asker_id)
+}
+
+// After that, they see just the promise that was made for their own gift.
+pub fn promise_for_gift(db: State, user: User, request_id: Str) -> Promise? {
+  saved = try db.promises.get(request_id)
+  if saved.giver_id == user.id { saved } else { none }
+}
 
 // Returns why this curator may not release this promise, or none if they may.
 pub fn release_refusal(curator_id: Str, promise: Promise) -> Str? {

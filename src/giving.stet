@@ -7,14 +7,14 @@ import ../share/scarcity { Obstacle }
 import ./access
 import ./account
 import ./records
-import ./rows { Promise, Request }
+import ./rows { Promise, Request, Variety }
 import ./state { State }
 import ./stock
 
 // What a giver decides on. If the asker changes it first, the giver is asked to look again.
 pub data Offer { key id: Text, purpose: Purpose, message: Text }
 
-fn Offer.new(id: Str, request: Request) -> Offer {
+pub fn Offer.new(id: Str, request: Request) -> Offer {
   Offer { id, purpose: request.purpose, message: request.message }
 }
 
@@ -26,9 +26,7 @@ export mutation give(user: User, edit db: State, edit tx: Tx, seen: Seen<Offer>)
   listing = access.listing(db, user, request.listing_id, :give)
   if listing.variety_id != request.variety_id { panic("a listing's variety never changes") }
   seen.check_unchanged(Offer(id, request))
-  if obstacle_to(db, request, today) is some(obstacle) {
-    fail calls.invalid(explain(db, request, obstacle))
-  }
+  if refusal(db, request, today) is some(reason) { fail calls.invalid(reason) }
 
   db.requests.put(id, request.moved_to(:given, tx.now))
   if request.purpose is :save_seed(due) {
@@ -45,19 +43,21 @@ export mutation give(user: User, edit db: State, edit tx: Tx, seen: Seen<Offer>)
   stock.take_one(edit db, request.listing_id, tx.now)
 }
 
-fn obstacle_to(db: State, request: Request, today: time.Date) -> Obstacle? {
-  scarcity.obstacle(
+// Returns why this request can't be given a packet today, or none if it can.
+pub fn refusal(db: State, request: Request, today: time.Date) -> Text? {
+  variety = access.variety(db, request.variety_id)
+  obstacle = try scarcity.obstacle(
     stock.packets_left(db, request.variety_id),
-    access.variety(db, request.variety_id).scarce_level,
+    variety.scarce_level,
     request.purpose,
     records.has_overdue(db, request.asker_id, today),
     today,
   )
+
+  explain(obstacle, variety, account.name_of(db, request.asker_id))
 }
 
-fn explain(db: State, request: Request, obstacle: Obstacle) -> Text {
-  asker = account.name_of(db, request.asker_id)
-  variety = access.variety(db, request.variety_id)
+fn explain(obstacle: Obstacle, variety: Variety, asker: Str) -> Text {
   too_few = "This gift would leave {variety.name} below its scarce level of {variety.scarce_level}"
   match obstacle {
     :date_has_passed =>

@@ -2,6 +2,7 @@
 import calls { Edit, Seen }
 import time
 import server/backend { Tx, User }
+import ../share/crops { Crop }
 import ./access
 import ./account
 import ./promises
@@ -19,6 +20,7 @@ pub data ShownListing {
   key id: Text,
   variety_id: Text,
   variety_name: Text,
+  crop: Crop,
   owner_name: Text,
   count: Count,
   source: Source,
@@ -31,10 +33,12 @@ pub data ShownListing {
 fn Count.new(listing: Listing) -> Count { Count { packets: listing.packets, note: listing.note } }
 
 fn shown(db: State, user: User, id: Str, listing: Listing) -> ShownListing {
+  variety = access.variety(db, listing.variety_id)
   ShownListing {
     id,
     variety_id: listing.variety_id,
-    variety_name: access.variety(db, listing.variety_id).name,
+    variety_name: variety.name,
+    crop: variety.crop,
     owner_name: account.name_of(db, listing.owner_id),
     count: Count(listing),
     source: listing.source,

@@ -6,6 +6,7 @@ import ./layout { Porch }
 import ./account_screen
 import ./catalog_screen
 import ./garden_screen
+import ./packets_screen
 import ./people_screen
 import ./reset_screens
 import ./sign_in { SignInForm }

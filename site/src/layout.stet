@@ -5,6 +5,7 @@ import router
 import widgets/dialog
 import widgets/toasts
 import ../../src/account
+import ../../src/inbox
 import ./sign_in { SignInAgain }
 
 // Goes around every screen.
@@ -38,6 +39,7 @@ pub view Porch(children: view()) in Layout {
 pub view Shell(children: view()) in Layout {
   live name = await Server.account.my_name()
   live is_curator = await Server.account.is_curator()
+  live to_do = await Server.inbox.to_do()
 
   task live { await Server.follow_changes() }
 
@@ -48,8 +50,17 @@ pub view Shell(children: view()) in Layout {
         <NavLink href="/" sections={["", "varieties"]}>
           <Icon name={icons.library_big}/>"Varieties"
         </NavLink>
+        <NavLink href="/packets" sections={["packets"]}>
+          <Icon name={icons.package_open}/>"My packets"
+          if @to_do.to_answer_or_mail > 0 {
+            <span class="badge primary" title="To answer or mail">{@to_do.to_answer_or_mail}</span>
+          }
+        </NavLink>
         <NavLink href="/garden" sections={["garden"]}>
           <Icon name={icons.sprout}/>"My garden"
+          if @to_do.overdue > 0 {
+            <span class="badge danger" title="Overdue promises">{@to_do.overdue}</span>
+          }
         </NavLink>
         if @is_curator {
           <NavLink href="/people" sections={["people"]}><Icon name={icons.users}/>"People"</NavLink>

@@ -1,0 +1,79 @@
+// A giver's screen: the requests for their packets, what they have listed, and what they've given.
+import locale
+import ../../src/inbox { Gift }
+import ../../src/listings { ShownListing }
+import ./crop_art { CropArt }
+import ./giving_cards { MailingCard, RequestCard }
+import ./layout { Empty, Shell }
+import ./listing_parts { ListingButtons, ListingFacts }
+import ./record { ProgressBadge }
+
+view PacketsScreen() at "/packets" in Shell {
+  live waiting = await Server.inbox.waiting()
+  live gifts = await Server.inbox.gifts()
+  live listed = await Server.listings.mine()
+  live to_mail = @gifts.filter(gift => gift.address is not none)
+  live mailed = @gifts.filter(gift => gift.address is none)
+
+  <title>"My packets"</title>
+  <header>
+    <hgroup><h1>"My packets"</h1><p>"What you have to spare, and who has asked for it."</p></hgroup>
+  </header>
+  if not @to_mail.is_empty() {
+    <section id="to-mail">
+      <h2>"To mail"</h2>
+      <ul class="cards tiles">
+        for gift in @to_mail { <MailingCard gift={gift}/> }
+      </ul>
+    </section>
+  }
+  <section id="waiting">
+    <h2>"Waiting for your answer"</h2>
+    if @waiting.is_empty() { <p class="muted">"Nobody is waiting for you."</p> }
+    <ul class="cards">
+      for request in @waiting key request.offer.id { <RequestCard request={request}/> }
+    </ul>
+  </section>
+  <section id="listed">
+    <h2>"Listed"</h2>
+    if @listed.is_empty() {
+      <Empty title="You have no packets listed">
+        <a href="/">"Find a variety that you can spare"</a>
+      </Empty>
+    }
+    <ul class="list">
+      for listing in @listed { <ListedRow listing={listing}/> }
+    </ul>
+  </section>
+  if not @mailed.is_empty() {
+    <section id="given">
+      <h2>"Given"</h2>
+      <ul class="list">
+        for gift in @mailed { <GivenRow gift={gift}/> }
+      </ul>
+    </section>
+  }
+}
+
+view ListedRow(listing: ShownListing) {
+  <li>
+    <CropArt crop={listing.crop} class="thumb"/>
+    <div>
+      <a class="title" href="/varieties/{listing.variety_id}">{listing.variety_name}</a>
+      <ListingFacts listing={listing}/>
+    </div>
+    <ListingButtons listing={listing} name="your {listing.year} {listing.variety_name}"/>
+  </li>
+}
+
+view GivenRow(gift: Gift) {
+  <li>
+    <CropArt crop={gift.variety.crop} class="thumb"/>
+    <div>
+      <a class="title" href="/varieties/{gift.variety.id}">{gift.variety.name}</a>
+      <small>"Mailed to {gift.asker_name} on {locale.moment_date(gift.since)}"</small>
+      if gift.promise is some(promise) { <small>{record.dates(promise)}</small> }
+    </div>
+    if gift.promise is some(promise) { <ProgressBadge progress={promise.progress}/> }
+  </li>
+}

@@ -1,0 +1,78 @@
+// What a giver sees: the requests for their packets, and the gifts that they've made.
+import time
+import server/backend { Now, User }
+import ./access
+import ./account
+import ./giving { Offer }
+import ./records { Entry }
+import ./rows { Request }
+import ./state { State }
+import ./varieties { Summary }
+
+pub data Waiting {
+  offer: Offer,
+  variety: Summary,
+  seed_year: Int,  // This tells the giver which of their listings it's for.
+  asker_name: Text,
+  asked_at: Moment,
+  record: List<Entry>,
+  obstacle: Text?,  // why it can't be given today
+}
+
+pub data Gift {
+  key id: Text,
+  variety: Summary,
+  asker_name: Text,
+  since: Moment,
+  address: Text?,  // until it's mailed
+  promise: Entry?,
+}
+
+// The oldest comes first, after any that can't be given today have been moved to the end.
+export query waiting(user: User, now: Now, db: State) -> List<Waiting> {
+  today = time.date(now)
+  access.requests_to(db, user)
+    .filter(((_, request)) => request.status is :waiting)
+    .map(((id, request)) => Waiting {
+      offer: Offer(id, request),
+      variety: varieties.summary(db, request.variety_id),
+      seed_year: access.listing(db, user, request.listing_id, :give).year,
+      asker_name: account.name_of(db, request.asker_id),
+      asked_at: request.asked_at,
+      record: access.askers_promises(db, user, id)
+        .map(((promise_id, promise)) => records.entry(db, promise_id, promise, today)),
+      obstacle: giving.refusal(db, request, today),
+    })
+    .sorted_by(request => request.obstacle is not none)
+}
+
+// The most recent comes first.
+export query gifts(user: User, now: Now, db: State) -> List<Gift> {
+  access.requests_to(db, user)
+    .filter(((_, request)) => request.status is :given | :mailed)
+    .map(((id, request)) => gift(db, user, id, request, time.date(now)))
+    .sorted_by(it => -it.since.ms())
+}
+
+fn gift(db: State, user: User, id: Str, request: Request, today: time.Date) -> Gift {
+  Gift {
+    id,
+    variety: varieties.summary(db, request.variety_id),
+    asker_name: account.name_of(db, request.asker_id),
+    since: request.since,
+    address: access.address(db, user, id),
+    promise: access.promise_for_gift(db, user, id)
+      .map(promise => records.entry(db, id, promise, today)),
+  }
+}
+
+// The numbers that the navigation shows.
+pub data ToDo { to_answer_or_mail: Int, overdue: Int }
+
+export query to_do(user: User, now: Now, db: State) -> ToDo {
+  ToDo {
+    to_answer_or_mail: access.requests_to(db, user)
+      .count(((_, it)) => it.status is :waiting | :given),
+    overdue: records.promises_by(db, user.id).count(((_, it)) => it.is_overdue(time.date(now))),
+  }
+}

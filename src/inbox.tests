@@ -1,0 +1,70 @@
+import test_tabs { css }
+import server/scenarios { wait }
+import ./account { joined, signed_in }
+import ./asking { ask_for, promising }
+import ./giving { owe }
+import ./listings { list_packets }
+import ./main { play }
+import ./promises { list_harvest }
+import ./varieties { add_variety }
+
+test "a giver gives one packet and mails it, and declines another request"
+    with scenarios, test_tabs {
+  play(() => {
+    (bean, ann, bo, cy) = (add_variety("Bean", 3), joined("ann"), joined("bo"), joined("cy"))
+    tab = ann.open_tab("/packets")
+    expect tab.is_visible("Nobody is waiting for you.")
+      and tab.is_visible("You have no packets listed")
+    beans = list_packets(ann, bean, 2)
+    _ = (ask_for(cy, beans, :grow), ask_for(bo, beans, promising("2027-10-01")))
+    tab.reload()
+    expect tab.texts(css("nav .badge")) == ["2"] and not tab.screen().contains("7 Elm Row")
+    expect tab.texts(css(".request h3")) == ["bo asks for Bean", "cy asks for Bean"]
+    expect tab.texts(css(".request .purpose")) == ["Promises seed by Oct 1, 2027", "Simply to grow"]
+    expect tab.has_text(css(".request .alert"), "cy hasn't promised seed")
+    expect not tab.is_visible("Give Bean to cy")
+
+    tab.click("Give Bean to bo")
+    tab.click("Give it")
+    expect tab.texts(css("#to-mail address")) == ["7 Elm Row"]
+    expect tab.texts(css("#listed .facts")) == ["1 packet · packed by the company for 2024"]
+    expect tab.is_visible("1 packet left in all, scarce at 3")
+    tab.click("Decline cy's request for Bean")
+    tab.click("Decline it")
+    expect tab.texts(css("nav .badge")) == ["1"]
+    tab.click("Mark Bean for bo as mailed")
+    tab.click("Yes, it's mailed")
+    expect not tab.screen().contains("7 Elm Row") and tab.count(css("nav .badge")) == 0
+    expect tab.texts(css("#given small")) == ["Mailed to bo on Mar 1, 2027", "Due Oct 1, 2027"]
+    expect bo.open_tab("/garden").is_visible("ann mailed it on Mar 1, 2027")
+    expect cy.open_tab("/garden").is_visible("ann declined on Mar 1, 2027")
+  })
+}
+
+test "a giver sees the asker's kept and overdue promises, and nobody else's"
+    with scenarios, test_tabs {
+  play(() => {
+    (ann, bo, cy) = (joined("ann"), joined("bo"), joined("cy"))
+    [beet, corn, dill, kale, leek, okra] =
+      ["Beet", "Corn", "Dill", "Kale", "Leek", "Okra"].map(name => add_variety(name, 3)) else never
+    _ = (
+      owe(bo, cy, beet, "2027-03-02"),
+      owe(bo, cy, corn, "2027-09-01"),
+      owe(bo, cy, dill, "2027-03-03"),
+    )
+    _ = (owe(bo, cy, kale, "2027-10-01"), owe(ann, cy, kale, "2027-03-02"))
+    signed_in("admin").send(Server.promises.release(owe(bo, cy, leek, "2027-11-01"), "Illness"))
+    wait(72h)
+    _ = (list_harvest(bo, beet, 4), list_harvest(bo, corn, 1))
+    _ = ask_for(bo, list_packets(ann, okra, 3), promising("2027-10-01"))
+
+    tab = ann.open_tab("/packets")
+    expect tab.texts(css(".tally .badge")) == ["2 kept (1 late)", "1 overdue", "1 growing"]
+    expect tab.texts(css(".record .variety")) == ["Dill", "Kale", "Beet", "Corn", "Leek"]
+    expect tab.texts(css(".record li .badge"))
+      == ["Overdue", "Growing", "Kept late", "Kept", "Released"]
+    expect tab.is_visible("Due Mar 2, 2027, listed 4 packets Mar 4, 2027")
+    expect tab.has_text(css(".request .alert"), "bo has an overdue promise")
+    expect not ann.post_call(Server.inbox.waiting()).contains("Illness")
+  })
+}
