@@ -1,7 +1,7 @@
 // The spare packets that members have listed.
 import calls { Edit, Seen }
 import time
-import server/backend { Tx, User }
+import server/backend { Now, Tx, User }
 import ../share/crops { Crop }
 import ./access
 import ./account
@@ -28,11 +28,13 @@ pub data ShownListing {
   is_mine: Bool,
   is_asked_for: Bool,  // by this user, who is still waiting
   may_take_down: Bool,
+  holds_promise: Bool,  // whether taking it down would reopen a promise, for those who may
 }
 
 fn Count.new(listing: Listing) -> Count { Count { packets: listing.packets, note: listing.note } }
 
-fn shown(db: State, user: User, id: Str, listing: Listing) -> ShownListing {
+fn shown(db: State, user: User, id: Str, listing: Listing, now: Moment) -> ShownListing {
+  may_take_down = access.listing_refusal(user, listing, :take_down) is none
   variety = access.variety(db, listing.variety_id)
   ShownListing {
     id,
@@ -45,19 +47,23 @@ fn shown(db: State, user: User, id: Str, listing: Listing) -> ShownListing {
     year: listing.year,
     is_mine: access.listing_refusal(user, listing, :change) is none,
     is_asked_for: access.is_waiting_for(db, user, id),
-    may_take_down: access.listing_refusal(user, listing, :take_down) is none,
+    may_take_down,
+    holds_promise: may_take_down
+      and promises.resting_on(db, id, listing, time.date(now)) is not none,
   }
 }
 
 // The freshest seed comes first.
-export query of_variety(user: User, db: State, variety_id: Text) -> List<ShownListing> {
+export query of_variety(user: User, now: Now, db: State, variety_id: Text) -> List<ShownListing> {
   found = db.listings.all_with_key(it => it.variety, variety_id).to_list()
-  found.map(((id, listing)) => shown(db, user, id, listing)).sorted_by(listing => -listing.year)
+  found
+    .map(((id, listing)) => shown(db, user, id, listing, now))
+    .sorted_by(listing => -listing.year)
 }
 
-export query mine(user: User, db: State) -> List<ShownListing> {
+export query mine(user: User, now: Now, db: State) -> List<ShownListing> {
   found = db.listings.all_with_key(it => it.owner, user.id).reversed().to_list()
-  found.map(((id, listing)) => shown(db, user, id, listing))
+  found.map(((id, listing)) => shown(db, user, id, listing, now))
 }
 
 // Returns whether the listing has kept one of the member's promises.

@@ -1,3 +1,4 @@
+import test_tabs { css }
 import server/scenarios { TestClient, wait }
 import ./account { joined, signed_in }
 import ./asking { ask_for, promising }
@@ -103,5 +104,41 @@ test "only a curator can release a promise, and not their own" with scenarios {
       and not cora.send(Server.asking.standing()).has_overdue
     expect signed_in("admin").send(releasing) fails e
       and e.message == "That promise is no longer open."
+  })
+}
+
+// ## Through the page
+
+test "a grower sees what's due, and keeps a promise from their garden" with scenarios, test_tabs {
+  play(() => {
+    (bean, pea, ann, bo) =
+      (add_variety("Bean", 3), add_variety("Pea", 3), joined("ann"), joined("bo"))
+    _ = (
+      owe(bo, ann, pea, "2027-03-31"),
+      owe(bo, ann, bean, "2027-03-02"),
+      owe(ann, bo, bean, "2027-09-01"),
+    )
+    wait(72h)
+    tab = bo.open_tab("/varieties/{bean}")
+    expect tab.is_visible("2 promises of new seed")
+    tab.visit("/garden")
+    expect tab.texts(css("#promises .dates"))
+      == ["Due Mar 2, 2027 · 2 days ago", "Due Mar 31, 2027 · 27 days to go"]
+    expect tab.texts(css(".tally .badge")) == ["0 kept", "1 overdue", "1 growing"]
+    expect tab.texts(css("nav .badge.danger")) == ["1"]
+      and tab.has_text(css("main > .alert"), "overdue")
+
+    tab.click("List your Bean seed")
+    tab.type("Packets", "6")
+    tab.type("Year harvested", "2027")
+    tab.click("List them")
+    expect tab.is_visible("You've kept your promise. Thank you!")
+    expect tab.texts(css(".tally .badge")) == ["1 kept (1 late)", "0 overdue", "1 growing"]
+    expect tab.count(css("nav .badge.danger")) == 0 and tab.count(css("main > .alert")) == 0
+
+    tab.visit("/varieties/{bean}")
+    expect tab.is_visible("6 packets left") and tab.is_visible("1 promise of new seed")
+    tab.click("Take down bo's 2027 packets")
+    expect tab.has_text(css("dialog"), "That promise will be open again.")
   })
 }

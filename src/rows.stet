@@ -122,8 +122,11 @@ pub data Promise {
 
 pub fn Promise.is_overdue(self, today: time.Date) -> Bool { @outcome is :open and today > @due }
 
-pub data PromiseIndexes { grower: store.Index<Text> }
+pub data PromiseIndexes { grower: store.Index<Text>, open_for: store.Index<Text> }
 
 pub PromiseIndexes is store.Indexes<Text, Promise> {
-  fn add_keys(edit self, _id: Text, promise: Promise) { @grower.add(promise.grower_id) }
+  fn add_keys(edit self, _id: Text, promise: Promise) {
+    @grower.add(promise.grower_id)
+    if promise.outcome is :open { @open_for.add(promise.variety_id) }
+  }
 }

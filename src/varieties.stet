@@ -34,6 +34,7 @@ pub data Summary {
   scarce_level: ScarceLevel,
   packets_left: Int,
   supply: Supply,
+  open_promises: Int,
 }
 
 export query catalog(_user: User, db: State) -> List<Summary> {
@@ -45,7 +46,8 @@ pub fn summary(db: State, id: Str) -> Summary {
   Variety { name, crop, last_sold, scarce_level, .. } = access.variety(db, id)
   packets_left = stock.packets_left(db, id)
   supply = scarcity.supply(packets_left, scarce_level)
-  Summary { id, name, crop, last_sold, scarce_level, packets_left, supply }
+  open_promises = db.promises.count_by(it => it.open_for, id)
+  Summary { id, name, crop, last_sold, scarce_level, packets_left, supply, open_promises }
 }
 
 pub data Profile { summary: Summary, details: Details, may_edit: Bool, may_remove: Bool }

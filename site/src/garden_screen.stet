@@ -1,11 +1,15 @@
-// What a member has asked for.
+// What a member has asked for, and what they have promised in return.
 import ../../src/asking
+import ../../src/promises
 import ./layout { Empty, Shell }
+import ./promise_rows { PromiseRow }
+import ./record { Tally }
 import ./request_rows { RequestRow }
 
 view GardenScreen() at "/garden" in Shell {
   live requests = await Server.asking.mine()
   live standing = await Server.asking.standing()
+  live promised = await Server.promises.mine()
   live current = @requests.filter(request => request.status is :waiting | :given)
   live earlier = @requests.filter(request => request.status is not (:waiting | :given))
 
@@ -16,6 +20,22 @@ view GardenScreen() at "/garden" in Shell {
       <p>"The packets that you've asked for, and the seed that you've promised."</p>
     </hgroup>
   </header>
+  if @standing.has_overdue {
+    <p class="alert danger">
+      "You have an overdue promise, so you can't be given scarce packets. Listing the seed puts that right, even late. If the crop failed, ask a curator to release you."
+    </p>
+  }
+  <section id="promises">
+    <header><h2>"Promises"</h2><Tally entries={@promised.map(promise => promise.entry)}/></header>
+    if @promised.is_empty() {
+      <p class="muted">"When you're given a packet for a promise of seed, it's shown here."</p>
+    }
+    <ul class="list">
+      for promise in @promised key promise.entry.id {
+        <PromiseRow promise={promise} today={@standing.today}/>
+      }
+    </ul>
+  </section>
   <section id="requests">
     <h2>"Requests"</h2>
     if @current.is_empty() {

@@ -3,23 +3,42 @@ import editing { Draft }
 import widgets/dialog
 import widgets/toasts
 import ../../src/listings { NewListing, ShownListing }
+import ../../src/records { Entry }
+import ../../src/rows { Source }
 import ./layout { Field, LongField }
 
-pub view ListPacketsDialog(variety_id: Text, variety_name: Text, on.close) {
-  var draft = Draft<NewListing>.blank().preset((edit new) => new.source.set(:company))
+// `owed` is the member's open promise for this variety, if they have one.
+pub view ListPacketsDialog(
+  variety_id: Text,
+  variety_name: Text,
+  source: Source,
+  owed: Entry?,
+  on.close,
+) {
+  var draft = Draft<NewListing>.blank().preset((edit new) => new.source.set(source))
 
   <dialog.Dialog aria-label="List {variety_name}" on.close={on.close()}>
     <form
       edits={edit @draft}
       key={variety_id}
       on.submit={
-        _ = await Server.listings.add(variety_id, form)
+        has_kept_promise = await Server.listings.add(variety_id, form)
         form.reset()
-        toasts.show("Your packets are listed.", kind: :success)
+        thanks = if has_kept_promise {
+          "You've kept your promise. Thank you!"
+        } else {
+          "Your packets are listed."
+        }
+        toasts.show(thanks, kind: :success)
         on.close()
       }
     >
       <h2>"List {variety_name}"</h2>
+      if owed is some(promise) {
+        <p class="alert primary">
+          "Seed that you've saved yourself, in {promise.made_on.year} or later, keeps your promise."
+        </p>
+      }
       <fieldset class="choices">
         <legend>"Where is the seed from?"</legend>
         <label>

@@ -22,7 +22,12 @@ pub view ListingButtons(listing: ShownListing, name: Str) {
 
   fn take_down() {
     question = "Take down {packets(listing.count.packets)} of {listing.variety_name}?"
-    detail = "They'll no longer count toward the variety's total."
+    detail = if listing.holds_promise {
+      "These kept a promise, and nobody has had one yet. That promise will be open again."
+    } else {
+      "They'll no longer count toward the variety's total."
+    }
+
     if await dialog.confirm(
       question,
       detail: detail,

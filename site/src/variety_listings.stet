@@ -3,13 +3,19 @@ import avatar { Avatar }
 import icons { Icon }
 import ../../src/asking { Standing }
 import ../../src/listings { ShownListing }
+import ../../src/records { Entry }
 import ../../src/varieties { Summary }
 import ./layout { Empty }
 import ./listing_forms { ListPacketsDialog }
 import ./listing_parts { ListingButtons, ListingFacts }
 import ./request_forms { AskDialog }
 
-pub view VarietyListings(variety: Summary, listings: [ShownListing], standing: Standing) {
+pub view VarietyListings(
+  variety: Summary,
+  listings: [ShownListing],
+  standing: Standing,
+  owed: Entry?,
+) {
   live may_ask = not listings.any(listing => listing.is_asked_for)
   var is_listing = false
 
@@ -31,6 +37,8 @@ pub view VarietyListings(variety: Summary, listings: [ShownListing], standing: S
     <ListPacketsDialog
       variety_id={variety.id}
       variety_name={variety.name}
+      source={if owed is none { :company } else { :home_saved }}
+      owed={owed}
       on.close={@is_listing = false}
     />
   }

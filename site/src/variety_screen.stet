@@ -12,11 +12,15 @@ import ./variety_listings { VarietyListings }
 import ./wording { packets }
 import ../../src/listings
 import ../../src/asking
+import ../../src/promises
 
 view VarietyScreen(id: Text) at "/varieties/{id}" in Shell {
   live profile = await Server.varieties.profile(id)
   live listings = await Server.listings.of_variety(id)
   live standing = await Server.asking.standing()
+  live promised = await Server.promises.mine()
+  live owed =
+    @promised.map(it => it.entry).first_where(it => it.variety_id == id and it.settled_on is none)
   live details = @profile.details
 
   <title>{@details.name}</title>
@@ -33,7 +37,12 @@ view VarietyScreen(id: Text) at "/varieties/{id}" in Shell {
   </div>
   <div class="columns">
     <section class="wide">
-      <VarietyListings variety={@profile.summary} listings={@listings} standing={@standing}/>
+      <VarietyListings
+        variety={@profile.summary}
+        listings={@listings}
+        standing={@standing}
+        owed={@owed}
+      />
     </section>
     <aside class="stack">
       <SupplyCard variety={@profile.summary}/>
@@ -55,6 +64,12 @@ view SupplyCard(variety: Summary) {
     <Gauge variety={variety}/>
     <small class="muted">"Scarce at {variety.scarce_level} or fewer"</small>
     <p>{supply.explanation(variety)}</p>
+    if variety.open_promises > 0 {
+      <p class="row coming">
+        <Icon name={icons.handshake}/>
+        "{variety.open_promises.with_noun("promise", "promises")} of new seed"
+      </p>
+    }
   </div>
 }
 
