@@ -142,3 +142,42 @@ test "a grower sees what's due, and keeps a promise from their garden" with scen
     expect tab.has_text(css("dialog"), "That promise will be open again.")
   })
 }
+
+test "a curator sees what's in danger, and releases an overdue promise" with scenarios, test_tabs {
+  play(() => {
+    (ann, bo) = (joined("ann"), joined("bo"))
+    [bean, corn, dill, pea] =
+      ["Bean", "Corn", "Dill", "Pea"].map(name => add_variety(name, 3)) else never
+    _ = (
+      owe(ann, bo, corn, "2027-04-01"),
+      owe(bo, ann, pea, "2027-09-01"),
+      owe(bo, ann, bean, "2027-03-02"),
+    )
+    _ = (list_harvest(ann, corn, 7), list_packets(ann, bean, 3), list_packets(ann, dill, 2))
+    wait(72h)
+    expect bo.open_tab("/curator").count(css(".stats")) == 0
+    expect bo.send(Server.promises.everyones()) fails e and e.kind is :forbidden
+
+    tab = signed_in("admin").open_tab("/curator")
+    expect tab.texts(css(".stats dd")) == ["2", "1", "1", "7"]
+    expect tab.texts(css("tbody td")).chunks(6).map(cells => cells.join(" | ")) == [
+      "Pea | Bean | None left | 0 | 3 | 1",
+      "Dill | Bean | Scarce | 2 | 3 | 0",
+      "Bean | Bean | Scarce | 3 | 3 | 1",
+      "Corn | Bean | Available | 7 | 3 | 0",
+    ]
+
+    tab.click("All promises")
+    expect tab.texts(css("tbody td")).chunks(6).map(cells => cells[..5].join(" | ")) == [
+      "bo | Bean | ann | Mar 2, 2027 | Overdue",
+      "bo | Pea | ann | Sep 1, 2027 | Growing",
+      "ann | Corn | bo | Apr 1, 2027 | Kept",
+    ]
+    expect not tab.is_visible("Release ann from Corn")
+    tab.click("Release bo from Bean")
+    tab.type("Reason", "Deer ate the lot.")
+    tab.click("Release the promise")
+    expect tab.texts(css("tbody .badge")) == ["Growing", "Kept", "Released"]
+    expect bo.open_tab("/garden").is_visible("Deer ate the lot.")
+  })
+}

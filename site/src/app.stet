@@ -5,6 +5,7 @@ import site
 import ./layout { Porch }
 import ./account_screen
 import ./catalog_screen
+import ./curator_screen
 import ./garden_screen
 import ./packets_screen
 import ./people_screen

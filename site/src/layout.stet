@@ -63,6 +63,9 @@ pub view Shell(children: view()) in Layout {
           }
         </NavLink>
         if @is_curator {
+          <NavLink href="/curator" sections={["curator"]}>
+            <Icon name={icons.clipboard_list}/>"Desk"
+          </NavLink>
           <NavLink href="/people" sections={["people"]}><Icon name={icons.users}/>"People"</NavLink>
         }
       </nav>

@@ -1,0 +1,92 @@
+// Everyone's promises, with the overdue ones first, and the form that releases one.
+import fields
+import locale
+import time
+import extra/data_table { DataTable, FilterOption, column }
+import widgets/dialog
+import ../../src/promises { ShownPromise }
+import ../../src/records { Progress }
+import ./layout { LongField }
+import ./record { ProgressBadge, progress_label }
+
+data Row {
+  id: Text,
+  grower: Text,
+  variety: Text,
+  giver: Text,
+  due: time.Date,
+  progress: Progress,
+  reason: Text,
+  may_release: Bool,
+}
+
+Row is fields.Fields
+
+fn Row.new(promise: ShownPromise) -> Row {
+  Row {
+    id: promise.entry.id,
+    grower: promise.grower_name,
+    variety: promise.entry.variety_name,
+    giver: promise.giver_name,
+    due: promise.entry.due,
+    progress: promise.entry.progress,
+    reason: promise.release_reason else "",
+    may_release: promise.may_release,
+  }
+}
+
+pub view PromiseTable(promised: [ShownPromise]) {
+  live options = Progress.all.map(it => FilterOption { value: it.name, label: progress_label(it) })
+  live columns = [
+    column("grower", "Grower"),
+    column("variety", "Variety"),
+    column("giver", "Given by"),
+    column("due", "Due"),
+    column("progress", "Status", filter: true, options: @options),
+    data_table.actions_column("Release", width: 110),
+  ]
+  live rows = promised.map(it => Row(it)).sorted_by(row => (Int(row.progress), row.due))
+  live table = data_table.table(@rows, row => row.id, @columns)
+  var releasing: Row? = none
+
+  <DataTable table={@table} label="Promises" empty="Nobody has promised seed yet.">
+    view cell(row, field) {
+      match field {
+        "due" => "{locale.date(row.due)}"
+        "progress" => <span title={row.reason}><ProgressBadge progress={row.progress}/></span>
+        "actions" => if row.may_release {
+          <button
+            class="small"
+            aria-label="Release {row.grower} from {row.variety}"
+            on.click={@releasing = row}
+          >
+            "Release"
+          </button>
+        }
+        else => "{@table.cell_text(row, field)}"
+      }
+    }
+  </DataTable>
+  if @releasing is some(row) { <ReleaseDialog row={row} on.close={@releasing = none}/> }
+}
+
+view ReleaseDialog(row: Row, on.close) {
+  <dialog.Dialog aria-label="Release a promise" on.close={on.close()}>
+    <form
+      key={row.id}
+      on.submit={
+        await Server.promises.release(row.id, form)
+        on.close()
+      }
+    >
+      <h2>"Release {row.grower} from {row.variety}?"</h2>
+      <p>"The promise will count as neither kept nor overdue. This can't be undone."</p>
+      <LongField label="Reason" name="reason" placeholder="Hail took the crop." required autofocus/>
+      <p class="hint">"Only {row.grower} and the curators see the reason."</p>
+      <footer>
+        <button type="button" on.click={on.close()}>"Cancel"</button>
+        <button class="primary">"Release the promise"</button>
+      </footer>
+    </form>
+  </dialog.Dialog>
+}
