@@ -17,6 +17,7 @@ test "each route keeps users apart" with scenarios {
     :shared("/_calls/varieties/catalog"),
     :shared("/_calls/varieties/profile"),
     :shared("/_calls/listings/of_variety"),
+    :shared("/_calls/history/of_variety"),
     :shared_input("/_calls/listings/add", "variety_id"),
     :shared_input("/_calls/asking/ask", "listing_id"),
     :shared_table("totals"),

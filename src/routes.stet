@@ -5,6 +5,7 @@ import ./account
 import ./account_mail
 import ./asking
 import ./giving
+import ./history
 import ./inbox
 import ./listings
 import ./people
@@ -25,6 +26,7 @@ pub fn add(edit router: backend.Router) {
   account.add_routes(edit router)
   asking.add_routes(edit router)
   giving.add_routes(edit router)
+  history.add_routes(edit router)
   inbox.add_routes(edit router)
   listings.add_routes(edit router)
   people.add_routes(edit router)

@@ -62,6 +62,12 @@ pub ListingIndexes is store.Indexes<Text, Listing> {
   }
 }
 
+// An owner takes their packets back, and a curator takes them down.
+pub type Cause = listed | harvested | recounted | given | taken_back | taken_down
+
+// A change to a variety's total, and the total that it left.
+pub data Movement { at: Moment, owner_id: Text, cause: Cause, change: Int, total: Int }
+
 // ## Requests
 
 pub type Address = Text

@@ -4,7 +4,7 @@ import time
 import server/private_rows { Private }
 import server/saved_state
 import ./roles { Role }
-import ./rows { Listing, Outcome, Release, Status, Variety }
+import ./rows { Listing, Movement, Outcome, Release, Status, Variety }
 import ./stock
 
 const today = time.Date { year: 2027, month: 3, day: 1 }
@@ -63,6 +63,14 @@ fn sample() -> State {
   var db = State {}
   db.varieties.insert("bean", bean)
   stock.add_listing(edit db, "anns", beans("ann", 3))
+  db.history.insert(("bean", "1"), Movement {
+    at: now,
+    owner_id: "ann",
+    cause: :listed,
+    change: 3,
+    total: 3,
+  })
+
   db.requests.insert("bo", request_by("bo"))
   db.requests.insert("declined", request_by("bo").moved_to(:declined, now))
   for (name, due) in [("cy", today), ("di", today), ("ed", yesterday)] {
@@ -213,4 +221,9 @@ test "a variety that has been listed is in the catalog" {
   expect broken_by("ann", db => stock.add_listing(edit db, "more", stray))
     .contains("in the catalog")
   expect broken_by("cora", db => db.varieties.remove("bean")).contains("in the catalog")
+}
+
+test "history is never rewritten" {
+  expect broken_by(each("ann", "cora"), db => db.history.remove(("bean", "1")))
+    == "history is never rewritten"
 }

@@ -5,10 +5,11 @@ import server/members
 import server/private_rows { Private }
 import server/saved_state
 import server/store
+import ./history
 import ./roles { Role }
 import ./rows {
-  Address, Listing, ListingIndexes, Promise, PromiseIndexes, Request, RequestIndexes, UserName,
-  Variety, VarietyIndexes,
+  Address, Listing, ListingIndexes, Movement, Promise, PromiseIndexes, Request, RequestIndexes,
+  UserName, Variety, VarietyIndexes,
 }
 import ./rules
 
@@ -23,6 +24,7 @@ pub type State {
 
   // The packets left across all members, by the id of each variety that has ever been listed.
   pub totals: store.Table<Text, Size> = store.Table(),
+  pub history: store.Table<(Text, Text), Movement> = store.Table(),  // by variety, oldest first
   pub requests: Requests = store.Table(),
 
   // Where to mail each request's packet, by the request's id. Only access.address can read one.
@@ -50,17 +52,33 @@ pub State is saved_state.Stored {
   keeps_jobs = true
   staff_role = Role.curator.rank()  // The lowest rank for an export that takes `Staff`.
 
+  fn add_to_change(before: State, edit after: State, edit tx: saved_state.Tx) {
+    history.add_movements(before, edit after, edit tx)
+  }
+
   // This runs after every change, whichever mutation, job or sign-up made it. If a rule is broken,
   // nothing is saved. Each `proved require` has `stet prove` show that no change can break one.
   fn rules(before: State, after: State, edit tx: saved_state.Tx) {
     // A new table won't compile until it's listed here, as a reminder to give it a rule.
-    State { names, varieties: _, listings: _, totals: _, requests: _, addresses: _, promises: _ } =
-      after
+    State {
+      names,
+      varieties: _,
+      listings: _,
+      totals: _,
+      history: _,
+      requests: _,
+      addresses: _,
+      promises: _,
+    } = after
+
     actor = rules.Actor { id: tx.user_id, is_curator: tx.role >= Role.curator.rank() }
     today = time.date(tx.now)
 
     only_own_name = names.all_changes(before.names, (member_id, _, _) => member_id == tx.user_id)
     tx.guard_rule("only a curator can set someone else's name", only_own_name or actor.is_curator)
+
+    is_history_fixed = after.history.all_old_rows(before.history, _ => false)
+    tx.guard_rule("history is never rewritten", is_history_fixed)
 
     kept_catalog = tx.keeps_rule(
       "only a curator can change the catalog or a scarce level",

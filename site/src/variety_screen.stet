@@ -5,6 +5,7 @@ import router
 import widgets/dialog
 import ../../src/varieties { Profile, Summary }
 import ./crop_art { CropArt }
+import ./history_chart { HistoryChart, Movements }
 import ./layout { Shell }
 import ./supply { Gauge, SupplyBadge }
 import ./variety_form { EditVarietyDialog }
@@ -13,10 +14,12 @@ import ./wording { packets }
 import ../../src/listings
 import ../../src/asking
 import ../../src/promises
+import ../../src/history
 
 view VarietyScreen(id: Text) at "/varieties/{id}" in Shell {
   live profile = await Server.varieties.profile(id)
   live listings = await Server.listings.of_variety(id)
+  live past = await Server.history.of_variety(id)
   live standing = await Server.asking.standing()
   live promised = await Server.promises.mine()
   live owed =
@@ -36,14 +39,23 @@ view VarietyScreen(id: Text) at "/varieties/{id}" in Shell {
     </div>
   </div>
   <div class="columns">
-    <section class="wide">
-      <VarietyListings
-        variety={@profile.summary}
-        listings={@listings}
-        standing={@standing}
-        owed={@owed}
-      />
-    </section>
+    <div class="wide stack main">
+      <section>
+        <VarietyListings
+          variety={@profile.summary}
+          listings={@listings}
+          standing={@standing}
+          owed={@owed}
+        />
+      </section>
+      if not @past.movements.is_empty() {
+        <section>
+          <h2>"Packets over time"</h2>
+          <HistoryChart history={@past} scarce_level={@details.scarce_level}/>
+          <Movements history={@past}/>
+        </section>
+      }
+    </div>
     <aside class="stack">
       <SupplyCard variety={@profile.summary}/>
       if not @details.saving_tips.is_blank() {

@@ -1,0 +1,85 @@
+// A variety's total over time, drawn against its scarce level, and the changes behind it.
+import locale
+import ../../src/history { History, ShownMovement }
+import ./wording { packets }
+
+// The drawing is 100 units each way, and is stretched to fit.
+const extent = 100
+
+pub view HistoryChart(history: History, scarce_level: Int) {
+  first = history.movements.first() else return
+  peak = history.movements.map(movement => movement.total).max() else 0
+  top = max(peak, scarce_level * 2)
+  level = height_of(scarce_level, top)
+  line = step_line(history, top)
+
+  <figure class="chart">
+    <div class="plot">
+      <svg
+        viewBox="0 0 100 100"
+        preserveAspectRatio="none"
+        role="img"
+        aria-label="The total over time, which was at most {packets(peak)}"
+      >
+        <rect class="band" x="0" y={level} width="100" height={extent - level}/>
+        <polygon class="area" points="0,100 {line} 100,100"/>
+        <polyline class="total" points={line}/>
+      </svg>
+      <span class="tick" style.top="0%">{top}</span>
+      <span class="tick level" style.top="{level}%">{scarce_level}</span>
+      <span class="tick" style.top="100%">"0"</span>
+    </div>
+    <figcaption>
+      <span>{locale.moment_date(first.at)}</span>
+      <span class="level">"Scarce in the shaded band"</span>
+      <span>"Today"</span>
+    </figcaption>
+  </figure>
+}
+
+fn height_of(total: Int, top: Int) -> Int { extent - total * extent / top }
+
+// Each total holds until the next movement. The last twentieth is kept for the newest, so that a
+// change that has just been made can be seen.
+fn step_line(history: History, top: Int) -> Text {
+  start = history.movements.first()?.at else history.until
+  span = max(1, (history.until - start).ms())
+  starts = history.movements.map(movement => (movement.at - start).ms() * (extent - 5) / span)
+  var points = List<Text>()
+  for i, movement in history.movements {
+    y = height_of(movement.total, top)
+    points.push("{starts[i]},{y} {starts.get(i + 1) else extent},{y}")
+  }
+
+  points.join(" ")
+}
+
+pub view Movements(history: History) {
+  var shows_all = false
+  live newest_first = history.movements.reversed()
+
+  <ul class="movements">
+    for i, movement in @newest_first if @shows_all or i < 6 {
+      <li>
+        <span class="muted">{locale.moment_date(movement.at)}</span>
+        <span class="what">{describe(movement)}</span>
+        <span class="muted left">"{movement.total} left"</span>
+      </li>
+    }
+  </ul>
+  if @newest_first.size > 6 and not @shows_all {
+    <button class="link" on.click={@shows_all = true}>"Show earlier changes"</button>
+  }
+}
+
+fn describe(movement: ShownMovement) -> Text {
+  (owner, amount) = (movement.owner_name, packets(movement.change.abs()))
+  match movement.cause {
+    :listed => "{owner} listed {amount}"
+    :harvested => "{owner} listed {amount} of home-saved seed"
+    :recounted if movement.change > 0 => "{owner} added {amount}"
+    :recounted | :taken_back => "{owner} took back {amount}"
+    :taken_down => "A curator took down {amount} of {owner}'s"
+    :given => "{owner} gave a packet"
+  }
+}

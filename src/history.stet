@@ -1,0 +1,66 @@
+// Each variety's history. Nobody can check that listed packets exist, so every change to a total is
+// shown to all members under the name of whoever made it. It doesn't say who was given a packet.
+import server/backend { Now, User }
+import server/saved_state { Tx }
+import ./account
+import ./rows { Cause, Listing, Movement }
+import ./state { State }
+
+pub data ShownMovement {
+  key id: Text,
+  at: Moment,
+  owner_name: Text,
+  cause: Cause,
+  change: Int,
+  total: Int,
+}
+
+// The latest movements, oldest first.
+pub data History { movements: List<ShownMovement>, until: Moment }
+
+const max_shown = 200
+
+export query of_variety(_user: User, now: Now, db: State, variety_id: Text) -> History {
+  latest = db.history.all().under(variety_id).reversed().limit(max_shown).to_list()
+  movements = latest.reversed().map(((key, movement)) => {
+    Movement { at, owner_id, cause, change, total } = movement
+    ShownMovement { id: key.1, at, owner_name: account.name_of(db, owner_id), cause, change, total }
+  })
+
+  History { movements, until: now }
+}
+
+// The store calls this at the end of every change, so no mutation can leave a movement out.
+pub fn add_movements(before: State, edit after: State, edit tx: Tx) {
+  has_gift = not after.requests.all_changes(before.requests, (_, _, now) => now?.status != :given)
+  var totals = Map<Text, Int>()
+  for (was, now) in changed_listings(before, after) {
+    listing = now else was else continue
+    change = (now?.packets else 0) - (was?.packets else 0)
+    if change == 0 { continue }
+    edit total =
+      totals.get_or_insert(listing.variety_id, before.totals.get(listing.variety_id) else 0)
+    total += change
+    cause: Cause = if has_gift { :given } else { cause_of(was, now, tx.user_id) }
+    movement = Movement { at: tx.now, owner_id: listing.owner_id, cause, change, total }
+    after.history.insert((listing.variety_id, tx.new_id()), movement)
+  }
+}
+
+fn changed_listings(before: State, after: State) -> List<(Listing?, Listing?)> {
+  var changes = List<(Listing?, Listing?)>()
+  _ = after.listings.all_changes(before.listings, (_, was, now) => {
+    changes.push((was, now))
+    true
+  })
+
+  changes
+}
+
+fn cause_of(was: Listing?, now: Listing?, actor_id: Str) -> Cause {
+  match (was, now) {
+    (none, _) => if now?.source == :home_saved { :harvested } else { :listed }
+    (some(_), some(_)) => :recounted
+    (some(listing), none) => if listing.owner_id == actor_id { :taken_back } else { :taken_down }
+  }
+}

@@ -1,0 +1,53 @@
+import calls { Seen }
+import test_tabs { css }
+import server/scenarios { wait }
+import ./account { joined, signed_in }
+import ./asking { ask_for }
+import ./giving { gift }
+import ./listings { count_of, list_packets, recount_to, take_back }
+import ./main { play }
+import ./promises { list_harvest }
+import ./varieties { add_variety }
+
+test "every change to a total is listed, with what it left" with scenarios, test_tabs {
+  play(() => {
+    (bean, ann, bo, cy) = (add_variety("Bean", 2), joined("ann"), joined("bo"), joined("cy"))
+    _ = list_packets(ann, add_variety("Pea", 2), 50)
+    (anns, bos) = (list_packets(ann, bean, 4), list_harvest(bo, bean, 6))
+    recount_to(ann, anns, 5)
+    recount_to(ann, anns, 3)
+    ann.send(gift(cy, ask_for(cy, anns, :grow)))
+    take_back(ann, anns)
+    signed_in("admin").send(Server.listings.take_down(bos, Seen.of(count_of(bo, bos))))
+
+    tab = bo.open_tab("/varieties/{bean}")
+    expect tab.count(css(".movements li")) == 6
+    tab.click("Show earlier changes")
+    expect tab.texts(css(".movements .what")) == [
+      "A curator took down 6 packets of bo's",
+      "ann took back 2 packets",
+      "ann gave a packet",
+      "ann took back 2 packets",
+      "ann added 1 packet",
+      "bo listed 6 packets of home-saved seed",
+      "ann listed 4 packets",
+    ]
+    expect tab.texts(css(".movements .left")) == [0, 6, 8, 9, 11, 10, 4].map(n => "{n} left")
+  })
+}
+
+test "the chart draws each total for as long as it lasted" with scenarios, test_tabs {
+  play(() => {
+    (bean, ann) = (add_variety("Bean", 3), joined("ann"))
+    anns = list_packets(ann, bean, 10)
+    wait(24h)
+    recount_to(ann, anns, 2)
+    wait(72h)
+
+    // The drop comes a quarter of the way along 95 units. Ten packets are at the top.
+    tab = ann.open_tab("/varieties/{bean}")
+    expect tab.attribute(css(".chart .total"), "points") == "0,0 23,0 23,80 100,80"
+    expect tab.attribute(css(".chart .band"), "y") == "70"
+    expect tab.texts(css(".chart .tick")) == ["10", "3", "0"]
+  })
+}
