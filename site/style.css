@@ -15,17 +15,32 @@
 h1 { font-size: clamp(1.6rem, 4vw, 2.2rem); letter-spacing: -0.01em }
 h2 { font-family: var(--font-heading); font-size: 1.35rem }
 .brand { font-family: var(--font-heading); font-size: 1.2rem; color: var(--primary-text) }
+.flow > section { border-top: 1px solid var(--border) }
+.refused { max-width: 34rem; margin: 3rem auto }
+nav .badge { min-width: 1.4em; justify-content: center; border-radius: 1em; background: var(--primary); color: var(--primary-foreground); font-weight: 600 }
+nav .badge.danger { background: #b3261e; color: white }
 .account { text-decoration: none }
 
 /* Rows */
+.list > li { flex-wrap: wrap; align-items: center; gap: 0.5rem 0.85rem }
 .list > li > div { overflow-wrap: anywhere }
+.list > li > div > small { white-space: normal }
+
+/* On a phone, a row's buttons go under its text, past the picture. */
+@media (max-width: 40rem) {
+  .list > li { align-items: start }
+  .list > li > div { flex: 1 0 calc(100% - 4rem) }
+  .list > li > div + :is(button, .badge) { margin-inline-start: 3.85rem }
+}
+
 .list:empty, .cards:empty { display: none }
 .cards { display: grid; gap: 1rem; padding: 0; list-style: none }
 .tiles { grid-template-columns: repeat(auto-fill, minmax(min(19rem, 100%), 1fr)) }
+.list .avatar { width: 3rem; height: 3rem; font-size: 1rem }
 .thumb { width: 3rem; height: 3rem; border-radius: 0.6rem }
 .title { font: 700 1.1rem var(--font-heading); color: inherit; text-decoration: none }
 a.title:hover { text-decoration: underline }
-.list .alert { margin-top: 0.5rem }
+.list .alert { width: fit-content; margin-top: 0.5rem }
 .note { margin: 0.25rem 0 0; white-space: pre-line }
 
 /* Forms */
@@ -38,11 +53,6 @@ a.title:hover { text-decoration: underline }
 .field-row + .hint { margin-top: -0.5rem }
 
 /* Signing in */
-.porch { display: grid; gap: 2rem 5rem; align-content: center; align-items: center; min-height: 100dvh; max-width: 62rem; margin-inline: auto; padding: 1.5rem }
-.porch > header { display: grid; gap: 1.25rem; font-size: 1.05rem }
-.porch .brand { display: flex; align-items: center; gap: 0.5rem; font-weight: 700; text-decoration: none }
-.motto { font: 700 clamp(2rem, 5vw, 3.2rem) / 1.08 var(--font-heading); text-wrap: balance }
-@media (min-width: 50rem) { .porch { grid-template-columns: 1fr 24rem } }
 .sign-in { width: 100%; max-width: 24rem; margin-inline: auto }
 .signed-out { visibility: hidden }
 .sign-in-again { width: 26rem; border: 0; background: none; box-shadow: none }

@@ -63,7 +63,7 @@ test "a giver sees the asker's kept and overdue promises, and nobody else's"
     expect tab.texts(css(".record .variety")) == ["Dill", "Kale", "Beet", "Corn", "Leek"]
     expect tab.texts(css(".record li .badge"))
       == ["Overdue", "Growing", "Kept late", "Kept", "Released"]
-    expect tab.is_visible("Due Mar 2, 2027, listed 4 packets Mar 4, 2027")
+    expect tab.is_visible("Due Mar 2, 2027, listed 4 packets on Mar 4, 2027")
     expect tab.has_text(css(".request .alert"), "bo has an overdue promise")
     expect not ann.post_call(Server.inbox.waiting()).contains("Illness")
   })

@@ -136,5 +136,7 @@ test "the catalog shows each total and mark, and can be narrowed" with scenarios
 }
 
 fn gauge(tab: BrowserTab) -> List<Text> {
-  [css(".reserved"), css(".spare"), css(".notch")].map(part => tab.attribute(part, "style") else "")
+  [css(".gauge .reserved"), css(".gauge .spare"), css(".notch")].map(
+    part => tab.attribute(part, "style") else ""
+  )
 }

@@ -2,13 +2,14 @@
 // import that file here.
 import calls { CallError }
 import site
-import ./layout { Porch }
+import ./layout { Layout }
 import ./account_screen
 import ./catalog_screen
 import ./curator_screen
 import ./garden_screen
 import ./packets_screen
 import ./people_screen
+import ./porch { Porch }
 import ./reset_screens
 import ./sign_in { SignInForm }
 import ./variety_screen
@@ -18,12 +19,12 @@ const config = site.Config {}
 
 // This takes a screen's place if there's no such address, or if a query that the screen awaits is
 // refused.
-view ErrorPage(error: CallError) at else in Porch {
+view ErrorPage(error: CallError) at else in Layout {
   // If a session has just ended, the layout is already offering a sign-in.
   if error.kind is :signed_out and not Server.session_ended {
-    <SignInForm/>
+    <Porch><SignInForm/></Porch>
   } else {
-    <div class="card stack">
+    <div class="card stack refused">
       <h1>{error.message}</h1>
       <a href="/">"Go to the varieties"</a>
     </div>

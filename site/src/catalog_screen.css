@@ -14,5 +14,8 @@
 .left { display: flex; flex-wrap: wrap; align-items: center; justify-content: space-between; gap: 0.25rem; margin: 0.4rem 0 0; font-weight: 600 }
 .gone .picture { filter: grayscale(0.9); opacity: 0.65 }
 
+.filters { margin-bottom: 1.25rem }
 .filters input { flex: 1 1 14rem; width: auto; max-width: 24rem }
 .filters .segmented { max-width: 100%; overflow-x: auto }
+
+@media (max-width: 30rem) { .left { flex-direction: column } }

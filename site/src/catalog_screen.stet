@@ -6,7 +6,7 @@ import ../../src/account
 import ../../src/varieties { Summary }
 import ./crop_art { CropArt }
 import ./layout { Empty, Shell }
-import ./supply { Gauge, SupplyBadge }
+import ./supply { Gauge, GaugeKey, SupplyBadge }
 import ./variety_form { NewVarietyDialog }
 import ./wording { packets }
 
@@ -40,6 +40,7 @@ view CatalogScreen(edit search: Text = "", edit only: Supply? = none) at "/" in 
         value={edit @search}
       />
       <SupplyFilter catalog={@catalog} only={edit @only}/>
+      <GaugeKey/>
     </div>
     if @shown.is_empty() {
       <Empty title="No variety matches">"Try fewer words, or show them all."</Empty>

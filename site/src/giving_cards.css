@@ -6,7 +6,8 @@ h3, p { margin: 0 }
 .heading { display: flex; align-items: center; gap: 0.75rem }
 .purpose { display: flex; align-items: center; gap: 0.5rem; font-weight: 600 }
 .answer { grid-column: 1 / -1 }
-.answer .alert { flex: 1 1 16rem }
+.answer .alert { flex: 1 1 16rem; max-width: none }
+blockquote { margin: 0; border-left: 3px solid var(--border); color: inherit; font-style: italic }
 @media (min-width: 48rem) { .request { grid-template-columns: minmax(0, 3fr) minmax(0, 2fr) } }
 
 .envelope { position: relative }

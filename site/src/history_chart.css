@@ -1,8 +1,7 @@
-.chart { margin: 1.25rem 0 0; padding-left: 2rem; color: var(--muted-foreground); font-size: 0.8rem }
+.chart { margin: 1.5rem 0; padding-left: 2rem; color: var(--muted-foreground); font-size: 0.8rem }
 .plot { position: relative; height: 9rem; border-bottom: 1px solid var(--border) }
 svg { display: block; width: 100%; height: 100%; overflow: visible }
-.band { fill: color-mix(in oklab, var(--reserved) 24%, transparent) }
-.area { fill: color-mix(in oklab, var(--spare) 16%, transparent) }
+.band { fill: color-mix(in oklab, var(--reserved) 20%, transparent) }
 .total { fill: none; stroke: var(--primary-text); stroke-width: 2.5; stroke-linejoin: round; vector-effect: non-scaling-stroke }
 .tick { position: absolute; right: calc(100% + 0.5rem); translate: 0 -50% }
 .level { color: light-dark(#8a5a0b, #e8b45c); font-weight: 600 }

@@ -11,7 +11,6 @@ pub view HistoryChart(history: History, scarce_level: Int) {
   peak = history.movements.map(movement => movement.total).max() else 0
   top = max(peak, scarce_level * 2)
   level = height_of(scarce_level, top)
-  line = step_line(history, top)
 
   <figure class="chart">
     <div class="plot">
@@ -22,8 +21,7 @@ pub view HistoryChart(history: History, scarce_level: Int) {
         aria-label="The total over time, which was at most {packets(peak)}"
       >
         <rect class="band" x="0" y={level} width="100" height={extent - level}/>
-        <polygon class="area" points="0,100 {line} 100,100"/>
-        <polyline class="total" points={line}/>
+        <polyline class="total" points={step_line(history, top)}/>
       </svg>
       <span class="tick" style.top="0%">{top}</span>
       <span class="tick level" style.top="{level}%">{scarce_level}</span>

@@ -9,7 +9,7 @@ import ../../src/inbox
 import ./sign_in { SignInAgain }
 
 // Goes around every screen.
-view Layout(children: view()) {
+pub view Layout(children: view()) {
   <title>"The Last Few Seeds"</title>
   if Server.session_ended { <SignInAgain/> }
 
@@ -18,21 +18,6 @@ view Layout(children: view()) {
 
   // The last title wins, and the screen's may be private.
   if Server.session_ended { <title>"Sign in again"</title> }
-}
-
-// Goes around the screens that need no account.
-pub view Porch(children: view()) in Layout {
-  <div class="porch">
-    <header>
-      <Brand/>
-      <p class="motto">"We stopped selling them. You kept them growing."</p>
-      <p>
-        "Pass on your spare packets of discontinued varieties, and ask for the ones that you miss. "
-        "The scarcer a variety gets, the more its packets are saved for people who return seed."
-      </p>
-    </header>
-    <main class="stack">children()</main>
-  </div>
 }
 
 // Goes around the members' screens.
@@ -80,7 +65,7 @@ pub view Shell(children: view()) in Layout {
   <toasts.ToastList/>
 }
 
-view Brand() {
+pub view Brand() {
   <a class="brand" href="/"><Icon name={icons.sprout}/>"The Last Few Seeds"</a>
 }
 

@@ -27,7 +27,7 @@ pub fn dates(entry: Entry) -> Text {
   if entry.progress is :released {
     "Due {due}, released {day}"
   } else {
-    "Due {due}, listed {packets(entry.packets_returned)} {day}"
+    "Due {due}, listed {packets(entry.packets_returned)} on {day}"
   }
 }
 

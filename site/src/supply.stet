@@ -12,18 +12,25 @@ pub view SupplyBadge(supply: Supply, ...span) {
 // A bar with a notch at the scarce level. The packets up to the notch are saved for seed savers,
 // and anyone may have the rest.
 pub view Gauge(variety: Summary) {
-  live reserved = min(variety.packets_left, variety.scarce_level)
   live full = max(variety.packets_left, variety.scarce_level * 3)
+  live (filled, notch) = (variety.packets_left * 100 / @full, variety.scarce_level * 100 / @full)
 
   <div
     class="gauge"
     role="img"
     aria-label="{packets(variety.packets_left)} left, scarce at {variety.scarce_level}"
   >
-    <span class="reserved" style.width="{@reserved * 100 / @full}%"></span>
-    <span class="spare" style.width="{(variety.packets_left - @reserved) * 100 / @full}%"></span>
-    <span class="notch" style.left="{variety.scarce_level * 100 / @full}%"></span>
+    <span class="reserved" style.width="{min(@filled, @notch)}%"></span>
+    <span class="spare" style.width="{max(0, @filled - @notch)}%"></span>
+    <span class="notch" style.left="{@notch}%"></span>
   </div>
+}
+
+pub view GaugeKey() {
+  <p class="key">
+    <span><i class="reserved"></i>"Saved for seed savers"</span>
+    <span><i class="spare"></i>"For anyone"</span>
+  </p>
 }
 
 // Says who can be given the next packet.

@@ -19,20 +19,24 @@ pub view VarietyListings(
   live may_ask = not listings.any(listing => listing.is_asked_for)
   var is_listing = false
 
-  <header>
-    <h2>"Who has packets"</h2>
-    <button on.click={@is_listing = true}><Icon name={icons.plus}/>"List my packets"</button>
-  </header>
-  if listings.is_empty() {
-    <Empty title="No packets are listed">
-      "If you have some to spare, someone will be glad of them."
-    </Empty>
-  }
-  <ul class="list listings">
-    for listing in listings {
-      <ListingRow variety={variety} listing={listing} standing={standing} may_ask={@may_ask}/>
+  <section>
+    <header class="row">
+      <h2>"Who has packets"</h2>
+      <button class="end" on.click={@is_listing = true}>
+        <Icon name={icons.plus}/>"List my packets"
+      </button>
+    </header>
+    if listings.is_empty() {
+      <Empty title="No packets are listed">
+        "If you have some to spare, someone will be glad of them."
+      </Empty>
     }
-  </ul>
+    <ul class="list listings">
+      for listing in listings {
+        <ListingRow variety={variety} listing={listing} standing={standing} may_ask={@may_ask}/>
+      }
+    </ul>
+  </section>
   if @is_listing {
     <ListPacketsDialog
       variety_id={variety.id}

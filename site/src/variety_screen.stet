@@ -27,6 +27,35 @@ view VarietyScreen(id: Text) at "/varieties/{id}" in Shell {
   live details = @profile.details
 
   <title>{@details.name}</title>
+  <div class="variety">
+    <Hero id={id} profile={@profile}/>
+    <aside>
+      <SupplyCard variety={@profile.summary}/>
+      if not @details.saving_tips.is_blank() {
+        <div class="card stack tips">
+          <h2>"Saving its seed"</h2><p class="prose">{@details.saving_tips}</p>
+        </div>
+      }
+    </aside>
+    <VarietyListings
+      variety={@profile.summary}
+      listings={@listings}
+      standing={@standing}
+      owed={@owed}
+    />
+    if not @past.movements.is_empty() {
+      <section>
+        <h2>"Packets over time"</h2>
+        <HistoryChart history={@past} scarce_level={@details.scarce_level}/>
+        <Movements history={@past}/>
+      </section>
+    }
+  </div>
+}
+
+view Hero(id: Text, profile: Profile) {
+  live details = profile.details
+
   <div class="hero">
     <CropArt crop={@details.crop} class="portrait"/>
     <div class="stack">
@@ -35,35 +64,8 @@ view VarietyScreen(id: Text) at "/varieties/{id}" in Shell {
         <p>"{@details.crop.label} · last sold {@details.last_sold}"</p>
       </hgroup>
       if not @details.description.is_blank() { <p class="prose">{@details.description}</p> }
-      if @profile.may_edit { <CuratorButtons id={id} profile={@profile}/> }
+      if profile.may_edit { <CuratorButtons id={id} profile={profile}/> }
     </div>
-  </div>
-  <div class="columns">
-    <div class="wide stack main">
-      <section>
-        <VarietyListings
-          variety={@profile.summary}
-          listings={@listings}
-          standing={@standing}
-          owed={@owed}
-        />
-      </section>
-      if not @past.movements.is_empty() {
-        <section>
-          <h2>"Packets over time"</h2>
-          <HistoryChart history={@past} scarce_level={@details.scarce_level}/>
-          <Movements history={@past}/>
-        </section>
-      }
-    </div>
-    <aside class="stack">
-      <SupplyCard variety={@profile.summary}/>
-      if not @details.saving_tips.is_blank() {
-        <div class="card stack">
-          <h2>"Saving its seed"</h2><p class="prose">{@details.saving_tips}</p>
-        </div>
-      }
-    </aside>
   </div>
 }
 
