@@ -112,6 +112,20 @@ test "a member lists packets, corrects the count and takes them down" with scena
   })
 }
 
+test "a member lists a variety by typing its name on their own screen" with scenarios, test_tabs {
+  play(() => {
+    (_, zuni, ann) = (add_variety("Lazy Wife", 5), add_variety("Zuni Gold", 5), joined("ann"))
+    tab = ann.open_tab("/packets")
+    tab.type("List packets of", "gold")
+    tab.press("enter")
+    tab.type("Packets", "3")
+    tab.type("Year on the packet", "2011")
+    tab.click("List them")
+    expect tab.texts(css("#listed .title")) == ["Zuni Gold"]
+      and summary_of(ann, zuni).packets_left == 3
+  })
+}
+
 test "the catalog shows each total and mark, and can be narrowed" with scenarios, test_tabs {
   play(() => {
     (ann, bo) = (joined("ann"), joined("bo"))

@@ -4,18 +4,12 @@ import widgets/dialog
 import widgets/toasts
 import ../../src/listings { NewListing, ShownListing }
 import ../../src/records { Entry }
-import ../../src/rows { Source }
 import ./layout { Field, LongField }
 
 // `owed` is the member's open promise for this variety, if they have one.
-pub view ListPacketsDialog(
-  variety_id: Text,
-  variety_name: Text,
-  source: Source,
-  owed: Entry?,
-  on.close,
-) {
-  var draft = Draft<NewListing>.blank().preset((edit new) => new.source.set(source))
+pub view ListPacketsDialog(variety_id: Text, variety_name: Text, owed: Entry?, on.close) {
+  var draft = Draft<NewListing>.blank()
+    .preset((edit new) => new.source.set(if owed is none { :company } else { :home_saved }))
 
   <dialog.Dialog aria-label="List {variety_name}" on.close={on.close()}>
     <form

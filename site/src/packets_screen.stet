@@ -7,6 +7,7 @@ import ./giving_cards { MailingCard, RequestCard }
 import ./layout { Empty, Shell }
 import ./listing_parts { ListingButtons, ListingFacts }
 import ./record { ProgressBadge }
+import ./variety_picker { VarietyPicker }
 
 view PacketsScreen() at "/packets" in Shell {
   live waiting = await Server.inbox.waiting()
@@ -18,6 +19,7 @@ view PacketsScreen() at "/packets" in Shell {
   <title>"My packets"</title>
   <header>
     <hgroup><h1>"My packets"</h1><p>"What you have to spare, and who has asked for it."</p></hgroup>
+    <VarietyPicker/>
   </header>
   if not @to_mail.is_empty() {
     <section id="to-mail">

@@ -36,7 +36,6 @@ pub view PromiseRow(promise: ShownPromise, today: time.Date) {
       <ListPacketsDialog
         variety_id={@entry.variety_id}
         variety_name={@entry.variety_name}
-        source={:home_saved}
         owed={@entry}
         on.close={@is_listing = false}
       />

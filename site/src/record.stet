@@ -1,5 +1,6 @@
 // How promises are shown, one at a time and as someone's record.
 import locale
+import ../../src/promises { ShownPromise }
 import ../../src/records { Entry, Progress }
 import ./wording { packets }
 
@@ -9,6 +10,12 @@ pub table progress_label(progress: Progress) -> Str {
   :kept      => "Kept"
   :kept_late => "Kept late"
   :released  => "Released"
+}
+
+// Returns the open promise that new seed of this variety would keep.
+pub fn owed_for(promised: [ShownPromise], variety_id: Str) -> Entry? {
+  entries = promised.map(promise => promise.entry)
+  entries.first_where(entry => entry.variety_id == variety_id and entry.settled_on is none)
 }
 
 pub view ProgressBadge(progress: Progress) {

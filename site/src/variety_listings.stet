@@ -41,7 +41,6 @@ pub view VarietyListings(
     <ListPacketsDialog
       variety_id={variety.id}
       variety_name={variety.name}
-      source={if owed is none { :company } else { :home_saved }}
       owed={owed}
       on.close={@is_listing = false}
     />

@@ -7,6 +7,7 @@ import ../../src/varieties { Profile, Summary }
 import ./crop_art { CropArt }
 import ./history_chart { HistoryChart, Movements }
 import ./layout { Shell }
+import ./record
 import ./supply { Gauge, SupplyBadge }
 import ./variety_form { EditVarietyDialog }
 import ./variety_listings { VarietyListings }
@@ -22,8 +23,7 @@ view VarietyScreen(id: Text) at "/varieties/{id}" in Shell {
   live past = await Server.history.of_variety(id)
   live standing = await Server.asking.standing()
   live promised = await Server.promises.mine()
-  live owed =
-    @promised.map(it => it.entry).first_where(it => it.variety_id == id and it.settled_on is none)
+  live owed = record.owed_for(@promised, id)
   live details = @profile.details
 
   <title>{@details.name}</title>
