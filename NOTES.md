@@ -23,7 +23,7 @@ The brief is silent on these. Each says what the app does until the owner decide
 4. A variety's total is the sum of the packets that all members have listed.
 5. Only a curator can change the catalog or a scarce level.
 6. Only its owner can add or change a listing. A curator can only take it down.
-7. Nobody asks in someone else's name, changes someone else's request, or asks for their own packets.
+7. Nobody asks in someone else's name, changes someone else's request, or asks for their own packets. A curator can only withdraw a request, which happens when they disable its asker.
 8. A promise begins with its gift, just as it was offered, and is never overdue on the day that it begins. Nobody can move its date or erase it.
 9. A promise is kept only by its grower's listing new, home-saved packets of that variety. Only a curator can release one, and never their own.
 10. A mailing address is seen only by the person who wrote it, and by the giver between giving the packet and mailing it.
@@ -34,6 +34,8 @@ The brief is silent on these. Each says what the app does until the owner decide
 - Anyone may ask for a scarce variety, and is warned if they can't be given it yet. The rule is applied when the gift is made.
 - A request can be changed or withdrawn until it's answered. If its promised date passes while it waits, it can't be given until the asker picks a new one.
 - When a listing runs out or is taken down, the requests that were waiting for it are closed.
+- Disabling a member takes down their listings and withdraws their waiting requests. Enabling them again doesn't bring those back.
+- A member can make 20 requests in 24 hours.
 - A scarce level is at least 1, so a variety's last packet always goes to a seed saver.
 - Listing home-saved seed keeps the member's open promise for that variety, if it was harvested in the year of the gift or later. If they have several, it keeps the one that's due first.
 - If that listing is taken down within 90 days, before anyone has had a packet from it, the promise is open again.

@@ -41,6 +41,7 @@ nav .badge.danger { background: #b3261e; color: white }
 .title { font: 700 1.1rem var(--font-heading); color: inherit; text-decoration: none }
 a.title:hover { text-decoration: underline }
 .list .alert { width: fit-content; margin-top: 0.5rem }
+.person-buttons { display: flex; flex-wrap: wrap; justify-content: end; gap: 0.25rem }
 .note { margin: 0.25rem 0 0; white-space: pre-line }
 
 /* Forms */

@@ -8,7 +8,7 @@ import ./access
 import ./account
 import ./records
 import ./rows { Address, Note, Request, Status }
-import ./state { State }
+import ./state { Requests, State }
 import ./varieties { Summary }
 
 // What the asker fills in.
@@ -105,6 +105,23 @@ export mutation change(
 export mutation withdraw(user: User, edit db: State, edit tx: Tx, id: Text) {
   saved = access.waiting_request(db, user, id, :asker)
   db.requests.put(id, saved.moved_to(:withdrawn, tx.now))
+}
+
+// For a member who has left, so that nobody gives them a packet for a promise that they can't keep.
+pub fn withdraw_all(edit requests: Requests, asker_id: Str, now: Moment) {
+  original = copy requests
+  for id in original.all_with_key(it => it.asker, asker_id).keys() {
+    // This tells the proofs of the rules that nothing else happens to any request.
+    invariant every other: Text {
+      requests.row(other) == original.row(other)
+        or (original.row(other) is some(was)
+          and was.status is :waiting
+          and requests.row(other) == was.moved_to(:withdrawn, now))
+    }
+
+    request = original.get(id) else panic("the index has just found it")
+    if request.status is :waiting { requests.put(id, request.moved_to(:withdrawn, now)) }
+  }
 }
 
 fn check_room_to_ask(db: State, user: User, variety_id: Str, now: Moment) {

@@ -117,7 +117,7 @@ test "a member asks to grow a scarce variety, is warned, and later promises seed
     expect tab.is_visible("Promises seed by Oct 15, 2027") and tab.count(css(".alert")) == 0
 
     tab.click("Withdraw your request for Bean")
-    expect tab.texts(css("#earlier .progress")) == ["You withdrew this on Mar 1, 2027"]
+    expect tab.texts(css("#earlier .progress")) == ["Withdrawn on Mar 1, 2027"]
     expect tab.is_visible("You aren't waiting for anything")
   })
 }

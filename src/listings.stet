@@ -6,7 +6,7 @@ import ../share/crops { Crop }
 import ./access
 import ./account
 import ./promises
-import ./rows { Listing, Note, Packets, Source, Year }
+import ./rows { Listing, Note, Packets, Promise, Source, Year }
 import ./state { State }
 import ./stock
 
@@ -97,9 +97,39 @@ export mutation recount(user: User, edit db: State, id: Text, change: Edit<Count
 export mutation take_down(user: User, edit db: State, edit tx: Tx, id: Text, seen: Seen<Count>) {
   saved = access.listing(db, user, id, :take_down)
   seen.check_unchanged(Count(saved))
-  if promises.resting_on(db, id, saved, time.date(tx.now)) is some(promise_id) {
+  remove(edit db, id, saved, tx.now)
+}
+
+// For a member who has left. Their packets can't be had, so they mustn't hide that a variety is
+// scarce.
+pub fn take_down_all(edit db: State, owner_id: Str, now: Moment) {
+  spec original = db
+  for (id, listing) in db.listings.all_with_key(it => it.owner, owner_id).to_list() {
+    // These tell the proofs of the rules all that can have happened to a request or a promise.
+    invariant every other: Text {
+      db.requests.row(other) == original.requests.row(other)
+        or (original.requests.row(other) is some(was)
+          and was.status is :waiting
+          and db.listings.row(was.listing_id) is none
+          and db.requests.row(other) == was.moved_to(:lapsed, now))
+    }
+
+    invariant every other: Text {
+      db.promises.row(other) == original.promises.row(other)
+        or (original.promises.row(other) is some(was)
+          and was.outcome is :kept(harvest)
+          and db.listings.row(harvest.listing_id) is none
+          and db.promises.row(other) == Promise { ..was, outcome: :open })
+    }
+
+    remove(edit db, id, listing, now)
+  }
+}
+
+fn remove(edit db: State, id: Str, listing: Listing, now: Moment) {
+  if promises.resting_on(db, id, listing, time.date(now)) is some(promise_id) {
     promises.reopen(edit db, promise_id, id)
   }
 
-  stock.remove_listing(edit db, id, tx.now)
+  stock.remove_listing(edit db, id, now)
 }

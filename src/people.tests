@@ -1,10 +1,15 @@
 import test_tabs { open_tab }
 import server/scenarios { TestClient, anonymous, checkpoint }
-import ./account { mailed_code, signed_in }
+import ./account { joined, mailed_code, signed_in }
+import ./asking { ask_for, request_of }
+import ./listings { list_packets }
 import ./main { play }
 import ./people
 import ./reset
 import ./roles { Role }
+import ./varieties { add_variety, summary_of }
+import ./inbox
+import ./history
 
 // Returns someone whom the admin has invited, and their account's id.
 pub fn invited(name: Str, role: Role = :member) -> (TestClient, Text) {
@@ -35,6 +40,7 @@ test "an admin invites someone as a curator, demotes them, and disables them"
     office.click("Make ann@example.com member")
     expect ann.send(Server.people.list()) fails e and e.kind is :forbidden
     office.click("Disable ann@example.com")
+    office.click("Disable them")
     expect ann.send(Server.people.list()) fails e and e.kind is :signed_out
   })
 }
@@ -56,5 +62,20 @@ test "an admin can disable another, even the first, but not themselves" with sce
     ann.send(Server.people.set_disabled(id_of(ann, "admin"), true))
     expect first.send(Server.people.list()) fails e and e.kind is :signed_out
     expect ann.send(Server.people.set_disabled(ann_id, true)) fails e and e.kind is :forbidden
+  })
+}
+
+test "a disabled member's packets stop counting, and their requests are withdrawn" with scenarios {
+  play(() => {
+    (bean, (ann, ann_id), bo) = (add_variety("Bean", 3), invited("ann"), joined("bo"))
+    (anns, bos) = (list_packets(ann, bean, 5), list_packets(bo, bean, 2))
+    _ = (list_packets(ann, bean, 4), ask_for(ann, bos, :grow))
+    bos_request = ask_for(bo, anns, :grow)
+    signed_in("admin").send(Server.people.set_disabled(ann_id, true))
+    expect summary_of(bo, bean).packets_left == 2 and summary_of(bo, bean).supply is :scarce
+    expect request_of(bo, bos_request).status is :lapsed
+      and bo.send(Server.inbox.waiting()).is_empty()
+    movements = bo.send(Server.history.of_variety(bean)).movements
+    expect movements.map(it => it.total) == [5, 7, 11, 6, 2]
   })
 }

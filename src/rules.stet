@@ -50,7 +50,8 @@ fn keeps_terms(was: Request, now: Request) -> Bool {
 
 fn may_move(after: State, was: Request, now: Request, actor: Actor) -> Bool {
   match (was.status, now.status) {
-    (:waiting, :waiting | :withdrawn) => actor.id == was.asker_id
+    (:waiting, :waiting) => actor.id == was.asker_id
+    (:waiting, :withdrawn) => actor.id == was.asker_id or actor.is_curator
     (:waiting, :declined | :given) | (:given, :mailed) => actor.id == was.giver_id
     (:waiting, :lapsed) => not after.listings.has(was.listing_id)
     else => false

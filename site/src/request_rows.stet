@@ -49,7 +49,7 @@ fn progress(request: MyRequest) -> Text {
   (giver, day) = (request.giver_name, locale.moment_date(request.since))
   match request.status {
     :waiting => "Waiting for {giver} since {day}"
-    :withdrawn => "You withdrew this on {day}"
+    :withdrawn => "Withdrawn on {day}"
     :declined => "{giver} declined on {day}"
     :lapsed => "{giver} had none left on {day}"
     :given => "{giver} said yes on {day}, and will mail it"
