@@ -40,3 +40,4 @@ The brief is silent on these. Each says what the app does until the owner decide
 - Listing home-saved seed keeps the member's open promise for that variety, if it was harvested in the year of the gift or later. If they have several, it keeps the one that's due first.
 - If that listing is taken down within 90 days, before anyone has had a packet from it, the promise is open again.
 - A variety can be removed from the catalog only if nobody has ever listed it.
+- A giver is emailed each request, and an asker each answer. A grower is reminded 14 days before their date, and again on the day after it.

@@ -1,6 +1,7 @@
 // The server's routes.
 import server/backend
 import server/http
+import server/jobs
 import ./account
 import ./account_mail
 import ./asking
@@ -8,6 +9,8 @@ import ./giving
 import ./history
 import ./inbox
 import ./listings
+import ./notice_mail
+import ./notices
 import ./people
 import ./promises
 import ./reset
@@ -36,6 +39,10 @@ pub fn add(edit router: backend.Router) {
   backend.add_sign_out(edit router, database)
   router.background(() => account_mail.send_codes(database))
   router.background(() => account_mail.send_links(database))
+  router.background(() => notice_mail.send_notices())
+  router.background(
+    () => jobs.when_due(database, db => db.reminders.times(it => it.due), notices.remind)
+  )
 }
 
 // Says who sent each request.

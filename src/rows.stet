@@ -136,3 +136,10 @@ pub PromiseIndexes is store.Indexes<Text, Promise> {
     if promise.outcome is :open { @open_for.add(promise.variety_id) }
   }
 }
+
+// When to next remind a grower of a promise.
+pub data ReminderIndexes { due: store.Due }
+
+pub ReminderIndexes is store.Indexes<Text, Moment> {
+  fn add_keys(edit self, _id: Text, at: Moment) { @due.add(at) }
+}

@@ -6,10 +6,11 @@ import server/private_rows { Private }
 import server/saved_state
 import server/store
 import ./history
+import ./notices
 import ./roles { Role }
 import ./rows {
-  Address, Listing, ListingIndexes, Movement, Promise, PromiseIndexes, Request, RequestIndexes,
-  UserName, Variety, VarietyIndexes,
+  Address, Listing, ListingIndexes, Movement, Promise, PromiseIndexes, ReminderIndexes, Request,
+  RequestIndexes, UserName, Variety, VarietyIndexes,
 }
 import ./rules
 
@@ -30,6 +31,7 @@ pub type State {
   // Where to mail each request's packet, by the request's id. Only access.address can read one.
   pub addresses: store.Table<Text, Private<Address>> = store.Table(),
   pub promises: store.Table<Text, Promise, store.InMemory, PromiseIndexes> = store.Table(),
+  pub reminders: store.Table<Text, Moment, store.InMemory, ReminderIndexes> = store.Table(),
 }
 
 pub State is store.Tables
@@ -54,6 +56,7 @@ pub State is saved_state.Stored {
 
   fn add_to_change(before: State, edit after: State, edit tx: saved_state.Tx) {
     history.add_movements(before, edit after, edit tx)
+    notices.add_notices(before, edit after, edit tx)
   }
 
   // This runs after every change, whichever mutation, job or sign-up made it. If a rule is broken,
@@ -69,6 +72,7 @@ pub State is saved_state.Stored {
       requests: _,
       addresses: _,
       promises: _,
+      reminders: _,
     } = after
 
     actor = rules.Actor { id: tx.user_id, is_curator: tx.role >= Role.curator.rank() }

@@ -1,0 +1,90 @@
+// Writes and sends the email for each notice. None has a mailing address or a member's own words in
+// it, so the reader signs in to see those.
+import error
+import smtp
+import time
+import server/jobs { Queue }
+import server/mail
+import ./account
+import ./mail_settings { Mailer }
+import ./notices { News, Notice, Notices }
+import ./state { State, database }
+
+data Letter { member_id: Text, subject: Text, text: Text }
+
+// Runs until the server stops. If mail isn't set up, which account_mail logs, notices are dropped,
+// so that stale ones don't all go out on the day that it is.
+pub fn send_notices() {
+  (mailer, site_url) = (mail_settings.mailer(), mail_settings.site_url()) catch _ {
+    return Notices {}.run_calls(database, :one_peer, _ => {})
+  }
+
+  Notices {}.run_calls(database, :one_peer, job => send(mailer, site_url, job.value))
+}
+
+fn send(mailer: Mailer, site_url: Href, notice: Notice) {
+  letter = write(database.state(), site_url, notice) else return
+  member = database.members().get(letter.member_id) else return
+  if member.disabled { return }
+  address =
+    smtp.Address.parse_international(member.name) else fail jobs.give_up(error.other("bad address"))
+  message = smtp.Mail {
+    sender: smtp.Mailbox { name: "The Last Few Seeds", address: mailer.sender },
+    to: [smtp.Mailbox { name: "", address }],
+    subject: letter.subject,
+    text: letter.text,
+  }
+
+  with mail.Transport = mailer.relay { jobs.require_sent(mail.try_send("", message)) }
+}
+
+// Returns none if the notice has been overtaken, as when a request is withdrawn at once.
+fn write(db: State, site_url: Href, notice: Notice) -> Letter? {
+  request = try db.requests.get(notice.request_id)
+  due = open_due_date(db, notice.request_id)
+  if notice.news is :asked and request.status is not :waiting { return none }
+  if notice.news is :due_soon | :overdue and due is none { return none }
+
+  (reader_id, other_id, screen) = if notice.news is :asked {
+    (request.giver_id, request.asker_id, "packets")
+  } else {
+    (request.asker_id, request.giver_id, "garden")
+  }
+
+  variety = try db.varieties.get(request.variety_id)?.name
+  reminder = if due is some(date) { " You promised to list new packets by {date}." } else { "" }
+  link: Href = "{site_url}/{screen}"
+  Letter {
+    member_id: reader_id,
+    subject: subject(notice.news, variety).words().list().join(" "),  // It has to be one line.
+    text: "{sentence(notice.news, account.name_of(db, other_id))}{reminder}\n\n{link}\n",
+  }
+}
+
+fn open_due_date(db: State, promise_id: Str) -> time.Date? {
+  promise = try db.promises.get(promise_id)
+  if promise.outcome is :open { promise.due } else { none }
+}
+
+fn subject(news: News, variety: Str) -> Text {
+  match news {
+    :asked => "Someone would like your {variety}"
+    :given => "You've been given a packet of {variety}"
+    :mailed => "Your {variety} is in the mail"
+    :declined | :lapsed => "About your request for {variety}"
+    :due_soon => "Your {variety} seed is due soon"
+    :overdue => "Your {variety} seed is overdue"
+  }
+}
+
+fn sentence(news: News, other: Str) -> Text {
+  match news {
+    :asked => "{other} is waiting for your answer."
+    :given => "{other} said yes, and will mail it to you."
+    :mailed => "{other} has mailed it."
+    :declined => "{other} has declined. You're welcome to ask someone else."
+    :lapsed => "{other} has none left. You're welcome to ask someone else."
+    :due_soon => "We hope that it has been a good season."
+    :overdue => "You can't be given scarce packets until you list the seed. If the crop failed, ask a curator to release you."
+  }
+}

@@ -1,0 +1,83 @@
+// Decides when to email someone. Seed moves slowly, so people can't be expected to keep checking
+// the site. Each notice is saved in the change that causes it, and notice_mail.stet sends it.
+import json { Json }
+import time
+import server/jobs
+import server/saved_state { Tx }
+import ./rows { Promise, Status }
+import ./state { State }
+
+pub type News = asked | given | mailed | declined | lapsed | due_soon | overdue
+
+// A promise has its request's id.
+pub data Notice { request_id: Text, news: News }
+
+pub Notice is Json { is_saved = true }
+
+pub data Notices {}
+
+pub Notices is jobs.Queue {
+  name = "notices"
+  Value = Notice
+}
+
+const days_of_warning = 14
+
+// The store calls this at the end of every change.
+pub fn add_notices(before: State, edit after: State, edit tx: Tx) {
+  for (id, status) in new_statuses(before, after) {
+    if news_of(status) is some(news) {
+      Notices {}.add(edit tx, id, Notice { request_id: id, news })
+    }
+
+    if status is :given and after.promises.get(id) is some(promise) {
+      after.reminders.put(id, next_reminder(promise, tx.now))
+    }
+  }
+}
+
+fn new_statuses(before: State, after: State) -> List<(Text, Status)> {
+  var statuses = List<(Text, Status)>()
+  _ = after.requests.all_changes(before.requests, (id, was, now) => {
+    if now is some(request) and was?.status != request.status {
+      statuses.push((id, request.status))
+    }
+
+    true
+  })
+
+  statuses
+}
+
+table news_of(status: Status) -> News? {
+  :waiting   => :asked
+  :withdrawn => none
+  :declined  => :declined
+  :lapsed    => :lapsed
+  :given     => :given
+  :mailed    => :mailed
+}
+
+// A grower is reminded two weeks before their date, and again once it has passed.
+fn next_reminder(promise: Promise, now: Moment) -> Moment {
+  warning = promise.due.start_of_day() - 24h * days_of_warning
+  if now < warning { warning } else { promise.due.start_of_day() + 24h }
+}
+
+// The step that runs when a reminder is due.
+pub fn remind(edit db: State, edit tx: Tx, id: Str) {
+  promise = db.promises.get(id) else panic("a promise is never erased")
+  has_passed = time.date(tx.now) > promise.due
+  if promise.outcome is :open {
+    Notices {}.add(edit tx, id, Notice {
+      request_id: id,
+      news: if has_passed { :overdue } else { :due_soon },
+    })
+  }
+
+  if has_passed {
+    db.reminders.remove(id)
+  } else {
+    db.reminders.put(id, next_reminder(promise, tx.now))
+  }
+}

@@ -1,0 +1,65 @@
+import server/scenarios { Checkpoint, checkpoint, kill, last_as_reply, start, wait }
+import ./account { joined }
+import ./asking { ask_for, promising }
+import ./giving { gift, owe, seen_offer }
+import ./listings { list_packets }
+import ./main { play }
+import ./promises { list_harvest }
+import ./varieties { add_variety }
+
+// Waits for mail to go out, and returns how many emails someone has had, and the newest one's text.
+fn mail_to(name: Str, since: Checkpoint) -> (Int, Text) {
+  wait(1m)
+  sent = since.outgoing_calls("MAIL {name}@example.com")
+  (sent.size, if sent.is_empty() { "" } else { last_as_reply(sent).body.lines()[0] })
+}
+
+test "a giver is told of each request, and each asker of the answer" with scenarios {
+  play(() => {
+    (ann, bo, cy, di) = (joined("ann"), joined("bo"), joined("cy"), joined("di"))
+    (beans, since) = (list_packets(ann, add_variety("Lazy\nWife", 3), 1), checkpoint())
+    (bos, cys) = (ask_for(bo, beans, promising("2027-10-01")), ask_for(cy, beans, :grow))
+    wait(1m)
+    _ = ask_for(di, beans, :grow)
+    expect mail_to("ann", since) == (3, "di is waiting for your answer.")
+
+    ann.send(Server.giving.decline(seen_offer(cy, cys)))
+    ann.send(gift(bo, bos))
+    expect mail_to("bo", since)
+      == (
+        1,
+        "ann said yes, and will mail it to you. You promised to list new packets by 2027-10-01.",
+      )
+    expect mail_to("cy", since) == (1, "ann has declined. You're welcome to ask someone else.")
+    expect mail_to("di", since) == (1, "ann has none left. You're welcome to ask someone else.")
+  })
+}
+
+test "a grower is reminded before and after their date, unless they've kept the promise"
+    with scenarios {
+  play(() => {
+    (bean, ann, bo, cy) = (add_variety("Bean", 3), joined("ann"), joined("bo"), joined("cy"))
+    _ = (
+      owe(bo, ann, bean, "2027-03-17"),
+      owe(cy, ann, bean, "2027-03-17"),
+      list_harvest(cy, bean, 2),
+    )
+    wait(24h)
+    since = checkpoint()
+    expect mail_to("bo", since).0 == 0
+    kill()
+    start([])
+    wait(24h)
+    expect mail_to("bo", since)
+      == (
+        1,
+        "We hope that it has been a good season. You promised to list new packets by 2027-03-17.",
+      )
+    wait(24h * 14)
+    expect mail_to("bo", since).0 == 1
+    wait(24h)
+    expect mail_to("bo", since).1.starts_with("You can't be given scarce packets")
+    wait(24h * 7)
+    expect mail_to("bo", since).0 == 2 and mail_to("cy", since).0 == 0
+  })
+}
