@@ -1,14 +1,20 @@
+import calls { Seen }
 import server/access_test { Customer }
-import server/scenarios { anonymous }
+import server/request_search
+import server/scenarios { TestClient, anonymous, wait }
 import server/two_worlds
 import ./account { joined, signed_in }
-import ./listings { list_packets }
+import ./asking { Terms, ask_for, promising }
+import ./giving { gift, owe, seen_offer }
+import ./inbox
+import ./listings { list_packets, take_back }
 import ./main { play }
 import ./people { invited }
+import ./promises { list_harvest }
 import ./varieties { add_variety }
 
-// This fails if a user can see or change what's another's, or use what's only for staff. It finds
-// each export by itself. What the exchange is meant to share is listed here.
+// This fails if a user can see or change what's another's, or use what's only for curators. It
+// finds each export by itself. What the exchange is meant to share is listed here.
 test "each route keeps users apart" with scenarios {
   set_time_limit(5m)
   access_test.run(play, set_up_users, [
@@ -24,9 +30,63 @@ test "each route keeps users apart" with scenarios {
   ])
 }
 
-// The test above lets a `:shared` route send anything. This one plays a scene twice, changing only
-// a secret, and fails if any route then sends an outsider something different.
-test "only staff can tell what a member's email address is" with scenarios {
+test "no request breaks a rule or panics" (seed: request_search.Seed) with scenarios {
+  set_time_limit(5m)
+  request_search.run(play, seed, set_up_users)
+}
+
+// List what a lower role may use after `except`, so that a route that's added later is refused too.
+const only_for_curators: List<Text> = [
+  "/_calls/people/*",
+  "/_calls/promises/* except /_calls/promises/mine",
+  "/_calls/varieties/* except /_calls/varieties/catalog /_calls/varieties/profile",
+]
+
+const only_for_admins = """
+  /_calls/people/* except /_calls/people/list /_calls/people/invite /_calls/people/withdraw
+  /_calls/people/set_disabled
+  """
+
+// This is called for each of two customers, on one server. Each is a pair of neighbors who trade
+// with one another.
+fn set_up_users(name: Str) -> Customer {
+  (user, neighbor) = (joined(name), joined("next-to-{name}"))
+  (signed_out, admin) = (joined("old-{name}"), signed_in("admin"))
+  expect signed_out.post("/_calls/sign_out", "").status() == 204
+  ((clerk, _), (leaver, leaver_id)) =
+    (invited("clerk-{name}", :curator), invited("left-{name}", :curator))
+  trade(name, user, neighbor)
+  Customer {
+    people: [user, neighbor],
+    staff: [copy admin, copy clerk],  // They may see every user's promises.
+    staff_only: only_for_curators,
+    refused: [(signed_out, "/_calls/account/my_name"), (clerk, only_for_admins)],
+    leavers: [(leaver, admin.new_call(Server.people.set_disabled(leaver_id, true)))],
+  }
+}
+
+// Leaves promises that are open, a packet to mail, and a request that's waiting each way.
+fn trade(name: Str, user: TestClient, neighbor: TestClient) {
+  number = access_test.names.find(name) else 0
+  [bean, pea, typo] =
+    ["Bean", "Pea", "Typo"].map(crop => add_variety("{crop} {number}", 2)) else never
+  admin = signed_in("admin")
+  admin.send(
+    Server.varieties.remove(typo, Seen.of(admin.send(Server.varieties.profile(typo)).details))
+  )
+  neighbor.send(Server.giving.mark_mailed(owe(user, neighbor, bean, "2027-03-03")))
+  take_back(user, list_harvest(user, bean, 2))
+  _ = owe(neighbor, user, pea, "2027-03-03")
+  terms = Terms { purpose: promising("2027-03-05"), message: "From {name}", address: "{name} Lane" }
+  _ = user.send(Server.asking.ask(list_packets(neighbor, pea, 3), terms))
+  _ = neighbor.send(Server.asking.ask(list_packets(user, bean, 2), terms))
+}
+
+// ## Secrets
+// Each of these plays a scene twice, changing only a secret, and fails if any route then sends an
+// outsider something different.
+
+test "only curators can tell what a member's email address is" with scenarios {
   set_time_limit(5m)
   two_worlds.run(play, worlds => {
     (admin, (bo, _)) = (signed_in("admin"), invited("bo"))
@@ -39,30 +99,62 @@ test "only staff can tell what a member's email address is" with scenarios {
   })
 }
 
-const only_for_curators =
-  "/_calls/varieties/* except /_calls/varieties/catalog /_calls/varieties/profile"
+test "nobody learns an address but a giver who has a packet to mail there" with scenarios {
+  set_time_limit(5m)
+  two_worlds.run(play, worlds => {
+    (ann, bo, cy) = (joined("ann"), joined("bo"), joined("cy"))
+    (bean, pea) = (add_variety("Bean", 1), add_variety("Pea", 1))
 
-const others_promises = "/_calls/promises/* except /_calls/promises/mine"
+    // Cy has mailed Bo a packet before. Ann can't give him hers, since it's the last.
+    earlier = owe(bo, cy, pea, "2027-10-01")
+    cy.send(Server.giving.mark_mailed(earlier))
+    beans = list_packets(ann, bean, 1)
+    _ = worlds.secretly_either(
+      owner: bo,
+      outsiders: [copy ann, cy, anonymous()],
+      () => bo.post_call(Server.asking.ask(beans, Terms { purpose: :grow, address: "1 Oak Lane" })),
+      () => bo.post_call(Server.asking.ask(beans, Terms { purpose: :grow, address: "2 Ash Walk" })),
+    )
+  })
+}
 
-// List what a lower role may use after `except`, so that a route that's added later is refused too.
-const only_for_admins = """
-  /_calls/people/* except /_calls/people/list /_calls/people/invite /_calls/people/withdraw
-  /_calls/people/set_disabled
-  """
+test "someone whom Bo isn't waiting for can't tell that he's overdue" with scenarios {
+  set_time_limit(5m)
+  two_worlds.run(play, worlds => {
+    (ann, bo, cy) = (joined("ann"), joined("bo"), joined("cy"))
+    (beans, peas) =
+      (list_packets(ann, add_variety("Bean", 5), 3), list_packets(cy, add_variety("Pea", 5), 3))
+    _ = worlds.secretly_either(
+      owner: bo,
+      outsiders: [copy cy, anonymous()],
+      () => bo.post_call(Server.asking.ask(beans, Terms {
+        purpose: promising("2027-03-02"),
+        address: "x",
+      })),
+      () => bo.post_call(Server.asking.ask(beans, Terms {
+        purpose: promising("2027-10-01"),
+        address: "x",
+      })),
+    )
 
-// This is called for each of two users, on one server. If the test can't make an export work, it
-// prints a line to add here, and a release waits for that.
-fn set_up_users(name: Str) -> Customer {
-  (user, signed_out, admin) = (joined(name), joined("old-{name}"), signed_in("admin"))
-  expect signed_out.post("/_calls/sign_out", "").status() == 204
-  ((clerk, _), (leaver, leaver_id)) =
-    (invited("clerk-{name}", :curator), invited("left-{name}", :curator))
-  _ = list_packets(user, add_variety("Bean {access_test.names.find(name) else 0}", 2), 3)
-  Customer {
-    people: [user],
-    staff: [copy admin, copy clerk],  // They may see every user's data.
-    staff_only: ["/_calls/people/*", only_for_curators, others_promises],
-    refused: [(signed_out, "/_calls/account/my_name"), (clerk, only_for_admins)],
-    leavers: [(leaver, admin.new_call(Server.people.set_disabled(leaver_id, true)))],
-  }
+    ann.send(gift(bo, bo.send(Server.asking.mine())[0].id))
+    asked_of_cy = ask_for(bo, peas, promising("2027-10-01"))
+    cy.send(Server.giving.decline(seen_offer(bo, asked_of_cy)))
+    wait(48h)
+    expect cy.send(gift(bo, asked_of_cy)) fails e and e.message.contains("declined")
+  })
+}
+
+test "an address is shown to its giver only until it's mailed, and never to a curator"
+    with scenarios {
+  play(() => {
+    (ann, bo, admin) = (joined("ann"), joined("bo"), signed_in("admin"))
+    id = ask_for(bo, list_packets(ann, add_variety("Bean", 1), 1), promising("2027-10-01"))
+    expect not ann.post_call(Server.inbox.waiting()).contains("7 Elm Row")
+    ann.send(gift(bo, id))
+    expect ann.send(Server.inbox.gifts())[0].address == "7 Elm Row"
+    expect not admin.post_call(Server.promises.everyones()).contains("7 Elm Row")
+    ann.send(Server.giving.mark_mailed(id))
+    expect ann.send(Server.inbox.gifts())[0].address is none
+  })
 }
