@@ -1,10 +1,12 @@
 import calls { ExportCall }
 import tasks
-import server/scenarios { TestClient, wait }
+import test_tabs { css }
+import server/scenarios { TestClient, becomes_true, kill, start, wait }
 import ./account { joined, signed_in }
 import ./asking { ask_for, change_purpose, promising, request_of }
 import ./listings { count_of, list_packets }
 import ./main { play }
+import ./promises
 import ./varieties { add_variety, set_level, summary_of }
 
 // The call that gives a packet, from a screen that shows the request as it is now.
@@ -119,5 +121,108 @@ test "of four givers who act at once, only as many succeed as there are packets 
       expect replies.count(reply => reply.contains("hasn't promised seed")) == 2
       expect summary_of(givers[0], bean).packets_left == 6
     })
+  })
+}
+
+// ## Between people, and when things go wrong
+
+test "two givers both see the one spare packet, and the slower is told why not"
+    with scenarios, test_tabs {
+  play(() => {
+    bean = add_variety("Bean", 3)
+    (ann, bo, cy, di) = (joined("ann"), joined("bo"), joined("cy"), joined("di"))
+    _ = (
+      ask_for(cy, list_packets(ann, bean, 2), :grow),
+      ask_for(di, list_packets(bo, bean, 2), :grow),
+    )
+    (fast, slow) = (ann.open_tab("/packets"), bo.open_tab("/packets"))
+    slow.click("Give Bean to di")
+    slow.set_network(:late_request(2s))
+    slow.click("Give it")
+    fast.click("Give Bean to cy")
+    fast.click("Give it")
+    wait(10s)
+    expect fast.count(css("#to-mail li")) == 1 and slow.count(css("#to-mail li")) == 0
+    expect slow.has_text(css("#notices"), "di hasn't promised seed")
+    expect slow.is_visible("3 packets left in all, scarce at 3")
+      and not slow.is_visible("Give Bean to di")
+  })
+}
+
+test "a gift that's sent before midnight is refused if the asker is overdue when it arrives"
+    with scenarios, test_tabs {
+  play(() => {
+    (bean, ann, bo) = (add_variety("Bean", 3), joined("ann"), joined("bo"))
+    _ = owe(bo, joined("cy"), bean, "2027-03-02")
+    _ = ask_for(bo, list_packets(ann, bean, 2), promising("2027-10-01"))
+    midnight = time.Date { year: 2027, month: 3, day: 3 }.start_of_day()
+    wait(midnight - Clock.now() - 1s)
+    tab = ann.open_tab("/packets")
+    tab.click("Give Bean to bo")
+    tab.set_network(:late_request(2s))
+    tab.click("Give it")
+    wait(10s)
+    expect tab.has_text(css("#notices"), "bo has an overdue promise")
+    expect summary_of(ann, bean).packets_left == 2
+  })
+}
+
+test "a count that was typed before a gift doesn't put the packet back" with scenarios, test_tabs {
+  play(() => {
+    (bean, ann, bo) = (add_variety("Bean", 1), joined("ann"), joined("bo"))
+    beans = list_packets(ann, bean, 5)
+    tab = ann.open_tab("/packets")
+    tab.click("Edit your 2024 Bean")
+    tab.type("Note", "Kept cool")
+    ann.send(gift(bo, ask_for(bo, beans, :grow)))
+    tab.click("Save")
+    expect count_of(ann, beans).packets == 4
+  })
+}
+
+test "a gift and a withdrawal at once leave one or the other" with scenarios {
+  play(() => {
+    (bean, ann, bo) = (add_variety("Bean", 1), joined("ann"), joined("bo"))
+    id = ask_for(bo, list_packets(ann, bean, 5), promising("2027-10-01"))
+    (people, calls) = ([copy ann, copy bo], [gift(bo, id), Server.asking.withdraw(id)])
+    simulate(only: [], () => {
+      worked = tasks.map_index(2, i => people[i].post_call(calls[i]).status() == 200)
+      outcome = (
+        request_of(bo, id).status,
+        summary_of(bo, bean).packets_left,
+        bo.send(Server.promises.mine()).size,
+      )
+      expect worked[0] != worked[1]
+      expect outcome == if worked[0] { (:given, 4, 1) } else { (:withdrawn, 5, 0) }
+    })
+  })
+}
+
+test "a packet is given once, whatever the network does" with scenarios, test_tabs {
+  play(() => {
+    (bean, ann, bo) = (add_variety("Bean", 1), joined("ann"), joined("bo"))
+    _ = ask_for(bo, list_packets(ann, bean, 5), promising("2027-10-01"))
+    tab = ann.open_tab("/packets")
+    tab.click("Give Bean to bo")
+    tab.set_network(each(:lost_request(1), :lost_reply(1), :repeat(5s)))
+    tab.click("Give it")
+    expect becomes_true(45s, () => tab.count(css("#to-mail li")) == 1)
+    wait(45s)
+    expect summary_of(bo, bean).packets_left == 4
+      and not tab.screen().contains("already been given")
+  })
+}
+
+test "a gift and its promise are saved once, even if the server crashes or its disk fails"
+    with scenarios {
+  play(() => {
+    (bean, ann, bo) = (add_variety("Bean", 9), joined("ann"), joined("bo"))
+    giving = gift(bo, ask_for(bo, list_packets(ann, bean, 5), promising("2027-10-01")))
+    same_call = ann.with_header("idempotency-key", "one-gift")
+    _ = simulate(() => same_call.post_call(giving))
+    same_call.send(giving)
+    kill()
+    start([])
+    expect summary_of(bo, bean).packets_left == 4 and bo.send(Server.promises.mine()).size == 1
   })
 }
