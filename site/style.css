@@ -48,10 +48,10 @@ a.title:hover { text-decoration: underline }
 .choices { display: grid; gap: 0.5rem }
 .choices label { padding: 0.6rem 0.75rem; border: 1px solid var(--border); border-radius: var(--radius) }
 .choices label:has(:checked) { border-color: var(--primary); background: color-mix(in oklab, var(--primary) 8%, transparent) }
-.picker { width: 18rem; max-width: 100% }
+.picker { display: grid; width: 18rem; max-width: 100% }
 .short-form { max-width: 28rem }
 .field-row { display: grid; grid-template-columns: repeat(auto-fit, minmax(7.5rem, 1fr)); gap: 1rem; align-items: start }
-.hint { color: var(--muted-foreground); font-size: 0.875rem }
+.hint { margin: 0; color: var(--muted-foreground); font-size: 0.875rem }
 .field-row + .hint { margin-top: -0.5rem }
 
 /* Signing in */
