@@ -8,6 +8,7 @@ The brief is silent on these. Each says what the app does until the owner decide
 - **How far off may a promise's date be?** Three years, which is enough for a biennial. With no limit, a promise for the year 9999 would never be overdue.
 - **Whose midnight ends a promise's last day?** UTC's.
 - **Who checks that listed packets exist?** Nobody can. Someone could list packets that they don't have, to lift a variety above its level or to keep a promise. So every change to a total is shown under the member's name, and a curator can take a listing down.
+- **Who counts as a customer?** Anyone with an email address, so someone who is overdue could start again with a second account. To have curators invite everyone, change share/joining.stet.
 
 ## Who may see and do what
 - **A visitor** can only join, sign in or reset a password.
@@ -39,5 +40,6 @@ The brief is silent on these. Each says what the app does until the owner decide
 - A scarce level is at least 1, so a variety's last packet always goes to a seed saver.
 - Listing home-saved seed keeps the member's open promise for that variety, if it was harvested in the year of the gift or later. If they have several, it keeps the one that's due first.
 - If that listing is taken down within 90 days, before anyone has had a packet from it, the promise is open again.
+- A grower can ask to be released, which puts their promise at the top of the curators' list. It stands until one agrees. Only they and the curators see the reason.
 - A variety can be removed from the catalog only if nobody has ever listed it.
 - A giver is emailed each request, and an asker each answer. A grower is reminded 14 days before their date, and again on the day after it.

@@ -8,6 +8,7 @@
   --font-size: 15px;
   --background: light-dark(#faf6ec, #191a15);
   --card: light-dark(#fffdf8, #23241e);
+  --paper: light-dark(#fffdf8, #a9a590); /* The drawings have dark lines, so this stays light. */
   --reserved: #d9962b;
   --spare: #5f9b4d;
 }
@@ -42,6 +43,7 @@ nav .badge.danger { background: #b3261e; color: white }
 a.title:hover { text-decoration: underline }
 .list .alert { width: fit-content; margin-top: 0.5rem }
 .person-buttons { display: flex; flex-wrap: wrap; justify-content: end; gap: 0.25rem }
+td.wrapped { max-width: 20rem; white-space: normal; overflow-wrap: anywhere }
 .note { margin: 0.25rem 0 0; white-space: pre-line }
 
 /* Forms */

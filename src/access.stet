@@ -110,6 +110,13 @@ pub fn promise_for_gift(db: State, user: User, request_id: Str) -> Promise? {
   if saved.giver_id == user.id { saved } else { none }
 }
 
+pub fn own_open_promise(db: State, user: User, id: Str) -> Promise {
+  saved = db.promises.get(id) else fail calls.not_found()
+  if saved.grower_id != user.id { fail calls.not_found() }
+  if saved.outcome is not :open { fail calls.invalid("That promise is no longer open.") }
+  saved
+}
+
 // Returns why this curator may not release this promise, or none if they may.
 pub fn release_refusal(curator_id: Str, promise: Promise) -> Str? {
   if promise.grower_id == curator_id { return "Another curator has to release your own promise." }

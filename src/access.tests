@@ -38,7 +38,7 @@ test "no request breaks a rule or panics" (seed: request_search.Seed) with scena
 // List what a lower role may use after `except`, so that a route that's added later is refused too.
 const only_for_curators: List<Text> = [
   "/_calls/people/*",
-  "/_calls/promises/* except /_calls/promises/mine",
+  "/_calls/promises/* except /_calls/promises/mine /_calls/promises/appeal",
   "/_calls/varieties/* except /_calls/varieties/catalog /_calls/varieties/profile",
 ]
 

@@ -1,5 +1,4 @@
 // Keeping a promise, and being released from one.
-import calls
 import time
 import server/backend { Now, Staff, Tx, User }
 import ../share/purposes { days_to_stay_listed }
@@ -14,6 +13,7 @@ pub data ShownPromise {
   entry: Entry,
   grower_name: Text,
   giver_name: Text,
+  appeal: Text?,  // while the promise is open
   release_reason: Text?,
   may_release: Bool,
 }
@@ -23,6 +23,7 @@ fn shown(db: State, user: User, id: Str, promise: Promise, now: Moment) -> Shown
     entry: records.entry(db, id, promise, time.date(now)),
     grower_name: account.name_of(db, promise.grower_id),
     giver_name: account.name_of(db, promise.giver_id),
+    appeal: if promise.outcome is :open { db.appeals.get(id) } else { none },
     release_reason: if promise.outcome is :released(release) { release.reason } else { none },
     may_release: access.is_curator(user) and access.release_refusal(user.id, promise) is none,
   }
@@ -36,6 +37,12 @@ export query mine(user: User, now: Now, db: State) -> List<ShownPromise> {
 export query everyones(staff: Staff, now: Now, db: State) -> List<ShownPromise> {
   user = User.of_staff(staff)
   db.promises.all().to_list().map(((id, promise)) => shown(db, user, id, promise, now))
+}
+
+// Asks the curators for a release. The promise stands, and can fall overdue, until one agrees.
+export mutation appeal(user: User, edit db: State, id: Text, reason: Reason) {
+  _ = access.own_open_promise(db, user, id)
+  db.appeals.put(id, reason)
 }
 
 export mutation release(_: Staff, edit db: State, edit tx: Tx, id: Text, reason: Reason) {
@@ -76,6 +83,7 @@ pub fn resting_on(db: State, listing_id: Str, listing: Listing, today: time.Date
   if is_shared { none } else { copy id }
 }
 
+// Undoes the keeping of a promise, if it was this listing that kept it.
 pub fn reopen(edit db: State, id: Str, listing_id: Str) {
   promise = db.promises.get(id) else return
   if promise.outcome is :kept(harvest) and harvest.listing_id == listing_id {

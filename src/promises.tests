@@ -168,7 +168,7 @@ test "a curator sees what's in danger, and releases an overdue promise" with sce
     ]
 
     tab.click("All promises")
-    expect tab.texts(css("tbody td")).chunks(6).map(cells => cells[..5].join(" | ")) == [
+    expect tab.texts(css("tbody td")).chunks(7).map(cells => cells[..5].join(" | ")) == [
       "bo | Bean | ann | Mar 2, 2027 | Overdue",
       "bo | Pea | ann | Sep 1, 2027 | Growing",
       "ann | Corn | bo | Apr 1, 2027 | Kept",
@@ -179,5 +179,29 @@ test "a curator sees what's in danger, and releases an overdue promise" with sce
     tab.click("Release the promise")
     expect tab.texts(css("tbody .badge")) == ["Growing", "Kept", "Released"]
     expect bo.open_tab("/garden").is_visible("Deer ate the lot.")
+  })
+}
+
+test "a grower asks to be released, and stays overdue until a curator agrees"
+    with scenarios, test_tabs {
+  play(() => {
+    (bean, pea, ann, bo) =
+      (add_variety("Bean", 3), add_variety("Pea", 3), joined("ann"), joined("bo"))
+    (_, id) = (owe(ann, bo, pea, "2027-03-02"), owe(bo, ann, bean, "2027-03-03"))
+    wait(72h)
+    expect ann.send(Server.promises.appeal(id, "Let him off.")) fails e and e.kind is :not_found
+    tab = bo.open_tab("/garden")
+    tab.click("Report trouble with Bean")
+    tab.type("What happened?", "Slugs.")
+    tab.click("Ask to be released")
+    expect tab.is_visible("You've asked to be released: Slugs.") and progress_of(bo, id) is :overdue
+
+    desk = signed_in("admin").open_tab("/curator?tab=promises")
+    expect desk.texts(css("td.wrapped")) == ["Asks for release: Slugs.", ""]
+    desk.click("Release bo from Bean")
+    desk.click("Release the promise")
+    expect desk.texts(css("td.wrapped")) == ["", "Slugs."] and progress_of(bo, id) is :released
+    expect bo.send(Server.promises.appeal(id, "More slugs.")) fails e
+      and e.message.contains("no longer open")
   })
 }

@@ -138,6 +138,13 @@ fn is_new_seed(before: State, after: State, promise: Promise, harvest: Harvest) 
     and listing.year >= promise.made_on.year
 }
 
+pub fn growers_keep_appeals(before: State, after: State, actor: Actor) -> Bool {
+  after.appeals.all_changes(
+    before.appeals,
+    (id, _, _) => after.promises.get(id)?.grower_id == actor.id,
+  )
+}
+
 // ## How rows agree
 
 pub fn totals_add_up(before: State, after: State) -> Bool {

@@ -211,6 +211,11 @@ test "a promise is released only by a curator, and never their own" {
   expect broken_by(each("ann", "di"), db => settle(edit db, "overdue", released)) == stands
 }
 
+test "only its grower can appeal a promise" {
+  expect broken_by("di", db => db.appeals.put("overdue", "Hail")) == ""
+  expect broken_by(each("ann", "cora"), db => db.appeals.put("overdue", "Hail")).contains("appeal")
+}
+
 test "a variety's total is the sum of its listings" {
   expect broken_by("ann", db => db.totals.put("bean", 4)).contains("the sum")
   expect broken_by("ann", db => db.listings.remove("anns")).contains("the sum")

@@ -9,8 +9,8 @@ import ./history
 import ./notices
 import ./roles { Role }
 import ./rows {
-  Address, Listing, ListingIndexes, Movement, Promise, PromiseIndexes, ReminderIndexes, Request,
-  RequestIndexes, UserName, Variety, VarietyIndexes,
+  Address, Listing, ListingIndexes, Movement, Promise, PromiseIndexes, Reason, ReminderIndexes,
+  Request, RequestIndexes, UserName, Variety, VarietyIndexes,
 }
 import ./rules
 
@@ -31,6 +31,9 @@ pub type State {
   // Where to mail each request's packet, by the request's id. Only access.address can read one.
   pub addresses: store.Table<Text, Private<Address>> = store.Table(),
   pub promises: store.Table<Text, Promise, store.InMemory, PromiseIndexes> = store.Table(),
+
+  // Why a grower has asked to be released, and when to next remind them. Both are by promise.
+  pub appeals: store.Table<Text, Reason> = store.Table(),
   pub reminders: store.Table<Text, Moment, store.InMemory, ReminderIndexes> = store.Table(),
 }
 
@@ -72,6 +75,7 @@ pub State is saved_state.Stored {
       requests: _,
       addresses: _,
       promises: _,
+      appeals: _,
       reminders: _,
     } = after
 
@@ -83,6 +87,11 @@ pub State is saved_state.Stored {
 
     is_history_fixed = after.history.all_old_rows(before.history, _ => false)
     tx.guard_rule("history is never rewritten", is_history_fixed)
+
+    tx.guard_rule(
+      "only its grower can appeal a promise",
+      rules.growers_keep_appeals(before, after, actor),
+    )
 
     kept_catalog = tx.keeps_rule(
       "only a curator can change the catalog or a scarce level",

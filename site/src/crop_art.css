@@ -1,4 +1,4 @@
-.art { display: grid; grid-template: 100% / 100%; place-items: center; flex: none; background: color-mix(in oklab, var(--tint) 20%, light-dark(#fffdf8, #a9a590)) }
+.art { display: grid; grid-template: 100% / 100%; place-items: center; flex: none; background: color-mix(in oklab, var(--tint) 20%, var(--paper)) }
 svg { width: 82%; height: 82%; stroke: #33291c; stroke-width: 1.4; stroke-linecap: round; stroke-linejoin: round }
 
 .tomato { --tint: #d9482f }

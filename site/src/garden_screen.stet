@@ -22,7 +22,7 @@ view GardenScreen() at "/garden" in Shell {
   </header>
   if @standing.has_overdue {
     <p class="alert danger">
-      "You have an overdue promise, so you can't be given scarce packets. Listing the seed puts that right, even late. If the crop failed, ask a curator to release you."
+      "You have an overdue promise, so you can't be given scarce packets. Listing the seed puts that right, even late. If the crop failed, report the trouble, and a curator can release you."
     </p>
   }
   <section id="promises">

@@ -1,8 +1,11 @@
 // The promises that a member has made.
 import locale
 import time
+import widgets/dialog
 import ../../src/promises { ShownPromise }
+import ../../src/records { Entry }
 import ./crop_art { CropArt }
+import ./layout { LongField }
 import ./listing_forms { ListPacketsDialog }
 import ./record { ProgressBadge }
 
@@ -10,6 +13,7 @@ pub view PromiseRow(promise: ShownPromise, today: time.Date) {
   live entry = promise.entry
   live is_open = @entry.settled_on is none
   var is_listing = false
+  var is_appealing = false
 
   <li>
     <CropArt crop={@entry.crop} class="thumb"/>
@@ -20,6 +24,9 @@ pub view PromiseRow(promise: ShownPromise, today: time.Date) {
         {record.dates(@entry)}
         if @is_open { " · {countdown(time.days_between(today, @entry.due))}" }
       </small>
+      if promise.appeal is some(reason) {
+        <p class="note">"You've asked to be released: {reason}"</p>
+      }
       if promise.release_reason is some(reason) { <p class="note">{reason}</p> }
     </div>
     <ProgressBadge progress={@entry.progress}/>
@@ -31,6 +38,16 @@ pub view PromiseRow(promise: ShownPromise, today: time.Date) {
       >
         "List the seed"
       </button>
+      <button
+        class="ghost small"
+        aria-label="Report trouble with {@entry.variety_name}"
+        on.click={@is_appealing = true}
+      >
+        "Report trouble"
+      </button>
+    }
+    if @is_appealing {
+      <AppealDialog entry={@entry} on.close={@is_appealing = false}/>
     }
     if @is_listing {
       <ListPacketsDialog
@@ -41,6 +58,26 @@ pub view PromiseRow(promise: ShownPromise, today: time.Date) {
       />
     }
   </li>
+}
+
+view AppealDialog(entry: Entry, on.close) {
+  <dialog.Dialog aria-label="Ask to be released" on.close={on.close()}>
+    <form
+      key={entry.id}
+      on.submit={
+        await Server.promises.appeal(entry.id, form)
+        on.close()
+      }
+    >
+      <h2>"Can't return your {entry.variety_name}?"</h2>
+      <p>"Crops fail, and packets get lost. Your promise stands until a curator releases you."</p>
+      <LongField label="What happened?" name="reason" required autofocus/>
+      <footer>
+        <button type="button" on.click={on.close()}>"Cancel"</button>
+        <button class="primary">"Ask to be released"</button>
+      </footer>
+    </form>
+  </dialog.Dialog>
 }
 
 fn countdown(days_left: Int) -> Text {

@@ -1,4 +1,4 @@
-// Everyone's promises, with the overdue ones first, and the form that releases one.
+// Everyone's promises, with appeals and then overdue ones first, and the form that releases one.
 import fields
 import locale
 import time
@@ -16,7 +16,8 @@ data Row {
   giver: Text,
   due: time.Date,
   progress: Progress,
-  reason: Text,
+  appeal: Text?,
+  note: Text,
   may_release: Bool,
 }
 
@@ -30,7 +31,12 @@ fn Row.new(promise: ShownPromise) -> Row {
     giver: promise.giver_name,
     due: promise.entry.due,
     progress: promise.entry.progress,
-    reason: promise.release_reason else "",
+    appeal: promise.appeal,
+    note: if promise.appeal is some(reason) {
+      "Asks for release: {reason}"
+    } else {
+      promise.release_reason else ""
+    },
     may_release: promise.may_release,
   }
 }
@@ -43,9 +49,11 @@ pub view PromiseTable(promised: [ShownPromise]) {
     column("giver", "Given by"),
     column("due", "Due"),
     column("progress", "Status", filter: true, options: @options),
+    column("note", "Note", cell_class: "wrapped"),
     data_table.actions_column("Release", width: 110),
   ]
-  live rows = promised.map(it => Row(it)).sorted_by(row => (Int(row.progress), row.due))
+  live rows =
+    promised.map(it => Row(it)).sorted_by(row => (row.appeal is none, Int(row.progress), row.due))
   live table = data_table.table(@rows, row => row.id, @columns)
   var releasing: Row? = none
 
@@ -53,7 +61,7 @@ pub view PromiseTable(promised: [ShownPromise]) {
     view cell(row, field) {
       match field {
         "due" => "{locale.date(row.due)}"
-        "progress" => <span title={row.reason}><ProgressBadge progress={row.progress}/></span>
+        "progress" => <ProgressBadge progress={row.progress}/>
         "actions" => if row.may_release {
           <button
             class="small"
@@ -81,7 +89,14 @@ view ReleaseDialog(row: Row, on.close) {
     >
       <h2>"Release {row.grower} from {row.variety}?"</h2>
       <p>"The promise will count as neither kept nor overdue. This can't be undone."</p>
-      <LongField label="Reason" name="reason" placeholder="Hail took the crop." required autofocus/>
+      <LongField
+        label="Reason"
+        name="reason"
+        value={row.appeal else ""}
+        placeholder="Hail took the crop."
+        required
+        autofocus
+      />
       <p class="hint">"Only {row.grower} and the curators see the reason."</p>
       <footer>
         <button type="button" on.click={on.close()}>"Cancel"</button>
