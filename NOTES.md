@@ -23,7 +23,7 @@ The brief is silent on these. Each says what the app does until the owner decide
 3. Each gift takes exactly one packet from its listing, and no request is answered twice.
 4. A variety's total is the sum of the packets that all members have listed.
 5. Only a curator can change the catalog or a scarce level.
-6. Only its owner can add or change a listing. A curator can only take it down.
+6. Only its owner can add or change a listing. A curator can only take it down. Every change to a total stays in the variety's history.
 7. Nobody asks in someone else's name, changes someone else's request, or asks for their own packets. A curator can only withdraw a request, which happens when they disable its asker.
 8. A promise begins with its gift, just as it was offered, and is never overdue on the day that it begins. Nobody can move its date or erase it.
 9. A promise is kept only by its grower's listing new, home-saved packets of that variety. Only a curator can release one, and never their own.
@@ -41,5 +41,6 @@ The brief is silent on these. Each says what the app does until the owner decide
 - Listing home-saved seed keeps the member's open promise for that variety, if it was harvested in the year of the gift or later. If they have several, it keeps the one that's due first.
 - If that listing is taken down within 90 days, before anyone has had a packet from it, the promise is open again.
 - A grower can ask to be released, which puts their promise at the top of the curators' list. It stands until one agrees. Only they and the curators see the reason.
+- Two varieties of one crop can't share a name.
 - A variety can be removed from the catalog only if nobody has ever listed it.
 - A giver is emailed each request, and an asker each answer. A grower is reminded 14 days before their date, and again on the day after it.

@@ -1,4 +1,4 @@
-// Writes and sends the email for each notice. None has a mailing address or a member's own words in
+// Writes and sends the email for each notice. None has a mailing address or an asker's message in
 // it, so the reader signs in to see those.
 import error
 import smtp

@@ -80,6 +80,7 @@ pub view PromiseTable(promised: [ShownPromise]) {
 
 view ReleaseDialog(row: Row, on.close) {
   <dialog.Dialog aria-label="Release a promise" on.close={on.close()}>
+    // allow(unchecked-edit): The appeal only suggests a reason, and a promise is released once.
     <form
       key={row.id}
       on.submit={
