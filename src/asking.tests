@@ -134,3 +134,16 @@ test "the form remembers an address, and warns someone who is overdue" with scen
     expect tab.has_text(css("dialog .alert"), "while you have an overdue promise")
   })
 }
+
+test "a member isn't offered their own packets, or a second request" with scenarios, test_tabs {
+  play(() => {
+    (bean, bo) = (add_variety("Bean", 3), joined("bo"))
+    anns = list_packets(joined("ann"), bean, 3)
+    _ = (list_packets(bo, bean, 3), list_packets(joined("cy"), bean, 3))
+    tab = bo.open_tab("/varieties/{bean}")
+    expect tab.count(css("button", text: "Ask for one")) == 2
+    _ = ask_for(bo, anns, :grow)
+    tab.reload()
+    expect tab.count(css("button", text: "Ask for one")) == 0
+  })
+}

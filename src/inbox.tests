@@ -21,6 +21,7 @@ test "a giver gives one packet and mails it, and declines another request"
     expect tab.texts(css("nav .badge")) == ["2"] and not tab.screen().contains("7 Elm Row")
     expect tab.texts(css(".request h3")) == ["bo asks for Bean", "cy asks for Bean"]
     expect tab.texts(css(".request .purpose")) == ["Promises seed by Oct 1, 2027", "Simply to grow"]
+    expect tab.texts(css(".request .heading small"))[0] == "Your 2024 seed · asked Mar 1, 2027"
     expect tab.has_text(css(".request .alert"), "cy hasn't promised seed")
     expect not tab.is_visible("Give Bean to cy")
 
@@ -66,5 +67,20 @@ test "a giver sees the asker's kept and overdue promises, and nobody else's"
     expect tab.is_visible("Due Mar 2, 2027, listed 4 packets on Mar 4, 2027")
     expect tab.has_text(css(".request .alert"), "bo has an overdue promise")
     expect not ann.post_call(Server.inbox.waiting()).contains("Illness")
+  })
+}
+
+test "a giver sees what became of each gift, with the latest first" with scenarios, test_tabs {
+  play(() => {
+    (bean, pea, ann, bo) =
+      (add_variety("Bean", 3), add_variety("Pea", 3), joined("ann"), joined("bo"))
+    for (variety, due) in [(bean, "2027-03-02"), (pea, "2027-10-01")] {
+      ann.send(Server.giving.mark_mailed(owe(bo, ann, variety, due)))
+      wait(24h)
+    }
+
+    tab = ann.open_tab("/packets")
+    expect tab.texts(css("#given .title")) == ["Pea", "Bean"]
+    expect tab.texts(css("#given .badge")) == ["Growing", "Overdue"]
   })
 }

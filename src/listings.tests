@@ -102,6 +102,8 @@ test "a member lists packets, corrects the count and takes them down" with scena
       == ["7 packets · home-saved in 2026", "1 packet · packed by the company for 2024"]
     expect tab.is_visible("8 packets left") and tab.has_text(css(".supply"), "the next 3 packets")
 
+    expect tab.is_visible("Scarce at 5 or fewer")
+
     tab.click("Edit ann's 2026 packets")
     tab.type("Packets", "4")
     tab.click("Save")

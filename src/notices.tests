@@ -32,6 +32,9 @@ test "a giver is told of each request, and each asker of the answer" with scenar
       )
     expect mail_to("cy", since) == (1, "ann has declined. You're welcome to ask someone else.")
     expect mail_to("di", since) == (1, "ann has none left. You're welcome to ask someone else.")
+
+    ann.send(Server.giving.mark_mailed(bos))
+    expect mail_to("bo", since).1.starts_with("ann has mailed it.")
   })
 }
 

@@ -205,3 +205,16 @@ test "a grower asks to be released, and stays overdue until a curator agrees"
       and e.message.contains("no longer open")
   })
 }
+
+test "the form that lists packets mentions only a promise that they could keep"
+    with scenarios, test_tabs {
+  play(() => {
+    (bean, pea, bo) = (add_variety("Bean", 3), add_variety("Pea", 3), joined("bo"))
+    _ = owe(bo, joined("ann"), bean, "2027-10-01")
+    (variety, is_owed) = each((bean, true), (pea, false))
+    tab = bo.open_tab("/varieties/{variety}")
+    tab.click("List my packets")
+    expect tab.screen().contains("in 2027 or later, keeps your promise") == is_owed
+    expect tab.is_checked("I saved it myself") == is_owed
+  })
+}
