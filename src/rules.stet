@@ -21,6 +21,15 @@ pub fn owners_keep_listings(before: State, after: State, actor: Actor) -> Bool {
   })
 }
 
+// Otherwise seed that had kept a promise could become another variety, or the company's.
+pub fn listings_keep_their_seed(before: State, after: State) -> Bool {
+  after.listings.all_changes(before.listings, (_, was, now) => {
+    (some(old_listing), some(listing)) = (was, now) else return true
+    (listing.variety_id, listing.source, listing.year)
+      == (old_listing.variety_id, old_listing.source, old_listing.year)
+  })
+}
+
 // ## Requests
 
 pub fn requests_go_in_order(before: State, after: State, actor: Actor) -> Bool {
@@ -113,9 +122,12 @@ pub fn promises_stand(before: State, after: State, actor: Actor, today: time.Dat
     old_promise = was else return is_new_gift_for_seed(before, after, id)
     promise == Promise { ..old_promise, outcome: promise.outcome }
       and match (old_promise.outcome, promise.outcome) {
-        (:open, :kept(harvest)) =>
-          harvest.on == today and is_new_seed(before, after, promise, harvest)
-        (:open, :released(_)) => actor.is_curator and actor.id != promise.grower_id
+        (:open, :kept(harvest)) => harvest.on == today
+          and is_new_seed(before, after, promise, harvest)
+          and keeps_no_other(before, after, id, harvest.listing_id)
+        (:open, :released(release)) => actor.is_curator
+          and actor.id != promise.grower_id
+          and (release.curator_id, release.on) == (actor.id, today)
         (:kept(harvest), :open) => not after.listings.has(harvest.listing_id)
         else => false
       }
@@ -136,6 +148,15 @@ fn is_new_seed(before: State, after: State, promise: Promise, harvest: Harvest) 
     and listing.variety_id == promise.variety_id
     and listing.source is :home_saved
     and listing.year >= promise.made_on.year
+    and listing.packets == harvest.packets
+}
+
+// A listing keeps a promise only in the change that adds it, so no other change needs looking at.
+fn keeps_no_other(before: State, after: State, promise_id: Str, listing_id: Str) -> Bool {
+  after.promises.all_changes(before.promises, (id, _, now) => {
+    id == promise_id
+      or not (now?.outcome is some(:kept(harvest)) and harvest.listing_id == listing_id)
+  })
 }
 
 pub fn growers_keep_appeals(before: State, after: State, actor: Actor) -> Bool {

@@ -78,6 +78,7 @@ fn sample() -> State {
   }
 
   db.promises.insert("overdue", promise_by("di", yesterday))
+  db.promises.insert("second", promise_by("di", today))
   db.promises.insert("coras", promise_by("cora", today))
   db
 }
@@ -114,6 +115,18 @@ test "only its owner can add or change a listing" {
   expect broken_by(other, db => stock.add_listing(edit db, "more", beans("ann", 1))) == rule
   expect broken_by("bo", db => stock.remove_listing(edit db, "anns", now)) == rule
   expect broken_by("cora", db => stock.remove_listing(edit db, "anns", now)) == ""
+}
+
+test "a listing's variety, source and year never change" {
+  was = beans("ann", 3)
+  altered = each(
+    Listing { ..was, variety_id: "pea" },
+    Listing { ..was, source: :home_saved },
+    Listing { ..was, year: 2027 },
+  )
+
+  expect broken_by("ann", db => db.listings.put("anns", Listing { ..was, note: "Dry" })) == ""
+  expect broken_by("ann", db => db.listings.put("anns", altered)).contains("source and year")
 }
 
 test "a request is made by its asker, and answered once by its giver" {
@@ -188,20 +201,48 @@ test "a promise can't be made up, put off or erased" {
   expect broken_by(anyone, db => db.promises.remove("overdue")) == stands
 }
 
-fn broken_by_keeping_with(listing: Listing) -> Text {
+const seed = Listing { ..beans("di", 2), source: :home_saved, year: 2027 }
+const returned = Harvest { on: today, listing_id: "new", packets: 2 }
+
+fn broken_by_keeping_with(listing: Listing, harvest: Harvest = returned) -> Text {
   broken_by(listing.owner_id, db => {
     stock.add_listing(edit db, "new", listing)
-    settle(edit db, "overdue", :kept(Harvest { on: today, listing_id: "new", packets: 2 }))
+    settle(edit db, "overdue", :kept(harvest))
   })
 }
 
 test "a promise is kept only by its grower's new, home-saved seed" {
-  seed = Listing { ..beans("di", 2), source: :home_saved, year: 2027 }
   expect broken_by_keeping_with(seed) == ""
   expect broken_by_keeping_with(Listing { ..seed, owner_id: "bo" }) == stands
   expect broken_by_keeping_with(Listing { ..seed, variety_id: "pea" }) == stands
   expect broken_by_keeping_with(Listing { ..seed, source: :company }) == stands
   expect broken_by_keeping_with(Listing { ..seed, year: 2026 }) == stands
+}
+
+test "a kept promise records the day and the packets of its listing" {
+  expect broken_by_keeping_with(seed, harvest: Harvest { ..returned, packets: each(1, 3) })
+    == stands
+  expect broken_by_keeping_with(seed, harvest: Harvest { ..returned, on: yesterday }) == stands
+}
+
+test "each promise takes a listing of its own" {
+  (second_listing, expected) = each(("new", stands), ("newer", ""))
+  broken = broken_by("di", db => {
+    for id in ["new", "newer"] { stock.add_listing(edit db, id, seed) }
+    settle(edit db, "overdue", :kept(returned))
+    settle(edit db, "second", :kept(Harvest { ..returned, listing_id: second_listing }))
+  })
+
+  expect broken == expected
+}
+
+test "a release records who made it, and when" {
+  release = each(
+    Release { on: today, curator_id: "ann", reason: "Hail" },
+    Release { on: yesterday, curator_id: "cora", reason: "Hail" },
+  )
+
+  expect broken_by("cora", db => settle(edit db, "overdue", :released(release))) == stands
 }
 
 test "a promise is released only by a curator, and never their own" {

@@ -105,6 +105,12 @@ pub State is saved_state.Stored {
     )
     proved require kept_listings
 
+    kept_seed = tx.keeps_rule(
+      "a listing's variety, source and year never change",
+      rules.listings_keep_their_seed(before, after),
+    )
+    proved require kept_seed
+
     kept_requests = tx.keeps_rule(
       "a request is made by its asker, and answered once by its giver",
       rules.requests_go_in_order(before, after, actor),
