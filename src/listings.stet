@@ -49,7 +49,7 @@ fn shown(db: State, user: User, id: Str, listing: Listing, now: Moment) -> Shown
     is_asked_for: access.is_waiting_for(db, user, id),
     may_take_down,
     holds_promise: may_take_down
-      and promises.resting_on(db, id, listing, time.date(now)) is not none,
+      and promises.any_rests_on(db, listing.owner_id, id, time.date(now)),
   }
 }
 
@@ -97,15 +97,22 @@ export mutation recount(user: User, edit db: State, id: Text, change: Edit<Count
 export mutation take_down(user: User, edit db: State, edit tx: Tx, id: Text, seen: Seen<Count>) {
   saved = access.listing(db, user, id, :take_down)
   seen.check_unchanged(Count(saved))
-  remove(edit db, id, saved, tx.now)
+  stock.remove_listing(edit db, id, tx.now)
+  promises.reopen_resting_on(edit db.promises, db.requests, saved.owner_id, [id], time.date(tx.now))
 }
 
 // For a member who has left. Their packets can't be had, so they mustn't hide that a variety is
 // scarce.
 pub fn take_down_all(edit db: State, owner_id: Str, now: Moment) {
   spec original = db
-  for (id, listing) in db.listings.all_with_key(it => it.owner, owner_id).to_list() {
-    // These tell the proofs of the rules all that can have happened to a request or a promise.
+  ids = db.listings.all_with_key(it => it.owner, owner_id).keys()
+  for done, id in ids {
+    // These tell the proofs of the rules all that can have happened to a listing or a request.
+    invariant every other: Text {
+      db.listings.row(other)
+        == if ids[..done].has(other) { none } else { original.listings.row(other) }
+    }
+
     invariant every other: Text {
       db.requests.row(other) == original.requests.row(other)
         or (original.requests.row(other) is some(was)
@@ -114,22 +121,8 @@ pub fn take_down_all(edit db: State, owner_id: Str, now: Moment) {
           and db.requests.row(other) == was.moved_to(:lapsed, now))
     }
 
-    invariant every other: Text {
-      db.promises.row(other) == original.promises.row(other)
-        or (original.promises.row(other) is some(was)
-          and was.outcome is :kept(harvest)
-          and db.listings.row(harvest.listing_id) is none
-          and db.promises.row(other) == Promise { ..was, outcome: :open })
-    }
-
-    remove(edit db, id, listing, now)
-  }
-}
-
-fn remove(edit db: State, id: Str, listing: Listing, now: Moment) {
-  if promises.resting_on(db, id, listing, time.date(now)) is some(promise_id) {
-    promises.reopen(edit db, promise_id, id)
+    stock.remove_listing(edit db, id, now)
   }
 
-  stock.remove_listing(edit db, id, now)
+  promises.reopen_resting_on(edit db.promises, db.requests, owner_id, ids, time.date(now))
 }

@@ -6,7 +6,7 @@ import ./access
 import ./account
 import ./records { Entry }
 import ./rows { Harvest, Listing, Promise, Reason, Release }
-import ./state { State }
+import ./state { Promises, Requests, State }
 
 // A promise as its grower or a curator sees it.
 pub data ShownPromise {
@@ -68,25 +68,54 @@ fn is_fulfilled_by(promise: Promise, listing: Listing) -> Bool {
     and listing.year >= promise.made_on.year
 }
 
-// Returns the id of the promise that would be open again if this listing were taken down today.
-// Otherwise someone could clear an overdue promise by listing a packet and taking it straight back.
-pub fn resting_on(db: State, listing_id: Str, listing: Listing, today: time.Date) -> Text? {
-  (id, _) = try records.promises_by(db, listing.owner_id).first_where(((_, promise)) => {
-    promise.outcome is :kept(harvest)
-      and harvest.listing_id == listing_id
-      and time.days_between(harvest.on, today) < days_to_stay_listed
-  })
-
-  requests = db.requests.all_with_key(it => it.giver, listing.owner_id).values()
-  is_shared =
-    requests.any(request => request.listing_id == listing_id and request.status is :given | :mailed)
-  if is_shared { none } else { copy id }
+// Whether this promise would be open again if these listings were taken down today. Otherwise
+// someone could clear an overdue promise by listing a packet and taking it straight back.
+fn rests_on(requests: Requests, promise: Promise, listing_ids: [Text], today: time.Date) -> Bool {
+  promise.outcome is :kept(harvest)
+    and listing_ids.has(harvest.listing_id)
+    and time.days_between(harvest.on, today) < days_to_stay_listed
+    and not records.has_given_from(requests, promise.grower_id, harvest.listing_id)
 }
 
-// Undoes the keeping of a promise, if it was this listing that kept it.
-pub fn reopen(edit db: State, id: Str, listing_id: Str) {
-  promise = db.promises.get(id) else return
-  if promise.outcome is :kept(harvest) and harvest.listing_id == listing_id {
-    db.promises.put(id, Promise { ..promise, outcome: :open })
+pub fn any_rests_on(db: State, owner_id: Str, listing_id: Str, today: time.Date) -> Bool {
+  promises = db.promises.all_with_key(it => it.grower, owner_id).values()
+  promises.any(promise => rests_on(db.requests, promise, [listing_id], today))
+}
+
+// Call this once the member's listings have been taken down.
+pub fn reopen_resting_on(
+  edit promises: Promises,
+  requests: Requests,
+  owner_id: Str,
+  listing_ids: [Text],
+  today: time.Date,
+) {
+  claim every id: Text {
+    if (old promises).row(id) is some(was)
+        and was.grower_id == owner_id
+        and rests_on(requests, was, listing_ids, today) {
+      promises.row(id) == Promise { ..was, outcome: :open }
+    } else {
+      promises.row(id) == (old promises).row(id)
+    }
+  }
+
+  original = copy promises
+  ids = original.all_with_key(it => it.grower, owner_id).keys()
+  for done, id in ids {
+    invariant every other: Text {
+      if original.row(other) is some(was)
+          and ids[..done].has(other)
+          and rests_on(requests, was, listing_ids, today) {
+        promises.row(other) == Promise { ..was, outcome: :open }
+      } else {
+        promises.row(other) == original.row(other)
+      }
+    }
+
+    promise = original.get(id) else panic("the index has just found it")
+    if rests_on(requests, promise, listing_ids, today) {
+      promises.put(id, Promise { ..promise, outcome: :open })
+    }
   }
 }

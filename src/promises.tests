@@ -77,6 +77,15 @@ test "a promise stays kept once its seed has been shared" with scenarios {
   })
 }
 
+test "a promise stays kept when the last packet of its seed is given" with scenarios {
+  play(() => {
+    (bean, ann, bo) = (add_variety("Bean", 1), joined("ann"), joined("bo"))
+    id = owe(bo, ann, bean, "2027-10-01")
+    bo.send(gift(ann, ask_for(ann, list_harvest(bo, bean, 1), promising("2027-10-01"))))
+    expect bo.send(Server.listings.mine()).is_empty() and progress_of(bo, id) is :kept
+  })
+}
+
 test "a promise stays kept once its seed has been listed for 90 days" with scenarios {
   play(() => {
     (bean, bo) = (add_variety("Bean", 1), joined("bo"))

@@ -128,7 +128,9 @@ pub fn promises_stand(before: State, after: State, actor: Actor, today: time.Dat
         (:open, :released(release)) => actor.is_curator
           and actor.id != promise.grower_id
           and (release.curator_id, release.on) == (actor.id, today)
-        (:kept(harvest), :open) => not after.listings.has(harvest.listing_id)
+        (:kept(harvest), :open) => before.listings.has(harvest.listing_id)
+          and not after.listings.has(harvest.listing_id)
+          and is_too_soon_to_remove(after, promise, harvest, today)
         else => false
       }
   })
@@ -157,6 +159,24 @@ fn keeps_no_other(before: State, after: State, promise_id: Str, listing_id: Str)
     id == promise_id
       or not (now?.outcome is some(:kept(harvest)) and harvest.listing_id == listing_id)
   })
+}
+
+// The other half of reopening: a promise can't stay kept by seed that was taken straight back.
+pub fn early_removals_reopen_promises(before: State, after: State, today: time.Date) -> Bool {
+  after.listings.all_changes(before.listings, (id, was, now) => {
+    (some(listing), none) = (was, now) else return true
+    not after.promises.all_with_key(it => it.grower, listing.owner_id).values().any(promise => {
+      promise.outcome is :kept(harvest)
+        and harvest.listing_id == id
+        and is_too_soon_to_remove(after, promise, harvest, today)
+    })
+  })
+}
+
+// The number is written out, so that a slip in the code's own constant breaks the rule.
+fn is_too_soon_to_remove(db: State, promise: Promise, harvest: Harvest, today: time.Date) -> Bool {
+  time.days_between(harvest.on, today) < 90
+    and not records.has_given_from(db.requests, promise.grower_id, harvest.listing_id)
 }
 
 pub fn growers_keep_appeals(before: State, after: State, actor: Actor) -> Bool {

@@ -86,8 +86,11 @@ fn sample() -> State {
 // Returns the name of the rule that stops `user_id` from making this edit to the sample, or "" if
 // none does. Cora is a curator, and everyone else is a member.
 fn broken_by(user_id: Str, make_edit: fn(edit State)) -> Text {
+  broken_from(sample(), user_id, make_edit)
+}
+
+fn broken_from(before: State, user_id: Str, make_edit: fn(edit State)) -> Text {
   role: Role = if user_id == "cora" { :curator } else { :member }
-  before = sample()
   var after = copy before, tx = saved_state.fake_tx(user_id, now, role.rank())
   make_edit(edit after)
   saved_state.run_rules(before, after, edit tx)
@@ -234,6 +237,53 @@ test "each promise takes a listing of its own" {
   })
 
   expect broken == expected
+}
+
+// The sample, after Di kept her promise with one packet, which Bo is now waiting for.
+fn kept_days_ago(days: Int) -> State {
+  var db = sample()
+  stock.add_listing(edit db, "new", Listing { ..seed, packets: 1 })
+  on = today.plus_days(-days) else never
+  settle(edit db, "overdue", :kept(Harvest { on, listing_id: "new", packets: 1 }))
+  db.requests.insert("for-dis", Request { ..request_by("bo"), giver_id: "di", listing_id: "new" })
+  db
+}
+
+fn take_down_seed(edit db: State, reopens: Bool) {
+  stock.remove_listing(edit db, "new", now)
+  if reopens { settle(edit db, "overdue", :open) }
+}
+
+test "seed that's taken down within 90 days, unshared, has to reopen its promise" {
+  (before, who) = (kept_days_ago(each(0, 89)), each("di", "cora"))
+  expect broken_from(before, who, db => take_down_seed(edit db, true)) == ""
+  expect broken_from(before, who, db => take_down_seed(edit db, false)).contains("is open again")
+}
+
+test "seed that has been listed for 90 days, or shared, can't reopen its promise" {
+  (days, status) = each((90, Status.waiting), (2_000, :waiting), (0, :given), (0, :mailed))
+  var before = kept_days_ago(days)
+  move(edit before, "for-dis", status)
+  who = each("di", "cora")
+  expect broken_from(before, who, db => take_down_seed(edit db, false)) == ""
+  expect broken_from(before, who, db => take_down_seed(edit db, true)) == stands
+}
+
+test "giving away the seed's last packet can't reopen its promise" {
+  expect broken_from(kept_days_ago(0), "di", db => force_gift(edit db, "for-dis")) == ""
+  reopened = broken_from(kept_days_ago(0), "di", db => {
+    force_gift(edit db, "for-dis")
+    settle(edit db, "overdue", :open)
+  })
+
+  expect reopened == stands
+}
+
+test "a promise isn't reopened while its seed is listed, or after that has gone" {
+  var before = kept_days_ago(0)
+  if each(false, true) { stock.remove_listing(edit before, "new", now) }
+  anyone = each("bo", "di", "cora")
+  expect broken_from(before, anyone, db => settle(edit db, "overdue", :open)) == stands
 }
 
 test "a release records who made it, and when" {

@@ -15,6 +15,7 @@ import ./rows {
 import ./rules
 
 pub type Requests = store.Table<Text, Request, store.InMemory, RequestIndexes>
+pub type Promises = store.Table<Text, Promise, store.InMemory, PromiseIndexes>
 
 // Each table is by id, unless it says otherwise.
 pub type State {
@@ -30,7 +31,7 @@ pub type State {
 
   // Where to mail each request's packet, by the request's id. Only access.address can read one.
   pub addresses: store.Table<Text, Private<Address>> = store.Table(),
-  pub promises: store.Table<Text, Promise, store.InMemory, PromiseIndexes> = store.Table(),
+  pub promises: Promises = store.Table(),
 
   // Why a grower has asked to be released, and when to next remind them. Both are by promise.
   pub appeals: store.Table<Text, Reason> = store.Table(),
@@ -146,6 +147,12 @@ pub State is saved_state.Stored {
       rules.promises_stand(before, after, actor, today),
     )
     proved require kept_outcomes
+
+    kept_reopening = tx.keeps_rule(
+      "a promise is open again if its seed is taken down within 90 days, unshared",
+      rules.early_removals_reopen_promises(before, after, today),
+    )
+    proved require kept_reopening
   }
 
   // These are about how rows agree, so a new release also tests them on the rows that it finds.
