@@ -10,6 +10,12 @@ pub const longest_promise_years = 3
 pub const days_to_stay_listed = 90
 
 pub fn latest_due(today: time.Date) -> time.Date {
+  // It's the same day three years on, or the 28th for a February 29th.
+  claim if today.year <= 9996 {
+    (result.year - 3, result.month) == (Int(today.year), today.month)
+      and result.day == if (today.month, today.day) == (2, 29) { 28 } else { today.day }
+  }
+
   today.plus_months(12 * longest_promise_years) else today
 }
 

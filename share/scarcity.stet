@@ -22,7 +22,7 @@ pub fn supply(packets_left: Int, scarce_level: Int) -> Supply {
 expect [6, 5, 1, 0].map(left => supply(left, 5)) == [:plenty, :scarce, :scarce, :gone]
 
 // What stands in the way of a gift.
-pub type Obstacle = date_has_passed | no_promise | overdue_promise
+pub type Obstacle = date_has_passed | date_too_far | no_promise | overdue_promise
 
 // Decides whether one of a variety's packets can go to an asker, and returns none if it can.
 pub fn obstacle(
@@ -35,15 +35,16 @@ pub fn obstacle(
   // The brief's rule. It says exactly when a gift goes ahead, so refusing them all wouldn't pass.
   claim (result is none) == match purpose {
     :grow => packets_left - 1 >= scarce_level
-    :save_seed(due) => due >= today and (packets_left - 1 >= scarce_level or not has_overdue)
+    :save_seed(due) => today <= due <= purposes.latest_due(today) and (packets_left - 1 >= scarce_level or not has_overdue)
   }
 
   // The harm: a variety's last packet is lost to someone who can't be expected to return any.
   claim if packets_left == 1 and result is none {
-    purpose is :save_seed(due) and due >= today and not has_overdue
+    purpose is :save_seed(due) and due >= today and due.year <= today.year + 3 and not has_overdue
   }
 
   if purpose is :save_seed(due) and due < today { return :date_has_passed }
+  if purpose is :save_seed(due) and due > purposes.latest_due(today) { return :date_too_far }
   if supply(packets_left, scarce_level) is :plenty { return none }
   if purpose is :grow { return :no_promise }
   if has_overdue { :overdue_promise } else { none }

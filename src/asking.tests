@@ -110,6 +110,7 @@ test "a member asks to grow a scarce variety, is warned, and later promises seed
     tab.click("Change your request for Bean")
     tab.click("I promise to save seed and list new packets")
     tab.type("I'll list them by", "2031-01-01")
+    expect tab.has_text(css("dialog .alert"), "That date is too far off.")
     tab.click("Save")
     expect tab.is_visible("Choose a date within 3 years.")
     tab.type("I'll list them by", "2027-10-15")

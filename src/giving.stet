@@ -62,6 +62,8 @@ fn explain(obstacle: Obstacle, variety: Variety, asker: Str) -> Text {
   match obstacle {
     :date_has_passed =>
       "The date that {asker} promised has passed, so they need to choose a new one."
+    :date_too_far =>
+      "The date that {asker} promised is too far off, so they need to choose a new one."
     :no_promise => "{too_few}, and {asker} hasn't promised seed."
     :overdue_promise => "{too_few}, and {asker} has an overdue promise."
   }

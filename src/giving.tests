@@ -1,7 +1,7 @@
 import calls { ExportCall }
 import tasks
 import test_tabs { css }
-import server/scenarios { TestClient, becomes_true, kill, start, wait }
+import server/scenarios { TestClient, becomes_true, kill, move_clock, start, wait }
 import ./account { joined, signed_in }
 import ./asking { ask_for, change_purpose, promising, request_of }
 import ./listings { count_of, list_packets }
@@ -70,6 +70,17 @@ test "a promise whose date passed while it waited needs a new date" with scenari
     wait(48h)
     expect ann.send(gift(bo, id)) fails e and e.message.contains("need to choose a new one")
     change_purpose(bo, id, promising("2027-10-01"))
+    ann.send(gift(bo, id))
+  })
+}
+
+test "a date that's too far off once the clock has been put back needs a new one" with scenarios {
+  play(() => {
+    (ann, bo) = (joined("ann"), joined("bo"))
+    id = ask_for(bo, list_packets(ann, add_variety("Bean", 1), 5), promising("2030-03-01"))
+    move_clock(-24h)
+    expect ann.send(gift(bo, id)) fails e and e.message.contains("too far off")
+    change_purpose(bo, id, promising("2030-02-28"))
     ann.send(gift(bo, id))
   })
 }

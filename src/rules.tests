@@ -3,6 +3,7 @@
 import time
 import server/private_rows { Private }
 import server/saved_state
+import ./asking { promising }
 import ./roles { Role }
 import ./rows { Listing, Movement, Outcome, Release, Status, Variety }
 import ./stock
@@ -202,6 +203,25 @@ test "a promise can't be made up, put off or erased" {
   expect broken_by(anyone, db => db.promises.put("bo", promise_by("bo", today))) == stands
   expect broken_by(anyone, db => db.promises.put("overdue", promise_by("di", today))) == stands
   expect broken_by(anyone, db => db.promises.remove("overdue")) == stands
+}
+
+const too_far = "a promised date is within three years"
+
+fn offering(due: Str) -> Request { Request { ..request_by("bo"), purpose: promising(due) } }
+
+test "a request can only offer a date after today and within three years" {
+  id = each("bo", "new")
+  fair = offering(each("2027-03-02", "2029-12-31", "2030-03-01"))
+  unfair = offering(each("2027-03-01", "2030-03-02", "2030-04-01", "2031-01-01", "9999-12-31"))
+  expect broken_by("bo", db => db.requests.put(id, fair)) == ""
+  expect broken_by("bo", db => db.requests.put(id, unfair)) == too_far
+}
+
+test "a promise can't begin with a date that's over three years off" {
+  (due, expected) = each(("2030-03-01", ""), ("2030-03-02", too_far), ("9999-12-31", too_far))
+  var before = sample()
+  before.requests.put("bo", offering(due))
+  expect broken_from(before, "ann", db => force_gift(edit db, "bo")) == expected
 }
 
 const seed = Listing { ..beans("di", 2), source: :home_saved, year: 2027 }

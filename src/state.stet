@@ -153,6 +153,12 @@ pub State is saved_state.Stored {
       rules.early_removals_reopen_promises(before, after, today),
     )
     proved require kept_reopening
+
+    kept_limit = tx.keeps_rule(
+      "a promised date is within three years",
+      rules.dates_are_within_limit(before, after, today),
+    )
+    proved require kept_limit
   }
 
   // These are about how rows agree, so a new release also tests them on the rows that it finds.
