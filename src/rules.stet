@@ -211,6 +211,49 @@ pub fn growers_keep_appeals(before: State, after: State, actor: Actor) -> Bool {
   )
 }
 
+// ## History
+
+// Each change to a listing's count adds one movement, of that size and under its owner's name, and
+// no other movement is added. This shares no code with history.add_movements, which it checks.
+pub fn movements_match_changes(before: State, after: State, time_now: Moment) -> Bool {
+  var unrecorded = Map<(Text, Text, Int), Int>()  // by variety, owner and change
+  _ = after.listings.all_changes(before.listings, (_, was, now) => {
+    change = (now?.packets else 0) - (was?.packets else 0)
+    if change != 0 and (was else now) is some(listing) {
+      unrecorded.get_or_insert((listing.variety_id, listing.owner_id, change), 0) += 1
+    }
+
+    true
+  })
+
+  _ = after.history.all_changes(before.history, (key, _, now) => {
+    if now is some(movement) {
+      unrecorded.get_or_insert((key.0, movement.owner_id, movement.change), 0) -= 1
+    }
+
+    true
+  })
+
+  unrecorded.all((_, count) => count == 0)
+    and after.history.all_new_values(before.history, movement => movement.at, at => at == time_now)
+}
+
+// Each movement starts from the total that the one before it left, and the last leaves today's.
+pub fn history_leads_to_totals(before: State, after: State) -> Bool {
+  after.totals.all_changes(before.totals, (id, _, _) => ends_at_total(after, id))
+    and after.history.all_changes(before.history, (key, _, now) => {
+      movement = now else return false
+      earlier = after.history.all().under(key.0).before(key).reversed().limit(1).values()
+      movement.total == (earlier.first()?.total else 0) + movement.change
+        and ends_at_total(after, key.0)
+    })
+}
+
+fn ends_at_total(db: State, variety_id: Str) -> Bool {
+  latest = db.history.all().under(variety_id).reversed().limit(1).values()
+  latest.first()?.total == db.totals.get(variety_id)
+}
+
 // ## How rows agree
 
 pub fn totals_add_up(before: State, after: State) -> Bool {

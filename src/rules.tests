@@ -57,6 +57,17 @@ fn force_gift(edit db: State, request_id: Str) {
   }
 }
 
+// Adds a movement to the end of the bean's history. Its id sorts before any that the store makes.
+fn record(edit db: State, owner_id: Str, change: Int) {
+  db.history.insert(("bean", "00{db.history.size()}"), Movement {
+    at: now,
+    owner_id,
+    cause: :recounted,
+    change,
+    total: stock.packets_left(db, "bean"),
+  })
+}
+
 // Ann has listed three packets of the bean, which is its scarce level. Bo is waiting for one to
 // grow, and she has declined an earlier request of his. Cy, Di and Ed have offered promises, but Di
 // has one that's overdue, and Ed's date has passed.
@@ -64,14 +75,7 @@ fn sample() -> State {
   var db = State {}
   db.varieties.insert("bean", bean)
   stock.add_listing(edit db, "anns", beans("ann", 3))
-  db.history.insert(("bean", "1"), Movement {
-    at: now,
-    owner_id: "ann",
-    cause: :listed,
-    change: 3,
-    total: 3,
-  })
-
+  record(edit db, "ann", 3)
   db.requests.insert("bo", request_by("bo"))
   db.requests.insert("declined", request_by("bo").moved_to(:declined, now))
   for (name, due) in [("cy", today), ("di", today), ("ed", yesterday)] {
@@ -263,6 +267,7 @@ test "each promise takes a listing of its own" {
 fn kept_days_ago(days: Int) -> State {
   var db = sample()
   stock.add_listing(edit db, "new", Listing { ..seed, packets: 1 })
+  record(edit db, "di", 1)
   on = today.plus_days(-days) else never
   settle(edit db, "overdue", :kept(Harvest { on, listing_id: "new", packets: 1 }))
   db.requests.insert("for-dis", Request { ..request_by("bo"), giver_id: "di", listing_id: "new" })
@@ -301,7 +306,11 @@ test "giving away the seed's last packet can't reopen its promise" {
 
 test "a promise isn't reopened while its seed is listed, or after that has gone" {
   var before = kept_days_ago(0)
-  if each(false, true) { stock.remove_listing(edit before, "new", now) }
+  if each(false, true) {
+    stock.remove_listing(edit before, "new", now)
+    record(edit before, "di", -1)
+  }
+
   anyone = each("bo", "di", "cora")
   expect broken_from(before, anyone, db => settle(edit db, "overdue", :open)) == stands
 }
@@ -340,6 +349,57 @@ test "a variety that has been listed is in the catalog" {
 }
 
 test "history is never rewritten" {
-  expect broken_by(each("ann", "cora"), db => db.history.remove(("bean", "1")))
+  expect broken_by(each("ann", "cora"), db => db.history.remove(("bean", "000")))
     == "history is never rewritten"
+}
+
+test "a movement can't be made up" {
+  expect broken_by(each("ann", "cora"), db => record(edit db, "bo", 0)).contains("its own movement")
+}
+
+test "a history that has fallen behind its total can't be carried on" {
+  var behind = sample()
+  stock.add_listing(edit behind, "unrecorded", beans("ann", 1))
+  expect broken_from(behind, "ann", db => stock.add_listing(edit db, "more", beans("ann", 2)))
+    == "a variety's history adds up to its total"
+}
+
+// The store writes the history in `broken_by`, so these write their own and call the rules. Ann has
+// added two listings of two packets to her three, in one change.
+fn with_history(movements: [Movement]) -> (State, State) {
+  before = sample()
+  var after = copy before
+  for id in ["more", "still-more"] { stock.add_listing(edit after, id, beans("ann", 2)) }
+  for i, movement in movements { after.history.insert(("bean", "01{i}"), movement) }
+  (before, after)
+}
+
+const to_five = Movement { at: now, owner_id: "ann", cause: :listed, change: 2, total: 5 }
+const to_seven = Movement { ..to_five, total: 7 }
+
+fn match_changes(movements: [Movement]) -> Bool {
+  (before, after) = with_history(movements)
+  movements_match_changes(before, after, now)
+}
+
+test "each change to a listing's count has its own movement in the history" {
+  expect match_changes([to_five, to_seven])
+  expect not match_changes([]) and not match_changes([to_seven])
+  expect not match_changes([Movement { ..to_seven, change: 4 }])
+  expect not match_changes([to_five, to_seven, to_seven])
+  expect not match_changes([to_five, Movement { ..to_seven, owner_id: "bo" }])
+  expect not match_changes([to_five, Movement { ..to_seven, change: 1 }])
+  expect not match_changes([to_five, Movement { ..to_seven, at: now - 24h }])
+}
+
+fn lead_to_total(movements: [Movement]) -> Bool {
+  (before, after) = with_history(movements)
+  history_leads_to_totals(before, after)
+}
+
+test "a variety's history adds up to its total" {
+  expect lead_to_total([to_five, to_seven])
+  expect not lead_to_total([]) and not lead_to_total([to_five]) and not lead_to_total([to_seven])
+  expect not lead_to_total([to_seven, to_five])
+  expect not lead_to_total([Movement { ..to_five, total: 6 }, to_seven])
 }

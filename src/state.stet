@@ -87,7 +87,13 @@ pub State is saved_state.Stored {
     tx.guard_rule("only a curator can set someone else's name", only_own_name or actor.is_curator)
 
     is_history_fixed = after.history.all_old_rows(before.history, _ => false)
-    tx.guard_rule("history is never rewritten", is_history_fixed)
+    kept_history = tx.keeps_rule("history is never rewritten", is_history_fixed)
+    proved require kept_history
+
+    tx.guard_rule(
+      "each change to a listing's count has its own movement in the history",
+      rules.movements_match_changes(before, after, tx.now),
+    )
 
     tx.guard_rule(
       "only its grower can appeal a promise",
@@ -172,6 +178,11 @@ pub State is saved_state.Stored {
     checks.guard_rule(
       "a variety that has been listed is in the catalog",
       rules.listed_varieties_exist(before, after),
+    )
+
+    checks.guard_rule(
+      "a variety's history adds up to its total",
+      rules.history_leads_to_totals(before, after),
     )
   }
 }
