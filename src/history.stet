@@ -15,19 +15,28 @@ pub data ShownMovement {
   total: Int,
 }
 
-// The latest movements, oldest first.
-pub data History { movements: List<ShownMovement>, until: Moment }
+// A page of movements, oldest first.
+pub data History { movements: List<ShownMovement>, has_earlier: Bool, until: Moment }
 
 const max_shown = 200
 
-export query of_variety(_user: User, now: Now, db: State, variety_id: Text) -> History {
-  latest = db.history.all().under(variety_id).reversed().limit(max_shown).to_list()
-  movements = latest.reversed().map(((key, movement)) => {
+// Returns the latest movements, or the latest before the one with this id. Every one has to be
+// within reach, or someone could bury a false listing under a heap of small changes.
+export query of_variety(
+  _user: User,
+  now: Now,
+  db: State,
+  variety_id: Text,
+  before: Text? = none,
+) -> History {
+  end = before.map(id => (variety_id, id))
+  latest = db.history.all().under(variety_id).before(end).reversed().limit(max_shown + 1).to_list()
+  movements = latest[..min(latest.size, max_shown)].reversed().map(((key, movement)) => {
     Movement { at, owner_id, cause, change, total } = movement
     ShownMovement { id: key.1, at, owner_name: account.name_of(db, owner_id), cause, change, total }
   })
 
-  History { movements, until: now }
+  History { movements, has_earlier: latest.size > max_shown, until: now }
 }
 
 // The store calls this at the end of every change, so no mutation can leave a movement out.

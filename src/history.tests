@@ -36,6 +36,24 @@ test "every change to a total is listed, with what it left" with scenarios, test
   })
 }
 
+test "a listing can't be buried under later changes" with scenarios, test_tabs {
+  play(() => {
+    (bean, ann, bo) = (add_variety("Bean", 2), joined("ann"), joined("bo"))
+    _ = list_packets(ann, add_variety("Pea", 2), 50)
+    _ = list_packets(ann, bean, 900)
+    bos = list_packets(bo, bean, 1)
+    for packets in 2..=200 { recount_to(bo, bos, packets) }
+
+    tab = joined("cy").open_tab("/varieties/{bean}")
+    tab.click("Show earlier changes")
+    expect tab.count(css(".movements li")) == 200
+    tab.click("Show earlier changes")
+    expect tab.texts(css(".movements .left")) == List.filled_by(201, i => "{1100 - i} left")
+    expect tab.texts(css(".movements .what")).last() == "ann listed 900 packets"
+    expect not tab.is_visible("Show earlier changes")
+  })
+}
+
 test "the chart draws each total for as long as it lasted" with scenarios, test_tabs {
   play(() => {
     (bean, ann) = (add_variety("Bean", 3), joined("ann"))

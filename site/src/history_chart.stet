@@ -52,12 +52,15 @@ fn step_line(history: History, top: Int) -> Text {
   points.join(" ")
 }
 
-pub view Movements(history: History) {
-  var shows_all = false
+// At first it shows only a few. Each page of the history then leads on to the one before it.
+pub view Movements(variety_id: Text, history: History, first_shown: Int = 6) {
+  var shows_more = false
+  var shows_earlier_page = false
   live newest_first = history.movements.reversed()
+  live is_cut_short = @newest_first.size > first_shown and not @shows_more
 
   <ul class="movements">
-    for i, movement in @newest_first if @shows_all or i < 6 {
+    for i, movement in @newest_first if @shows_more or i < first_shown {
       <li>
         <span class="muted">{locale.moment_date(movement.at)}</span>
         <span class="what">{describe(movement)}</span>
@@ -65,8 +68,20 @@ pub view Movements(history: History) {
       </li>
     }
   </ul>
-  if @newest_first.size > 6 and not @shows_all {
-    <button class="link" on.click={@shows_all = true}>"Show earlier changes"</button>
+  if @is_cut_short {
+    <button class="link" on.click={@shows_more = true}>"Show earlier changes"</button>
+  } else if @shows_earlier_page {
+    <EarlierMovements variety_id={variety_id} before={history.movements.first()?.id}/>
+  } else if history.has_earlier {
+    <button class="link" on.click={@shows_earlier_page = true}>"Show earlier changes"</button>
+  }
+}
+
+view EarlierMovements(variety_id: Text, before: Text?) {
+  live earlier = Server.history.of_variety(variety_id, before: before)
+
+  if @earlier is some(page) {
+    <Movements variety_id={variety_id} history={page} first_shown={page.movements.size}/>
   }
 }
 

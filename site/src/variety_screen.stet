@@ -47,7 +47,7 @@ view VarietyScreen(id: Text) at "/varieties/{id}" in Shell {
       <section>
         <h2>"Packets over time"</h2>
         <HistoryChart history={@past} scarce_level={@details.scarce_level}/>
-        <Movements history={@past}/>
+        <Movements variety_id={id} history={@past}/>
       </section>
     }
   </div>
