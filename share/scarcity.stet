@@ -35,7 +35,8 @@ pub fn obstacle(
   // The brief's rule. It says exactly when a gift goes ahead, so refusing them all wouldn't pass.
   claim (result is none) == match purpose {
     :grow => packets_left - 1 >= scarce_level
-    :save_seed(due) => today <= due <= purposes.latest_due(today) and (packets_left - 1 >= scarce_level or not has_overdue)
+    :save_seed(due) => today <= due <= purposes.latest_due(today)
+      and (packets_left - 1 >= scarce_level or not has_overdue)
   }
 
   // The harm: a variety's last packet is lost to someone who can't be expected to return any.

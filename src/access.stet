@@ -1,9 +1,10 @@
 // Who may see and do what. Queries and mutations get their rows from these functions, and don't
 // test the user themselves.
 import calls
+import time
 import server/backend { User }
 import server/private_rows
-import ./records
+import ./records { Entry }
 import ./roles { Role }
 import ./rows { Address, Listing, Promise, Request, Status, Variety }
 import ./state { State }
@@ -99,15 +100,45 @@ pub fn address(db: State, user: User, request_id: Str) -> Address? {
 
 // ## Promises
 
+// A member's record is seen by them, by curators, and by a giver whose answer they're waiting for.
+// This doesn't call the functions that the queries do, so a slip in one can't change the rule too.
+pub spec fn may_see_record(db: State, user: User, member_id: Str) -> Bool {
+  user.id == member_id or user.role >= Role.curator.rank() or any id: Text {
+    db.requests.row(id) is some(asked)
+      and asked.status is :waiting
+      and asked.asker_id == member_id
+      and asked.giver_id == user.id
+  }
+}
+
+// Exports show a promise, or ask whether it's overdue, only through the next three, as main.stet
+// claims. Each caller has to prove that its user may know.
+pub fn entry(db: State, user: User, id: Str, promise: Promise, today: time.Date) -> Entry {
+  proved require promise.giver_id == user.id or may_see_record(db, user, promise.grower_id)
+
+  records.entry(db, id, promise, today)
+}
+
+pub fn has_overdue(db: State, user: User, member_id: Str, today: time.Date) -> Bool {
+  proved require may_see_record(db, user, member_id)
+
+  records.has_overdue(db, member_id, today)
+}
+
+pub fn own_overdue_count(db: State, user: User, today: time.Date) -> Int {
+  records.promises_by(db, user.id).count(((_, promise)) => promise.is_overdue(today))
+}
+
 // A giver sees all of an asker's promises, but only until the request is answered.
-pub fn askers_promises(db: State, user: User, request_id: Str) -> List<(Text, Promise)> {
-  records.promises_by(db, waiting_request(db, user, request_id, :giver).asker_id)
+pub fn askers_record(db: State, user: User, request_id: Str, today: time.Date) -> List<Entry> {
+  found = records.promises_by(db, waiting_request(db, user, request_id, :giver).asker_id)
+  found.map(((id, promise)) => entry(db, user, id, promise, today))
 }
 
 // After that, they see just the promise that was made for their own gift.
-pub fn promise_for_gift(db: State, user: User, request_id: Str) -> Promise? {
+pub fn entry_for_gift(db: State, user: User, request_id: Str, today: time.Date) -> Entry? {
   saved = try db.promises.get(request_id)
-  if saved.giver_id == user.id { saved } else { none }
+  if saved.giver_id == user.id { entry(db, user, request_id, saved, today) } else { none }
 }
 
 pub fn own_open_promise(db: State, user: User, id: Str) -> Promise {

@@ -56,7 +56,7 @@ export query standing(user: User, now: Now, db: State) -> Standing {
     none
   }
 
-  Standing { today, has_overdue: records.has_overdue(db, user.id, today), last_address }
+  Standing { today, has_overdue: access.has_overdue(db, user, user.id, today), last_address }
 }
 
 export mutation ask(

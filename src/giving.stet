@@ -26,7 +26,7 @@ export mutation give(user: User, edit db: State, edit tx: Tx, seen: Seen<Offer>)
   listing = access.listing(db, user, request.listing_id, :give)
   if listing.variety_id != request.variety_id { panic("a listing's variety never changes") }
   seen.check_unchanged(Offer(id, request))
-  if refusal(db, request, today) is some(reason) { fail calls.invalid(reason) }
+  if refusal(db, user, id, today) is some(reason) { fail calls.invalid(reason) }
 
   db.requests.put(id, request.moved_to(:given, tx.now))
   if request.purpose is :save_seed(due) {
@@ -43,14 +43,15 @@ export mutation give(user: User, edit db: State, edit tx: Tx, seen: Seen<Offer>)
   stock.take_one(edit db, request.listing_id, tx.now)
 }
 
-// Returns why this request can't be given a packet today, or none if it can.
-pub fn refusal(db: State, request: Request, today: time.Date) -> Text? {
+// Returns why the user can't give a packet to this request today, or none if they can.
+pub fn refusal(db: State, user: User, id: Str, today: time.Date) -> Text? {
+  request = access.waiting_request(db, user, id, :giver)
   variety = access.variety(db, request.variety_id)
   obstacle = try scarcity.obstacle(
     stock.packets_left(db, request.variety_id),
     variety.scarce_level,
     request.purpose,
-    records.has_overdue(db, request.asker_id, today),
+    access.has_overdue(db, user, request.asker_id, today),
     today,
   )
 

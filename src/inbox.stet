@@ -39,9 +39,8 @@ export query waiting(user: User, now: Now, db: State) -> List<Waiting> {
       seed_year: access.listing(db, user, request.listing_id, :give).year,
       asker_name: account.name_of(db, request.asker_id),
       asked_at: request.asked_at,
-      record: access.askers_promises(db, user, id)
-        .map(((promise_id, promise)) => records.entry(db, promise_id, promise, today)),
-      obstacle: giving.refusal(db, request, today),
+      record: access.askers_record(db, user, id, today),
+      obstacle: giving.refusal(db, user, id, today),
     })
     .sorted_by(request => request.obstacle is not none)
 }
@@ -61,8 +60,7 @@ fn gift(db: State, user: User, id: Str, request: Request, today: time.Date) -> G
     asker_name: account.name_of(db, request.asker_id),
     since: request.since,
     address: access.address(db, user, id),
-    promise: access.promise_for_gift(db, user, id)
-      .map(promise => records.entry(db, id, promise, today)),
+    promise: access.entry_for_gift(db, user, id, today),
   }
 }
 
@@ -73,6 +71,6 @@ export query to_do(user: User, now: Now, db: State) -> ToDo {
   ToDo {
     to_answer_or_mail: access.requests_to(db, user)
       .count(((_, it)) => it.status is :waiting | :given),
-    overdue: records.promises_by(db, user.id).count(((_, it)) => it.is_overdue(time.date(now))),
+    overdue: access.own_overdue_count(db, user, time.date(now)),
   }
 }

@@ -14,11 +14,24 @@ import server/private_rows
 import server/saved_state
 import ./access
 import ./people
+import ./records
 import ./routes
+import ./rows
 import ./state { database }
 
 // Only access.address can look inside a saved mailing address.
 claim never uses private_rows.read_as except [access.address]
+
+// Only access.stet and the rules can make a promise's entry, or ask whether it's overdue. This
+// doesn't stop an export from reading a promise's fields itself, which access.tests looks for.
+claim never uses records.entry except [access.entry]
+claim never uses records.has_overdue except [access.has_overdue, state.State.rules]
+
+claim never uses rows.Promise.is_overdue except [
+  records.entry,
+  records.has_overdue,
+  access.own_overdue_count,
+]
 
 fn main() {
   system.private_file_modes()  // so that this machine's other users can't read what it saves

@@ -5,6 +5,7 @@ import ../share/purposes { days_to_stay_listed }
 import ./access
 import ./account
 import ./records { Entry }
+import ./roles { Role }
 import ./rows { Harvest, Listing, Promise, Reason, Release }
 import ./state { Promises, Requests, State }
 
@@ -19,8 +20,11 @@ pub data ShownPromise {
 }
 
 fn shown(db: State, user: User, id: Str, promise: Promise, now: Moment) -> ShownPromise {
+  // Not even its giver sees a promise's appeal, or the reason for its release.
+  proved require user.id == promise.grower_id or user.role >= Role.curator.rank()
+
   ShownPromise {
-    entry: records.entry(db, id, promise, time.date(now)),
+    entry: access.entry(db, user, id, promise, time.date(now)),
     grower_name: account.name_of(db, promise.grower_id),
     giver_name: account.name_of(db, promise.giver_id),
     appeal: if promise.outcome is :open { db.appeals.get(id) } else { none },
@@ -36,6 +40,7 @@ export query mine(user: User, now: Now, db: State) -> List<ShownPromise> {
 
 export query everyones(staff: Staff, now: Now, db: State) -> List<ShownPromise> {
   user = User.of_staff(staff)
+  roles.check_at_least(user.role, :curator)  // A query's proofs aren't told what Staff means.
   db.promises.all().to_list().map(((id, promise)) => shown(db, user, id, promise, now))
 }
 
