@@ -1,17 +1,18 @@
-import calls { Seen }
+import calls { Edit, Seen }
 import server/access_test { Customer }
 import server/request_search
-import server/scenarios { TestClient, anonymous, wait }
+import server/scenarios { TestClient, anonymous, checkpoint, wait }
 import server/two_worlds
-import ./account { joined, signed_in }
+import ./account { joined, mailed_code, signed_in }
 import ./asking { Terms, ask_for, promising }
 import ./giving { gift, owe, seen_offer }
 import ./inbox
 import ./listings { list_packets, take_back }
 import ./main { play }
-import ./people { invited }
+import ./people { id_of, invited }
 import ./promises { list_harvest }
-import ./varieties { add_variety }
+import ./varieties { Details, add_variety }
+import ./reset
 
 // This fails if a user can see or change what's another's, or use what's only for curators. It
 // finds each export by itself. What the exchange is meant to share is listed here.
@@ -47,6 +48,8 @@ const only_for_admins = """
   /_calls/people/set_disabled
   """
 
+const only_for_members = "/_calls/* except /_calls/account/join /_calls/account/sign_in /_calls/reset/* /_calls/session /_calls/sign_out"
+
 // This is called for each of two customers, on one server. Each is a pair of neighbors who trade
 // with one another.
 fn set_up_users(name: Str) -> Customer {
@@ -55,21 +58,43 @@ fn set_up_users(name: Str) -> Customer {
   expect signed_out.post("/_calls/sign_out", "").status() == 204
   ((clerk, _), (leaver, leaver_id)) =
     (invited("clerk-{name}", :curator), invited("left-{name}", :curator))
+  (disabled, disabled_id) = invited("gone-{name}", :admin)
+  admin.send(Server.people.set_disabled(disabled_id, true))
+  manage_people(name, admin)
   trade(name, user, neighbor)
   Customer {
     people: [user, neighbor],
     staff: [copy admin, copy clerk],  // They may see every user's promises.
     staff_only: only_for_curators,
-    refused: [(signed_out, "/_calls/account/my_name"), (clerk, only_for_admins)],
+    refused: [
+      (signed_out, "/_calls/account/my_name"),
+      (clerk, only_for_admins),
+      (disabled, only_for_members),
+    ],
+
+    // This checks what a leaver is sent. It notes that it has no ids to try, since every read that
+    // takes one is shared, so `disabled` tries all the routes instead.
     leavers: [(leaver, admin.new_call(Server.people.set_disabled(leaver_id, true)))],
   }
 }
 
+fn number_of(name: Str) -> Int { access_test.names.find(name) else 0 }
+
+// Makes one invited person a curator, withdraws the invitation of another, and leaves a third's.
+fn manage_people(name: Str, admin: TestClient) {
+  [promoted, uninvited, _] = ["new-{name}", "late-{name}", "slow-{name}"].map(guest => {
+    admin.send(Server.people.invite(guest, "{guest}@example.com", :member))
+    id_of(admin, guest)
+  }) else never
+
+  admin.send(Server.people.set_role(promoted, :curator))
+  admin.send(Server.people.withdraw(uninvited))
+}
+
 // Leaves promises that are open, a packet to mail, and a request that's waiting each way.
 fn trade(name: Str, user: TestClient, neighbor: TestClient) {
-  number = access_test.names.find(name) else 0
   [bean, pea, typo] =
-    ["Bean", "Pea", "Typo"].map(crop => add_variety("{crop} {number}", 2)) else never
+    ["Bean", "Pea", "Typo"].map(crop => add_variety("{crop} {number_of(name)}", 2)) else never
   admin = signed_in("admin")
   admin.send(
     Server.varieties.remove(typo, Seen.of(admin.send(Server.varieties.profile(typo)).details))
@@ -86,16 +111,36 @@ fn trade(name: Str, user: TestClient, neighbor: TestClient) {
 // Each of these plays a scene twice, changing only a secret, and fails if any route then sends an
 // outsider something different.
 
+// The search finds no arguments for these routes by itself, so the scenes call them.
+fn try_the_catalog(member: TestClient, variety_id: Str) {
+  was = copy member.send(Server.varieties.profile(variety_id)).details
+  renamed = Details { ..was, name: "Renamed" }
+  expect member.post_call(Server.varieties.add(renamed)).status() == 403
+  expect member.post_call(Server.varieties.update(variety_id, Edit.of(was, renamed))).status()
+    == 403
+  expect member.post_call(Server.varieties.remove(variety_id, Seen.of(was))).status() == 403
+}
+
+fn reset_password(name: Str) {
+  since = checkpoint()
+  anonymous().send(Server.reset.send_link("{name}@example.com"))
+  anonymous().send(Server.reset.set_password(mailed_code(name, since), "a-password"))
+}
+
 test "only curators can tell what a member's email address is" with scenarios {
   set_time_limit(5m)
   two_worlds.run(play, worlds => {
     (admin, (bo, _)) = (signed_in("admin"), invited("bo"))
+    bean = add_variety("Bean", 1)
     _ = worlds.secretly_either(
       owner: admin,
       outsiders: [bo, anonymous()],
       () => admin.post_call(Server.people.invite("Ann", "ann@example.com", :member)),
       () => admin.post_call(Server.people.invite("Ann", "amy@example.com", :member)),
     )
+
+    _ = list_packets(bo, bean, 1)
+    try_the_catalog(bo, bean)
   })
 }
 
@@ -115,6 +160,9 @@ test "nobody learns an address but a giver who has a packet to mail there" with 
       () => bo.post_call(Server.asking.ask(beans, Terms { purpose: :grow, address: "1 Oak Lane" })),
       () => bo.post_call(Server.asking.ask(beans, Terms { purpose: :grow, address: "2 Ash Walk" })),
     )
+
+    _ = joined("di")
+    reset_password("di")
   })
 }
 
@@ -124,6 +172,9 @@ test "someone whom Bo isn't waiting for can't tell that he's overdue" with scena
     (ann, bo, cy) = (joined("ann"), joined("bo"), joined("cy"))
     (beans, peas) =
       (list_packets(ann, add_variety("Bean", 5), 3), list_packets(cy, add_variety("Pea", 5), 3))
+
+    // Cy has given Bo a packet before, and may see that promise but not his others.
+    earlier = owe(bo, cy, add_variety("Kale", 5), "2027-10-01")
     _ = worlds.secretly_either(
       owner: bo,
       outsiders: [copy cy, anonymous()],
@@ -141,7 +192,42 @@ test "someone whom Bo isn't waiting for can't tell that he's overdue" with scena
     asked_of_cy = ask_for(bo, peas, promising("2027-10-01"))
     cy.send(Server.giving.decline(seen_offer(bo, asked_of_cy)))
     wait(48h)
+    cy.send(Server.giving.mark_mailed(earlier))
+
+    // Cy is now waiting for Bo, which doesn't let her see his record either.
+    _ = ask_for(cy, list_packets(bo, add_variety("Leek", 5), 1), promising("2027-10-01"))
     expect cy.send(gift(bo, asked_of_cy)) fails e and e.message.contains("declined")
+    _ = joined("di")
+    reset_password("di")
+  })
+}
+
+test "a giver who sees Bo's record can't tell why he asked to be released, or was" with scenarios {
+  set_time_limit(5m)
+  is_release = each(false, true)
+  two_worlds.run(play, worlds => {
+    (ann, bo, admin, bean) =
+      (joined("ann"), joined("bo"), signed_in("admin"), add_variety("Bean", 5))
+    id = owe(bo, ann, bean, "2027-10-01")
+    _ = ask_for(bo, list_packets(ann, bean, 3), promising("2027-10-01"))
+    _ = worlds.secretly_either(
+      owner: bo,
+      outsiders: [copy ann, anonymous()],
+      () => if is_release {
+        admin.post_call(Server.promises.release(id, "Illness"))
+      } else {
+        bo.post_call(Server.promises.appeal(id, "Illness"))
+      },
+      () => if is_release {
+        admin.post_call(Server.promises.release(id, "Slugs"))
+      } else {
+        bo.post_call(Server.promises.appeal(id, "Slugs"))
+      },
+    )
+
+    expect ann.post_call(Server.promises.appeal(id, "Illness")).status() == 404
+    _ = joined("di")
+    reset_password("di")
   })
 }
 
