@@ -1,4 +1,5 @@
 import calls { ExportCall }
+import sim
 import tasks
 import test_tabs { css }
 import server/scenarios { TestClient, becomes_true, kill, move_clock, start, wait }
@@ -116,8 +117,10 @@ test "an asker can't drop their promise unseen just before the gift" with scenar
   })
 }
 
-test "of four givers who act at once, only as many succeed as there are packets to spare"
-    with scenarios {
+// The seed has it run in many more orders, as in races.tests.
+test "of four givers who act at once, only as many succeed as there are packets to spare" (
+  _seed: sim.Seed,
+) with scenarios {
   play(() => {
     bean = add_variety("Bean", 6)
     givers = ["ann", "bo", "cy", "di"].map(name => joined(name))
@@ -191,7 +194,7 @@ test "a count that was typed before a gift doesn't put the packet back" with sce
   })
 }
 
-test "a gift and a withdrawal at once leave one or the other" with scenarios {
+test "a gift and a withdrawal at once leave one or the other" (_seed: sim.Seed) with scenarios {
   play(() => {
     (bean, ann, bo) = (add_variety("Bean", 1), joined("ann"), joined("bo"))
     id = ask_for(bo, list_packets(ann, bean, 5), promising("2027-10-01"))

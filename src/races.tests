@@ -1,0 +1,196 @@
+// A gift, and another change that bears on it, sent at the same moment. Either may come first, and
+// the outcome has to be exactly what that order gives. A scene's simulation tries only a dozen
+// orders by itself, so each test takes a seed, which has it run again in other orders.
+import calls { Edit, ExportCall, Seen }
+import sim
+import tasks
+import server/scenarios { Reply, TestClient, move_clock }
+import ./account { joined, signed_in }
+import ./asking { ask_for, promising, request_of }
+import ./giving { gift, owe }
+import ./history
+import ./listings { Count, count_of, list_packets }
+import ./main { play }
+import ./people { invited }
+import ./promises { list_harvest, progress_of }
+import ./varieties { Details, add_variety, summary_of }
+import ./rows { Status }
+
+// Ann is about to give one of her two packets to Cy, simply to grow. Bo has listed two as well.
+data Setting {
+  ann: TestClient,
+  bo: TestClient,
+  cy: TestClient,
+  bo_id: Text,
+  bean: Text,
+  anns: Text,
+  bos: Text,
+  request: Text,
+}
+
+fn Setting.new(scarce_level: Int) -> Setting {
+  (bean, ann, (bo, bo_id), cy) =
+    (add_variety("Bean", scarce_level), joined("ann"), invited("bo"), joined("cy"))
+  (anns, bos) = (list_packets(ann, bean, 2), list_packets(bo, bean, 2))
+  request = ask_for(cy, anns, :grow)
+  Setting { ann, bo, cy, bo_id, bean, anns, bos, request }
+}
+
+// Returns the replies to Ann's gift and to the rival call.
+fn Setting.race<T: Owned>(self, rival: TestClient, call: ExportCall<T>) -> (Reply, Reply) {
+  giving = gift(@cy, @request)
+  simulate(only: [], () => tasks.all(() => @ann.post_call(giving), () => rival.post_call(call)))
+}
+
+// What became of the request, and each total that the history has had since the four were listed.
+fn Setting.outcome(self) -> (Status, List<Int>) {
+  totals = @ann.send(Server.history.of_variety(@bean)).movements.map(movement => movement.total)
+  expect totals.last() == summary_of(@ann, @bean).packets_left
+  (request_of(@cy, @request).status, totals[2..])
+}
+
+const two = Count { packets: 2, note: "" }
+
+fn recount(id: Str, packets: Int) -> ExportCall<Count> {
+  Server.listings.recount(id, Edit.of(two, Count { ..two, packets }))
+}
+
+test "a gift races another member's recount, which leaves none to spare" (_seed: sim.Seed)
+    with scenarios {
+  play(() => {
+    scene = Setting(3)
+    (given, recounted) = scene.race(scene.bo, recount(scene.bos, 1))
+    expect recounted.status() == 200
+    if given.status() == 200 {
+      expect scene.outcome() == (:given, [3, 2])
+    } else {
+      expect given.contains("hasn't promised seed") and scene.outcome() == (:waiting, [3])
+    }
+  })
+}
+
+test "a gift races another member's recount, which adds one to spare" (_seed: sim.Seed)
+    with scenarios {
+  play(() => {
+    scene = Setting(4)
+    (given, recounted) = scene.race(scene.bo, recount(scene.bos, 3))
+    expect recounted.status() == 200
+    if given.status() == 200 {
+      expect scene.outcome() == (:given, [5, 4])
+    } else {
+      expect given.contains("hasn't promised seed") and scene.outcome() == (:waiting, [5])
+    }
+  })
+}
+
+type Removal = by_owner | by_curator | by_disabling
+
+test "a gift races the removal of another member's packets" (_seed: sim.Seed) with scenarios {
+  play(() => {
+    scene = Setting(3)
+    taking_down = Server.listings.take_down(scene.bos, Seen.of(two))
+    (given, removed) = match each(Removal.by_owner, :by_curator, :by_disabling) {
+      :by_owner => scene.race(scene.bo, taking_down)
+      :by_curator => scene.race(signed_in("admin"), taking_down)
+      :by_disabling => scene.race(signed_in("admin"), Server.people.set_disabled(scene.bo_id, true))
+    }
+
+    expect removed.status() == 200
+    if given.status() == 200 {
+      expect scene.outcome() == (:given, [3, 1])
+    } else {
+      expect given.contains("hasn't promised seed") and scene.outcome() == (:waiting, [2])
+    }
+  })
+}
+
+test "a gift races a curator who takes down the giver's own packets" (_seed: sim.Seed)
+    with scenarios {
+  play(() => {
+    scene = Setting(3)
+    (given, removed) =
+      scene.race(signed_in("admin"), Server.listings.take_down(scene.anns, Seen.of(two)))
+    if given.status() == 200 {
+      expect removed.contains("changed_elsewhere") and scene.outcome() == (:given, [3])
+    } else {
+      expect removed.status() == 200 and given.contains("no longer listed")
+      expect scene.outcome() == (:lapsed, [2])
+    }
+  })
+}
+
+// A level leaves no mark in the history. So the curator looks at the total once the level is saved,
+// and if the packet is still there, the gift has to go by the new level.
+test "a gift races a curator's change of level" (_seed: sim.Seed) with scenarios {
+  play(() => {
+    (old_level, new_level) = each((3, 4), (4, 3))
+    (scene, admin) = (Setting(old_level), signed_in("admin"))
+    was = copy admin.send(Server.varieties.profile(scene.bean)).details
+    changing =
+      Server.varieties.update(scene.bean, Edit.of(was, Details { ..was, scarce_level: new_level }))
+    giving = gift(scene.cy, scene.request)
+    (given, left_after_change) = simulate(
+      only: [],
+      () => tasks.all(
+        () => scene.ann.post_call(giving),
+        () => {
+          _ = admin.send(changing)
+          summary_of(admin, scene.bean).packets_left
+        },
+      ),
+    )
+
+    expect summary_of(admin, scene.bean).scarce_level == new_level
+    if given.status() == 200 {
+      expect scene.outcome() == (:given, [3])
+      expect new_level == 3 or left_after_change == 3
+    } else {
+      expect given.contains("below its scarce level of 4") and scene.outcome() == (:waiting, [])
+    }
+  })
+}
+
+test "a gift of returned seed races its take-down, and the promise stays kept only if it's given" (
+  _seed: sim.Seed,
+) with scenarios {
+  play(() => {
+    (bean, ann, bo, admin) =
+      (add_variety("Bean", 1), joined("ann"), joined("bo"), signed_in("admin"))
+    promise = owe(bo, ann, bean, "2027-10-01")
+    harvest = list_harvest(bo, bean, 2)
+    giving = gift(ann, ask_for(ann, harvest, :grow))
+    disabling = Server.people.set_disabled(people.id_of(admin, "bo"), true)
+    (given, _) =
+      simulate(only: [], () => tasks.all(() => bo.post_call(giving), () => admin.send(disabling)))
+    entry = copy admin.send(Server.promises.everyones())[0].entry
+    expect entry.id == promise and summary_of(ann, bean).packets_left == 0
+    status = ann.send(Server.asking.mine())[0].status
+    if given.status() == 200 {
+      expect (status, entry.progress) == (:given, :kept)
+    } else {
+      expect (status, entry.progress) == (:lapsed, :growing)
+    }
+  })
+}
+
+test "a scarce gift races the take-down of the seed that cleared its asker's record" (
+  _seed: sim.Seed,
+) with scenarios {
+  play(() => {
+    (bean, ann, bo) = (add_variety("Bean", 9), joined("ann"), joined("bo"))
+    promise = owe(bo, ann, bean, "2027-03-02")
+    move_clock(48h)
+    harvest = list_harvest(bo, bean, 2)
+    giving = gift(bo, ask_for(bo, list_packets(ann, bean, 5), promising("2027-10-01")))
+    taking_back = Server.listings.take_down(harvest, Seen.of(two))
+    (given, _) =
+      simulate(only: [], () => tasks.all(() => ann.post_call(giving), () => bo.send(taking_back)))
+    totals = bo.send(Server.history.of_variety(bean)).movements.map(movement => movement.total)
+    expect progress_of(bo, promise) is :overdue
+    if given.status() == 200 {
+      expect totals == [1, 0, 2, 7, 6, 4]
+    } else {
+      expect given.contains("has an overdue promise") and totals == [1, 0, 2, 7, 5]
+    }
+  })
+}
