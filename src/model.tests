@@ -1,0 +1,373 @@
+// Plays random seasons on the real server and on a plain model, which is written from SPEC.md and
+// NOTES.md and shares no logic with it. The rules can only refuse a bad change, so this is what
+// notices a fair one that's refused, or a wrong figure in a reply.
+import calls { Edit, ExportCall, Seen }
+import random
+import sim
+import time
+import server/scenarios { TestClient, move_clock }
+import ./account { signed_in }
+import ./asking { Terms }
+import ./giving { Offer }
+import ./history
+import ./inbox
+import ./listings { Count, NewListing }
+import ./main { play }
+import ./people { invited }
+import ./promises
+import ./records { Progress }
+import ./rows { Cause, Status }
+import ./varieties { add_variety, set_level, summary_of }
+import ../share/purposes { Purpose }
+
+// People, varieties and rows go by their positions, and days count from the scene's first.
+const names: List<Text> = ["ann", "bo", "cy", "admin"]
+const curator = 3
+
+fn date_of(day: Int) -> time.Date {
+  time.Date { year: 2027, month: 3, day: 1 }.plus_days(day) else never
+}
+
+// ## The model
+
+data Lot { owner: Int, variety: Int, packets: Int }  // It has no packets once it's gone.
+data Ask { asker: Int, lot: Int, due: Int?, status: Status = :waiting }
+data Seed { lot: Int, on: Int, packets: Int }
+
+data Pledge {
+  ask: Int,
+  grower: Int,
+  variety: Int,
+  made: Int,
+  due: Int,
+  seed: Seed? = none,
+  is_released: Bool = false,
+}
+
+data Move { variety: Int, owner: Int, cause: Cause, change: Int, total: Int }
+
+data Model {
+  day: Int = 0,
+  levels: List<Int> = [2, 4],
+  lots: List<Lot> = [],
+  asks: List<Ask> = [],
+  pledges: List<Pledge> = [],
+  moves: List<Move> = [],
+}
+
+fn Model.total(self, variety: Int) -> Int {
+  @lots.filter(lot => lot.variety == variety).sum(lot => lot.packets)
+}
+
+fn Pledge.is_open(self) -> Bool { @seed is none and not @is_released }
+
+fn Pledge.progress(self, day: Int) -> Progress {
+  if @is_released { return :released }
+  if @seed is some(seed) {
+    return if seed.on <= @due { :kept } else { :kept_late }
+  }
+
+  if day <= @due { :growing } else { :overdue }
+}
+
+fn Model.set_count(edit self, lot: Int, packets: Int, cause: Cause) {
+  Lot { owner, variety, packets: was } = copy @lots[lot]
+  @lots[lot].packets = packets
+  if packets != was {
+    @moves.push(Move { variety, owner, cause, change: packets - was, total: @total(variety) })
+  }
+
+  for edit ask in @asks {
+    if packets == 0 and ask.lot == lot and ask.status is :waiting { ask.status = :lapsed }
+  }
+}
+
+fn Model.list(edit self, owner: Int, variety: Int, packets: Int, is_saved: Bool, year: Int) {
+  lot = @lots.size
+  @lots.push(Lot { owner, variety, packets: 0 })
+  @set_count(lot, packets, if is_saved { :harvested } else { :listed })
+  owed = @pledges.filter(it => {
+    it.is_open()
+      and (it.grower, it.variety) == (owner, variety)
+      and is_saved
+      and year >= date_of(it.made).year
+  })
+
+  first = owed.min_by(it => (it.due, it.ask))?.ask
+  for edit pledge in @pledges {
+    if first == pledge.ask { pledge.seed = Seed { lot, on: @day, packets } }
+  }
+}
+
+// Each of these returns whether the step is allowed.
+fn Model.recount(edit self, who: Int, lot: Int, packets: Int) -> Bool {
+  if @lots[lot].packets == 0 or who != @lots[lot].owner { return false }
+  @set_count(lot, packets, :recounted)
+  true
+}
+
+fn Model.take_down(edit self, who: Int, lot: Int) -> Bool {
+  is_owner = who == @lots[lot].owner
+  if @lots[lot].packets == 0 or not (is_owner or who == curator) { return false }
+  @set_count(lot, 0, if is_owner { :taken_back } else { :taken_down })
+  was_shared = @asks.any(ask => ask.lot == lot and ask.status is :given)
+  for edit pledge in @pledges {
+    if pledge.seed is some(seed) and seed.lot == lot and @day < seed.on + 90 and not was_shared {
+      pledge.seed = none
+    }
+  }
+
+  true
+}
+
+fn Model.ask(edit self, asker: Int, lot: Int, due: Int?) -> Bool {
+  is_waiting = @asks.any(it => {
+    it.asker == asker and it.status is :waiting and @lots[it.lot].variety == @lots[lot].variety
+  })
+
+  if @lots[lot].packets == 0 or asker == @lots[lot].owner or is_waiting { return false }
+  @asks.push(Ask { asker, lot, due })
+  true
+}
+
+fn Model.may_be_given(self, ask: Ask) -> Bool {
+  variety = @lots[ask.lot].variety
+  is_spare = @total(variety) - 1 >= @levels[variety]
+  due = ask.due else return is_spare
+  is_overdue = @pledges.any(it => it.grower == ask.asker and it.progress(@day) is :overdue)
+  due >= @day and (is_spare or not is_overdue)
+}
+
+fn Model.give(edit self, who: Int, number: Int) -> Bool {
+  ask = copy @asks[number]
+  Lot { owner, variety, packets } = copy @lots[ask.lot]
+  if who != owner or ask.status is not :waiting or not @may_be_given(ask) { return false }
+  @asks[number].status = :given
+  @set_count(ask.lot, packets - 1, :given)
+  if ask.due is some(due) {
+    @pledges.push(Pledge { ask: number, grower: ask.asker, variety, made: @day, due })
+  }
+
+  true
+}
+
+fn Model.decline(edit self, who: Int, number: Int) -> Bool {
+  if who != @lots[@asks[number].lot].owner or @asks[number].status is not :waiting { return false }
+  @asks[number].status = :declined
+  true
+}
+
+fn Model.release(edit self, who: Int, number: Int) -> Bool {
+  if who != curator or @pledges[number].grower == who or not @pledges[number].is_open() {
+    return false
+  }
+
+  @pledges[number].is_released = true
+  true
+}
+
+fn Model.disable(edit self, member: Int) {
+  for edit ask in @asks {
+    if ask.asker == member and ask.status is :waiting { ask.status = :withdrawn }
+  }
+
+  for lot in 0..@lots.size {
+    if @lots[lot].owner == member { _ = @take_down(curator, lot) }
+  }
+}
+
+// ## A season
+
+data Season {
+  dice: random.Rng,
+  people: List<TestClient>,
+  member_ids: List<Text>,
+  variety_ids: List<Text>,
+  lot_ids: List<Text> = [],
+  ask_ids: List<Text> = [],
+  model: Model = Model {},
+}
+
+fn Season.one_of<T: Copy + Owned>(edit self, choices: [T]) -> T {
+  copy choices[@dice.below(choices.size)]
+}
+
+// It's usually the person whose step it is.
+fn Season.actor(edit self, usual: Int) -> Int {
+  if @dice.below(5) == 0 { @dice.below(4) } else { usual }
+}
+
+// It's usually one of the latest rows, since those are likelier to be live.
+fn Season.recent(edit self, count: Int) -> Int? {
+  if count == 0 { none } else { count - 1 - @dice.below(min(count, @one_of([1, 3, 9]))) }
+}
+
+fn Season.expect_outcome<T: Owned>(self, who: Int, call: ExportCall<T>, is_allowed: Bool) {
+  status = @people[who].post_call(call).status()
+  expect if is_allowed { status == 200 } else { status is 400 | 403 | 404 }
+}
+
+fn Season.list(edit self, owner: Int, variety: Int, is_saved: Bool) {
+  (packets, year) = (@one_of([1, 2, 3]), date_of(@model.day).year - @one_of([0, 0, 0, 1]))
+  new = NewListing { packets, source: if is_saved { :home_saved } else { :company }, year }
+  _ = @people[owner].send(Server.listings.add(@variety_ids[variety], new))
+  @lot_ids.push(@people[owner].send(Server.listings.mine())[0].id)
+  @model.list(owner, variety, packets, is_saved, year)
+}
+
+fn Season.change_lot(edit self, is_removal: Bool) {
+  lot = @recent(@lot_ids.size) else return
+  (who, packets) = (@actor(@model.lots[lot].owner), @one_of([1, 2, 3]))
+  was = Count { packets: max(@model.lots[lot].packets, 1), note: "" }
+  if is_removal {
+    is_allowed = @model.take_down(who, lot)
+    @expect_outcome(who, Server.listings.take_down(@lot_ids[lot], Seen.of(was)), is_allowed)
+  } else {
+    is_allowed = @model.recount(who, lot, packets)
+    change = Edit.of(was, Count { ..was, packets })
+    @expect_outcome(who, Server.listings.recount(@lot_ids[lot], change), is_allowed)
+  }
+}
+
+fn purpose_for(due: Int?) -> Purpose { :save_seed(date_of(due else return :grow)) }
+
+fn Season.ask(edit self) {
+  lot = @recent(@lot_ids.size) else return
+  (asker, days) = (@dice.below(4), @one_of([none, some(1), some(2), some(200)]))
+  due = days.map(count => @model.day + count)
+  asking =
+    Server.asking.ask(@lot_ids[lot], Terms { purpose: purpose_for(due), address: "7 Elm Row" })
+  if @model.ask(asker, lot, due) {
+    @ask_ids.push(@people[asker].send(asking))
+  } else {
+    @expect_outcome(asker, asking, false)
+  }
+}
+
+fn Season.answer(edit self, is_gift: Bool) {
+  number = @recent(@ask_ids.size) else return
+  ask = copy @model.asks[number]
+  who = @actor(@model.lots[ask.lot].owner)
+  seen = Seen.of(Offer { id: @ask_ids[number], purpose: purpose_for(ask.due), message: "" })
+  is_allowed = if is_gift { @model.give(who, number) } else { @model.decline(who, number) }
+  call = if is_gift { Server.giving.give(seen) } else { Server.giving.decline(seen) }
+  @expect_outcome(who, call, is_allowed)
+}
+
+fn Season.return_seed(edit self) {
+  pledge = copy @model.pledges[@recent(@model.pledges.size) else return]
+  @list(pledge.grower, pledge.variety, true)
+}
+
+fn Season.release(edit self) {
+  number = @recent(@model.pledges.size) else return
+  who = @actor(curator)
+  is_allowed = @model.release(who, number)
+  id = copy @ask_ids[@model.pledges[number].ask]
+  @expect_outcome(who, Server.promises.release(id, "Hail"), is_allowed)
+}
+
+fn Season.set_level(edit self) {
+  (variety, level) = (@dice.below(2), @one_of([1, 3, 9]))
+  set_level(@variety_ids[variety], level)
+  @model.levels[variety] = level
+}
+
+fn Season.disable_and_enable(edit self) {
+  member = @dice.below(3)
+  for is_disabled in [true, false] {
+    @people[curator].send(Server.people.set_disabled(@member_ids[member], is_disabled))
+  }
+
+  @people[member] = signed_in(names[member])
+  @model.disable(member)
+}
+
+fn Season.let_days_pass(edit self) {
+  days = @one_of([1, 1, 2, 89, 90])
+  move_clock(24h * days)
+  @model.day += days
+  @people = names.map(name => signed_in(name))
+}
+
+fn Season.step(edit self) {
+  match @dice.below(40) {
+    0..=4 => {
+      (owner, variety, is_saved) = (@dice.below(4), @dice.below(2), @dice.below(3) == 0)
+      @list(owner, variety, is_saved)
+    }
+    5..=13 => @ask()
+    14..=22 => @answer(true)
+    23 => @answer(false)
+    24..=27 => @return_seed()
+    28..=31 => @change_lot(true)
+    32 => @change_lot(false)
+    33 => @release()
+    34 => @set_level()
+    35 => @disable_and_enable()
+    else => @let_days_pass()
+  }
+}
+
+// ## What the server shows
+
+fn Season.check_variety(self, variety: Int) {
+  id = @variety_ids[variety]
+  (summary, total) = (summary_of(@people[0], id), @model.total(variety))
+  expect summary.packets_left == total
+  expect (summary.supply is :scarce) == (1 <= total <= @model.levels[variety])
+  expect summary.open_promises == @model.pledges.count(it => it.variety == variety and it.is_open())
+  movements = @people[0].send(Server.history.of_variety(id)).movements
+  expect movements.map(it => (it.owner_name.lower_ascii(), it.cause, it.change, it.total))
+    == @model.moves
+      .filter(it => it.variety == variety)
+      .map(it => (copy names[it.owner], it.cause, it.change, it.total))
+}
+
+// Each promise's id, what has become of it, and the packets that it returned.
+fn Season.record_of(self, member: Int) -> List<(Text, Progress, Int)> {
+  @model.pledges
+    .filter(it => it.grower == member)
+    .map(it => (copy @ask_ids[it.ask], it.progress(@model.day), it.seed?.packets else 0))
+    .sorted_by(it => copy it.0)
+}
+
+fn as_record(entries: [records.Entry]) -> List<(Text, Progress, Int)> {
+  entries.map(it => (copy it.id, it.progress, it.packets_returned)).sorted_by(it => copy it.0)
+}
+
+fn Season.check_member(self, member: Int) {
+  client = @people[member]
+  expect as_record(client.send(Server.promises.mine()).map(it => it.entry)) == @record_of(member)
+  expect client.send(Server.asking.mine()).reversed().map(it => it.status)
+    == @model.asks.filter(it => it.asker == member).map(it => it.status)
+
+  waiting = client.send(Server.inbox.waiting())
+  expect waiting.size
+    == @model.asks.count(it => it.status is :waiting and @model.lots[it.lot].owner == member)
+  for request in waiting {
+    ask = @model.asks[@ask_ids.find(request.offer.id) else never]
+    expect as_record(request.record) == @record_of(ask.asker)
+    expect (request.obstacle is none) == @model.may_be_given(ask)
+  }
+}
+
+test "the server agrees with a plain model, through a random season" (seed: sim.Seed)
+    with scenarios {
+  set_time_limit(2m)
+  play(() => {
+    member_ids = names[..curator].map(name => invited(name).1)
+    var season = Season {
+      dice: random.new(seed),
+      people: names.map(name => signed_in(name)),
+      member_ids,
+      variety_ids: [add_variety("Bean", 2), add_variety("Pea", 4)],
+    }
+
+    for _ in 0..80 {
+      season.step()
+      for variety in 0..2 { season.check_variety(variety) }
+      for member in 0..names.size { season.check_member(member) }
+    }
+  })
+}
