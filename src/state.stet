@@ -84,7 +84,9 @@ pub State is saved_state.Stored {
     today = time.date(tx.now)
 
     only_own_name = names.all_changes(before.names, (member_id, _, _) => member_id == tx.user_id)
-    tx.guard_rule("only a curator can set someone else's name", only_own_name or actor.is_curator)
+    kept_names =
+      tx.keeps_rule("only a curator can set someone else's name", only_own_name or actor.is_curator)
+    proved require kept_names
 
     is_history_fixed = after.history.all_old_rows(before.history, _ => false)
     kept_history = tx.keeps_rule("history is never rewritten", is_history_fixed)
@@ -95,10 +97,11 @@ pub State is saved_state.Stored {
       rules.movements_match_changes(before, after, tx.now),
     )
 
-    tx.guard_rule(
+    kept_appeals = tx.keeps_rule(
       "only its grower can appeal a promise",
       rules.growers_keep_appeals(before, after, actor),
     )
+    proved require kept_appeals
 
     kept_catalog = tx.keeps_rule(
       "only a curator can change the catalog or a scarce level",
