@@ -8,6 +8,7 @@ The brief is silent on these. Each says what the app does until the owner decide
 - **How far off may a promise's date be?** Three years, which is enough for a biennial. With no limit, a promise for the year 9999 would never be overdue.
 - **Whose midnight ends a promise's last day?** UTC's.
 - **Who checks that listed packets exist?** Nobody can. Someone could list packets that they don't have, to lift a variety above its level or to keep a promise. So every change to a total is shown under the member's name, and a curator can take a listing down.
+- **How many packets has a kept promise returned?** As many as were listed when it was kept. A later recount doesn't change that, so a grower could list 50, correct it to 1, and keep 50 on their record. The variety's history would show it.
 - **Who counts as a customer?** Anyone with an email address, so someone who is overdue could start again with a second account. To have curators invite everyone, change share/joining.stet.
 
 ## Who may see and do what
@@ -23,24 +24,24 @@ The brief is silent on these. Each says what the app does until the owner decide
 3. Each gift takes exactly one packet from its listing, and no request is answered twice.
 4. A variety's total is the sum of the packets that all members have listed.
 5. Only a curator can change the catalog or a scarce level.
-6. Only its owner can add or change a listing. A curator can only take it down. Every change to a total stays in the variety's history.
+6. Only its owner can add or change a listing. A curator can only take it down. Its variety, source and year never change. Every change to a total stays in the variety's history, all of which any member can read.
 7. Nobody asks in someone else's name, changes someone else's request, or asks for their own packets. A curator can only withdraw a request, which happens when they disable its asker.
-8. A promise begins with its gift, just as it was offered, and is never overdue on the day that it begins. Nobody can move its date or erase it.
-9. A promise is kept only by its grower's listing new, home-saved packets of that variety. Only a curator can release one, and never their own.
+8. A promise begins with its gift, just as it was offered, and is never overdue on the day that it begins. Its date is at most three years off. Nobody can move its date or erase it.
+9. A promise is kept only by its grower's listing new, home-saved packets of that variety, and records how many were listed. One listing keeps one promise. It's open again if that listing is taken down within 90 days, before anyone has had a packet from it, and never otherwise. Only a curator can release one, and never their own.
 10. A mailing address is seen only by the person who wrote it, and by the giver between giving the packet and mailing it.
 11. Someone's overdue promises are seen only by them, by curators, and by a giver whose answer they're waiting for. A giver also sees what became of the promise made for their own gift.
 
 ## Other rules
 - A request is for one packet from one listing. A member can have one request waiting for each variety.
 - Anyone may ask for a scarce variety, and is warned if they can't be given it yet. The rule is applied when the gift is made.
-- A request can be changed or withdrawn until it's answered. If its promised date passes while it waits, it can't be given until the asker picks a new one.
+- A request can be changed or withdrawn until it's answered. If its promised date passes while it waits, it can't be given until the asker picks a new one. The same goes for a date that's more than three years off because the server's clock was put back.
 - When a listing runs out or is taken down, the requests that were waiting for it are closed.
 - Disabling a member takes down their listings and withdraws their waiting requests. Enabling them again doesn't bring those back.
 - A member can make 20 requests in 24 hours.
 - A scarce level is at least 1, so a variety's last packet always goes to a seed saver.
 - Listing home-saved seed keeps the member's open promise for that variety, if it was harvested in the year of the gift or later. If they have several, it keeps the one that's due first.
-- If that listing is taken down within 90 days, before anyone has had a packet from it, the promise is open again.
 - A grower can ask to be released, which puts their promise at the top of the curators' list. It stands until one agrees. Only they and the curators see the reason.
+- A variety's chart shows its latest 200 changes. Its list of changes goes back to the first, a page at a time.
 - Two varieties of one crop can't share a name.
 - A variety can be removed from the catalog only if nobody has ever listed it.
 - A giver is emailed each request, and an asker each answer. A grower is reminded 14 days before their date, and again on the day after it.

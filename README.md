@@ -14,24 +14,50 @@ Open http://127.0.0.1:8081, sign in with those, and add a variety. It starts wit
     stet test     # runs the tests
     stet prove    # proves the claims
 
-## What's proved, and what's tested
-These are proved for every change that the server can make, and are checked again before each is saved. The proofs trust Stet's store, which makes changes one at a time.
+## What's proved, checked and tested
+The numbers are those of the rules in NOTES.md.
 
-- A gift that leaves a variety below its scarce level goes to someone who promises seed and has no overdue promise.
-- A gift is made by the owner of the listing, and takes one packet from it.
-- A variety's total is the sum of its listings.
-- Only a curator changes the catalog or a scarce level.
-- Only its owner adds or changes a listing, though a curator can remove one.
-- Nobody asks in another's name or for their own packets. Only the asker changes a request or its address, and a request is answered at most once, by its giver.
-- A gift for a promise begins that promise, with a date that hasn't passed. The promise is never erased, and its date never moves.
-- A promise is marked as kept only when its grower lists home-saved packets of that variety, from the year of the gift or later. Only a curator releases one, and never their own.
+### Proved for every change
+No request or job can make a change that breaks one of these. Each is also checked before a change is saved.
 
-Two more things are proved about single functions.
+- A gift that leaves a variety below its scarce level goes to someone who promises seed and has no overdue promise. (1)
+- A gift is made by the owner of the listing, and takes one packet from it. (2, 3)
+- A variety's total is the sum of its listings. (4)
+- Only a curator changes the catalog, a scarce level or someone else's name. (5)
+- Only its owner adds or changes a listing, though a curator can remove one. Its variety, source and year never change. (6)
+- Nothing in a history is ever edited or erased. (6)
+- Nobody asks in another's name or for their own packets. Only the asker changes a request or its address, though a curator can withdraw one. A request is answered at most once, by its giver. (3, 7)
+- A gift for a promise begins that promise, with a date that hasn't passed. The promise is never erased, and its date never moves. (8)
+- A date is at most three years off, both when it's offered and when its promise begins. (8)
+- A promise is marked as kept only in the change in which its grower lists home-saved packets of that variety, from the year of the gift or later. It records that day and that number of packets, and the listing keeps no other promise. (9)
+- A kept promise is reopened when its listing is removed within 90 days, before a packet has been given from it, and at no other time. (9)
+- Only a curator releases a promise, and never their own. Only its grower asks for that. (9)
 
-- The one that decides on a gift allows every gift that the rule does, provided that any promised date hasn't passed. That such a gift is then saved is only tested.
-- Only one function can read a saved mailing address, and it answers only the asker, or the giver between giving and mailing. That each query passes it the real caller is only tested.
+These proofs stop in three places. They trust Stet's store, which makes changes one at a time, and says who is making one, their role and the time. They're about this code's changes, and not about rows that an older release saved. And a server that refused everything would keep them too, so it's only tested that a fair request is accepted.
 
-The rest is only tested: who sees whose promises, the limits on a promise's date, which promise a listing keeps and when it's reopened, the history, the emails, and all that the page shows. The tests include givers who act at once, old screens, lost replies, crashes and strangers who call the server directly. Nothing can check that a listed packet exists.
+### Proved about single functions
+- **Deciding on a gift.** The function that decides allows exactly the gifts that rule 1 does, provided that any promised date is from today to three years off. A variety is marked scarce exactly when the next gift would fall under that rule. That the page is given the right figures for these is only tested.
+- **Looking things up.** "Has an overdue promise" and "a packet has been given from this listing", which the rules share with the code, are proved to mean just that.
+- **Addresses (10).** Only one function can read a saved mailing address, and it answers only the asker, or the giver between giving and mailing.
+- **Promises (11).** The functions that show a promise, or say whether someone is overdue, are called only for that member, a curator, or a giver whose answer they're waiting for. A promise can also be shown to its own giver. The function that shows why a grower asked to be released, or was, is called only for that grower or a curator.
+
+The last two stop short of the replies. It's only tested that each query passes on its real caller, and that none reads a promise's fields or an appeal for itself. Those tests run the server twice, with a different secret each time, and compare all that an outsider is sent.
+
+### Only checked at run time
+These aren't proved. A change that broke one would be refused, and nothing would be saved. A new release also checks the last three against the rows that it finds, along with the totals.
+
+- Each change to a listing's count adds one movement to the history, of that size, under its owner's name and at that time. No other movement is added. (6)
+- Each movement starts from the total that the one before it left, and the last one ends at the variety's total. (6)
+- A variety that has been listed is in the catalog.
+- Two varieties of one crop don't share a name.
+
+### Only tested
+- That listing seed does keep a promise, and which one.
+- The cause that a movement gives, and that members can page back to every movement.
+- Closing the requests for a listing that's gone, what disabling a member does, and the limits on how many requests a member makes.
+- Signing in, roles, the emails, and all that the page shows.
+
+src/model.tests plays random seasons on the server and on a plain model of the rules, and compares what they accept and show. src/races.tests races a gift against recounts, take-downs and a change of level. Other tests have givers who act at once, old screens, lost replies, crashes, and strangers who call the server directly. Nothing can check that a listed packet exists.
 
 ## Finding your way
 - **src/** is the server. Start with rows.stet (the data), rules.stet (what every change has to satisfy) and giving.stet (the gift). access.stet says who may see and do what.
