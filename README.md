@@ -59,6 +59,8 @@ These aren't proved. A change that broke one would be refused, and nothing would
 
 src/model.tests plays random seasons on the server and on a plain model of the rules, and compares what they accept and show. src/races.tests races a gift against recounts, take-downs and a change of level. Other tests have givers who act at once, old screens, lost replies, crashes, and strangers who call the server directly. Nothing can check that a listed packet exists.
 
+`stet test --thorough` reports two things as not tested, and each has another test in its place. The random search can't follow an invitation's id to withdraw it, so a scene in src/people.tests does. A curator who has left has no private ids to try, so a disabled admin tries every route instead.
+
 ## Finding your way
 - **src/** is the server. Start with rows.stet (the data), rules.stet (what every change has to satisfy) and giving.stet (the gift). access.stet says who may see and do what.
 - **share/** is used by both sides. scarcity.stet decides on a gift, so the page can warn an asker by the same rule.

@@ -45,6 +45,23 @@ test "an admin invites someone as a curator, demotes them, and disables them"
   })
 }
 
+// The search in access.tests can't follow an invitation's id, so it never gets this route to save.
+test "a curator can withdraw an invitation, but only until it's accepted" with scenarios {
+  play(() => {
+    ((cora, _), (bo, bo_id), since) = (invited("cora", :curator), invited("bo"), checkpoint())
+    cora.send(Server.people.invite("ann", "ann@example.com", :member))
+    (code, withdrawal) = (mailed_code("ann", since), Server.people.withdraw(id_of(cora, "ann")))
+    expect bo.send(withdrawal) fails e and e.kind is :forbidden
+    cora.send(withdrawal)
+    expect not cora.send(Server.people.list()).any(it => it.email == "ann@example.com")
+    expect anonymous().post_call(Server.reset.set_password(code, "a-password")).status() == 400
+    expect joined("ann").send(Server.account.my_name()).lower_ascii() == "ann"
+
+    expect cora.post_call(Server.people.withdraw(bo_id)).status() == 409
+    expect bo.send(Server.account.my_name()) == "bo"
+  })
+}
+
 test "staff can't give a role, or change their equals or an admin" with scenarios {
   play(() => {
     ((ann, _), _) = (invited("ann", :curator), invited("bo", :curator))
