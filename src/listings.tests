@@ -82,6 +82,20 @@ test "a variety that has been listed stays in the catalog" with scenarios {
   })
 }
 
+test "a member has up to 10 listings of a variety, so that they can't crowd its screen"
+    with scenarios {
+  play(() => {
+    (bean, pea, ann, bo) =
+      (add_variety("Bean", 5), add_variety("Pea", 5), joined("ann"), joined("bo"))
+    anns = List.filled_by(10, _ => list_packets(ann, bean, 1))
+    expect list_packets(ann, bean, 1) fails e and e.message.contains("10 listings of this variety")
+    _ = (list_packets(ann, pea, 1), list_packets(bo, bean, 1))
+    take_back(ann, anns[0])
+    _ = list_packets(ann, bean, 1)
+    expect summary_of(bo, bean).packets_left == 11
+  })
+}
+
 // ## Through the page
 
 test "a member lists packets, corrects the count and takes them down" with scenarios, test_tabs {
