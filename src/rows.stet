@@ -53,12 +53,17 @@ pub data Listing {
   note: Note,
 }
 
-pub data ListingIndexes { owner: store.Index<Text>, variety: store.Index<Text> }
+pub data ListingIndexes {
+  owner: store.Index<Text>,
+  variety: store.Index<Text>,
+  owner_and_variety: store.Index<(Text, Text)>,
+}
 
 pub ListingIndexes is store.Indexes<Text, Listing> {
   fn add_keys(edit self, _id: Text, listing: Listing) {
     @owner.add(listing.owner_id)
     @variety.add(listing.variety_id)
+    @owner_and_variety.add((listing.owner_id, listing.variety_id))
   }
 }
 
@@ -67,6 +72,17 @@ pub type Cause = listed | harvested | recounted | given | taken_back | taken_dow
 
 // A change to a variety's total, and the total that it left.
 pub data Movement { at: Moment, owner_id: Text, cause: Cause, change: Int, total: Int }
+
+// Each listing and recount, by its owner and its time.
+pub data MovementIndexes { entered: store.Index<(Text, Moment)> }
+
+pub MovementIndexes is store.Indexes<(Text, Text), Movement> {
+  fn add_keys(edit self, _key: (Text, Text), movement: Movement) {
+    if movement.cause is :listed | :harvested | :recounted {
+      @entered.add((movement.owner_id, movement.at))
+    }
+  }
+}
 
 // ## Requests
 

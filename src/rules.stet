@@ -30,6 +30,19 @@ pub fn listings_keep_their_seed(before: State, after: State) -> Bool {
   })
 }
 
+// Everyone loads all of a variety's listings, and disabling a member removes all of theirs in one
+// change. The numbers are written out, so that a slip in the code's own constants breaks the rule.
+pub fn listings_are_within_limits(before: State, after: State) -> Bool {
+  after.listings.all_changes(before.listings, (_, was, now) => {
+    (none, some(listing)) = (was, now) else return true
+    after.listings.count_by(it => it.owner, listing.owner_id) <= 2_000
+      and after.listings.count_by(
+        it => it.owner_and_variety,
+        (listing.owner_id, listing.variety_id),
+      ) <= 10
+  })
+}
+
 // ## Requests
 
 pub fn requests_go_in_order(before: State, after: State, actor: Actor) -> Bool {
@@ -236,6 +249,17 @@ pub fn movements_match_changes(before: State, after: State, time_now: Moment) ->
 
   unrecorded.all((_, count) => count == 0)
     and after.history.all_new_values(before.history, movement => movement.at, at => at == time_now)
+}
+
+// A movement is never erased. Gifts and take-downs aren't limited, since each uses up something
+// that is.
+pub fn movements_are_within_limit(before: State, after: State, time_now: Moment) -> Bool {
+  after.history.all_changes(before.history, (_, _, now) => {
+    movement = now else return true
+    entered = after.history.all_by(it => it.entered).under(movement.owner_id)
+    movement.cause is :given | :taken_back | :taken_down
+      or entered.after((movement.owner_id, time_now - 24h)).count() <= 3_000
+  })
 }
 
 // Each movement starts from the total that the one before it left, and the last leaves today's.

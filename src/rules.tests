@@ -137,6 +137,22 @@ test "a listing's variety, source and year never change" {
   expect broken_by("ann", db => db.listings.put("anns", altered)).contains("source and year")
 }
 
+test "a member has up to 2,000 listings, and up to 10 of one variety" {
+  (variety_id, most) = each(("bean", 10), ("pea", 2_000))
+  is_full = each(false, true)
+  var before = sample()  // It has one listing of Ann's.
+  for i in 1..(if is_full { most } else { most - 1 }) {
+    before.listings.insert("{i}", Listing { ..beans("ann", 1), variety_id })
+  }
+
+  var after = copy before
+  stock.add_listing(edit after, "bos", beans("bo", 1))
+  stock.replace_listing(edit after, "anns", beans("ann", 9))
+  expect listings_are_within_limits(before, after)
+  stock.add_listing(edit after, "more", beans("ann", 1))
+  expect listings_are_within_limits(before, after) == not is_full
+}
+
 test "a request is made by its asker, and answered once by its giver" {
   rule = "a request is made by its asker, and answered once by its giver"
   expect broken_by("zed", db => db.requests.put("new", request_by("zed"))) == ""
@@ -390,6 +406,22 @@ test "each change to a listing's count has its own movement in the history" {
   expect not match_changes([to_five, Movement { ..to_seven, owner_id: "bo" }])
   expect not match_changes([to_five, Movement { ..to_seven, change: 1 }])
   expect not match_changes([to_five, Movement { ..to_seven, at: now - 24h }])
+}
+
+test "a member lists or recounts up to 3,000 times in a day" {
+  var before = State {}
+  for i in 0..3_000 { before.history.insert(("pea", "{i}"), to_five) }
+  (movement, is_allowed) = each(
+    (Movement { ..to_five, cause: each(:listed, :harvested, :recounted) }, false),
+    (Movement { ..to_five, cause: each(:given, :taken_back, :taken_down) }, true),
+    (Movement { ..to_five, owner_id: each("amy", "bo") }, true),
+    (Movement { ..to_five, at: now + 23h }, false),
+    (Movement { ..to_five, at: now + 24h }, true),
+  )
+
+  var after = copy before
+  after.history.insert(("bean", "new"), movement)
+  expect movements_are_within_limit(before, after, movement.at) == is_allowed
 }
 
 fn lead_to_total(movements: [Movement]) -> Bool {

@@ -9,7 +9,7 @@ import ./history
 import ./notices
 import ./roles { Role }
 import ./rows {
-  Address, Listing, ListingIndexes, Movement, Promise, PromiseIndexes, Reason, ReminderIndexes,
+  Address, Listing, ListingIndexes, Movement, MovementIndexes, Promise, PromiseIndexes, Reason, ReminderIndexes,
   Request, RequestIndexes, UserName, Variety, VarietyIndexes,
 }
 import ./rules
@@ -26,7 +26,9 @@ pub type State {
 
   // The packets left across all members, by the id of each variety that has ever been listed.
   pub totals: store.Table<Text, Size> = store.Table(),
-  pub history: store.Table<(Text, Text), Movement> = store.Table(),  // by variety, oldest first
+
+  // By variety, oldest first.
+  pub history: store.Table<(Text, Text), Movement, store.InMemory, MovementIndexes> = store.Table(),
   pub requests: Requests = store.Table(),
 
   // Where to mail each request's packet, by the request's id. Only access.address can read one.
@@ -120,6 +122,17 @@ pub State is saved_state.Stored {
       rules.listings_keep_their_seed(before, after),
     )
     proved require kept_seed
+
+    kept_room = tx.keeps_rule(
+      "a member has up to 2,000 listings, and up to 10 of one variety",
+      rules.listings_are_within_limits(before, after),
+    )
+    proved require kept_room
+
+    tx.guard_rule(
+      "a member lists or recounts up to 3,000 times in a day",
+      rules.movements_are_within_limit(before, after, tx.now),
+    )
 
     kept_requests = tx.keeps_rule(
       "a request is made by its asker, and answered once by its giver",
