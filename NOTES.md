@@ -30,6 +30,7 @@ The brief is silent on these. Each says what the app does until the owner decide
 9. A promise is kept only by its grower's listing new, home-saved packets of that variety, and records how many were listed. One listing keeps one promise. It's open again if that listing is taken down within 90 days, before anyone has had a packet from it, and never otherwise. Only a curator can release one, and never their own.
 10. A mailing address is seen only by the person who wrote it, and by the giver between giving the packet and mailing it.
 11. Someone's overdue promises are seen only by them, by curators, and by a giver whose answer they're waiting for. A giver also sees what became of the promise made for their own gift.
+12. No member can make the exchange too large for others to use. They have up to 2,000 listings, and up to 10 of one variety. They list or recount up to 3,000 times in 24 hours, which never holds up a gift or a take-down.
 
 ## Other rules
 - A request is for one packet from one listing. A member can have one request waiting for each variety.

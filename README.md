@@ -32,6 +32,7 @@ No request or job can make a change that breaks one of these. Each is also check
 - A promise is marked as kept only in the change in which its grower lists home-saved packets of that variety, from the year of the gift or later. It records that day and that number of packets, and the listing keeps no other promise. (9)
 - A kept promise is reopened when its listing is removed within 90 days, before a packet has been given from it, and at no other time. (9)
 - Only a curator releases a promise, and never their own. Only its grower asks for that. (9)
+- No listing is added that would give a member over 2,000, or over 10 of one variety. (12)
 
 These proofs stop in three places. They trust Stet's store, which makes changes one at a time, and says who is making one, their role and the time. They're about this code's changes, and not about rows that an older release saved. And a server that refused everything would keep them too, so it's only tested that a fair request is accepted.
 
@@ -46,6 +47,7 @@ The last two stop short of the replies. It's only tested that each query passes 
 ### Only checked at run time
 These aren't proved. A change that broke one would be refused, and nothing would be saved. A new release also checks the last three against the rows that it finds, along with the totals.
 
+- A member lists or recounts up to 3,000 times in 24 hours. (12)
 - Each change to a listing's count adds one movement to the history, of that size, under its owner's name and at that time. No other movement is added. (6)
 - Each movement starts from the total that the one before it left, and the last one ends at the variety's total. (6)
 - A variety that has been listed is in the catalog.
@@ -57,7 +59,7 @@ These aren't proved. A change that broke one would be refused, and nothing would
 - Closing the requests for a listing that's gone, what disabling a member does, and the limits on how many requests a member makes.
 - Signing in, roles, the emails, and all that the page shows.
 
-src/model.tests plays random seasons on the server and on a plain model of the rules, and compares what they accept and show. src/races.tests races a gift against recounts, take-downs and a change of level. Other tests have givers who act at once, old screens, lost replies, crashes, and strangers who call the server directly. Nothing can check that a listed packet exists.
+src/model.tests plays random seasons on the server and on a plain model of the rules, and compares what they accept and show. src/races.tests races a gift against recounts, take-downs and a change of level. test/flood.mjs has one member reach each limit in rule 12 on the built server, and then disables them. Other tests have givers who act at once, old screens, lost replies, crashes, and strangers who call the server directly. Nothing can check that a listed packet exists.
 
 `stet test --thorough` reports two things as not tested, and each has another test in its place. The random search can't follow an invitation's id to withdraw it, so a scene in src/people.tests does. A curator who has left has no private ids to try, so a disabled admin tries every route instead.
 

@@ -1,5 +1,6 @@
 // Each variety's history. Nobody can check that listed packets exist, so every change to a total is
 // shown to all members under the name of whoever made it. It doesn't say who was given a packet.
+import calls
 import server/backend { Now, User }
 import server/saved_state { Tx }
 import ./account
@@ -20,6 +21,9 @@ pub data History { movements: List<ShownMovement>, has_earlier: Bool, until: Mom
 
 const max_shown = 200
 
+// A movement is never erased, so one member mustn't be able to add any number.
+const max_per_day = 3_000
+
 // Returns the latest movements, or the latest before the one with this id. Every one has to be
 // within reach, or someone could bury a false listing under a heap of small changes.
 export query of_variety(
@@ -37,6 +41,16 @@ export query of_variety(
   })
 
   History { movements, has_earlier: latest.size > max_shown, until: now }
+}
+
+// Call this before a listing or a recount. A gift or a take-down is never held up.
+pub fn check_room(db: State, owner_id: Str, now: Moment) {
+  entered = db.history.all_by(it => it.entered).under(owner_id)
+  if entered.after((owner_id, now - 24h)).count() >= max_per_day {
+    fail calls.invalid(
+      "You've listed or recounted {max_per_day} times in a day. Please come back tomorrow."
+    )
+  }
 }
 
 // The store calls this at the end of every change, so no mutation can leave a movement out.

@@ -54,6 +54,20 @@ test "a listing can't be buried under later changes" with scenarios, test_tabs {
   })
 }
 
+// test/flood.mjs reaches this limit on the built server.
+test "a member who has listed or recounted 3,000 times can go on 24 hours later" {
+  (start, cause) = (Clock.now(), each(Cause.listed, :harvested, :recounted))
+  movement = Movement { at: start, owner_id: "bo", cause, change: 1, total: 1 }
+  var db = State {}
+  for i in 1..3_000 { db.history.insert(("bean", "{i}"), movement) }
+  db.history.insert(("bean", "gift"), Movement { ..movement, cause: :given })
+  check_room(db, "bo", start)
+  db.history.insert(("pea", "last"), movement)
+  expect check_room(db, "bo", start + 24h - 1s) fails e and e.message.contains("tomorrow")
+  check_room(db, each("ann", "cy"), start)
+  check_room(db, "bo", start + 24h)
+}
+
 test "the chart draws each total for as long as it lasted" with scenarios, test_tabs {
   play(() => {
     (bean, ann) = (add_variety("Bean", 3), joined("ann"))

@@ -5,6 +5,7 @@ import server/backend { Now, Tx, User }
 import ../share/crops { Crop }
 import ./access
 import ./account
+import ./history
 import ./promises
 import ./rows { Listing, Note, Packets, Promise, Source, Year }
 import ./state { State }
@@ -30,6 +31,10 @@ pub data ShownListing {
   may_take_down: Bool,
   holds_promise: Bool,  // whether taking it down would reopen a promise, for those who may
 }
+
+// Everyone loads all of a variety's listings, and disabling a member removes all of theirs at once.
+const max_per_variety = 10
+const max_per_member = 2_000
 
 fn Count.new(listing: Listing) -> Count { Count { packets: listing.packets, note: listing.note } }
 
@@ -81,15 +86,34 @@ export mutation add(
     fail calls.invalid("That year hasn't come yet.", field: "year")
   }
 
+  check_room_to_list(db, user.id, variety_id)
+  history.check_room(db, user.id, tx.now)
   listing = Listing { owner_id: user.id, variety_id, packets, source, year, note }
   stock.add_listing(edit db, id, listing)
   promises.keep_with(edit db, id, listing, today)
 }
 
+fn check_room_to_list(db: State, owner_id: Text, variety_id: Text) {
+  if db.listings.count_by(it => it.owner_and_variety, (owner_id, variety_id)) >= max_per_variety {
+    fail calls.invalid("You have {max_per_variety} listings of this variety. Take one down first.")
+  }
+
+  if db.listings.count_by(it => it.owner, owner_id) >= max_per_member {
+    fail calls.invalid("You have {max_per_member} listings. Take one down first.")
+  }
+}
+
 // The Edit keeps a form that was opened before a gift from putting that packet back.
-export mutation recount(user: User, edit db: State, id: Text, change: Edit<Count>) -> Count {
+export mutation recount(
+  user: User,
+  edit db: State,
+  edit tx: Tx,
+  id: Text,
+  change: Edit<Count>,
+) -> Count {
   saved = access.listing(db, user, id, :change)
   count = change.over(Count(saved))
+  if count.packets != saved.packets { history.check_room(db, user.id, tx.now) }
   stock.replace_listing(edit db, id, Listing { ..saved, packets: count.packets, note: count.note })
   count
 }

@@ -82,7 +82,17 @@ fn Model.set_count(edit self, lot: Int, packets: Int, cause: Cause) {
   }
 }
 
-fn Model.list(edit self, owner: Int, variety: Int, packets: Int, is_saved: Bool, year: Int) {
+// Each of these returns whether the step is allowed.
+fn Model.list(
+  edit self,
+  owner: Int,
+  variety: Int,
+  packets: Int,
+  is_saved: Bool,
+  year: Int,
+) -> Bool {
+  listed = @lots.count(it => (it.owner, it.variety) == (owner, variety) and it.packets > 0)
+  if listed == 10 { return false }
   lot = @lots.size
   @lots.push(Lot { owner, variety, packets: 0 })
   @set_count(lot, packets, if is_saved { :harvested } else { :listed })
@@ -97,9 +107,10 @@ fn Model.list(edit self, owner: Int, variety: Int, packets: Int, is_saved: Bool,
   for edit pledge in @pledges {
     if first == pledge.ask { pledge.seed = Seed { lot, on: @day, packets } }
   }
+
+  true
 }
 
-// Each of these returns whether the step is allowed.
 fn Model.recount(edit self, who: Int, lot: Int, packets: Int) -> Bool {
   if @lots[lot].packets == 0 or who != @lots[lot].owner { return false }
   @set_count(lot, packets, :recounted)
@@ -210,9 +221,11 @@ fn Season.expect_outcome<T: Owned>(self, who: Int, call: ExportCall<T>, is_allow
 fn Season.list(edit self, owner: Int, variety: Int, is_saved: Bool) {
   (packets, year) = (@one_of([1, 2, 3]), date_of(@model.day).year - @one_of([0, 0, 0, 1]))
   new = NewListing { packets, source: if is_saved { :home_saved } else { :company }, year }
-  _ = @people[owner].send(Server.listings.add(@variety_ids[variety], new))
-  @lot_ids.push(@people[owner].send(Server.listings.mine())[0].id)
-  @model.list(owner, variety, packets, is_saved, year)
+  is_allowed = @model.list(owner, variety, packets, is_saved, year)
+  @expect_outcome(owner, Server.listings.add(@variety_ids[variety], new), is_allowed)
+  if is_allowed {
+    @lot_ids.push(@people[owner].send(Server.listings.mine())[0].id)
+  }
 }
 
 fn Season.change_lot(edit self, is_removal: Bool) {
