@@ -3,7 +3,7 @@ import server/scenarios { TestClient, wait }
 import ./account { joined, signed_in }
 import ./asking { ask_for, promising }
 import ./giving { gift, owe }
-import ./listings { NewListing, list_packets, take_back }
+import ./listings { NewListing, list_packets, recount_to, take_back }
 import ./main { play }
 import ./people { invited }
 import ./records { Progress }
@@ -96,6 +96,32 @@ test "a promise stays kept once its seed has been listed for 90 days" with scena
     later = signed_in("bo")
     take_back(later, harvest)
     expect progress_of(later, id) == expected
+  })
+}
+
+fn packets_returned_by(grower: TestClient) -> Int {
+  grower.send(Server.promises.mine()).sum(it => it.entry.packets_returned)
+}
+
+test "a record doesn't count packets that were taken back within 90 days" with scenarios {
+  play(() => {
+    (bean, ann, bo) = (add_variety("Bean", 1), joined("ann"), joined("bo"))
+    _ = owe(bo, ann, bean, "2027-10-01")
+    harvest = list_harvest(bo, bean, 50)
+    recount_to(bo, harvest, 6)
+    expect packets_returned_by(bo) == 6
+    bo.send(gift(ann, ask_for(ann, harvest, :grow)))
+    expect packets_returned_by(bo) == 6
+    recount_to(bo, harvest, 3)
+    expect packets_returned_by(bo) == 4
+    recount_to(bo, harvest, 50)
+    expect packets_returned_by(bo) == 4
+
+    (days, expected) = each((89, 1), (90, 4))
+    wait(24h * days)
+    later = signed_in("bo")
+    take_back(later, harvest)
+    expect packets_returned_by(later) == expected
   })
 }
 
