@@ -114,6 +114,7 @@ fn Model.list(
 fn Model.recount(edit self, who: Int, lot: Int, packets: Int) -> Bool {
   if @lots[lot].packets == 0 or who != @lots[lot].owner { return false }
   @set_count(lot, packets, :recounted)
+  @drop_what_was_taken_back(lot)
   true
 }
 
@@ -121,14 +122,17 @@ fn Model.take_down(edit self, who: Int, lot: Int) -> Bool {
   is_owner = who == @lots[lot].owner
   if @lots[lot].packets == 0 or not (is_owner or who == curator) { return false }
   @set_count(lot, 0, if is_owner { :taken_back } else { :taken_down })
-  was_shared = @asks.any(ask => ask.lot == lot and ask.status is :given)
-  for edit pledge in @pledges {
-    if pledge.seed is some(seed) and seed.lot == lot and @day < seed.on + 90 and not was_shared {
-      pledge.seed = none
-    }
-  }
-
+  @drop_what_was_taken_back(lot)
   true
+}
+
+fn Model.drop_what_was_taken_back(edit self, lot: Int) {
+  real = @lots[lot].packets + @asks.count(ask => ask.lot == lot and ask.status is :given)
+  for edit pledge in @pledges {
+    seed = copy pledge.seed else continue
+    if seed.lot != lot or @day >= seed.on + 90 { continue }
+    pledge.seed = if real == 0 { none } else { Seed { ..seed, packets: min(seed.packets, real) } }
+  }
 }
 
 fn Model.ask(edit self, asker: Int, lot: Int, due: Int?) -> Bool {

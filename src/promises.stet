@@ -79,7 +79,7 @@ fn rests_on(requests: Requests, promise: Promise, listing_ids: [Text], today: ti
   promise.outcome is :kept(harvest)
     and listing_ids.has(harvest.listing_id)
     and time.days_between(harvest.on, today) < days_to_stay_listed
-    and not records.has_given_from(requests, promise.grower_id, harvest.listing_id)
+    and records.packets_given_from(requests, harvest.listing_id) == 0
 }
 
 pub fn any_rests_on(db: State, owner_id: Str, listing_id: Str, today: time.Date) -> Bool {

@@ -65,15 +65,13 @@ pub fn has_overdue(db: State, member_id: Str, today: time.Date) -> Bool {
   promises.any(promise => promise.is_overdue(today))
 }
 
-// Whether anyone has had a packet from this member's listing.
-pub fn has_given_from(requests: Requests, member_id: Str, listing_id: Str) -> Bool {
-  // Reopening a promise and its rules all call this, so it needs a claim of its own too.
-  claim result == any id: Text {
+pub fn packets_given_from(requests: Requests, listing_id: Text) -> Int {
+  // Revising a promise and its rules all call this, so it needs a claim of its own too.
+  claim result >= 0 and (result > 0) == any id: Text {
     requests.row(id) is some(request)
-      and (request.giver_id, request.listing_id) == (member_id, listing_id)
+      and request.listing_id == listing_id
       and request.status is :given | :mailed
   }
 
-  received = requests.all_with_key(it => it.giver, member_id).values()
-  received.any(request => request.listing_id == listing_id and request.status is :given | :mailed)
+  requests.count_by(it => it.given_from, listing_id)
 }

@@ -113,6 +113,7 @@ pub data RequestIndexes {
   asker: store.Index<Text>,
   giver: store.Index<Text>,
   waiting_for: store.Index<Text>,  // by listing
+  given_from: store.Index<Text>,  // by listing
 }
 
 pub RequestIndexes is store.Indexes<Text, Request> {
@@ -120,6 +121,7 @@ pub RequestIndexes is store.Indexes<Text, Request> {
     @asker.add(request.asker_id)
     @giver.add(request.giver_id)
     if request.status is :waiting { @waiting_for.add(request.listing_id) }
+    if request.status is :given | :mailed { @given_from.add(request.listing_id) }
   }
 }
 
@@ -144,12 +146,17 @@ pub data Promise {
 
 pub fn Promise.is_overdue(self, today: time.Date) -> Bool { @outcome is :open and today > @due }
 
-pub data PromiseIndexes { grower: store.Index<Text>, open_for: store.Index<Text> }
+pub data PromiseIndexes {
+  grower: store.Index<Text>,
+  open_for: store.Index<Text>,  // by variety
+  kept_with: store.Index<Text>,  // by listing
+}
 
 pub PromiseIndexes is store.Indexes<Text, Promise> {
   fn add_keys(edit self, _id: Text, promise: Promise) {
     @grower.add(promise.grower_id)
     if promise.outcome is :open { @open_for.add(promise.variety_id) }
+    if promise.outcome is :kept(harvest) { @kept_with.add(harvest.listing_id) }
   }
 }
 

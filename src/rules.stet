@@ -166,9 +166,13 @@ pub fn promises_stand(before: State, after: State, actor: Actor, today: time.Dat
         (:open, :released(release)) => actor.is_curator
           and actor.id != promise.grower_id
           and (release.curator_id, release.on) == (actor.id, today)
+        (:kept(old_harvest), :kept(harvest)) => is_recent(old_harvest, today)
+          and harvest == Harvest { ..old_harvest, packets: harvest.packets }
+          and harvest.packets < old_harvest.packets
+          and harvest.packets == listed_or_given(after, harvest.listing_id)
         (:kept(harvest), :open) => before.listings.has(harvest.listing_id)
           and not after.listings.has(harvest.listing_id)
-          and is_too_soon_to_remove(after, promise, harvest, today)
+          and is_too_soon_to_remove(after, harvest, today)
         else => false
       }
   })
@@ -203,18 +207,40 @@ fn keeps_no_other(before: State, after: State, promise_id: Str, listing_id: Str)
 pub fn early_removals_reopen_promises(before: State, after: State, today: time.Date) -> Bool {
   after.listings.all_changes(before.listings, (id, was, now) => {
     (some(listing), none) = (was, now) else return true
-    not after.promises.all_with_key(it => it.grower, listing.owner_id).values().any(promise => {
-      promise.outcome is :kept(harvest)
-        and harvest.listing_id == id
-        and is_too_soon_to_remove(after, promise, harvest, today)
+    not after.promises.all_with_key(it => it.kept_with, id).values().any(promise => {
+      promise.grower_id == listing.owner_id
+        and promise.outcome is :kept(harvest)
+        and is_too_soon_to_remove(after, harvest, today)
     })
   })
 }
 
+// Nor can it go on counting the part that was. A gift leaves as many listed or given as before.
+pub fn records_count_real_packets(before: State, after: State, today: time.Date) -> Bool {
+  after.listings.all_changes(before.listings, (id, was, _) => {
+    listing = was else return true
+    is_gift = not every_gift(before, after, (_, gift) => gift.listing_id != id)
+    is_gift or not after.promises.all_with_key(it => it.kept_with, id).values().any(promise => {
+      promise.grower_id == listing.owner_id
+        and promise.outcome is :kept(harvest)
+        and is_recent(harvest, today)
+        and harvest.packets > listed_or_given(after, id)
+    })
+  })
+}
+
+fn listed_or_given(db: State, listing_id: Text) -> Int {
+  (db.listings.get(listing_id)?.packets else 0)
+    + records.packets_given_from(db.requests, listing_id)
+}
+
+fn is_too_soon_to_remove(db: State, harvest: Harvest, today: time.Date) -> Bool {
+  is_recent(harvest, today) and records.packets_given_from(db.requests, harvest.listing_id) == 0
+}
+
 // The number is written out, so that a slip in the code's own constant breaks the rule.
-fn is_too_soon_to_remove(db: State, promise: Promise, harvest: Harvest, today: time.Date) -> Bool {
+fn is_recent(harvest: Harvest, today: time.Date) -> Bool {
   time.days_between(harvest.on, today) < 90
-    and not records.has_given_from(db.requests, promise.grower_id, harvest.listing_id)
 }
 
 pub fn growers_keep_appeals(before: State, after: State, actor: Actor) -> Bool {

@@ -331,6 +331,47 @@ test "a promise isn't reopened while its seed is listed, or after that has gone"
   expect broken_from(before, anyone, db => settle(edit db, "overdue", :open)) == stands
 }
 
+// The sample, after Di kept her promise with five packets, and gave one of them.
+fn kept_with_five(days_ago: Int) -> State {
+  var db = kept_days_ago(days_ago)
+  stock.replace_listing(edit db, "new", Listing { ..seed, packets: 4 })
+  record(edit db, "di", 3)
+  move(edit db, "for-dis", :mailed)
+  credit(edit db, days_ago, 5)
+  db
+}
+
+fn credit(edit db: State, days_ago: Int, packets: Int) {
+  on = today.plus_days(-days_ago) else never
+  settle(edit db, "overdue", :kept(Harvest { on, listing_id: "new", packets }))
+}
+
+test "for 90 days, a record goes down to the packets that are listed or given, and never up" {
+  too_many = "a record doesn't count packets that are taken back within 90 days"
+  (days_ago, listed, credited, expected) = each(
+    (89, 2, 3, ""),
+    (89, 0, 1, ""),
+    (89, 9, 5, ""),
+    (90, 0, 5, ""),
+    (89, each(0, 3), 5, too_many),
+    (89, 2, each(2, 4), stands),
+    (89, 9, 10, stands),
+    (90, 2, 3, stands),
+  )
+
+  broken = broken_from(kept_with_five(days_ago), "di", db => {
+    if listed == 0 {
+      stock.remove_listing(edit db, "new", now)
+    } else {
+      stock.replace_listing(edit db, "new", Listing { ..seed, packets: listed })
+    }
+
+    credit(edit db, days_ago, credited)
+  })
+
+  expect broken == expected
+}
+
 test "a release records who made it, and when" {
   release = each(
     Release { on: today, curator_id: "ann", reason: "Hail" },

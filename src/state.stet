@@ -176,6 +176,12 @@ pub State is saved_state.Stored {
     )
     proved require kept_reopening
 
+    kept_counts = tx.keeps_rule(
+      "a record doesn't count packets that are taken back within 90 days",
+      rules.records_count_real_packets(before, after, today),
+    )
+    proved require kept_counts
+
     kept_limit = tx.keeps_rule(
       "a promised date is within three years",
       rules.dates_are_within_limit(before, after, today),
