@@ -8,7 +8,7 @@ The brief is silent on these. Each says what the app does until the owner decide
 - **How far off may a promise's date be?** Three years, which is enough for a biennial. With no limit, a promise for the year 9999 would never be overdue.
 - **Whose midnight ends a promise's last day?** UTC's.
 - **Who checks that listed packets exist?** Nobody can. Someone could list packets that they don't have, to lift a variety above its level or to keep a promise. So every change to a total is shown under the member's name, and a curator can take a listing down.
-- **How many packets has a kept promise returned?** As many as were listed when it was kept. A later recount doesn't change that, so a grower could list 50, correct it to 1, and keep 50 on their record. The variety's history would show it.
+- **How many packets has a kept promise returned?** As many as were listed when it was kept, less any that are taken back within 90 days. A packet that's given still counts. A recount upward adds none, so nobody can pad their record on the last of those days.
 - **Who counts as a customer?** Anyone with an email address, so someone who is overdue could start again with a second account. To have curators invite everyone, change share/joining.stet.
 
 ## Who may see and do what
@@ -27,7 +27,7 @@ The brief is silent on these. Each says what the app does until the owner decide
 6. Only its owner can add or change a listing. A curator can only take it down. Its variety, source and year never change. Every change to a total stays in the variety's history, all of which any member can read.
 7. Nobody asks in someone else's name, changes someone else's request, or asks for their own packets. A curator can only withdraw a request, which happens when they disable its asker.
 8. A promise begins with its gift, just as it was offered, and is never overdue on the day that it begins. Its date is at most three years off. Nobody can move its date or erase it.
-9. A promise is kept only by its grower's listing new, home-saved packets of that variety, and records how many were listed. One listing keeps one promise. It's open again if that listing is taken down within 90 days, before anyone has had a packet from it, and never otherwise. Only a curator can release one, and never their own.
+9. A promise is kept only by its grower's listing new, home-saved packets of that variety, and records how many were listed. For 90 days that number goes down whenever fewer are listed or given, and it never goes up. One listing keeps one promise. It's open again if that listing is taken down within 90 days, before anyone has had a packet from it, and never otherwise. Only a curator can release one, and never their own.
 10. A mailing address is seen only by the person who wrote it, and by the giver between giving the packet and mailing it.
 11. Someone's overdue promises are seen only by them, by curators, and by a giver whose answer they're waiting for. A giver also sees what became of the promise made for their own gift.
 12. No member can make the exchange too large for others to use. They have up to 2,000 listings, and up to 10 of one variety. They list or recount up to 3,000 times in 24 hours, which never holds up a gift or a take-down.

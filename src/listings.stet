@@ -53,8 +53,7 @@ fn shown(db: State, user: User, id: Str, listing: Listing, now: Moment) -> Shown
     is_mine: access.listing_refusal(user, listing, :change) is none,
     is_asked_for: access.is_waiting_for(db, user, id),
     may_take_down,
-    holds_promise: may_take_down
-      and promises.any_rests_on(db, listing.owner_id, id, time.date(now)),
+    holds_promise: may_take_down and promises.any_rests_on(db, id, time.date(now)),
   }
 }
 
@@ -115,6 +114,8 @@ export mutation recount(
   count = change.over(Count(saved))
   if count.packets != saved.packets { history.check_room(db, user.id, tx.now) }
   stock.replace_listing(edit db, id, Listing { ..saved, packets: count.packets, note: count.note })
+  today = time.date(tx.now)
+  promises.revise(edit db.promises, db.listings, db.requests, saved.owner_id, [id], today)
   count
 }
 
@@ -122,7 +123,8 @@ export mutation take_down(user: User, edit db: State, edit tx: Tx, id: Text, see
   saved = access.listing(db, user, id, :take_down)
   seen.check_unchanged(Count(saved))
   stock.remove_listing(edit db, id, tx.now)
-  promises.reopen_resting_on(edit db.promises, db.requests, saved.owner_id, [id], time.date(tx.now))
+  today = time.date(tx.now)
+  promises.revise(edit db.promises, db.listings, db.requests, saved.owner_id, [id], today)
 }
 
 // For a member who has left. Their packets can't be had, so they mustn't hide that a variety is
@@ -148,5 +150,5 @@ pub fn take_down_all(edit db: State, owner_id: Str, now: Moment) {
     stock.remove_listing(edit db, id, now)
   }
 
-  promises.reopen_resting_on(edit db.promises, db.requests, owner_id, ids, time.date(now))
+  promises.revise(edit db.promises, db.listings, db.requests, owner_id, ids, time.date(now))
 }

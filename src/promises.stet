@@ -6,8 +6,8 @@ import ./access
 import ./account
 import ./records { Entry }
 import ./roles { Role }
-import ./rows { Harvest, Listing, Promise, Reason, Release }
-import ./state { Promises, Requests, State }
+import ./rows { Harvest, Listing, Outcome, Packets, Promise, Reason, Release }
+import ./state { Listings, Promises, Requests, State }
 
 // A promise as its grower or a curator sees it.
 pub data ShownPromise {
@@ -73,23 +73,45 @@ fn is_fulfilled_by(promise: Promise, listing: Listing) -> Bool {
     and listing.year >= promise.made_on.year
 }
 
-// Whether this promise would be open again if these listings were taken down today. Otherwise
-// someone could clear an overdue promise by listing a packet and taking it straight back.
-fn rests_on(requests: Requests, promise: Promise, listing_ids: [Text], today: time.Date) -> Bool {
-  promise.outcome is :kept(harvest)
-    and listing_ids.has(harvest.listing_id)
-    and time.days_between(harvest.on, today) < days_to_stay_listed
-    and records.packets_given_from(requests, harvest.listing_id) == 0
+// Until then, a promise follows the listing that kept it. Otherwise someone could clear an overdue
+// promise, or pad their record, by listing packets and taking them straight back.
+fn is_on_trial(harvest: Harvest, today: time.Date) -> Bool {
+  time.days_between(harvest.on, today) < days_to_stay_listed
 }
 
-pub fn any_rests_on(db: State, owner_id: Str, listing_id: Str, today: time.Date) -> Bool {
-  promises = db.promises.all_with_key(it => it.grower, owner_id).values()
-  promises.any(promise => rests_on(db.requests, promise, [listing_id], today))
+// Whether a promise would be open again if this listing were taken down today.
+pub fn any_rests_on(db: State, listing_id: Text, today: time.Date) -> Bool {
+  kept = db.promises.all_with_key(it => it.kept_with, listing_id).values()
+  kept.any(promise => promise.outcome is :kept(harvest) and is_on_trial(harvest, today))
+    and records.packets_given_from(db.requests, listing_id) == 0
 }
 
-// Call this once the member's listings have been taken down.
-pub fn reopen_resting_on(
+// Returns how many packets are still listed or have been given, if the promise counts more than
+// that.
+fn lower_count(
+  promise: Promise,
+  listings: Listings,
+  requests: Requests,
+  listing_ids: [Text],
+  today: time.Date,
+) -> Int? {
+  :kept(harvest) = promise.outcome else return none
+  id = harvest.listing_id
+  if not (is_on_trial(harvest, today) and listing_ids.has(id)) { return none }
+  count = (listings.get(id)?.packets else 0) + records.packets_given_from(requests, id)
+  if count < harvest.packets { count } else { none }
+}
+
+// With no packets to count, a promise is open again.
+fn counting(outcome: Outcome, count: Int) -> Outcome {
+  (:kept(harvest), some(packets)) = (outcome, Packets.of(count)) else return :open
+  :kept(Harvest { ..harvest, packets })
+}
+
+// Call this once these listings of the member's have been recounted or taken down.
+pub fn revise(
   edit promises: Promises,
+  listings: Listings,
   requests: Requests,
   owner_id: Str,
   listing_ids: [Text],
@@ -98,8 +120,8 @@ pub fn reopen_resting_on(
   claim every id: Text {
     if (old promises).row(id) is some(was)
         and was.grower_id == owner_id
-        and rests_on(requests, was, listing_ids, today) {
-      promises.row(id) == Promise { ..was, outcome: :open }
+        and lower_count(was, listings, requests, listing_ids, today) is some(count) {
+      promises.row(id) == Promise { ..was, outcome: counting(was.outcome, count) }
     } else {
       promises.row(id) == (old promises).row(id)
     }
@@ -111,16 +133,16 @@ pub fn reopen_resting_on(
     invariant every other: Text {
       if original.row(other) is some(was)
           and ids[..done].has(other)
-          and rests_on(requests, was, listing_ids, today) {
-        promises.row(other) == Promise { ..was, outcome: :open }
+          and lower_count(was, listings, requests, listing_ids, today) is some(count) {
+        promises.row(other) == Promise { ..was, outcome: counting(was.outcome, count) }
       } else {
         promises.row(other) == original.row(other)
       }
     }
 
     promise = original.get(id) else panic("the index has just found it")
-    if rests_on(requests, promise, listing_ids, today) {
-      promises.put(id, Promise { ..promise, outcome: :open })
+    if lower_count(promise, listings, requests, listing_ids, today) is some(count) {
+      promises.put(id, Promise { ..promise, outcome: counting(promise.outcome, count) })
     }
   }
 }

@@ -67,11 +67,12 @@ pub fn has_overdue(db: State, member_id: Str, today: time.Date) -> Bool {
 
 pub fn packets_given_from(requests: Requests, listing_id: Text) -> Int {
   // Revising a promise and its rules all call this, so it needs a claim of its own too.
-  claim result >= 0 and (result > 0) == any id: Text {
-    requests.row(id) is some(request)
-      and request.listing_id == listing_id
-      and request.status is :given | :mailed
-  }
+  claim result >= 0
+    and (result > 0) == any id: Text {
+      requests.row(id) is some(request)
+        and request.listing_id == listing_id
+        and request.status is :given | :mailed
+    }
 
   requests.count_by(it => it.given_from, listing_id)
 }

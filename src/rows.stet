@@ -113,7 +113,7 @@ pub data RequestIndexes {
   asker: store.Index<Text>,
   giver: store.Index<Text>,
   waiting_for: store.Index<Text>,  // by listing
-  given_from: store.Index<Text>,  // by listing
+  given_from: store.Index<Text>,   // by listing
 }
 
 pub RequestIndexes is store.Indexes<Text, Request> {
@@ -148,7 +148,7 @@ pub fn Promise.is_overdue(self, today: time.Date) -> Bool { @outcome is :open an
 
 pub data PromiseIndexes {
   grower: store.Index<Text>,
-  open_for: store.Index<Text>,  // by variety
+  open_for: store.Index<Text>,   // by variety
   kept_with: store.Index<Text>,  // by listing
 }
 

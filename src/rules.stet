@@ -219,7 +219,8 @@ pub fn early_removals_reopen_promises(before: State, after: State, today: time.D
 pub fn records_count_real_packets(before: State, after: State, today: time.Date) -> Bool {
   after.listings.all_changes(before.listings, (id, was, _) => {
     listing = was else return true
-    is_gift = not every_gift(before, after, (_, gift) => gift.listing_id != id)
+    was_waiting = before.requests.all_with_key(it => it.waiting_for, id).keys()
+    is_gift = was_waiting.any(request_id => after.requests.get(request_id)?.status == :given)
     is_gift or not after.promises.all_with_key(it => it.kept_with, id).values().any(promise => {
       promise.grower_id == listing.owner_id
         and promise.outcome is :kept(harvest)

@@ -9,11 +9,12 @@ import ./history
 import ./notices
 import ./roles { Role }
 import ./rows {
-  Address, Listing, ListingIndexes, Movement, MovementIndexes, Promise, PromiseIndexes, Reason, ReminderIndexes,
-  Request, RequestIndexes, UserName, Variety, VarietyIndexes,
+  Address, Listing, ListingIndexes, Movement, MovementIndexes, Promise, PromiseIndexes, Reason,
+  ReminderIndexes, Request, RequestIndexes, UserName, Variety, VarietyIndexes,
 }
 import ./rules
 
+pub type Listings = store.Table<Text, Listing, store.InMemory, ListingIndexes>
 pub type Requests = store.Table<Text, Request, store.InMemory, RequestIndexes>
 pub type Promises = store.Table<Text, Promise, store.InMemory, PromiseIndexes>
 
@@ -22,7 +23,7 @@ pub type State {
   // By user id. Show these to others, and not email addresses.
   pub names: store.Table<Text, UserName> = store.Table(),
   pub varieties: store.Table<Text, Variety, store.InMemory, VarietyIndexes> = store.Table(),
-  pub listings: store.Table<Text, Listing, store.InMemory, ListingIndexes> = store.Table(),
+  pub listings: Listings = store.Table(),
 
   // The packets left across all members, by the id of each variety that has ever been listed.
   pub totals: store.Table<Text, Size> = store.Table(),
