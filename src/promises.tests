@@ -66,6 +66,21 @@ test "keeping a promise late lifts the bar, unless the seed is taken straight ba
   })
 }
 
+test "a grower who lists their seed again, and takes the first listing down, isn't overdue"
+    with scenarios {
+  play(() => {
+    (bean, ann, bo) = (add_variety("Bean", 3), joined("ann"), joined("bo"))
+    _ = list_harvest(bo, bean, 9)  // This is from before the gift, so it isn't new seed.
+    id = owe(bo, ann, bean, "2027-03-02")
+    (first, second) = (list_harvest(bo, bean, 5), list_harvest(bo, bean, 4))
+    wait(48h)
+    take_back(bo, first)
+    expect progress_of(bo, id) is :kept and packets_returned_by(bo) == 4
+    take_back(bo, second)
+    expect progress_of(bo, id) is :overdue
+  })
+}
+
 test "a promise stays kept once its seed has been shared" with scenarios {
   play(() => {
     (bean, ann, bo) = (add_variety("Bean", 1), joined("ann"), joined("bo"))
