@@ -30,7 +30,8 @@ fn date_of(day: Int) -> time.Date {
 
 // ## The model
 
-data Lot { owner: Int, variety: Int, packets: Int }  // It has no packets once it's gone.
+// It has no packets once it's gone. `saved_in` is none for the company's.
+data Lot { owner: Int, variety: Int, packets: Int, saved_in: Int? }
 data Ask { asker: Int, lot: Int, due: Int?, status: Status = :waiting }
 data Seed { lot: Int, on: Int, packets: Int }
 
@@ -40,6 +41,7 @@ data Pledge {
   variety: Int,
   made: Int,
   due: Int,
+  first_lot: Int,  // the next to be listed after its gift
   seed: Seed? = none,
   is_released: Bool = false,
 }
@@ -71,7 +73,7 @@ fn Pledge.progress(self, day: Int) -> Progress {
 }
 
 fn Model.set_count(edit self, lot: Int, packets: Int, cause: Cause) {
-  Lot { owner, variety, packets: was } = copy @lots[lot]
+  Lot { owner, variety, packets: was, .. } = copy @lots[lot]
   @lots[lot].packets = packets
   if packets != was {
     @moves.push(Move { variety, owner, cause, change: packets - was, total: @total(variety) })
@@ -94,7 +96,7 @@ fn Model.list(
   listed = @lots.count(it => (it.owner, it.variety) == (owner, variety) and it.packets > 0)
   if listed == 10 { return false }
   lot = @lots.size
-  @lots.push(Lot { owner, variety, packets: 0 })
+  @lots.push(Lot { owner, variety, packets: 0, saved_in: if is_saved { year } else { none } })
   @set_count(lot, packets, if is_saved { :harvested } else { :listed })
   owed = @pledges.filter(it => {
     it.is_open()
@@ -126,13 +128,36 @@ fn Model.take_down(edit self, who: Int, lot: Int) -> Bool {
   true
 }
 
-fn Model.drop_what_was_taken_back(edit self, lot: Int) {
-  real = @lots[lot].packets + @asks.count(ask => ask.lot == lot and ask.status is :given)
-  for edit pledge in @pledges {
-    seed = copy pledge.seed else continue
-    if seed.lot != lot or @day >= seed.on + 90 { continue }
-    pledge.seed = if real == 0 { none } else { Seed { ..seed, packets: min(seed.packets, real) } }
+fn Model.listed_or_given(self, lot: Int) -> Int {
+  @lots[lot].packets + @asks.count(ask => ask.lot == lot and ask.status is :given)
+}
+
+// The first lot that's still listed, is the seed that was promised, and keeps no promise.
+fn Model.spare_lot(self, pledge: Pledge) -> Int? {
+  for number in pledge.first_lot..@lots.size {
+    Lot { owner, variety, packets, saved_in } = copy @lots[number]
+    is_promised = (owner, variety) == (pledge.grower, pledge.variety)
+      and (saved_in else 0) >= date_of(pledge.made).year
+    if packets > 0 and is_promised and not @pledges.any(it => it.seed?.lot == number) {
+      return number
+    }
   }
+
+  none
+}
+
+fn Model.drop_what_was_taken_back(edit self, lot: Int) {
+  number = @pledges.find_where(it => it.seed?.lot == lot) else return
+  seed = copy @pledges[number].seed else never
+  if @day >= seed.on + 90 { return }
+  keeper = if @listed_or_given(lot) > 0 { some(lot) } else { @spare_lot(@pledges[number]) }
+  revised = keeper.map(it => Seed {
+    lot: it,
+    on: seed.on,
+    packets: min(seed.packets, @listed_or_given(it)),
+  })
+
+  @pledges[number].seed = revised
 }
 
 fn Model.ask(edit self, asker: Int, lot: Int, due: Int?) -> Bool {
@@ -155,12 +180,19 @@ fn Model.may_be_given(self, ask: Ask) -> Bool {
 
 fn Model.give(edit self, who: Int, number: Int) -> Bool {
   ask = copy @asks[number]
-  Lot { owner, variety, packets } = copy @lots[ask.lot]
+  Lot { owner, variety, packets, .. } = copy @lots[ask.lot]
   if who != owner or ask.status is not :waiting or not @may_be_given(ask) { return false }
   @asks[number].status = :given
   @set_count(ask.lot, packets - 1, :given)
   if ask.due is some(due) {
-    @pledges.push(Pledge { ask: number, grower: ask.asker, variety, made: @day, due })
+    @pledges.push(Pledge {
+      ask: number,
+      grower: ask.asker,
+      variety,
+      made: @day,
+      due,
+      first_lot: @lots.size,
+    })
   }
 
   true
@@ -186,9 +218,11 @@ fn Model.disable(edit self, member: Int) {
     if ask.asker == member and ask.status is :waiting { ask.status = :withdrawn }
   }
 
-  for lot in 0..@lots.size {
-    if @lots[lot].owner == member { _ = @take_down(curator, lot) }
-  }
+  theirs = List
+    .filled_by(@lots.size, lot => lot)
+    .filter(lot => @lots[lot].owner == member and @lots[lot].packets > 0)
+  for lot in theirs { @set_count(lot, 0, :taken_down) }
+  for lot in theirs { @drop_what_was_taken_back(lot) }
 }
 
 // ## A season
@@ -232,8 +266,12 @@ fn Season.list(edit self, owner: Int, variety: Int, is_saved: Bool) {
   }
 }
 
-fn Season.change_lot(edit self, is_removal: Bool) {
+fn Season.change_recent_lot(edit self, is_removal: Bool) {
   lot = @recent(@lot_ids.size) else return
+  @change_lot(lot, is_removal)
+}
+
+fn Season.change_lot(edit self, lot: Int, is_removal: Bool) {
   (who, packets) = (@actor(@model.lots[lot].owner), @one_of([1, 2, 3]))
   was = Count { packets: max(@model.lots[lot].packets, 1), note: "" }
   if is_removal {
@@ -276,6 +314,15 @@ fn Season.return_seed(edit self) {
   @list(pledge.grower, pledge.variety, true)
 }
 
+// Changes a lot that has kept a promise, often after its grower has listed the seed again.
+fn Season.correct_seed(edit self) {
+  kept = @model.pledges.filter(it => it.seed is not none)
+  pledge = copy kept[@recent(kept.size) else return]
+  if @dice.below(2) == 0 { @list(pledge.grower, pledge.variety, true) }
+  is_removal = @dice.below(2) == 0
+  @change_lot(pledge.seed?.lot else never, is_removal)
+}
+
 fn Season.release(edit self) {
   number = @recent(@model.pledges.size) else return
   who = @actor(curator)
@@ -308,7 +355,7 @@ fn Season.let_days_pass(edit self) {
 }
 
 fn Season.step(edit self) {
-  match @dice.below(40) {
+  match @dice.below(46) {
     0..=4 => {
       (owner, variety, is_saved) = (@dice.below(4), @dice.below(2), @dice.below(3) == 0)
       @list(owner, variety, is_saved)
@@ -317,11 +364,12 @@ fn Season.step(edit self) {
     14..=22 => @answer(true)
     23 => @answer(false)
     24..=27 => @return_seed()
-    28..=31 => @change_lot(true)
-    32 => @change_lot(false)
+    28..=31 => @change_recent_lot(true)
+    32 => @change_recent_lot(false)
     33 => @release()
     34 => @set_level()
     35 => @disable_and_enable()
+    36..=41 => @correct_seed()
     else => @let_days_pass()
   }
 }
@@ -359,6 +407,11 @@ fn Season.check_member(self, member: Int) {
   expect client.send(Server.asking.mine()).reversed().map(it => it.status)
     == @model.asks.filter(it => it.asker == member).map(it => it.status)
 
+  // Whatever the rules are, nobody still owes seed that they have listed.
+  expect not @model.pledges.any(
+    it => it.grower == member and it.is_open() and @model.spare_lot(it) is not none
+  )
+
   waiting = client.send(Server.inbox.waiting())
   expect waiting.size
     == @model.asks.count(it => it.status is :waiting and @model.lots[it.lot].owner == member)
@@ -381,7 +434,7 @@ test "the server agrees with a plain model, through a random season" (seed: sim.
       variety_ids: [add_variety("Bean", 2), add_variety("Pea", 4)],
     }
 
-    for _ in 0..80 {
+    for _ in 0..92 {
       season.step()
       for variety in 0..2 { season.check_variety(variety) }
       for member in 0..names.size { season.check_member(member) }

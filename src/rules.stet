@@ -2,7 +2,7 @@
 // change with the one after it, and `State.rules` gives it a name and enforces it.
 import time
 import ./records
-import ./rows { Harvest, Promise, Request }
+import ./rows { Harvest, Listing, Promise, Request }
 import ./state { State }
 
 // Whoever is making the change.
@@ -166,13 +166,18 @@ pub fn promises_stand(before: State, after: State, actor: Actor, today: time.Dat
         (:open, :released(release)) => actor.is_curator
           and actor.id != promise.grower_id
           and (release.curator_id, release.on) == (actor.id, today)
-        (:kept(old_harvest), :kept(harvest)) => is_recent(old_harvest, today)
-          and harvest == Harvest { ..old_harvest, packets: harvest.packets }
-          and harvest.packets < old_harvest.packets
+        (:kept(first), :kept(harvest)) if harvest.listing_id == first.listing_id => is_recent(
+          first, today,
+        )
+          and harvest.on == first.on
+          and harvest.packets < first.packets
           and harvest.packets == listed_or_given(after, harvest.listing_id)
-        (:kept(harvest), :open) => before.listings.has(harvest.listing_id)
-          and not after.listings.has(harvest.listing_id)
-          and is_too_soon_to_remove(after, harvest, today)
+        (:kept(first), :kept(harvest)) => is_removed_too_soon(before, after, first, today)
+          and is_spare_seed(before, after, promise, first, harvest.listing_id)
+          and keeps_no_other(before, after, id, harvest.listing_id)
+          and harvest.on == first.on
+          and harvest.packets == min(first.packets, listed_or_given(after, harvest.listing_id))
+        (:kept(harvest), :open) => is_removed_too_soon(before, after, harvest, today)
         else => false
       }
   })
@@ -188,18 +193,40 @@ fn is_new_gift_for_seed(before: State, after: State, request_id: Str) -> Bool {
 fn is_new_seed(before: State, after: State, promise: Promise, harvest: Harvest) -> Bool {
   not before.listings.has(harvest.listing_id)
     and after.listings.get(harvest.listing_id) is some(listing)
-    and listing.owner_id == promise.grower_id
-    and listing.variety_id == promise.variety_id
-    and listing.source is :home_saved
-    and listing.year >= promise.made_on.year
+    and is_promised_seed(listing, promise)
     and listing.packets == harvest.packets
 }
 
-// A listing keeps a promise only in the change that adds it, so no other change needs looking at.
+// Whether this listing came after the one that kept the promise, and could have kept it instead.
+fn is_spare_seed(before: State, after: State, promise: Promise, first: Harvest, id: Text) -> Bool {
+  id > first.listing_id
+    and after.listings.get(id) is some(listing)
+    and is_promised_seed(listing, promise)
+    and before.promises.count_by(it => it.kept_with, id) == 0
+}
+
+fn is_promised_seed(listing: Listing, promise: Promise) -> Bool {
+  listing.owner_id == promise.grower_id
+    and listing.variety_id == promise.variety_id
+    and listing.source is :home_saved
+    and listing.year >= promise.made_on.year
+}
+
+// The listing is new or spare, so only the promises in this change need looking at.
 fn keeps_no_other(before: State, after: State, promise_id: Str, listing_id: Str) -> Bool {
   after.promises.all_changes(before.promises, (id, _, now) => {
     id == promise_id
       or not (now?.outcome is some(:kept(harvest)) and harvest.listing_id == listing_id)
+  })
+}
+
+// A grower whose new seed is still listed mustn't be treated as if they hadn't returned any.
+pub fn listed_seed_keeps_promises(before: State, after: State) -> Bool {
+  after.promises.all_changes(before.promises, (_, was, now) => {
+    (some(:kept(first)), some(promise)) = (was?.outcome, now) else return true
+    theirs = after.listings.all_with_key(it => it.owner, promise.grower_id).keys()
+    promise.outcome is not :open
+      or not theirs.any(id => is_spare_seed(before, after, promise, first, id))
   })
 }
 
@@ -233,6 +260,12 @@ pub fn records_count_real_packets(before: State, after: State, today: time.Date)
 fn listed_or_given(db: State, listing_id: Text) -> Int {
   (db.listings.get(listing_id)?.packets else 0)
     + records.packets_given_from(db.requests, listing_id)
+}
+
+fn is_removed_too_soon(before: State, after: State, harvest: Harvest, today: time.Date) -> Bool {
+  before.listings.has(harvest.listing_id)
+    and not after.listings.has(harvest.listing_id)
+    and is_too_soon_to_remove(after, harvest, today)
 }
 
 fn is_too_soon_to_remove(db: State, harvest: Harvest, today: time.Date) -> Bool {

@@ -331,6 +331,45 @@ test "a promise isn't reopened while its seed is listed, or after that has gone"
   expect broken_from(before, anyone, db => settle(edit db, "overdue", :open)) == stands
 }
 
+// Di takes her seed down, while she has this later listing too.
+fn broken_with_spare(id: Str, spare: Listing, make_edit: fn(edit State)) -> Text {
+  var before = kept_days_ago(0)
+  before.listings.insert(id, spare)
+  if id == "used" {
+    settle(edit before, "second", :kept(Harvest { ..returned, listing_id: id }))
+  }
+
+  broken_from(before, "di", db => {
+    take_down_seed(edit db, true)
+    make_edit(edit db)
+  })
+}
+
+fn pass_to(edit db: State, listing_id: Str, packets: Int = 1, on: time.Date = today) {
+  settle(edit db, "overdue", :kept(Harvest { on, listing_id, packets }))
+}
+
+test "a promise passes to its grower's later seed, with its day and no more packets" {
+  expect broken_with_spare("newer", seed, _ => {}).contains("isn't reopened")
+  expect broken_with_spare("newer", seed, db => pass_to(edit db, "newer")) == ""
+  expect broken_with_spare("newer", seed, db => pass_to(edit db, "newer", packets: 2)) == stands
+  expect broken_with_spare("newer", seed, db => pass_to(edit db, "newer", on: yesterday)) == stands
+}
+
+test "a promise can't pass to seed that's earlier, in use or not what was promised" {
+  (id, spare) = each(
+    ("earlier", seed),
+    ("used", seed),
+    ("newer", Listing { ..seed, owner_id: "bo" }),
+    ("newer", Listing { ..seed, variety_id: "pea" }),
+    ("newer", Listing { ..seed, source: :company }),
+    ("newer", Listing { ..seed, year: 2026 }),
+  )
+
+  expect broken_with_spare(id, spare, _ => {}) == ""
+  expect broken_with_spare(id, spare, db => pass_to(edit db, id)) == stands
+}
+
 // The sample, after Di kept her promise with five packets, and gave one of them.
 fn kept_with_five(days_ago: Int) -> State {
   var db = kept_days_ago(days_ago)

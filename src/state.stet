@@ -177,6 +177,12 @@ pub State is saved_state.Stored {
     )
     proved require kept_reopening
 
+    kept_spares = tx.keeps_rule(
+      "a promise isn't reopened while a later listing could keep it",
+      rules.listed_seed_keeps_promises(before, after),
+    )
+    proved require kept_spares
+
     kept_counts = tx.keeps_rule(
       "a record doesn't count packets that are taken back within 90 days",
       rules.records_count_real_packets(before, after, today),
