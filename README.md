@@ -30,8 +30,8 @@ No request or job can make a change that breaks one of these. Each is also check
 - A gift for a promise begins that promise, with a date that hasn't passed. The promise is never erased, and its date never moves. (8)
 - A date is at most three years off, both when it's offered and when its promise begins. (8)
 - A promise is marked as kept only in the change in which its grower lists home-saved packets of that variety, from the year of the gift or later. It records that day and that number of packets, and the listing keeps no other promise. (9)
-- A kept promise is reopened when its listing is removed within 90 days, before a packet has been given from it, and at no other time. (9)
-- A recount or a take-down in those 90 days lowers a promise's number of packets to those that are still listed or have been given. Nothing else changes that number. That the gifts are counted rightly, beyond whether there are any, is only tested. (9)
+- When a kept promise's listing is removed within 90 days, before a packet has been given from it, the promise passes to a later listing of such seed that keeps no other. It keeps its day, and counts no more packets than it did or than that listing has had. If there's no such listing, it's reopened. Neither happens at any other time. (9)
+- A recount or a take-down in those 90 days lowers a promise's number of packets to those that are still listed or have been given. It never goes up. That the gifts are counted rightly, beyond whether there are any, is only tested. (9)
 - Only a curator releases a promise, and never their own. Only its grower asks for that. (9)
 - No listing is added that would give a member over 2,000, or over 10 of one variety. (12)
 

@@ -53,7 +53,7 @@ fn shown(db: State, user: User, id: Str, listing: Listing, now: Moment) -> Shown
     is_mine: access.listing_refusal(user, listing, :change) is none,
     is_asked_for: access.is_waiting_for(db, user, id),
     may_take_down,
-    holds_promise: may_take_down and promises.any_rests_on(db, id, time.date(now)),
+    holds_promise: may_take_down and promises.would_reopen(db, id, time.date(now)),
   }
 }
 
@@ -124,6 +124,7 @@ export mutation take_down(user: User, edit db: State, edit tx: Tx, id: Text, see
   seen.check_unchanged(Count(saved))
   stock.remove_listing(edit db, id, tx.now)
   today = time.date(tx.now)
+  promises.pass_to_spare_seed(edit db, id, today)
   promises.revise(edit db.promises, db.listings, db.requests, saved.owner_id, [id], today)
 }
 

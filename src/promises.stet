@@ -59,16 +59,16 @@ export mutation release(_: Staff, edit db: State, edit tx: Tx, id: Text, reason:
 // Marks as kept the promise that a new listing fulfills, and returns whether there was one.
 pub fn keep_with(edit db: State, listing_id: Str, listing: Listing, today: time.Date) -> Bool {
   candidates = records.promises_by(db, listing.owner_id)
-  (id, promise) =
-    candidates.first_where(((_, it)) => is_fulfilled_by(it, listing)) else return false
+  (id, promise) = candidates.first_where(
+    ((_, it)) => it.outcome is :open and is_promised_seed(listing, it)
+  ) else return false
   harvest = Harvest { on: today, listing_id, packets: listing.packets }
   db.promises.put(id, Promise { ..promise, outcome: :kept(harvest) })
   true
 }
 
-fn is_fulfilled_by(promise: Promise, listing: Listing) -> Bool {
-  promise.outcome is :open
-    and (promise.grower_id, promise.variety_id) == (listing.owner_id, listing.variety_id)
+fn is_promised_seed(listing: Listing, promise: Promise) -> Bool {
+  (promise.grower_id, promise.variety_id) == (listing.owner_id, listing.variety_id)
     and listing.source is :home_saved
     and listing.year >= promise.made_on.year
 }
@@ -79,11 +79,43 @@ fn is_on_trial(harvest: Harvest, today: time.Date) -> Bool {
   time.days_between(harvest.on, today) < days_to_stay_listed
 }
 
+// Returns the promise that this listing has kept, if nothing of it would count once it's taken
+// down.
+fn resting_on(db: State, listing_id: Text, today: time.Date) -> (Text, Promise, Harvest)? {
+  kept = db.promises.all_with_key(it => it.kept_with, listing_id).to_list()
+  if kept.size > 1 { panic("a listing keeps one promise") }
+  (id, promise) = try kept.first()
+  :kept(harvest) = promise.outcome else panic("the index has only kept promises")
+  is_shared = records.packets_given_from(db.requests, listing_id) > 0
+  if is_shared or not is_on_trial(harvest, today) { none } else { (id, promise, harvest) }
+}
+
+// Returns the grower's first listing since this harvest that could keep the promise in its place.
+fn spare_seed(db: State, promise: Promise, harvest: Harvest) -> (Text, Listing)? {
+  theirs = db.listings
+    .all_with_key(it => it.owner_and_variety, (promise.grower_id, promise.variety_id))
+    .to_list()
+  theirs.first_where(((id, listing)) => {
+    id > harvest.listing_id
+      and is_promised_seed(listing, promise)
+      and db.promises.count_by(it => it.kept_with, id) == 0
+  })
+}
+
 // Whether a promise would be open again if this listing were taken down today.
-pub fn any_rests_on(db: State, listing_id: Text, today: time.Date) -> Bool {
-  kept = db.promises.all_with_key(it => it.kept_with, listing_id).values()
-  kept.any(promise => promise.outcome is :kept(harvest) and is_on_trial(harvest, today))
-    and records.packets_given_from(db.requests, listing_id) == 0
+pub fn would_reopen(db: State, listing_id: Text, today: time.Date) -> Bool {
+  (_, promise, harvest) = resting_on(db, listing_id, today) else return false
+  spare_seed(db, promise, harvest) is none
+}
+
+// Call this once a listing has been taken down, and before `revise`. The promise keeps its day,
+// since the grower has had the seed listed ever since.
+pub fn pass_to_spare_seed(edit db: State, removed_id: Text, today: time.Date) {
+  (id, promise, first) = resting_on(db, removed_id, today) else return
+  (listing_id, listing) = spare_seed(db, promise, first) else return
+  count = listing.packets + records.packets_given_from(db.requests, listing_id)
+  harvest = Harvest { on: first.on, listing_id, packets: min(first.packets, count) }
+  db.promises.put(id, Promise { ..promise, outcome: :kept(harvest) })
 }
 
 // Returns how many packets are still listed or have been given, if the promise counts more than

@@ -66,6 +66,11 @@ test "keeping a promise late lifts the bar, unless the seed is taken straight ba
   })
 }
 
+// The listings that the page warns a grower against taking down.
+fn warned_of(grower: TestClient) -> List<Text> {
+  grower.send(Server.listings.mine()).filter(it => it.holds_promise).map(it => copy it.id)
+}
+
 test "a grower who lists their seed again, and takes the first listing down, isn't overdue"
     with scenarios {
   play(() => {
@@ -74,8 +79,10 @@ test "a grower who lists their seed again, and takes the first listing down, isn
     id = owe(bo, ann, bean, "2027-03-02")
     (first, second) = (list_harvest(bo, bean, 5), list_harvest(bo, bean, 4))
     wait(48h)
+    expect warned_of(bo).is_empty()
     take_back(bo, first)
     expect progress_of(bo, id) is :kept and packets_returned_by(bo) == 4
+    expect warned_of(bo) == [second]
     take_back(bo, second)
     expect progress_of(bo, id) is :overdue
   })
