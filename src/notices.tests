@@ -1,10 +1,11 @@
+import calls { Seen }
 import server/scenarios { Checkpoint, checkpoint, kill, last_as_reply, start, wait }
-import ./account { joined }
+import ./account { joined, signed_in }
 import ./asking { ask_for, promising }
 import ./giving { gift, owe, seen_offer }
-import ./listings { list_packets }
+import ./listings { Count, list_packets, take_back }
 import ./main { play }
-import ./promises { list_harvest }
+import ./promises { list_harvest, progress_of }
 import ./varieties { add_variety }
 
 // Waits for mail to go out, and returns how many emails someone has had, and the newest one's text.
@@ -64,5 +65,31 @@ test "a grower is reminded before and after their date, unless they've kept the 
     expect mail_to("bo", since).1.starts_with("You can't be given scarce packets")
     wait(24h * 7)
     expect mail_to("bo", since).0 == 2 and mail_to("cy", since).0 == 0
+  })
+}
+
+fn have_taken_down(listing_id: Str) {
+  signed_in("admin")
+    .send(Server.listings.take_down(listing_id, Seen.of(Count { packets: 2, note: "" })))
+}
+
+test "a grower is told when a curator's take-down reopens their promise, but not of their own"
+    with scenarios {
+  play(() => {
+    (bean, ann, bo) = (add_variety("Bean", 3), joined("ann"), joined("bo"))
+    id = owe(bo, ann, bean, "2027-03-02")
+    harvest = list_harvest(bo, bean, 2)
+    wait(72h)
+    since = checkpoint()
+    have_taken_down(harvest)
+    expect progress_of(bo, id) is :overdue
+    expect mail_to("bo", since)
+      == (
+        1,
+        "A curator has taken down the seed that you listed. You promised to list new packets by 2027-03-02.",
+      )
+
+    take_back(bo, list_harvest(bo, bean, 2))
+    expect mail_to("bo", since).0 == 1
   })
 }
