@@ -1,4 +1,5 @@
 import calls { Seen }
+import time
 import server/scenarios { Checkpoint, checkpoint, kill, last_as_reply, start, wait }
 import ./account { joined, signed_in }
 import ./asking { ask_for, promising }
@@ -91,5 +92,28 @@ test "a grower is told when a curator's take-down reopens their promise, but not
 
     take_back(bo, list_harvest(bo, bean, 2))
     expect mail_to("bo", since).0 == 1
+  })
+}
+
+type Days = Int where 0 <= it <= 20
+
+test "nobody is overdue who hasn't been emailed their date since the promise was reopened" (
+  days_to_date: Days,
+  days_to_keep: Days,
+  days_to_take_down: Days,
+) with scenarios {
+  set_time_limit(2m)
+  play(() => {
+    (bean, ann, bo) = (add_variety("Bean", 3), joined("ann"), joined("bo"))
+    due = time.date(Clock.now() + 24h * (days_to_date + 1))
+    id = owe(bo, ann, bean, "{due}")
+    wait(24h * days_to_keep + 1m)
+    harvest = list_harvest(signed_in("bo"), bean, 2)
+    wait(24h * days_to_take_down + 1m)
+    since = checkpoint()
+    have_taken_down(harvest)
+    wait(24h * 22)
+    expect progress_of(signed_in("bo"), id) is :overdue
+    expect mail_to("bo", since).1.ends_with("by {due}.")
   })
 }
