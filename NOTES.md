@@ -45,4 +45,4 @@ The brief is silent on these. Each says what the app does until the owner decide
 - A variety's chart shows its latest 200 changes. Its list of changes goes back to the first, a page at a time.
 - Two varieties of one crop can't share a name.
 - A variety can be removed from the catalog only if nobody has ever listed it.
-- A giver is emailed each request, and an asker each answer. A grower is reminded 14 days before their date, and again on the day after it.
+- A giver is emailed each request, and an asker each answer. A grower is reminded 14 days before their date, and again on the day after it. They're also emailed if a curator's take-down reopens their promise.

@@ -43,7 +43,7 @@ fn write(db: State, site_url: Href, notice: Notice) -> Letter? {
   request = try db.requests.get(notice.request_id)
   due = open_due_date(db, notice.request_id)
   if notice.news is :asked and request.status is not :waiting { return none }
-  if notice.news is :due_soon | :overdue and due is none { return none }
+  if notice.news is :due_soon | :overdue | :reopened and due is none { return none }
 
   (reader_id, other_id, screen) = if notice.news is :asked {
     (request.giver_id, request.asker_id, "packets")
@@ -74,6 +74,7 @@ fn subject(news: News, variety: Str) -> Text {
     :declined | :lapsed => "About your request for {variety}"
     :due_soon => "Your {variety} seed is due soon"
     :overdue => "Your {variety} seed is overdue"
+    :reopened => "Your promise of {variety} seed is open again"
   }
 }
 
@@ -86,5 +87,6 @@ fn sentence(news: News, other: Str) -> Text {
     :lapsed => "{other} has none left. You're welcome to ask someone else."
     :due_soon => "We hope that it has been a good season."
     :overdue => "You can't be given scarce packets until you list the seed. If the crop failed, ask a curator to release you."
+    :reopened => "A curator has taken down the seed that you listed."
   }
 }

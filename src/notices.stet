@@ -7,7 +7,7 @@ import server/saved_state { Tx }
 import ./rows { Promise, Status }
 import ./state { State }
 
-pub type News = asked | given | mailed | declined | lapsed | due_soon | overdue
+pub type News = asked | given | mailed | declined | lapsed | due_soon | overdue | reopened
 
 // A promise has its request's id.
 pub data Notice { request_id: Text, news: News }
@@ -34,6 +34,24 @@ pub fn add_notices(before: State, edit after: State, edit tx: Tx) {
       after.reminders.put(id, next_reminder(promise, tx.now))
     }
   }
+
+  // The page warns a grower who takes their own seed down.
+  for id in reopened_by_others(before, after, tx.user_id) {
+    Notices {}.add(edit tx, id, Notice { request_id: id, news: :reopened })
+  }
+}
+
+fn reopened_by_others(before: State, after: State, actor_id: Str) -> List<Text> {
+  var ids = List<Text>()
+  _ = after.promises.all_changes(before.promises, (id, was, now) => {
+    if was?.outcome is some(:kept(_)) and now?.outcome == :open and now?.grower_id != actor_id {
+      ids.push(id)
+    }
+
+    true
+  })
+
+  ids
 }
 
 fn new_statuses(before: State, after: State) -> List<(Text, Status)> {
