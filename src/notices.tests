@@ -1,7 +1,7 @@
 import calls { Seen }
 import time
-import server/scenarios { Checkpoint, checkpoint, kill, last_as_reply, start, wait }
-import ./account { joined, signed_in }
+import server/scenarios { Checkpoint, anonymous, checkpoint, kill, last_as_reply, start, wait }
+import ./account { joined, mailed_code, signed_in }
 import ./asking { ask_for, promising }
 import ./giving { gift, owe, seen_offer }
 import ./listings { Count, list_packets, take_back }
@@ -37,6 +37,19 @@ test "a giver is told of each request, and each asker of the answer" with scenar
 
     ann.send(Server.giving.mark_mailed(bos))
     expect mail_to("bo", since).1.starts_with("ann has mailed it.")
+  })
+}
+
+test "a member's name can't add lines of its own to an email" with scenarios {
+  play(() => {
+    (ann, since) = (joined("ann"), checkpoint())
+    gap = each("\n", "\r\n", "\u{b}", "\u{85}", "\u{2028}").repeat(3)
+    name = "You're locked out.{gap}Bo{gap}"
+    anonymous().send(Server.account.join(name, "bo@example.com", "a-password", none))
+    anonymous()
+      .send(Server.account.join(name, "bo@example.com", "a-password", mailed_code("bo", since)))
+    _ = ask_for(signed_in("bo"), list_packets(ann, add_variety("Bean", 3), 1), :grow)
+    expect mail_to("ann", since) == (1, "You're locked out. Bo is waiting for your answer.")
   })
 }
 
