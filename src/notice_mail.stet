@@ -3,6 +3,7 @@
 import error
 import smtp
 import time
+import unicode
 import server/jobs { Queue }
 import server/mail
 import ./account
@@ -52,14 +53,18 @@ fn write(db: State, site_url: Href, notice: Notice) -> Letter? {
   }
 
   variety = try db.varieties.get(request.variety_id)?.name
+  other = one_line(account.name_of(db, other_id))
   reminder = if due is some(date) { " You promised to list new packets by {date}." } else { "" }
   link: Href = "{site_url}/{screen}"
   Letter {
     member_id: reader_id,
-    subject: subject(notice.news, variety).words().list().join(" "),  // It has to be one line.
-    text: "{sentence(notice.news, account.name_of(db, other_id))}{reminder}\n\n{link}\n",
+    subject: one_line(subject(notice.news, variety)),
+    text: "{sentence(notice.news, other)}{reminder}\n\n{link}\n",
   }
 }
+
+// A name may have line breaks, which would make it look like a paragraph of ours.
+fn one_line(text: Str) -> Text { unicode.words(text).join(" ") }
 
 fn open_due_date(db: State, promise_id: Str) -> time.Date? {
   promise = try db.promises.get(promise_id)
