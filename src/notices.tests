@@ -1,4 +1,5 @@
 import calls { Seen }
+import test_tabs
 import time
 import server/scenarios { Checkpoint, anonymous, checkpoint, kill, last_as_reply, start, wait }
 import ./account { joined, mailed_code, signed_in }
@@ -37,6 +38,27 @@ test "a giver is told of each request, and each asker of the answer" with scenar
 
     ann.send(Server.giving.mark_mailed(bos))
     expect mail_to("bo", since).1.starts_with("ann has mailed it.")
+  })
+}
+
+test "an asker whose listing has gone isn't told that its owner has no others"
+    with scenarios, test_tabs {
+  play(() => {
+    (bean, ann, bo, cy) = (add_variety("Bean", 1), joined("ann"), joined("bo"), joined("cy"))
+    (old_seed, _) = (list_packets(ann, bean, 2), list_packets(ann, bean, 9))
+    (_, since) = (ask_for(bo, old_seed, :grow), checkpoint())
+    match each(0..3) {
+      0 => take_back(ann, old_seed)
+      1 => have_taken_down(old_seed)
+      else => for _ in 0..2 { ann.send(gift(cy, ask_for(cy, old_seed, :grow))) }
+    }
+
+    expect mail_to("bo", since)
+      == (
+        1,
+        "The packets that you asked ann for are no longer listed. You're welcome to ask for others.",
+      )
+    expect bo.open_tab("/garden").is_visible("ann's listing ended on Mar 1, 2027")
   })
 }
 
