@@ -89,7 +89,7 @@ fn sentence(news: News, other: Str) -> Text {
     :given => "{other} said yes, and will mail it to you."
     :mailed => "{other} has mailed it."
     :declined => "{other} has declined. You're welcome to ask someone else."
-    :lapsed => "{other} has none left. You're welcome to ask someone else."
+    :lapsed => "The packets that you asked {other} for are no longer listed. You're welcome to ask for others."
     :due_soon => "We hope that it has been a good season."
     :overdue => "You can't be given scarce packets until you list the seed. If the crop failed, ask a curator to release you."
     :reopened => "A curator has taken down the seed that you listed."

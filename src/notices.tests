@@ -17,6 +17,9 @@ fn mail_to(name: Str, since: Checkpoint) -> (Int, Text) {
   (sent.size, if sent.is_empty() { "" } else { last_as_reply(sent).body.lines()[0] })
 }
 
+const listing_ended =
+  "The packets that you asked ann for are no longer listed. You're welcome to ask for others."
+
 test "a giver is told of each request, and each asker of the answer" with scenarios {
   play(() => {
     (ann, bo, cy, di) = (joined("ann"), joined("bo"), joined("cy"), joined("di"))
@@ -34,7 +37,7 @@ test "a giver is told of each request, and each asker of the answer" with scenar
         "ann said yes, and will mail it to you. You promised to list new packets by 2027-10-01.",
       )
     expect mail_to("cy", since) == (1, "ann has declined. You're welcome to ask someone else.")
-    expect mail_to("di", since) == (1, "ann has none left. You're welcome to ask someone else.")
+    expect mail_to("di", since) == (1, listing_ended)
 
     ann.send(Server.giving.mark_mailed(bos))
     expect mail_to("bo", since).1.starts_with("ann has mailed it.")
@@ -53,11 +56,7 @@ test "an asker whose listing has gone isn't told that its owner has no others"
       else => for _ in 0..2 { ann.send(gift(cy, ask_for(cy, old_seed, :grow))) }
     }
 
-    expect mail_to("bo", since)
-      == (
-        1,
-        "The packets that you asked ann for are no longer listed. You're welcome to ask for others.",
-      )
+    expect mail_to("bo", since) == (1, listing_ended)
     expect bo.open_tab("/garden").is_visible("ann's listing ended on Mar 1, 2027")
   })
 }

@@ -51,7 +51,7 @@ fn progress(request: MyRequest) -> Text {
     :waiting => "Waiting for {giver} since {day}"
     :withdrawn => "Withdrawn on {day}"
     :declined => "{giver} declined on {day}"
-    :lapsed => "{giver} had none left on {day}"
+    :lapsed => "{giver}'s listing ended on {day}"
     :given => "{giver} said yes on {day}, and will mail it"
     :mailed => "{giver} mailed it on {day}"
   }
