@@ -31,7 +31,7 @@ No request or job can make a change that breaks one of these. Each is also check
 - A date is at most three years off, both when it's offered and when its promise begins. (8)
 - A promise is marked as kept only in the change in which its grower lists home-saved packets of that variety, from the year of the gift or later. It records that day and that number of packets, and the listing keeps no other promise. (9)
 - When a kept promise's listing is removed within 90 days, before a packet has been given from it, the promise passes to a later listing of such seed that keeps no other. It keeps its day, and counts no more packets than it did or than that listing has had. If there's no such listing, it's reopened. Neither happens at any other time. (9)
-- A recount or a take-down in those 90 days lowers a promise's number of packets to those that are still listed or have been given. It never goes up. That the gifts are counted rightly, beyond whether there are any, is only tested. (9)
+- A recount or a take-down in those 90 days lowers a promise's number of packets to those that are still listed or have been given. It never goes up. (9)
 - Only a curator releases a promise, and never their own. Only its grower asks for that. (9)
 - No listing is added that would give a member over 2,000, or over 10 of one variety. (12)
 
@@ -39,7 +39,7 @@ These proofs stop in three places. They trust Stet's store, which makes changes 
 
 ### Proved about single functions
 - **Deciding on a gift.** The function that decides allows exactly the gifts that rule 1 does, provided that any promised date is from today to three years off. A variety is marked scarce exactly when the next gift would fall under that rule. That the page is given the right figures for these is only tested.
-- **Looking things up.** "Has an overdue promise" and "a packet has been given from this listing", which the rules share with the code, are proved to mean just that.
+- **Looking things up.** "Has an overdue promise" and "how many packets have been given from this listing", which the rules share with the code, are proved to mean just that. So are the indexes by which the rules find a member's listings, a listing's requests and the promise that it has kept.
 - **Addresses (10).** Only one function can read a saved mailing address, and it answers only the asker, or the giver between giving and mailing.
 - **Promises (11).** The functions that show a promise, or say whether someone is overdue, are called only for that member, a curator, or a giver whose answer they're waiting for. A promise can also be shown to its own giver. The function that shows why a grower asked to be released, or was, is called only for that grower or a curator.
 

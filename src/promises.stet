@@ -73,14 +73,15 @@ fn is_promised_seed(listing: Listing, promise: Promise) -> Bool {
     and listing.year >= promise.made_on.year
 }
 
-// Until then, a promise follows the listing that kept it. Otherwise someone could clear an overdue
-// promise, or pad their record, by listing packets and taking them straight back.
+// ## The first 90 days
+// A promise follows the listing that kept it. Otherwise someone could clear an overdue promise, or
+// pad their record, by listing packets and taking them straight back.
+
 fn is_on_trial(harvest: Harvest, today: time.Date) -> Bool {
   time.days_between(harvest.on, today) < days_to_stay_listed
 }
 
-// Returns the promise that this listing has kept, if nothing of it would count once it's taken
-// down.
+// Returns the promise that this listing has kept, if it needs the listing to stay up.
 fn resting_on(db: State, listing_id: Text, today: time.Date) -> (Text, Promise, Harvest)? {
   kept = db.promises.all_with_key(it => it.kept_with, listing_id).to_list()
   if kept.size > 1 { panic("a listing keeps one promise") }
@@ -96,7 +97,7 @@ fn spare_seed(db: State, promise: Promise, harvest: Harvest) -> (Text, Listing)?
     .all_with_key(it => it.owner_and_variety, (promise.grower_id, promise.variety_id))
     .to_list()
   theirs.first_where(((id, listing)) => {
-    id > harvest.listing_id
+    id > harvest.listing_id  // Later ids sort after earlier ones.
       and is_promised_seed(listing, promise)
       and db.promises.count_by(it => it.kept_with, id) == 0
   })
@@ -118,8 +119,7 @@ pub fn pass_to_spare_seed(edit db: State, removed_id: Text, today: time.Date) {
   db.promises.put(id, Promise { ..promise, outcome: :kept(harvest) })
 }
 
-// Returns how many packets are still listed or have been given, if the promise counts more than
-// that.
+// Returns how many packets are still listed or have been given, if the promise counts more.
 fn lower_count(
   promise: Promise,
   listings: Listings,

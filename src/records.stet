@@ -74,5 +74,7 @@ pub fn packets_given_from(requests: Requests, listing_id: Text) -> Int {
         and request.status is :given | :mailed
     }
 
+  claim result == min(requests.rows_with(it => it.given_from, listing_id).size(), 1 << 50)
+
   requests.count_by(it => it.given_from, listing_id)
 }

@@ -166,12 +166,8 @@ pub fn promises_stand(before: State, after: State, actor: Actor, today: time.Dat
         (:open, :released(release)) => actor.is_curator
           and actor.id != promise.grower_id
           and (release.curator_id, release.on) == (actor.id, today)
-        (:kept(first), :kept(harvest)) if harvest.listing_id == first.listing_id => is_recent(
-          first, today,
-        )
-          and harvest.on == first.on
-          and harvest.packets < first.packets
-          and harvest.packets == listed_or_given(after, harvest.listing_id)
+        (:kept(first), :kept(harvest)) if harvest.listing_id == first.listing_id =>
+          is_lowered_count(after, first, harvest, today)
         (:kept(first), :kept(harvest)) => is_removed_too_soon(before, after, first, today)
           and is_spare_seed(before, after, promise, first, harvest.listing_id)
           and keeps_no_other(before, after, id, harvest.listing_id)
@@ -195,6 +191,13 @@ fn is_new_seed(before: State, after: State, promise: Promise, harvest: Harvest) 
     and after.listings.get(harvest.listing_id) is some(listing)
     and is_promised_seed(listing, promise)
     and listing.packets == harvest.packets
+}
+
+fn is_lowered_count(after: State, first: Harvest, harvest: Harvest, today: time.Date) -> Bool {
+  is_recent(first, today)
+    and harvest.on == first.on
+    and harvest.packets < first.packets
+    and harvest.packets == listed_or_given(after, harvest.listing_id)
 }
 
 // Whether this listing came after the one that kept the promise, and could have kept it instead.
@@ -242,7 +245,7 @@ pub fn early_removals_reopen_promises(before: State, after: State, today: time.D
   })
 }
 
-// Nor can it go on counting the part that was. A gift leaves as many listed or given as before.
+// A record can't go on counting packets that were taken straight back. A gift takes none back.
 pub fn records_count_real_packets(before: State, after: State, today: time.Date) -> Bool {
   after.listings.all_changes(before.listings, (id, was, _) => {
     listing = was else return true
@@ -357,4 +360,20 @@ pub fn listed_varieties_exist(before: State, after: State) -> Bool {
       before.varieties,
       (id, _, now) => now is not none or not after.totals.has(id),
     )
+}
+
+// The rules find rows by the same indexes as the code, so a slip in one would get past both.
+pub proof fn indexes_find_their_rows(db: State, id: Text, owner_id: Text, other_id: Text) {
+  claim db.promises.all_with_key(it => it.kept_with, other_id).keys().has(id)
+    == (db.promises.row(id)?.outcome is some(:kept(harvest)) and harvest.listing_id == other_id)
+  claim db.requests.all_with_key(it => it.waiting_for, other_id).keys().has(id)
+    == (db.requests.row(id) is some(it) and it.status is :waiting and it.listing_id == other_id)
+  claim db.requests.all_with_key(it => it.given_from, other_id).keys().has(id)
+    == (db.requests.row(id) is some(it)
+      and it.status is :given | :mailed
+      and it.listing_id == other_id)
+  claim db.listings.all_with_key(it => it.owner, owner_id).keys().has(id)
+    == (db.listings.row(id)?.owner_id == owner_id)
+  claim db.listings.all_with_key(it => it.owner_and_variety, (owner_id, other_id)).keys().has(id)
+    == (db.listings.row(id) is some(it) and (it.owner_id, it.variety_id) == (owner_id, other_id))
 }
