@@ -9,7 +9,7 @@ import ./account { joined, signed_in }
 import ./asking { ask_for, promising, request_of }
 import ./giving { gift, owe }
 import ./history
-import ./listings { Count, count_of, list_packets }
+import ./listings { Count, NewListing, count_of, list_packets }
 import ./main { play }
 import ./people { invited }
 import ./promises { list_harvest, progress_of }
@@ -192,5 +192,24 @@ test "a scarce gift races the take-down of the seed that cleared its asker's rec
     } else {
       expect given.contains("has an overdue promise") and totals == [1, 0, 2, 7, 5]
     }
+  })
+}
+
+test "a member who lists packets just as they're disabled leaves none listed" (_seed: sim.Seed)
+    with scenarios {
+  play(() => {
+    (bean, (bo, bo_id), admin) = (add_variety("Bean", 3), invited("bo"), signed_in("admin"))
+    listing = Server.listings.add(bean, NewListing { packets: 5, source: :company, year: 2024 })
+    disabling = Server.people.set_disabled(bo_id, true)
+    simulate(only: [], () => {
+      (listed, disabled) = tasks.all(() => bo.post_call(listing), () => admin.post_call(disabling))
+      totals = admin.send(Server.history.of_variety(bean)).movements.map(it => it.total)
+      expect disabled.status() == 200
+      expect if listed.status() == 200 {
+        totals == [5, 0]
+      } else {
+        listed.status() == 401 and totals.is_empty()
+      }
+    })
   })
 }
