@@ -3,13 +3,23 @@
 ## Open questions
 The brief is silent on these. Each says what the app does until the owner decides otherwise.
 
+**Decide these before a release.** Each lets someone get scarce packets against the brief's intent, with every rule below still kept.
+
+- **Do an asker's own packets count toward the total?** Yes, since the brief totals all members', and nobody can check that listed packets exist. So an overdue member can list 999 that they don't have, be given the last real packet simply to grow, and take theirs down. The giver sees "Available". It all stays in the variety's history, and a curator can take a listing down. The alternative is to leave the asker's own packets out when deciding their gift, or to count a new listing only after some days.
+- **Does a promise that was kept a moment ago lift the bar?** Yes. So an overdue member can list one home-saved packet, be given a scarce one, and take the listing down, which makes them overdue again. A promise can even be kept on the day of its gift, before the packet is mailed. The alternative is to keep the bar until that seed has been shared or listed for 90 days, which would delay honest growers too.
+- **May one member hold several promises for one variety?** Yes. So one member can be given every scarce packet in a day, for promises that are three years off. Each giver does see them. The alternative is one open promise for each variety.
+- **Who counts as a customer?** Anyone with an email address. So someone who is overdue can start again as bo+2@example.com, and many accounts together can get past the limits in rule 12. To have curators invite everyone, change share/joining.stet.
+
+The rest:
+
 - **Is a variety scarce at its level, or only below it?** At it. With a level of 5, the variety is marked scarce once 5 packets are left, since the next gift would leave 4. So the mark is on exactly when the rule applies.
 - **Can an overdue promise be put right?** Yes. Listing the seed late keeps it, and the record says that it was late. A curator can also release someone else's promise, as when a crop fails or a packet is lost in the mail. Otherwise one bad summer would shut a grower out for good.
 - **How far off may a promise's date be?** Three years, which is enough for a biennial. With no limit, a promise for the year 9999 would never be overdue.
-- **Whose midnight ends a promise's last day?** UTC's.
-- **Who checks that listed packets exist?** Nobody can. Someone could list packets that they don't have, to lift a variety above its level or to keep a promise. So every change to a total is shown under the member's name, and a curator can take a listing down.
+- **Whose midnight ends a promise's last day?** UTC's. So seed that's listed in California on the evening of its date is kept late. The alternative is the company's time zone, or a day's grace.
+- **Does a promise stand if its packet is never mailed?** Yes, even if the giver is disabled. The grower falls overdue unless they ask a curator to release them. The alternative is to begin the promise when the packet is mailed.
+- **May two members have the same name?** Yes, and a name can be "Admin" or a web address, and is shown in emails. So a name in a history doesn't always tell a curator whom to disable. The alternative is to refuse a name that's taken.
+- **How much may one member list?** See rule 12. The numbers are a guess at more than any collector needs.
 - **How many packets has a kept promise returned?** As many as were listed when it was kept, less any that are taken back within 90 days. A packet that's given still counts. A recount upward adds none, so nobody can pad their record on the last of those days.
-- **Who counts as a customer?** Anyone with an email address, so someone who is overdue could start again with a second account. To have curators invite everyone, change share/joining.stet.
 
 ## Who may see and do what
 - **A visitor** can only join, sign in or reset a password.
@@ -30,7 +40,7 @@ The brief is silent on these. Each says what the app does until the owner decide
 9. A promise is kept only by its grower's listing new, home-saved packets of that variety, and records how many were listed. For 90 days that number goes down whenever fewer are listed or given, and it never goes up. One listing keeps one promise. It's open again if that listing is taken down within 90 days, before anyone has had a packet from it, and never otherwise. But if the grower has since listed more such seed, which is still there and keeps no other promise, the promise passes to that listing and keeps its day. Only a curator can release one, and never their own.
 10. A mailing address is seen only by the person who wrote it, and by the giver between giving the packet and mailing it.
 11. Someone's overdue promises are seen only by them, by curators, and by a giver whose answer they're waiting for. A giver also sees what became of the promise made for their own gift.
-12. No member can make the exchange too large for others to use. They have up to 2,000 listings, and up to 10 of one variety. They list or recount up to 3,000 times in 24 hours, which never holds up a gift or a take-down.
+12. A member has up to 2,000 listings, and up to 10 of one variety. They list or recount up to 3,000 times in 24 hours, which never holds up a gift or a take-down.
 
 ## Other rules
 - A request is for one packet from one listing. A member can have one request waiting for each variety.

@@ -55,12 +55,12 @@ These aren't proved. A change that broke one would be refused, and nothing would
 - Two varieties of one crop don't share a name.
 
 ### Only tested
-- That listing seed does keep a promise, and which one.
+- That listing seed does keep a promise, and which one, and which of several listings a promise passes to.
 - The cause that a movement gives, and that members can page back to every movement.
 - Closing the requests for a listing that's gone, what disabling a member does, and the limits on how many requests a member makes.
 - Signing in, roles, the emails, and all that the page shows.
 
-src/model.tests plays random seasons on the server and on a plain model of the rules, and compares what they accept and show. src/races.tests races a gift against recounts, take-downs and a change of level. test/flood.mjs has one member reach each limit in rule 12 on the built server, and then disables them. Other tests have givers who act at once, old screens, lost replies, crashes, and strangers who call the server directly. Nothing can check that a listed packet exists.
+src/model.tests plays random seasons on the server and on a plain model of the rules, and compares what they accept and show. src/races.tests races a gift against recounts, take-downs and a change of level. test/flood.mjs has one member reach each limit in rule 12 on the built server, and then disables them. Other tests have givers who act at once, old screens, lost replies, crashes, and strangers who call the server directly. Nothing can check that a listed packet exists, so a false listing can get past rule 1, as the first questions in NOTES.md describe.
 
 `stet test --thorough` reports two things as not tested, and each has another test in its place. The random search can't follow an invitation's id to withdraw it, so a scene in src/people.tests does. A curator who has left has no private ids to try, so a disabled admin tries every route instead.
 
