@@ -83,6 +83,16 @@ fn is_on_trial(harvest: Harvest, today: time.Date) -> Bool {
 
 // Returns the promise that this listing has kept, if it needs the listing to stay up.
 fn resting_on(db: State, listing_id: Text, today: time.Date) -> (Text, Promise, Harvest)? {
+  claim every id: Text {
+    if db.promises.row(id) is some(promise)
+        and promise.outcome is :kept(harvest)
+        and harvest.listing_id == listing_id
+        and is_on_trial(harvest, today)
+        and records.packets_given_from(db.requests, listing_id) == 0 {
+      result == (id, promise, harvest)
+    }
+  }
+
   kept = db.promises.all_with_key(it => it.kept_with, listing_id).to_list()
   if kept.size > 1 { panic("a listing keeps one promise") }
   (id, promise) = try kept.first()
@@ -93,14 +103,22 @@ fn resting_on(db: State, listing_id: Text, today: time.Date) -> (Text, Promise, 
 
 // Returns the grower's first listing since this harvest that could keep the promise in its place.
 fn spare_seed(db: State, promise: Promise, harvest: Harvest) -> (Text, Listing)? {
+  claim if result is none {
+    every id: Text {
+      not (db.listings.row(id) is some(listing) and is_spare(db, id, listing, promise, harvest))
+    }
+  }
+
   theirs = db.listings
     .all_with_key(it => it.owner_and_variety, (promise.grower_id, promise.variety_id))
     .to_list()
-  theirs.first_where(((id, listing)) => {
-    id > harvest.listing_id  // Later ids sort after earlier ones.
-      and is_promised_seed(listing, promise)
-      and db.promises.count_by(it => it.kept_with, id) == 0
-  })
+  theirs.first_where(((id, listing)) => is_spare(db, id, listing, promise, harvest))
+}
+
+fn is_spare(db: State, id: Text, listing: Listing, promise: Promise, harvest: Harvest) -> Bool {
+  id > harvest.listing_id  // Later ids sort after earlier ones.
+    and is_promised_seed(listing, promise)
+    and db.promises.count_by(it => it.kept_with, id) == 0
 }
 
 // Whether a promise would be open again if this listing were taken down today.
