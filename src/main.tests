@@ -1,4 +1,5 @@
 // Scenes run the real main on a simulated network, disk and clock.
+import time
 import server/scenarios
 import ./account { joined }  // so that stet eval has it
 
@@ -13,4 +14,10 @@ pub fn play(scene: fn()) {
   ]
 
   scenarios.run(main, settings: settings, scene)
+}
+
+// Moves the clock to this time of day on a later date. A session lasts only 30 days.
+pub fn skip_to(date: Str) {
+  days = time.days_between(time.date(Clock.now()), time.Date.parse(date) else never)
+  scenarios.move_clock(24h * days)
 }

@@ -4,7 +4,7 @@ import ./account { joined, signed_in }
 import ./asking { ask_for, promising }
 import ./giving { gift, owe }
 import ./listings { NewListing, list_packets, recount_to, take_back }
-import ./main { play }
+import ./main { play, skip_to }
 import ./people { invited }
 import ./records { Progress }
 import ./varieties { add_variety }
@@ -85,6 +85,35 @@ test "a grower who lists their seed again, and takes the first listing down, isn
     expect warned_of(bo) == [second]
     take_back(bo, second)
     expect progress_of(bo, id) is :overdue
+  })
+}
+
+// What Bo's only promise shows: its progress, the day that it was kept, and its packets.
+fn bos_record() -> (Progress, Text?, Int) {
+  [promise] = signed_in("admin").send(Server.promises.everyones()) else never
+  (
+    promise.entry.progress,
+    promise.entry.settled_on.map(day => "{day}"),
+    promise.entry.packets_returned,
+  )
+}
+
+test "a promise passes to a later listing that has been given away" with scenarios {
+  play(() => {
+    bean = add_variety("Bean", 1)
+    _ = owe(joined("bo"), joined("ann"), bean, "2027-09-30")
+    skip_to("2027-09-01")
+    var bo = signed_in("bo")
+    (first, second) = (list_harvest(bo, bean, 5), list_harvest(bo, bean, 1))
+    (cy, is_shared) = (joined("cy"), each(true, false))
+    if is_shared { bo.send(gift(cy, ask_for(cy, second, :grow))) } else { take_back(bo, second) }
+
+    skip_to("2027-10-11")
+    bo = signed_in("bo")
+    is_warned = warned_of(bo) == [first]
+    take_back(bo, first)
+    expect bos_record() == if is_shared { (:kept, "2027-09-01", 1) } else { (:overdue, none, 0) }
+    expect is_warned == not is_shared
   })
 }
 
