@@ -132,15 +132,15 @@ fn Model.listed_or_given(self, lot: Int) -> Int {
   @lots[lot].packets + @asks.count(ask => ask.lot == lot and ask.status is :given)
 }
 
-// The first lot that's still listed, is the seed that was promised, and keeps no promise.
+// The first lot that's still listed or was shared, is the seed that was promised, and keeps no
+// promise.
 fn Model.spare_lot(self, pledge: Pledge) -> Int? {
   for number in pledge.first_lot..@lots.size {
-    Lot { owner, variety, packets, saved_in } = copy @lots[number]
+    Lot { owner, variety, saved_in, .. } = copy @lots[number]
     is_promised = (owner, variety) == (pledge.grower, pledge.variety)
       and (saved_in else 0) >= date_of(pledge.made).year
-    if packets > 0 and is_promised and not @pledges.any(it => it.seed?.lot == number) {
-      return number
-    }
+    is_free = not @pledges.any(it => it.seed?.lot == number)
+    if @listed_or_given(number) > 0 and is_promised and is_free { return number }
   }
 
   none
@@ -222,7 +222,9 @@ fn Model.disable(edit self, member: Int) {
     .filled_by(@lots.size, lot => lot)
     .filter(lot => @lots[lot].owner == member and @lots[lot].packets > 0)
   for lot in theirs { @set_count(lot, 0, :taken_down) }
-  for lot in theirs { @drop_what_was_taken_back(lot) }
+  for pledge in @pledges.sorted_by(it => (it.due, it.ask)) {
+    if pledge.seed is some(seed) and theirs.has(seed.lot) { @drop_what_was_taken_back(seed.lot) }
+  }
 }
 
 // ## A season
@@ -288,8 +290,12 @@ fn purpose_for(due: Int?) -> Purpose { :save_seed(date_of(due else return :grow)
 
 fn Season.ask(edit self) {
   lot = @recent(@lot_ids.size) else return
-  (asker, days) = (@dice.below(4), @one_of([none, some(1), some(2), some(200)]))
-  due = days.map(count => @model.day + count)
+  days = @one_of([none, some(1), some(2), some(200)])
+  @ask_for(lot, days)
+}
+
+fn Season.ask_for(edit self, lot: Int, days: Int?) {
+  (asker, due) = (@dice.below(4), days.map(count => @model.day + count))
   asking =
     Server.asking.ask(@lot_ids[lot], Terms { purpose: purpose_for(due), address: "7 Elm Row" })
   if @model.ask(asker, lot, due) {
@@ -301,6 +307,10 @@ fn Season.ask(edit self) {
 
 fn Season.answer(edit self, is_gift: Bool) {
   number = @recent(@ask_ids.size) else return
+  @answer_to(number, is_gift)
+}
+
+fn Season.answer_to(edit self, number: Int, is_gift: Bool) {
   ask = copy @model.asks[number]
   who = @actor(@model.lots[ask.lot].owner)
   seen = Seen.of(Offer { id: @ask_ids[number], purpose: purpose_for(ask.due), message: "" })
@@ -314,13 +324,24 @@ fn Season.return_seed(edit self) {
   @list(pledge.grower, pledge.variety, true)
 }
 
-// Changes a lot that has kept a promise, often after its grower has listed the seed again.
+// Changes a lot that has kept a promise, often after its grower has listed the seed again, and
+// perhaps shared that and taken the rest down.
 fn Season.correct_seed(edit self) {
   kept = @model.pledges.filter(it => it.seed is not none)
   pledge = copy kept[@recent(kept.size) else return]
-  if @dice.below(2) == 0 { @list(pledge.grower, pledge.variety, true) }
-  is_removal = @dice.below(2) == 0
+  if @dice.below(3) > 0 {
+    @list(pledge.grower, pledge.variety, true)
+    if @dice.below(2) == 0 { @share_and_end(@lot_ids.size - 1) }
+  }
+
+  is_removal = @dice.below(3) > 0
   @change_lot(pledge.seed?.lot else never, is_removal)
+}
+
+fn Season.share_and_end(edit self, lot: Int) {
+  @ask_for(lot, some(200))
+  @answer_to(@ask_ids.size - 1, true)
+  @change_lot(lot, true)
 }
 
 fn Season.release(edit self) {
@@ -407,7 +428,7 @@ fn Season.check_member(self, member: Int) {
   expect client.send(Server.asking.mine()).reversed().map(it => it.status)
     == @model.asks.filter(it => it.asker == member).map(it => it.status)
 
-  // Whatever the rules are, nobody still owes seed that they have listed.
+  // Whatever the rules are, nobody still owes seed that they have listed or shared.
   expect not @model.pledges.any(
     it => it.grower == member and it.is_open() and @model.spare_lot(it) is not none
   )

@@ -5,7 +5,7 @@ import ./asking { ask_for, promising }
 import ./giving { gift, owe }
 import ./listings { NewListing, list_packets, recount_to, take_back }
 import ./main { play, skip_to }
-import ./people { invited }
+import ./people { id_of, invited }
 import ./records { Progress }
 import ./varieties { add_variety }
 
@@ -114,6 +114,36 @@ test "a promise passes to a later listing that has been given away" with scenari
     take_back(bo, first)
     expect bos_record() == if is_shared { (:kept, "2027-09-01", 1) } else { (:overdue, none, 0) }
     expect is_warned == not is_shared
+  })
+}
+
+type Ending = oldest_first | newest_first | all_at_once
+
+test "each listing that was shared keeps a promise, however the listings end" with scenarios {
+  set_time_limit(2m)
+  play(() => {
+    (bean, ann, grower) = (add_variety("Bean", 1), joined("ann"), joined("bo"))
+    _ = list_packets(ann, bean, 9)
+    promised = List.filled_by(each(1, 2), _ => owe(grower, ann, bean, "2027-09-30"))
+    skip_to("2027-09-01")
+    (bo, cy, admin) = (signed_in("bo"), joined("cy"), signed_in("admin"))
+    given = [each(0, 1), each(0, 1, 2), each(0, 1, 2)]  // from three listings of two packets
+    for count in given {
+      id = list_harvest(bo, bean, 2)
+      for _ in 0..count { bo.send(gift(cy, ask_for(cy, id, :grow))) }
+    }
+
+    listed = bo.send(Server.listings.mine())
+    match each(Ending.oldest_first, :newest_first, :all_at_once) {
+      :oldest_first => for listing in listed.reversed() { take_back(bo, listing.id) }
+      :newest_first => for listing in listed { take_back(bo, listing.id) }
+      :all_at_once => admin.send(Server.people.set_disabled(id_of(admin, "bo"), true))
+    }
+
+    entries = admin.send(Server.promises.everyones()).map(it => it.entry)
+    returned = entries.filter(it => it.progress is :kept).map(it => it.packets_returned)
+    shared = given.filter(count => count > 0)
+    expect returned.sorted() == shared[..min(promised.size, shared.size)].sorted()
   })
 }
 
