@@ -37,7 +37,7 @@ The rest:
 6. Only its owner can add or change a listing. A curator can only take it down. Its variety, source and year never change. Every change to a total stays in the variety's history, all of which any member can read.
 7. Nobody asks in someone else's name, changes someone else's request, or asks for their own packets. A curator can only withdraw a request, which happens when they disable its asker.
 8. A promise begins with its gift, just as it was offered, and is never overdue on the day that it begins. Its date is at most three years off. Nobody can move its date or erase it.
-9. A promise is kept only by its grower's listing new, home-saved packets of that variety, and records how many were listed. For 90 days that number goes down whenever fewer are listed or given, and it never goes up. One listing keeps one promise. It's open again if that listing is taken down within 90 days, before anyone has had a packet from it, and never otherwise. But if the grower has since listed more such seed, which is still there and keeps no other promise, the promise passes to that listing and keeps its day. Only a curator can release one, and never their own.
+9. A promise is kept only by its grower's listing new, home-saved packets of that variety, and records how many were listed. For 90 days that number goes down whenever fewer are listed or given, and it never goes up. One listing keeps one promise. It's open again if that listing is taken down within 90 days, before anyone has had a packet from it, and never otherwise. But if the grower has since listed more such seed, which keeps no other promise, and is still there or has had a packet given from it, the promise passes to that listing. It keeps its day, and counts the packets that are listed there or were given, but never more than it did. Only a curator can release one, and never their own.
 10. A mailing address is seen only by the person who wrote it, and by the giver between giving the packet and mailing it.
 11. Someone's overdue promises are seen only by them, by curators, and by a giver whose answer they're waiting for. A giver also sees what became of the promise made for their own gift.
 12. A member has up to 2,000 listings, and up to 10 of one variety. They list or recount up to 3,000 times in 24 hours, which never holds up a gift or a take-down.
@@ -51,6 +51,7 @@ The rest:
 - A member can make 20 requests in 24 hours.
 - A scarce level is at least 1, so a variety's last packet always goes to a seed saver.
 - Listing home-saved seed keeps the member's open promise for that variety, if it was harvested in the year of the gift or later. If they have several, it keeps the one that's due first.
+- A promise passes to the earliest listing that can take it over, whether or not that has ended. When a member is disabled, their promises pass in the order that they're due. A listing that ended before the app remembered ended ones takes over none.
 - A grower can ask to be released, which puts their promise at the top of the curators' list. It stands until one agrees. Only they and the curators see the reason.
 - A variety's chart shows its latest 200 changes. Its list of changes goes back to the first, a page at a time.
 - Two varieties of one crop can't share a name.

@@ -124,7 +124,7 @@ export mutation take_down(user: User, edit db: State, edit tx: Tx, id: Text, see
   seen.check_unchanged(Count(saved))
   stock.remove_listing(edit db, id, tx.now)
   today = time.date(tx.now)
-  promises.pass_to_spare_seed(edit db, id, today)
+  promises.pass_to_spare_seed(edit db, saved.owner_id, [id], today)
   promises.revise(edit db.promises, db.listings, db.requests, saved.owner_id, [id], today)
 }
 
@@ -151,5 +151,7 @@ pub fn take_down_all(edit db: State, owner_id: Str, now: Moment) {
     stock.remove_listing(edit db, id, now)
   }
 
-  promises.revise(edit db.promises, db.listings, db.requests, owner_id, ids, time.date(now))
+  today = time.date(now)
+  promises.pass_to_spare_seed(edit db, owner_id, ids, today)
+  promises.revise(edit db.promises, db.listings, db.requests, owner_id, ids, today)
 }

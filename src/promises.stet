@@ -81,38 +81,19 @@ fn is_on_trial(harvest: Harvest, today: time.Date) -> Bool {
   time.days_between(harvest.on, today) < days_to_stay_listed
 }
 
-// Returns the promise that this listing has kept, if it needs the listing to stay up.
-fn resting_on(db: State, listing_id: Text, today: time.Date) -> (Text, Promise, Harvest)? {
-  claim every id: Text {
-    if db.promises.row(id) is some(promise)
-        and promise.outcome is :kept(harvest)
-        and harvest.listing_id == listing_id
-        and is_on_trial(harvest, today)
-        and records.packets_given_from(db.requests, listing_id) == 0 {
-      result == (id, promise, harvest)
-    }
-  }
-
-  kept = db.promises.all_with_key(it => it.kept_with, listing_id).to_list()
-  if kept.size > 1 { panic("a listing keeps one promise") }
-  (id, promise) = try kept.first()
-  :kept(harvest) = promise.outcome else panic("the index has only kept promises")
-  is_shared = records.packets_given_from(db.requests, listing_id) > 0
-  if is_shared or not is_on_trial(harvest, today) { none } else { (id, promise, harvest) }
+// Whether the promise with this harvest needs its listing to stay up.
+fn needs_its_listing(db: State, harvest: Harvest, today: time.Date) -> Bool {
+  is_on_trial(harvest, today) and records.packets_given_from(db.requests, harvest.listing_id) == 0
 }
 
-// Returns the grower's first listing since this harvest that could keep the promise in its place.
-fn spare_seed(db: State, promise: Promise, harvest: Harvest) -> (Text, Listing)? {
-  claim if result is none {
-    every id: Text {
-      not (db.listings.row(id) is some(listing) and is_spare(db, id, listing, promise, harvest))
-    }
-  }
-
-  theirs = db.listings
-    .all_with_key(it => it.owner_and_variety, (promise.grower_id, promise.variety_id))
-    .to_list()
-  theirs.first_where(((id, listing)) => is_spare(db, id, listing, promise, harvest))
+// Returns the id of the grower's first listing since this harvest that could keep the promise in
+// its place. It may have ended, if it was shared.
+fn spare_seed(db: State, promise: Promise, harvest: Harvest) -> Text? {
+  theirs = (copy promise.grower_id, copy promise.variety_id)
+  listed = db.listings.all_with_key(it => it.owner_and_variety, theirs).to_list()
+  ended = db.ended_listings.all_with_key(it => it.owner_and_variety, theirs).to_list()
+  spares = (listed + ended).filter(((id, listing)) => is_spare(db, id, listing, promise, harvest))
+  spares.map(((id, _)) => id).min()
 }
 
 fn is_spare(db: State, id: Text, listing: Listing, promise: Promise, harvest: Harvest) -> Bool {
@@ -123,18 +104,28 @@ fn is_spare(db: State, id: Text, listing: Listing, promise: Promise, harvest: Ha
 
 // Whether a promise would be open again if this listing were taken down today.
 pub fn would_reopen(db: State, listing_id: Text, today: time.Date) -> Bool {
-  (_, promise, harvest) = resting_on(db, listing_id, today) else return false
-  spare_seed(db, promise, harvest) is none
+  db.promises.all_with_key(it => it.kept_with, listing_id).values().any(promise => {
+    promise.outcome is :kept(harvest)
+      and needs_its_listing(db, harvest, today)
+      and spare_seed(db, promise, harvest) is none
+  })
 }
 
-// Call this once a listing has been taken down, and before `revise`. The promise keeps its day,
-// since the grower has had the seed listed ever since.
-pub fn pass_to_spare_seed(edit db: State, removed_id: Text, today: time.Date) {
-  (id, promise, first) = resting_on(db, removed_id, today) else return
-  (listing_id, listing) = spare_seed(db, promise, first) else return
-  count = listing.packets + records.packets_given_from(db.requests, listing_id)
-  harvest = Harvest { on: first.on, listing_id, packets: min(first.packets, count) }
-  db.promises.put(id, Promise { ..promise, outcome: :kept(harvest) })
+// Call this once these listings of the member's have been taken down, and before `revise`. A
+// promise keeps its day, and the one that's due first has the first pick.
+pub fn pass_to_spare_seed(edit db: State, owner_id: Str, removed_ids: [Text], today: time.Date) {
+  for (id, promise) in records.promises_by(db, owner_id) {
+    :kept(first) = promise.outcome else continue
+    if not (needs_its_listing(db, first, today) and removed_ids.has(first.listing_id)) { continue }
+    listing_id = spare_seed(db, promise, first) else continue
+    count = listed_or_given(db.listings, db.requests, listing_id)
+    harvest = Harvest { on: first.on, listing_id, packets: min(first.packets, count) }
+    db.promises.put(id, Promise { ..promise, outcome: :kept(harvest) })
+  }
+}
+
+fn listed_or_given(listings: Listings, requests: Requests, id: Text) -> Int {
+  (listings.get(id)?.packets else 0) + records.packets_given_from(requests, id)
 }
 
 // Returns how many packets are still listed or have been given, if the promise counts more.
@@ -148,7 +139,7 @@ fn lower_count(
   :kept(harvest) = promise.outcome else return none
   id = harvest.listing_id
   if not (is_on_trial(harvest, today) and listing_ids.has(id)) { return none }
-  count = (listings.get(id)?.packets else 0) + records.packets_given_from(requests, id)
+  count = listed_or_given(listings, requests, id)
   if count < harvest.packets { count } else { none }
 }
 

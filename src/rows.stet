@@ -43,7 +43,7 @@ pub type Packets = Int where 1 <= it <= 999, "Enter from 1 to 999 packets."
 pub type Note = Text where it.char_count() <= 300, "Keep this to 300 characters."
 pub type Source = company | home_saved
 
-// One member's spare packets of one variety. The row goes when its last packet does.
+// One member's spare packets of one variety. It ends when its last packet goes.
 pub data Listing {
   owner_id: Text,
   variety_id: Text,

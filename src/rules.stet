@@ -30,6 +30,21 @@ pub fn listings_keep_their_seed(before: State, after: State) -> Bool {
   })
 }
 
+// Otherwise seed that someone has had could be forgotten, or seed that nobody had be credited.
+pub fn shared_listings_are_remembered(before: State, after: State) -> Bool {
+  after.listings.all_changes(before.listings, (id, was, now) => {
+    now is not none
+      or records.packets_given_from(after.requests, id) == 0
+      or after.ended_listings.get(id) == was
+  })
+    and after.ended_listings.all_changes(before.ended_listings, (id, _, now) => {
+      now is not none
+        and now == before.listings.get(id)
+        and not after.listings.has(id)
+        and records.packets_given_from(after.requests, id) > 0
+    })
+}
+
 // Everyone loads all of a variety's listings, and disabling a member removes all of theirs in one
 // change. The numbers are written out, so that a slip in the code's own constants breaks the rule.
 pub fn listings_are_within_limits(before: State, after: State) -> Bool {
@@ -203,8 +218,8 @@ fn is_lowered_count(after: State, first: Harvest, harvest: Harvest, today: time.
 // Whether this listing came after the one that kept the promise, and could have kept it instead.
 fn is_spare_seed(before: State, after: State, promise: Promise, first: Harvest, id: Text) -> Bool {
   id > first.listing_id
-    and after.listings.get(id) is some(listing)
-    and is_promised_seed(listing, promise)
+    and (after.listings.get(id) is some(listing) and is_promised_seed(listing, promise)
+      or after.ended_listings.get(id) is some(ended) and is_promised_seed(ended, promise))
     and before.promises.count_by(it => it.kept_with, id) == 0
 }
 
@@ -223,13 +238,19 @@ fn keeps_no_other(before: State, after: State, promise_id: Str, listing_id: Str)
   })
 }
 
-// A grower whose new seed is still listed mustn't be treated as if they hadn't returned any.
+// A grower whose new seed is still listed, or was shared, mustn't be treated as if they hadn't
+// returned any.
 pub fn listed_seed_keeps_promises(before: State, after: State) -> Bool {
   after.promises.all_changes(before.promises, (_, was, now) => {
     (some(:kept(first)), some(promise)) = (was?.outcome, now) else return true
-    theirs = after.listings.all_with_key(it => it.owner, promise.grower_id).keys()
-    promise.outcome is not :open
-      or not theirs.any(id => is_spare_seed(before, after, promise, first, id))
+    if promise.outcome is not :open { return true }
+    theirs = (copy promise.grower_id, copy promise.variety_id)
+    listed = after.listings.all_with_key(it => it.owner_and_variety, theirs).keys()
+    ended = after.ended_listings.all_with_key(it => it.owner_and_variety, theirs).keys()
+    not (listed + ended).any(id => {
+      is_spare_seed(before, after, promise, first, id)
+        and after.promises.count_by(it => it.kept_with, id) == 0
+    })
   })
 }
 

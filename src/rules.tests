@@ -370,6 +370,38 @@ test "a promise can't pass to seed that's earlier, in use or not what was promis
   expect broken_with_spare(id, spare, db => pass_to(edit db, id)) == stands
 }
 
+test "a promise passes to later seed that was shared before its listing ended" {
+  var before = kept_days_ago(0)
+  before.ended_listings.insert("newer", seed)
+  gift = Request { ..request_by("bo"), giver_id: "di", listing_id: "newer", status: :given }
+  before.requests.insert("shared", gift)
+  (packets, expected) = each((0, "isn't reopened"), (1, ""), (2, stands))
+  broken = broken_from(before, "di", db => {
+    take_down_seed(edit db, true)
+    if packets > 0 { pass_to(edit db, "newer", packets: packets) }
+  })
+
+  expect if expected == "" { broken == "" } else { broken.contains(expected) }
+}
+
+test "a listing that has ended is remembered if it was shared" {
+  rule = "a listing that has ended is remembered if it was shared"
+  (was, is_shared) = (beans("ann", 3), each(true, false))
+  var before = sample()
+  if is_shared { move(edit before, "bo", :mailed) }
+  remembered: Listing? = each(none, some(was), some(Listing { ..was, source: :home_saved }))
+  broken = broken_from(before, "ann", db => {
+    stock.remove_listing(edit db, "anns", now)
+    db.ended_listings.remove("anns")
+    if remembered is some(listing) { db.ended_listings.put("anns", listing) }
+  })
+
+  expect broken == if remembered == (if is_shared { some(was) } else { none }) { "" } else { rule }
+  expect broken_from(before, "ann", db => db.ended_listings.put("anns", was)) == rule
+  before.ended_listings.put("earlier", was)
+  expect broken_from(before, "ann", db => db.ended_listings.remove("earlier")) == rule
+}
+
 // The sample, after Di kept her promise with five packets, and gave one of them.
 fn kept_with_five(days_ago: Int) -> State {
   var db = kept_days_ago(days_ago)

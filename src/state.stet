@@ -25,6 +25,10 @@ pub type State {
   pub varieties: store.Table<Text, Variety, store.InMemory, VarietyIndexes> = store.Table(),
   pub listings: Listings = store.Table(),
 
+  // Each listing that a packet was given from, as it was just before it ended. It can still take
+  // over a promise.
+  pub ended_listings: Listings = store.Table(),
+
   // The packets left across all members, by the id of each variety that has ever been listed.
   pub totals: store.Table<Text, Size> = store.Table(),
 
@@ -74,6 +78,7 @@ pub State is saved_state.Stored {
       names,
       varieties: _,
       listings: _,
+      ended_listings: _,
       totals: _,
       history: _,
       requests: _,
@@ -123,6 +128,12 @@ pub State is saved_state.Stored {
       rules.listings_keep_their_seed(before, after),
     )
     proved require kept_seed
+
+    kept_ended = tx.keeps_rule(
+      "a listing that has ended is remembered if it was shared",
+      rules.shared_listings_are_remembered(before, after),
+    )
+    proved require kept_ended
 
     kept_room = tx.keeps_rule(
       "a member has up to 2,000 listings, and up to 10 of one variety",

@@ -1,5 +1,6 @@
 // Every change to the number of packets goes through here, which keeps each variety's total in step
 // with its listings.
+import ./records
 import ./rows { Listing, Packets }
 import ./state { Requests, State }
 
@@ -30,6 +31,7 @@ pub fn take_one(edit db: State, id: Str, now: Moment) {
 pub fn remove_listing(edit db: State, id: Str, now: Moment) {
   saved = db.listings.get(id) else panic("the caller has just read it")
   db.listings.remove(id)
+  if records.packets_given_from(db.requests, id) > 0 { db.ended_listings.put(id, saved) }
   add_to_total(edit db, saved.variety_id, -saved.packets)
   lapse_requests(edit db.requests, id, now)
 }
