@@ -24,29 +24,46 @@ expect [6, 5, 1, 0].map(left => supply(left, 5)) == [:plenty, :scarce, :scarce, 
 // What stands in the way of a gift.
 pub type Obstacle = date_has_passed | date_too_far | no_promise | overdue_promise
 
+// What a gift depends on about the member who asked for it.
+pub data Asker {
+  own_packets: Size,  // that they have listed of this variety
+  has_overdue: Bool,
+}
+
+// Nobody can check that an asker's own packets exist, so those don't count toward their gift.
+pub fn is_scarce_gift(packets_left: Int, scarce_level: ScarceLevel, asker: Asker) -> Bool {
+  supply(packets_left - asker.own_packets, scarce_level) is not :plenty
+}
+
 // Decides whether one of a variety's packets can go to an asker, and returns none if it can.
 pub fn obstacle(
   packets_left: Int,
   scarce_level: ScarceLevel,
   purpose: Purpose,
-  has_overdue: Bool,
+  asker: Asker,
   today: time.Date,
 ) -> Obstacle? {
-  // The brief's rule. It says exactly when a gift goes ahead, so refusing them all wouldn't pass.
+  spec others_left = packets_left - asker.own_packets
+
+  // The owner's rule. It says exactly when a gift goes ahead, so refusing them all wouldn't pass.
   claim (result is none) == match purpose {
-    :grow => packets_left - 1 >= scarce_level
+    :grow => others_left - 1 >= scarce_level
     :save_seed(due) => today <= due <= purposes.latest_due(today)
-      and (packets_left - 1 >= scarce_level or not has_overdue)
+      and (others_left - 1 >= scarce_level or not asker.has_overdue)
   }
 
-  // The harm: a variety's last packet is lost to someone who can't be expected to return any.
-  claim if packets_left == 1 and result is none {
-    purpose is :save_seed(due) and due >= today and due.year <= today.year + 3 and not has_overdue
+  // The harm: the last packet that anyone else has is lost to someone who can't be expected to
+  // return any.
+  claim if others_left <= 1 and result is none {
+    purpose is :save_seed(due)
+      and due >= today
+      and due.year <= today.year + 3
+      and not asker.has_overdue
   }
 
   if purpose is :save_seed(due) and due < today { return :date_has_passed }
   if purpose is :save_seed(due) and due > purposes.latest_due(today) { return :date_too_far }
-  if supply(packets_left, scarce_level) is :plenty { return none }
+  if not is_scarce_gift(packets_left, scarce_level, asker) { return none }
   if purpose is :grow { return :no_promise }
-  if has_overdue { :overdue_promise } else { none }
+  if asker.has_overdue { :overdue_promise } else { none }
 }

@@ -46,7 +46,12 @@ export query mine(user: User, db: State) -> List<MyRequest> {
 }
 
 // What a form needs to know about the member who is asking.
-pub data Standing { today: time.Date, has_overdue: Bool, last_address: Address? }
+pub data Standing {
+  today: time.Date,
+  has_overdue: Bool,
+  own_packets: Map<Text, Size>,  // by variety
+  last_address: Address?,
+}
 
 export query standing(user: User, now: Now, db: State) -> Standing {
   today = time.date(now)
@@ -56,7 +61,13 @@ export query standing(user: User, now: Now, db: State) -> Standing {
     none
   }
 
-  Standing { today, has_overdue: access.has_overdue(db, user, user.id, today), last_address }
+  var own_packets = Map<Text, Size>()
+  for listing in db.listings.all_with_key(it => it.owner, user.id).values() {
+    own_packets.get_or_insert(listing.variety_id, 0) += listing.packets
+  }
+
+  has_overdue = access.has_overdue(db, user, user.id, today)
+  Standing { today, has_overdue, own_packets, last_address }
 }
 
 export mutation ask(

@@ -3,7 +3,7 @@ import calls { Seen }
 import time
 import server/backend { Tx, User }
 import ../share/purposes { Purpose }
-import ../share/scarcity { Obstacle }
+import ../share/scarcity { Asker, Obstacle }
 import ./access
 import ./account
 import ./records
@@ -47,19 +47,20 @@ export mutation give(user: User, edit db: State, edit tx: Tx, seen: Seen<Offer>)
 pub fn refusal(db: State, user: User, id: Str, today: time.Date) -> Text? {
   request = access.waiting_request(db, user, id, :giver)
   variety = access.variety(db, request.variety_id)
-  obstacle = try scarcity.obstacle(
-    stock.packets_left(db, request.variety_id),
-    variety.scarce_level,
-    request.purpose,
-    access.has_overdue(db, user, request.asker_id, today),
-    today,
-  )
+  asker = Asker {
+    own_packets: stock.packets_of(db, request.asker_id, request.variety_id),
+    has_overdue: access.has_overdue(db, user, request.asker_id, today),
+  }
 
-  explain(obstacle, variety, account.name_of(db, request.asker_id))
+  packets_left = stock.packets_left(db, request.variety_id)
+  obstacle =
+    try scarcity.obstacle(packets_left, variety.scarce_level, request.purpose, asker, today)
+  explain(obstacle, variety, account.name_of(db, request.asker_id), asker.own_packets)
 }
 
-fn explain(obstacle: Obstacle, variety: Variety, asker: Str) -> Text {
-  too_few = "This gift would leave {variety.name} below its scarce level of {variety.scarce_level}"
+fn explain(obstacle: Obstacle, variety: Variety, asker: Str, own_packets: Int) -> Text {
+  gift = if own_packets > 0 { "Not counting {asker}'s own packets, this gift" } else { "This gift" }
+  too_few = "{gift} would leave {variety.name} below its scarce level of {variety.scarce_level}"
   match obstacle {
     :date_has_passed =>
       "The date that {asker} promised has passed, so they need to choose a new one."

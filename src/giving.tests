@@ -5,8 +5,9 @@ import test_tabs { css }
 import server/scenarios { TestClient, becomes_true, kill, move_clock, start, wait }
 import ./account { joined, signed_in }
 import ./asking { ask_for, change_purpose, promising, request_of }
+import ./history
 import ./listings { count_of, list_packets }
-import ./main { play }
+import ./main { play, skip_to }
 import ./promises
 import ./varieties { add_variety, set_level, summary_of }
 
@@ -43,6 +44,65 @@ test "anyone may have a packet down to the scarce level, and below it takes a pr
     change_purpose(cy, cys, promising("2027-10-01"))
     ann.send(gift(cy, cys))
     expect summary_of(ann, bean).packets_left == 2 and ann.send(Server.listings.mine()).is_empty()
+  })
+}
+
+test "an asker's own packets don't count toward their gift, though others' gifts count them"
+    with scenarios {
+  play(() => {
+    (bean, ann, bo, cy) = (add_variety("Bean", 5), joined("ann"), joined("bo"), joined("cy"))
+    anns = list_packets(ann, bean, 6)
+    _ = (list_packets(bo, bean, 9), list_packets(bo, bean, 1))
+    _ = list_packets(bo, add_variety("Pea", 5), 7)
+    ann.send(gift(bo, ask_for(bo, anns, :grow)))
+    expect ann.send(gift(bo, ask_for(bo, anns, :grow))) fails e
+      and e.message.starts_with("Not counting bo's own packets")
+    expect summary_of(ann, bean).packets_left == 15
+    ann.send(gift(cy, ask_for(cy, anns, :grow)))
+    expect summary_of(ann, bean).packets_left == 14
+  })
+}
+
+test "an overdue member can't get the last real packet by listing 999" with scenarios, test_tabs {
+  play(() => {
+    bean = add_variety("Bean", 5)
+    _ = owe(joined("bo"), joined("ann"), add_variety("Pea", 5), "2027-04-30")
+    skip_to("2027-05-01")
+    (ann, bo) = (signed_in("ann"), signed_in("bo"))
+    _ = list_packets(bo, bean, 999)
+    id = ask_for(bo, list_packets(ann, bean, 1), each(Purpose.grow, promising("2027-11-30")))
+    expect ann.send(gift(bo, id)) fails e and e.message.starts_with("Not counting bo's own packets")
+    expect bo.open_tab("/garden").has_text(css("#requests .alert"), "Not counting your own packets")
+  })
+}
+
+test "both sides are told that an asker's own packets don't count, though it's marked Available"
+    with scenarios, test_tabs {
+  play(() => {
+    (bean, ann, bo) = (add_variety("Bean", 5), joined("ann"), joined("bo"))
+    _ = (list_packets(ann, bean, 1), list_packets(bo, bean, 999))
+    bos = bo.open_tab("/varieties/{bean}")
+    expect bos.is_visible("1,000 packets left")
+      and bos.texts(css(".supply .badge")) == ["Available"]
+    bos.click("Ask for one of ann's 2024 packets")
+    expect bos.is_checked("I promise to save seed and list new packets")
+    bos.click("Simply to grow")
+    expect bos.texts(css("dialog .alert")) == [
+      "Not counting your own packets, Bean is scarce. Unless you promise seed, you'll have to wait until others list more.",
+    ]
+    bos.type("Your name and mailing address", "7 Elm Row")
+    bos.click("Send request")
+
+    anns = ann.open_tab("/packets")
+    expect anns.texts(css(".request .alert")) == [
+      "Not counting bo's own packets, this gift would leave Bean below its scarce level of 5, and bo hasn't promised seed.",
+    ]
+    expect not anns.is_visible("Give Bean to bo")
+    change_purpose(bo, bo.send(Server.asking.mine())[0].id, promising("2027-11-30"))
+    anns.reload()
+    anns.click("Give Bean to bo")
+    anns.click("Give it")
+    expect summary_of(ann, bean).packets_left == 999
   })
 }
 
@@ -134,6 +194,32 @@ test "of four givers who act at once, only as many succeed as there are packets 
       expect replies.count(reply => reply.status() == 200) == 2
       expect replies.count(reply => reply.contains("hasn't promised seed")) == 2
       expect summary_of(givers[0], bean).packets_left == 6
+    })
+  })
+}
+
+test "of two givers who act at once, the one whose asker has packets succeeds only if first" (
+  _seed: sim.Seed,
+) with scenarios {
+  play(() => {
+    (bean, bo, cy) = (add_variety("Bean", 3), joined("bo"), joined("cy"))
+    givers = [joined("ann"), joined("di")]
+    _ = list_packets(bo, bean, 999)
+    gifts = [
+      gift(bo, ask_for(bo, list_packets(givers[0], bean, 2), :grow)),
+      gift(cy, ask_for(cy, list_packets(givers[1], bean, 2), :grow)),
+    ]
+
+    simulate(only: [], () => {
+      replies = tasks.map_index(2, i => givers[i].post_call(gifts[i]))
+      movements = bo.send(Server.history.of_variety(bean)).movements
+      gave = movements.filter(it => it.cause is :given).map(it => copy it.owner_name)
+      expect replies[1].status() == 200
+      if replies[0].status() == 200 {
+        expect gave == ["ann", "di"]
+      } else {
+        expect replies[0].contains("Not counting bo's own packets") and gave == ["di"]
+      }
     })
   })
 }

@@ -172,7 +172,8 @@ fn Model.ask(edit self, asker: Int, lot: Int, due: Int?) -> Bool {
 
 fn Model.may_be_given(self, ask: Ask) -> Bool {
   variety = @lots[ask.lot].variety
-  is_spare = @total(variety) - 1 >= @levels[variety]
+  others = @lots.filter(lot => lot.variety == variety and lot.owner != ask.asker)
+  is_spare = others.sum(lot => lot.packets) - 1 >= @levels[variety]
   due = ask.due else return is_spare
   is_overdue = @pledges.any(it => it.grower == ask.asker and it.progress(@day) is :overdue)
   due >= @day and (is_spare or not is_overdue)
@@ -427,6 +428,12 @@ fn Season.check_member(self, member: Int) {
   expect as_record(client.send(Server.promises.mine()).map(it => it.entry)) == @record_of(member)
   expect client.send(Server.asking.mine()).reversed().map(it => it.status)
     == @model.asks.filter(it => it.asker == member).map(it => it.status)
+
+  standing = client.send(Server.asking.standing())
+  for variety, id in @variety_ids {
+    own = @model.lots.filter(it => (it.owner, it.variety) == (member, variety))
+    expect (standing.own_packets.get(id) else 0) == own.sum(it => it.packets)
+  }
 
   // Whatever the rules are, nobody still owes seed that they have listed or shared.
   expect not @model.pledges.any(

@@ -4,6 +4,7 @@ import time
 import ./records
 import ./rows { Harvest, Listing, Promise, Request }
 import ./state { State }
+import ./stock
 
 // Whoever is making the change.
 pub data Actor { id: Text, is_curator: Bool }
@@ -114,7 +115,8 @@ fn every_gift(before: State, after: State, rule: fn(Text, Request) -> Bool) -> B
 pub fn scarce_gifts_go_to_savers(before: State, after: State, today: time.Date) -> Bool {
   every_gift(before, after, (_, gift) => {
     variety = before.varieties.get(gift.variety_id) else return false
-    (after.totals.get(gift.variety_id) else 0) >= variety.scarce_level
+    own_packets = stock.packets_of(before, gift.asker_id, gift.variety_id)
+    (after.totals.get(gift.variety_id) else 0) - own_packets >= variety.scarce_level
       or (gift.purpose is :save_seed(_) and not records.has_overdue(before, gift.asker_id, today))
   })
 }

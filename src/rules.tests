@@ -187,6 +187,15 @@ test "a scarce packet goes only to someone who promises seed and has no overdue 
   expect broken_by("ann", db => force_gift(edit db, each("bo", "di"))).contains("a scarce packet")
 }
 
+test "an asker's own packets don't count toward their gift" {
+  (asker, lister) = (each("bo", "di"), each("bo", "di"))
+  var before = sample()
+  stock.add_listing(edit before, "more", beans(lister, 999))
+  record(edit before, lister, 999)
+  broken = broken_from(before, "ann", db => force_gift(edit db, asker))
+  expect if asker == lister { broken.contains("a scarce packet") } else { broken == "" }
+}
+
 test "a gift takes one packet from its giver's own listing" {
   no_packet = broken_by("ann", db => {
     force_gift(edit db, "cy")

@@ -6,6 +6,12 @@ import ./state { Requests, State }
 
 pub fn packets_left(db: State, variety_id: Str) -> Size { db.totals.get(variety_id) else 0 }
 
+// How many packets of a variety this member has listed.
+pub fn packets_of(db: State, owner_id: Text, variety_id: Text) -> Size {
+  theirs = db.listings.all_with_key(it => it.owner_and_variety, (owner_id, variety_id)).values()
+  theirs.sum(listing => listing.packets)
+}
+
 pub fn add_listing(edit db: State, id: Str, listing: Listing) {
   db.listings.insert(id, listing)
   add_to_total(edit db, listing.variety_id, listing.packets)

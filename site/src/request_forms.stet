@@ -3,7 +3,7 @@ import editing { Draft }
 import widgets/dialog
 import widgets/toasts
 import ../../share/purposes { Purpose }
-import ../../share/scarcity
+import ../../share/scarcity { Asker }
 import ../../src/asking { MyRequest, Standing, Terms }
 import ../../src/listings { ShownListing }
 import ../../src/varieties { Summary }
@@ -12,7 +12,9 @@ import ./layout { Field, LongField }
 pub view AskDialog(variety: Summary, listing: ShownListing, standing: Standing, on.close) {
   var draft = Draft<Terms>.blank().preset((edit new) => {
     suggested: Purpose = :save_seed(purposes.usual_due(standing.today))
-    new.purpose.set(if variety.supply is :plenty { :grow } else { suggested })
+    asker = asker_for(variety, standing)
+    is_scarce = scarcity.is_scarce_gift(variety.packets_left, variety.scarce_level, asker)
+    new.purpose.set(if is_scarce { suggested } else { :grow })
     if standing.last_address is some(address) { new.address.set(address) }
   })
 
@@ -86,19 +88,31 @@ view TermsFields(edit draft: Draft<Terms>, variety: Summary, standing: Standing)
   </p>
 }
 
+fn asker_for(variety: Summary, standing: Standing) -> Asker {
+  Asker {
+    own_packets: standing.own_packets.get(variety.id) else 0,
+    has_overdue: standing.has_overdue,
+  }
+}
+
 // Tells an asker if they couldn't be given the packet today, and what would help.
 pub view ObstacleWarning(variety: Summary, purpose: Purpose, standing: Standing) {
-  found = scarcity.obstacle(
-    variety.packets_left, variety.scarce_level, purpose, standing.has_overdue, standing.today,
-  )
+  asker = asker_for(variety, standing)
+  found =
+    scarcity.obstacle(variety.packets_left, variety.scarce_level, purpose, asker, standing.today)
   obstacle = found else return
+  (scarce, more) = if asker.own_packets > 0 {
+    ("Not counting your own packets, {variety.name} is scarce", "others list more")
+  } else {
+    ("{variety.name} is scarce", "more is listed")
+  }
 
   <p class="alert warning">
     match obstacle {
       :date_has_passed => "That date has passed. You can't be given the packet until you choose a new one."
       :date_too_far => "That date is too far off. You can't be given the packet until you choose a new one."
-      :no_promise => "{variety.name} is scarce. Unless you promise seed, you'll have to wait until more is listed."
-      :overdue_promise => "{variety.name} is scarce, so you can't be given it while you have an overdue promise."
+      :no_promise => "{scarce}. Unless you promise seed, you'll have to wait until {more}."
+      :overdue_promise => "{scarce}, so you can't be given it while you have an overdue promise."
     }
   </p>
 }

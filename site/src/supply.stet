@@ -38,7 +38,7 @@ pub fn explanation(variety: Summary) -> Text {
   match variety.supply {
     :plenty => {
       spare = variety.packets_left - variety.scarce_level
-      "Anyone can be given the next {packets(spare)}. The last {variety.scarce_level} will be saved for people who promise seed."
+      "Anyone can be given the next {packets(spare)}, though an asker's own don't count toward their gift. The last {variety.scarce_level} will be saved for people who promise seed."
     }
     :scarce => "These go only to people who promise to return seed, and have no overdue promise."
     :gone =>
