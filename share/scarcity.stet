@@ -22,12 +22,13 @@ pub fn supply(packets_left: Int, scarce_level: Int) -> Supply {
 expect [6, 5, 1, 0].map(left => supply(left, 5)) == [:plenty, :scarce, :scarce, :gone]
 
 // What stands in the way of a gift.
-pub type Obstacle = date_has_passed | date_too_far | no_promise | overdue_promise
+pub type Obstacle = date_has_passed | date_too_far | no_promise | overdue_promise | open_promise
 
 // What a gift depends on about the member who asked for it.
 pub data Asker {
   own_packets: Size,  // that they have listed of this variety
   has_overdue: Bool,
+  has_open_promise: Bool,  // for this variety
 }
 
 // Nobody can check that an asker's own packets exist, so those don't count toward their gift.
@@ -49,21 +50,23 @@ pub fn obstacle(
   claim (result is none) == match purpose {
     :grow => others_left - 1 >= scarce_level
     :save_seed(due) => today <= due <= purposes.latest_due(today)
-      and (others_left - 1 >= scarce_level or not asker.has_overdue)
+      and (others_left - 1 >= scarce_level or not (asker.has_overdue or asker.has_open_promise))
   }
 
   // The harm: the last packet that anyone else has is lost to someone who can't be expected to
-  // return any.
+  // return any, or who already has one to grow.
   claim if others_left <= 1 and result is none {
     purpose is :save_seed(due)
       and due >= today
       and due.year <= today.year + 3
       and not asker.has_overdue
+      and not asker.has_open_promise
   }
 
   if purpose is :save_seed(due) and due < today { return :date_has_passed }
   if purpose is :save_seed(due) and due > purposes.latest_due(today) { return :date_too_far }
   if not is_scarce_gift(packets_left, scarce_level, asker) { return none }
   if purpose is :grow { return :no_promise }
-  if asker.has_overdue { :overdue_promise } else { none }
+  if asker.has_overdue { return :overdue_promise }
+  if asker.has_open_promise { :open_promise } else { none }
 }

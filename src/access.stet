@@ -111,8 +111,8 @@ pub spec fn may_see_record(db: State, user: User, member_id: Str) -> Bool {
   }
 }
 
-// Exports show a promise, or ask whether it's overdue, only through the next three, as main.stet
-// claims. Each caller has to prove that its user may know.
+// Exports show a promise, or ask whether it's open or overdue, only through the next four, as
+// main.stet claims. Each caller has to prove that its user may know.
 pub fn entry(db: State, user: User, id: Str, promise: Promise, today: time.Date) -> Entry {
   proved require promise.giver_id == user.id or may_see_record(db, user, promise.grower_id)
 
@@ -125,8 +125,20 @@ pub fn has_overdue(db: State, user: User, member_id: Str, today: time.Date) -> B
   records.has_overdue(db, member_id, today)
 }
 
+pub fn has_open_promise(db: State, user: User, member_id: Str, variety_id: Str) -> Bool {
+  proved require may_see_record(db, user, member_id)
+
+  records.has_open_promise(db, member_id, variety_id)
+}
+
 pub fn own_overdue_count(db: State, user: User, today: time.Date) -> Int {
   records.promises_by(db, user.id).count(((_, promise)) => promise.is_overdue(today))
+}
+
+// The ids of the varieties that the user has an open promise for.
+pub fn own_promised_varieties(db: State, user: User) -> List<Text> {
+  promises = db.promises.all_with_key(it => it.grower, user.id).values()
+  promises.filter(promise => promise.outcome is :open).map(promise => promise.variety_id)
 }
 
 // A giver sees all of an asker's promises, but only until the request is answered.

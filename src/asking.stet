@@ -49,7 +49,8 @@ export query mine(user: User, db: State) -> List<MyRequest> {
 pub data Standing {
   today: time.Date,
   has_overdue: Bool,
-  own_packets: Map<Text, Size>,  // by variety
+  promised_varieties: List<Text>,  // those that they have an open promise for
+  own_packets: Map<Text, Size>,    // by variety
   last_address: Address?,
 }
 
@@ -67,7 +68,8 @@ export query standing(user: User, now: Now, db: State) -> Standing {
   }
 
   has_overdue = access.has_overdue(db, user, user.id, today)
-  Standing { today, has_overdue, own_packets, last_address }
+  promised_varieties = access.own_promised_varieties(db, user)
+  Standing { today, has_overdue, promised_varieties, own_packets, last_address }
 }
 
 export mutation ask(

@@ -50,6 +50,7 @@ pub fn refusal(db: State, user: User, id: Str, today: time.Date) -> Text? {
   asker = Asker {
     own_packets: stock.packets_of(db, request.asker_id, request.variety_id),
     has_overdue: access.has_overdue(db, user, request.asker_id, today),
+    has_open_promise: access.has_open_promise(db, user, request.asker_id, request.variety_id),
   }
 
   packets_left = stock.packets_left(db, request.variety_id)
@@ -68,6 +69,7 @@ fn explain(obstacle: Obstacle, variety: Variety, asker: Str, own_packets: Int) -
       "The date that {asker} promised is too far off, so they need to choose a new one."
     :no_promise => "{too_few}, and {asker} hasn't promised seed."
     :overdue_promise => "{too_few}, and {asker} has an overdue promise."
+    :open_promise => "{too_few}, and {asker} already has an open promise for {variety.name}."
   }
 }
 

@@ -106,6 +106,45 @@ test "both sides are told that an asker's own packets don't count, though it's m
   })
 }
 
+test "a member is given one scarce packet of a variety at a time" with scenarios, test_tabs {
+  play(() => {
+    (bean, ann, bo, cy) = (add_variety("Bean", 5), joined("ann"), joined("bo"), joined("cy"))
+    (anns, november) = (list_packets(ann, bean, 5), promising("2027-11-30"))
+    first = ask_for(bo, anns, november)
+    ann.send(gift(bo, first))
+
+    tab = bo.open_tab("/varieties/{bean}")
+    tab.click("Ask for one of ann's 2024 packets")
+    warning =
+      "Bean is scarce, so you can't be given another packet while you have an open promise for it."
+    expect tab.texts(css("dialog .alert")) == [warning]
+    tab.click("Send request")
+    tab.click("You've asked")
+    expect tab.texts(css("#requests .alert")) == [warning]
+    second = gift(bo, bo.send(Server.asking.mine())[0].id)
+    reason = "This gift would leave Bean below its scarce level of 5, and bo already has an open promise for Bean."
+    expect ann.open_tab("/packets").texts(css(".request .alert")) == [reason]
+    expect ann.send(second) fails e and e.message == reason
+
+    _ = owe(cy, ann, add_variety("Pea", 5), "2027-11-30")
+    ann.send(gift(cy, ask_for(cy, anns, november)))
+    signed_in("admin").send(Server.promises.release(first, "Lost in the mail"))
+    ann.send(second)
+    expect summary_of(ann, bean).packets_left == 2
+  })
+}
+
+test "an open promise bars only a gift that's scarce" with scenarios {
+  play(() => {
+    (bean, ann, bo) = (add_variety("Bean", 2), joined("ann"), joined("bo"))
+    (anns, november) = (list_packets(ann, bean, 5), promising("2027-11-30"))
+    for _ in 0..3 { ann.send(gift(bo, ask_for(bo, anns, november))) }
+    expect ann.send(gift(bo, ask_for(bo, anns, november))) fails e
+      and e.message.contains("already has an open promise")
+    expect summary_of(ann, bean).packets_left == 2
+  })
+}
+
 test "a promise is overdue from the day after its date, and then bars only scarce gifts"
     with scenarios {
   play(() => {
@@ -224,6 +263,30 @@ test "of two givers who act at once, the one whose asker has packets succeeds on
   })
 }
 
+// A member waits for one packet of a variety at a time, so Bo asks again as soon as he can.
+test "of two givers who act at once, only one gives a member a scarce packet" (_seed: sim.Seed)
+    with scenarios {
+  play(() => {
+    (bean, bo) = (add_variety("Bean", 5), joined("bo"))
+    (givers, purpose) = ([joined("ann"), joined("cy")], promising("2027-11-30"))
+    listed = givers.map(giver => list_packets(giver, bean, 2))
+    simulate(only: [], () => {
+      replies = tasks.map_index(2, i => {
+        var asked: Text? = none
+        while asked is none {
+          asked = some(ask_for(bo, listed[i], purpose)) catch _ { none }
+        }
+
+        givers[i].post_call(gift(bo, asked else never))
+      })
+
+      expect replies.count(reply => reply.status() == 200) == 1
+      expect replies.count(reply => reply.contains("already has an open promise")) == 1
+      expect summary_of(bo, bean).packets_left == 3
+    })
+  })
+}
+
 // ## Between people, and when things go wrong
 
 test "two givers both see the one spare packet, and the slower is told why not"
@@ -253,7 +316,7 @@ test "a gift that's sent before midnight is refused if the asker is overdue when
     with scenarios, test_tabs {
   play(() => {
     (bean, ann, bo) = (add_variety("Bean", 3), joined("ann"), joined("bo"))
-    _ = owe(bo, joined("cy"), bean, "2027-03-02")
+    _ = owe(bo, joined("cy"), add_variety("Pea", 3), "2027-03-02")
     _ = ask_for(bo, list_packets(ann, bean, 2), promising("2027-10-01"))
     midnight = time.Date { year: 2027, month: 3, day: 3 }.start_of_day()
     wait(midnight - Clock.now() - 1s)

@@ -22,10 +22,11 @@ import ./state { database }
 // Only access.address can look inside a saved mailing address.
 claim never uses private_rows.read_as except [access.address]
 
-// Only access.stet and the rules can make a promise's entry, or ask whether it's overdue. This
-// doesn't stop an export from reading a promise's fields itself, which access.tests looks for.
+// Only access.stet and the rules can make a promise's entry, or ask whether it's open or overdue.
+// This doesn't stop an export from reading a promise's fields itself, which access.tests looks for.
 claim never uses records.entry except [access.entry]
 claim never uses records.has_overdue except [access.has_overdue, state.State.rules]
+claim never uses records.has_open_promise except [access.has_open_promise, state.State.rules]
 
 claim never uses rows.Promise.is_overdue except [
   records.entry,

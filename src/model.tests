@@ -170,13 +170,17 @@ fn Model.ask(edit self, asker: Int, lot: Int, due: Int?) -> Bool {
   true
 }
 
+fn Model.owes(self, member: Int, variety: Int) -> Bool {
+  @pledges.any(it => (it.grower, it.variety) == (member, variety) and it.is_open())
+}
+
 fn Model.may_be_given(self, ask: Ask) -> Bool {
   variety = @lots[ask.lot].variety
   others = @lots.filter(lot => lot.variety == variety and lot.owner != ask.asker)
   is_spare = others.sum(lot => lot.packets) - 1 >= @levels[variety]
   due = ask.due else return is_spare
   is_overdue = @pledges.any(it => it.grower == ask.asker and it.progress(@day) is :overdue)
-  due >= @day and (is_spare or not is_overdue)
+  due >= @day and (is_spare or not (is_overdue or @owes(ask.asker, variety)))
 }
 
 fn Model.give(edit self, who: Int, number: Int) -> Bool {
@@ -433,6 +437,7 @@ fn Season.check_member(self, member: Int) {
   for variety, id in @variety_ids {
     own = @model.lots.filter(it => (it.owner, it.variety) == (member, variety))
     expect (standing.own_packets.get(id) else 0) == own.sum(it => it.packets)
+    expect standing.promised_varieties.has(id) == @model.owes(member, variety)
   }
 
   // Whatever the rules are, nobody still owes seed that they have listed or shared.

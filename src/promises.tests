@@ -43,6 +43,7 @@ test "only the grower's own new seed of that variety keeps a promise" with scena
 test "one listing keeps one promise, the one that's due first" with scenarios {
   play(() => {
     (bean, ann, bo) = (add_variety("Bean", 3), joined("ann"), joined("bo"))
+    _ = list_packets(ann, bean, 9)
     (later, sooner) = (owe(bo, ann, bean, "2028-10-01"), owe(bo, ann, bean, "2027-03-02"))
     wait(24h)  // Seed that's listed on the date itself is on time.
     _ = list_harvest(bo, bean, 5)

@@ -65,6 +65,19 @@ pub fn has_overdue(db: State, member_id: Str, today: time.Date) -> Bool {
   promises.any(promise => promise.is_overdue(today))
 }
 
+pub fn has_open_promise(db: State, member_id: Str, variety_id: Str) -> Bool {
+  // The gift and its rule both call this too.
+  claim result == any id: Text {
+    db.promises.row(id) is some(promise)
+      and promise.grower_id == member_id
+      and promise.variety_id == variety_id
+      and promise.outcome is :open
+  }
+
+  promises = db.promises.all_with_key(it => it.grower, member_id).values()
+  promises.any(promise => promise.variety_id == variety_id and promise.outcome is :open)
+}
+
 pub fn packets_given_from(requests: Requests, listing_id: Text) -> Int {
   // Revising a promise and its rules all call this, so it needs a claim of its own too.
   claim result >= 0

@@ -117,7 +117,9 @@ pub fn scarce_gifts_go_to_savers(before: State, after: State, today: time.Date) 
     variety = before.varieties.get(gift.variety_id) else return false
     own_packets = stock.packets_of(before, gift.asker_id, gift.variety_id)
     (after.totals.get(gift.variety_id) else 0) - own_packets >= variety.scarce_level
-      or (gift.purpose is :save_seed(_) and not records.has_overdue(before, gift.asker_id, today))
+      or (gift.purpose is :save_seed(_)
+        and not records.has_overdue(before, gift.asker_id, today)
+        and not records.has_open_promise(before, gift.asker_id, gift.variety_id))
   })
 }
 

@@ -187,6 +187,34 @@ test "a scarce packet goes only to someone who promises seed and has no overdue 
   expect broken_by("ann", db => force_gift(edit db, each("bo", "di"))).contains("a scarce packet")
 }
 
+test "a scarce packet doesn't go to someone who has an open promise for that variety" {
+  open = promise_by("cy", today)
+  (earlier, level, is_allowed) = each(
+    (open, 3, false),
+    (open, 2, true),
+    (Promise { ..open, variety_id: "pea" }, 3, true),
+    (
+      Promise { ..open, outcome: :kept(Harvest { on: today, listing_id: "gone", packets: 1 }) },
+      3,
+      true,
+    ),
+    (
+      Promise {
+        ..open,
+        outcome: :released(Release { on: today, curator_id: "cora", reason: "Hail" }),
+      },
+      3,
+      true,
+    ),
+  )
+
+  var before = sample()
+  before.varieties.put("bean", Variety { ..bean, scarce_level: level })
+  before.promises.insert("earlier", earlier)
+  broken = broken_from(before, "ann", db => force_gift(edit db, "cy"))
+  expect if is_allowed { broken == "" } else { broken.contains("a scarce packet") }
+}
+
 test "an asker's own packets don't count toward their gift" {
   (asker, lister) = (each("bo", "di"), each("bo", "di"))
   var before = sample()

@@ -159,7 +159,7 @@ pub State is saved_state.Stored {
     proved require kept_addresses
 
     kept_scarcity = tx.keeps_rule(
-      "a scarce packet goes only to someone who promises seed and has no overdue promise",
+      "a scarce packet goes only to someone who promises seed, isn't overdue and owes none of it",
       rules.scarce_gifts_go_to_savers(before, after, today),
     )
     proved require kept_scarcity

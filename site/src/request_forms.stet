@@ -92,6 +92,7 @@ fn asker_for(variety: Summary, standing: Standing) -> Asker {
   Asker {
     own_packets: standing.own_packets.get(variety.id) else 0,
     has_overdue: standing.has_overdue,
+    has_open_promise: standing.promised_varieties.has(variety.id),
   }
 }
 
@@ -113,6 +114,7 @@ pub view ObstacleWarning(variety: Summary, purpose: Purpose, standing: Standing)
       :date_too_far => "That date is too far off. You can't be given the packet until you choose a new one."
       :no_promise => "{scarce}. Unless you promise seed, you'll have to wait until {more}."
       :overdue_promise => "{scarce}, so you can't be given it while you have an overdue promise."
+      :open_promise => "{scarce}, so you can't be given another packet while you have an open promise for it."
     }
   </p>
 }

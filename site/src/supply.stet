@@ -40,7 +40,7 @@ pub fn explanation(variety: Summary) -> Text {
       spare = variety.packets_left - variety.scarce_level
       "Anyone can be given the next {packets(spare)}, though an asker's own don't count toward their gift. The last {variety.scarce_level} will be saved for people who promise seed."
     }
-    :scarce => "These go only to people who promise to return seed, and have no overdue promise."
+    :scarce => "These go only to people who promise to return seed, and have no overdue promise, nor an open one for this variety."
     :gone =>
       "Nobody has any listed. If there's a packet at the back of your drawer, it may be the last."
   }
