@@ -3,11 +3,18 @@ import time
 
 pub type Purpose = grow | save_seed(due: time.Date)
 
+// Seed takes time to grow, so a promise is neither due nor kept sooner than this after its gift.
+pub const days_to_grow = 60
+
 // A biennial, such as a beet, sets no seed until its second summer.
 pub const longest_promise_years = 3
 
 // Returned seed has to stay listed this long, or be shared, for its promise to stay kept.
 pub const days_to_stay_listed = 90
+
+pub fn is_too_close(due: time.Date, today: time.Date) -> Bool {
+  time.days_between(today, due) < days_to_grow
+}
 
 pub fn latest_due(today: time.Date) -> time.Date {
   // It's the same day three years on, or the 28th for a February 29th.

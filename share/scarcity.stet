@@ -22,7 +22,13 @@ pub fn supply(packets_left: Int, scarce_level: Int) -> Supply {
 expect [6, 5, 1, 0].map(left => supply(left, 5)) == [:plenty, :scarce, :scarce, :gone]
 
 // What stands in the way of a gift.
-pub type Obstacle = date_has_passed | date_too_far | no_promise | overdue_promise | open_promise
+pub type Obstacle =
+  | date_has_passed
+  | date_too_close
+  | date_too_far
+  | no_promise
+  | overdue_promise
+  | open_promise
 
 // What a gift depends on about the member who asked for it.
 pub data Asker {
@@ -49,7 +55,8 @@ pub fn obstacle(
   // The owner's rule. It says exactly when a gift goes ahead, so refusing them all wouldn't pass.
   claim (result is none) == match purpose {
     :grow => others_left - 1 >= scarce_level
-    :save_seed(due) => today <= due <= purposes.latest_due(today)
+    :save_seed(due) => time.days_between(today, due) >= 60
+      and due <= purposes.latest_due(today)
       and (others_left - 1 >= scarce_level or not (asker.has_overdue or asker.has_open_promise))
   }
 
@@ -64,6 +71,7 @@ pub fn obstacle(
   }
 
   if purpose is :save_seed(due) and due < today { return :date_has_passed }
+  if purpose is :save_seed(due) and purposes.is_too_close(due, today) { return :date_too_close }
   if purpose is :save_seed(due) and due > purposes.latest_due(today) { return :date_too_far }
   if not is_scarce_gift(packets_left, scarce_level, asker) { return none }
   if purpose is :grow { return :no_promise }

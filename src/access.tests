@@ -1,7 +1,7 @@
 import calls { Edit, Seen }
 import server/access_test { Customer }
 import server/request_search
-import server/scenarios { TestClient, anonymous, checkpoint, wait }
+import server/scenarios { TestClient, anonymous, checkpoint, move_clock, wait }
 import server/two_worlds
 import ./account { joined, mailed_code, signed_in }
 import ./asking { Terms, ask_for, promising }
@@ -99,10 +99,10 @@ fn trade(name: Str, user: TestClient, neighbor: TestClient) {
   admin.send(
     Server.varieties.remove(typo, Seen.of(admin.send(Server.varieties.profile(typo)).details))
   )
-  neighbor.send(Server.giving.mark_mailed(owe(user, neighbor, bean, "2027-03-03")))
+  neighbor.send(Server.giving.mark_mailed(owe(user, neighbor, bean, "2027-05-02")))
   take_back(user, list_harvest(user, bean, 2))
-  _ = owe(neighbor, user, pea, "2027-03-03")
-  terms = Terms { purpose: promising("2027-03-05"), message: "From {name}", address: "{name} Lane" }
+  _ = owe(neighbor, user, pea, "2027-05-02")
+  terms = Terms { purpose: promising("2027-05-04"), message: "From {name}", address: "{name} Lane" }
   _ = user.send(Server.asking.ask(list_packets(neighbor, pea, 3), terms))
   _ = neighbor.send(Server.asking.ask(list_packets(user, bean, 2), terms))
 }
@@ -175,20 +175,26 @@ test "someone whom Bo isn't waiting for can't tell that he's overdue" with scena
 
     // Cy has given Bo a packet before, and may see that promise but not his others.
     earlier = owe(bo, cy, add_variety("Kale", 5), "2027-10-01")
+
+    // Waiting 60 days would end Cy's session, so the secret promise is made with the clock put
+    // back.
+    move_clock(-24h * 60)
+    (grower, giver) = (signed_in("bo"), signed_in("ann"))
     _ = worlds.secretly_either(
-      owner: bo,
+      owner: grower,
       outsiders: [copy cy, anonymous()],
-      () => bo.post_call(Server.asking.ask(beans, Terms {
+      () => grower.post_call(Server.asking.ask(beans, Terms {
         purpose: promising("2027-03-02"),
         address: "x",
       })),
-      () => bo.post_call(Server.asking.ask(beans, Terms {
+      () => grower.post_call(Server.asking.ask(beans, Terms {
         purpose: promising("2027-10-01"),
         address: "x",
       })),
     )
 
-    ann.send(gift(bo, bo.send(Server.asking.mine())[0].id))
+    giver.send(gift(grower, grower.send(Server.asking.mine())[0].id))
+    move_clock(24h * 60)
     asked_of_cy = ask_for(bo, peas, promising("2027-10-01"))
     cy.send(Server.giving.decline(seen_offer(bo, asked_of_cy)))
     wait(48h)

@@ -150,8 +150,9 @@ fn check_room_to_ask(db: State, user: User, variety_id: Str, now: Moment) {
 
 fn check_date(purpose: Purpose, today: time.Date) {
   :save_seed(due) = purpose else return
-  if due <= today {
-    fail calls.invalid("Choose a date after today.", field: "purpose.save_seed")
+  if purposes.is_too_close(due, today) {
+    message = "Choose a date that's at least {purposes.days_to_grow} days off."
+    fail calls.invalid(message, field: "purpose.save_seed")
   }
 
   if due > purposes.latest_due(today) {

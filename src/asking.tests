@@ -1,9 +1,10 @@
 import test_tabs { css }
 import server/scenarios { TestClient, wait }
-import ./account { joined }
-import ./giving { owe }
+import ./account { joined, signed_in }
+import ./giving { gift, owe }
+import ./inbox
 import ./listings { list_packets, take_back }
-import ./main { play }
+import ./main { play, skip_to }
 import ./varieties { add_variety }
 
 // A scene starts on 2027-03-01.
@@ -36,12 +37,12 @@ test "a member waits for one packet of a variety at a time, and never their own"
   })
 }
 
-test "a promise's date is after today and within three years" with scenarios {
+test "a promise's date is from 60 days to three years off" with scenarios {
   play(() => {
     (anns, bo) = (list_packets(joined("ann"), add_variety("Bean", 2), 3), joined("bo"))
-    id = ask_for(bo, anns, promising("2027-03-02"))
+    id = ask_for(bo, anns, promising("2027-04-30"))
     change_purpose(bo, id, promising("2030-03-01"))
-    bad_dates = ["2026-10-01", "2027-03-01", "2030-03-02", "9999-12-31"]
+    bad_dates = ["2026-10-01", "2027-03-01", "2027-04-29", "2030-03-02", "9999-12-31"]
     for due in bad_dates {
       expect change_purpose(bo, id, promising(due)) fails e and e.message.contains("Choose a date")
     }
@@ -123,13 +124,37 @@ test "a member asks to grow a scarce variety, is warned, and later promises seed
   })
 }
 
+test "a date that has come too close stops even a plentiful gift, and both sides are told"
+    with scenarios, test_tabs {
+  play(() => {
+    (bean, ann, bo) = (add_variety("Bean", 1), joined("ann"), joined("bo"))
+    id = ask_for(bo, list_packets(ann, bean, 9), promising("2027-04-30"))
+    expect ann.send(Server.inbox.waiting())[0].obstacle is none
+    skip_to("2027-03-02")
+    reason = "The date that bo promised is less than 60 days off, so they need to choose a new one."
+    expect ann.send(gift(bo, id)) fails e and e.message == reason
+    expect ann.open_tab("/packets").texts(css(".request .alert")) == [reason]
+
+    tab = bo.open_tab("/garden")
+    expect tab.has_text(css("#requests .alert"), "That date is less than 60 days off")
+    tab.click("Change your request for Bean")
+    tab.type("I'll list them by", "2027-04-29")
+    tab.click("Save")
+    expect tab.is_visible("Choose a date that's at least 60 days off.")
+    tab.type("I'll list them by", "2027-05-01")
+    tab.click("Save")
+    expect tab.count(css(".alert")) == 0
+    ann.send(gift(bo, id))
+  })
+}
+
 test "the form remembers an address, and warns someone who is overdue" with scenarios, test_tabs {
   play(() => {
     (bean, ann, bo) = (add_variety("Bean", 3), joined("ann"), joined("bo"))
-    _ = owe(bo, ann, bean, "2027-03-02")
+    _ = owe(bo, ann, bean, "2027-04-30")
     _ = list_packets(ann, bean, 3)
-    wait(48h)
-    tab = bo.open_tab("/varieties/{bean}")
+    skip_to("2027-05-01")
+    tab = signed_in("bo").open_tab("/varieties/{bean}")
     tab.click("Ask for one of ann's 2024 packets")
     expect tab.value("Your name and mailing address") == "7 Elm Row"
     expect tab.has_text(css("dialog .alert"), "while you have an overdue promise")

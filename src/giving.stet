@@ -2,7 +2,7 @@
 import calls { Seen }
 import time
 import server/backend { Tx, User }
-import ../share/purposes { Purpose }
+import ../share/purposes { Purpose, days_to_grow }
 import ../share/scarcity { Asker, Obstacle }
 import ./access
 import ./account
@@ -65,6 +65,7 @@ fn explain(obstacle: Obstacle, variety: Variety, asker: Str, own_packets: Int) -
   match obstacle {
     :date_has_passed =>
       "The date that {asker} promised has passed, so they need to choose a new one."
+    :date_too_close => "The date that {asker} promised is less than {days_to_grow} days off, so they need to choose a new one."
     :date_too_far =>
       "The date that {asker} promised is too far off, so they need to choose a new one."
     :no_promise => "{too_few}, and {asker} hasn't promised seed."

@@ -148,11 +148,12 @@ test "an open promise bars only a gift that's scarce" with scenarios {
 test "a promise is overdue from the day after its date, and then bars only scarce gifts"
     with scenarios {
   play(() => {
-    (bean, pea, ann, bo) =
-      (add_variety("Bean", 9), add_variety("Pea", 1), joined("ann"), joined("bo"))
-    _ = owe(bo, ann, pea, "2027-03-02")
+    (bean, pea) = (add_variety("Bean", 9), add_variety("Pea", 1))
+    _ = owe(joined("bo"), joined("ann"), pea, "2027-04-30")
+    skip_to("2027-04-30")
+    (ann, bo) = (signed_in("ann"), signed_in("bo"))
     (beans, later) = (list_packets(ann, bean, 5), promising("2027-10-01"))
-    wait(38h)  // It's just after 23:00 on the promise's last day.
+    wait(14h)  // It's just after 23:00 on the promise's last day.
     ann.send(gift(bo, ask_for(bo, beans, later)))
 
     second = ask_for(bo, beans, later)
@@ -165,10 +166,12 @@ test "a promise is overdue from the day after its date, and then bars only scarc
 
 test "a promise whose date passed while it waited needs a new date" with scenarios {
   play(() => {
-    (ann, bo) = (joined("ann"), joined("bo"))
-    id = ask_for(bo, list_packets(ann, add_variety("Bean", each(1, 9)), 5), promising("2027-03-02"))
-    wait(48h)
-    expect ann.send(gift(bo, id)) fails e and e.message.contains("need to choose a new one")
+    anns = list_packets(joined("ann"), add_variety("Bean", each(1, 9)), 5)
+    id = ask_for(joined("bo"), anns, promising("2027-04-30"))
+    skip_to("2027-05-01")
+    (ann, bo) = (signed_in("ann"), signed_in("bo"))
+    expect ann.send(gift(bo, id)) fails e
+      and e.message.ends_with("has passed, so they need to choose a new one.")
     change_purpose(bo, id, promising("2027-10-01"))
     ann.send(gift(bo, id))
   })
@@ -315,10 +318,11 @@ test "two givers both see the one spare packet, and the slower is told why not"
 test "a gift that's sent before midnight is refused if the asker is overdue when it arrives"
     with scenarios, test_tabs {
   play(() => {
-    (bean, ann, bo) = (add_variety("Bean", 3), joined("ann"), joined("bo"))
-    _ = owe(bo, joined("cy"), add_variety("Pea", 3), "2027-03-02")
+    _ = owe(joined("bo"), joined("cy"), add_variety("Pea", 3), "2027-04-30")
+    skip_to("2027-04-30")
+    (bean, ann, bo) = (add_variety("Bean", 3), joined("ann"), signed_in("bo"))
     _ = ask_for(bo, list_packets(ann, bean, 2), promising("2027-10-01"))
-    midnight = time.Date { year: 2027, month: 3, day: 3 }.start_of_day()
+    midnight = time.Date { year: 2027, month: 5, day: 1 }.start_of_day()
     wait(midnight - Clock.now() - 1s)
     tab = ann.open_tab("/packets")
     tab.click("Give Bean to bo")

@@ -4,7 +4,7 @@ import ./account { joined, signed_in }
 import ./asking { ask_for, promising }
 import ./giving { owe }
 import ./listings { list_packets }
-import ./main { play }
+import ./main { play, skip_to }
 import ./promises { list_harvest }
 import ./varieties { add_variety }
 
@@ -49,24 +49,25 @@ test "a giver sees the asker's kept and overdue promises, and nobody else's"
     [beet, corn, dill, kale, leek, okra] =
       ["Beet", "Corn", "Dill", "Kale", "Leek", "Okra"].map(name => add_variety(name, 3)) else never
     _ = (
-      owe(bo, cy, beet, "2027-03-02"),
+      owe(bo, cy, beet, "2027-05-02"),
       owe(bo, cy, corn, "2027-09-01"),
-      owe(bo, cy, dill, "2027-03-03"),
+      owe(bo, cy, dill, "2027-05-03"),
     )
-    _ = (owe(bo, cy, kale, "2027-10-01"), owe(ann, cy, kale, "2027-03-02"))
+    _ = (owe(bo, cy, kale, "2027-10-01"), owe(ann, cy, kale, "2027-05-02"))
     signed_in("admin").send(Server.promises.release(owe(bo, cy, leek, "2027-11-01"), "Illness"))
-    wait(72h)
-    _ = (list_harvest(bo, beet, 4), list_harvest(bo, corn, 1))
-    _ = ask_for(bo, list_packets(ann, okra, 3), promising("2027-10-01"))
+    skip_to("2027-05-04")
+    (giver, asker) = (signed_in("ann"), signed_in("bo"))
+    _ = (list_harvest(asker, beet, 4), list_harvest(asker, corn, 1))
+    _ = ask_for(asker, list_packets(giver, okra, 3), promising("2027-10-01"))
 
-    tab = ann.open_tab("/packets")
+    tab = giver.open_tab("/packets")
     expect tab.texts(css(".tally .badge")) == ["2 kept (1 late)", "1 overdue", "1 growing"]
     expect tab.texts(css(".record .variety")) == ["Dill", "Kale", "Beet", "Corn", "Leek"]
     expect tab.texts(css(".record li .badge"))
       == ["Overdue", "Growing", "Kept late", "Kept", "Released"]
-    expect tab.is_visible("Due Mar 2, 2027, listed 4 packets on Mar 4, 2027")
+    expect tab.is_visible("Due May 2, 2027, listed 4 packets on May 4, 2027")
     expect tab.has_text(css(".request .alert"), "bo has an overdue promise")
-    expect not ann.post_call(Server.inbox.waiting()).contains("Illness")
+    expect not giver.post_call(Server.inbox.waiting()).contains("Illness")
   })
 }
 
@@ -74,12 +75,13 @@ test "a giver sees what became of each gift, with the latest first" with scenari
   play(() => {
     (bean, pea, ann, bo) =
       (add_variety("Bean", 3), add_variety("Pea", 3), joined("ann"), joined("bo"))
-    for (variety, due) in [(bean, "2027-03-02"), (pea, "2027-10-01")] {
+    for (variety, due) in [(bean, "2027-05-02"), (pea, "2027-10-01")] {
       ann.send(Server.giving.mark_mailed(owe(bo, ann, variety, due)))
       wait(24h)
     }
 
-    tab = ann.open_tab("/packets")
+    skip_to("2027-05-03")
+    tab = signed_in("ann").open_tab("/packets")
     expect tab.texts(css("#given .title")) == ["Pea", "Bean"]
     expect tab.texts(css("#given .badge")) == ["Growing", "Overdue"]
   })

@@ -166,6 +166,7 @@ fn Model.ask(edit self, asker: Int, lot: Int, due: Int?) -> Bool {
   })
 
   if @lots[lot].packets == 0 or asker == @lots[lot].owner or is_waiting { return false }
+  if due is some(day) and day < @day + 60 { return false }
   @asks.push(Ask { asker, lot, due })
   true
 }
@@ -180,7 +181,7 @@ fn Model.may_be_given(self, ask: Ask) -> Bool {
   is_spare = others.sum(lot => lot.packets) - 1 >= @levels[variety]
   due = ask.due else return is_spare
   is_overdue = @pledges.any(it => it.grower == ask.asker and it.progress(@day) is :overdue)
-  due >= @day and (is_spare or not (is_overdue or @owes(ask.asker, variety)))
+  due >= @day + 60 and (is_spare or not (is_overdue or @owes(ask.asker, variety)))
 }
 
 fn Model.give(edit self, who: Int, number: Int) -> Bool {
@@ -295,7 +296,7 @@ fn purpose_for(due: Int?) -> Purpose { :save_seed(date_of(due else return :grow)
 
 fn Season.ask(edit self) {
   lot = @recent(@lot_ids.size) else return
-  days = @one_of([none, some(1), some(2), some(200)])
+  days = @one_of([none, none, some(59), some(60), some(61), some(61), some(200), some(200)])
   @ask_for(lot, days)
 }
 
@@ -374,7 +375,7 @@ fn Season.disable_and_enable(edit self) {
 }
 
 fn Season.let_days_pass(edit self) {
-  days = @one_of([1, 1, 2, 89, 90])
+  days = @one_of([1, 1, 59, 60, 62, 89, 90])
   move_clock(24h * days)
   @model.day += days
   @people = names.map(name => signed_in(name))

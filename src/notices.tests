@@ -78,11 +78,9 @@ test "a grower is reminded before and after their date, unless they've kept the 
     with scenarios {
   play(() => {
     (bean, ann, bo, cy) = (add_variety("Bean", 3), joined("ann"), joined("bo"), joined("cy"))
-    _ = (
-      owe(bo, ann, bean, "2027-03-17"),
-      owe(cy, ann, bean, "2027-03-17"),
-      list_harvest(cy, bean, 2),
-    )
+    _ = (owe(bo, ann, bean, "2027-05-17"), owe(cy, ann, bean, "2027-05-17"))
+    wait(24h * 61)
+    _ = list_harvest(signed_in("cy"), bean, 2)
     wait(24h)
     since = checkpoint()
     expect mail_to("bo", since).0 == 0
@@ -92,7 +90,7 @@ test "a grower is reminded before and after their date, unless they've kept the 
     expect mail_to("bo", since)
       == (
         1,
-        "We hope that it has been a good season. You promised to list new packets by 2027-03-17.",
+        "We hope that it has been a good season. You promised to list new packets by 2027-05-17.",
       )
     wait(24h * 14)
     expect mail_to("bo", since).0 == 1
@@ -111,8 +109,10 @@ fn have_taken_down(listing_id: Str) {
 test "a grower is told when a curator's take-down reopens their promise, but not of their own"
     with scenarios {
   play(() => {
-    (bean, ann, bo) = (add_variety("Bean", 3), joined("ann"), joined("bo"))
-    id = owe(bo, ann, bean, "2027-03-02")
+    bean = add_variety("Bean", 3)
+    id = owe(joined("bo"), joined("ann"), bean, "2027-05-01")
+    wait(24h * 60)
+    bo = signed_in("bo")
     harvest = list_harvest(bo, bean, 2)
     wait(72h)
     since = checkpoint()
@@ -121,7 +121,7 @@ test "a grower is told when a curator's take-down reopens their promise, but not
     expect mail_to("bo", since)
       == (
         1,
-        "A curator has taken down the seed that you listed. You promised to list new packets by 2027-03-02.",
+        "A curator has taken down the seed that you listed. You promised to list new packets by 2027-05-01.",
       )
 
     take_back(bo, list_harvest(bo, bean, 2))
@@ -139,9 +139,9 @@ test "nobody is overdue who hasn't been emailed their date since the promise was
   set_time_limit(2m)
   play(() => {
     (bean, ann, bo) = (add_variety("Bean", 3), joined("ann"), joined("bo"))
-    due = time.date(Clock.now() + 24h * (days_to_date + 1))
+    due = time.date(Clock.now() + 24h * (60 + days_to_date))
     id = owe(bo, ann, bean, "{due}")
-    wait(24h * days_to_keep + 1m)
+    wait(24h * (60 + days_to_keep) + 1m)
     harvest = list_harvest(signed_in("bo"), bean, 2)
     wait(24h * days_to_take_down + 1m)
     since = checkpoint()

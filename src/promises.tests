@@ -44,20 +44,21 @@ test "one listing keeps one promise, the one that's due first" with scenarios {
   play(() => {
     (bean, ann, bo) = (add_variety("Bean", 3), joined("ann"), joined("bo"))
     _ = list_packets(ann, bean, 9)
-    (later, sooner) = (owe(bo, ann, bean, "2028-10-01"), owe(bo, ann, bean, "2027-03-02"))
-    wait(24h)  // Seed that's listed on the date itself is on time.
-    _ = list_harvest(bo, bean, 5)
-    expect progress_of(bo, sooner) is :kept and progress_of(bo, later) is :growing
+    (later, sooner) = (owe(bo, ann, bean, "2028-10-01"), owe(bo, ann, bean, "2027-05-02"))
+    skip_to("2027-05-02")  // Seed that's listed on the date itself is on time.
+    grower = signed_in("bo")
+    _ = list_harvest(grower, bean, 5)
+    expect progress_of(grower, sooner) is :kept and progress_of(grower, later) is :growing
   })
 }
 
 test "keeping a promise late lifts the bar, unless the seed is taken straight back" with scenarios {
   play(() => {
-    (bean, pea, ann, bo) =
-      (add_variety("Bean", 3), add_variety("Pea", 3), joined("ann"), joined("bo"))
-    id = owe(bo, ann, bean, "2027-03-02")
+    (bean, pea) = (add_variety("Bean", 3), add_variety("Pea", 3))
+    id = owe(joined("bo"), joined("ann"), bean, "2027-04-30")
+    skip_to("2027-05-01")
+    (ann, bo) = (signed_in("ann"), signed_in("bo"))
     giving_peas = gift(bo, ask_for(bo, list_packets(ann, pea, 2), promising("2027-10-01")))
-    wait(48h)
     expect progress_of(bo, id) is :overdue
     take_back(bo, list_harvest(bo, bean, 1))
     expect ann.send(giving_peas) fails e and e.message.contains("has an overdue promise")
@@ -75,9 +76,12 @@ fn warned_of(grower: TestClient) -> List<Text> {
 test "a grower who lists their seed again, and takes the first listing down, isn't overdue"
     with scenarios {
   play(() => {
-    (bean, ann, bo) = (add_variety("Bean", 3), joined("ann"), joined("bo"))
+    (bean, ann) = (add_variety("Bean", 3), joined("ann"))
+    var bo = joined("bo")
     _ = list_harvest(bo, bean, 9)  // This is from before the gift, so it isn't new seed.
-    id = owe(bo, ann, bean, "2027-03-02")
+    id = owe(bo, ann, bean, "2027-05-01")
+    skip_to("2027-04-30")
+    bo = signed_in("bo")
     (first, second) = (list_harvest(bo, bean, 5), list_harvest(bo, bean, 4))
     wait(48h)
     expect warned_of(bo).is_empty()
@@ -209,9 +213,9 @@ test "a record doesn't count packets that were taken back within 90 days" with s
 
 test "only a curator can release a promise, and not their own" with scenarios {
   play(() => {
-    (bean, ann, (cora, _)) = (add_variety("Bean", 3), joined("ann"), invited("cora", :curator))
-    id = owe(cora, ann, bean, "2027-03-02")
-    wait(48h)
+    id = owe(invited("cora", :curator).0, joined("ann"), add_variety("Bean", 3), "2027-04-30")
+    skip_to("2027-05-01")
+    (ann, cora) = (signed_in("ann"), signed_in("cora"))
     releasing = Server.promises.release(id, "Hail took the crop.")
     expect ann.send(releasing) fails e and e.kind is :forbidden
     expect cora.send(releasing) fails e
@@ -231,16 +235,16 @@ test "a grower sees what's due, and keeps a promise from their garden" with scen
     (bean, pea, ann, bo) =
       (add_variety("Bean", 3), add_variety("Pea", 3), joined("ann"), joined("bo"))
     _ = (
-      owe(bo, ann, pea, "2027-03-31"),
-      owe(bo, ann, bean, "2027-03-02"),
+      owe(bo, ann, pea, "2027-05-31"),
+      owe(bo, ann, bean, "2027-05-02"),
       owe(ann, bo, bean, "2027-09-01"),
     )
-    wait(72h)
-    tab = bo.open_tab("/varieties/{bean}")
+    skip_to("2027-05-04")
+    tab = signed_in("bo").open_tab("/varieties/{bean}")
     expect tab.is_visible("2 promises of new seed")
     tab.visit("/garden")
     expect tab.texts(css("#promises .dates"))
-      == ["Due Mar 2, 2027 · 2 days ago", "Due Mar 31, 2027 · 27 days to go"]
+      == ["Due May 2, 2027 · 2 days ago", "Due May 31, 2027 · 27 days to go"]
     expect tab.texts(css(".tally .badge")) == ["0 kept", "1 overdue", "1 growing"]
     expect tab.texts(css("nav .badge.danger")) == ["1"]
       and tab.has_text(css("main > .alert"), "overdue")
@@ -266,14 +270,16 @@ test "a curator sees what's in danger, and releases an overdue promise" with sce
     [bean, corn, dill, pea] =
       ["Bean", "Corn", "Dill", "Pea"].map(name => add_variety(name, 3)) else never
     _ = (
-      owe(ann, bo, corn, "2027-04-01"),
+      owe(ann, bo, corn, "2027-06-01"),
       owe(bo, ann, pea, "2027-09-01"),
-      owe(bo, ann, bean, "2027-03-02"),
+      owe(bo, ann, bean, "2027-05-02"),
     )
-    _ = (list_harvest(ann, corn, 7), list_packets(ann, bean, 3), list_packets(ann, dill, 2))
-    wait(72h)
-    expect bo.open_tab("/curator").count(css(".stats")) == 0
-    expect bo.send(Server.promises.everyones()) fails e and e.kind is :forbidden
+    _ = (list_packets(ann, bean, 3), list_packets(ann, dill, 2))
+    skip_to("2027-05-04")
+    _ = list_harvest(signed_in("ann"), corn, 7)
+    member = signed_in("bo")
+    expect member.open_tab("/curator").count(css(".stats")) == 0
+    expect member.send(Server.promises.everyones()) fails e and e.kind is :forbidden
 
     tab = signed_in("admin").open_tab("/curator")
     expect tab.texts(css(".stats dd")) == ["2", "1", "1", "7"]
@@ -286,26 +292,27 @@ test "a curator sees what's in danger, and releases an overdue promise" with sce
 
     tab.click("All promises")
     expect tab.texts(css("tbody td")).chunks(7).map(cells => cells[..5].join(" | ")) == [
-      "bo | Bean | ann | Mar 2, 2027 | Overdue",
+      "bo | Bean | ann | May 2, 2027 | Overdue",
       "bo | Pea | ann | Sep 1, 2027 | Growing",
-      "ann | Corn | bo | Apr 1, 2027 | Kept",
+      "ann | Corn | bo | Jun 1, 2027 | Kept",
     ]
     expect not tab.is_visible("Release ann from Corn")
     tab.click("Release bo from Bean")
     tab.type("Reason", "Deer ate the lot.")
     tab.click("Release the promise")
     expect tab.texts(css("tbody .badge")) == ["Growing", "Kept", "Released"]
-    expect bo.open_tab("/garden").is_visible("Deer ate the lot.")
+    expect member.open_tab("/garden").is_visible("Deer ate the lot.")
   })
 }
 
 test "a grower asks to be released, and stays overdue until a curator agrees"
     with scenarios, test_tabs {
   play(() => {
-    (bean, pea, ann, bo) =
-      (add_variety("Bean", 3), add_variety("Pea", 3), joined("ann"), joined("bo"))
-    (_, id) = (owe(ann, bo, pea, "2027-03-02"), owe(bo, ann, bean, "2027-03-03"))
-    wait(72h)
+    (bean, pea) = (add_variety("Bean", 3), add_variety("Pea", 3))
+    var ann = joined("ann"), bo = joined("bo")
+    (_, id) = (owe(ann, bo, pea, "2027-05-02"), owe(bo, ann, bean, "2027-05-03"))
+    skip_to("2027-05-04")
+    (ann, bo) = (signed_in("ann"), signed_in("bo"))
     expect ann.send(Server.promises.appeal(id, "Let him off.")) fails e and e.kind is :not_found
     tab = bo.open_tab("/garden")
     tab.click("Report trouble with Bean")

@@ -4,13 +4,13 @@
 import calls { Edit, ExportCall, Seen }
 import sim
 import tasks
-import server/scenarios { Reply, TestClient, move_clock }
+import server/scenarios { Reply, TestClient }
 import ./account { joined, signed_in }
 import ./asking { ask_for, promising, request_of }
 import ./giving { gift, owe }
 import ./history
 import ./listings { Count, NewListing, count_of, list_packets }
-import ./main { play }
+import ./main { play, skip_to }
 import ./people { invited }
 import ./promises { list_harvest, progress_of }
 import ./varieties { Details, add_variety, summary_of }
@@ -177,9 +177,10 @@ test "a scarce gift races the take-down of the seed that cleared its asker's rec
   _seed: sim.Seed,
 ) with scenarios {
   play(() => {
-    (bean, ann, bo) = (add_variety("Bean", 9), joined("ann"), joined("bo"))
-    promise = owe(bo, ann, bean, "2027-03-02")
-    move_clock(48h)
+    bean = add_variety("Bean", 9)
+    promise = owe(joined("bo"), joined("ann"), bean, "2027-04-30")
+    skip_to("2027-05-01")
+    (ann, bo) = (signed_in("ann"), signed_in("bo"))
     harvest = list_harvest(bo, bean, 2)
     giving = gift(bo, ask_for(bo, list_packets(ann, bean, 5), promising("2027-10-01")))
     taking_back = Server.listings.take_down(harvest, Seen.of(two))

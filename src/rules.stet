@@ -148,15 +148,15 @@ pub fn gifts_begin_promises(before: State, after: State, today: time.Date) -> Bo
 
 // ## Promises
 
-// With no limit, a promise need never fall overdue. It's tested when the date is offered, and again
-// when the promise begins, since the server's clock may have been put back in between.
+// Seed takes time to grow, and with no limit, a promise need never fall overdue. A date is tested
+// when it's offered, and again when its promise begins.
 pub fn dates_are_within_limit(before: State, after: State, today: time.Date) -> Bool {
   are_offers_fair = after.requests.all_new_values(
     before.requests,
     request => request.purpose,
     purpose => {
       :save_seed(due) = purpose else return true
-      due > today and is_within_three_years(due, today)
+      is_fair_date(due, today)
     },
   )
 
@@ -164,13 +164,14 @@ pub fn dates_are_within_limit(before: State, after: State, today: time.Date) -> 
     and after.promises.all_new_values(
       before.promises,
       promise => promise.due,
-      due => is_within_three_years(due, today),
+      due => is_fair_date(due, today),
     )
 }
 
-// This doesn't use purposes.latest_due, so that a slip there breaks the rule.
-fn is_within_three_years(due: time.Date, today: time.Date) -> Bool {
-  (due.year - 3, due.month, due.day) <= (Int(today.year), today.month, today.day)
+// This doesn't use share/purposes.stet, so that a slip there breaks the rule.
+fn is_fair_date(due: time.Date, today: time.Date) -> Bool {
+  time.days_between(today, due) >= 60
+    and (due.year - 3, due.month, due.day) <= (Int(today.year), today.month, today.day)
 }
 
 pub fn promises_stand(before: State, after: State, actor: Actor, today: time.Date) -> Bool {

@@ -10,6 +10,7 @@ import ./stock
 
 const today = time.Date { year: 2027, month: 3, day: 1 }
 const yesterday = time.Date { year: 2027, month: 2, day: 28 }
+const in_60_days = time.Date { year: 2027, month: 4, day: 30 }
 const now = today.start_of_day()
 
 const bean = Variety {
@@ -78,7 +79,7 @@ fn sample() -> State {
   record(edit db, "ann", 3)
   db.requests.insert("bo", request_by("bo"))
   db.requests.insert("declined", request_by("bo").moved_to(:declined, now))
-  for (name, due) in [("cy", today), ("di", today), ("ed", yesterday)] {
+  for (name, due) in [("cy", in_60_days), ("di", in_60_days), ("ed", yesterday)] {
     db.requests.insert(name, Request { ..request_by(name), purpose: :save_seed(due) })
   }
 
@@ -262,20 +263,28 @@ test "a promise can't be made up, put off or erased" {
   expect broken_by(anyone, db => db.promises.remove("overdue")) == stands
 }
 
-const too_far = "a promised date is within three years"
+const bad_date = "a promised date is from 60 days to three years off"
 
 fn offering(due: Str) -> Request { Request { ..request_by("bo"), purpose: promising(due) } }
 
-test "a request can only offer a date after today and within three years" {
+test "a request can only offer a date that's from 60 days to three years off" {
   id = each("bo", "new")
-  fair = offering(each("2027-03-02", "2029-12-31", "2030-03-01"))
-  unfair = offering(each("2027-03-01", "2030-03-02", "2030-04-01", "2031-01-01", "9999-12-31"))
+  fair = offering(each("2027-04-30", "2029-12-31", "2030-03-01"))
+  unfair = offering(
+    each("2027-03-01", "2027-04-29", "2030-03-02", "2030-04-01", "2031-01-01", "9999-12-31")
+  )
   expect broken_by("bo", db => db.requests.put(id, fair)) == ""
-  expect broken_by("bo", db => db.requests.put(id, unfair)) == too_far
+  expect broken_by("bo", db => db.requests.put(id, unfair)) == bad_date
 }
 
-test "a promise can't begin with a date that's over three years off" {
-  (due, expected) = each(("2030-03-01", ""), ("2030-03-02", too_far), ("9999-12-31", too_far))
+test "a promise can't begin with a date that's under 60 days or over three years off" {
+  (due, expected) = each(
+    ("2027-04-29", bad_date),
+    ("2027-04-30", ""),
+    ("2030-03-01", ""),
+    ("2030-03-02", bad_date),
+    ("9999-12-31", bad_date),
+  )
   var before = sample()
   before.requests.put("bo", offering(due))
   expect broken_from(before, "ann", db => force_gift(edit db, "bo")) == expected

@@ -201,7 +201,7 @@ pub State is saved_state.Stored {
     proved require kept_counts
 
     kept_limit = tx.keeps_rule(
-      "a promised date is within three years",
+      "a promised date is from 60 days to three years off",
       rules.dates_are_within_limit(before, after, today),
     )
     proved require kept_limit

@@ -111,6 +111,7 @@ pub view ObstacleWarning(variety: Summary, purpose: Purpose, standing: Standing)
   <p class="alert warning">
     match obstacle {
       :date_has_passed => "That date has passed. You can't be given the packet until you choose a new one."
+      :date_too_close => "That date is less than {purposes.days_to_grow} days off, and seed takes time to grow. You can't be given the packet until you choose a new one."
       :date_too_far => "That date is too far off. You can't be given the packet until you choose a new one."
       :no_promise => "{scarce}. Unless you promise seed, you'll have to wait until {more}."
       :overdue_promise => "{scarce}, so you can't be given it while you have an overdue promise."
