@@ -12,8 +12,8 @@ pub const longest_promise_years = 3
 // Returned seed has to stay listed this long, or be shared, for its promise to stay kept.
 pub const days_to_stay_listed = 90
 
-pub fn is_too_close(due: time.Date, today: time.Date) -> Bool {
-  time.days_between(today, due) < days_to_grow
+pub fn is_too_close(day: time.Date, gift_day: time.Date) -> Bool {
+  time.days_between(gift_day, day) < days_to_grow
 }
 
 pub fn latest_due(today: time.Date) -> time.Date {

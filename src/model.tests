@@ -31,7 +31,7 @@ fn date_of(day: Int) -> time.Date {
 // ## The model
 
 // It has no packets once it's gone. `saved_in` is none for the company's.
-data Lot { owner: Int, variety: Int, packets: Int, saved_in: Int? }
+data Lot { owner: Int, variety: Int, packets: Int, saved_in: Int?, listed_on: Int }
 data Ask { asker: Int, lot: Int, due: Int?, status: Status = :waiting }
 data Seed { lot: Int, on: Int, packets: Int }
 
@@ -41,7 +41,6 @@ data Pledge {
   variety: Int,
   made: Int,
   due: Int,
-  first_lot: Int,  // the next to be listed after its gift
   seed: Seed? = none,
   is_released: Bool = false,
 }
@@ -96,13 +95,21 @@ fn Model.list(
   listed = @lots.count(it => (it.owner, it.variety) == (owner, variety) and it.packets > 0)
   if listed == 10 { return false }
   lot = @lots.size
-  @lots.push(Lot { owner, variety, packets: 0, saved_in: if is_saved { year } else { none } })
+  @lots.push(Lot {
+    owner,
+    variety,
+    packets: 0,
+    saved_in: if is_saved { year } else { none },
+    listed_on: @day,
+  })
+
   @set_count(lot, packets, if is_saved { :harvested } else { :listed })
   owed = @pledges.filter(it => {
     it.is_open()
       and (it.grower, it.variety) == (owner, variety)
       and is_saved
       and year >= date_of(it.made).year
+      and @day >= it.made + 60
   })
 
   first = owed.min_by(it => (it.due, it.ask))?.ask
@@ -135,10 +142,11 @@ fn Model.listed_or_given(self, lot: Int) -> Int {
 // The first lot that's still listed or was shared, is the seed that was promised, and keeps no
 // promise.
 fn Model.spare_lot(self, pledge: Pledge) -> Int? {
-  for number in pledge.first_lot..@lots.size {
-    Lot { owner, variety, saved_in, .. } = copy @lots[number]
+  for number in 0..@lots.size {
+    Lot { owner, variety, saved_in, listed_on, .. } = copy @lots[number]
     is_promised = (owner, variety) == (pledge.grower, pledge.variety)
       and (saved_in else 0) >= date_of(pledge.made).year
+      and listed_on >= pledge.made + 60
     is_free = not @pledges.any(it => it.seed?.lot == number)
     if @listed_or_given(number) > 0 and is_promised and is_free { return number }
   }
@@ -191,14 +199,7 @@ fn Model.give(edit self, who: Int, number: Int) -> Bool {
   @asks[number].status = :given
   @set_count(ask.lot, packets - 1, :given)
   if ask.due is some(due) {
-    @pledges.push(Pledge {
-      ask: number,
-      grower: ask.asker,
-      variety,
-      made: @day,
-      due,
-      first_lot: @lots.size,
-    })
+    @pledges.push(Pledge { ask: number, grower: ask.asker, variety, made: @day, due })
   }
 
   true
@@ -327,6 +328,8 @@ fn Season.answer_to(edit self, number: Int, is_gift: Bool) {
 
 fn Season.return_seed(edit self) {
   pledge = copy @model.pledges[@recent(@model.pledges.size) else return]
+  days_to_go = pledge.made + @one_of([0, 59, 60, 60]) - @model.day
+  if days_to_go > 0 { @let_days_pass(days_to_go) }
   @list(pledge.grower, pledge.variety, true)
 }
 
@@ -374,8 +377,7 @@ fn Season.disable_and_enable(edit self) {
   @model.disable(member)
 }
 
-fn Season.let_days_pass(edit self) {
-  days = @one_of([1, 1, 59, 60, 62, 89, 90])
+fn Season.let_days_pass(edit self, days: Int) {
   move_clock(24h * days)
   @model.day += days
   @people = names.map(name => signed_in(name))
@@ -397,7 +399,10 @@ fn Season.step(edit self) {
     34 => @set_level()
     35 => @disable_and_enable()
     36..=41 => @correct_seed()
-    else => @let_days_pass()
+    else => {
+      days = @one_of([1, 1, 2, 62, 89, 90])
+      @let_days_pass(days)
+    }
   }
 }
 

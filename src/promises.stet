@@ -60,7 +60,9 @@ export mutation release(_: Staff, edit db: State, edit tx: Tx, id: Text, reason:
 pub fn keep_with(edit db: State, listing_id: Str, listing: Listing, today: time.Date) -> Bool {
   candidates = records.promises_by(db, listing.owner_id)
   (id, promise) = candidates.first_where(
-    ((_, it)) => it.outcome is :open and is_promised_seed(listing, it)
+    ((_, it)) => it.outcome is :open
+      and not it.is_too_early(today)
+      and is_promised_seed(listing, it)
   ) else return false
   harvest = Harvest { on: today, listing_id, packets: listing.packets }
   db.promises.put(id, Promise { ..promise, outcome: :kept(harvest) })

@@ -7,7 +7,7 @@ import ./listings { NewListing, list_packets, recount_to, take_back }
 import ./main { play, skip_to }
 import ./people { id_of, invited }
 import ./records { Progress }
-import ./varieties { add_variety }
+import ./varieties { add_variety, summary_of }
 
 // Lists home-saved packets, and returns the listing's id.
 pub fn list_harvest(grower: TestClient, variety_id: Str, packets: Int, year: Int = 2027) -> Text {
@@ -25,11 +25,18 @@ pub fn progress_of(grower: TestClient, id: Str) -> Progress {
     else never).entry.progress
 }
 
+// Has Ann give Bo a packet for a promise that's due on October 1, and skips to the first day that
+// it can be kept. Returns the promise's id, and the two of them.
+pub fn grown_by_bo(variety_id: Str) -> (Text, TestClient, TestClient) {
+  id = owe(joined("bo"), joined("ann"), variety_id, "2027-10-01")
+  skip_to("2027-04-30")
+  (id, signed_in("ann"), signed_in("bo"))
+}
+
 test "only the grower's own new seed of that variety keeps a promise" with scenarios {
   play(() => {
-    (bean, pea, ann, bo) =
-      (add_variety("Bean", 3), add_variety("Pea", 3), joined("ann"), joined("bo"))
-    id = owe(bo, ann, bean, "2027-10-01")
+    (bean, pea) = (add_variety("Bean", 3), add_variety("Pea", 3))
+    (id, ann, bo) = grown_by_bo(bean)
     _ = list_harvest(ann, bean, 5)
     _ = list_harvest(bo, pea, 5)
     _ = list_harvest(bo, bean, 5, year: 2026)
@@ -152,10 +159,60 @@ test "each listing that was shared keeps a promise, however the listings end" wi
   })
 }
 
+test "a listing that's made within 60 days of the gift never keeps its promise" with scenarios {
+  play(() => {
+    bean = add_variety("Bean", 1)
+    id = owe(joined("bo"), joined("ann"), bean, "2027-11-30")
+    skip_to("2027-04-29")
+    bo = signed_in("bo")
+    early = list_harvest(bo, bean, 3)
+    expect summary_of(bo, bean).packets_left == 3 and progress_of(bo, id) is :growing
+    skip_to("2027-04-30")
+    recount_to(bo, early, 4)
+    expect progress_of(bo, id) is :growing
+    harvest = list_harvest(bo, bean, 2)
+    expect bos_record() == (:kept, "2027-04-30", 2)
+    skip_to("2027-05-01")
+    take_back(bo, harvest)
+    expect progress_of(bo, id) is :growing
+  })
+}
+
+// Bo has two promises for a plentiful bean. The first is due later, but can be kept sooner. Returns
+// the ids of the bean and of both promises.
+fn owe_twice() -> (Text, Text, Text) {
+  (bean, ann) = (add_variety("Bean", 1), joined("ann"))
+  _ = list_packets(ann, bean, 9)
+  first = owe(joined("bo"), ann, bean, "2027-12-31")
+  skip_to("2027-04-01")
+  (bean, first, owe(signed_in("bo"), signed_in("ann"), bean, "2027-11-30"))
+}
+
+test "a listing keeps the promise that's due first among those that it can keep" with scenarios {
+  play(() => {
+    (bean, first, second) = owe_twice()
+    skip_to("2027-05-10")
+    bo = signed_in("bo")
+    _ = list_harvest(bo, bean, 1)
+    expect progress_of(bo, first) is :kept and progress_of(bo, second) is :growing
+    skip_to("2027-05-31")
+    _ = list_harvest(bo, bean, 1)
+    expect progress_of(bo, second) is :kept
+
+    // Once he's disabled, only this listing can keep either, and the second is due first.
+    cy = joined("cy")
+    bo.send(gift(cy, ask_for(cy, list_harvest(bo, bean, 3), :grow)))
+    admin = signed_in("admin")
+    admin.send(Server.people.set_disabled(id_of(admin, "bo"), true))
+    expect admin.send(Server.promises.everyones()).map(it => (copy it.entry.id, it.entry.progress))
+      == [(first, :growing), (second, :kept)]
+  })
+}
+
 test "a promise stays kept once its seed has been shared" with scenarios {
   play(() => {
-    (bean, ann, bo) = (add_variety("Bean", 1), joined("ann"), joined("bo"))
-    id = owe(bo, ann, bean, "2027-10-01")
+    bean = add_variety("Bean", 1)
+    (id, ann, bo) = grown_by_bo(bean)
     harvest = list_harvest(bo, bean, 5)
     bo.send(gift(ann, ask_for(ann, harvest, :grow)))
     take_back(bo, harvest)
@@ -165,8 +222,8 @@ test "a promise stays kept once its seed has been shared" with scenarios {
 
 test "a promise stays kept when the last packet of its seed is given" with scenarios {
   play(() => {
-    (bean, ann, bo) = (add_variety("Bean", 1), joined("ann"), joined("bo"))
-    id = owe(bo, ann, bean, "2027-10-01")
+    bean = add_variety("Bean", 1)
+    (id, ann, bo) = grown_by_bo(bean)
     bo.send(gift(ann, ask_for(ann, list_harvest(bo, bean, 1), promising("2027-10-01"))))
     expect bo.send(Server.listings.mine()).is_empty() and progress_of(bo, id) is :kept
   })
@@ -174,8 +231,8 @@ test "a promise stays kept when the last packet of its seed is given" with scena
 
 test "a promise stays kept once its seed has been listed for 90 days" with scenarios {
   play(() => {
-    (bean, bo) = (add_variety("Bean", 1), joined("bo"))
-    id = owe(bo, joined("ann"), bean, "2027-10-01")
+    bean = add_variety("Bean", 1)
+    (id, _, bo) = grown_by_bo(bean)
     harvest = list_harvest(bo, bean, 5)
     (days, expected) = each((89, Progress.growing), (90, Progress.kept))
     wait(24h * days)
@@ -191,8 +248,8 @@ fn packets_returned_by(grower: TestClient) -> Int {
 
 test "a record doesn't count packets that were taken back within 90 days" with scenarios {
   play(() => {
-    (bean, ann, bo) = (add_variety("Bean", 1), joined("ann"), joined("bo"))
-    _ = owe(bo, ann, bean, "2027-10-01")
+    bean = add_variety("Bean", 1)
+    (_, ann, bo) = grown_by_bo(bean)
     harvest = list_harvest(bo, bean, 50)
     recount_to(bo, harvest, 6)
     expect packets_returned_by(bo) == 6
@@ -333,8 +390,8 @@ test "a grower asks to be released, and stays overdue until a curator agrees"
 test "the form that lists packets mentions only a promise that they could keep"
     with scenarios, test_tabs {
   play(() => {
-    (bean, pea, bo) = (add_variety("Bean", 3), add_variety("Pea", 3), joined("bo"))
-    _ = owe(bo, joined("ann"), bean, "2027-10-01")
+    (bean, pea) = (add_variety("Bean", 3), add_variety("Pea", 3))
+    (_, _, bo) = grown_by_bo(bean)
     (variety, is_owed) = each((bean, true), (pea, false))
     tab = bo.open_tab("/varieties/{variety}")
     tab.click("List my packets")

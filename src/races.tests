@@ -12,7 +12,7 @@ import ./history
 import ./listings { Count, NewListing, count_of, list_packets }
 import ./main { play, skip_to }
 import ./people { invited }
-import ./promises { list_harvest, progress_of }
+import ./promises { grown_by_bo, list_harvest, progress_of }
 import ./varieties { Details, add_variety, summary_of }
 import ./rows { Status }
 
@@ -154,9 +154,8 @@ test "a gift of returned seed races its take-down, and the promise stays kept on
   _seed: sim.Seed,
 ) with scenarios {
   play(() => {
-    (bean, ann, bo, admin) =
-      (add_variety("Bean", 1), joined("ann"), joined("bo"), signed_in("admin"))
-    promise = owe(bo, ann, bean, "2027-10-01")
+    bean = add_variety("Bean", 1)
+    ((promise, ann, bo), admin) = (grown_by_bo(bean), signed_in("admin"))
     harvest = list_harvest(bo, bean, 2)
     giving = gift(ann, ask_for(ann, harvest, :grow))
     disabling = Server.people.set_disabled(people.id_of(admin, "bo"), true)

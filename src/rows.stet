@@ -146,6 +146,12 @@ pub data Promise {
 
 pub fn Promise.is_overdue(self, today: time.Date) -> Bool { @outcome is :open and today > @due }
 
+// Whether seed that's listed today can't have been grown from the gift. An earlier release let a
+// promise be due sooner than that, and such a one can be kept at any time.
+pub fn Promise.is_too_early(self, today: time.Date) -> Bool {
+  purposes.is_too_close(today, @made_on) and not purposes.is_too_close(@due, @made_on)
+}
+
 pub data PromiseIndexes {
   grower: store.Index<Text>,
   open_for: store.Index<Text>,   // by variety

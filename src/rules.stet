@@ -174,6 +174,21 @@ fn is_fair_date(due: time.Date, today: time.Date) -> Bool {
     and (due.year - 3, due.month, due.day) <= (Int(today.year), today.month, today.day)
 }
 
+// This holds of a new promise, and from then on. One that an earlier release saved may be due or
+// kept sooner, but no change can make it so.
+pub fn seed_takes_time_to_grow(before: State, after: State) -> Bool {
+  after.promises.all_changes(before.promises, (_, was, now) => {
+    promise = now else return true
+    has_time_to_grow(promise) or (was is some(old_promise) and not has_time_to_grow(old_promise))
+  })
+}
+
+fn has_time_to_grow(promise: Promise) -> Bool {
+  time.days_between(promise.made_on, promise.due) >= 60
+    and not (promise.outcome is :kept(harvest)
+      and time.days_between(promise.made_on, harvest.on) < 60)
+}
+
 pub fn promises_stand(before: State, after: State, actor: Actor, today: time.Date) -> Bool {
   after.promises.all_changes(before.promises, (id, was, now) => {
     promise = now else return false

@@ -4,6 +4,7 @@ import time
 import server/private_rows { Private }
 import server/saved_state
 import ./asking { promising }
+import ./promises
 import ./roles { Role }
 import ./rows { Listing, Movement, Outcome, Release, Status, Variety }
 import ./stock
@@ -312,6 +313,49 @@ test "a kept promise records the day and the packets of its listing" {
   expect broken_by_keeping_with(seed, harvest: Harvest { ..returned, packets: each(1, 3) })
     == stands
   expect broken_by_keeping_with(seed, harvest: Harvest { ..returned, on: yesterday }) == stands
+}
+
+test "no new promise is kept less than 60 days after its gift" {
+  (days_ago, days_allowed, is_allowed) = each(
+    (each(0, 59), each(60, 300), false),
+    (60, each(60, 300), true),
+    (each(0, 9), each(19, 59), true),  // Only an earlier release could save such a date.
+  )
+
+  made_on = today.plus_days(-days_ago) else never
+  due = made_on.plus_days(days_allowed) else never
+  var before = sample()
+  before.promises.put("overdue", Promise { ..promise_by("di", due), made_on })
+  broken = broken_from(before, "di", db => {
+    stock.add_listing(edit db, "new", seed)
+    settle(edit db, "overdue", :kept(returned))
+  })
+
+  expect if is_allowed { broken == "" } else { broken.contains("less than 60 days") }
+}
+
+// These two call the server's code, since no scene can save such a promise any more.
+test "a saved promise that's due within 60 days of its gift can be kept at any time" {
+  (due, is_kept) = each(("2027-03-20", true), ("2027-04-29", true), ("2027-04-30", false))
+  march_10 = today.plus_days(9) else never
+  promise = promise_by("cy", time.Date.parse(due) else never)
+  var db = sample()
+  db.promises.insert("saved", promise)
+  expect promises.keep_with(edit db, "new", Listing { ..seed, owner_id: "cy" }, march_10) == is_kept
+  expect db.promises.get("saved")?.outcome
+    == if is_kept { Outcome.kept(Harvest { ..returned, on: march_10 }) } else { :open }
+}
+
+test "a saved promise that was kept on the day of its gift stays kept by later seed" {
+  var before = kept_days_ago(0)
+  _ = before.promises.update("overdue", promise => { promise.due = in_60_days })
+  before.listings.insert("newer", seed)
+  broken = broken_from(before, "di", db => {
+    stock.remove_listing(edit db, "new", now)
+    promises.pass_to_spare_seed(edit db, "di", ["new"], today)
+  })
+
+  expect broken == ""
 }
 
 test "each promise takes a listing of its own" {

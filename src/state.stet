@@ -205,6 +205,12 @@ pub State is saved_state.Stored {
       rules.dates_are_within_limit(before, after, today),
     )
     proved require kept_limit
+
+    kept_growing = tx.keeps_rule(
+      "no new promise is kept, or falls due, less than 60 days after its gift",
+      rules.seed_takes_time_to_grow(before, after),
+    )
+    proved require kept_growing
   }
 
   // These are about how rows agree, so a new release also tests them on the rows that it finds.
