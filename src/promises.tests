@@ -399,3 +399,50 @@ test "the form that lists packets mentions only a promise that they could keep"
     expect tab.is_checked("I saved it myself") == is_owed
   })
 }
+
+test "a grower sees a promise's first day on it and on each form, until that day"
+    with scenarios, test_tabs {
+  play(() => {
+    bean = add_variety("Bean", 1)
+    _ = owe(joined("bo"), joined("ann"), bean, "2027-11-30")
+    (day, is_early) = each(("2027-03-01", true), ("2027-04-29", true), ("2027-04-30", false))
+    skip_to(day)
+    tab = signed_in("bo").open_tab("/garden")
+    expect tab.texts(css(".first-day")).join("")
+      == if is_early { "Can be kept from Apr 30, 2027" } else { "" }
+    match each(0..3) {
+      0 => tab.click("List your Bean seed")
+      1 => {
+        tab.visit("/varieties/{bean}")
+        tab.click("List my packets")
+      }
+      else => {
+        tab.visit("/packets")
+        tab.type("List packets of", "bean")
+        tab.press("enter")
+      }
+    }
+
+    expected = if is_early {
+      "Your promise that's due Nov 30, 2027 can be kept from Apr 30, 2027. Packets that you list before then will never keep it."
+    } else {
+      "Seed that you've saved yourself, in 2027 or later, keeps your promise."
+    }
+
+    expect tab.texts(css("dialog .alert")) == [expected]
+  })
+}
+
+test "the form says which of two promises a listing keeps, and when the other can be kept"
+    with scenarios, test_tabs {
+  play(() => {
+    (bean, _, _) = owe_twice()
+    skip_to("2027-05-10")
+    tab = signed_in("bo").open_tab("/varieties/{bean}")
+    tab.click("List my packets")
+    expect tab.texts(css("dialog .alert")) == [
+      "Seed that you've saved yourself, in 2027 or later, keeps your promise that's due Dec 31, 2027.",
+      "Your promise that's due Nov 30, 2027 can be kept from May 31, 2027. Packets that you list before then will never keep it.",
+    ]
+  })
+}

@@ -1,6 +1,7 @@
 // A member's record: the promises that they've made, and what became of them.
 import time
 import ../share/crops { Crop }
+import ../share/purposes { days_to_grow }
 import ./rows { Promise }
 import ./state { Requests, State }
 
@@ -14,6 +15,7 @@ pub data Entry {
   crop: Crop,
   made_on: time.Date,
   due: time.Date,
+  first_day: time.Date?,  // on which it can be kept, until that day comes
   progress: Progress,
   settled_on: time.Date?,
   packets_returned: Int,
@@ -21,6 +23,7 @@ pub data Entry {
 
 pub fn entry(db: State, id: Str, promise: Promise, today: time.Date) -> Entry {
   variety = db.varieties.get(promise.variety_id) else panic("a listed variety stays in the catalog")
+  is_waiting = promise.outcome is :open and promise.is_too_early(today)
   Entry {
     id,
     variety_id: promise.variety_id,
@@ -28,6 +31,7 @@ pub fn entry(db: State, id: Str, promise: Promise, today: time.Date) -> Entry {
     crop: variety.crop,
     made_on: promise.made_on,
     due: promise.due,
+    first_day: if is_waiting { promise.made_on.plus_days(days_to_grow) } else { none },
     progress: progress(promise, today),
     settled_on: match promise.outcome {
       :open => none

@@ -32,7 +32,8 @@ view GardenScreen() at "/garden" in Shell {
     }
     <ul class="list">
       for promise in @promised key promise.entry.id {
-        <PromiseRow promise={promise} today={@standing.today}/>
+        owed = record.owed_for(@promised, promise.entry.variety_id)
+        <PromiseRow promise={promise} owed={owed} today={@standing.today}/>
       }
     </ul>
   </section>

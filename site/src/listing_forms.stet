@@ -1,15 +1,16 @@
 // The forms that list packets and correct a listing.
 import editing { Draft }
+import locale
 import widgets/dialog
 import widgets/toasts
 import ../../src/listings { NewListing, ShownListing }
 import ../../src/records { Entry }
 import ./layout { Field, LongField }
 
-// `owed` is the member's open promise for this variety, if they have one.
-pub view ListPacketsDialog(variety_id: Text, variety_name: Text, owed: Entry?, on.close) {
+// `owed` has the member's open promises for this variety, in the order that they're due.
+pub view ListPacketsDialog(variety_id: Text, variety_name: Text, owed: [Entry], on.close) {
   var draft = Draft<NewListing>.blank()
-    .preset((edit new) => new.source.set(if owed is none { :company } else { :home_saved }))
+    .preset((edit new) => new.source.set(if owed.is_empty() { :company } else { :home_saved }))
 
   <dialog.Dialog aria-label="List {variety_name}" on.close={on.close()}>
     <form
@@ -28,9 +29,16 @@ pub view ListPacketsDialog(variety_id: Text, variety_name: Text, owed: Entry?, o
       }
     >
       <h2>"List {variety_name}"</h2>
-      if owed is some(promise) {
+      if owed.first_where(it => it.first_day is none) is some(promise) {
+        which = if owed.size > 1 { " that's due {locale.date(promise.due)}" } else { "" }
         <p class="alert primary">
-          "Seed that you've saved yourself, in {promise.made_on.year} or later, keeps your promise."
+          "Seed that you've saved yourself, in {promise.made_on.year} or later, keeps your promise{which}."
+        </p>
+      }
+      for promise in owed {
+        first_day = promise.first_day else continue
+        <p class="alert warning">
+          "Your promise that's due {locale.date(promise.due)} can be kept from {locale.date(first_day)}. Packets that you list before then will never keep it."
         </p>
       }
       <fieldset class="choices">

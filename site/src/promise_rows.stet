@@ -9,7 +9,8 @@ import ./layout { LongField }
 import ./listing_forms { ListPacketsDialog }
 import ./record { ProgressBadge }
 
-pub view PromiseRow(promise: ShownPromise, today: time.Date) {
+// `owed` has all of the member's open promises for this one's variety.
+pub view PromiseRow(promise: ShownPromise, owed: [Entry], today: time.Date) {
   live entry = promise.entry
   live is_open = @entry.settled_on is none
   var is_listing = false
@@ -24,6 +25,9 @@ pub view PromiseRow(promise: ShownPromise, today: time.Date) {
         {record.dates(@entry)}
         if @is_open { " · {countdown(time.days_between(today, @entry.due))}" }
       </small>
+      if @entry.first_day is some(day) {
+        <small class="first-day">"Can be kept from {locale.date(day)}"</small>
+      }
       if promise.appeal is some(reason) {
         <p class="note">"You've asked to be released: {reason}"</p>
       }
@@ -53,7 +57,7 @@ pub view PromiseRow(promise: ShownPromise, today: time.Date) {
       <ListPacketsDialog
         variety_id={@entry.variety_id}
         variety_name={@entry.variety_name}
-        owed={@entry}
+        owed={owed}
         on.close={@is_listing = false}
       />
     }

@@ -12,10 +12,10 @@ pub table progress_label(progress: Progress) -> Str {
   :released  => "Released"
 }
 
-// Returns the open promise that new seed of this variety would keep.
-pub fn owed_for(promised: [ShownPromise], variety_id: Str) -> Entry? {
+// Returns the open promises for this variety, in the order that they're due.
+pub fn owed_for(promised: [ShownPromise], variety_id: Str) -> List<Entry> {
   entries = promised.map(promise => promise.entry)
-  entries.first_where(entry => entry.variety_id == variety_id and entry.settled_on is none)
+  entries.filter(entry => entry.variety_id == variety_id and entry.settled_on is none)
 }
 
 pub view ProgressBadge(progress: Progress) {

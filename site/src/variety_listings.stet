@@ -14,7 +14,7 @@ pub view VarietyListings(
   variety: Summary,
   listings: [ShownListing],
   standing: Standing,
-  owed: Entry?,
+  owed: [Entry],
 ) {
   live may_ask = not listings.any(listing => listing.is_asked_for)
   var is_listing = false
