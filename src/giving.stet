@@ -21,6 +21,7 @@ pub fn Offer.new(id: Str, request: Request) -> Offer {
 // Changes are made one at a time, so the total that this reads is still true when it's saved. Of
 // two givers who act at once, the second sees what the first has left.
 export mutation give(user: User, edit db: State, edit tx: Tx, seen: Seen<Offer>) {
+  spec original = db
   (id, today) = (seen.value.id, time.date(tx.now))
   request = access.waiting_request(db, user, id, :giver)
   listing = access.listing(db, user, request.listing_id, :give)
@@ -41,6 +42,11 @@ export mutation give(user: User, edit db: State, edit tx: Tx, seen: Seen<Offer>)
   }
 
   stock.take_one(edit db, request.listing_id, tx.now)
+
+  // These tell the proofs of the rules that only this listing has changed, and by a gift.
+  prove db.listings.differs_only_at(original.listings, request.listing_id)
+  prove original.requests.row(id) == request and request.status is :waiting
+  prove db.requests.row(id)?.status == :given
 }
 
 // Returns why the user can't give a packet to this request today, or none if they can.

@@ -7,6 +7,7 @@ import ./access
 import ./account
 import ./history
 import ./promises
+import ./records
 import ./rows { Listing, Note, Packets, Promise, Source, Year }
 import ./state { State }
 import ./stock
@@ -114,8 +115,7 @@ export mutation recount(
   count = change.over(Count(saved))
   if count.packets != saved.packets { history.check_room(db, user.id, tx.now) }
   stock.replace_listing(edit db, id, Listing { ..saved, packets: count.packets, note: count.note })
-  today = time.date(tx.now)
-  promises.revise(edit db.promises, db.listings, db.requests, saved.owner_id, [id], today)
+  promises.revise(edit db, saved.owner_id, [id], time.date(tx.now))
   count
 }
 
@@ -123,9 +123,7 @@ export mutation take_down(user: User, edit db: State, edit tx: Tx, id: Text, see
   saved = access.listing(db, user, id, :take_down)
   seen.check_unchanged(Count(saved))
   stock.remove_listing(edit db, id, tx.now)
-  today = time.date(tx.now)
-  promises.pass_to_spare_seed(edit db, saved.owner_id, [id], today)
-  promises.revise(edit db.promises, db.listings, db.requests, saved.owner_id, [id], today)
+  promises.revise(edit db, saved.owner_id, [id], time.date(tx.now))
 }
 
 // For a member who has left. Their packets can't be had, so they mustn't hide that a variety is
@@ -141,6 +139,14 @@ pub fn take_down_all(edit db: State, owner_id: Str, now: Moment) {
     }
 
     invariant every other: Text {
+      if ids[..done].has(other) and records.is_shared(original.requests, other) {
+        db.ended_listings.row(other) == original.listings.row(other)
+      } else {
+        db.ended_listings.row(other) == original.ended_listings.row(other)
+      }
+    }
+
+    invariant every other: Text {
       db.requests.row(other) == original.requests.row(other)
         or (original.requests.row(other) is some(was)
           and was.status is :waiting
@@ -148,10 +154,25 @@ pub fn take_down_all(edit db: State, owner_id: Str, now: Moment) {
           and db.requests.row(other) == was.moved_to(:lapsed, now))
     }
 
+    prove records.is_shared(db.requests, id) == records.is_shared(original.requests, id)
     stock.remove_listing(edit db, id, now)
   }
 
-  today = time.date(now)
-  promises.pass_to_spare_seed(edit db, owner_id, ids, today)
-  promises.revise(edit db.promises, db.listings, db.requests, owner_id, ids, today)
+  // These two steps show that no promise still counts the packets of a listing that has gone.
+  prove every id: Text {
+    if db.listings.row(id) != original.listings.row(id) {
+      ids.has(id) and original.listings.row(id)?.owner_id == owner_id
+    }
+  }
+
+  promises.revise(edit db, owner_id, ids, time.date(now))
+  prove every id: Text {
+    if db.promises.row(id) is some(promise)
+        and promise.outcome is :kept(harvest)
+        and original.listings.row(harvest.listing_id)?.owner_id == promise.grower_id
+        and db.listings.row(harvest.listing_id) != original.listings.row(harvest.listing_id)
+        and time.days_between(harvest.on, time.date(now)) < 90 {
+      harvest.packets <= records.packets_given_from(db.requests, harvest.listing_id)
+    }
+  }
 }

@@ -7,7 +7,7 @@ import ./account
 import ./records { Entry }
 import ./roles { Role }
 import ./rows { Harvest, Listing, Outcome, Packets, Promise, Reason, Release }
-import ./state { Listings, Promises, Requests, State }
+import ./state { Promises, State }
 
 // A promise as its grower or a curator sees it.
 pub data ShownPromise {
@@ -83,109 +83,184 @@ fn is_on_trial(harvest: Harvest, today: time.Date) -> Bool {
   time.days_between(harvest.on, today) < days_to_stay_listed
 }
 
-// Whether the promise with this harvest needs its listing to stay up.
-fn needs_its_listing(db: State, harvest: Harvest, today: time.Date) -> Bool {
-  is_on_trial(harvest, today) and records.packets_given_from(db.requests, harvest.listing_id) == 0
+fn listed_or_given(db: State, listing_id: Text) -> Int {
+  (db.listings.get(listing_id)?.packets else 0)
+    + records.packets_given_from(db.requests, listing_id)
 }
 
-// Returns the id of the grower's first listing since this harvest that could keep the promise in
-// its place. It may have ended, if it was shared.
-fn spare_seed(db: State, promise: Promise, harvest: Harvest) -> Text? {
+// Whether this listing came after the one that kept the promise, and could have kept it instead. It
+// may have ended, if it was shared.
+fn is_later_seed(db: State, id: Text, promise: Promise, first: Harvest) -> Bool {
+  id > first.listing_id  // Later ids sort after earlier ones.
+    and listed_or_given(db, id) > 0
+    and (db.listings.get(id) is some(listing) and is_promised_seed(listing, promise)
+      or db.ended_listings.get(id) is some(ended) and is_promised_seed(ended, promise))
+}
+
+// Returns the id of the first such listing that keeps no promise.
+fn spare_seed(db: State, promise: Promise, first: Harvest) -> Text? {
+  claim if result is some(id) {
+    is_later_seed(db, id, promise, first) and not records.is_in_use(db.promises, id)
+  } else {
+    every id: Text {
+      if is_later_seed(db, id, promise, first) { records.is_in_use(db.promises, id) }
+    }
+  }
+
   theirs = (copy promise.grower_id, copy promise.variety_id)
-  listed = db.listings.all_with_key(it => it.owner_and_variety, theirs).to_list()
-  ended = db.ended_listings.all_with_key(it => it.owner_and_variety, theirs).to_list()
-  spares = (listed + ended).filter(((id, listing)) => is_spare(db, id, listing, promise, harvest))
-  spares.map(((id, _)) => id).min()
-}
+  listed = db.listings.all_with_key(it => it.owner_and_variety, theirs).keys()
+  ended = db.ended_listings.all_with_key(it => it.owner_and_variety, theirs).keys()
+  prove every id: Text {
+    if is_later_seed(db, id, promise, first) { listed.has(id) or ended.has(id) }
+  }
 
-fn is_spare(db: State, id: Text, listing: Listing, promise: Promise, harvest: Harvest) -> Bool {
-  id > harvest.listing_id  // Later ids sort after earlier ones.
-    and is_promised_seed(listing, promise)
-    and db.promises.count_by(it => it.kept_with, id) == 0
+  ids = (listed + ended).sorted()
+  prove every id: Text {
+    if is_later_seed(db, id, promise, first) { ids.has(id) }
+  }
+
+  ids.first_where(id => {
+    is_later_seed(db, id, promise, first) and not records.keeps_a_promise(db.promises, id)
+  })
 }
 
 // Whether a promise would be open again if this listing were taken down today.
 pub fn would_reopen(db: State, listing_id: Text, today: time.Date) -> Bool {
   db.promises.all_with_key(it => it.kept_with, listing_id).values().any(promise => {
     promise.outcome is :kept(harvest)
-      and needs_its_listing(db, harvest, today)
+      and is_on_trial(harvest, today)
+      and records.packets_given_from(db.requests, listing_id) == 0
       and spare_seed(db, promise, harvest) is none
   })
 }
 
-// Call this once these listings of the member's have been taken down, and before `revise`. A
-// promise keeps its day, and the one that's due first has the first pick.
-pub fn pass_to_spare_seed(edit db: State, owner_id: Str, removed_ids: [Text], today: time.Date) {
-  for (id, promise) in records.promises_by(db, owner_id) {
-    :kept(first) = promise.outcome else continue
-    if not (needs_its_listing(db, first, today) and removed_ids.has(first.listing_id)) { continue }
-    listing_id = spare_seed(db, promise, first) else continue
-    count = listed_or_given(db.listings, db.requests, listing_id)
-    harvest = Harvest { on: first.on, listing_id, packets: min(first.packets, count) }
-    db.promises.put(id, Promise { ..promise, outcome: :kept(harvest) })
-  }
-}
-
-fn listed_or_given(listings: Listings, requests: Requests, id: Text) -> Int {
-  (listings.get(id)?.packets else 0) + records.packets_given_from(requests, id)
-}
-
-// Returns how many packets are still listed or have been given, if the promise counts more.
-fn lower_count(
-  promise: Promise,
-  listings: Listings,
-  requests: Requests,
-  listing_ids: [Text],
-  today: time.Date,
-) -> Int? {
+// Returns the promise's harvest, if one of these listings has fewer packets than it counts.
+fn overcounted(db: State, promise: Promise, listing_ids: [Text], today: time.Date) -> Harvest? {
   :kept(harvest) = promise.outcome else return none
-  id = harvest.listing_id
-  if not (is_on_trial(harvest, today) and listing_ids.has(id)) { return none }
-  count = listed_or_given(listings, requests, id)
-  if count < harvest.packets { count } else { none }
+  is_short = is_on_trial(harvest, today)
+    and listing_ids.has(harvest.listing_id)
+    and listed_or_given(db, harvest.listing_id) < harvest.packets
+  if is_short { harvest } else { none }
 }
 
-// With no packets to count, a promise is open again.
-fn counting(outcome: Outcome, count: Int) -> Outcome {
-  (:kept(harvest), some(packets)) = (outcome, Packets.of(count)) else return :open
-  :kept(Harvest { ..harvest, packets })
+// The promise as this listing keeps it, on the same day and with no more packets. If it has none to
+// count, the promise is open again.
+fn resting_on(db: State, promise: Promise, first: Harvest, listing_id: Text) -> Promise {
+  count = min(first.packets, listed_or_given(db, listing_id))
+  packets = Packets.of(count) else return Promise { ..promise, outcome: :open }
+  Promise { ..promise, outcome: :kept(Harvest { on: first.on, listing_id, packets }) }
 }
 
-// Call this once these listings of the member's have been recounted or taken down.
-pub fn revise(
-  edit promises: Promises,
-  listings: Listings,
-  requests: Requests,
-  owner_id: Str,
-  listing_ids: [Text],
-  today: time.Date,
-) {
+// Call this once these listings of the member's have been recounted or taken down. The promise
+// that's due first has the first pick of their later seed.
+pub fn revise(edit db: State, owner_id: Str, listing_ids: [Text], today: time.Date) {
+  claim identical(db, State { ..old db, promises: db.promises })
   claim every id: Text {
-    if (old promises).row(id) is some(was)
+    if (old db).promises.row(id) is some(was)
         and was.grower_id == owner_id
-        and lower_count(was, listings, requests, listing_ids, today) is some(count) {
-      promises.row(id) == Promise { ..was, outcome: counting(was.outcome, count) }
+        and overcounted(old db, was, listing_ids, today) is some(first) {
+      db.promises.row(id) is some(now) and is_revised(old db, was, first, now)
     } else {
-      promises.row(id) == (old promises).row(id)
+      db.promises.row(id) == (old db).promises.row(id)
     }
   }
 
-  original = copy promises
-  ids = original.all_with_key(it => it.grower, owner_id).keys()
+  claim every id: Text {
+    if db.promises.row(id) is some(promise)
+        and promise.grower_id == owner_id
+        and promise.outcome is :kept(harvest)
+        and listing_ids.has(harvest.listing_id)
+        and is_on_trial(harvest, today) {
+      harvest.packets <= listed_or_given(db, harvest.listing_id)
+    }
+  }
+
+  claim shares_no_spare((old db).promises, db.promises)
+  claim wastes_no_spare(old db, db.promises)
+
+  spec original = db
+  ids = records.promises_by(db, owner_id).map(((id, _)) => id)
+  prove every id: Text {
+    ids.has(id) == (original.promises.row(id)?.grower_id == owner_id)
+  }
+
   for done, id in ids {
     invariant every other: Text {
-      if original.row(other) is some(was)
+      if original.promises.row(other) is some(was)
           and ids[..done].has(other)
-          and lower_count(was, listings, requests, listing_ids, today) is some(count) {
-        promises.row(other) == Promise { ..was, outcome: counting(was.outcome, count) }
+          and overcounted(original, was, listing_ids, today) is some(first) {
+        db.promises.row(other) is some(now) and is_revised(original, was, first, now)
       } else {
-        promises.row(other) == original.row(other)
+        db.promises.row(other) == original.promises.row(other)
       }
     }
 
-    promise = original.get(id) else panic("the index has just found it")
-    if lower_count(promise, listings, requests, listing_ids, today) is some(count) {
-      promises.put(id, Promise { ..promise, outcome: counting(promise.outcome, count) })
+    invariant every other: Text {
+      if ids[..done].has(other)
+          and db.promises.row(other)?.outcome is some(:kept(harvest))
+          and listing_ids.has(harvest.listing_id)
+          and is_on_trial(harvest, today) {
+        harvest.packets <= listed_or_given(original, harvest.listing_id)
+      }
+    }
+
+    invariant stays_in_use(original, original.promises, db.promises)
+    invariant shares_no_spare(original.promises, db.promises)
+    invariant wastes_no_spare(original, db.promises)
+
+    promise = db.promises.get(id) else panic("the index has just found it")
+    first = overcounted(db, promise, listing_ids, today) else continue
+    is_gone = listed_or_given(db, first.listing_id) == 0
+    spare_id = if is_gone { spare_seed(db, promise, first) } else { none }
+    spec earlier = db.promises
+    prove original.promises.row(id) == promise
+    db.promises.put(id, resting_on(db, promise, first, spare_id else first.listing_id))
+    prove stays_in_use(original, earlier, db.promises)
+  }
+}
+
+// ## What the proofs of the rules know about `revise`
+
+spec fn is_revised(db: State, was: Promise, first: Harvest, now: Promise) -> Bool {
+  if listed_or_given(db, first.listing_id) > 0 {
+    now == resting_on(db, was, first, first.listing_id)
+  } else if now.outcome is :kept(harvest) {
+    now == resting_on(db, was, first, harvest.listing_id)
+      and is_later_seed(db, harvest.listing_id, was, first)
+      and not records.is_in_use(db.promises, harvest.listing_id)
+  } else {
+    now == Promise { ..was, outcome: :open }
+  }
+}
+
+// A listing that has packets to count goes on keeping a promise.
+spec fn stays_in_use(db: State, before: Promises, after: Promises) -> Bool {
+  every id: Text {
+    if listed_or_given(db, id) > 0 and records.is_in_use(before, id) {
+      records.is_in_use(after, id)
+    }
+  }
+}
+
+// No two promises pass to one listing.
+spec fn shares_no_spare(before: Promises, after: Promises) -> Bool {
+  every id: Text, other_id: Text {
+    if after.row(id)?.outcome is some(:kept(harvest))
+        and after.row(other_id)?.outcome is some(:kept(other))
+        and harvest.listing_id == other.listing_id {
+      id == other_id or records.is_in_use(before, harvest.listing_id)
+    }
+  }
+}
+
+// A promise is reopened only if all of its grower's later seed keeps others.
+spec fn wastes_no_spare(db: State, after: Promises) -> Bool {
+  every id: Text, listing_id: Text {
+    if db.promises.row(id) is some(was)
+        and was.outcome is :kept(first)
+        and after.row(id)?.outcome == :open
+        and is_later_seed(db, listing_id, was, first) {
+      records.is_in_use(after, listing_id)
     }
   }
 }

@@ -3,7 +3,7 @@ import time
 import ../share/crops { Crop }
 import ../share/purposes { days_to_grow }
 import ./rows { Promise }
-import ./state { Requests, State }
+import ./state { Promises, Requests, State }
 
 pub type Progress = overdue | growing | kept | kept_late | released
 
@@ -82,16 +82,31 @@ pub fn has_open_promise(db: State, member_id: Str, variety_id: Str) -> Bool {
   promises.any(promise => promise.variety_id == variety_id and promise.outcome is :open)
 }
 
+pub spec fn is_shared(requests: Requests, listing_id: Text) -> Bool {
+  any id: Text {
+    requests.row(id) is some(request)
+      and request.listing_id == listing_id
+      and request.status is :given | :mailed
+  }
+}
+
 pub fn packets_given_from(requests: Requests, listing_id: Text) -> Int {
   // Revising a promise and its rules all call this, so it needs a claim of its own too.
-  claim result >= 0
-    and (result > 0) == any id: Text {
-      requests.row(id) is some(request)
-        and request.listing_id == listing_id
-        and request.status is :given | :mailed
-    }
-
+  claim result >= 0 and (result > 0) == is_shared(requests, listing_id)
   claim result == min(requests.rows_with(it => it.given_from, listing_id).size(), 1 << 50)
 
   requests.count_by(it => it.given_from, listing_id)
+}
+
+pub spec fn is_in_use(promises: Promises, listing_id: Text) -> Bool {
+  any id: Text {
+    promises.row(id)?.outcome is some(:kept(harvest)) and harvest.listing_id == listing_id
+  }
+}
+
+pub fn keeps_a_promise(promises: Promises, listing_id: Text) -> Bool {
+  // Passing a promise on and its rules both call this.
+  claim result == is_in_use(promises, listing_id)
+
+  promises.count_by(it => it.kept_with, listing_id) > 0
 }

@@ -238,9 +238,10 @@ fn is_lowered_count(after: State, first: Harvest, harvest: Harvest, today: time.
 // Whether this listing came after the one that kept the promise, and could have kept it instead.
 fn is_spare_seed(before: State, after: State, promise: Promise, first: Harvest, id: Text) -> Bool {
   id > first.listing_id
+    and listed_or_given(after, id) > 0
     and (after.listings.get(id) is some(listing) and is_promised_seed(listing, promise)
       or after.ended_listings.get(id) is some(ended) and is_promised_seed(ended, promise))
-    and before.promises.count_by(it => it.kept_with, id) == 0
+    and not records.keeps_a_promise(before.promises, id)
 }
 
 fn is_promised_seed(listing: Listing, promise: Promise) -> Bool {
@@ -269,7 +270,7 @@ pub fn listed_seed_keeps_promises(before: State, after: State) -> Bool {
     ended = after.ended_listings.all_with_key(it => it.owner_and_variety, theirs).keys()
     not (listed + ended).any(id => {
       is_spare_seed(before, after, promise, first, id)
-        and after.promises.count_by(it => it.kept_with, id) == 0
+        and not records.keeps_a_promise(after.promises, id)
     })
   })
 }
@@ -290,14 +291,45 @@ pub fn early_removals_reopen_promises(before: State, after: State, today: time.D
 pub fn records_count_real_packets(before: State, after: State, today: time.Date) -> Bool {
   after.listings.all_changes(before.listings, (id, was, _) => {
     listing = was else return true
-    was_waiting = before.requests.all_with_key(it => it.waiting_for, id).keys()
-    is_gift = was_waiting.any(request_id => after.requests.get(request_id)?.status == :given)
-    is_gift or not after.promises.all_with_key(it => it.kept_with, id).values().any(promise => {
-      promise.grower_id == listing.owner_id
-        and promise.outcome is :kept(harvest)
-        and is_recent(harvest, today)
-        and harvest.packets > listed_or_given(after, id)
-    })
+    is_given_from(before, after, id)
+      or not counts_more_than(after, id, listing.owner_id, listed_or_given(after, id), today)
+  })
+}
+
+// The claims on these two split that rule's proof.
+fn is_given_from(before: State, after: State, listing_id: Text) -> Bool {
+  claim result == any id: Text {
+    before.requests.row(id) is some(request)
+      and request.status is :waiting
+      and request.listing_id == listing_id
+      and after.requests.row(id)?.status == :given
+  }
+
+  was_waiting = before.requests.all_with_key(it => it.waiting_for, listing_id).keys()
+  was_waiting.any(id => after.requests.get(id)?.status == :given)
+}
+
+fn counts_more_than(
+  db: State,
+  listing_id: Text,
+  owner_id: Text,
+  count: Int,
+  today: time.Date,
+) -> Bool {
+  claim result == any id: Text {
+    db.promises.row(id) is some(promise)
+      and promise.grower_id == owner_id
+      and promise.outcome is :kept(harvest)
+      and harvest.listing_id == listing_id
+      and time.days_between(harvest.on, today) < 90
+      and harvest.packets > count
+  }
+
+  db.promises.all_with_key(it => it.kept_with, listing_id).values().any(promise => {
+    promise.grower_id == owner_id
+      and promise.outcome is :kept(harvest)
+      and is_recent(harvest, today)
+      and harvest.packets > count
   })
 }
 
@@ -417,4 +449,10 @@ pub proof fn indexes_find_their_rows(db: State, id: Text, owner_id: Text, other_
     == (db.listings.row(id)?.owner_id == owner_id)
   claim db.listings.all_with_key(it => it.owner_and_variety, (owner_id, other_id)).keys().has(id)
     == (db.listings.row(id) is some(it) and (it.owner_id, it.variety_id) == (owner_id, other_id))
+  claim db.ended_listings
+      .all_with_key(it => it.owner_and_variety, (owner_id, other_id))
+      .keys()
+      .has(id)
+    == (db.ended_listings.row(id) is some(it)
+      and (it.owner_id, it.variety_id) == (owner_id, other_id))
 }

@@ -352,7 +352,7 @@ test "a saved promise that was kept on the day of its gift stays kept by later s
   before.listings.insert("newer", seed)
   broken = broken_from(before, "di", db => {
     stock.remove_listing(edit db, "new", now)
-    promises.pass_to_spare_seed(edit db, "di", ["new"], today)
+    promises.revise(edit db, "di", ["new"], today)
   })
 
   expect broken == ""

@@ -8,6 +8,17 @@ pub fn packets_left(db: State, variety_id: Str) -> Size { db.totals.get(variety_
 
 // How many packets of a variety this member has listed.
 pub fn packets_of(db: State, owner_id: Text, variety_id: Text) -> Size {
+  // The gift and its rule both call this, so only these claims would notice a mistake in it.
+  claim every id: Text {
+    if db.listings.row(id) is some(it) and (it.owner_id, it.variety_id) == (owner_id, variety_id) {
+      result >= it.packets
+    }
+  }
+
+  tested claim result == db.listings.sum(it => {
+    if (it.owner_id, it.variety_id) == (owner_id, variety_id) { it.packets } else { 0 }
+  })
+
   theirs = db.listings.all_with_key(it => it.owner_and_variety, (owner_id, variety_id)).values()
   theirs.sum(listing => listing.packets)
 }
