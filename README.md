@@ -1,8 +1,10 @@
 # The Last Few Seeds
 
-A seed company's exchange for the varieties that it no longer sells. Customers list their spare packets, and others ask for one, either simply to grow or with a promise to save seed and list new packets by a date. Once a variety is down to the level that the curator has set, its packets go only to people who promise seed and have no overdue promise.
+A seed company's exchange for the varieties that it no longer sells. Customers list their spare packets, and others ask for one, either simply to grow or with a promise to save seed and list new packets by a date. Once a variety is down to the level that the curator has set, its packets go only to people who promise seed, have no overdue promise, and have no open promise for that variety. An asker's own packets don't count toward their gift, and a promise takes at least 60 days to keep.
 
-[NOTES.md](NOTES.md) has who may do what, the rules, and the questions that the brief left open.
+**Nobody can check that a listed packet exists, or that two accounts are two people.** Anyone may join. So a false listing can still keep a promise once its 60 days are up, and one under a second account can make a scarce variety look plentiful. Every listing stays in the variety's history, and a curator can take it down or disable its owner.
+
+[NOTES.md](NOTES.md) has who may do what, and the rules.
 
 ## Starting it
 It needs Stet, and Node 22.15 or later.
@@ -20,17 +22,19 @@ The numbers are those of the rules in NOTES.md.
 ### Proved for every change
 No request or job can make a change that breaks one of these. Each is also checked before a change is saved.
 
-- A gift that leaves a variety below its scarce level goes to someone who promises seed and has no overdue promise. (1)
+- A gift that leaves a variety below its scarce level, not counting the asker's own packets, goes to someone who promises seed, has no overdue promise, and has no open promise for that variety. The count of their own packets is proved to be at least that of each of their listings, and is only tested to be their exact sum. (1)
 - A gift is made by the owner of the listing, and takes one packet from it. (2, 3)
 - A variety's total is the sum of its listings. (4)
 - Only a curator changes the catalog, a scarce level or someone else's name. (5)
 - Only its owner adds or changes a listing, though a curator can remove one. Its variety, source and year never change. (6)
 - Nothing in a history is ever edited or erased. (6)
 - Nobody asks in another's name or for their own packets. Only the asker changes a request or its address, though a curator can withdraw one. A request is answered at most once, by its giver. (3, 7)
-- A gift for a promise begins that promise, with a date that hasn't passed. The promise is never erased, and its date never moves. (8)
-- A date is at most three years off, both when it's offered and when its promise begins. (8)
+- A gift for a promise begins that promise. The promise is never erased, and its date never moves. (8)
+- A date is at least 60 days and at most three years off, both when it's offered and when its promise begins. (8)
+- No new promise is kept less than 60 days after its gift. Nor is a saved one that's open, unless it's due sooner than that. (9)
 - A promise is marked as kept only in the change in which its grower lists home-saved packets of that variety, from the year of the gift or later. It records that day and that number of packets, and the listing keeps no other promise. (9)
-- When a kept promise's listing is removed within 90 days, before a packet has been given from it, the promise passes to a later listing of such seed that keeps no other. It keeps its day, and counts no more packets than it did or than that listing has had. If there's no such listing, it's reopened. Neither happens at any other time. (9)
+- When a kept promise's listing is removed within 90 days, before a packet has been given from it, the promise passes to a later listing of such seed that keeps no other, and is still listed or was shared before it ended. It keeps its day, and counts the packets that are listed there or were given, but no more than it did. It's reopened only if there's no such listing. Neither happens at any other time. (9)
+- When a listing ends, it's remembered just as it was if a packet was given from it, and otherwise it isn't. (9)
 - A recount or a take-down in those 90 days lowers a promise's number of packets to those that are still listed or have been given. It never goes up. (9)
 - Only a curator releases a promise, and never their own. Only its grower asks for that. (9)
 - No listing is added that would give a member over 2,000, or over 10 of one variety. (12)
@@ -38,10 +42,10 @@ No request or job can make a change that breaks one of these. Each is also check
 These proofs stop in three places. They trust Stet's store, which makes changes one at a time, and says who is making one, their role and the time. They're about this code's changes, and not about rows that an older release saved. And a server that refused everything would keep them too, so it's only tested that a fair request is accepted.
 
 ### Proved about single functions
-- **Deciding on a gift.** The function that decides allows exactly the gifts that rule 1 does, provided that any promised date is from today to three years off. A variety is marked scarce exactly when the next gift would fall under that rule. That the page is given the right figures for these is only tested.
-- **Looking things up.** "Has an overdue promise" and "how many packets have been given from this listing", which the rules share with the code, are proved to mean just that. So are the indexes by which the rules find a member's listings, a listing's requests and the promise that it has kept.
+- **Deciding on a gift.** The function that decides allows exactly the gifts that rule 1 does, provided that any promised date is from 60 days to three years off. A variety is marked scarce exactly when the next gift would fall under that rule, for an asker who has none of it listed. That the page is given the right figures for these is only tested.
+- **Looking things up.** "Has an overdue promise", "has an open promise for this variety", "this listing keeps a promise" and "how many packets have been given from this listing", which the rules share with the code, are proved to mean just that. So are the indexes by which the rules find a member's listings, current or ended, a listing's requests and the promise that it has kept.
 - **Addresses (10).** Only one function can read a saved mailing address, and it answers only the asker, or the giver between giving and mailing.
-- **Promises (11).** The functions that show a promise, or say whether someone is overdue, are called only for that member, a curator, or a giver whose answer they're waiting for. A promise can also be shown to its own giver. The function that shows why a grower asked to be released, or was, is called only for that grower or a curator.
+- **Promises (11).** The functions that show a promise, or say whether someone is overdue or has an open promise for a variety, are called only for that member, a curator, or a giver whose answer they're waiting for. A promise can also be shown to its own giver. The function that shows why a grower asked to be released, or was, is called only for that grower or a curator.
 
 The last two stop short of the replies. It's only tested that each query passes on its real caller, and that none reads a promise's fields or an appeal for itself. Those tests run the server twice, with a different secret each time, and compare all that an outsider is sent.
 
@@ -56,11 +60,12 @@ These aren't proved. A change that broke one would be refused, and nothing would
 
 ### Only tested
 - That listing seed does keep a promise, and which one, and which of several listings a promise passes to.
+- That a saved promise which is due within 60 days of its gift can be kept at any time.
 - The cause that a movement gives, and that members can page back to every movement.
 - Closing the requests for a listing that's gone, what disabling a member does, and the limits on how many requests a member makes.
 - Signing in, roles, the emails, and all that the page shows.
 
-src/model.tests plays random seasons on the server and on a plain model of the rules, and compares what they accept and show. src/races.tests races a gift against recounts, take-downs and a change of level. test/flood.mjs has one member reach each limit in rule 12 on the built server, and then disables them. Other tests have givers who act at once, old screens, lost replies, crashes, and strangers who call the server directly. Nothing can check that a listed packet exists, so a false listing can get past rule 1, as the first questions in NOTES.md describe.
+src/model.tests plays random seasons on the server and on a plain model of the rules, and compares what they accept and show. src/races.tests races a gift against recounts, take-downs and a change of level. test/flood.mjs has one member reach each limit in rule 12 on the built server, and then disables them. Other tests have givers who act at once, old screens, lost replies, crashes, and strangers who call the server directly.
 
 `stet test --thorough` reports two things as not tested, and each has another test in its place. The random search can't follow an invitation's id to withdraw it, so a scene in src/people.tests does. A curator who has left has no private ids to try, so a disabled admin tries every route instead.
 
@@ -77,6 +82,6 @@ Stet's pages are experimental, and `stet doc KNOWN.pages` lists their known bugs
 For a hosting service, run `stet release --verify --target x86_64-linux-gnu` and then `stet deploy docker`, which adds a Dockerfile and out/backup. Ship everything in out/, and give it these settings. `stet doc DEPLOY BACKUPS` has the rest.
 - HOST=0.0.0.0 serves other machines, and PORT is 8080 by default. HOSTS lists the names that people call it by, separated by commas, such as seeds.example.com or a router's nas.lan or nas.fritz.box. The server refuses any other, apart from an address or a local name such as localhost.
 - STET_BEHIND_PROXY=https says that a proxy in front of it handles TLS. With no proxy, as on a local network, set it to `none`. Passwords and cookies then travel unencrypted.
-- DATA is the folder that it saves in, which has to be on a disk that lasts. After the first start, set DATA_THERE=1, so that it won't start empty if that disk is missing. Back it up with `out/backup --from FOLDER --to NEW_FOLDER`, and never with cp.
+- DATA is the folder that it saves in, which has to be on a disk that lasts. After the first start, set DATA_THERE=1, so that it won't start empty if that disk is missing. Back it up with `out/backup --from FOLDER --to NEW_FOLDER`, and never with cp. Do that before each upgrade, since an earlier release may refuse what a later one has saved.
 - ADMIN_EMAIL and ADMIN_PASSWORD add an admin. Use an address that's yours, since its mail can reset the password. If no admin can sign in, a new address adds another.
 - SMTP is the mail relay's HOST:PORT, and SMTP_LOGIN is user:password@HOST if it needs a login. MAIL_FROM is the sender's address, and SITE_URL is where a mail's links lead.
