@@ -23,7 +23,7 @@ pub data Entry {
 
 pub fn entry(db: State, id: Str, promise: Promise, today: time.Date) -> Entry {
   variety = db.varieties.get(promise.variety_id) else panic("a listed variety stays in the catalog")
-  is_waiting = promise.outcome is :open and promise.is_too_early(today)
+  is_too_early = promise.outcome is :open and promise.is_too_early(today)
   Entry {
     id,
     variety_id: promise.variety_id,
@@ -31,7 +31,7 @@ pub fn entry(db: State, id: Str, promise: Promise, today: time.Date) -> Entry {
     crop: variety.crop,
     made_on: promise.made_on,
     due: promise.due,
-    first_day: if is_waiting { promise.made_on.plus_days(days_to_grow) } else { none },
+    first_day: if is_too_early { promise.made_on.plus_days(days_to_grow) } else { none },
     progress: progress(promise, today),
     settled_on: match promise.outcome {
       :open => none
