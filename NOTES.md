@@ -4,7 +4,7 @@
 - **A visitor** can only join, sign in or reset a password.
 - **A member** sees every variety, its total, its listings and its history. They list their own packets, ask for other people's, and answer the requests for their own.
 - **A giver** is a member who has been asked for a packet. They see the request, and the asker's promises while it waits.
-- **A curator** is a member who also keeps the catalog and sets the scarce levels. They see everyone's promises, release promises, take listings down, and invite or disable members.
+- **A curator** is a member who also keeps the catalog and sets the scarce levels. They see everyone's promises and the gifts that have stalled, release promises, take listings down, and invite or disable members.
 - **An admin** is a curator who also gives out roles.
 
 ## Rules that must always hold
@@ -16,17 +16,21 @@
 6. Only its owner can add or change a listing. A curator can only take it down. Its variety, source and year never change. Every change to a total stays in the variety's history, all of which any member can read.
 7. Nobody asks in someone else's name, changes someone else's request, or asks for their own packets. A curator can only withdraw a request, which happens when they disable its asker.
 8. A promise begins with its gift, just as it was offered. Its date is at least 60 days and at most three years off, both when it's offered and on the day of the gift. Nobody can move its date or erase it.
-9. A promise is kept only by its grower's listing new, home-saved packets of that variety, 60 days or more after the gift, and records how many were listed. For 90 days that number goes down whenever fewer are listed or given, and it never goes up. One listing keeps one promise. It's open again if that listing is taken down within 90 days, before anyone has had a packet from it, and never otherwise. But if the grower has since listed more such seed, which keeps no other promise, and is still there or has had a packet given from it, the promise passes to that listing. It keeps its day, and counts the packets that are listed there or were given, but never more than it did. Only a curator can release one, and never their own. The last section has the exceptions for promises that were saved before the 60 days applied.
-10. A mailing address is seen only by the person who wrote it, and by the giver between giving the packet and mailing it.
+9. A promise is kept only by its grower's listing new, home-saved packets of that variety, 60 days or more after the gift, and records how many were listed. For 90 days that number goes down whenever fewer are listed or given, and it never goes up. One listing keeps one promise. It's open again if, within 90 days, a take-down or a call-off leaves that listing with no packet that's listed or given, and never otherwise. But if the grower has since listed more such seed, which keeps no other promise, and is still there or has had a packet given from it, the promise passes to that listing. It keeps its day, and counts the packets that are listed there or were given, but never more than it did. Only a curator can release one, and never their own. The last section has the exceptions for promises that were saved before the 60 days applied.
+10. A mailing address is seen only by the person who wrote it, and by the giver while the gift is unsent. Once a packet is given, only its asker can correct the address, up to three times, and only while it's unsent.
 11. Someone's overdue promises are seen only by them, by curators, and by a giver whose answer they're waiting for. A giver also sees what became of the promise made for their own gift.
-12. A member has up to 2,000 listings, and up to 10 of one variety. They list or recount up to 3,000 times in 24 hours, which never holds up a gift or a take-down.
+12. A member has up to 2,000 listings, and up to 10 of one variety. They list or recount up to 3,000 times in 24 hours, which never holds up a gift, a call-off or a take-down.
+13. A gift is *unsent* until it's marked mailed, marked arrived or called off. It's never both called off and mailed or arrived, even when both sides act at once. Only its asker marks it arrived, or lost from 21 days after it was mailed. Arriving and being called off are final.
+14. Only its two sides can call off a gift, and the asker only from 21 days after it or while the giver is disabled. Nobody can while its promise is kept.
+15. A called-off gift never leaves its asker overdue or barred. An open promise ends as Called off, and a released one stays released.
+16. A called-off packet no longer counts as given. It goes back on its listing once at most, only by its giver's choice, and never if the listing was taken down. Otherwise it counts as taken back that day, and no total changes. A listing that returns isn't new seed, and its closed requests stay closed.
 
 ## Other rules
 ### Members
 - Anyone with an email address may join, so someone who is overdue can start again under another address. To have curators invite everyone, change share/joining.stet.
 - Two members may have the same name. A name can be "Admin" or a web address, and is shown in emails.
 - Disabling a member takes down their listings and withdraws their waiting requests. Enabling them again doesn't bring those back.
-- A giver is emailed each request, and an asker each answer. A grower is reminded 14 days before their date, and again on the day after it. They're also emailed if a curator's take-down reopens their promise.
+- A giver is emailed each request, and an asker each answer. A grower is reminded 14 days before their date, and again on the day after it. They're also emailed why if a curator's take-down or an asker's call-off reopens their promise.
 
 ### Varieties
 - A variety is marked scarce at its level, and not only below it. With a level of 5, that's once 5 packets are left, since the next gift would leave 4.
@@ -37,15 +41,26 @@
 - A variety can be removed from the catalog only if nobody has ever listed it.
 
 ### Requests
-- A request is for one packet from one listing. A member can have one request waiting for each variety, and can make 20 in 24 hours.
+- A request is for one packet from one listing. A member can have one request waiting for each variety, which its screen tells them, and can make 20 in 24 hours.
 - Anyone may ask. Rule 1 is applied when the gift is made, and until then the asker is warned, and the giver is told why, if it can't be made. The form suggests a promise when the gift would be scarce.
-- A kept or released promise bars no gift, and nor does an open one for another variety, unless it's overdue. No promise bars a gift that isn't scarce.
+- A kept, released or called-off promise bars no gift, and nor does an open one for another variety, unless it's overdue. No promise bars a gift that isn't scarce.
 - A request can be changed or withdrawn until it's answered. If its promised date comes within 60 days while it waits, it can't be given until the asker picks a new one, and both sides' screens say so. The same goes for a date that's more than three years off because the server's clock was put back.
 - When a listing runs out or is taken down, the requests that were waiting for it are closed.
 
+### Gifts
+- Both sides see each gift's state and its day. While it's unsent, each is told if the other is disabled. The asker's screen keeps it under Requests until it's arrived, lost or called off.
+- The 7 and 21 days are whole days in UTC. So a gift on March 1, at any hour, can be called off by its asker from the start of March 22.
+- While a gift is unsent, its giver is reminded at 7 days, and at 21 its asker is emailed if they may call it off.
+- The giver is emailed each correction of the address, without the address, and has to have seen the latest to mark the gift mailed. Saving the same address again isn't a correction, and nor is a change while the request waits.
+- A call-off is emailed to the other side, and a loss to the giver. An arrival isn't emailed.
+- A giver who calls off says whether they still have the packet. It can't go back if its listing would have over 999 packets, or would return past rule 12's 10 or 2,000. They can still call off without it, and are warned first if that would reopen their own promise.
+- A listing that ran out returns with one packet, in its old place among its owner's listings. It can do so even if its owner has been disabled and enabled since. The history says that a packet was put back, and doesn't name the asker.
+- A lost packet still counts as given, and its promise stands. If it turns up, it can be marked arrived.
+- The curator's desk lists the gifts that are 21 days unsent, with or without a promise, and the lost ones whose promise is open, oldest gift first.
+
 ### Promises
 - A day ends at UTC's midnight. So seed that's listed in California on the evening of its date is kept late.
-- A promise stands even if its packet is never mailed, or its giver is disabled.
+- Until its gift is called off, a promise stands, even if its packet is never mailed or its giver is disabled.
 - Listing home-saved seed keeps the member's open promise for that variety, if it was harvested in the year of the gift or later. If they have several, it keeps the one that's due first among those that it can keep.
 - A listing that's made less than 60 days after the gift is accepted, but never keeps that promise. Until the first day that one can, the grower sees that day on their promise, and on the form for listing that variety.
 - Seed that's listed late keeps an overdue promise, and lifts the bar at once. The record says that it was late.
@@ -58,3 +73,5 @@
 - A saved promise keeps its date. An open one that's due less than 60 days after its gift can be kept at any time, and any other open one waits its 60 days.
 - A promise that was kept within 60 days of its gift stays kept. If its listing is taken down, rule 9 applies as usual, and a later listing can take it over even within those 60 days.
 - A listing that ended before the app remembered ended ones takes over no promise.
+- A gift from before gifts could be called off gets neither timed email, and its asker can call it off only while the giver is disabled. The desk lists it like any other. A request that was still waiting then becomes an ordinary gift.
+- A listing that had ended by then counts as taken down.
