@@ -8,9 +8,9 @@ import ./asking { Terms, ask_for, promising }
 import ./giving { gift, owe, seen_offer }
 import ./inbox
 import ./listings { list_packets, take_back }
-import ./main { play }
+import ./main { play, skip_to }
 import ./people { id_of, invited }
-import ./promises { list_harvest }
+import ./promises { list_harvest, progress_of }
 import ./varieties { Details, add_variety }
 import ./reset
 
@@ -18,7 +18,7 @@ import ./reset
 // finds each export by itself. What the exchange is meant to share is listed here.
 test "each route keeps users apart" with scenarios {
   set_time_limit(5m)
-  access_test.run(play, set_up_users, [
+  access_test.run(play_after_60_days, set_up_users, [
     :shared("/_calls/account/join"),
     :shared("/_calls/reset/*"),
     :shared("/_calls/varieties/catalog"),
@@ -33,7 +33,7 @@ test "each route keeps users apart" with scenarios {
 
 test "no request breaks a rule or panics" (seed: request_search.Seed) with scenarios {
   set_time_limit(5m)
-  request_search.run(play, seed, set_up_users)
+  request_search.run(play_after_60_days, seed, set_up_users)
 }
 
 // List what a lower role may use after `except`, so that a route that's added later is refused too.
@@ -50,10 +50,25 @@ const only_for_admins = """
 
 const only_for_members = "/_calls/* except /_calls/account/join /_calls/account/sign_in /_calls/reset/* /_calls/session /_calls/sign_out"
 
+// A promise takes 60 days to keep, and a session lasts only 30. So each customer has been given
+// their packet before the set-up signs them in.
+fn play_after_60_days(scene: fn()) {
+  play(() => {
+    for name in access_test.names {
+      (user, neighbor) = (joined(name), joined("next-to-{name}"))
+      id = owe(user, neighbor, add_variety("Bean {number_of(name)}", 2), "2027-07-01")
+      neighbor.send(Server.giving.mark_mailed(id))
+    }
+
+    skip_to("2027-04-30")
+    scene()
+  })
+}
+
 // This is called for each of two customers, on one server. Each is a pair of neighbors who trade
 // with one another.
 fn set_up_users(name: Str) -> Customer {
-  (user, neighbor) = (joined(name), joined("next-to-{name}"))
+  (user, neighbor) = (signed_in(name), signed_in("next-to-{name}"))
   (signed_out, admin) = (joined("old-{name}"), signed_in("admin"))
   expect signed_out.post("/_calls/sign_out", "").status() == 204
   ((clerk, _), (leaver, leaver_id)) =
@@ -91,18 +106,21 @@ fn manage_people(name: Str, admin: TestClient) {
   admin.send(Server.people.withdraw(uninvited))
 }
 
-// Leaves promises that are open, a packet to mail, and a request that's waiting each way.
+// Leaves a promise that's kept and one that's open, a packet to mail, and a request that's waiting
+// each way.
 fn trade(name: Str, user: TestClient, neighbor: TestClient) {
-  [bean, pea, typo] =
-    ["Bean", "Pea", "Typo"].map(crop => add_variety("{crop} {number_of(name)}", 2)) else never
+  [pea, typo] = ["Pea", "Typo"].map(crop => add_variety("{crop} {number_of(name)}", 2)) else never
   admin = signed_in("admin")
   admin.send(
     Server.varieties.remove(typo, Seen.of(admin.send(Server.varieties.profile(typo)).details))
   )
-  neighbor.send(Server.giving.mark_mailed(owe(user, neighbor, bean, "2027-05-02")))
+  promise = copy user.send(Server.promises.mine())[0].entry
+  bean = promise.variety_id
   take_back(user, list_harvest(user, bean, 2))
-  _ = owe(neighbor, user, pea, "2027-05-02")
-  terms = Terms { purpose: promising("2027-05-04"), message: "From {name}", address: "{name} Lane" }
+  _ = list_harvest(user, bean, 1)
+  expect progress_of(user, promise.id) is :kept
+  _ = owe(neighbor, user, pea, "2027-07-01")
+  terms = Terms { purpose: promising("2027-07-03"), message: "From {name}", address: "{name} Lane" }
   _ = user.send(Server.asking.ask(list_packets(neighbor, pea, 3), terms))
   _ = neighbor.send(Server.asking.ask(list_packets(user, bean, 2), terms))
 }
