@@ -83,3 +83,14 @@ test "the chart draws each total for as long as it lasted" with scenarios, test_
     expect tab.texts(css(".chart .tick")) == ["10", "3", "0"]
   })
 }
+
+test "the chart's labels for 0 and the scarce level stay apart" with scenarios, test_tabs {
+  play(() => {
+    (packets, level_top, zero_top) = each((10, 50, 100), (50, 90, 102), (999, 94, 106))
+    (bean, ann) = (add_variety("Bean", 5), joined("ann"))
+    _ = list_packets(ann, bean, packets)
+    tab = ann.open_tab("/varieties/{bean}")
+    expect tab.attribute(css(".tick.level"), "style") == "top: {level_top}%;"
+    expect tab.attribute(css(".tick:last-child"), "style") == "top: {zero_top}%;"
+  })
+}

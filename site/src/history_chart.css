@@ -3,7 +3,7 @@
 svg { display: block; width: 100%; height: 100%; overflow: visible }
 .band { fill: color-mix(in oklab, var(--reserved) 20%, transparent) }
 .total { fill: none; stroke: var(--primary-text); stroke-width: 2.5; stroke-linejoin: round; vector-effect: non-scaling-stroke }
-.tick { position: absolute; right: calc(100% + 0.5rem); translate: 0 -50% }
+.tick { position: absolute; right: calc(100% + 0.5rem); translate: 0 -50%; line-height: 1 }
 .level { color: light-dark(#8a5a0b, #e8b45c); font-weight: 600 }
 figcaption { display: flex; justify-content: space-between; gap: 0.5rem; margin-top: 0.4rem; font-size: inherit }
 

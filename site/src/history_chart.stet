@@ -6,11 +6,18 @@ import ./wording { packets }
 // The drawing is 100 units each way, and is stretched to fit.
 const extent = 100
 
+// How many of those units a label needs to stay clear of the next.
+const label_height = 12
+
 pub view HistoryChart(history: History, scarce_level: Int) {
   first = history.movements.first() else return
   peak = history.movements.map(movement => movement.total).max() else 0
   top = max(peak, scarce_level * 2)
   level = height_of(scarce_level, top)
+
+  // When the level is close to 0, its label goes above the axis and the 0 below.
+  level_label = min(level, extent - label_height / 2)
+  zero_label = max(extent, level_label + label_height)
 
   <figure class="chart">
     <div class="plot">
@@ -24,8 +31,8 @@ pub view HistoryChart(history: History, scarce_level: Int) {
         <polyline class="total" points={step_line(history, top)}/>
       </svg>
       <span class="tick" style.top="0%">{top}</span>
-      <span class="tick level" style.top="{level}%">{scarce_level}</span>
-      <span class="tick" style.top="100%">"0"</span>
+      <span class="tick level" style.top="{level_label}%">{scarce_level}</span>
+      <span class="tick" style.top="{zero_label}%">"0"</span>
     </div>
     <figcaption>
       <span>{locale.moment_date(first.at)}</span>
