@@ -168,8 +168,12 @@ test "a member isn't offered their own packets, or a second request" with scenar
     _ = (list_packets(bo, bean, 3), list_packets(joined("cy"), bean, 3))
     tab = bo.open_tab("/varieties/{bean}")
     expect tab.count(css("button", text: "Ask for one")) == 2
+    expect tab.count(css(".one-request")) == 0
     _ = ask_for(bo, anns, :grow)
     tab.reload()
     expect tab.count(css("button", text: "Ask for one")) == 0
+    expect tab.texts(css(".one-request")) == [
+      "You're waiting for ann, and can have one request waiting for each variety. To ask for other packets, withdraw that request.",
+    ]
   })
 }

@@ -17,6 +17,7 @@ pub view VarietyListings(
   owed: [Entry],
 ) {
   live may_ask = not listings.any(listing => listing.is_asked_for)
+  live has_others = listings.any(listing => not listing.is_asked_for and not listing.is_mine)
   var is_listing = false
 
   <section>
@@ -30,6 +31,12 @@ pub view VarietyListings(
       <Empty title="No packets are listed">
         "If you have some to spare, someone will be glad of them."
       </Empty>
+    }
+    if @has_others and listings.first_where(it => it.is_asked_for) is some(asked) {
+      <p class="hint one-request">
+        "You're waiting for {asked.owner_name}, and can have one request waiting for each variety. To ask for other packets, "
+        <a href="/garden">"withdraw that request"</a>"."
+      </p>
     }
     <ul class="list listings">
       for listing in listings {
