@@ -81,7 +81,20 @@ table why_closed(status: Status) -> Str? {
   :withdrawn        => "That request has been withdrawn."
   :declined         => "That request has already been declined."
   :lapsed           => "That request is closed, since the packets are no longer listed."
-  :given or :mailed => "That packet has already been given."
+  else => "That packet has already been given."
+}
+
+pub fn unsent_gift(db: State, user: User, id: Str, party: Party) -> Request {
+  saved = request(db, user, id, party)
+  if why_not_unsent(saved.status) is some(reason) { fail calls.invalid(reason) }
+  saved
+}
+
+table why_not_unsent(status: Status) -> Str? {
+  :given => none
+  :mailed or :lost => "That packet has already been mailed."
+  :arrived => "That packet has already arrived."
+  else => "That packet hasn't been given."
 }
 
 // Returns where a request's packet goes, or none if the user may not know.

@@ -6,6 +6,7 @@ import server/private_rows { Private }
 import ../share/purposes { Purpose }
 import ./access
 import ./account
+import ./delivery
 import ./records
 import ./rows { Address, Note, Request, Status }
 import ./state { Requests, State }
@@ -22,6 +23,7 @@ pub data MyRequest {
   terms: Terms,
   status: Status,
   since: Moment,
+  lost_from: time.Date?,  // while it's in the mail
 }
 
 // Each request is emailed to a giver, so one member mustn't be able to make any number.
@@ -42,6 +44,7 @@ export query mine(user: User, db: State) -> List<MyRequest> {
     terms: terms_of(db, user, id, request),
     status: request.status,
     since: request.since,
+    lost_from: delivery.lost_from(request),
   })
 }
 

@@ -88,8 +88,7 @@ export mutation decline(user: User, edit db: State, edit tx: Tx, seen: Seen<Offe
 }
 
 export mutation mark_mailed(user: User, edit db: State, edit tx: Tx, id: Text) {
-  request = access.request(db, user, id, :giver)
-  if request.status is :mailed { return }
-  if request.status is not :given { fail calls.invalid("That packet hasn't been given.") }
+  if access.request(db, user, id, :giver).status is :mailed { return }
+  request = access.unsent_gift(db, user, id, :giver)
   db.requests.put(id, request.moved_to(:mailed, tx.now))
 }

@@ -5,7 +5,7 @@ import ./access
 import ./account
 import ./giving { Offer }
 import ./records { Entry }
-import ./rows { Request }
+import ./rows { Request, Status }
 import ./state { State }
 import ./varieties { Summary }
 
@@ -23,8 +23,9 @@ pub data Gift {
   key id: Text,
   variety: Summary,
   asker_name: Text,
+  status: Status,
   since: Moment,
-  address: Text?,  // until it's mailed
+  address: Text?,  // while it's unsent
   promise: Entry?,
 }
 
@@ -48,7 +49,7 @@ export query waiting(user: User, now: Now, db: State) -> List<Waiting> {
 // The most recent comes first.
 export query gifts(user: User, now: Now, db: State) -> List<Gift> {
   access.requests_to(db, user)
-    .filter(((_, request)) => request.status is :given | :mailed)
+    .filter(((_, request)) => request.status.counts_as_given())
     .map(((id, request)) => gift(db, user, id, request, time.date(now)))
     .sorted_by(it => -it.since.ms())
 }
@@ -58,6 +59,7 @@ fn gift(db: State, user: User, id: Str, request: Request, today: time.Date) -> G
     id,
     variety: varieties.summary(db, request.variety_id),
     asker_name: account.name_of(db, request.asker_id),
+    status: request.status,
     since: request.since,
     address: access.address(db, user, id),
     promise: access.entry_for_gift(db, user, id, today),

@@ -46,7 +46,8 @@ fn write(db: State, site_url: Href, notice: Notice) -> Letter? {
   if notice.news is :asked and request.status is not :waiting { return none }
   if notice.news is :due_soon | :overdue | :reopened and due is none { return none }
 
-  (reader_id, other_id, screen) = if notice.news is :asked {
+  is_for_giver = notice.news is :asked | :lost
+  (reader_id, other_id, screen) = if is_for_giver {
     (request.giver_id, request.asker_id, "packets")
   } else {
     (request.asker_id, request.giver_id, "garden")
@@ -54,7 +55,7 @@ fn write(db: State, site_url: Href, notice: Notice) -> Letter? {
 
   variety = try db.varieties.get(request.variety_id)?.name
   other = one_line(account.name_of(db, other_id))
-  reminder = if due is some(date) { " You promised to list new packets by {date}." } else { "" }
+  reminder = if not is_for_giver and due is some(date) { " You promised to list new packets by {date}." } else { "" }
   link: Href = "{site_url}/{screen}"
   Letter {
     member_id: reader_id,
@@ -80,6 +81,7 @@ fn subject(news: News, variety: Str) -> Text {
     :due_soon => "Your {variety} seed is due soon"
     :overdue => "Your {variety} seed is overdue"
     :reopened => "Your promise of {variety} seed is open again"
+    :lost => "The {variety} that you mailed hasn't arrived"
   }
 }
 
@@ -93,5 +95,6 @@ fn sentence(news: News, other: Str) -> Text {
     :due_soon => "We hope that it has been a good season."
     :overdue => "You can't be given scarce packets until you list the seed. If the crop failed, ask a curator to release you."
     :reopened => "A curator has taken down the seed that you listed."
+    :lost => "{other} says that it hasn't come. It still counts as given."
   }
 }

@@ -7,7 +7,7 @@ import server/saved_state { Tx }
 import ./rows { Promise, Status }
 import ./state { State }
 
-pub type News = asked | given | mailed | declined | lapsed | due_soon | overdue | reopened
+pub type News = asked | given | mailed | declined | lapsed | due_soon | overdue | reopened | lost
 
 // A promise has its request's id.
 pub data Notice { request_id: Text, news: News }
@@ -74,6 +74,8 @@ table news_of(status: Status) -> News? {
   :lapsed    => :lapsed
   :given     => :given
   :mailed    => :mailed
+  :lost      => :lost
+  :arrived   => none
 }
 
 // A grower is reminded two weeks before their date, and again once it has passed.

@@ -11,7 +11,7 @@ import ./promises { list_harvest, progress_of }
 import ./varieties { add_variety }
 
 // Waits for mail to go out, and returns how many emails someone has had, and the newest one's text.
-fn mail_to(name: Str, since: Checkpoint) -> (Int, Text) {
+pub fn mail_to(name: Str, since: Checkpoint) -> (Int, Text) {
   wait(1m)
   sent = since.outgoing_calls("MAIL {name}@example.com")
   (sent.size, if sent.is_empty() { "" } else { last_as_reply(sent).body.lines()[0] })

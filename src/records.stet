@@ -86,7 +86,7 @@ pub spec fn is_shared(requests: Requests, listing_id: Text) -> Bool {
   any id: Text {
     requests.row(id) is some(request)
       and request.listing_id == listing_id
-      and request.status is :given | :mailed
+      and request.status is :given | :mailed | :lost | :arrived
   }
 }
 

@@ -5,6 +5,7 @@ import server/jobs
 import ./account
 import ./account_mail
 import ./asking
+import ./delivery
 import ./giving
 import ./history
 import ./inbox
@@ -28,6 +29,7 @@ pub fn config() -> http.Config {
 pub fn add(edit router: backend.Router) {
   account.add_routes(edit router)
   asking.add_routes(edit router)
+  delivery.add_routes(edit router)
   giving.add_routes(edit router)
   history.add_routes(edit router)
   inbox.add_routes(edit router)

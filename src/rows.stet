@@ -89,8 +89,11 @@ pub MovementIndexes is store.Indexes<(Text, Text), Movement> {
 pub type Address = Text
   where not it.is_blank() and it.char_count() <= 300, "Enter an address of up to 300 characters."
 
-// A request has lapsed if its listing ran out or was taken down while it waited.
-pub type Status = waiting | withdrawn | declined | lapsed | given | mailed
+// A request has lapsed if its listing ran out or was taken down while it waited. A gift is unsent
+// for as long as its status is `given`.
+pub type Status = waiting | withdrawn | declined | lapsed | given | mailed | lost | arrived
+
+pub fn Status.counts_as_given(self) -> Bool { self is :given | :mailed | :lost | :arrived }
 
 // A request for one packet from one listing.
 pub data Request {
@@ -121,7 +124,7 @@ pub RequestIndexes is store.Indexes<Text, Request> {
     @asker.add(request.asker_id)
     @giver.add(request.giver_id)
     if request.status is :waiting { @waiting_for.add(request.listing_id) }
-    if request.status is :given | :mailed { @given_from.add(request.listing_id) }
+    if request.status.counts_as_given() { @given_from.add(request.listing_id) }
   }
 }
 

@@ -91,9 +91,21 @@ fn may_move(after: State, was: Request, now: Request, actor: Actor) -> Bool {
     (:waiting, :waiting) => actor.id == was.asker_id
     (:waiting, :withdrawn) => actor.id == was.asker_id or actor.is_curator
     (:waiting, :declined | :given) | (:given, :mailed) => actor.id == was.giver_id
+    (:given | :mailed | :lost, :arrived) | (:mailed, :lost) => actor.id == was.asker_id
     (:waiting, :lapsed) => not after.listings.has(was.listing_id)
     else => false
   }
+}
+
+pub fn losses_wait_for_the_mail(before: State, after: State, time_now: Moment) -> Bool {
+  after.requests.all_changes(before.requests, (_, was, now) => {
+    (some(old_gift), some(gift)) = (was, now) else return true
+    match gift.status {
+      :mailed => gift.since == time_now
+      :lost => time.days_between(time.date(old_gift.since), time.date(time_now)) >= 21
+      else => true
+    }
+  })
 }
 
 pub fn askers_keep_addresses(before: State, after: State, actor: Actor) -> Bool {
@@ -126,7 +138,7 @@ pub fn scarce_gifts_go_to_savers(before: State, after: State, today: time.Date) 
 // Two gifts in one change could share a packet, so a change may make only one.
 pub fn gifts_come_from_owners(before: State, after: State, actor: Actor) -> Bool {
   gift_count = after.requests.total_change(before.requests, request => {
-    if request.status is :given | :mailed { 1 } else { 0 }
+    if request.status is :given | :mailed | :lost | :arrived { 1 } else { 0 }
   })
 
   gift_count <= 1 and every_gift(before, after, (_, gift) => {
@@ -443,7 +455,7 @@ pub proof fn indexes_find_their_rows(db: State, id: Text, owner_id: Text, other_
     == (db.requests.row(id) is some(it) and it.status is :waiting and it.listing_id == other_id)
   claim db.requests.all_with_key(it => it.given_from, other_id).keys().has(id)
     == (db.requests.row(id) is some(it)
-      and it.status is :given | :mailed
+      and it.status is :given | :mailed | :lost | :arrived
       and it.listing_id == other_id)
   claim db.listings.all_with_key(it => it.owner, owner_id).keys().has(id)
     == (db.listings.row(id)?.owner_id == owner_id)

@@ -155,8 +155,10 @@ test "a member has up to 2,000 listings, and up to 10 of one variety" {
   expect listings_are_within_limits(before, after) == not is_full
 }
 
+const in_order = "a request is made by its asker, and answered once by its giver"
+
 test "a request is made by its asker, and answered once by its giver" {
-  rule = "a request is made by its asker, and answered once by its giver"
+  rule = in_order
   expect broken_by("zed", db => db.requests.put("new", request_by("zed"))) == ""
   expect broken_by("bo", db => db.requests.put("new", request_by("zed"))) == rule
   expect broken_by("ann", db => db.requests.put("new", request_by("ann"))) == rule
@@ -176,6 +178,33 @@ test "a request is made by its asker, and answered once by its giver" {
   expect broken_by(each("ann", "bo"), db => move(edit db, "declined", each(:waiting, :given)))
     == rule
   expect broken_by("bo", db => db.requests.remove("bo")) == rule
+}
+
+// The sample, with a gift from Ann to Flo that got this status some days ago.
+fn with_gift(status: Status, days_ago: Int) -> State {
+  var db = sample()
+  db.requests.insert("gift", request_by("flo").moved_to(status, now - 24h * days_ago))
+  db
+}
+
+fn move_gift(edit db: State, status: Status) {
+  db.requests.put("gift", (db.requests.get("gift") else never).moved_to(status, now))
+}
+
+test "only its asker marks a packet arrived or lost, and an arrival is final" {
+  (was, status) = (each(Status.given, :mailed, :lost, :arrived), each(Status.arrived, :lost))
+  (who, before) = (each("flo", "ann", "cora"), with_gift(was, 21))
+  is_fair = who == "flo" and was is not :arrived and (status is :arrived or was is :mailed)
+  expect broken_from(before, who, db => move_gift(edit db, status))
+    == if is_fair { "" } else { in_order }
+  expect broken_from(with_gift(:arrived, 0), who, db => move_gift(edit db, each(:given, :mailed)))
+    == in_order
+}
+
+test "a packet is reported lost only 21 days or more after it was mailed" {
+  too_soon = broken_from(with_gift(:mailed, each(0, 20)), "flo", db => move_gift(edit db, :lost))
+  backdated = broken_from(with_gift(:given, 9), "ann", db => move(edit db, "gift", :mailed))
+  expect too_soon.contains("reported lost") and backdated.contains("reported lost")
 }
 
 test "only the asker says where a packet goes" {
@@ -392,7 +421,8 @@ test "seed that's taken down within 90 days, unshared, has to reopen its promise
 }
 
 test "seed that has been listed for 90 days, or shared, can't reopen its promise" {
-  (days, status) = each((90, Status.waiting), (2_000, :waiting), (0, :given), (0, :mailed))
+  (days, status) =
+    each((90, Status.waiting), (2_000, :waiting), (0, each(:given, :mailed, :lost, :arrived)))
   var before = kept_days_ago(days)
   move(edit before, "for-dis", status)
   who = each("di", "cora")

@@ -152,6 +152,12 @@ pub State is saved_state.Stored {
     )
     proved require kept_requests
 
+    kept_losses = tx.keeps_rule(
+      "a packet is reported lost only 21 days or more after it was mailed",
+      rules.losses_wait_for_the_mail(before, after, tx.now),
+    )
+    proved require kept_losses
+
     kept_addresses = tx.keeps_rule(
       "only the asker says where a packet goes",
       rules.askers_keep_addresses(before, after, actor),

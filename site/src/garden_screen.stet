@@ -10,8 +10,8 @@ view GardenScreen() at "/garden" in Shell {
   live requests = await Server.asking.mine()
   live standing = await Server.asking.standing()
   live promised = await Server.promises.mine()
-  live current = @requests.filter(request => request.status is :waiting | :given)
-  live earlier = @requests.filter(request => request.status is not (:waiting | :given))
+  live current = @requests.filter(request => request.status is :waiting | :given | :mailed)
+  live earlier = @requests.filter(request => request.status is not (:waiting | :given | :mailed))
 
   <title>"My garden"</title>
   <header>

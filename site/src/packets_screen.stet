@@ -13,8 +13,8 @@ view PacketsScreen() at "/packets" in Shell {
   live waiting = await Server.inbox.waiting()
   live gifts = await Server.inbox.gifts()
   live listed = await Server.listings.mine()
-  live to_mail = @gifts.filter(gift => gift.address is not none)
-  live mailed = @gifts.filter(gift => gift.address is none)
+  live to_mail = @gifts.filter(gift => gift.status is :given)
+  live earlier = @gifts.filter(gift => gift.status is not :given)
 
   <title>"My packets"</title>
   <header>
@@ -47,11 +47,11 @@ view PacketsScreen() at "/packets" in Shell {
       for listing in @listed { <ListedRow listing={listing}/> }
     </ul>
   </section>
-  if not @mailed.is_empty() {
+  if not @earlier.is_empty() {
     <section id="given">
       <h2>"Given"</h2>
       <ul class="list">
-        for gift in @mailed { <GivenRow gift={gift}/> }
+        for gift in @earlier { <GivenRow gift={gift}/> }
       </ul>
     </section>
   }
@@ -73,9 +73,19 @@ view GivenRow(gift: Gift) {
     <CropArt crop={gift.variety.crop} class="thumb"/>
     <div>
       <a class="title" href="/varieties/{gift.variety.id}">{gift.variety.name}</a>
-      <small>"Mailed to {gift.asker_name} on {locale.moment_date(gift.since)}"</small>
+      <small>{progress(gift)}</small>
       if gift.promise is some(promise) { <small>{record.dates(promise)}</small> }
     </div>
     if gift.promise is some(promise) { <ProgressBadge progress={promise.progress}/> }
   </li>
+}
+
+fn progress(gift: Gift) -> Text {
+  (asker, day) = (gift.asker_name, locale.moment_date(gift.since))
+  match gift.status {
+    :mailed => "Mailed to {asker} on {day}"
+    :lost => "{asker} reported it lost on {day}"
+    :arrived => "Reached {asker} on {day}"
+    else => "Given to {asker} on {day}"
+  }
 }

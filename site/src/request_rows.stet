@@ -2,6 +2,7 @@
 import locale
 import ../../src/asking { MyRequest, Standing }
 import ./crop_art { CropArt }
+import ./gift_parts { ArrivalButtons, GiftHints }
 import ./request_forms { ChangeRequestDialog, ObstacleWarning }
 import ./wording
 
@@ -22,6 +23,7 @@ pub view RequestRow(request: MyRequest, standing: Standing) {
           standing={standing}
         />
       }
+      <GiftHints gift={request} today={standing.today}/>
     </div>
     if request.status is :waiting {
       <button
@@ -39,6 +41,9 @@ pub view RequestRow(request: MyRequest, standing: Standing) {
         "Withdraw"
       </button>
     }
+    if request.status is :given | :mailed | :lost {
+      <ArrivalButtons gift={request} today={standing.today}/>
+    }
     if @is_changing {
       <ChangeRequestDialog request={request} standing={standing} on.close={@is_changing = false}/>
     }
@@ -54,5 +59,7 @@ fn progress(request: MyRequest) -> Text {
     :lapsed => "{giver}'s listing ended on {day}"
     :given => "{giver} said yes on {day}, and will mail it"
     :mailed => "{giver} mailed it on {day}"
+    :lost => "Reported lost on {day}"
+    :arrived => "Arrived on {day}"
   }
 }
