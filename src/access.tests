@@ -5,7 +5,7 @@ import server/scenarios { TestClient, anonymous, checkpoint, move_clock, wait }
 import server/two_worlds
 import ./account { joined, mailed_code, signed_in }
 import ./asking { Terms, ask_for, promising }
-import ./giving { gift, owe, seen_offer }
+import ./giving { gift, mailing, owe, seen_offer }
 import ./inbox
 import ./listings { list_packets, take_back }
 import ./main { play, skip_to }
@@ -57,7 +57,7 @@ fn play_after_60_days(scene: fn()) {
     for name in access_test.names {
       (user, neighbor) = (joined(name), joined("next-to-{name}"))
       id = owe(user, neighbor, add_variety("Bean {number_of(name)}", 2), "2027-07-01")
-      neighbor.send(Server.giving.mark_mailed(id))
+      neighbor.send(mailing(id))
     }
 
     skip_to("2027-04-30")
@@ -170,7 +170,7 @@ test "nobody learns an address but a giver who has a packet to mail there" with 
 
     // Cy has mailed Bo a packet before. Ann can't give him hers, since it's the last.
     earlier = owe(bo, cy, pea, "2027-10-01")
-    cy.send(Server.giving.mark_mailed(earlier))
+    cy.send(mailing(earlier))
     beans = list_packets(ann, bean, 1)
     _ = worlds.secretly_either(
       owner: bo,
@@ -216,7 +216,7 @@ test "someone whom Bo isn't waiting for can't tell that he's overdue" with scena
     asked_of_cy = ask_for(bo, peas, promising("2027-10-01"))
     cy.send(Server.giving.decline(seen_offer(bo, asked_of_cy)))
     wait(48h)
-    cy.send(Server.giving.mark_mailed(earlier))
+    cy.send(mailing(earlier))
 
     // Cy is now waiting for Bo, which doesn't let her see his record either.
     _ = ask_for(cy, list_packets(bo, add_variety("Leek", 5), 1), promising("2027-10-01"))
@@ -264,7 +264,7 @@ test "an address is shown to its giver only until it's mailed, and never to a cu
     ann.send(gift(bo, id))
     expect ann.send(Server.inbox.gifts())[0].address == "7 Elm Row"
     expect not admin.post_call(Server.promises.everyones()).contains("7 Elm Row")
-    ann.send(Server.giving.mark_mailed(id))
+    ann.send(mailing(id))
     expect ann.send(Server.inbox.gifts())[0].address is none
   })
 }

@@ -23,6 +23,7 @@ pub data MyRequest {
   terms: Terms,
   status: Status,
   since: Moment,
+  corrections_left: Int,
   lost_from: time.Date?,  // while it's in the mail
 }
 
@@ -44,6 +45,7 @@ export query mine(user: User, db: State) -> List<MyRequest> {
     terms: terms_of(db, user, id, request),
     status: request.status,
     since: request.since,
+    corrections_left: delivery.corrections_left(request),
     lost_from: delivery.lost_from(request),
   })
 }

@@ -1,13 +1,44 @@
 // Following a packet from its gift to the asker's mailbox.
-import calls
+import calls { Edit }
 import time
 import server/backend { Tx, User }
+import server/private_rows { Private }
 import ./access
-import ./rows { Request }
+import ./rows { Address, Request }
 import ./state { State }
 
 // How long an asker waits for a packet to be mailed, and then for it to come.
 pub const days_to_wait = 21
+
+// Each correction is emailed to the giver.
+const max_corrections = 3
+
+pub data Destination { address: Address }
+
+pub fn corrections_left(gift: Request) -> Int {
+  if gift.status is :given { max_corrections - gift.corrections } else { 0 }
+}
+
+export mutation correct_address(
+  user: User,
+  edit db: State,
+  id: Text,
+  change: Edit<Destination>,
+) -> Destination {
+  gift = access.unsent_gift(db, user, id, :asker)
+  if corrections_left(gift) <= 0 {
+    fail calls.invalid("You've already corrected this address {max_corrections} times.")
+  }
+
+  address = access.address(db, user, id) else panic("a request is saved with its address")
+  corrected = change.over(Destination { address })
+  if corrected.address != address {
+    db.addresses.put(id, Private(user.id, corrected.address))
+    db.requests.put(id, Request { ..gift, corrections: gift.corrections + 1 })
+  }
+
+  corrected
+}
 
 export mutation mark_arrived(user: User, edit db: State, edit tx: Tx, id: Text) {
   gift = access.request(db, user, id, :asker)

@@ -87,8 +87,18 @@ export mutation decline(user: User, edit db: State, edit tx: Tx, seen: Seen<Offe
   db.requests.put(id, request.moved_to(:declined, tx.now))
 }
 
-export mutation mark_mailed(user: User, edit db: State, edit tx: Tx, id: Text) {
+// Where a giver has mailed a packet. If the asker has corrected it, the giver is asked to look
+// again.
+pub data Envelope { key id: Text, address: Text? }
+
+export mutation mark_mailed(user: User, edit db: State, edit tx: Tx, seen: Seen<Envelope>) {
+  id = seen.value.id
   if access.request(db, user, id, :giver).status is :mailed { return }
   request = access.unsent_gift(db, user, id, :giver)
+  seen.check_unchanged(
+    Envelope { id, address: access.address(db, user, id) },
+    message: "The address has been corrected. Check that the packet is going to the new one.",
+  )
+
   db.requests.put(id, request.moved_to(:mailed, tx.now))
 }

@@ -21,6 +21,11 @@ pub fn seen_offer(asker: TestClient, id: Str) -> Seen<Offer> {
   Seen.of(Offer { id, purpose: terms.purpose, message: terms.message })
 }
 
+// The call that marks a gift mailed, from a screen that shows this address.
+pub fn mailing(id: Str, address: Str = "7 Elm Row") -> ExportCall<()> {
+  Server.giving.mark_mailed(Seen.of(Envelope { id, address }))
+}
+
 // Has `giver` list a packet and give it for a promise, and returns the id of the promise.
 pub fn owe(grower: TestClient, giver: TestClient, variety_id: Str, due: Str) -> Text {
   id = ask_for(grower, list_packets(giver, variety_id, 1), promising(due))
@@ -195,13 +200,12 @@ test "only a packet's owner can give it, and only once" with scenarios {
     id = ask_for(bo, list_packets(ann, bean, 5), :grow)
     declining = Server.giving.decline(seen_offer(bo, id))
     for other in [copy bo, cy, signed_in("admin")] {
-      for call in [gift(bo, id), copy declining, Server.giving.mark_mailed(id)] {
+      for call in [gift(bo, id), copy declining, mailing(id)] {
         expect other.send(call) fails e and e.kind is :not_found
       }
     }
 
-    expect ann.send(Server.giving.mark_mailed(id)) fails e
-      and e.message == "That packet hasn't been given."
+    expect ann.send(mailing(id)) fails e and e.message == "That packet hasn't been given."
     ann.send(gift(bo, id))
     expect ann.send(gift(bo, id)) fails e and e.message == "That packet has already been given."
     expect ann.send(declining) fails e and e.message == "That packet has already been given."

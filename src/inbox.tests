@@ -2,7 +2,7 @@ import test_tabs { css }
 import server/scenarios { wait }
 import ./account { joined, signed_in }
 import ./asking { ask_for, promising }
-import ./giving { owe }
+import ./giving { mailing, owe }
 import ./listings { list_packets }
 import ./main { play, skip_to }
 import ./promises { list_harvest }
@@ -76,7 +76,7 @@ test "a giver sees what became of each gift, with the latest first" with scenari
     (bean, pea, ann, bo) =
       (add_variety("Bean", 3), add_variety("Pea", 3), joined("ann"), joined("bo"))
     for (variety, due) in [(bean, "2027-05-02"), (pea, "2027-10-01")] {
-      ann.send(Server.giving.mark_mailed(owe(bo, ann, variety, due)))
+      ann.send(mailing(owe(bo, ann, variety, due)))
       wait(24h)
     }
 

@@ -44,9 +44,10 @@ fn write(db: State, site_url: Href, notice: Notice) -> Letter? {
   request = try db.requests.get(notice.request_id)
   due = open_due_date(db, notice.request_id)
   if notice.news is :asked and request.status is not :waiting { return none }
+  if notice.news is :corrected and request.status is not :given { return none }
   if notice.news is :due_soon | :overdue | :reopened and due is none { return none }
 
-  is_for_giver = notice.news is :asked | :lost
+  is_for_giver = notice.news is :asked | :corrected | :lost
   (reader_id, other_id, screen) = if is_for_giver {
     (request.giver_id, request.asker_id, "packets")
   } else {
@@ -81,6 +82,7 @@ fn subject(news: News, variety: Str) -> Text {
     :due_soon => "Your {variety} seed is due soon"
     :overdue => "Your {variety} seed is overdue"
     :reopened => "Your promise of {variety} seed is open again"
+    :corrected => "A new address for your {variety}"
     :lost => "The {variety} that you mailed hasn't arrived"
   }
 }
@@ -95,6 +97,7 @@ fn sentence(news: News, other: Str) -> Text {
     :due_soon => "We hope that it has been a good season."
     :overdue => "You can't be given scarce packets until you list the seed. If the crop failed, ask a curator to release you."
     :reopened => "A curator has taken down the seed that you listed."
+    :corrected => "{other} has corrected their address. Sign in to see it before you mail the packet."
     :lost => "{other} says that it hasn't come. It still counts as given."
   }
 }

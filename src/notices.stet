@@ -7,7 +7,17 @@ import server/saved_state { Tx }
 import ./rows { Promise, Status }
 import ./state { State }
 
-pub type News = asked | given | mailed | declined | lapsed | due_soon | overdue | reopened | lost
+pub type News =
+  | asked
+  | given
+  | mailed
+  | declined
+  | lapsed
+  | due_soon
+  | overdue
+  | reopened
+  | corrected
+  | lost
 
 // A promise has its request's id.
 pub data Notice { request_id: Text, news: News }
@@ -35,6 +45,10 @@ pub fn add_notices(before: State, edit after: State, edit tx: Tx) {
     }
   }
 
+  for id in corrected_gifts(before, after) {
+    Notices {}.add(edit tx, id, Notice { request_id: id, news: :corrected })
+  }
+
   // The page warns a grower who takes their own seed down.
   for id in reopened_by_others(before, after, tx.user_id) {
     Notices {}.add(edit tx, id, Notice { request_id: id, news: :reopened })
@@ -48,6 +62,16 @@ fn reopened_by_others(before: State, after: State, actor_id: Str) -> List<Text> 
       ids.push(id)
     }
 
+    true
+  })
+
+  ids
+}
+
+fn corrected_gifts(before: State, after: State) -> List<Text> {
+  var ids = List<Text>()
+  _ = after.requests.all_changes(before.requests, (id, was, now) => {
+    if (now?.corrections else 0) > (was?.corrections else 0) { ids.push(id) }
     true
   })
 

@@ -4,7 +4,7 @@ import time
 import server/scenarios { Checkpoint, anonymous, checkpoint, kill, last_as_reply, start, wait }
 import ./account { joined, mailed_code, signed_in }
 import ./asking { ask_for, promising }
-import ./giving { gift, owe, seen_offer }
+import ./giving { gift, mailing, owe, seen_offer }
 import ./listings { Count, list_packets, take_back }
 import ./main { play }
 import ./promises { list_harvest, progress_of }
@@ -39,7 +39,7 @@ test "a giver is told of each request, and each asker of the answer" with scenar
     expect mail_to("cy", since) == (1, "ann has declined. You're welcome to ask someone else.")
     expect mail_to("di", since) == (1, listing_ended)
 
-    ann.send(Server.giving.mark_mailed(bos))
+    ann.send(mailing(bos))
     expect mail_to("bo", since).1.starts_with("ann has mailed it.")
   })
 }

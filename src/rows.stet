@@ -106,6 +106,7 @@ pub data Request {
   asked_at: Moment,
   status: Status,
   since: Moment,  // when it got that status
+  corrections: Size = 0,  // of its address, since the gift
 }
 
 pub fn Request.moved_to(self, status: Status, now: Moment) -> Request {

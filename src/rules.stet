@@ -80,6 +80,11 @@ fn is_fair_to_ask(before: State, request: Request, actor: Actor) -> Bool {
 
 // What was asked for never changes, and why it was asked for changes only while it waits.
 fn keeps_terms(was: Request, now: Request) -> Bool {
+  if was.status is :given and now.status is :given {
+    return now == Request { ..was, corrections: now.corrections }
+      and now.corrections > was.corrections
+  }
+
   kept = Request { ..was, status: now.status, since: now.since }
   now == kept
     or (now.status is :waiting
@@ -88,7 +93,7 @@ fn keeps_terms(was: Request, now: Request) -> Bool {
 
 fn may_move(after: State, was: Request, now: Request, actor: Actor) -> Bool {
   match (was.status, now.status) {
-    (:waiting, :waiting) => actor.id == was.asker_id
+    (:waiting, :waiting) | (:given, :given) => actor.id == was.asker_id
     (:waiting, :withdrawn) => actor.id == was.asker_id or actor.is_curator
     (:waiting, :declined | :given) | (:given, :mailed) => actor.id == was.giver_id
     (:given | :mailed | :lost, :arrived) | (:mailed, :lost) => actor.id == was.asker_id
@@ -111,6 +116,16 @@ pub fn losses_wait_for_the_mail(before: State, after: State, time_now: Moment) -
 pub fn askers_keep_addresses(before: State, after: State, actor: Actor) -> Bool {
   after.addresses.all_changes(before.addresses, (id, _, now) => {
     now?.owner == actor.id and after.requests.get(id)?.asker_id == actor.id
+  })
+}
+
+pub fn corrections_are_counted(before: State, after: State) -> Bool {
+  after.addresses.all_changes(before.addresses, (id, _, _) => {
+    request = after.requests.get(id) else return false
+    request.status is :waiting
+      or (request.status is :given
+        and before.requests.get(id) is some(was)
+        and was.corrections < request.corrections <= 3)
   })
 }
 

@@ -213,6 +213,26 @@ test "only the asker says where a packet goes" {
   expect broken_by("ann", db => db.addresses.put("bo", redirected)).contains("only the asker")
 }
 
+test "a gift's address is corrected up to three times, and only while it's unsent" {
+  (status, was, corrections, expected) = each(
+    (Status.given, 0, 1, ""),
+    (:given, 2, 3, ""),
+    (:given, 3, 4, "corrected up to three times"),
+    (each(:given, :mailed, :arrived), 1, 1, "corrected up to three times"),
+    (Status.given, 3, 0, in_order),
+    (Status.mailed, 0, 1, in_order),
+  )
+
+  var before = with_gift(status, 1)
+  _ = before.requests.update("gift", gift => { gift.corrections = was })
+  broken = broken_from(before, "flo", db => {
+    db.addresses.put("gift", Private("flo", "9 Oak Lane"))
+    _ = db.requests.update("gift", gift => { gift.corrections = corrections })
+  })
+
+  expect if expected == "" { broken == "" } else { broken.contains(expected) }
+}
+
 test "a scarce packet goes only to someone who promises seed and has no overdue promise" {
   expect broken_by("ann", db => force_gift(edit db, "cy")) == ""
   expect broken_by("ann", db => force_gift(edit db, each("bo", "di"))).contains("a scarce packet")

@@ -164,6 +164,12 @@ pub State is saved_state.Stored {
     )
     proved require kept_addresses
 
+    kept_corrections = tx.keeps_rule(
+      "a gift's address is corrected up to three times, and only while it's unsent",
+      rules.corrections_are_counted(before, after),
+    )
+    proved require kept_corrections
+
     kept_scarcity = tx.keeps_rule(
       "a scarce packet goes only to someone who promises seed, isn't overdue and owes none of it",
       rules.scarce_gifts_go_to_savers(before, after, today),

@@ -1,9 +1,11 @@
 // What an asker is told of a packet that they've been given, and what they can do about it.
+import editing { Draft }
 import locale
 import time
 import widgets/dialog
 import ../../src/asking { MyRequest }
-import ../../src/delivery
+import ../../src/delivery { Destination }
+import ./layout { LongField }
 
 pub view GiftHints(gift: MyRequest, today: time.Date) {
   if gift.lost_from is some(day) and today < day {
@@ -36,4 +38,48 @@ pub view ArrivalButtons(gift: MyRequest, today: time.Date) {
       "It's lost"
     </button>
   }
+}
+
+pub view CorrectionButton(gift: MyRequest) {
+  var is_correcting = false
+
+  <button
+    class="ghost small"
+    aria-label="Correct the address for your {gift.variety.name}"
+    on.click={@is_correcting = true}
+  >
+    "Correct address"
+  </button>
+  if @is_correcting { <CorrectionDialog gift={gift} on.close={@is_correcting = false}/> }
+}
+
+view CorrectionDialog(gift: MyRequest, on.close) {
+  var draft = Draft.of(Destination { address: gift.terms.address })
+
+  <dialog.Dialog aria-label="Correct the address" on.close={on.close()}>
+    <form
+      edits={edit @draft}
+      key={gift.id}
+      on.submit={
+        await Server.delivery.correct_address(gift.id, form)
+        on.close()
+      }
+    >
+      <h2>"Where should your {gift.variety.name} go?"</h2>
+      <LongField
+        label="Your name and mailing address"
+        autocomplete="street-address"
+        value={edit @draft.address}
+        required
+        autofocus
+      />
+      <p class="hint">
+        "{gift.giver_name} will be told to look again. You have {gift.corrections_left.with_noun("correction", "corrections")} left."
+      </p>
+      <footer>
+        <button type="button" on.click={on.close()}>"Cancel"</button>
+        <button class="primary">"Save"</button>
+      </footer>
+    </form>
+  </dialog.Dialog>
 }

@@ -4,7 +4,7 @@ import icons { Icon }
 import locale
 import widgets/dialog
 import widgets/toasts
-import ../../src/giving
+import ../../src/giving { Envelope }
 import ../../src/inbox { Gift, Waiting }
 import ./crop_art { CropArt }
 import ./record { Record }
@@ -85,10 +85,12 @@ pub view RequestCard(request: Waiting) {
 }
 
 pub view MailingCard(gift: Gift) {
+  live decision = calls.deciding_on(Envelope { id: gift.id, address: gift.address })
+
   fn mark_mailed() {
     detail = "You won't be shown the address again."
     if await dialog.confirm("Is it in the mail?", detail: detail, accept: "Yes, it's mailed") {
-      await Server.giving.mark_mailed(gift.id)
+      await Server.giving.mark_mailed(@decision.seen)
     }
   }
 

@@ -2,7 +2,7 @@
 import locale
 import ../../src/asking { MyRequest, Standing }
 import ./crop_art { CropArt }
-import ./gift_parts { ArrivalButtons, GiftHints }
+import ./gift_parts { ArrivalButtons, CorrectionButton, GiftHints }
 import ./request_forms { ChangeRequestDialog, ObstacleWarning }
 import ./wording
 
@@ -44,6 +44,7 @@ pub view RequestRow(request: MyRequest, standing: Standing) {
     if request.status is :given | :mailed | :lost {
       <ArrivalButtons gift={request} today={standing.today}/>
     }
+    if request.corrections_left > 0 { <CorrectionButton gift={request}/> }
     if @is_changing {
       <ChangeRequestDialog request={request} standing={standing} on.close={@is_changing = false}/>
     }
