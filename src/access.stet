@@ -90,10 +90,11 @@ pub fn unsent_gift(db: State, user: User, id: Str, party: Party) -> Request {
   saved
 }
 
-table why_not_unsent(status: Status) -> Str? {
+pub table why_not_unsent(status: Status) -> Str? {
   :given => none
   :mailed or :lost => "That packet has already been mailed."
   :arrived => "That packet has already arrived."
+  :called_off(_) => "That gift has been called off."
   else => "That packet hasn't been given."
 }
 

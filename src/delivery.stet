@@ -43,7 +43,10 @@ export mutation correct_address(
 export mutation mark_arrived(user: User, edit db: State, edit tx: Tx, id: Text) {
   gift = access.request(db, user, id, :asker)
   if gift.status is :arrived { return }
-  if not gift.status.counts_as_given() { fail calls.invalid("That packet hasn't been given.") }
+  if gift.status is not (:mailed | :lost) and access.why_not_unsent(gift.status) is some(reason) {
+    fail calls.invalid(reason)
+  }
+
   db.requests.put(id, gift.moved_to(:arrived, tx.now))
 }
 

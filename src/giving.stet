@@ -29,7 +29,7 @@ export mutation give(user: User, edit db: State, edit tx: Tx, seen: Seen<Offer>)
   seen.check_unchanged(Offer(id, request))
   if refusal(db, user, id, today) is some(reason) { fail calls.invalid(reason) }
 
-  db.requests.put(id, request.moved_to(:given, tx.now))
+  db.requests.put(id, Request { ..request.moved_to(:given, tx.now), given_at: tx.now })
   if request.purpose is :save_seed(due) {
     Request { asker_id, giver_id, variety_id, .. } = request
     db.promises.insert(id, Promise {

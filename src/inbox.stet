@@ -3,6 +3,7 @@ import time
 import server/backend { Now, User }
 import ./access
 import ./account
+import ./call_offs { Stakes }
 import ./giving { Offer }
 import ./records { Entry }
 import ./rows { Request, Status }
@@ -27,6 +28,7 @@ pub data Gift {
   since: Moment,
   address: Text?,  // while it's unsent
   promise: Entry?,
+  stakes: Stakes?,  // while it can be called off
 }
 
 // The oldest comes first, after any that can't be given today have been moved to the end.
@@ -49,12 +51,13 @@ export query waiting(user: User, now: Now, db: State) -> List<Waiting> {
 // The most recent comes first.
 export query gifts(user: User, now: Now, db: State) -> List<Gift> {
   access.requests_to(db, user)
-    .filter(((_, request)) => request.status.counts_as_given())
+    .filter(((_, request)) => request.status.counts_as_given() or request.status is :called_off(_))
     .map(((id, request)) => gift(db, user, id, request, time.date(now)))
     .sorted_by(it => -it.since.ms())
 }
 
 fn gift(db: State, user: User, id: Str, request: Request, today: time.Date) -> Gift {
+  may_call_off = request.status is :given and call_offs.refusal(db, id) is none
   Gift {
     id,
     variety: varieties.summary(db, request.variety_id),
@@ -63,6 +66,7 @@ fn gift(db: State, user: User, id: Str, request: Request, today: time.Date) -> G
     since: request.since,
     address: access.address(db, user, id),
     promise: access.entry_for_gift(db, user, id, today),
+    stakes: if may_call_off { Stakes(db, id, request, today) } else { none },
   }
 }
 

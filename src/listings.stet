@@ -54,7 +54,7 @@ fn shown(db: State, user: User, id: Str, listing: Listing, now: Moment) -> Shown
     is_mine: access.listing_refusal(user, listing, :change) is none,
     is_asked_for: access.is_waiting_for(db, user, id),
     may_take_down,
-    holds_promise: may_take_down and promises.would_reopen(db, id, time.date(now)),
+    holds_promise: may_take_down and promises.would_reopen(db, id, listing.packets, time.date(now)),
   }
 }
 

@@ -44,10 +44,11 @@ fn write(db: State, site_url: Href, notice: Notice) -> Letter? {
   request = try db.requests.get(notice.request_id)
   due = open_due_date(db, notice.request_id)
   if notice.news is :asked and request.status is not :waiting { return none }
+  if notice.news is :given and request.status is :called_off(_) { return none }
   if notice.news is :corrected and request.status is not :given { return none }
-  if notice.news is :due_soon | :overdue | :reopened and due is none { return none }
+  if notice.news is :due_soon | :overdue | :reopened | :reopened_by_call_off and due is none { return none }
 
-  is_for_giver = notice.news is :asked | :corrected | :lost
+  is_for_giver = notice.news is :asked | :corrected | :lost | :called_off_by_asker
   (reader_id, other_id, screen) = if is_for_giver {
     (request.giver_id, request.asker_id, "packets")
   } else {
@@ -81,9 +82,10 @@ fn subject(news: News, variety: Str) -> Text {
     :declined | :lapsed => "About your request for {variety}"
     :due_soon => "Your {variety} seed is due soon"
     :overdue => "Your {variety} seed is overdue"
-    :reopened => "Your promise of {variety} seed is open again"
+    :reopened | :reopened_by_call_off => "Your promise of {variety} seed is open again"
     :corrected => "A new address for your {variety}"
     :lost => "The {variety} that you mailed hasn't arrived"
+    :called_off_by_asker | :called_off_by_giver => "The gift of {variety} has been called off"
   }
 }
 
@@ -99,5 +101,8 @@ fn sentence(news: News, other: Str) -> Text {
     :reopened => "A curator has taken down the seed that you listed."
     :corrected => "{other} has corrected their address. Sign in to see it before you mail the packet."
     :lost => "{other} says that it hasn't come. It still counts as given."
+    :called_off_by_asker => "{other} has called off the gift, so please don't mail it."
+    :called_off_by_giver => "{other} has called off the gift. You owe no seed for it, and are welcome to ask again."
+    :reopened_by_call_off => "Someone has called off a packet of your seed that you hadn't marked mailed, so it no longer counts."
   }
 }

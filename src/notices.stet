@@ -18,6 +18,9 @@ pub type News =
   | reopened
   | corrected
   | lost
+  | called_off_by_asker
+  | called_off_by_giver
+  | reopened_by_call_off
 
 // A promise has its request's id.
 pub data Notice { request_id: Text, news: News }
@@ -35,7 +38,8 @@ const days_of_warning = 14
 
 // The store calls this at the end of every change.
 pub fn add_notices(before: State, edit after: State, edit tx: Tx) {
-  for (id, status) in new_statuses(before, after) {
+  statuses = new_statuses(before, after)
+  for (id, status) in statuses {
     if news_of(status) is some(news) {
       Notices {}.add(edit tx, id, Notice { request_id: id, news })
     }
@@ -49,9 +53,11 @@ pub fn add_notices(before: State, edit after: State, edit tx: Tx) {
     Notices {}.add(edit tx, id, Notice { request_id: id, news: :corrected })
   }
 
-  // The page warns a grower who takes their own seed down.
+  // The page warns a grower who takes their own seed down, or calls off their own gift.
+  has_call_off = statuses.any(((_, status)) => status is :called_off(_))
+  reopening: News = if has_call_off { :reopened_by_call_off } else { :reopened }
   for id in reopened_by_others(before, after, tx.user_id) {
-    Notices {}.add(edit tx, id, Notice { request_id: id, news: :reopened })
+    Notices {}.add(edit tx, id, Notice { request_id: id, news: reopening })
   }
 }
 
@@ -99,6 +105,8 @@ table news_of(status: Status) -> News? {
   :given     => :given
   :mailed    => :mailed
   :lost      => :lost
+  :called_off(:by_asker) => :called_off_by_asker
+  :called_off(:by_giver) => :called_off_by_giver
   :arrived   => none
 }
 

@@ -124,12 +124,12 @@ fn spare_seed(db: State, promise: Promise, first: Harvest) -> Text? {
   })
 }
 
-// Whether a promise would be open again if this listing were taken down today.
-pub fn would_reopen(db: State, listing_id: Text, today: time.Date) -> Bool {
+// Whether a promise would be open again if this many of a listing's packets were taken back today.
+pub fn would_reopen(db: State, listing_id: Text, packets: Int, today: time.Date) -> Bool {
   db.promises.all_with_key(it => it.kept_with, listing_id).values().any(promise => {
     promise.outcome is :kept(harvest)
       and is_on_trial(harvest, today)
-      and records.packets_given_from(db.requests, listing_id) == 0
+      and listed_or_given(db, listing_id) == packets
       and spare_seed(db, promise, harvest) is none
   })
 }
@@ -151,8 +151,8 @@ fn resting_on(db: State, promise: Promise, first: Harvest, listing_id: Text) -> 
   Promise { ..promise, outcome: :kept(Harvest { on: first.on, listing_id, packets }) }
 }
 
-// Call this once these listings of the member's have been recounted or taken down. The promise
-// that's due first has the first pick of their later seed.
+// Call this once these listings of the member's have been recounted or taken down, or a gift from
+// one has been called off. The promise that's due first has the first pick of their later seed.
 pub fn revise(edit db: State, owner_id: Str, listing_ids: [Text], today: time.Date) {
   claim identical(db, State { ..old db, promises: db.promises })
   claim every id: Text {

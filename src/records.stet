@@ -5,7 +5,7 @@ import ../share/purposes { days_to_grow }
 import ./rows { Promise }
 import ./state { Promises, Requests, State }
 
-pub type Progress = overdue | growing | kept | kept_late | released
+pub type Progress = overdue | growing | kept | kept_late | released | called_off
 
 // A promise as it's shown in a record.
 pub data Entry {
@@ -37,6 +37,7 @@ pub fn entry(db: State, id: Str, promise: Promise, today: time.Date) -> Entry {
       :open => none
       :kept(harvest) => harvest.on
       :released(release) => release.on
+      :called_off(day) => day
     },
     packets_returned: if promise.outcome is :kept(harvest) { harvest.packets } else { 0 },
   }
@@ -47,6 +48,7 @@ fn progress(promise: Promise, today: time.Date) -> Progress {
     :open => if promise.is_overdue(today) { :overdue } else { :growing }
     :kept(harvest) => if harvest.on > promise.due { :kept_late } else { :kept }
     :released(_) => :released
+    :called_off(_) => :called_off
   }
 }
 

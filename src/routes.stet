@@ -5,6 +5,7 @@ import server/jobs
 import ./account
 import ./account_mail
 import ./asking
+import ./call_offs
 import ./delivery
 import ./giving
 import ./history
@@ -29,6 +30,7 @@ pub fn config() -> http.Config {
 pub fn add(edit router: backend.Router) {
   account.add_routes(edit router)
   asking.add_routes(edit router)
+  call_offs.add_routes(edit router)
   delivery.add_routes(edit router)
   giving.add_routes(edit router)
   history.add_routes(edit router)

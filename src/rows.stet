@@ -89,9 +89,11 @@ pub MovementIndexes is store.Indexes<(Text, Text), Movement> {
 pub type Address = Text
   where not it.is_blank() and it.char_count() <= 300, "Enter an address of up to 300 characters."
 
+pub type CallOff = by_asker | by_giver
+
 // A request has lapsed if its listing ran out or was taken down while it waited. A gift is unsent
 // for as long as its status is `given`.
-pub type Status = waiting | withdrawn | declined | lapsed | given | mailed | lost | arrived
+pub type Status = waiting | withdrawn | declined | lapsed | given | mailed | lost | arrived | called_off(CallOff)
 
 pub fn Status.counts_as_given(self) -> Bool { self is :given | :mailed | :lost | :arrived }
 
@@ -106,6 +108,7 @@ pub data Request {
   asked_at: Moment,
   status: Status,
   since: Moment,  // when it got that status
+  given_at: Moment? = none,  // An earlier release's gift has none.
   corrections: Size = 0,  // of its address, since the gift
 }
 
@@ -136,7 +139,7 @@ pub type Reason = Text
 
 pub data Harvest { on: time.Date, listing_id: Text, packets: Packets }
 pub data Release { on: time.Date, curator_id: Text, reason: Reason }
-pub type Outcome = open | kept(Harvest) | released(Release)
+pub type Outcome = open | kept(Harvest) | released(Release) | called_off(on: time.Date)
 
 // A promise to list new packets by `due`. It begins with a gift, and has the id of that request.
 pub data Promise {

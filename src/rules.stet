@@ -2,7 +2,7 @@
 // change with the one after it, and `State.rules` gives it a name and enforces it.
 import time
 import ./records
-import ./rows { Harvest, Listing, Promise, Request }
+import ./rows { CallOff, Harvest, Listing, Promise, Request }
 import ./state { State }
 import ./stock
 
@@ -85,7 +85,8 @@ fn keeps_terms(was: Request, now: Request) -> Bool {
       and now.corrections > was.corrections
   }
 
-  kept = Request { ..was, status: now.status, since: now.since }
+  given_at = if now.status is :given { now.given_at } else { was.given_at }
+  kept = Request { ..was, status: now.status, since: now.since, given_at }
   now == kept
     or (now.status is :waiting
       and now == Request { ..kept, purpose: now.purpose, message: now.message })
@@ -97,6 +98,8 @@ fn may_move(after: State, was: Request, now: Request, actor: Actor) -> Bool {
     (:waiting, :withdrawn) => actor.id == was.asker_id or actor.is_curator
     (:waiting, :declined | :given) | (:given, :mailed) => actor.id == was.giver_id
     (:given | :mailed | :lost, :arrived) | (:mailed, :lost) => actor.id == was.asker_id
+    (:given, :called_off(:by_asker)) => actor.id == was.asker_id
+    (:given, :called_off(_)) => actor.id == was.giver_id
     (:waiting, :lapsed) => not after.listings.has(was.listing_id)
     else => false
   }
@@ -153,7 +156,7 @@ pub fn scarce_gifts_go_to_savers(before: State, after: State, today: time.Date) 
 // Two gifts in one change could share a packet, so a change may make only one.
 pub fn gifts_come_from_owners(before: State, after: State, actor: Actor) -> Bool {
   gift_count = after.requests.total_change(before.requests, request => {
-    if request.status is :given | :mailed | :lost | :arrived { 1 } else { 0 }
+    if request.status is :given | :mailed | :lost | :arrived | :called_off(_) { 1 } else { 0 }
   })
 
   gift_count <= 1 and every_gift(before, after, (_, gift) => {
@@ -170,6 +173,68 @@ pub fn gifts_begin_promises(before: State, after: State, today: time.Date) -> Bo
     Request { asker_id, giver_id, variety_id, .. } = gift
     promise = Promise { grower_id: asker_id, giver_id, variety_id, made_on: today, due }
     due >= today and after.promises.get(id) == promise
+  })
+}
+
+// ## Call-offs
+
+// Whether `rule` is true of each gift that this change has called off.
+fn every_call_off(before: State, after: State, rule: fn(Text, Request, CallOff) -> Bool) -> Bool {
+  after.requests.all_changes(before.requests, (id, _, now) => {
+    gift = now else return true
+    :called_off(how) = gift.status else return true
+    rule(id, gift, how)
+  })
+}
+
+// The days count from `given_at`, so this also sees to it that a gift records its time.
+pub fn askers_wait_to_call_off(
+  before: State,
+  after: State,
+  time_now: Moment,
+  is_disabled: fn(Text) -> Bool,
+) -> Bool {
+  every_gift(before, after, (_, gift) => gift.given_at == time_now)
+    and every_call_off(before, after, (_, gift, how) => {
+      how is not :by_asker
+        or is_disabled(gift.giver_id)
+        or (gift.given_at is some(at)
+          and time.days_between(time.date(at), time.date(time_now)) >= 21)
+    })
+}
+
+pub fn call_offs_end_promises(before: State, after: State, today: time.Date) -> Bool {
+  every_call_off(before, after, (id, _, _) => match before.promises.get(id)?.outcome {
+    some(:kept(_)) => false
+    some(:open) => after.promises.get(id)?.outcome is some(:called_off(day)) and day == today
+    else => after.promises.get(id) == before.promises.get(id)
+  })
+}
+
+// The harm: someone owes seed for a packet that they'll never have, then or at any later time.
+pub fn called_off_gifts_owe_nothing(before: State, after: State) -> Bool {
+  after.requests.all_changes(before.requests, (id, _, _) => owes_nothing_new(before, after, id))
+    and after.promises.all_changes(
+      before.promises,
+      (id, _, _) => owes_nothing_new(before, after, id),
+    )
+}
+
+// A proof starts from any rows at all, so it's only shown that no change brings this about.
+fn owes_nothing_new(before: State, after: State, id: Text) -> Bool {
+  not owes_for_call_off(after, id) or owes_for_call_off(before, id)
+}
+
+// A kept promise counts, since it could be reopened.
+fn owes_for_call_off(db: State, id: Text) -> Bool {
+  db.requests.get(id)?.status is some(:called_off(_))
+    and db.promises.get(id)?.outcome is some(:open | :kept(_))
+}
+
+pub fn call_offs_are_taken_back(before: State, after: State, today: time.Date) -> Bool {
+  every_call_off(before, after, (_, gift, _) => {
+    count = listed_or_given(after, gift.listing_id)
+    not counts_more_than(after, gift.listing_id, gift.giver_id, count, today)
   })
 }
 
@@ -228,6 +293,8 @@ pub fn promises_stand(before: State, after: State, actor: Actor, today: time.Dat
         (:open, :released(release)) => actor.is_curator
           and actor.id != promise.grower_id
           and (release.curator_id, release.on) == (actor.id, today)
+        (:open, :called_off(_)) => before.requests.get(id)?.status == :given
+          and after.requests.get(id)?.status is some(:called_off(_))
         (:kept(first), :kept(harvest)) if harvest.listing_id == first.listing_id =>
           is_lowered_count(after, first, harvest, today)
         (:kept(first), :kept(harvest)) => is_removed_too_soon(before, after, first, today)
@@ -365,8 +432,9 @@ fn listed_or_given(db: State, listing_id: Text) -> Int {
     + records.packets_given_from(db.requests, listing_id)
 }
 
+// Whether a take-down or a call-off has just left the listing with no packet to count.
 fn is_removed_too_soon(before: State, after: State, harvest: Harvest, today: time.Date) -> Bool {
-  before.listings.has(harvest.listing_id)
+  listed_or_given(before, harvest.listing_id) > 0
     and not after.listings.has(harvest.listing_id)
     and is_too_soon_to_remove(after, harvest, today)
 }

@@ -4,6 +4,7 @@ import time
 import server/private_rows { Private }
 import server/saved_state
 import ./asking { promising }
+import ./call_offs
 import ./promises
 import ./roles { Role }
 import ./rows { Listing, Movement, Outcome, Release, Status, Variety }
@@ -52,7 +53,7 @@ fn promise_by(grower_id: Str, due: time.Date) -> Promise {
 // Makes a gift with none of the mutation's checks.
 fn force_gift(edit db: State, request_id: Str) {
   request = db.requests.get(request_id) else never
-  move(edit db, request_id, :given)
+  db.requests.put(request_id, Request { ..request, status: :given, given_at: now })
   stock.take_one(edit db, request.listing_id, now)
   if request.purpose is :save_seed(due) {
     db.promises.put(request_id, promise_by(request.asker_id, due))
@@ -183,7 +184,8 @@ test "a request is made by its asker, and answered once by its giver" {
 // The sample, with a gift from Ann to Flo that got this status some days ago.
 fn with_gift(status: Status, days_ago: Int) -> State {
   var db = sample()
-  db.requests.insert("gift", request_by("flo").moved_to(status, now - 24h * days_ago))
+  since = now - 24h * days_ago
+  db.requests.insert("gift", Request { ..request_by("flo"), status, since, given_at: since })
   db
 }
 
@@ -304,7 +306,7 @@ fn settle(edit db: State, promise_id: Str, outcome: Outcome) {
   _ = db.promises.update(promise_id, promise => { promise.outcome = outcome })
 }
 
-const stands = "a promise stands until its grower lists new seed or a curator releases it"
+const stands = "a promise stands until it's kept, released or called off"
 
 test "a promise can't be made up, put off or erased" {
   anyone = each("ann", "di", "cora")
@@ -578,6 +580,109 @@ test "for 90 days, a record goes down to the packets that are listed or given, a
     }
 
     credit(edit db, days_ago, credited)
+  })
+
+  expect broken == expected
+}
+
+// ## Call-offs
+
+test "only its two sides call off a gift, and only while it's unsent" {
+  (was, who) = (each(Status.given, :mailed, :lost, :arrived), each("flo", "ann", "bo", "cora"))
+  (side, how) = each(("flo", CallOff.by_asker), ("ann", :by_giver))
+  expect broken_from(with_gift(was, 21), who, db => move_gift(edit db, :called_off(how)))
+    == if was is :given and who == side { "" } else { in_order }
+}
+
+test "a call-off is final" {
+  before = with_gift(:called_off(:by_asker), 0)
+  status = each(Status.given, :mailed, :arrived, :lost, :called_off(:by_giver))
+  expect broken_from(before, each("flo", "ann"), db => move_gift(edit db, status)) == in_order
+}
+
+test "an asker calls off a gift only after 21 days, or while its giver is disabled" {
+  (days_ago, is_saved_earlier, disabled) = (each(0, 20, 21), each(false, true), each("ann", "flo"))
+  var before = with_gift(:given, days_ago)
+  if is_saved_earlier {
+    _ = before.requests.update("gift", gift => { gift.given_at = none })
+  }
+
+  var after = copy before
+  move_gift(edit after, :called_off(:by_asker))
+  has_waited = days_ago == 21 and not is_saved_earlier
+  is_fair = has_waited or disabled == "ann"
+  expect askers_wait_to_call_off(before, after, now, id => id == disabled) == is_fair
+  expect (broken_from(before, "flo", db => move_gift(edit db, :called_off(:by_asker))) == "")
+    == has_waited
+
+  // This calls the server's code, since no scene can save an earlier release's gift.
+  gift = before.requests.get("gift") else never
+  expect (call_offs.askers_refusal(before, "gift", gift, disabled == "ann", today) is none)
+    == is_fair
+  expect broken_from(before, "ann", db => move_gift(edit db, :called_off(:by_giver))) == ""
+}
+
+test "a gift can't be backdated" {
+  at_the_gift = broken_by("ann", db => {
+    force_gift(edit db, "cy")
+    _ = db.requests.update("cy", gift => { gift.given_at = now - 24h })
+  })
+
+  afterward = broken_from(with_gift(:given, 0), "flo", db => {
+    _ = db.requests.update("gift", gift => { gift.given_at = now - 24h })
+  })
+
+  expect at_the_gift.contains("only after 21 days") and afterward == in_order
+}
+
+test "a call-off ends an open promise and no other, and nothing else does" {
+  released = Outcome.released(Release { on: today, curator_id: "cora", reason: "Hail" })
+  (ended, not_ended) = (Outcome.called_off(today), "a call-off ends an open promise")
+  (was, outcome, is_called_off, expected) = each<(Outcome, Outcome, Bool, Str)>(
+    (:open, ended, true, ""),
+    (released, released, true, ""),
+    (:open, :open, true, not_ended),
+    (:open, :called_off(yesterday), true, not_ended),
+    (:kept(returned), :kept(returned), true, not_ended),
+    (each(released, :kept(returned)), ended, true, stands),
+    (:open, ended, false, stands),
+    (ended, :open, false, stands),
+  )
+
+  var before = with_gift(:given, 21)
+  before.promises.insert("gift", Promise { ..promise_by("flo", yesterday), outcome: was })
+  broken = broken_from(before, "flo", db => {
+    if is_called_off { move_gift(edit db, :called_off(:by_asker)) }
+    settle(edit db, "gift", outcome)
+  })
+
+  expect if expected == "" { broken == "" } else { broken.contains(expected) }
+}
+
+test "a called-off gift never leaves its asker overdue or barred" {
+  before = with_gift(each(Status.given, :called_off(:by_asker)), 21)
+  var after = copy before
+  move_gift(edit after, :called_off(:by_asker))
+  (outcome, is_clear) =
+    each<(Outcome, Bool)>((:open, false), (:kept(returned), false), (:called_off(today), true))
+  after.promises.insert("gift", Promise { ..promise_by("flo", yesterday), outcome })
+  expect called_off_gifts_owe_nothing(before, after) == is_clear
+}
+
+test "a record doesn't count a packet that's called off within 90 days" {
+  (days_ago, is_reopened, expected) = each(
+    (89, true, ""),
+    (89, false, "a record doesn't count a packet that's called off within 90 days"),
+    (90, false, ""),
+    (90, true, stands),
+  )
+
+  var before = kept_days_ago(days_ago)
+  force_gift(edit before, "for-dis")
+  record(edit before, "di", -1)
+  broken = broken_from(before, "di", db => {
+    move(edit db, "for-dis", :called_off(:by_giver))
+    if is_reopened { settle(edit db, "overdue", :open) }
   })
 
   expect broken == expected

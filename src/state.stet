@@ -189,7 +189,7 @@ pub State is saved_state.Stored {
     proved require kept_promised
 
     kept_outcomes = tx.keeps_rule(
-      "a promise stands until its grower lists new seed or a curator releases it",
+      "a promise stands until it's kept, released or called off",
       rules.promises_stand(before, after, actor, today),
     )
     proved require kept_outcomes
@@ -223,6 +223,30 @@ pub State is saved_state.Stored {
       rules.seed_takes_time_to_grow(before, after),
     )
     proved require kept_growing
+
+    kept_waiting = tx.keeps_rule(
+      "an asker calls off a gift only after 21 days, or while its giver is disabled",
+      rules.askers_wait_to_call_off(before, after, tx.now, id => tx.members.get(id)?.disabled == true),
+    )
+    proved require kept_waiting
+
+    kept_endings = tx.keeps_rule(
+      "a call-off ends an open promise, and isn't made while that's kept",
+      rules.call_offs_end_promises(before, after, today),
+    )
+    proved require kept_endings
+
+    kept_clear = tx.keeps_rule(
+      "a called-off gift never leaves its asker overdue or barred",
+      rules.called_off_gifts_owe_nothing(before, after),
+    )
+    proved require kept_clear
+
+    kept_credit = tx.keeps_rule(
+      "a record doesn't count a packet that's called off within 90 days",
+      rules.call_offs_are_taken_back(before, after, today),
+    )
+    proved require kept_credit
   }
 
   // These are about how rows agree, so a new release also tests them on the rows that it finds.

@@ -86,6 +86,8 @@ fn progress(gift: Gift) -> Text {
     :mailed => "Mailed to {asker} on {day}"
     :lost => "{asker} reported it lost on {day}"
     :arrived => "Reached {asker} on {day}"
+    :called_off(:by_asker) => "{asker} called it off on {day}"
+    :called_off(_) => "You called off {asker}'s packet on {day}"
     else => "Given to {asker} on {day}"
   }
 }

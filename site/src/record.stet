@@ -10,6 +10,7 @@ pub table progress_label(progress: Progress) -> Str {
   :kept      => "Kept"
   :kept_late => "Kept late"
   :released  => "Released"
+  :called_off => "Called off"
 }
 
 // Returns the open promises for this variety, in the order that they're due.
@@ -31,10 +32,10 @@ pub view ProgressBadge(progress: Progress) {
 pub fn dates(entry: Entry) -> Text {
   due = locale.date(entry.due)
   day = locale.date(entry.settled_on else return "Due {due}")
-  if entry.progress is :released {
-    "Due {due}, released {day}"
-  } else {
-    "Due {due}, listed {packets(entry.packets_returned)} on {day}"
+  match entry.progress {
+    :released => "Due {due}, released {day}"
+    :called_off => "Due {due}, called off {day}"
+    else => "Due {due}, listed {packets(entry.packets_returned)} on {day}"
   }
 }
 

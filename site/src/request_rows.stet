@@ -62,5 +62,7 @@ fn progress(request: MyRequest) -> Text {
     :mailed => "{giver} mailed it on {day}"
     :lost => "Reported lost on {day}"
     :arrived => "Arrived on {day}"
+    :called_off(:by_asker) => "You called it off on {day}"
+    :called_off(_) => "{giver} called it off on {day}"
   }
 }

@@ -1,0 +1,194 @@
+import calls { ExportCall }
+import server/scenarios { TestClient, checkpoint, wait }
+import ./account { joined, signed_in }
+import ./asking { ask_for, promising, request_of }
+import ./delivery { give_to }
+import ./giving { gift, mailing, owe }
+import ./inbox
+import ./listings { list_packets, take_back }
+import ./main { play, skip_to }
+import ./notices { mail_to }
+import ./people { id_of }
+import ./promises { list_harvest, progress_of }
+import ./records { Progress }
+import ./varieties { add_variety, summary_of }
+
+// The call by which a giver calls off a gift, from a screen that shows it as it is now.
+pub fn calling_off(giver: TestClient, id: Str) -> ExportCall<()> {
+  shown = copy (giver.send(Server.inbox.gifts()).first_where(it => it.id == id) else never)
+  Server.call_offs.by_giver(Seen.of(shown.stakes else Stakes { id, holds_promise: false }))
+}
+
+test "an asker calls off a gift that's 21 days unsent, and can be given another" with scenarios {
+  play(() => {
+    (bean, ann, bo, cy) = (add_variety("Bean", 5), joined("ann"), joined("bo"), joined("cy"))
+    (anns, cys) = (list_packets(ann, bean, 2), list_packets(cy, bean, 2))
+    first = give_to(bo, ann, anns)
+    second = ask_for(bo, cys, promising("2027-11-30"))
+    expect cy.send(gift(bo, second)) fails e and e.message.contains("already has an open promise")
+    skip_to("2027-03-21")
+    wait(14h)  // It's just after 23:00.
+    expect bo.send(Server.call_offs.by_asker(first)) fails e
+      and e.message == "You can call it off from 21 days after the gift."
+
+    wait(1h)
+    since = checkpoint()
+    bo.send(Server.call_offs.by_asker(first))
+    expect progress_of(bo, first) is :called_off and summary_of(bo, bean).packets_left == 3
+    expect mail_to("ann", since) == (1, "bo has called off the gift, so please don't mail it.")
+    expect not ann.post_call(Server.inbox.gifts()).contains("7 Elm Row")
+    for (who, call) in [
+      (copy ann, mailing(first)),
+      (copy bo, Server.delivery.mark_arrived(first)),
+    ] {
+      expect who.send(call) fails e and e.message == "That gift has been called off."
+    }
+
+    cy.send(gift(bo, second))
+    expect summary_of(bo, bean).packets_left == 2
+    skip_to("2027-12-01")
+    expect signed_in("bo")
+        .send(Server.promises.mine())
+        .map(it => (copy it.entry.id, it.entry.progress))
+      == [(second, :overdue), (first, :called_off)]
+  })
+}
+
+test "nobody calls off a gift that's mailed, has arrived or has a kept promise" with scenarios {
+  play(() => {
+    (bean, giver) = (add_variety("Bean", 5), joined("ann"))
+    anns = list_packets(giver, bean, 4)
+    [bos, cys, dis, eds] =
+      ["bo", "cy", "di", "ed"].map(name => give_to(joined(name), giver, anns)) else never
+    giver.send(mailing(eds))
+    skip_to("2027-03-05")
+    signed_in("bo").send(Server.delivery.mark_arrived(bos))
+    skip_to("2027-04-30")
+    _ = list_harvest(signed_in("cy"), bean, 1)
+    ann = signed_in("ann")
+    for (name, id, reason) in [
+      ("bo", bos, "That packet has already arrived."),
+      ("cy", cys, "Its promise has been kept, so the gift can't be called off."),
+      ("ed", eds, "That packet has already been mailed."),
+    ] {
+      expect ann.send(calling_off(ann, id)) fails e and e.message == reason
+      expect signed_in(name).send(Server.call_offs.by_asker(id)) fails e and e.message == reason
+    }
+
+    for other in [signed_in("admin"), signed_in("bo")] {
+      for call in [calling_off(ann, dis), Server.call_offs.by_asker(dis)] {
+        expect other.send(call) fails e and e.kind is :not_found
+      }
+    }
+
+    skip_to("2027-12-01")
+    di = signed_in("di")
+    expect di.send(Server.asking.standing()).has_overdue
+    di.send(Server.call_offs.by_asker(dis))
+    expect not di.send(Server.asking.standing()).has_overdue
+  })
+}
+
+test "a giver calls off at any time, and a released promise stays released" with scenarios {
+  play(() => {
+    (ann, bo, is_released) = (joined("ann"), joined("bo"), each(false, true))
+    id = owe(bo, ann, add_variety("Bean", 5), "2027-11-30")
+    if is_released {
+      signed_in("admin").send(Server.promises.release(id, "Illness"))
+    }
+
+    wait(1m)
+    since = checkpoint()
+    expect bo.send(calling_off(ann, id)) fails e and e.kind is :not_found
+    ann.send(calling_off(ann, id))
+    expect progress_of(bo, id) == if is_released { :released } else { :called_off }
+    wait(24h * 280)
+    expect mail_to("bo", since)
+      == (1, "ann has called off the gift. You owe no seed for it, and are welcome to ask again.")
+  })
+}
+
+test "an asker can call off sooner only while the giver is disabled" with scenarios {
+  play(() => {
+    (ann, bo, admin) = (joined("ann"), joined("bo"), signed_in("admin"))
+    id = owe(bo, ann, add_variety("Bean", 5), "2027-11-30")
+    skip_to("2027-03-02")
+    for is_disabled in [true, false] {
+      admin.send(Server.people.set_disabled(id_of(admin, "ann"), is_disabled))
+    }
+
+    expect bo.send(Server.call_offs.by_asker(id)) fails e and e.message.contains("from 21 days")
+    admin.send(Server.people.set_disabled(id_of(admin, "ann"), true))
+    bo.send(Server.call_offs.by_asker(id))
+    expect request_of(bo, id).status is :called_off(:by_asker)
+  })
+}
+
+// ## The giver's own promise
+
+// Bo keeps a promise that's due on September 30 by listing these packets on September 1, and gives
+// one to Cy. Returns the ids of the bean, his listing and that gift.
+pub fn shared_by_bo(packets: Int) -> (Text, Text, Text) {
+  (bean, ann) = (add_variety("Bean", 5), joined("ann"))
+  ann.send(mailing(owe(joined("bo"), ann, bean, "2027-09-30")))
+  skip_to("2027-09-01")
+  bo = signed_in("bo")
+  harvest = list_harvest(bo, bean, packets)
+  (bean, copy harvest, give_to(joined("cy"), bo, harvest))
+}
+
+// What Bo's promise shows: its progress, the day that it was kept, and its packets.
+pub fn bos_record() -> (Progress, Text?, Int) {
+  entry = copy signed_in("bo").send(Server.promises.mine())[0].entry
+  (entry.progress, entry.settled_on.map(day => "{day}"), entry.packets_returned)
+}
+
+test "for 90 days, a packet that's called off no longer counts toward its giver's promise"
+    with scenarios {
+  play(() => {
+    (packets, day, expected) = each<(Int, Str, (Progress, Text?, Int))>(
+      (1, "2027-10-05", (:overdue, none, 0)),
+      (3, "2027-10-05", (:kept, "2027-09-01", 2)),
+      (1, "2027-11-29", (:overdue, none, 0)),
+      (1, "2027-11-30", (:kept, "2027-09-01", 1)),
+    )
+
+    (_, _, id) = shared_by_bo(packets)
+    skip_to(day)
+    wait(1m)
+    since = checkpoint()
+    signed_in("cy").send(Server.call_offs.by_asker(id))
+    expect bos_record() == expected
+    expect mail_to("bo", since).0 == if expected.0 is :overdue { 2 } else { 1 }
+    expect since.outgoing_calls("MAIL bo@").any(
+      it => it.contains(
+        "Someone has called off a packet of your seed that you hadn't marked mailed, so it no longer counts. You promised to list new packets by 2027-09-30."
+      )
+    ) == (expected.0 is :overdue)
+  })
+}
+
+test "a call-off passes its giver's promise to their later seed" with scenarios {
+  play(() => {
+    (bean, _, id) = shared_by_bo(1)
+    skip_to("2027-10-05")
+    bo = signed_in("bo")
+    later = list_harvest(bo, bean, 4)
+    signed_in("cy").send(Server.call_offs.by_asker(id))
+    expect bos_record() == (:kept, "2027-09-01", 1)
+    take_back(bo, later)
+    expect bos_record() == (:overdue, none, 0)
+  })
+}
+
+test "a giver can't reopen their own promise from a screen that didn't warn them" with scenarios {
+  play(() => {
+    (_, harvest, id) = shared_by_bo(2)
+    bo = signed_in("bo")
+    unwarned = calling_off(bo, id)
+    take_back(bo, harvest)
+    expect bo.send(unwarned) fails e and e.code == "changed_elsewhere"
+    bo.send(calling_off(bo, id))
+    expect bos_record() == (:growing, none, 0)
+  })
+}
