@@ -5,9 +5,11 @@ import server/backend { Tx, User }
 import ./access
 import ./account
 import ./delivery { days_to_wait }
+import ./listings
 import ./promises
 import ./rows { CallOff, Promise, Request }
 import ./state { State }
+import ./stock
 
 // Returns why neither side can call off this unsent gift, or none if its giver can.
 pub fn refusal(db: State, id: Str) -> Text? {
@@ -56,24 +58,41 @@ export mutation by_asker(user: User, edit db: State, edit tx: Tx, id: Text) {
 // What a giver is told before they call off a gift. If it changes, they're asked to look again.
 pub data Stakes {
   key id: Text,
+  put_back_refusal: Text?,
   holds_promise: Bool,  // whether their own promise would be open again without this packet
 }
 
 pub fn Stakes.new(db: State, id: Str, gift: Request, today: time.Date) -> Stakes {
-  Stakes { id, holds_promise: promises.would_reopen(db, gift.listing_id, 1, today) }
+  Stakes {
+    id,
+    put_back_refusal: listings.put_back_refusal(db, gift.listing_id),
+    holds_promise: promises.would_reopen(db, gift.listing_id, 1, today),
+  }
 }
 
-export mutation by_giver(user: User, edit db: State, edit tx: Tx, seen: Seen<Stakes>) {
+export mutation by_giver(
+  user: User,
+  edit db: State,
+  edit tx: Tx,
+  seen: Seen<Stakes>,
+  puts_back: Bool,
+) {
   id = seen.value.id
   gift = access.unsent_gift(db, user, id, :giver)
   if refusal(db, id) is some(reason) { fail calls.invalid(reason) }
-  seen.check_unchanged(Stakes(db, id, gift, time.date(tx.now)))
-  call_off(edit db, id, gift, :by_giver, tx.now)
+  stakes = Stakes(db, id, gift, time.date(tx.now))
+  if puts_back and stakes.put_back_refusal is some(reason) {
+    fail calls.invalid("The packet can't go back. {reason}")
+  }
+
+  seen.check_unchanged(stakes)
+  call_off(edit db, id, gift, if puts_back { :put_back } else { :by_giver }, tx.now)
 }
 
 fn call_off(edit db: State, id: Text, gift: Request, how: CallOff, now: Moment) {
   today = time.date(now)
   db.requests.put(id, gift.moved_to(:called_off(how), now))
+  if how is :put_back { stock.put_back(edit db, gift.listing_id, gift.giver_id) }
 
   // The packet no longer counts as given, which matters if its listing kept a promise.
   promises.revise(edit db, gift.giver_id, [gift.listing_id], today)

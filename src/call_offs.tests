@@ -5,7 +5,8 @@ import ./asking { ask_for, promising, request_of }
 import ./delivery { give_to }
 import ./giving { gift, mailing, owe }
 import ./inbox
-import ./listings { list_packets, take_back }
+import ./history
+import ./listings { NewListing, count_of, list_packets, recount_to, take_back }
 import ./main { play, skip_to }
 import ./notices { mail_to }
 import ./people { id_of }
@@ -14,9 +15,12 @@ import ./records { Progress }
 import ./varieties { add_variety, summary_of }
 
 // The call by which a giver calls off a gift, from a screen that shows it as it is now.
-pub fn calling_off(giver: TestClient, id: Str) -> ExportCall<()> {
+pub fn calling_off(giver: TestClient, id: Str, puts_back: Bool = false) -> ExportCall<()> {
   shown = copy (giver.send(Server.inbox.gifts()).first_where(it => it.id == id) else never)
-  Server.call_offs.by_giver(Seen.of(shown.stakes else Stakes { id, holds_promise: false }))
+  Server.call_offs.by_giver(
+    Seen.of(shown.stakes else Stakes { id, put_back_refusal: none, holds_promise: false }),
+    puts_back,
+  )
 }
 
 test "an asker calls off a gift that's 21 days unsent, and can be given another" with scenarios {
@@ -124,6 +128,95 @@ test "an asker can call off sooner only while the giver is disabled" with scenar
   })
 }
 
+// ## Putting the packet back
+
+test "a listing that had run out returns as it was, once, and its requests stay closed"
+    with scenarios {
+  play(() => {
+    (bean, ann, bo, cy) = (add_variety("Bean", 5), joined("ann"), joined("bo"), joined("cy"))
+    new = NewListing { packets: 1, source: :home_saved, year: 2027, note: "Kept cool" }
+    _ = ann.send(Server.listings.add(bean, new))
+    [listed] = ann.send(Server.listings.mine()) else never
+    cys = ask_for(cy, listed.id, promising("2027-11-30"))
+    id = give_to(bo, ann, listed.id)
+    skip_to("2027-03-02")
+    has_it = each(true, false)
+    ann.send(calling_off(ann, id, puts_back: has_it))
+    expect ann.send(calling_off(ann, id, puts_back: true)) fails e
+      and e.message == "That gift has been called off."
+
+    movements = cy.send(Server.history.of_variety(bean)).movements
+    expect request_of(cy, cys).status is :lapsed and movements.all(it => it.owner_name == "ann")
+    if has_it {
+      expect ann.send(Server.listings.mine()) == [copy listed]
+      expect movements.map(it => (it.cause, it.total))
+        == [(:harvested, 1), (:given, 0), (:put_back, 1)]
+      _ = ask_for(cy, listed.id, promising("2027-11-30"))
+    } else {
+      expect movements.map(it => it.total) == [1, 0] and summary_of(cy, bean).packets_left == 0
+    }
+  })
+}
+
+test "a packet can't go back on a listing that was taken down or is full" with scenarios {
+  play(() => {
+    (bean, ann, bo) = (add_variety("Bean", 5), joined("ann"), joined("bo"))
+    anns = list_packets(ann, bean, 3)
+    id = give_to(bo, ann, anns)
+    (listed, reason, total) = each<(Int, Str?, Int)>(
+      (0, "Its listing was taken down.", 0),
+      (999, "Its listing is full, with 999 packets.", 999),
+      (998, none, 999),
+      (2, none, 3),
+    )
+
+    if listed == 0 {
+      signed_in("admin").send(Server.listings.take_down(anns, Seen.of(count_of(ann, anns))))
+    } else {
+      recount_to(ann, anns, listed)
+    }
+
+    if reason is some(why) {
+      expect ann.send(calling_off(ann, id, puts_back: true)) fails e
+        and e.message == "The packet can't go back. {why}"
+    }
+
+    ann.send(calling_off(ann, id, puts_back: reason is none))
+    expect summary_of(ann, bean).packets_left == total and progress_of(bo, id) is :called_off
+  })
+}
+
+test "a listing can't return past its owner's limit, or once it has returned and been taken down"
+    with scenarios {
+  play(() => {
+    (bean, ann) = (add_variety("Bean", 5), joined("ann"))
+    anns = list_packets(ann, bean, 2)
+    (bos, cys) = (give_to(joined("bo"), ann, anns), give_to(joined("cy"), ann, anns))
+    others = List.filled_by(10, _ => list_packets(ann, bean, 1))
+    expect ann.send(calling_off(ann, bos, puts_back: true)) fails e
+      and e.message.contains("You have 10 listings of this variety.")
+    take_back(ann, others[0])
+    ann.send(calling_off(ann, bos, puts_back: true))
+    take_back(ann, anns)
+    expect ann.send(calling_off(ann, cys, puts_back: true)) fails e
+      and e.message.contains("was taken down")
+  })
+}
+
+test "a listing that returns keeps no promise, and takes none over from later seed" with scenarios {
+  play(() => {
+    (bean, ann, grower) = (add_variety("Bean", 5), joined("ann"), joined("bo"))
+    id = give_to(joined("cy"), grower, list_harvest(grower, bean, 1))
+    promise = owe(grower, ann, bean, "2027-09-30")
+    skip_to("2027-09-01")
+    bo = signed_in("bo")
+    harvest: Text? = if each(false, true) { list_harvest(bo, bean, 2) } else { none }
+    bo.send(calling_off(bo, id, puts_back: true))
+    if harvest is some(later) { take_back(bo, later) }
+    expect progress_of(bo, promise) is :growing and summary_of(bo, bean).packets_left == 1
+  })
+}
+
 // ## The giver's own promise
 
 // Bo keeps a promise that's due on September 30 by listing these packets on September 1, and gives
@@ -165,6 +258,19 @@ test "for 90 days, a packet that's called off no longer counts toward its giver'
         "Someone has called off a packet of your seed that you hadn't marked mailed, so it no longer counts. You promised to list new packets by 2027-09-30."
       )
     ) == (expected.0 is :overdue)
+  })
+}
+
+test "a packet that's put back still counts toward its giver's promise, but isn't shared"
+    with scenarios {
+  play(() => {
+    (_, harvest, id) = shared_by_bo(1)
+    skip_to("2027-10-05")
+    bo = signed_in("bo")
+    bo.send(calling_off(bo, id, puts_back: true))
+    expect bos_record() == (:kept, "2027-09-01", 1)
+    take_back(bo, harvest)
+    expect bos_record() == (:overdue, none, 0)
   })
 }
 

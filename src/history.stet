@@ -43,7 +43,7 @@ export query of_variety(
   History { movements, has_earlier: latest.size > max_shown, until: now }
 }
 
-// Call this before a listing or a recount. A gift or a take-down is never held up.
+// Call this before a listing or a recount. Nothing else is ever held up.
 pub fn check_room(db: State, owner_id: Str, now: Moment) {
   entered = db.history.all_by(it => it.entered).under(owner_id)
   if entered.after((owner_id, now - 24h)).count() >= max_per_day {
@@ -56,6 +56,10 @@ pub fn check_room(db: State, owner_id: Str, now: Moment) {
 // The store calls this at the end of every change, so no mutation can leave a movement out.
 pub fn add_movements(before: State, edit after: State, edit tx: Tx) {
   has_gift = not after.requests.all_changes(before.requests, (_, _, now) => now?.status != :given)
+  has_call_off = not after.requests.all_changes(
+    before.requests,
+    (_, _, now) => now?.status is not some(:called_off(_)),
+  )
   var totals = Map<Text, Int>()
   for (was, now) in changed_listings(before, after) {
     listing = now else was else continue
@@ -64,7 +68,14 @@ pub fn add_movements(before: State, edit after: State, edit tx: Tx) {
     edit total =
       totals.get_or_insert(listing.variety_id, before.totals.get(listing.variety_id) else 0)
     total += change
-    cause: Cause = if has_gift { :given } else { cause_of(was, now, tx.user_id) }
+    cause: Cause = if has_gift {
+      :given
+    } else if has_call_off {
+      :put_back
+    } else {
+      cause_of(was, now, tx.user_id)
+    }
+
     movement = Movement { at: tx.now, owner_id: listing.owner_id, cause, change, total }
     after.history.insert((listing.variety_id, tx.new_id()), movement)
   }

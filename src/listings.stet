@@ -86,21 +86,35 @@ export mutation add(
     fail calls.invalid("That year hasn't come yet.", field: "year")
   }
 
-  check_room_to_list(db, user.id, variety_id)
+  if why_no_room(db, user.id, variety_id) is some(reason) { fail calls.invalid(reason) }
   history.check_room(db, user.id, tx.now)
   listing = Listing { owner_id: user.id, variety_id, packets, source, year, note }
   stock.add_listing(edit db, id, listing)
   promises.keep_with(edit db, id, listing, today)
 }
 
-fn check_room_to_list(db: State, owner_id: Text, variety_id: Text) {
+fn why_no_room(db: State, owner_id: Text, variety_id: Text) -> Text? {
   if db.listings.count_by(it => it.owner_and_variety, (owner_id, variety_id)) >= max_per_variety {
-    fail calls.invalid("You have {max_per_variety} listings of this variety. Take one down first.")
+    return "You have {max_per_variety} listings of this variety. Take one down first."
   }
 
   if db.listings.count_by(it => it.owner, owner_id) >= max_per_member {
-    fail calls.invalid("You have {max_per_member} listings. Take one down first.")
+    return "You have {max_per_member} listings. Take one down first."
   }
+
+  none
+}
+
+// Returns why a packet that was given from this listing can't go back on it, or none if it can.
+pub fn put_back_refusal(db: State, id: Str) -> Text? {
+  if db.listings.get(id) is some(listing) {
+    has_room = Packets.of(listing.packets + 1) is not none
+    return if has_room { none } else { "Its listing is full, with {listing.packets} packets." }
+  }
+
+  if not db.run_out.has(id) { return "Its listing was taken down." }
+  ended = db.ended_listings.get(id) else panic("a listing that has run out was shared")
+  why_no_room(db, ended.owner_id, ended.variety_id)
 }
 
 // The Edit keeps a form that was opened before a gift from putting that packet back.

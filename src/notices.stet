@@ -106,7 +106,7 @@ table news_of(status: Status) -> News? {
   :mailed    => :mailed
   :lost      => :lost
   :called_off(:by_asker) => :called_off_by_asker
-  :called_off(:by_giver) => :called_off_by_giver
+  :called_off(_) => :called_off_by_giver
   :arrived   => none
 }
 

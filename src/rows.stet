@@ -67,8 +67,9 @@ pub ListingIndexes is store.Indexes<Text, Listing> {
   }
 }
 
-// An owner takes their packets back, and a curator takes them down.
-pub type Cause = listed | harvested | recounted | given | taken_back | taken_down
+// An owner takes their packets back, and a curator takes them down. A packet is put back when its
+// gift is called off.
+pub type Cause = listed | harvested | recounted | given | taken_back | taken_down | put_back
 
 // A change to a variety's total, and the total that it left.
 pub data Movement { at: Moment, owner_id: Text, cause: Cause, change: Int, total: Int }
@@ -89,7 +90,8 @@ pub MovementIndexes is store.Indexes<(Text, Text), Movement> {
 pub type Address = Text
   where not it.is_blank() and it.char_count() <= 300, "Enter an address of up to 300 characters."
 
-pub type CallOff = by_asker | by_giver
+// A giver who still has the packet puts it back on its listing.
+pub type CallOff = by_asker | by_giver | put_back
 
 // A request has lapsed if its listing ran out or was taken down while it waited. A gift is unsent
 // for as long as its status is `given`.

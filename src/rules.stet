@@ -39,11 +39,18 @@ pub fn shared_listings_are_remembered(before: State, after: State) -> Bool {
       or after.ended_listings.get(id) == was
   })
     and after.ended_listings.all_changes(before.ended_listings, (id, _, now) => {
-      now is not none
-        and now == before.listings.get(id)
+      if now is none { return is_put_back_on(before, after, id) }
+      now == before.listings.get(id)
         and not after.listings.has(id)
         and records.packets_given_from(after.requests, id) > 0
     })
+}
+
+// A listing is marked as run out by the gift of its last packet, and only until it returns.
+pub fn only_gifts_run_listings_out(before: State, after: State) -> Bool {
+  after.run_out.all_changes(before.run_out, (id, _, now) => {
+    now is none or (is_given_from(before, after, id) and not after.listings.has(id))
+  })
 }
 
 // Everyone loads all of a variety's listings, and disabling a member removes all of theirs in one
@@ -231,6 +238,39 @@ fn owes_for_call_off(db: State, id: Text) -> Bool {
     and db.promises.get(id)?.outcome is some(:open | :kept(_))
 }
 
+// A call-off is final, so its packet goes back once at most.
+pub fn only_givers_put_packets_back(before: State, after: State) -> Bool {
+  every_call_off(before, after, (_, gift, how) => {
+    changes_no_other = after.listings.all_changes(
+      before.listings,
+      (id, _, _) => how is :put_back and id == gift.listing_id,
+    )
+    changes_no_other and (how is not :put_back or has_one_more(before, after, gift.listing_id))
+  })
+}
+
+fn has_one_more(before: State, after: State, id: Text) -> Bool {
+  listing = after.listings.get(id) else return false
+  if before.listings.get(id) is some(was) {
+    return listing.packets == was.packets + 1
+      and listing == Listing { ..was, packets: listing.packets }
+  }
+
+  before.run_out.has(id)
+    and not after.run_out.has(id)
+    and not after.ended_listings.has(id)
+    and before.ended_listings.get(id) is some(ended)
+    and listing == Listing { ..ended, packets: 1 }
+}
+
+fn is_put_back_on(before: State, after: State, listing_id: Text) -> Bool {
+  not every_call_off(
+    before,
+    after,
+    (_, gift, how) => how is not :put_back or gift.listing_id != listing_id,
+  )
+}
+
 pub fn call_offs_are_taken_back(before: State, after: State, today: time.Date) -> Bool {
   every_call_off(before, after, (_, gift, _) => {
     count = listed_or_given(after, gift.listing_id)
@@ -317,6 +357,7 @@ fn is_new_gift_for_seed(before: State, after: State, request_id: Str) -> Bool {
 
 fn is_new_seed(before: State, after: State, promise: Promise, harvest: Harvest) -> Bool {
   not before.listings.has(harvest.listing_id)
+    and not is_put_back_on(before, after, harvest.listing_id)
     and after.listings.get(harvest.listing_id) is some(listing)
     and is_promised_seed(listing, promise)
     and listing.packets == harvest.packets
@@ -482,13 +523,13 @@ pub fn movements_match_changes(before: State, after: State, time_now: Moment) ->
     and after.history.all_new_values(before.history, movement => movement.at, at => at == time_now)
 }
 
-// A movement is never erased. Gifts and take-downs aren't limited, since each uses up something
-// that is.
+// A movement is never erased. Gifts, call-offs and take-downs aren't limited, since each uses up
+// something that is.
 pub fn movements_are_within_limit(before: State, after: State, time_now: Moment) -> Bool {
   after.history.all_changes(before.history, (_, _, now) => {
     movement = now else return true
     entered = after.history.all_by(it => it.entered).under(movement.owner_id)
-    movement.cause is :given | :taken_back | :taken_down
+    movement.cause is :given | :put_back | :taken_back | :taken_down
       or entered.after((movement.owner_id, time_now - 24h)).count() <= 3_000
   })
 }

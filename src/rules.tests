@@ -592,6 +592,65 @@ test "only its two sides call off a gift, and only while it's unsent" {
   (side, how) = each(("flo", CallOff.by_asker), ("ann", :by_giver))
   expect broken_from(with_gift(was, 21), who, db => move_gift(edit db, :called_off(how)))
     == if was is :given and who == side { "" } else { in_order }
+  expect broken_from(with_gift(:given, 21), "flo", db => move_gift(edit db, :called_off(:put_back)))
+    == in_order
+}
+
+const one_packet =
+  "a call-off changes no listing, except that its giver may put that one packet back"
+
+test "a call-off changes no listing, except that its giver may put that one packet back" {
+  (how, added) = (each(CallOff.by_giver, :put_back), each(-1, 0, 1, 2))
+  broken = broken_from(with_gift(:given, 0), "ann", db => {
+    move_gift(edit db, :called_off(how))
+    stock.replace_listing(edit db, "anns", beans("ann", 3 + added))
+  })
+
+  expect broken == if added == (if how is :put_back { 1 } else { 0 }) { "" } else { one_packet }
+}
+
+// The sample, after Di gave Bo the only packet of the seed that kept her promise.
+fn run_out(days_ago: Int) -> State {
+  var db = kept_days_ago(days_ago)
+  force_gift(edit db, "for-dis")
+  record(edit db, "di", -1)
+  db
+}
+
+test "a listing returns only if it had run out, as it was, and isn't new seed" {
+  (slip, expected) = each(
+    ("", ""),
+    ("taken down", one_packet),
+    ("altered", one_packet),
+    ("still run out", one_packet),
+    ("new seed", stands),
+  )
+
+  var before = run_out(0)
+  if slip == "taken down" { before.run_out.remove("new") }
+  broken = broken_from(before, "di", db => {
+    move(edit db, "for-dis", :called_off(:put_back))
+    stock.put_back(edit db, "new", "di")
+    if slip == "altered" {
+      db.listings.put("new", Listing { ..seed, packets: 1, year: 2026 })
+    }
+
+    if slip == "still run out" { db.run_out.put("new", ()) }
+    if slip == "new seed" {
+      settle(edit db, "second", :kept(Harvest { ..returned, packets: 1 }))
+    }
+  })
+
+  expect broken == expected
+}
+
+test "a listing that was taken down never counts as having run out" {
+  broken = broken_from(with_gift(:given, 0), "ann", db => {
+    stock.remove_listing(edit db, "anns", now)
+    db.run_out.put("anns", ())
+  })
+
+  expect broken.contains("having run out")
 }
 
 test "a call-off is final" {
@@ -677,10 +736,7 @@ test "a record doesn't count a packet that's called off within 90 days" {
     (90, true, stands),
   )
 
-  var before = kept_days_ago(days_ago)
-  force_gift(edit before, "for-dis")
-  record(edit before, "di", -1)
-  broken = broken_from(before, "di", db => {
+  broken = broken_from(run_out(days_ago), "di", db => {
     move(edit db, "for-dis", :called_off(:by_giver))
     if is_reopened { settle(edit db, "overdue", :open) }
   })
@@ -770,7 +826,7 @@ test "a member lists or recounts up to 3,000 times in a day" {
   for i in 0..3_000 { before.history.insert(("pea", "{i}"), to_five) }
   (movement, is_allowed) = each(
     (Movement { ..to_five, cause: each(:listed, :harvested, :recounted) }, false),
-    (Movement { ..to_five, cause: each(:given, :taken_back, :taken_down) }, true),
+    (Movement { ..to_five, cause: each(:given, :put_back, :taken_back, :taken_down) }, true),
     (Movement { ..to_five, owner_id: each("amy", "bo") }, true),
     (Movement { ..to_five, at: now + 23h }, false),
     (Movement { ..to_five, at: now + 24h }, true),

@@ -29,6 +29,9 @@ pub type State {
   // over a promise.
   pub ended_listings: Listings = store.Table(),
 
+  // The ended listings whose last packet was given, which can return. The rest were taken down.
+  pub run_out: store.Table<Text, ()> = store.Table(),
+
   // The packets left across all members, by the id of each variety that has ever been listed.
   pub totals: store.Table<Text, Size> = store.Table(),
 
@@ -79,6 +82,7 @@ pub State is saved_state.Stored {
       varieties: _,
       listings: _,
       ended_listings: _,
+      run_out: _,
       totals: _,
       history: _,
       requests: _,
@@ -134,6 +138,12 @@ pub State is saved_state.Stored {
       rules.shared_listings_are_remembered(before, after),
     )
     proved require kept_ended
+
+    kept_run_out = tx.keeps_rule(
+      "a listing that was taken down never counts as having run out",
+      rules.only_gifts_run_listings_out(before, after),
+    )
+    proved require kept_run_out
 
     kept_room = tx.keeps_rule(
       "a member has up to 2,000 listings, and up to 10 of one variety",
@@ -247,6 +257,12 @@ pub State is saved_state.Stored {
       rules.call_offs_are_taken_back(before, after, today),
     )
     proved require kept_credit
+
+    kept_put_back = tx.keeps_rule(
+      "a call-off changes no listing, except that its giver may put that one packet back",
+      rules.only_givers_put_packets_back(before, after),
+    )
+    proved require kept_put_back
   }
 
   // These are about how rows agree, so a new release also tests them on the rows that it finds.

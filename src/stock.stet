@@ -41,6 +41,20 @@ pub fn take_one(edit db: State, id: Str, now: Moment) {
     replace_listing(edit db, id, Listing { ..saved, packets })
   } else {
     remove_listing(edit db, id, now)
+    db.run_out.put(id, ())
+  }
+}
+
+// A listing that had run out returns under its own id, so it's never taken for later seed.
+pub fn put_back(edit db: State, id: Str, owner_id: Str) {
+  saved = db.listings.get(id) else db.ended_listings.get(id) else panic("it wasn't taken down")
+  if saved.owner_id != owner_id { panic("a gift comes from its giver's own listing") }
+  if db.listings.has(id) {
+    replace_listing(edit db, id, Listing { ..saved, packets: saved.packets + 1 })
+  } else {
+    db.ended_listings.remove(id)
+    db.run_out.remove(id)
+    add_listing(edit db, id, Listing { ..saved, packets: 1 })
   }
 }
 

@@ -101,5 +101,6 @@ fn describe(movement: ShownMovement) -> Text {
     :recounted | :taken_back => "{owner} took back {amount}"
     :taken_down => "A curator took down {amount} of {owner}'s"
     :given => "{owner} gave a packet"
+    :put_back => "{owner} called off a gift, and put the packet back"
   }
 }
