@@ -56,6 +56,12 @@ pub fn requests_to(db: State, user: User) -> List<(Text, Request)> {
   db.requests.all_with_key(it => it.giver, user.id).to_list()
 }
 
+// The id of each unsent gift to or from the user, and that of the member on its other side.
+pub fn unsent_with(db: State, user: User) -> List<(Text, Text)> {
+  gifts = db.requests.all_with_key(it => it.unsent_of, user.id).to_list()
+  gifts.map(((id, gift)) => (id, if gift.asker_id == user.id { gift.giver_id } else { gift.asker_id }))
+}
+
 pub fn is_waiting_for(db: State, user: User, listing_id: Str) -> Bool {
   waiting = db.requests.all_with_key(it => it.waiting_for, listing_id).values()
   waiting.any(asked => asked.asker_id == user.id)

@@ -6,6 +6,7 @@ import server/private_rows { Private }
 import ../share/purposes { Purpose }
 import ./access
 import ./account
+import ./call_offs
 import ./delivery
 import ./records
 import ./rows { Address, Note, Request, Status }
@@ -15,6 +16,13 @@ import ./varieties { Summary }
 // What the asker fills in.
 pub data Terms { purpose: Purpose, message: Note = "", address: Address }
 
+// What the asker of an unsent gift is told.
+pub data Unsent {
+  corrections_left: Int,
+  is_kept: Bool,              // whether its promise is, so that nobody can call it off
+  call_off_from: time.Date?,  // or sooner, if its giver is disabled
+}
+
 pub data MyRequest {
   key id: Text,
   listing_id: Text,
@@ -23,7 +31,7 @@ pub data MyRequest {
   terms: Terms,
   status: Status,
   since: Moment,
-  corrections_left: Int,
+  unsent: Unsent?,
   lost_from: time.Date?,  // while it's in the mail
 }
 
@@ -33,6 +41,14 @@ const max_per_day = 20
 fn terms_of(db: State, user: User, id: Str, request: Request) -> Terms {
   address = access.address(db, user, id) else panic("a request is saved with its address")
   Terms { purpose: request.purpose, message: request.message, address }
+}
+
+fn unsent(db: State, id: Str, gift: Request) -> Unsent {
+  Unsent {
+    corrections_left: delivery.corrections_left(gift),
+    is_kept: call_offs.refusal(db, id) is not none,
+    call_off_from: call_offs.askers_first_day(gift),
+  }
 }
 
 // The newest comes first.
@@ -45,7 +61,7 @@ export query mine(user: User, db: State) -> List<MyRequest> {
     terms: terms_of(db, user, id, request),
     status: request.status,
     since: request.since,
-    corrections_left: delivery.corrections_left(request),
+    unsent: if request.status is :given { unsent(db, id, request) } else { none },
     lost_from: delivery.lost_from(request),
   })
 }

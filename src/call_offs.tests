@@ -1,4 +1,5 @@
 import calls { ExportCall }
+import test_tabs { css }
 import server/scenarios { TestClient, checkpoint, wait }
 import ./account { joined, signed_in }
 import ./asking { ask_for, promising, request_of }
@@ -58,7 +59,8 @@ test "an asker calls off a gift that's 21 days unsent, and can be given another"
   })
 }
 
-test "nobody calls off a gift that's mailed, has arrived or has a kept promise" with scenarios {
+test "nobody calls off a gift that's mailed, has arrived or has a kept promise"
+    with scenarios, test_tabs {
   play(() => {
     (bean, giver) = (add_variety("Bean", 5), joined("ann"))
     anns = list_packets(giver, bean, 4)
@@ -79,6 +81,9 @@ test "nobody calls off a gift that's mailed, has arrived or has a kept promise" 
       expect signed_in(name).send(Server.call_offs.by_asker(id)) fails e and e.message == reason
     }
 
+    expect not signed_in("cy").open_tab("/garden").is_visible("Call off your Bean")
+    tab = ann.open_tab("/packets")
+    expect tab.is_visible("Call off Bean for di") and not tab.is_visible("Call off Bean for cy")
     for other in [signed_in("admin"), signed_in("bo")] {
       for call in [calling_off(ann, dis), Server.call_offs.by_asker(dis)] {
         expect other.send(call) fails e and e.kind is :not_found
@@ -296,5 +301,91 @@ test "a giver can't reopen their own promise from a screen that didn't warn them
     expect bo.send(unwarned) fails e and e.code == "changed_elsewhere"
     bo.send(calling_off(bo, id))
     expect bos_record() == (:growing, none, 0)
+  })
+}
+
+// ## Through the page
+
+test "an asker is told when they can call off, and both sides see that they have"
+    with scenarios, test_tabs {
+  play(() => {
+    (ann, bo) = (joined("ann"), joined("bo"))
+    _ = owe(bo, ann, add_variety("Bean", 5), "2027-11-30")
+    skip_to("2027-03-21")
+    tab = bo.open_tab("/garden")
+    expect tab.is_visible("If it isn't mailed, you can call it off from Mar 22, 2027.")
+    expect not tab.is_visible("Call off your Bean")
+    expect ann.open_tab("/packets").is_visible("Unsent since Mar 1, 2027")
+
+    skip_to("2027-03-22")
+    tab.reload()
+    tab.click("Call off your Bean")
+    tab.click("Call it off")
+    expect tab.texts(css("#earlier .progress")) == ["You called it off on Mar 22, 2027"]
+    expect tab.texts(css("#promises li .badge")) == ["Called off"]
+    expect tab.texts(css("#promises .dates")) == ["Due Nov 30, 2027, called off Mar 22, 2027"]
+    expect tab.texts(css(".tally .badge")) == ["0 kept", "0 overdue"]
+    anns = ann.open_tab("/packets")
+    expect anns.is_visible("bo called it off on Mar 22, 2027") and anns.count(css("#to-mail")) == 0
+  })
+}
+
+test "each side of an unsent gift is told if the other is disabled" with scenarios, test_tabs {
+  play(() => {
+    (ann, bo, cy, admin) = (joined("ann"), joined("bo"), joined("cy"), signed_in("admin"))
+    (bean, pea) = (add_variety("Bean", 5), add_variety("Pea", 5))
+    _ = (owe(bo, ann, bean, "2027-11-30"), owe(ann, cy, pea, "2027-11-30"))
+    skip_to("2027-03-02")
+    (bos, cys) = (bo.open_tab("/garden"), cy.open_tab("/packets"))
+    expect bos.count(css(".alert")) + cys.count(css(".alert")) == 0
+    admin.send(Server.people.set_disabled(id_of(admin, "ann"), true))
+    wait(10s)
+    expect bos.texts(css("#requests .alert")) == ["ann's account is disabled."]
+    expect cys.texts(css("#to-mail .alert")) == ["ann's account is disabled."]
+    bos.click("Call off your Bean")
+    bos.click("Call it off")
+    expect bos.is_visible("You called it off on Mar 2, 2027") and bos.count(css(".alert")) == 0
+  })
+}
+
+test "a giver has to say whether they still have the packet, and is warned of their own promise"
+    with scenarios, test_tabs {
+  play(() => {
+    (packets, answer, left) = each(
+      (1, "Yes, put it back on its listing", 1),
+      (1, "No, I no longer have it", 0),
+      (3, "No, I no longer have it", 2),
+    )
+
+    (bean, _, id) = shared_by_bo(packets)
+    (tab, cy) = (signed_in("bo").open_tab("/packets"), signed_in("cy"))
+    tab.click("Call off Bean for cy")
+    expect tab.has_text(css("dialog"), "that promise will be open again") == (packets == 1)
+    tab.click("Call it off")
+    expect request_of(cy, id).status is :given
+    tab.click(answer)
+    tab.click("Call it off")
+    expect tab.is_visible("You called off cy's packet on Sep 1, 2027")
+    expect bos_record().2 == left and summary_of(cy, bean).packets_left == left
+    expect cy.open_tab("/garden").is_visible("bo called it off on Sep 1, 2027")
+    tab.visit("/varieties/{bean}")
+    expect tab.is_visible("bo called off a gift, and put the packet back") == (left == 1)
+  })
+}
+
+test "a giver whose packet can't go back is told why, and calls off without it"
+    with scenarios, test_tabs {
+  play(() => {
+    (ann, bo) = (joined("ann"), joined("bo"))
+    anns = list_packets(ann, add_variety("Bean", 5), 3)
+    id = give_to(bo, ann, anns)
+    take_back(ann, anns)
+    tab = ann.open_tab("/packets")
+    tab.click("Call off Bean for bo")
+    expect tab.is_visible("The packet can't go back. Its listing was taken down.")
+    expect not tab.is_visible("Yes, put it back on its listing")
+    tab.click("Call off without it")
+    tab.click("Call it off")
+    expect request_of(bo, id).status is :called_off(:by_giver)
   })
 }

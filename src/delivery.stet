@@ -4,20 +4,27 @@ import time
 import server/backend { Tx, User }
 import server/private_rows { Private }
 import ./access
+import ./account
 import ./rows { Address, Request }
-import ./state { State }
+import ./state { State, database }
 
 // How long an asker waits for a packet to be mailed, and then for it to come.
 pub const days_to_wait = 21
+
+// Returns the ids of the user's unsent gifts whose other side is disabled. A query that reads the
+// accounts can't take `db`, and the page polls it, so this is kept apart from the lists of gifts.
+export query with_disabled(user: User) -> List<Text> {
+  everyone = database.members()
+  gifts = access.unsent_with(database.state(), user)
+  gifts.filter(((_, other_id)) => account.is_disabled(everyone, other_id)).map(((id, _)) => id)
+}
 
 // Each correction is emailed to the giver.
 const max_corrections = 3
 
 pub data Destination { address: Address }
 
-pub fn corrections_left(gift: Request) -> Int {
-  if gift.status is :given { max_corrections - gift.corrections } else { 0 }
-}
+pub fn corrections_left(gift: Request) -> Int { max_corrections - gift.corrections }
 
 export mutation correct_address(
   user: User,

@@ -121,6 +121,7 @@ pub fn Request.moved_to(self, status: Status, now: Moment) -> Request {
 pub data RequestIndexes {
   asker: store.Index<Text>,
   giver: store.Index<Text>,
+  unsent_of: store.Index<Text>,  // by each of its two sides
   waiting_for: store.Index<Text>,  // by listing
   given_from: store.Index<Text>,   // by listing
 }
@@ -129,6 +130,11 @@ pub RequestIndexes is store.Indexes<Text, Request> {
   fn add_keys(edit self, _id: Text, request: Request) {
     @asker.add(request.asker_id)
     @giver.add(request.giver_id)
+    if request.status is :given {
+      @unsent_of.add(request.asker_id)
+      @unsent_of.add(request.giver_id)
+    }
+
     if request.status is :waiting { @waiting_for.add(request.listing_id) }
     if request.status.counts_as_given() { @given_from.add(request.listing_id) }
   }

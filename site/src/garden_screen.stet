@@ -1,5 +1,6 @@
 // What a member has asked for, and what they have promised in return.
 import ../../src/asking
+import ../../src/delivery
 import ../../src/promises
 import ./layout { Empty, Shell }
 import ./promise_rows { PromiseRow }
@@ -9,6 +10,7 @@ import ./request_rows { RequestRow }
 view GardenScreen() at "/garden" in Shell {
   live requests = await Server.asking.mine()
   live standing = await Server.asking.standing()
+  live with_disabled = await Server.delivery.with_disabled()
   live promised = await Server.promises.mine()
   live current = @requests.filter(request => request.status is :waiting | :given | :mailed)
   live earlier = @requests.filter(request => request.status is not (:waiting | :given | :mailed))
@@ -45,7 +47,7 @@ view GardenScreen() at "/garden" in Shell {
       </Empty>
     }
     <ul class="list">
-      for request in @current { <RequestRow request={request} standing={@standing}/> }
+      for request in @current { <RequestRow request={request} standing={@standing} is_giver_disabled={@with_disabled.has(request.id)}/> }
     </ul>
   </section>
   if not @earlier.is_empty() {

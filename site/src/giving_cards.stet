@@ -6,6 +6,7 @@ import widgets/dialog
 import widgets/toasts
 import ../../src/giving { Envelope }
 import ../../src/inbox { Gift, Waiting }
+import ./call_off_dialog { CallOffButton }
 import ./crop_art { CropArt }
 import ./record { Record }
 import ./supply { SupplyBadge }
@@ -84,7 +85,7 @@ pub view RequestCard(request: Waiting) {
   </li>
 }
 
-pub view MailingCard(gift: Gift) {
+pub view MailingCard(gift: Gift, is_asker_disabled: Bool) {
   live decision = calls.deciding_on(Envelope { id: gift.id, address: gift.address })
 
   fn mark_mailed() {
@@ -97,12 +98,23 @@ pub view MailingCard(gift: Gift) {
   <li class="card stack envelope">
     <CropArt crop={gift.variety.crop} class="thumb stamp"/>
     <h3 class="title">"{gift.variety.name} for {gift.asker_name}"</h3>
+    <small class="muted">"Unsent since {locale.moment_date(gift.since)}"</small>
     <address class="note">{gift.address else ""}</address>
-    <button
-      aria-label="Mark {gift.variety.name} for {gift.asker_name} as mailed"
-      on.click={await mark_mailed()}
-    >
-      <Icon name={icons.send}/>"Mark as mailed"
-    </button>
+    if is_asker_disabled {
+      <p class="alert warning">"{gift.asker_name}'s account is disabled."</p>
+    }
+    <div class="row">
+      <button
+        aria-label="Mark {gift.variety.name} for {gift.asker_name} as mailed"
+        on.click={await mark_mailed()}
+      >
+        <Icon name={icons.send}/>"Mark as mailed"
+      </button>
+      if gift.stakes is some(stakes) {
+        <CallOffButton gift={gift} stakes={stakes}/>
+      } else {
+        <small class="muted">"Its promise is kept, so it can't be called off."</small>
+      }
+    </div>
   </li>
 }

@@ -1,5 +1,6 @@
 // A giver's screen: the requests for their packets, what they have listed, and what they've given.
 import locale
+import ../../src/delivery
 import ../../src/inbox { Gift }
 import ../../src/listings { ShownListing }
 import ./crop_art { CropArt }
@@ -12,6 +13,7 @@ import ./variety_picker { VarietyPicker }
 view PacketsScreen() at "/packets" in Shell {
   live waiting = await Server.inbox.waiting()
   live gifts = await Server.inbox.gifts()
+  live with_disabled = await Server.delivery.with_disabled()
   live listed = await Server.listings.mine()
   live to_mail = @gifts.filter(gift => gift.status is :given)
   live earlier = @gifts.filter(gift => gift.status is not :given)
@@ -25,7 +27,7 @@ view PacketsScreen() at "/packets" in Shell {
     <section id="to-mail">
       <h2>"To mail"</h2>
       <ul class="cards tiles">
-        for gift in @to_mail { <MailingCard gift={gift}/> }
+        for gift in @to_mail { <MailingCard gift={gift} is_asker_disabled={@with_disabled.has(gift.id)}/> }
       </ul>
     </section>
   }

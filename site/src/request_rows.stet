@@ -2,11 +2,11 @@
 import locale
 import ../../src/asking { MyRequest, Standing }
 import ./crop_art { CropArt }
-import ./gift_parts { ArrivalButtons, CorrectionButton, GiftHints }
+import ./gift_parts { ArrivalButtons, GiftHints, UnsentButtons }
 import ./request_forms { ChangeRequestDialog, ObstacleWarning }
 import ./wording
 
-pub view RequestRow(request: MyRequest, standing: Standing) {
+pub view RequestRow(request: MyRequest, standing: Standing, is_giver_disabled: Bool = false) {
   live name = request.variety.name
   var is_changing = false
 
@@ -23,7 +23,7 @@ pub view RequestRow(request: MyRequest, standing: Standing) {
           standing={standing}
         />
       }
-      <GiftHints gift={request} today={standing.today}/>
+      <GiftHints gift={request} is_giver_disabled={is_giver_disabled} today={standing.today}/>
     </div>
     if request.status is :waiting {
       <button
@@ -44,7 +44,7 @@ pub view RequestRow(request: MyRequest, standing: Standing) {
     if request.status is :given | :mailed | :lost {
       <ArrivalButtons gift={request} today={standing.today}/>
     }
-    if request.corrections_left > 0 { <CorrectionButton gift={request}/> }
+    if request.unsent is some(unsent) { <UnsentButtons gift={request} unsent={unsent} is_giver_disabled={is_giver_disabled} today={standing.today}/> }
     if @is_changing {
       <ChangeRequestDialog request={request} standing={standing} on.close={@is_changing = false}/>
     }
