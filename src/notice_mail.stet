@@ -45,10 +45,10 @@ fn write(db: State, site_url: Href, notice: Notice) -> Letter? {
   due = open_due_date(db, notice.request_id)
   if notice.news is :asked and request.status is not :waiting { return none }
   if notice.news is :given and request.status is :called_off(_) { return none }
-  if notice.news is :corrected and request.status is not :given { return none }
+  if notice.news is :corrected | :unsent | :may_call_off and request.status is not :given { return none }
   if notice.news is :due_soon | :overdue | :reopened | :reopened_by_call_off and due is none { return none }
 
-  is_for_giver = notice.news is :asked | :corrected | :lost | :called_off_by_asker
+  is_for_giver = notice.news is :asked | :corrected | :unsent | :lost | :called_off_by_asker
   (reader_id, other_id, screen) = if is_for_giver {
     (request.giver_id, request.asker_id, "packets")
   } else {
@@ -84,6 +84,8 @@ fn subject(news: News, variety: Str) -> Text {
     :overdue => "Your {variety} seed is overdue"
     :reopened | :reopened_by_call_off => "Your promise of {variety} seed is open again"
     :corrected => "A new address for your {variety}"
+    :unsent => "Have you mailed your {variety}?"
+    :may_call_off => "Your {variety} hasn't been mailed"
     :lost => "The {variety} that you mailed hasn't arrived"
     :called_off_by_asker | :called_off_by_giver => "The gift of {variety} has been called off"
   }
@@ -100,6 +102,8 @@ fn sentence(news: News, other: Str) -> Text {
     :overdue => "You can't be given scarce packets until you list the seed. If the crop failed, ask a curator to release you."
     :reopened => "A curator has taken down the seed that you listed."
     :corrected => "{other} has corrected their address. Sign in to see it before you mail the packet."
+    :unsent => "{other} is still waiting for it. Please mark it mailed once it's sent, or call off the gift."
+    :may_call_off => "{other} hasn't marked it mailed. If it has come, mark it arrived. If not, you may call off the gift, and will owe no seed for it."
     :lost => "{other} says that it hasn't come. It still counts as given."
     :called_off_by_asker => "{other} has called off the gift, so please don't mail it."
     :called_off_by_giver => "{other} has called off the gift. You owe no seed for it, and are welcome to ask again."

@@ -4,6 +4,7 @@ import json { Json }
 import time
 import server/jobs
 import server/saved_state { Tx }
+import ./call_offs
 import ./rows { Promise, Status }
 import ./state { State }
 
@@ -17,6 +18,8 @@ pub type News =
   | overdue
   | reopened
   | corrected
+  | unsent
+  | may_call_off
   | lost
   | called_off_by_asker
   | called_off_by_giver
@@ -35,6 +38,7 @@ pub Notices is jobs.Queue {
 }
 
 const days_of_warning = 14
+const days_to_mail = 7
 
 // The store calls this at the end of every change.
 pub fn add_notices(before: State, edit after: State, edit tx: Tx) {
@@ -42,6 +46,10 @@ pub fn add_notices(before: State, edit after: State, edit tx: Tx) {
   for (id, status) in statuses {
     if news_of(status) is some(news) {
       Notices {}.add(edit tx, id, Notice { request_id: id, news })
+    }
+
+    if status is :given {
+      after.mailing_reminders.put(id, time.date(tx.now).start_of_day() + 24h * days_to_mail)
     }
 
     if status is :given and after.promises.get(id) is some(promise) {
@@ -98,16 +106,16 @@ fn new_statuses(before: State, after: State) -> List<(Text, Status)> {
 }
 
 table news_of(status: Status) -> News? {
-  :waiting   => :asked
-  :withdrawn => none
-  :declined  => :declined
-  :lapsed    => :lapsed
-  :given     => :given
-  :mailed    => :mailed
-  :lost      => :lost
+  :waiting               => :asked
+  :withdrawn             => none
+  :declined              => :declined
+  :lapsed                => :lapsed
+  :given                 => :given
+  :mailed                => :mailed
+  :lost                  => :lost
   :called_off(:by_asker) => :called_off_by_asker
-  :called_off(_) => :called_off_by_giver
-  :arrived   => none
+  :called_off(_)         => :called_off_by_giver
+  :arrived               => none
 }
 
 // A grower is reminded two weeks before their date, and again once it has passed.
@@ -131,5 +139,22 @@ pub fn remind(edit db: State, edit tx: Tx, id: Str) {
     db.reminders.remove(id)
   } else {
     db.reminders.put(id, next_reminder(promise, tx.now))
+  }
+}
+
+// The step that reminds the giver of an unsent gift, and later tells its asker that they may call
+// it off. If the server was down for both, each still gets their email.
+pub fn remind_to_mail(edit db: State, edit tx: Tx, id: Str) {
+  due = db.mailing_reminders.get(id) else panic("a row that's due is there")
+  db.mailing_reminders.remove(id)
+  gift = db.requests.get(id) else panic("a request is never erased")
+  if gift.status is not :given { return }
+  first_day =
+    call_offs.askers_first_day(gift) else panic("an earlier release's gift has no reminder")
+  if due < first_day.start_of_day() {
+    Notices {}.add(edit tx, id, Notice { request_id: id, news: :unsent })
+    db.mailing_reminders.put(id, first_day.start_of_day())
+  } else if call_offs.refusal(db, id) is none {
+    Notices {}.add(edit tx, id, Notice { request_id: id, news: :may_call_off })
   }
 }

@@ -3,10 +3,12 @@ import test_tabs
 import time
 import server/scenarios { Checkpoint, anonymous, checkpoint, kill, last_as_reply, start, wait }
 import ./account { joined, mailed_code, signed_in }
+import ./call_offs { calling_off }
+import ./delivery
 import ./asking { ask_for, promising }
 import ./giving { gift, mailing, owe, seen_offer }
 import ./listings { Count, list_packets, take_back }
-import ./main { play }
+import ./main { play, skip_to }
 import ./promises { list_harvest, progress_of }
 import ./varieties { add_variety }
 
@@ -98,6 +100,58 @@ test "a grower is reminded before and after their date, unless they've kept the 
     expect mail_to("bo", since).1.starts_with("You can't be given scarce packets")
     wait(24h * 7)
     expect mail_to("bo", since).0 == 2 and mail_to("cy", since).0 == 0
+  })
+}
+
+const time_to_mail =
+  "bo is still waiting for it. Please mark it mailed once it's sent, or call off the gift."
+
+test "an unsent gift's giver is reminded at 7 days, and its asker is told at 21" with scenarios {
+  play(() => {
+    _ = owe(joined("bo"), joined("ann"), add_variety("Bean", 5), "2027-11-30")
+    wait(24h * 6 + 14h)  // It's just after 23:00 on March 7.
+    since = checkpoint()
+    expect mail_to("ann", since).0 == 0
+    wait(1h)
+    expect mail_to("ann", since) == (1, time_to_mail)
+    kill()
+    start([])
+    wait(24h * 13 + 23h)
+    expect mail_to("bo", since).0 == 0
+    wait(1h)
+    expect mail_to("bo", since).1.starts_with("ann hasn't marked it mailed.")
+    wait(24h * 60)
+    expect mail_to("ann", since).0 == 1 and mail_to("bo", since).0 == 1
+  })
+}
+
+test "nobody is reminded of a gift that's mailed, has arrived or is called off" with scenarios {
+  play(() => {
+    (ann, bo) = (joined("ann"), joined("bo"))
+    id = owe(bo, ann, add_variety("Bean", 5), "2027-11-30")
+    wait(24h * each(2, 4, 20))
+    match each(0..3) {
+      0 => ann.send(mailing(id))
+      1 => bo.send(Server.delivery.mark_arrived(id))
+      else => ann.send(calling_off(ann, id))
+    }
+
+    wait(1m)
+    since = checkpoint()
+    wait(24h * 30)
+    expect mail_to("ann", since).0 == 0 and mail_to("bo", since).0 == 0
+  })
+}
+
+test "both timed emails go out late if the server was down for them" with scenarios {
+  play(() => {
+    _ = owe(joined("bo"), joined("ann"), add_variety("Bean", 5), "2027-11-30")
+    wait(1m)
+    since = checkpoint()
+    kill()
+    skip_to("2027-03-25")
+    start([])
+    expect mail_to("ann", since) == (1, time_to_mail) and mail_to("bo", since).0 == 1
   })
 }
 

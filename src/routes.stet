@@ -47,6 +47,9 @@ pub fn add(edit router: backend.Router) {
   router.background(
     () => jobs.when_due(database, db => db.reminders.times(it => it.due), notices.remind)
   )
+  router.background(
+    () => jobs.when_due(database, db => db.mailing_reminders.times(it => it.due), notices.remind_to_mail)
+  )
 }
 
 // Says who sent each request.

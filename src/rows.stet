@@ -181,7 +181,7 @@ pub PromiseIndexes is store.Indexes<Text, Promise> {
   }
 }
 
-// When to next remind a grower of a promise.
+// When to next remind someone of a promise, or of an unsent gift.
 pub data ReminderIndexes { due: store.Due }
 
 pub ReminderIndexes is store.Indexes<Text, Moment> {

@@ -46,6 +46,9 @@ pub type State {
   // Why a grower has asked to be released, and when to next remind them. Both are by promise.
   pub appeals: store.Table<Text, Reason> = store.Table(),
   pub reminders: store.Table<Text, Moment, store.InMemory, ReminderIndexes> = store.Table(),
+
+  // When to next look whether a gift is still unsent, by the request's id.
+  pub mailing_reminders: store.Table<Text, Moment, store.InMemory, ReminderIndexes> = store.Table(),
 }
 
 pub State is store.Tables
@@ -90,6 +93,7 @@ pub State is saved_state.Stored {
       promises: _,
       appeals: _,
       reminders: _,
+      mailing_reminders: _,
     } = after
 
     actor = rules.Actor { id: tx.user_id, is_curator: tx.role >= Role.curator.rank() }
