@@ -40,6 +40,7 @@ test "no request breaks a rule or panics" (seed: request_search.Seed) with scena
 const only_for_curators: List<Text> = [
   "/_calls/people/*",
   "/_calls/promises/* except /_calls/promises/mine /_calls/promises/appeal",
+  "/_calls/stalled/*",
   "/_calls/varieties/* except /_calls/varieties/catalog /_calls/varieties/profile",
 ]
 

@@ -19,7 +19,7 @@ pub data ShownPromise {
   may_release: Bool,
 }
 
-fn shown(db: State, user: User, id: Str, promise: Promise, now: Moment) -> ShownPromise {
+pub fn shown(db: State, user: User, id: Str, promise: Promise, now: Moment) -> ShownPromise {
   // Not even its giver sees a promise's appeal, or the reason for its release.
   proved require user.id == promise.grower_id or user.role >= Role.curator.rank()
 

@@ -16,6 +16,7 @@ import ./notices
 import ./people
 import ./promises
 import ./reset
+import ./stalled
 import ./state { database }
 import ./varieties
 
@@ -39,6 +40,7 @@ pub fn add(edit router: backend.Router) {
   people.add_routes(edit router)
   promises.add_routes(edit router)
   reset.add_routes(edit router)
+  stalled.add_routes(edit router)
   varieties.add_routes(edit router)
   backend.add_sign_out(edit router, database)
   router.background(() => account_mail.send_codes(database))

@@ -122,6 +122,7 @@ pub data RequestIndexes {
   asker: store.Index<Text>,
   giver: store.Index<Text>,
   unsent_of: store.Index<Text>,  // by each of its two sides
+  unsent_or_lost: store.Index<Moment>,
   waiting_for: store.Index<Text>,  // by listing
   given_from: store.Index<Text>,   // by listing
 }
@@ -135,6 +136,7 @@ pub RequestIndexes is store.Indexes<Text, Request> {
       @unsent_of.add(request.giver_id)
     }
 
+    if request.status is :given | :lost { @unsent_or_lost.add(request.since) }
     if request.status is :waiting { @waiting_for.add(request.listing_id) }
     if request.status.counts_as_given() { @given_from.add(request.listing_id) }
   }

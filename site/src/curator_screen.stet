@@ -1,17 +1,20 @@
-// The curator's desk: which varieties are in danger, and whose promises are behind. For anyone else
-// the query is refused, and they get the error page.
+// The curator's desk: which varieties are in danger, whose promises are behind, and which gifts have
+// stalled. For anyone else the query is refused, and they get the error page.
 import widgets/tabs
 import ../../src/promises
+import ../../src/stalled
 import ../../src/varieties
 import ./layout { Shell }
 import ./promise_table { PromiseTable }
+import ./stalled_table { StalledTable }
 import ./variety_table { VarietyTable }
 
-type Tab = varieties | promises
+type Tab = varieties | promises | gifts
 
 view CuratorScreen(edit tab: Tab = :varieties) at "/curator" in Shell {
   live promised = await Server.promises.everyones()
   live catalog = await Server.varieties.catalog()
+  live gifts = await Server.stalled.gifts()
   live progress = @promised.map(promise => promise.entry.progress)
 
   <title>"Curator's desk"</title>
@@ -33,12 +36,15 @@ view CuratorScreen(edit tab: Tab = :varieties) at "/curator" in Shell {
     </div>
   </dl>
   <tabs.Tabs id="desk" aria-label="Tables" items={Tab.all} selected={@tab} on.select={@tab = value}>
-    view label(item) { "All {item.name}" }
+    view label(item) {
+      if item is :gifts { "Stalled gifts ({@gifts.size})" } else { "All {item.name}" }
+    }
   </tabs.Tabs>
   <tabs.Panel id="desk">
     match @tab {
       :varieties => <VarietyTable catalog={@catalog}/>
       :promises => <PromiseTable promised={@promised}/>
+      :gifts => <StalledTable gifts={@gifts}/>
     }
   </tabs.Panel>
 }

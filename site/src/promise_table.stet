@@ -75,30 +75,30 @@ pub view PromiseTable(promised: [ShownPromise]) {
       }
     }
   </DataTable>
-  if @releasing is some(row) { <ReleaseDialog row={row} on.close={@releasing = none}/> }
+  if @releasing is some(row) { <ReleaseDialog id={row.id} grower={row.grower} variety={row.variety} appeal={row.appeal} on.close={@releasing = none}/> }
 }
 
-view ReleaseDialog(row: Row, on.close) {
+pub view ReleaseDialog(id: Text, grower: Text, variety: Text, appeal: Text?, on.close) {
   <dialog.Dialog aria-label="Release a promise" on.close={on.close()}>
     // allow(unchecked-edit): The appeal only suggests a reason, and a promise is released once.
     <form
-      key={row.id}
+      key={id}
       on.submit={
-        await Server.promises.release(row.id, form)
+        await Server.promises.release(id, form)
         on.close()
       }
     >
-      <h2>"Release {row.grower} from {row.variety}?"</h2>
+      <h2>"Release {grower} from {variety}?"</h2>
       <p>"The promise will count as neither kept nor overdue. This can't be undone."</p>
       <LongField
         label="Reason"
         name="reason"
-        value={row.appeal else ""}
+        value={appeal else ""}
         placeholder="Hail took the crop."
         required
         autofocus
       />
-      <p class="hint">"Only {row.grower} and the curators see the reason."</p>
+      <p class="hint">"Only {grower} and the curators see the reason."</p>
       <footer>
         <button type="button" on.click={on.close()}>"Cancel"</button>
         <button class="primary">"Release the promise"</button>
