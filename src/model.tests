@@ -8,7 +8,9 @@ import time
 import server/scenarios { TestClient, move_clock }
 import ./account { signed_in }
 import ./asking { Terms }
-import ./giving { Offer }
+import ./call_offs { calling_off }
+import ./delivery { correction }
+import ./giving { Offer, mailing }
 import ./history
 import ./inbox
 import ./listings { Count, NewListing }
@@ -16,7 +18,8 @@ import ./main { play }
 import ./people { invited }
 import ./promises
 import ./records { Progress }
-import ./rows { Cause, Status }
+import ./rows { CallOff, Cause, Status }
+import ./stalled
 import ./varieties { add_variety, set_level, summary_of }
 import ../share/purposes { Purpose }
 
@@ -31,8 +34,25 @@ fn date_of(day: Int) -> time.Date {
 // ## The model
 
 // It has no packets once it's gone. `saved_in` is none for the company's.
-data Lot { owner: Int, variety: Int, packets: Int, saved_in: Int?, listed_on: Int }
-data Ask { asker: Int, lot: Int, due: Int?, status: Status = :waiting }
+data Lot {
+  owner: Int,
+  variety: Int,
+  packets: Int,
+  saved_in: Int?,
+  listed_on: Int,
+  is_taken_down: Bool = false,
+}
+
+data Ask {
+  asker: Int,
+  lot: Int,
+  due: Int?,
+  status: Status = :waiting,
+  given_on: Int = 0,
+  mailed_on: Int = 0,
+  corrections: Int = 0,
+}
+
 data Seed { lot: Int, on: Int, packets: Int }
 
 data Pledge {
@@ -43,6 +63,7 @@ data Pledge {
   due: Int,
   seed: Seed? = none,
   is_released: Bool = false,
+  is_called_off: Bool = false,
 }
 
 data Move { variety: Int, owner: Int, cause: Cause, change: Int, total: Int }
@@ -54,16 +75,19 @@ data Model {
   asks: List<Ask> = [],
   pledges: List<Pledge> = [],
   moves: List<Move> = [],
+  gifts: List<Int> = [],  // the asks, in the order that they were given
+  disabled: Int? = none,
 }
 
 fn Model.total(self, variety: Int) -> Int {
   @lots.filter(lot => lot.variety == variety).sum(lot => lot.packets)
 }
 
-fn Pledge.is_open(self) -> Bool { @seed is none and not @is_released }
+fn Pledge.is_open(self) -> Bool { @seed is none and not @is_released and not @is_called_off }
 
 fn Pledge.progress(self, day: Int) -> Progress {
   if @is_released { return :released }
+  if @is_called_off { return :called_off }
   if @seed is some(seed) {
     return if seed.on <= @due { :kept } else { :kept_late }
   }
@@ -74,6 +98,7 @@ fn Pledge.progress(self, day: Int) -> Progress {
 fn Model.set_count(edit self, lot: Int, packets: Int, cause: Cause) {
   Lot { owner, variety, packets: was, .. } = copy @lots[lot]
   @lots[lot].packets = packets
+  if cause is :taken_back | :taken_down { @lots[lot].is_taken_down = true }
   if packets != was {
     @moves.push(Move { variety, owner, cause, change: packets - was, total: @total(variety) })
   }
@@ -81,6 +106,10 @@ fn Model.set_count(edit self, lot: Int, packets: Int, cause: Cause) {
   for edit ask in @asks {
     if packets == 0 and ask.lot == lot and ask.status is :waiting { ask.status = :lapsed }
   }
+}
+
+fn Model.has_room(self, owner: Int, variety: Int) -> Bool {
+  @lots.count(it => (it.owner, it.variety) == (owner, variety) and it.packets > 0) < 10
 }
 
 // Each of these returns whether the step is allowed.
@@ -92,8 +121,7 @@ fn Model.list(
   is_saved: Bool,
   year: Int,
 ) -> Bool {
-  listed = @lots.count(it => (it.owner, it.variety) == (owner, variety) and it.packets > 0)
-  if listed == 10 { return false }
+  if not @has_room(owner, variety) { return false }
   lot = @lots.size
   @lots.push(Lot {
     owner,
@@ -136,7 +164,8 @@ fn Model.take_down(edit self, who: Int, lot: Int) -> Bool {
 }
 
 fn Model.listed_or_given(self, lot: Int) -> Int {
-  @lots[lot].packets + @asks.count(ask => ask.lot == lot and ask.status is :given)
+  @lots[lot].packets
+    + @asks.count(ask => ask.lot == lot and ask.status is :given | :mailed | :lost | :arrived)
 }
 
 // The first lot that's still listed or was shared, is the seed that was promised, and keeps no
@@ -197,6 +226,8 @@ fn Model.give(edit self, who: Int, number: Int) -> Bool {
   Lot { owner, variety, packets, .. } = copy @lots[ask.lot]
   if who != owner or ask.status is not :waiting or not @may_be_given(ask) { return false }
   @asks[number].status = :given
+  @asks[number].given_on = @day
+  @gifts.push(number)
   @set_count(ask.lot, packets - 1, :given)
   if ask.due is some(due) {
     @pledges.push(Pledge { ask: number, grower: ask.asker, variety, made: @day, due })
@@ -209,6 +240,71 @@ fn Model.decline(edit self, who: Int, number: Int) -> Bool {
   if who != @lots[@asks[number].lot].owner or @asks[number].status is not :waiting { return false }
   @asks[number].status = :declined
   true
+}
+
+fn Model.correct(edit self, who: Int, number: Int) -> Bool {
+  edit ask = @asks[number]
+  if who != ask.asker or ask.status is not :given or ask.corrections == 3 { return false }
+  ask.corrections += 1
+  true
+}
+
+// Saying any of these three again is allowed, and changes nothing.
+fn Model.mail(edit self, who: Int, number: Int) -> Bool {
+  ask = copy @asks[number]
+  if who != @lots[ask.lot].owner or ask.status is not (:given | :mailed) { return false }
+  if ask.status is :given {
+    @asks[number] = Ask { ..ask, status: :mailed, mailed_on: @day }
+  }
+
+  true
+}
+
+fn Model.arrive(edit self, who: Int, number: Int) -> Bool {
+  edit ask = @asks[number]
+  if who != ask.asker or ask.status is not (:given | :mailed | :lost | :arrived) { return false }
+  ask.status = :arrived
+  true
+}
+
+fn Model.lose(edit self, who: Int, number: Int) -> Bool {
+  ask = copy @asks[number]
+  is_late = ask.status is :mailed | :lost and @day >= ask.mailed_on + 21
+  if who != ask.asker or not is_late { return false }
+  @asks[number].status = :lost
+  true
+}
+
+fn Model.call_off(edit self, who: Int, number: Int, how: CallOff) -> Bool {
+  ask = copy @asks[number]
+  lot = copy @lots[ask.lot]
+  if ask.status is not :given or @pledges.any(it => it.ask == number and it.seed is not none) {
+    return false
+  }
+
+  is_allowed = match how {
+    :by_asker => who == ask.asker and (@day >= ask.given_on + 21 or @disabled == lot.owner)
+    :by_giver => who == lot.owner
+    :put_back => who == lot.owner
+      and not lot.is_taken_down
+      and (lot.packets > 0 or @has_room(lot.owner, lot.variety))
+  }
+
+  if not is_allowed { return false }
+  @asks[number].status = :called_off(how)
+  for edit pledge in @pledges {
+    if pledge.ask == number and pledge.is_open() { pledge.is_called_off = true }
+  }
+
+  if how is :put_back { @set_count(ask.lot, lot.packets + 1, :put_back) }
+  @drop_what_was_taken_back(ask.lot)
+  true
+}
+
+fn Model.is_stalled(self, number: Int) -> Bool {
+  ask = @asks[number]
+  (ask.status is :given and @day >= ask.given_on + 21)
+    or (ask.status is :lost and @pledges.any(it => it.ask == number and it.is_open()))
 }
 
 fn Model.release(edit self, who: Int, number: Int) -> Bool {
@@ -326,10 +422,76 @@ fn Season.answer_to(edit self, number: Int, is_gift: Bool) {
   @expect_outcome(who, call, is_allowed)
 }
 
+fn address_after(corrections: Int) -> Text { "{7 + corrections} Elm Row" }
+
+fn Season.follow_gift(edit self) {
+  number = @model.gifts[@recent(@model.gifts.size) else return]
+  (ask, id) = (copy @model.asks[number], copy @ask_ids[number])
+  (asker, giver) = (@actor(ask.asker), @actor(@model.lots[ask.lot].owner))
+  address = address_after(ask.corrections)
+  match @dice.below(10) {
+    0 => for _ in 0..2 {
+      count = @model.asks[number].corrections
+      is_allowed = @model.correct(asker, number)
+      @expect_outcome(
+        asker,
+        correction(id, address_after(count), address_after(count + 1)),
+        is_allowed,
+      )
+    }
+    1..=3 => {
+      is_allowed = @model.mail(giver, number)
+      @expect_outcome(giver, mailing(id, address: address), is_allowed)
+      if @dice.below(2) == 0 { @wait_and_report_lost(asker, number) }
+    }
+    4 => {
+      is_allowed = @model.arrive(asker, number)
+      @expect_outcome(asker, Server.delivery.mark_arrived(id), is_allowed)
+    }
+    5 => @wait_and_report_lost(asker, number)
+    else => @call_off(number)
+  }
+}
+
+fn Season.wait_and_report_lost(edit self, who: Int, number: Int) {
+  @wait_until(@model.asks[number].mailed_on + @one_of([20, 21, 21]))
+  is_allowed = @model.lose(who, number)
+  @expect_outcome(who, Server.delivery.report_lost(@ask_ids[number]), is_allowed)
+}
+
+fn Season.call_off(edit self, number: Int) {
+  (ask, how) = (copy @model.asks[number], @one_of([CallOff.by_asker, :by_giver, :put_back]))
+  if how is :by_asker {
+    @wait_until(ask.given_on + @one_of([20, 21, 21]))
+    return @call_off_as_asker(@actor(ask.asker), number)
+  }
+
+  giver = @model.lots[ask.lot].owner
+  call = calling_off(@people[giver], @ask_ids[number], puts_back: how is :put_back)
+  who = @actor(giver)
+  is_allowed = @model.call_off(who, number, how)
+  @expect_outcome(who, call, is_allowed)
+}
+
+fn Season.call_off_as_asker(edit self, who: Int, number: Int) {
+  is_allowed = @model.call_off(who, number, :by_asker)
+  @expect_outcome(who, Server.call_offs.by_asker(@ask_ids[number]), is_allowed)
+}
+
+// Gives a packet from a lot that has kept a promise, perhaps takes the rest down, and calls it off.
+fn Season.share_and_call_off(edit self) {
+  kept = @model.pledges.filter_map(it => it.seed)
+  lot = kept[@recent(kept.size) else return].lot
+  @ask_for(lot, some(200))
+  number = @ask_ids.size - 1
+  @answer_to(number, true)
+  if @dice.below(3) == 0 { @change_lot(lot, true) }
+  if @model.gifts.has(number) { @call_off(number) }
+}
+
 fn Season.return_seed(edit self) {
   pledge = copy @model.pledges[@recent(@model.pledges.size) else return]
-  days_to_go = pledge.made + @one_of([0, 59, 60, 60]) - @model.day
-  if days_to_go > 0 { @let_days_pass(days_to_go) }
+  @wait_until(pledge.made + @one_of([0, 59, 60, 60]))
   @list(pledge.grower, pledge.variety, true)
 }
 
@@ -369,12 +531,16 @@ fn Season.set_level(edit self) {
 
 fn Season.disable_and_enable(edit self) {
   member = @dice.below(3)
-  for is_disabled in [true, false] {
-    @people[curator].send(Server.people.set_disabled(@member_ids[member], is_disabled))
+  @people[curator].send(Server.people.set_disabled(@member_ids[member], true))
+  @model.disable(member)
+  @model.disabled = member
+  if @model.gifts.last_where(it => @model.asks[it].asker != member) is some(number) {
+    @call_off_as_asker(@model.asks[number].asker, number)
   }
 
+  @people[curator].send(Server.people.set_disabled(@member_ids[member], false))
   @people[member] = signed_in(names[member])
-  @model.disable(member)
+  @model.disabled = none
 }
 
 fn Season.let_days_pass(edit self, days: Int) {
@@ -383,8 +549,12 @@ fn Season.let_days_pass(edit self, days: Int) {
   @people = names.map(name => signed_in(name))
 }
 
+fn Season.wait_until(edit self, day: Int) {
+  if day > @model.day { @let_days_pass(day - @model.day) }
+}
+
 fn Season.step(edit self) {
-  match @dice.below(46) {
+  match @dice.below(56) {
     0..=4 => {
       (owner, variety, is_saved) = (@dice.below(4), @dice.below(2), @dice.below(3) == 0)
       @list(owner, variety, is_saved)
@@ -399,6 +569,8 @@ fn Season.step(edit self) {
     34 => @set_level()
     35 => @disable_and_enable()
     36..=41 => @correct_seed()
+    42..=48 => @follow_gift()
+    49..=51 => @share_and_call_off()
     else => {
       days = @one_of([1, 1, 2, 62, 89, 90])
       @let_days_pass(days)
@@ -451,6 +623,13 @@ fn Season.check_member(self, member: Int) {
     it => it.grower == member and it.is_open() and @model.spare_lot(it) is not none
   )
 
+  for gift in client.send(Server.inbox.gifts()) {
+    ask = @model.asks[@ask_ids.find(gift.id) else never]
+    expect gift.status == ask.status
+    expect gift.address
+      == if ask.status is :given { some(address_after(ask.corrections)) } else { none }
+  }
+
   waiting = client.send(Server.inbox.waiting())
   expect waiting.size
     == @model.asks.count(it => it.status is :waiting and @model.lots[it.lot].owner == member)
@@ -461,9 +640,14 @@ fn Season.check_member(self, member: Int) {
   }
 }
 
+fn Season.check_desk(self) {
+  expect @people[curator].send(Server.stalled.gifts()).map(it => copy it.id)
+    == @model.gifts.filter(it => @model.is_stalled(it)).map(it => copy @ask_ids[it])
+}
+
 test "the server agrees with a plain model, through a random season" (seed: sim.Seed)
     with scenarios {
-  set_time_limit(2m)
+  set_time_limit(3m)
   play(() => {
     member_ids = names[..curator].map(name => invited(name).1)
     var season = Season {
@@ -473,10 +657,11 @@ test "the server agrees with a plain model, through a random season" (seed: sim.
       variety_ids: [add_variety("Bean", 2), add_variety("Pea", 4)],
     }
 
-    for _ in 0..92 {
+    for _ in 0..112 {
       season.step()
       for variety in 0..2 { season.check_variety(variety) }
       for member in 0..names.size { season.check_member(member) }
+      season.check_desk()
     }
   })
 }
