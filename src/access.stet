@@ -59,7 +59,9 @@ pub fn requests_to(db: State, user: User) -> List<(Text, Request)> {
 // The id of each unsent gift to or from the user, and that of the member on its other side.
 pub fn unsent_with(db: State, user: User) -> List<(Text, Text)> {
   gifts = db.requests.all_with_key(it => it.unsent_of, user.id).to_list()
-  gifts.map(((id, gift)) => (id, if gift.asker_id == user.id { gift.giver_id } else { gift.asker_id }))
+  gifts.map(
+    ((id, gift)) => (id, if gift.asker_id == user.id { gift.giver_id } else { gift.asker_id })
+  )
 }
 
 pub fn is_waiting_for(db: State, user: User, listing_id: Str) -> Bool {
@@ -83,11 +85,11 @@ pub fn waiting_request(db: State, user: User, id: Str, party: Party) -> Request 
 }
 
 table why_closed(status: Status) -> Str? {
-  :waiting          => none
-  :withdrawn        => "That request has been withdrawn."
-  :declined         => "That request has already been declined."
-  :lapsed           => "That request is closed, since the packets are no longer listed."
-  else => "That packet has already been given."
+  :waiting   => none
+  :withdrawn => "That request has been withdrawn."
+  :declined  => "That request has already been declined."
+  :lapsed    => "That request is closed, since the packets are no longer listed."
+  else       => "That packet has already been given."
 }
 
 pub fn unsent_gift(db: State, user: User, id: Str, party: Party) -> Request {
@@ -97,11 +99,11 @@ pub fn unsent_gift(db: State, user: User, id: Str, party: Party) -> Request {
 }
 
 pub table why_not_unsent(status: Status) -> Str? {
-  :given => none
+  :given           => none
   :mailed or :lost => "That packet has already been mailed."
-  :arrived => "That packet has already arrived."
-  :called_off(_) => "That gift has been called off."
-  else => "That packet hasn't been given."
+  :arrived         => "That packet has already arrived."
+  :called_off(_)   => "That gift has been called off."
+  else             => "That packet hasn't been given."
 }
 
 // Returns where a request's packet goes, or none if the user may not know.

@@ -45,8 +45,13 @@ fn write(db: State, site_url: Href, notice: Notice) -> Letter? {
   due = open_due_date(db, notice.request_id)
   if notice.news is :asked and request.status is not :waiting { return none }
   if notice.news is :given and request.status is :called_off(_) { return none }
-  if notice.news is :corrected | :unsent | :may_call_off and request.status is not :given { return none }
-  if notice.news is :due_soon | :overdue | :reopened | :reopened_by_call_off and due is none { return none }
+  if notice.news is :corrected | :unsent | :may_call_off and request.status is not :given {
+    return none
+  }
+
+  if notice.news is :due_soon | :overdue | :reopened | :reopened_by_call_off and due is none {
+    return none
+  }
 
   is_for_giver = notice.news is :asked | :corrected | :unsent | :lost | :called_off_by_asker
   (reader_id, other_id, screen) = if is_for_giver {
@@ -57,7 +62,12 @@ fn write(db: State, site_url: Href, notice: Notice) -> Letter? {
 
   variety = try db.varieties.get(request.variety_id)?.name
   other = one_line(account.name_of(db, other_id))
-  reminder = if not is_for_giver and due is some(date) { " You promised to list new packets by {date}." } else { "" }
+  reminder = if not is_for_giver and due is some(date) {
+    " You promised to list new packets by {date}."
+  } else {
+    ""
+  }
+
   link: Href = "{site_url}/{screen}"
   Letter {
     member_id: reader_id,
@@ -101,12 +111,15 @@ fn sentence(news: News, other: Str) -> Text {
     :due_soon => "We hope that it has been a good season."
     :overdue => "You can't be given scarce packets until you list the seed. If the crop failed, ask a curator to release you."
     :reopened => "A curator has taken down the seed that you listed."
-    :corrected => "{other} has corrected their address. Sign in to see it before you mail the packet."
-    :unsent => "{other} is still waiting for it. Please mark it mailed once it's sent, or call off the gift."
+    :corrected =>
+      "{other} has corrected their address. Sign in to see it before you mail the packet."
+    :unsent =>
+      "{other} is still waiting for it. Please mark it mailed once it's sent, or call off the gift."
     :may_call_off => "{other} hasn't marked it mailed. If it has come, mark it arrived. If not, you may call off the gift, and will owe no seed for it."
     :lost => "{other} says that it hasn't come. It still counts as given."
     :called_off_by_asker => "{other} has called off the gift, so please don't mail it."
-    :called_off_by_giver => "{other} has called off the gift. You owe no seed for it, and are welcome to ask again."
+    :called_off_by_giver =>
+      "{other} has called off the gift. You owe no seed for it, and are welcome to ask again."
     :reopened_by_call_off => "Someone has called off a packet of your seed that you hadn't marked mailed, so it no longer counts."
   }
 }

@@ -1,19 +1,22 @@
-// A gift, and another change that bears on it, sent at the same moment. Either may come first, and
-// the outcome has to be exactly what that order gives. A scene's simulation tries only a dozen
-// orders by itself, so each test takes a seed, which has it run again in other orders.
+// A gift or a call-off, and another change that bears on it, sent at the same moment. Either may
+// come first, and the outcome has to be exactly what that order gives. A scene's simulation tries
+// only a dozen orders by itself, so each test takes a seed, which has it run again in other orders.
 import calls { Edit, ExportCall, Seen }
 import sim
 import tasks
-import server/scenarios { Reply, TestClient }
+import server/scenarios { Reply, TestClient, kill, start }
 import ./account { joined, signed_in }
 import ./asking { ask_for, promising, request_of }
-import ./giving { gift, owe }
+import ./call_offs { calling_off }
+import ./delivery { correction, give_to }
+import ./giving { gift, mailing, owe }
 import ./history
 import ./listings { Count, NewListing, count_of, list_packets }
 import ./main { play, skip_to }
 import ./people { invited }
 import ./promises { grown_by_bo, list_harvest, progress_of }
 import ./varieties { Details, add_variety, summary_of }
+import ./records { Progress }
 import ./rows { Status }
 
 // Ann is about to give one of her two packets to Cy, simply to grow. Bo has listed two as well.
@@ -211,5 +214,105 @@ test "a member who lists packets just as they're disabled leaves none listed" (_
         listed.status() == 401 and totals.is_empty()
       }
     })
+  })
+}
+
+// ## An unsent gift
+
+// Ann gave Bo one of her three packets 21 days ago.
+data UnsentGift { ann: TestClient, bo: TestClient, bean: Text, anns: Text, id: Text }
+
+fn UnsentGift.new() -> UnsentGift {
+  (bean, ann, bo) = (add_variety("Bean", 5), joined("ann"), joined("bo"))
+  anns = list_packets(ann, bean, 3)
+  id = give_to(bo, ann, anns)
+  skip_to("2027-03-22")
+  UnsentGift { ann, bo, bean, anns, id }
+}
+
+// Returns whether each of the two calls was accepted.
+fn race<A: Owned, B: Owned>(
+  one: TestClient,
+  first: ExportCall<A>,
+  other: TestClient,
+  second: ExportCall<B>,
+) -> (Bool, Bool) {
+  (a, b) =
+    simulate(only: [], () => tasks.all(() => one.post_call(first), () => other.post_call(second)))
+  expect a.status() < 500 and b.status() < 500
+  (a.status() == 200, b.status() == 200)
+}
+
+fn UnsentGift.outcome(self) -> (Status, Progress, Int) {
+  (request_of(@bo, @id).status, progress_of(@bo, @id), summary_of(@bo, @bean).packets_left)
+}
+
+test "a gift that's mailed just as its asker calls it off is one or the other" (_seed: sim.Seed)
+    with scenarios {
+  play(() => {
+    scene = UnsentGift()
+    (is_mailed, is_called_off) =
+      race(scene.ann, mailing(scene.id), scene.bo, Server.call_offs.by_asker(scene.id))
+    expect is_mailed != is_called_off
+    expect scene.outcome()
+      == if is_mailed { (:mailed, :growing, 2) } else { (:called_off(:by_asker), :called_off, 2) }
+  })
+}
+
+test "a packet goes back only if its giver beats an arrival or another call-off" (_seed: sim.Seed)
+    with scenarios {
+  play(() => {
+    scene = UnsentGift()
+    putting_back = calling_off(scene.ann, scene.id, puts_back: true)
+    (rival, call, otherwise) = each<(TestClient, ExportCall<()>, (Status, Progress, Int))>(
+      (scene.bo, Server.delivery.mark_arrived(scene.id), (:arrived, :growing, 2)),
+      (scene.bo, Server.call_offs.by_asker(scene.id), (:called_off(:by_asker), :called_off, 2)),
+      (scene.ann, putting_back, (:called_off(:put_back), :called_off, 3)),
+    )
+
+    (is_back, has_rival_won) = race(scene.ann, putting_back, rival, call)
+    expect is_back != has_rival_won
+    expect scene.outcome()
+      == if is_back { (:called_off(:put_back), :called_off, 3) } else { otherwise }
+  })
+}
+
+test "a packet that's put back just as its giver is disabled isn't left listed" (_seed: sim.Seed)
+    with scenarios {
+  play(() => {
+    (scene, admin) = (UnsentGift(), signed_in("admin"))
+    for name in ["cy", "di"] { _ = give_to(joined(name), scene.ann, scene.anns) }
+    disabling = Server.people.set_disabled(people.id_of(admin, "ann"), true)
+    (is_back, is_disabled) =
+      race(scene.ann, calling_off(scene.ann, scene.id, puts_back: true), admin, disabling)
+    expect is_disabled
+    expect scene.outcome()
+      == if is_back { (:called_off(:put_back), :called_off, 0) } else { (:given, :growing, 0) }
+  })
+}
+
+test "a gift is never marked mailed to an address that was corrected first" (_seed: sim.Seed)
+    with scenarios {
+  play(() => {
+    scene = UnsentGift()
+    (is_mailed, is_corrected) =
+      race(scene.ann, mailing(scene.id), scene.bo, correction(scene.id, "7 Elm Row", "9 Oak Lane"))
+    request = request_of(scene.bo, scene.id)
+    expect is_mailed != is_corrected
+    expect (request.status, copy request.terms.address)
+      == if is_mailed { (:mailed, "7 Elm Row") } else { (:given, "9 Oak Lane") }
+  })
+}
+
+test "a packet is put back once, even if the server crashes or its disk fails" with scenarios {
+  play(() => {
+    scene = UnsentGift()
+    putting_back = calling_off(scene.ann, scene.id, puts_back: true)
+    same_call = scene.ann.with_header("idempotency-key", "one-call-off")
+    _ = simulate(() => same_call.post_call(putting_back))
+    same_call.send(putting_back)
+    kill()
+    start([])
+    expect scene.outcome() == (:called_off(:put_back), :called_off, 3)
   })
 }

@@ -50,7 +50,11 @@ pub fn add(edit router: backend.Router) {
     () => jobs.when_due(database, db => db.reminders.times(it => it.due), notices.remind)
   )
   router.background(
-    () => jobs.when_due(database, db => db.mailing_reminders.times(it => it.due), notices.remind_to_mail)
+    () => jobs.when_due(
+      database,
+      db => db.mailing_reminders.times(it => it.due),
+      notices.remind_to_mail,
+    )
   )
 }
 

@@ -95,7 +95,16 @@ pub type CallOff = by_asker | by_giver | put_back
 
 // A request has lapsed if its listing ran out or was taken down while it waited. A gift is unsent
 // for as long as its status is `given`.
-pub type Status = waiting | withdrawn | declined | lapsed | given | mailed | lost | arrived | called_off(CallOff)
+pub type Status =
+  | waiting
+  | withdrawn
+  | declined
+  | lapsed
+  | given
+  | mailed
+  | lost
+  | arrived
+  | called_off(CallOff)
 
 pub fn Status.counts_as_given(self) -> Bool { self is :given | :mailed | :lost | :arrived }
 
@@ -109,9 +118,9 @@ pub data Request {
   message: Note,
   asked_at: Moment,
   status: Status,
-  since: Moment,  // when it got that status
+  since: Moment,             // when it got that status
   given_at: Moment? = none,  // An earlier release's gift has none.
-  corrections: Size = 0,  // of its address, since the gift
+  corrections: Size = 0,     // of its address, since the gift
 }
 
 pub fn Request.moved_to(self, status: Status, now: Moment) -> Request {

@@ -240,7 +240,12 @@ pub State is saved_state.Stored {
 
     kept_waiting = tx.keeps_rule(
       "an asker calls off a gift only after 21 days, or while its giver is disabled",
-      rules.askers_wait_to_call_off(before, after, tx.now, id => tx.members.get(id)?.disabled == true),
+      rules.askers_wait_to_call_off(
+        before,
+        after,
+        tx.now,
+        id => tx.members.get(id)?.disabled == true,
+      ),
     )
     proved require kept_waiting
 

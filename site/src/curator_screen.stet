@@ -1,5 +1,5 @@
-// The curator's desk: which varieties are in danger, whose promises are behind, and which gifts have
-// stalled. For anyone else the query is refused, and they get the error page.
+// The curator's desk: which varieties are in danger, whose promises are behind, and which gifts
+// have stalled. For anyone else the query is refused, and they get the error page.
 import widgets/tabs
 import ../../src/promises
 import ../../src/stalled

@@ -47,7 +47,13 @@ view GardenScreen() at "/garden" in Shell {
       </Empty>
     }
     <ul class="list">
-      for request in @current { <RequestRow request={request} standing={@standing} is_giver_disabled={@with_disabled.has(request.id)}/> }
+      for request in @current {
+        <RequestRow
+          request={request}
+          standing={@standing}
+          is_giver_disabled={@with_disabled.has(request.id)}
+        />
+      }
     </ul>
   </section>
   if not @earlier.is_empty() {

@@ -12,7 +12,9 @@ pub view GiftHints(gift: MyRequest, is_giver_disabled: Bool, today: time.Date) {
   if gift.lost_from is some(day) and today < day {
     <small>"If it doesn't come, you can report it lost from {locale.date(day)}."</small>
   }
+
   unsent = gift.unsent else return
+
   if is_giver_disabled {
     <p class="alert warning">"{gift.giver_name}'s account is disabled."</p>
   } else if unsent.call_off_from is some(day) and today < day {
@@ -25,7 +27,11 @@ pub view ArrivalButtons(gift: MyRequest, today: time.Date) {
 
   fn mark_arrived() {
     question = "Has your {@name} arrived?"
-    if await dialog.confirm(question, detail: "This can't be undone.", accept: "Yes, it has arrived") {
+    if await dialog.confirm(
+      question,
+      detail: "This can't be undone.",
+      accept: "Yes, it has arrived",
+    ) {
       await Server.delivery.mark_arrived(gift.id)
     }
   }
@@ -41,7 +47,11 @@ pub view ArrivalButtons(gift: MyRequest, today: time.Date) {
     "It arrived"
   </button>
   if gift.lost_from is some(day) and today >= day {
-    <button class="ghost small" aria-label="Report your {@name} as lost" on.click={await report_lost()}>
+    <button
+      class="ghost small"
+      aria-label="Report your {@name} as lost"
+      on.click={await report_lost()}
+    >
       "It's lost"
     </button>
   }
@@ -54,7 +64,12 @@ pub view UnsentButtons(gift: MyRequest, unsent: Unsent, is_giver_disabled: Bool,
 
   fn call_off() {
     detail = "{gift.giver_name} will be told not to mail it, and you'll owe no seed for it. This can't be undone."
-    if await dialog.confirm("Call off your {@name}?", detail: detail, accept: "Call it off", is_destructive: true) {
+    if await dialog.confirm(
+      "Call off your {@name}?",
+      detail: detail,
+      accept: "Call it off",
+      is_destructive: true,
+    ) {
       await Server.call_offs.by_asker(gift.id)
     }
   }

@@ -27,7 +27,9 @@ view PacketsScreen() at "/packets" in Shell {
     <section id="to-mail">
       <h2>"To mail"</h2>
       <ul class="cards tiles">
-        for gift in @to_mail { <MailingCard gift={gift} is_asker_disabled={@with_disabled.has(gift.id)}/> }
+        for gift in @to_mail {
+          <MailingCard gift={gift} is_asker_disabled={@with_disabled.has(gift.id)}/>
+        }
       </ul>
     </section>
   }

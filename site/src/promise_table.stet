@@ -75,7 +75,15 @@ pub view PromiseTable(promised: [ShownPromise]) {
       }
     }
   </DataTable>
-  if @releasing is some(row) { <ReleaseDialog id={row.id} grower={row.grower} variety={row.variety} appeal={row.appeal} on.close={@releasing = none}/> }
+  if @releasing is some(row) {
+    <ReleaseDialog
+      id={row.id}
+      grower={row.grower}
+      variety={row.variety}
+      appeal={row.appeal}
+      on.close={@releasing = none}
+    />
+  }
 }
 
 pub view ReleaseDialog(id: Text, grower: Text, variety: Text, appeal: Text?, on.close) {

@@ -5,11 +5,11 @@ import ../../src/records { Entry, Progress }
 import ./wording { packets }
 
 pub table progress_label(progress: Progress) -> Str {
-  :overdue   => "Overdue"
-  :growing   => "Growing"
-  :kept      => "Kept"
-  :kept_late => "Kept late"
-  :released  => "Released"
+  :overdue    => "Overdue"
+  :growing    => "Growing"
+  :kept       => "Kept"
+  :kept_late  => "Kept late"
+  :released   => "Released"
   :called_off => "Called off"
 }
 

@@ -44,7 +44,14 @@ pub view RequestRow(request: MyRequest, standing: Standing, is_giver_disabled: B
     if request.status is :given | :mailed | :lost {
       <ArrivalButtons gift={request} today={standing.today}/>
     }
-    if request.unsent is some(unsent) { <UnsentButtons gift={request} unsent={unsent} is_giver_disabled={is_giver_disabled} today={standing.today}/> }
+    if request.unsent is some(unsent) {
+      <UnsentButtons
+        gift={request}
+        unsent={unsent}
+        is_giver_disabled={is_giver_disabled}
+        today={standing.today}
+      />
+    }
     if @is_changing {
       <ChangeRequestDialog request={request} standing={standing} on.close={@is_changing = false}/>
     }

@@ -73,6 +73,12 @@ pub view StalledTable(gifts: [StalledGift]) {
     }
   </DataTable>
   if @releasing is some(row) {
-    <ReleaseDialog id={row.id} grower={row.asker} variety={row.variety} appeal={row.appeal} on.close={@releasing = none}/>
+    <ReleaseDialog
+      id={row.id}
+      grower={row.asker}
+      variety={row.variety}
+      appeal={row.appeal}
+      on.close={@releasing = none}
+    />
   }
 }
