@@ -192,9 +192,16 @@ pub PromiseIndexes is store.Indexes<Text, Promise> {
   }
 }
 
-// When to next remind someone of a promise, or of an unsent gift.
+// When to next remind a grower of a promise.
 pub data ReminderIndexes { due: store.Due }
 
 pub ReminderIndexes is store.Indexes<Text, Moment> {
+  fn add_keys(edit self, _id: Text, at: Moment) { @due.add(at) }
+}
+
+// When to next look whether a gift is still unsent.
+pub data MailingIndexes { due: store.Due }
+
+pub MailingIndexes is store.Indexes<Text, Moment> {
   fn add_keys(edit self, _id: Text, at: Moment) { @due.add(at) }
 }

@@ -9,8 +9,9 @@ import ./history
 import ./notices
 import ./roles { Role }
 import ./rows {
-  Address, Listing, ListingIndexes, Movement, MovementIndexes, Promise, PromiseIndexes, Reason,
-  ReminderIndexes, Request, RequestIndexes, UserName, Variety, VarietyIndexes,
+  Address, Listing, ListingIndexes, MailingIndexes, Movement, MovementIndexes, Promise,
+  PromiseIndexes, Reason, ReminderIndexes, Request, RequestIndexes, UserName, Variety,
+  VarietyIndexes,
 }
 import ./rules
 
@@ -48,7 +49,7 @@ pub type State {
   pub reminders: store.Table<Text, Moment, store.InMemory, ReminderIndexes> = store.Table(),
 
   // When to next look whether a gift is still unsent, by the request's id.
-  pub mailing_reminders: store.Table<Text, Moment, store.InMemory, ReminderIndexes> = store.Table(),
+  pub mailing_reminders: store.Table<Text, Moment, store.InMemory, MailingIndexes> = store.Table(),
 }
 
 pub State is store.Tables
