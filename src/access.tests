@@ -1,10 +1,12 @@
 import calls { Edit, Seen }
 import server/access_test { Customer }
 import server/request_search
-import server/scenarios { TestClient, anonymous, checkpoint, move_clock, wait }
+import server/scenarios { Reply, TestClient, anonymous, checkpoint, move_clock, wait }
 import server/two_worlds
 import ./account { joined, mailed_code, signed_in }
-import ./asking { Terms, ask_for, promising }
+import ./asking { Terms, ask_for, change_purpose, promising }
+import ./call_offs { Stakes, calling_off }
+import ./delivery { correction, give_to }
 import ./giving { gift, mailing, owe, seen_offer }
 import ./inbox
 import ./listings { list_packets, take_back }
@@ -18,7 +20,7 @@ import ./reset
 // finds each export by itself. What the exchange is meant to share is listed here.
 test "each route keeps users apart" with scenarios {
   set_time_limit(5m)
-  access_test.run(play_after_60_days, set_up_users, [
+  access_test.run(play, set_up_users, [
     :shared("/_calls/account/join"),
     :shared("/_calls/reset/*"),
     :shared("/_calls/varieties/catalog"),
@@ -33,7 +35,7 @@ test "each route keeps users apart" with scenarios {
 
 test "no request breaks a rule or panics" (seed: request_search.Seed) with scenarios {
   set_time_limit(5m)
-  request_search.run(play_after_60_days, seed, set_up_users)
+  request_search.run(play, seed, set_up_users)
 }
 
 // List what a lower role may use after `except`, so that a route that's added later is refused too.
@@ -51,24 +53,11 @@ const only_for_admins = """
 
 const only_for_members = "/_calls/* except /_calls/account/join /_calls/account/sign_in /_calls/reset/* /_calls/session /_calls/sign_out"
 
-// A promise takes 60 days to keep, and a session lasts only 30. So each customer has been given
-// their packet before the set-up signs them in.
-fn play_after_60_days(scene: fn()) {
-  play(() => {
-    for name in access_test.names {
-      (user, neighbor) = (joined(name), joined("next-to-{name}"))
-      id = owe(user, neighbor, add_variety("Bean {number_of(name)}", 2), "2027-07-01")
-      neighbor.send(mailing(id))
-    }
-
-    skip_to("2027-04-30")
-    scene()
-  })
-}
-
 // This is called for each of two customers, on one server. Each is a pair of neighbors who trade
 // with one another.
 fn set_up_users(name: Str) -> Customer {
+  bean = add_variety("Bean {number_of(name)}", 2)
+  promise = join_long_ago(name, bean)
   (user, neighbor) = (signed_in(name), signed_in("next-to-{name}"))
   (signed_out, admin) = (joined("old-{name}"), signed_in("admin"))
   expect signed_out.post("/_calls/sign_out", "").status() == 204
@@ -77,7 +66,8 @@ fn set_up_users(name: Str) -> Customer {
   (disabled, disabled_id) = invited("gone-{name}", :admin)
   admin.send(Server.people.set_disabled(disabled_id, true))
   manage_people(name, admin)
-  trade(name, user, neighbor)
+  trade(name, user, neighbor, bean)
+  expect progress_of(user, promise) is :kept
   Customer {
     people: [user, neighbor],
     staff: [copy admin, copy clerk],  // They may see every user's promises.
@@ -96,6 +86,18 @@ fn set_up_users(name: Str) -> Customer {
 
 fn number_of(name: Str) -> Int { access_test.names.find(name) else 0 }
 
+// The pair joined 60 days ago, when the neighbor gave the user two packets and mailed one. Returns
+// that one's promise. Waiting that long would end everyone's sessions, so the clock is put back.
+fn join_long_ago(name: Str, bean: Str) -> Text {
+  move_clock(-24h * 60)
+  (user, neighbor) = (joined(name), joined("next-to-{name}"))
+  beans = list_packets(neighbor, bean, 5)
+  (mailed, _) = (give_to(user, neighbor, beans, due: "2027-05-02"), give_to(user, neighbor, beans))
+  neighbor.send(mailing(mailed))
+  move_clock(24h * 60)
+  mailed
+}
+
 // Makes one invited person a curator, withdraws the invitation of another, and leaves a third's.
 fn manage_people(name: Str, admin: TestClient) {
   [promoted, uninvited, _] = ["new-{name}", "late-{name}", "slow-{name}"].map(guest => {
@@ -107,23 +109,28 @@ fn manage_people(name: Str, admin: TestClient) {
   admin.send(Server.people.withdraw(uninvited))
 }
 
-// Leaves a promise that's kept and one that's open, a packet to mail, and a request that's waiting
-// each way.
-fn trade(name: Str, user: TestClient, neighbor: TestClient) {
+// Leaves promises that are open, kept and called off, a packet to mail, and two requests that are
+// waiting each way.
+fn trade(name: Str, user: TestClient, neighbor: TestClient, bean: Str) {
   [pea, typo] = ["Pea", "Typo"].map(crop => add_variety("{crop} {number_of(name)}", 2)) else never
   admin = signed_in("admin")
   admin.send(
     Server.varieties.remove(typo, Seen.of(admin.send(Server.varieties.profile(typo)).details))
   )
-  promise = copy user.send(Server.promises.mine())[0].entry
-  bean = promise.variety_id
+  (beans, peas) = (list_packets(user, bean, 4), list_packets(neighbor, pea, 3))
+  neighbor.send(mailing(give_to(user, neighbor, peas)))
+  _ = neighbor.send(correction(give_to(neighbor, user, beans), "7 Elm Row", "{name} Road"))
+  for puts_back in [true, false] {
+    user.send(calling_off(user, give_to(neighbor, user, beans), puts_back: puts_back))
+  }
+
   take_back(user, list_harvest(user, bean, 2))
   _ = list_harvest(user, bean, 1)
-  expect progress_of(user, promise.id) is :kept
-  _ = owe(neighbor, user, pea, "2027-07-01")
-  terms = Terms { purpose: promising("2027-07-03"), message: "From {name}", address: "{name} Lane" }
-  _ = user.send(Server.asking.ask(list_packets(neighbor, pea, 3), terms))
-  _ = neighbor.send(Server.asking.ask(list_packets(user, bean, 2), terms))
+  terms = Terms { purpose: promising("2027-05-04"), message: "From {name}", address: "{name} Lane" }
+  _ = user.send(Server.asking.ask(peas, terms))
+  _ = neighbor.send(Server.asking.ask(beans, terms))
+  _ = ask_for(neighbor, list_packets(user, pea, 1), :grow)
+  _ = ask_for(user, list_packets(neighbor, bean, 1), :grow)
 }
 
 // ## Secrets
@@ -138,6 +145,16 @@ fn try_the_catalog(member: TestClient, variety_id: Str) {
   expect member.post_call(Server.varieties.update(variety_id, Edit.of(was, renamed))).status()
     == 403
   expect member.post_call(Server.varieties.remove(variety_id, Seen.of(was))).status() == 403
+}
+
+// The member isn't this gift's asker. If they're its giver, it's no longer unsent.
+fn try_the_gift(member: TestClient, id: Str) {
+  seen = Seen.of(Stakes { id, put_back_refusal: none, holds_promise: false })
+  expect member.post_call(Server.call_offs.by_giver(seen, true)).status() is 400 | 404
+  expect member.post_call(Server.call_offs.by_asker(id)).status() == 404
+  expect member.post_call(Server.delivery.mark_arrived(id)).status() == 404
+  expect member.post_call(Server.delivery.report_lost(id)).status() == 404
+  expect member.post_call(correction(id, "1 Oak Lane", "3 Fir Way")).status() == 404
 }
 
 fn reset_password(name: Str) {
@@ -180,9 +197,46 @@ test "nobody learns an address but a giver who has a packet to mail there" with 
       () => bo.post_call(Server.asking.ask(beans, Terms { purpose: :grow, address: "2 Ash Walk" })),
     )
 
+    try_the_gift(ann, earlier)
+    try_the_gift(cy, earlier)
     _ = joined("di")
     reset_password("di")
   })
+}
+
+test "nobody learns a corrected address from the desk, or by guessing it once a gift is called off"
+    with scenarios {
+  set_time_limit(5m)
+  two_worlds.run(play, worlds => {
+    (ann, bo, cy, admin) = (joined("ann"), joined("bo"), joined("cy"), signed_in("admin"))
+    (bean, pea) = (add_variety("Bean", 1), add_variety("Pea", 1))
+    (unsent, called_off) =
+      (owe(bo, joined("di"), pea, "2027-10-01"), owe(bo, ann, bean, "2027-10-01"))
+    skip_to("2027-03-22")
+    _ = worlds.secretly_either(
+      owner: bo,
+      outsiders: [copy ann, copy cy, copy admin, anonymous()],
+      () => correct_and_call_off(bo, unsent, called_off, "1 Oak Lane"),
+      () => correct_and_call_off(bo, unsent, called_off, "2 Ash Walk"),
+    )
+
+    for outsider in [ann, cy, admin] {
+      for id in [copy unsent, copy called_off] {
+        expect outsider.post_call(mailing(id, address: "1 Oak Lane")).status() is 400 | 404
+        try_the_gift(outsider, id)
+      }
+    }
+
+    asked = ask_for(ann, list_packets(cy, bean, 1), :grow)
+    change_purpose(ann, asked, promising("2027-10-01"))
+    cy.send(Server.giving.decline(seen_offer(ann, asked)))
+    reset_password("di")
+  })
+}
+
+fn correct_and_call_off(asker: TestClient, unsent: Str, called_off: Str, address: Str) -> Reply {
+  for id in [unsent, called_off] { _ = asker.send(correction(id, "7 Elm Row", address)) }
+  asker.post_call(Server.call_offs.by_asker(called_off))
 }
 
 test "someone whom Bo isn't waiting for can't tell that he's overdue" with scenarios {
@@ -251,6 +305,10 @@ test "a giver who sees Bo's record can't tell why he asked to be released, or wa
     )
 
     expect ann.post_call(Server.promises.appeal(id, "Illness")).status() == 404
+    ann.send(mailing(id))
+    try_the_gift(ann, id)
+    ann.send(calling_off(ann, owe(bo, ann, add_variety("Pea", 5), "2027-10-01")))
+    change_purpose(ann, ask_for(ann, list_packets(bo, bean, 1), :grow), promising("2027-10-01"))
     _ = joined("di")
     reset_password("di")
   })

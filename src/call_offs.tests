@@ -345,6 +345,9 @@ test "each side of an unsent gift is told if the other is disabled" with scenari
     bos.click("Call off your Bean")
     bos.click("Call it off")
     expect bos.is_visible("You called it off on Mar 2, 2027") and bos.count(css(".alert")) == 0
+
+    // Cy's gift is still unsent, and nobody else is told of it.
+    expect [bo, cy, admin].map(it => it.send(Server.delivery.with_disabled()).size) == [0, 1, 0]
   })
 }
 
