@@ -7,6 +7,7 @@ import ./account
 import ./delivery { days_to_wait }
 import ./listings
 import ./promises
+import ./records
 import ./rows { CallOff, Promise, Request }
 import ./state { State }
 import ./stock
@@ -97,6 +98,12 @@ fn call_off(edit db: State, id: Text, gift: Request, how: CallOff, now: Moment) 
   // The packet no longer counts as given, which matters if its listing kept a promise.
   promises.revise(edit db, gift.giver_id, [gift.listing_id], today)
   if db.promises.get(id) is some(promise) and promise.outcome is :open {
+    spec revised = db.promises
     db.promises.put(id, Promise { ..promise, outcome: :called_off(today) })
+
+    // This tells the proofs of the rules that ending it leaves no listing spare.
+    prove every listing_id: Text {
+      records.is_in_use(db.promises, listing_id) == records.is_in_use(revised, listing_id)
+    }
   }
 }

@@ -414,11 +414,8 @@ pub fn listed_seed_keeps_promises(before: State, after: State) -> Bool {
 pub fn early_removals_reopen_promises(before: State, after: State, today: time.Date) -> Bool {
   after.listings.all_changes(before.listings, (id, was, now) => {
     (some(listing), none) = (was, now) else return true
-    not after.promises.all_with_key(it => it.kept_with, id).values().any(promise => {
-      promise.grower_id == listing.owner_id
-        and promise.outcome is :kept(harvest)
-        and is_too_soon_to_remove(after, harvest, today)
-    })
+    records.packets_given_from(after.requests, id) > 0
+      or not counts_more_than(after, id, listing.owner_id, 0, today)
   })
 }
 
@@ -477,11 +474,8 @@ fn listed_or_given(db: State, listing_id: Text) -> Int {
 fn is_removed_too_soon(before: State, after: State, harvest: Harvest, today: time.Date) -> Bool {
   listed_or_given(before, harvest.listing_id) > 0
     and not after.listings.has(harvest.listing_id)
-    and is_too_soon_to_remove(after, harvest, today)
-}
-
-fn is_too_soon_to_remove(db: State, harvest: Harvest, today: time.Date) -> Bool {
-  is_recent(harvest, today) and records.packets_given_from(db.requests, harvest.listing_id) == 0
+    and records.packets_given_from(after.requests, harvest.listing_id) == 0
+    and is_recent(harvest, today)
 }
 
 // The number is written out, so that a slip in the code's own constant breaks the rule.
