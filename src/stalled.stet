@@ -15,8 +15,8 @@ pub data StalledGift {
   giver_name: Text,
   asker_name: Text,
   given_on: time.Date,
-  is_lost: Bool,
-  days: Int,  // since it was given if it's unsent, or else since it was reported lost
+  days_since_gift: Int,
+  lost_on: time.Date?,  // It's none if the gift is unsent.
   promise: ShownPromise?,
 }
 
@@ -34,21 +34,21 @@ export query gifts(staff: Staff, now: Now, db: State) -> List<StalledGift> {
       giver_name: account.name_of(db, gift.giver_id),
       asker_name: account.name_of(db, gift.asker_id),
       given_on: time.date(given_at(db, id, gift)),
-      is_lost: gift.status is :lost,
-      days: days_waited(gift, now),
+      days_since_gift: days_since(given_at(db, id, gift), now),
+      lost_on: if gift.status is :lost { time.date(gift.since) } else { none },
       promise: db.promises.get(id).map(promise => promises.shown(db, user, id, promise, now)),
     })
 }
 
-fn days_waited(gift: Request, now: Moment) -> Int {
-  time.days_between(time.date(gift.since), time.date(now))
+fn days_since(then: Moment, now: Moment) -> Int {
+  time.days_between(time.date(then), time.date(now))
 }
 
 fn is_stalled(db: State, id: Str, gift: Request, now: Moment) -> Bool {
   if gift.status is :lost {
     db.promises.get(id)?.outcome == :open
   } else {
-    days_waited(gift, now) >= days_to_wait
+    days_since(gift.since, now) >= days_to_wait
   }
 }
 

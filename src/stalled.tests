@@ -45,7 +45,7 @@ test "the desk lists what's 21 days unsent, and what's lost with an open promise
     desk.reload()
     expect desk.is_visible("Stalled gifts (3)")
       and rows_of(desk) == [
-        "bo | Bean | ann | Mar 1, 2027 | Lost for 1 day | Growing",
+        "bo | Bean | ann | Mar 1, 2027 | Reported lost on Mar 24, 2027 | Growing",
         "cy | Bean | ann | Mar 1, 2027 | Unsent for 24 days | Growing",
         "di | Bean | ann | Mar 1, 2027 | Unsent for 24 days | None",
       ]

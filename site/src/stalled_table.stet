@@ -23,14 +23,18 @@ data Row {
 Row is fields.Fields
 
 fn Row.new(gift: StalledGift) -> Row {
-  days = gift.days.with_noun("day", "days")
+  days = gift.days_since_gift.with_noun("day", "days")
   Row {
     id: gift.id,
     asker: gift.asker_name,
     variety: gift.variety_name,
     giver: gift.giver_name,
     given: gift.given_on,
-    state: if gift.is_lost { "Lost for {days}" } else { "Unsent for {days}" },
+    state: if gift.lost_on is some(day) {
+      "Reported lost on {locale.date(day)}"
+    } else {
+      "Unsent for {days}"
+    },
     progress: gift.promise?.entry.progress,
     appeal: gift.promise?.appeal,
     may_release: gift.promise?.may_release == true,

@@ -33,7 +33,7 @@ pub view VarietyListings(
       </Empty>
     }
     if @has_others and listings.first_where(it => it.is_asked_for) is some(asked) {
-      <p class="hint one-request">
+      <p class="muted one-request">
         "You're waiting for {asked.owner_name}, and can have one request waiting for each variety. To ask for other packets, "
         <a href="/garden">"withdraw that request"</a>"."
       </p>
