@@ -1,6 +1,7 @@
 #!/usr/bin/env node
 // One member of the built server lists and recounts until they're refused, with the longest notes.
-// Others can then still read a variety's listings, and a curator can disable the member.
+// They can then still put a packet back once there's room for its listing, others can read a
+// variety's listings, and a curator can disable the member.
 import assert from "node:assert/strict"
 import { spawn } from "node:child_process"
 import { once } from "node:events"
@@ -65,6 +66,14 @@ try {
   const note = "🌱".repeat(300)
   const list = variety_id =>
     bo("listings/add", { variety_id, new: { packets: 1, source: "company", year: 2024, note } })
+
+  // The last variety's first listing runs out, since its only packet is given to the admin.
+  await list(varieties[200])
+  const purpose = { save_seed: new Date(Date.now() + 100 * 86_400_000).toISOString().slice(0, 10) }
+  const terms = { purpose, message: note, address: note }
+  await admin("asking/ask", { listing_id: (await bo("listings/mine")).body[0].id, terms })
+  await bo("giving/give", { seen: (await bo("inbox/waiting")).body[0].offer })
+
   assert.equal(await countAccepted(5_000, () => list(varieties[0])), 10)
   assert.equal(await countAccepted(2_000, count => list(varieties[1 + (count % 200)])), 1_990)
 
@@ -75,7 +84,14 @@ try {
     const change = { was: { packets: was, note }, now: { packets: now, note } }
     return bo("listings/recount", { id: mine[0].id, change })
   }
-  assert.equal(await countAccepted(5_000, recount), 1_000)
+  assert.equal(await countAccepted(5_000, recount), 999)
+
+  const putBack = async () =>
+    bo("call_offs/by_giver", { seen: (await bo("inbox/gifts")).body[0].stakes, puts_back: true })
+  assert.match(JSON.stringify((await putBack()).body), /You have 2000 listings/)
+  await bo("listings/take_down", { id: mine[1].id, seen: mine[1].count })
+  assert.equal((await putBack()).status, 200)
+  assert.equal((await bo("listings/mine")).body.length, 2_000)
 
   assert.equal((await admin("listings/of_variety", { variety_id: varieties[0] })).body.length, 10)
   const { id } = (await admin("people/list")).body.find(person => person.name === "bo")
