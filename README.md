@@ -1,8 +1,8 @@
 # The Last Few Seeds
 
-A seed company's exchange for the varieties that it no longer sells. Customers list their spare packets, and others ask for one, either simply to grow or with a promise to save seed and list new packets by a date. Once a variety is down to the level that the curator has set, its packets go only to people who promise seed, have no overdue promise, and have no open promise for that variety. An asker's own packets don't count toward their gift, and a promise takes at least 60 days to keep.
+A seed company's exchange for the varieties that it no longer sells. Customers list their spare packets, and others ask for one, either simply to grow or with a promise to save seed and list new packets by a date. Once a variety is down to the level that the curator has set, its packets go only to people who promise seed, have no overdue promise, and have no open promise for that variety. An asker's own packets don't count toward their gift, and a promise takes at least 60 days to keep. Each gift is followed to the mailbox, and one that's never sent can be called off, which ends its promise.
 
-**Nobody can check that a listed packet exists, or that two accounts are two people.** Anyone may join. So a false listing can still keep a promise once its 60 days are up, and one under a second account can make a scarce variety look plentiful. Every listing stays in the variety's history, and a curator can take it down or disable its owner.
+**Nobody can check that a listed packet exists, or that two accounts are two people.** Anyone may join. So a false listing can still keep a promise once its 60 days are up, and one under a second account can make a scarce variety look plentiful. Every listing stays in the variety's history, and a curator can take it down or disable its owner. Nor can anyone check the mail. If a giver mails a packet and never says so, its asker can call the gift off after 21 days and owe nothing.
 
 [NOTES.md](NOTES.md) has who may do what, and the rules.
 
@@ -33,18 +33,24 @@ No request or job can make a change that breaks one of these. Each is also check
 - A date is at least 60 days and at most three years off, both when it's offered and when its promise begins. (8)
 - No new promise is kept less than 60 days after its gift. Nor is a saved one that's open, unless it's due sooner than that. (9)
 - A promise is marked as kept only in the change in which its grower lists home-saved packets of that variety, from the year of the gift or later. It records that day and that number of packets, and the listing keeps no other promise. (9)
-- When a kept promise's listing is removed within 90 days, before a packet has been given from it, the promise passes to a later listing of such seed that keeps no other, and is still listed or was shared before it ended. It keeps its day, and counts the packets that are listed there or were given, but no more than it did. It's reopened only if there's no such listing. Neither happens at any other time. (9)
+- When a take-down or a call-off within 90 days leaves a kept promise's listing with no packet that's listed or given, the promise passes to a later listing of such seed that keeps no other, and is still listed or was shared before it ended. It keeps its day, and counts the packets that are listed there or were given, but no more than it did. It's reopened only if there's no such listing. Neither happens at any other time. (9)
 - When a listing ends, it's remembered just as it was if a packet was given from it, and otherwise it isn't. (9)
-- A recount or a take-down in those 90 days lowers a promise's number of packets to those that are still listed or have been given. It never goes up. (9)
+- A recount, a take-down or a call-off in those 90 days lowers a promise's number of packets to those that are still listed or have been given. It never goes up. (9)
 - Only a curator releases a promise, and never their own. Only its grower asks for that. (9)
-- No listing is added that would give a member over 2,000, or over 10 of one variety. (12)
+- No listing is added, or returns, that would give a member over 2,000, or over 10 of one variety. (12)
+- Once a packet is given, its address changes at most three times, and only while the gift is unsent. (10)
+- Only an unsent gift is marked mailed or called off, and nothing follows a call-off or an arrival. So no gift is both called off and mailed or arrived. (13)
+- Only its asker marks a packet arrived or lost, and lost only from 21 days after it was marked mailed. (13)
+- Only its two sides call off a gift, and never while its promise is kept. The asker does so only while the giver is disabled, or from 21 days after a gift that wasn't saved by an earlier release. (14)
+- A call-off ends an open promise, and leaves a released one as it is. No change leaves a called-off gift with a promise that's open or kept, so it can't make its asker overdue or bar them. (15)
+- A call-off changes no listing, unless its giver puts the packet back, which adds just that one. A listing returns that way only if its last packet had been given. It's then as it was, with one packet, and doesn't keep an open promise. No closed request is reopened. (16)
 
-These proofs stop in three places. They trust Stet's store, which makes changes one at a time, and says who is making one, their role and the time. They're about this code's changes, and not about rows that an older release saved. And a server that refused everything would keep them too, so it's only tested that a fair request is accepted.
+These proofs stop in three places. They trust Stet's store, which makes changes one at a time, and says who is making one, their role, the time and who is disabled. They're about this code's changes, and not about rows that an older release saved. And a server that refused everything would keep them too, so it's only tested that a fair request is accepted.
 
 ### Proved about single functions
 - **Deciding on a gift.** The function that decides allows exactly the gifts that rule 1 does, provided that any promised date is from 60 days to three years off. A variety is marked scarce exactly when the next gift would fall under that rule, for an asker who has none of it listed. That the page is given the right figures for these is only tested.
 - **Looking things up.** "Has an overdue promise", "has an open promise for this variety", "this listing keeps a promise" and "how many packets have been given from this listing", which the rules share with the code, are proved to mean just that. So are the indexes by which the rules find a member's listings, current or ended, a listing's requests and the promise that it has kept.
-- **Addresses (10).** Only one function can read a saved mailing address, and it answers only the asker, or the giver between giving and mailing.
+- **Addresses (10).** Only one function can read a saved mailing address, and it answers only the asker, or the giver while the gift is unsent.
 - **Promises (11).** The functions that show a promise, or say whether someone is overdue or has an open promise for a variety, are called only for that member, a curator, or a giver whose answer they're waiting for. A promise can also be shown to its own giver. The function that shows why a grower asked to be released, or was, is called only for that grower or a curator.
 
 The last two stop short of the replies. It's only tested that each query passes on its real caller, and that none reads a promise's fields or an appeal for itself. Those tests run the server twice, with a different secret each time, and compare all that an outsider is sent.
@@ -63,14 +69,16 @@ These aren't proved. A change that broke one would be refused, and nothing would
 - That a saved promise which is due within 60 days of its gift can be kept at any time.
 - The cause that a movement gives, and that members can page back to every movement.
 - Closing the requests for a listing that's gone, what disabling a member does, and the limits on how many requests a member makes.
+- That a giver has seen the latest address before marking a gift mailed, and the warning before reopening their own promise. That the choice to put a packet back which is saved is the one that they made.
+- Which gifts the curator's desk lists, and that each side is told if the other is disabled.
 - Signing in, roles, the emails, and all that the page shows.
 
-src/model.tests plays random seasons on the server and on a plain model of the rules, and compares what they accept and show. src/races.tests races a gift against recounts, take-downs and a change of level. test/flood.mjs has one member reach each limit in rule 12 on the built server, and then disables them. Other tests have givers who act at once, old screens, lost replies, crashes, and strangers who call the server directly.
+src/model.tests plays random seasons on the server and on a plain model of the rules, and compares what they accept and show. src/races.tests races a gift against recounts, take-downs and a change of level, and a call-off against mailing, arrival and another call-off. test/flood.mjs has one member reach each limit in rule 12 on the built server and put a packet back, and then disables them. Other tests have givers who act at once, old screens, lost replies, crashes, and strangers who call the server directly.
 
-`stet test --thorough` reports two things as not tested, and each has another test in its place. The random search can't follow an invitation's id to withdraw it, so a scene in src/people.tests does. A curator who has left has no private ids to try, so a disabled admin tries every route instead.
+`stet test --thorough` reports three things as not tested, and each has another test in its place. The random search can't follow an invitation's id to withdraw it, so a scene in src/people.tests does. A curator who has left has no private ids to try, so a disabled admin tries every route instead. The list of gifts whose other side is disabled is empty in the access tests, so a scene in src/call_offs.tests checks who is sent what.
 
 ## Finding your way
-- **src/** is the server. Start with rows.stet (the data), rules.stet (what every change has to satisfy) and giving.stet (the gift). access.stet says who may see and do what.
+- **src/** is the server. Start with rows.stet (the data), rules.stet (what every change has to satisfy) and giving.stet (the gift). delivery.stet and call_offs.stet have what follows a gift. access.stet says who may see and do what.
 - **share/** is used by both sides. scarcity.stet decides on a gift, so the page can warn an asker by the same rule.
 - **site/** is the page, with a file for each screen.
 
