@@ -13,7 +13,7 @@ import ./listings { list_packets, take_back }
 import ./main { play, skip_to }
 import ./people { id_of, invited }
 import ./promises { list_harvest, progress_of }
-import ./varieties { Details, add_variety }
+import ./varieties { Details, add_variety, set_level }
 import ./reset
 
 // This fails if a user can see or change what's another's, or use what's only for curators. It
@@ -117,6 +117,7 @@ fn trade(name: Str, user: TestClient, neighbor: TestClient, bean: Str) {
   admin.send(
     Server.varieties.remove(typo, Seen.of(admin.send(Server.varieties.profile(typo)).details))
   )
+  set_level(pea, 3)
   (beans, peas) = (list_packets(user, bean, 4), list_packets(neighbor, pea, 3))
   neighbor.send(mailing(give_to(user, neighbor, peas)))
   _ = neighbor.send(correction(give_to(neighbor, user, beans), "7 Elm Row", "{name} Road"))
