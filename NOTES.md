@@ -1,5 +1,8 @@
 # Notes
 
+## Open questions
+- The ticket for "Give to everyone waiting" gives each asker a packet, and doesn't mention rules 1 and 8. They come first, so someone whom they bar is passed over and goes on waiting, and those behind them go ahead. A later asker's gift can then run the listing out, which closes the earlier request. Should the button stop at the first such asker instead?
+
 ## Who may see and do what
 - **A visitor** can only join, sign in or reset a password.
 - **A member** sees every variety, its total, its listings and its history. They list their own packets, ask for other people's, and answer the requests for their own.
@@ -8,12 +11,12 @@
 - **An admin** is a curator who also gives out roles.
 
 ## Rules that must always hold
-1. A gift that would leave a variety below its scarce level, not counting the asker's own packets, is a scarce gift. It goes only to someone who promises seed, has no overdue promise, and has no open promise for that variety, even when two givers act at once.
+1. A gift that would leave a variety below its scarce level, not counting the asker's own packets, is a scarce gift. It goes only to someone who promises seed, has no overdue promise, and has no open promise for that variety, even when two givers act at once. When a giver says yes to several at once, each gift is judged by what the ones before it have left.
 2. Only a packet's owner can give it.
 3. Each gift takes exactly one packet from its listing, and no request is answered twice.
 4. A variety's total is the sum of the packets that all members have listed.
 5. Only a curator can change the catalog or a scarce level.
-6. Only its owner can add or change a listing. A curator can only take it down. Its variety, source and year never change. Every change to a total stays in the variety's history, all of which any member can read.
+6. Only its owner can add or change a listing. A curator can only take it down. Its variety, source and year never change. Every change to a total stays in the variety's history, all of which any member can read, and each gift has its own line there.
 7. Nobody asks in someone else's name, changes someone else's request, or asks for their own packets. A curator can only withdraw a request, which happens when they disable its asker.
 8. A promise begins with its gift, just as it was offered. Its date is at least 60 days and at most three years off, both when it's offered and on the day of the gift. Nobody can move its date or erase it.
 9. A promise is kept only by its grower's listing new, home-saved packets of that variety, 60 days or more after the gift, and records how many were listed. For 90 days that number goes down whenever fewer are listed or given, and it never goes up. One listing keeps one promise. It's open again if, within 90 days, a take-down or a call-off leaves that listing with no packet that's listed or given, and never otherwise. But if the grower has since listed more such seed, which keeps no other promise, and is still there or has had a packet given from it, the promise passes to that listing. It keeps its day, and counts the packets that are listed there or were given, but never more than it did. Only a curator can release one, and never their own. The last section has the exceptions for promises that were saved before the 60 days applied.
@@ -24,6 +27,7 @@
 14. Only its two sides can call off a gift, and the asker only from 21 days after it or while the giver is disabled. Nobody can while its promise is kept.
 15. A called-off gift never leaves its asker overdue or barred. An open promise ends as Called off, and a released one stays released.
 16. A called-off packet no longer counts as given. It goes back on its listing once at most, only by its giver's choice, and never if the listing was taken down. Otherwise it counts as taken back that day, and no total changes. A listing that returns isn't new seed, and its closed requests stay closed.
+17. "Give to everyone waiting" gives only to requests that the giver was shown, just as they were shown. Confirming twice, or in two tabs at once, gives nobody a second packet.
 
 ## Other rules
 ### Members
@@ -46,6 +50,14 @@
 - A kept, released or called-off promise bars no gift, and nor does an open one for another variety, unless it's overdue. No promise bars a gift that isn't scarce.
 - A request can be changed or withdrawn until it's answered. If its promised date comes within 60 days while it waits, it can't be given until the asker picks a new one, and both sides' screens say so. The same goes for a date that's more than three years off because the server's clock was put back.
 - When a listing runs out or is taken down, the requests that were waiting for it are closed.
+
+### Giving to everyone waiting
+- On My packets, a listing has the button while two or more requests are waiting for it, even if some can't be given.
+- Its confirmation names them in the order that they asked, with each one's purpose, date, message, and kept and overdue promises, and any reason that they can't be given a packet today. It shows no address, and doesn't change while it's open.
+- Confirming gives them one packet each, in that order, until the listing runs out. All of those gifts are saved or none is, and each is then an ordinary gift.
+- A request is passed over if it has been withdrawn, answered or closed since, if its purpose, date or message is no longer what was shown, or if rule 1 or 8 bars it when its turn comes. A change of address alone doesn't count. A request that came in since isn't given.
+- If the listing runs out, every request that's still waiting for it is closed, including those that were passed over or came in since.
+- The giver is then told how many were given, and why each of the others in the confirmation wasn't. That only mentions someone's promises if they were still waiting when the giver confirmed.
 
 ### Gifts
 - Both sides see each gift's state and its day. While it's unsent, each is told if the other is disabled. The asker's screen keeps it under Requests until it's arrived, lost or called off.
