@@ -41,7 +41,7 @@ export mutation give(user: User, edit db: State, edit tx: Tx, seen: Seen<Offer>)
     })
   }
 
-  stock.take_one(edit db, request.listing_id, tx.now)
+  stock.give_away(edit db, request.listing_id, 1, tx.now)
 
   // These tell the proofs of the rules that only this listing has changed, and by a gift.
   prove db.listings.differs_only_at(original.listings, request.listing_id)

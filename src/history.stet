@@ -67,7 +67,6 @@ pub fn add_movements(before: State, edit after: State, edit tx: Tx) {
     if change == 0 { continue }
     edit total =
       totals.get_or_insert(listing.variety_id, before.totals.get(listing.variety_id) else 0)
-    total += change
     cause: Cause = if has_gift {
       :given
     } else if has_call_off {
@@ -76,8 +75,13 @@ pub fn add_movements(before: State, edit after: State, edit tx: Tx) {
       cause_of(was, now, tx.user_id)
     }
 
-    movement = Movement { at: tx.now, owner_id: listing.owner_id, cause, change, total }
-    after.history.insert((listing.variety_id, tx.new_id()), movement)
+    // Each gift has a line of its own, even if several are made at once.
+    steps: List<Int> = if has_gift and change < 0 { List.filled(-change, -1) } else { [change] }
+    for step in steps {
+      total += step
+      movement = Movement { at: tx.now, owner_id: listing.owner_id, cause, change: step, total }
+      after.history.insert((listing.variety_id, tx.new_id()), movement)
+    }
   }
 }
 

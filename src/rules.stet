@@ -3,7 +3,7 @@
 import time
 import ./records
 import ./rows { CallOff, Harvest, Listing, Promise, Request }
-import ./state { State }
+import ./state { Requests, State }
 import ./stock
 
 // Whoever is making the change.
@@ -149,29 +149,70 @@ fn every_gift(before: State, after: State, rule: fn(Text, Request) -> Bool) -> B
   })
 }
 
-pub fn scarce_gifts_go_to_savers(before: State, after: State, today: time.Date) -> Bool {
-  every_gift(before, after, (_, gift) => {
-    variety = before.varieties.get(gift.variety_id) else return false
-    own_packets = stock.packets_of(before, gift.asker_id, gift.variety_id)
-    (after.totals.get(gift.variety_id) else 0) - own_packets >= variety.scarce_level
-      or (gift.purpose is :save_seed(_)
-        and not records.has_overdue(before, gift.asker_id, today)
-        and not records.has_open_promise(before, gift.asker_id, gift.variety_id))
+// The ids of the requests that were given this listing's packets, in the order that they asked.
+pub fn gifts_from(before: Requests, after: Requests, listing_id: Text) -> List<Text> {
+  was_waiting = before.all_with_key(it => it.waiting_for, listing_id).keys()
+  was_waiting.filter(id => after.get(id)?.status == :given)
+}
+
+// Whether `rule` is true of each listing that this change has given from, and the ids of its gifts.
+// That covers every gift, since other rules have each one answer a waiting request, and change its
+// listing.
+fn every_handout(before: State, after: State, rule: fn(Text, [Text]) -> Bool) -> Bool {
+  after.listings.all_changes(before.listings, (listing_id, _, _) => {
+    ids = gifts_from(before.requests, after.requests, listing_id)
+    ids.is_empty() or rule(listing_id, ids)
   })
 }
 
-// Two gifts in one change could share a packet, so a change may make only one.
-pub fn gifts_come_from_owners(before: State, after: State, actor: Actor) -> Bool {
-  gift_count = after.requests.total_change(before.requests, request => {
-    if request.status is :given | :mailed | :lost | :arrived | :called_off(_) { 1 } else { 0 }
-  })
+// A gift is judged by what it leaves, which includes the packets for those who asked later.
+pub fn scarce_gifts_go_to_savers(before: State, after: State, today: time.Date) -> Bool {
+  every_handout(before, after, (_, ids) => {
+    for turn, id in ids {
+      gift = after.requests.get(id) else return false
+      left = (after.totals.get(gift.variety_id) else 0) + (ids.size - 1 - turn)
+      if not may_leave(before, gift, left, today) { return false }
+    }
 
-  gift_count <= 1 and every_gift(before, after, (_, gift) => {
+    true
+  })
+}
+
+fn may_leave(before: State, gift: Request, left: Int, today: time.Date) -> Bool {
+  variety = before.varieties.get(gift.variety_id) else return false
+  left - stock.packets_of(before, gift.asker_id, gift.variety_id) >= variety.scarce_level
+    or (gift.purpose is :save_seed(_)
+      and not records.has_overdue(before, gift.asker_id, today)
+      and not records.has_open_promise(before, gift.asker_id, gift.variety_id))
+}
+
+// Otherwise the rule above would miss the promise that someone's first packet had just begun.
+pub fn nobody_gets_two_at_once(before: State, after: State) -> Bool {
+  every_handout(before, after, (listing_id, ids) => {
+    askers = ids.map(id => after.requests.get(id)?.asker_id)
+    for turn, asker in askers {
+      if askers[..turn].has(asker) { return false }
+    }
+
+    every_gift(before, after, (_, gift) => gift.listing_id == listing_id)
+  })
+}
+
+pub fn gifts_come_from_owners(before: State, after: State, actor: Actor) -> Bool {
+  are_owners = every_gift(before, after, (_, gift) => {
     listing = before.listings.get(gift.listing_id) else return false
     listing.owner_id == actor.id
       and listing.variety_id == gift.variety_id
-      and (after.listings.get(gift.listing_id)?.packets else 0) == listing.packets - 1
+      and packets_taken(before, after, gift.listing_id) > 0
   })
+
+  are_owners
+    and every_handout(before, after, (id, ids) => packets_taken(before, after, id) == ids.size)
+}
+
+fn packets_taken(before: State, after: State, listing_id: Text) -> Int {
+  (before.listings.get(listing_id)?.packets else 0)
+    - (after.listings.get(listing_id)?.packets else 0)
 }
 
 pub fn gifts_begin_promises(before: State, after: State, today: time.Date) -> Bool {
@@ -492,14 +533,17 @@ pub fn growers_keep_appeals(before: State, after: State, actor: Actor) -> Bool {
 
 // ## History
 
-// Each change to a listing's count adds one movement, of that size and under its owner's name, and
-// no other movement is added. This shares no code with history.add_movements, which it checks.
+// Each gift, and each other change to a listing's count, adds one movement, of that size and under
+// its owner's name. No other movement is added. This shares no code with history.add_movements,
+// which it checks.
 pub fn movements_match_changes(before: State, after: State, time_now: Moment) -> Bool {
   var unrecorded = Map<(Text, Text, Int), Int>()  // by variety, owner and change
-  _ = after.listings.all_changes(before.listings, (_, was, now) => {
+  _ = after.listings.all_changes(before.listings, (id, was, now) => {
     change = (now?.packets else 0) - (was?.packets else 0)
     if change != 0 and (was else now) is some(listing) {
-      unrecorded.get_or_insert((listing.variety_id, listing.owner_id, change), 0) += 1
+      are_gifts = change < 0 and is_given_from(before, after, id)
+      (size, count) = if are_gifts { (-1, -change) } else { (change, 1) }
+      unrecorded.get_or_insert((listing.variety_id, listing.owner_id, size), 0) += count
     }
 
     true

@@ -54,7 +54,7 @@ fn promise_by(grower_id: Str, due: time.Date) -> Promise {
 fn force_gift(edit db: State, request_id: Str) {
   request = db.requests.get(request_id) else never
   db.requests.put(request_id, Request { ..request, status: :given, given_at: now })
-  stock.take_one(edit db, request.listing_id, now)
+  stock.give_away(edit db, request.listing_id, 1, now)
   if request.purpose is :save_seed(due) {
     db.promises.put(request_id, promise_by(request.asker_id, due))
   }
@@ -290,6 +290,45 @@ test "a gift takes one packet from its giver's own listing" {
   })
 
   expect no_packet.contains("takes one packet") and shared_packet.contains("takes one packet")
+}
+
+// Returns the rule that stops Ann from giving her Bean to these requests in one change. Cy promises
+// seed, and Bo, who asked before her, and Fay, who asked after, don't. Zed has 4 packets too.
+fn broken_by_gifts(scarce_level: Int, request_ids: [Str]) -> Text {
+  var before = sample()
+  before.varieties.put("bean", Variety { ..bean, scarce_level })
+  stock.add_listing(edit before, "zeds", beans("zed", 4))
+  record(edit before, "zed", 4)
+  before.requests.insert("fay", request_by("fay"))
+  before.requests.insert("cy-again", Request {
+    ..request_by("cy"),
+    purpose: :save_seed(in_60_days),
+  })
+
+  broken_from(before, "ann", db => {
+    for id in request_ids { force_gift(edit db, id) }
+  })
+}
+
+test "gifts that are made at once are each judged by what those who asked earlier have left" {
+  expect broken_by_gifts(5, ["bo", "fay"]) == "" and broken_by_gifts(6, ["bo", "cy"]) == ""
+  expect broken_by_gifts(6, ["bo", "fay"]).contains("a scarce packet")
+  expect broken_by_gifts(6, ["cy", each("di", "fay")]).contains("a scarce packet")
+  expect broken_by_gifts(7, ["bo", "cy"]).contains("a scarce packet")
+}
+
+test "gifts that are made at once come from one listing, and go to different members" {
+  expect broken_by_gifts(each(1, 9), ["cy", "cy-again"]).contains("different members")
+
+  var before = sample()
+  stock.add_listing(edit before, "more", beans("ann", 9))
+  record(edit before, "ann", 9)
+  before.requests.insert("fay", Request { ..request_by("fay"), listing_id: "more" })
+  from_two = broken_from(before, "ann", db => {
+    for id in ["bo", "fay"] { force_gift(edit db, id) }
+  })
+
+  expect from_two.contains("one listing")
 }
 
 test "a gift for a promise begins that promise" {
@@ -819,6 +858,15 @@ test "each change to a listing's count has its own movement in the history" {
   expect not match_changes([to_five, Movement { ..to_seven, owner_id: "bo" }])
   expect not match_changes([to_five, Movement { ..to_seven, change: 1 }])
   expect not match_changes([to_five, Movement { ..to_seven, at: now - 24h }])
+}
+
+test "each gift has its own movement, even if several are made at once" {
+  (changes, is_right) = each<(List<Int>, Bool)>(([-1, -1], true), ([-2], false), ([-1], false))
+  before = sample()
+  var after = copy before
+  for id in ["bo", "cy"] { force_gift(edit after, id) }
+  for change in changes { record(edit after, "ann", change) }
+  expect movements_match_changes(before, after, now) == is_right
 }
 
 test "a member lists or recounts up to 3,000 times in a day" {

@@ -197,6 +197,12 @@ pub State is saved_state.Stored {
     )
     proved require kept_ownership
 
+    kept_singles = tx.keeps_rule(
+      "gifts that are made at once come from one listing, and go to different members",
+      rules.nobody_gets_two_at_once(before, after),
+    )
+    proved require kept_singles
+
     kept_promised = tx.keeps_rule(
       "a gift for a promise begins that promise",
       rules.gifts_begin_promises(before, after, today),

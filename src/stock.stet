@@ -35,9 +35,10 @@ pub fn replace_listing(edit db: State, id: Str, listing: Listing) {
   add_to_total(edit db, saved.variety_id, listing.packets - saved.packets)
 }
 
-pub fn take_one(edit db: State, id: Str, now: Moment) {
+pub fn give_away(edit db: State, id: Str, count: Packets, now: Moment) {
   saved = db.listings.get(id) else panic("the caller has just read it")
-  if Packets.of(saved.packets - 1) is some(packets) {
+  if count > saved.packets { panic("the caller has just counted them") }
+  if Packets.of(saved.packets - count) is some(packets) {
     replace_listing(edit db, id, Listing { ..saved, packets })
   } else {
     remove_listing(edit db, id, now)
