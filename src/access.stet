@@ -84,7 +84,7 @@ pub fn waiting_request(db: State, user: User, id: Str, party: Party) -> Request 
   saved
 }
 
-table why_closed(status: Status) -> Str? {
+pub table why_closed(status: Status) -> Str? {
   :waiting   => none
   :withdrawn => "That request has been withdrawn."
   :declined  => "That request has already been declined."

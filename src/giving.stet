@@ -21,36 +21,33 @@ pub fn Offer.new(id: Str, request: Request) -> Offer {
 // Changes are made one at a time, so the total that this reads is still true when it's saved. Of
 // two givers who act at once, the second sees what the first has left.
 export mutation give(user: User, edit db: State, edit tx: Tx, seen: Seen<Offer>) {
-  spec original = db
-  (id, today) = (seen.value.id, time.date(tx.now))
+  id = seen.value.id
   request = access.waiting_request(db, user, id, :giver)
-  listing = access.listing(db, user, request.listing_id, :give)
-  if listing.variety_id != request.variety_id { panic("a listing's variety never changes") }
   seen.check_unchanged(Offer(id, request))
-  if refusal(db, user, id, today) is some(reason) { fail calls.invalid(reason) }
+  if refusal(db, user, id, time.date(tx.now)) is some(reason) { fail calls.invalid(reason) }
+  hand_over(edit db, user, request.listing_id, [id], tx.now)
+}
 
-  db.requests.put(id, Request { ..request.moved_to(:given, tx.now), given_at: tx.now })
-  if request.purpose is :save_seed(due) {
-    Request { asker_id, giver_id, variety_id, .. } = request
-    db.promises.insert(id, Promise {
-      grower_id: asker_id,
-      giver_id,
-      variety_id,
-      made_on: today,
-      due,
-    })
+// Gives one of this listing's packets to each of these requests, which `refusal` has allowed.
+pub fn hand_over(edit db: State, user: User, listing_id: Text, ids: [Text], now: Moment) {
+  listing = access.listing(db, user, listing_id, :give)
+  for id in ids {
+    request = access.waiting_request(db, user, id, :giver)
+    if listing.variety_id != request.variety_id { panic("a listing's variety never changes") }
+    db.requests.put(id, Request { ..request.moved_to(:given, now), given_at: now })
+    if request.purpose is :save_seed(due) {
+      Request { asker_id, giver_id, variety_id, .. } = request
+      made_on = time.date(now)
+      db.promises.insert(id, Promise { grower_id: asker_id, giver_id, variety_id, made_on, due })
+    }
   }
 
-  stock.give_away(edit db, request.listing_id, 1, tx.now)
-
-  // These tell the proofs of the rules that only this listing has changed, and by a gift.
-  prove db.listings.differs_only_at(original.listings, request.listing_id)
-  prove original.requests.row(id) == request and request.status is :waiting
-  prove db.requests.row(id)?.status == :given
+  stock.give_away(edit db, listing_id, ids.size, now)
 }
 
 // Returns why the user can't give a packet to this request today, or none if they can.
-pub fn refusal(db: State, user: User, id: Str, today: time.Date) -> Text? {
+// `gifts_ahead` is how many of the variety's packets go to others first, in the same change.
+pub fn refusal(db: State, user: User, id: Str, today: time.Date, gifts_ahead: Size = 0) -> Text? {
   request = access.waiting_request(db, user, id, :giver)
   variety = access.variety(db, request.variety_id)
   asker = Asker {
@@ -59,7 +56,7 @@ pub fn refusal(db: State, user: User, id: Str, today: time.Date) -> Text? {
     has_open_promise: access.has_open_promise(db, user, request.asker_id, request.variety_id),
   }
 
-  packets_left = stock.packets_left(db, request.variety_id)
+  packets_left = stock.packets_left(db, request.variety_id) - gifts_ahead
   obstacle =
     try scarcity.obstacle(packets_left, variety.scarce_level, request.purpose, asker, today)
   explain(obstacle, variety, account.name_of(db, request.asker_id), asker.own_packets)

@@ -12,6 +12,7 @@ import ./varieties { Summary }
 
 pub data Waiting {
   offer: Offer,
+  listing_id: Text,
   variety: Summary,
   seed_year: Int,  // This tells the giver which of their listings it's for.
   asker_name: Text,
@@ -38,6 +39,7 @@ export query waiting(user: User, now: Now, db: State) -> List<Waiting> {
     .filter(((_, request)) => request.status is :waiting)
     .map(((id, request)) => Waiting {
       offer: Offer(id, request),
+      listing_id: request.listing_id,
       variety: varieties.summary(db, request.variety_id),
       seed_year: access.listing(db, user, request.listing_id, :give).year,
       asker_name: account.name_of(db, request.asker_id),

@@ -8,6 +8,7 @@ import ./asking
 import ./call_offs
 import ./delivery
 import ./giving
+import ./handouts
 import ./history
 import ./inbox
 import ./listings
@@ -34,6 +35,7 @@ pub fn add(edit router: backend.Router) {
   call_offs.add_routes(edit router)
   delivery.add_routes(edit router)
   giving.add_routes(edit router)
+  handouts.add_routes(edit router)
   history.add_routes(edit router)
   inbox.add_routes(edit router)
   listings.add_routes(edit router)
