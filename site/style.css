@@ -41,6 +41,7 @@ nav .badge.danger { background: #b3261e; color: white }
 .thumb { width: 3rem; height: 3rem; border-radius: 0.6rem }
 .title { font: 700 1.1rem var(--font-heading); color: inherit; text-decoration: none }
 a.title:hover { text-decoration: underline }
+.give-to-all { justify-self: start; margin-top: 0.5rem }
 .list .alert { width: fit-content; margin-top: 0.5rem }
 .person-buttons { display: flex; flex-wrap: wrap; justify-content: end; gap: 0.25rem }
 td.wrapped { max-width: 20rem; white-space: normal; overflow-wrap: anywhere }

@@ -1,10 +1,12 @@
 // A giver's screen: the requests for their packets, what they have listed, and what they've given.
 import locale
 import ../../src/delivery
-import ../../src/inbox { Gift }
+import ../../src/handouts { Handout }
+import ../../src/inbox { Gift, Waiting }
 import ../../src/listings { ShownListing }
 import ./crop_art { CropArt }
 import ./giving_cards { MailingCard, RequestCard }
+import ./handout_dialog { HandoutDialog, OutcomeDialog, Queue }
 import ./layout { Empty, Shell }
 import ./listing_parts { ListingButtons, ListingFacts }
 import ./record { ProgressBadge }
@@ -17,6 +19,11 @@ view PacketsScreen() at "/packets" in Shell {
   live listed = await Server.listings.mine()
   live to_mail = @gifts.filter(gift => gift.status is :given)
   live earlier = @gifts.filter(gift => gift.status is not :given)
+  live waiting_for = by_listing(@waiting)
+
+  // These are here, and not in the listing's row, so that their dialogs stay if the listing ends.
+  var queue: Queue? = none
+  var handout: Handout? = none
 
   <title>"My packets"</title>
   <header>
@@ -48,7 +55,13 @@ view PacketsScreen() at "/packets" in Shell {
       </Empty>
     }
     <ul class="list">
-      for listing in @listed { <ListedRow listing={listing}/> }
+      for listing in @listed {
+        <ListedRow
+          listing={listing}
+          waiting={@waiting_for.get(listing.id) else []}
+          on.give_to_all={@queue = value}
+        />
+      }
     </ul>
   </section>
   if not @earlier.is_empty() {
@@ -59,16 +72,45 @@ view PacketsScreen() at "/packets" in Shell {
       </ul>
     </section>
   }
+  if @queue is some(queue) {
+    <HandoutDialog queue={queue} on.given={@queue = none; @handout = value} on.close={@queue = none}/>
+  }
+  if @handout is some(handout) {
+    <OutcomeDialog handout={handout} on.close={@handout = none}/>
+  }
 }
 
-view ListedRow(listing: ShownListing) {
+// Each listing's requests, in the order that they asked, which is that of their ids.
+fn by_listing(waiting: [Waiting]) -> Map<Text, List<Waiting>> {
+  var groups = Map<Text, List<Waiting>>()
+  for request in waiting.sorted_by(it => it.offer.id[..]) {
+    groups.get_or_insert(request.listing_id, []).push(request)
+  }
+
+  groups
+}
+
+view ListedRow(listing: ShownListing, waiting: [Waiting], on.give_to_all: Queue) {
+  live name = "your {listing.year} {listing.variety_name}"
+
   <li>
     <CropArt crop={listing.crop} class="thumb"/>
     <div>
       <a class="title" href="/varieties/{listing.variety_id}">{listing.variety_name}</a>
       <ListingFacts listing={listing}/>
+      if waiting.size >= 2 {
+        <button
+          class="small give-to-all"
+          aria-label="Give to everyone waiting for {@name}"
+          on.click={
+            on.give_to_all(Queue { listing_name: @name, packets: listing.count.packets, requests: waiting })
+          }
+        >
+          "Give to everyone waiting"
+        </button>
+      }
     </div>
-    <ListingButtons listing={listing} name="your {listing.year} {listing.variety_name}"/>
+    <ListingButtons listing={listing} name={@name}/>
   </li>
 }
 
