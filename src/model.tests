@@ -11,6 +11,7 @@ import ./asking { Terms }
 import ./call_offs { calling_off }
 import ./delivery { correction }
 import ./giving { Offer, mailing }
+import ./handouts
 import ./history
 import ./inbox
 import ./listings { Count, NewListing }
@@ -236,6 +237,16 @@ fn Model.give(edit self, who: Int, number: Int) -> Bool {
   true
 }
 
+// It's the same as giving to each in turn. Returns those who didn't get one.
+fn Model.give_to_all(edit self, who: Int, shown: [Int]) -> List<Int> {
+  var missed = List<Int>()
+  for number in shown {
+    if not @give(who, number) { missed.push(number) }
+  }
+
+  missed
+}
+
 fn Model.decline(edit self, who: Int, number: Int) -> Bool {
   if who != @lots[@asks[number].lot].owner or @asks[number].status is not :waiting { return false }
   @asks[number].status = :declined
@@ -422,6 +433,46 @@ fn Season.answer_to(edit self, number: Int, is_gift: Bool) {
   @expect_outcome(who, call, is_allowed)
 }
 
+// A few more ask for a lot, and its owner opens the confirmation. Something may change before it's
+// confirmed, and it may be confirmed twice.
+fn Season.give_to_all(edit self) {
+  lot = @recent(@lot_ids.size) else return
+  for _ in 0..4 {
+    days = @one_of([none, some(60), some(200)])
+    @ask_for(lot, days)
+  }
+
+  shown = List
+    .filled_by(@ask_ids.size, number => number)
+    .filter(number => @model.asks[number].lot == lot and @model.asks[number].status is :waiting)
+  if shown.is_empty() { return }
+  giving = Server.handouts.give(shown.map(number => Offer {
+    id: @ask_ids[number],
+    purpose: purpose_for(@model.asks[number].due),
+    message: "",
+  }))
+
+  for _ in 0..@one_of([1, 1, 2]) {
+    match @dice.below(10) {
+      0 | 1 => @change_lot(lot, false)
+      2 => @change_lot(lot, true)
+      3 => @answer(true)
+      4 => @answer(false)
+      5 => @ask_for(lot, none)
+      6 => @let_days_pass(1)
+      else => {}
+    }
+
+    who = @actor(@model.lots[lot].owner)
+    if who != @model.lots[lot].owner { return @expect_outcome(who, giving, false) }
+    (missed, told) = (@model.give_to_all(who, shown), @people[who].send(giving))
+    expect told.given == shown.size - missed.size
+    expect told.passed_over.map(it => copy it.id) == missed.map(number => copy @ask_ids[number])
+    expect told.has_run_out
+      == (@model.lots[lot].packets == 0 and not @model.lots[lot].is_taken_down)
+  }
+}
+
 fn address_after(corrections: Int) -> Text { "{7 + corrections} Elm Row" }
 
 fn Season.follow_gift(edit self) {
@@ -554,7 +605,7 @@ fn Season.wait_until(edit self, day: Int) {
 }
 
 fn Season.step(edit self) {
-  match @dice.below(56) {
+  match @dice.below(60) {
     0..=4 => {
       (owner, variety, is_saved) = (@dice.below(4), @dice.below(2), @dice.below(3) == 0)
       @list(owner, variety, is_saved)
@@ -571,6 +622,7 @@ fn Season.step(edit self) {
     36..=41 => @correct_seed()
     42..=48 => @follow_gift()
     49..=51 => @share_and_call_off()
+    52..=55 => @give_to_all()
     else => {
       days = @one_of([1, 1, 2, 62, 89, 90])
       @let_days_pass(days)
@@ -657,7 +709,7 @@ test "the server agrees with a plain model, through a random season" (seed: sim.
       variety_ids: [add_variety("Bean", 2), add_variety("Pea", 4)],
     }
 
-    for _ in 0..112 {
+    for _ in 0..120 {
       season.step()
       for variety in 0..2 { season.check_variety(variety) }
       for member in 0..names.size { season.check_member(member) }

@@ -10,12 +10,13 @@ import ./asking { ask_for, promising, request_of }
 import ./call_offs { calling_off }
 import ./delivery { correction, give_to }
 import ./giving { gift, mailing, owe }
+import ./handouts { handout }
 import ./history
 import ./listings { Count, NewListing, count_of, list_packets }
 import ./main { play, skip_to }
 import ./people { invited }
 import ./promises { grown_by_bo, list_harvest, progress_of }
-import ./varieties { Details, add_variety, summary_of }
+import ./varieties { Details, add_variety, set_level, summary_of }
 import ./records { Progress }
 import ./rows { Status }
 
@@ -314,5 +315,63 @@ test "a packet is put back once, even if the server crashes or its disk fails" w
     kill()
     start([])
     expect scene.outcome() == (:called_off(:put_back), :called_off, 3)
+  })
+}
+
+// ## Giving to everyone waiting
+
+test "two confirmations at once give each asker one packet" (_seed: sim.Seed) with scenarios {
+  play(() => {
+    scene = handouts.Setting(10)
+    _ = (scene.asker("bo"), scene.asker("cy"))
+    giving = handout(scene.ann, scene.anns)
+    given = simulate(only: [], () => tasks.map_index(2, _ => scene.ann.send(giving).given))
+    expect given.sorted() == [0, 2] and scene.gift_totals() == [29, 28]
+  })
+}
+
+test "two givers who both give to everyone at once share the packets that can be spared" (
+  _seed: sim.Seed,
+) with scenarios {
+  play(() => {
+    scene = handouts.Setting(10)
+    set_level(scene.bean, 27)
+    zeds = copy scene.zed.send(Server.listings.mine())[0].id
+    _ = (scene.asker("bo"), scene.asker("cy"))
+    for name in ["di", "ed"] { _ = ask_for(joined(name), zeds, :grow) }
+    givers = [copy scene.ann, copy scene.zed]
+    calls = [handout(scene.ann, scene.anns), handout(scene.zed, zeds)]
+    given = simulate(only: [], () => tasks.map_index(2, i => givers[i].send(calls[i]).given))
+    expect given.sorted() == [1, 2] and summary_of(scene.ann, scene.bean).packets_left == 27
+  })
+}
+
+test "giving to everyone races a withdrawal, which frees that packet only if it's first" (
+  _seed: sim.Seed,
+) with scenarios {
+  play(() => {
+    scene = handouts.Setting(1)
+    (bo, cy) = (scene.asker("bo"), scene.asker("cy"))
+    giving = handout(scene.ann, scene.anns)
+    (is_given, is_withdrawn) = race(scene.ann, giving, bo.client, Server.asking.withdraw(bo.id))
+    expect is_given and scene.gift_totals() == [20]
+    expect (bo.status(), cy.status())
+      == if is_withdrawn { (:withdrawn, :given) } else { (:given, :lapsed) }
+  })
+}
+
+test "everyone's gift is saved once or nobody's is, even if the server crashes or its disk fails"
+    with scenarios {
+  play(() => {
+    scene = handouts.Setting(10)
+    (_, cy) = (scene.asker("bo"), scene.asker("cy", purpose: promising("2027-11-30")))
+    giving = handout(scene.ann, scene.anns)
+    same_call = scene.ann.with_header("idempotency-key", "one-handout")
+    _ = simulate(() => same_call.post_call(giving))
+    expect scene.gift_totals().size is 0 | 2
+    expect same_call.send(giving).given == 2
+    kill()
+    start([])
+    expect scene.gift_totals() == [29, 28] and cy.client.send(Server.promises.mine()).size == 1
   })
 }
