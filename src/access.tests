@@ -7,7 +7,8 @@ import ./account { joined, mailed_code, signed_in }
 import ./asking { Terms, ask_for, change_purpose, promising }
 import ./call_offs { Stakes, calling_off }
 import ./delivery { correction, give_to }
-import ./giving { gift, mailing, owe, seen_offer }
+import ./giving { Offer, gift, mailing, owe, seen_offer }
+import ./handouts { handout }
 import ./inbox
 import ./listings { list_packets, take_back }
 import ./main { play, skip_to }
@@ -67,6 +68,7 @@ fn set_up_users(name: Str) -> Customer {
   admin.send(Server.people.set_disabled(disabled_id, true))
   manage_people(name, admin)
   trade(name, user, neighbor, bean)
+  give_to_both(name, user, neighbor, clerk)
   expect progress_of(user, promise) is :kept
   Customer {
     people: [user, neighbor],
@@ -134,6 +136,14 @@ fn trade(name: Str, user: TestClient, neighbor: TestClient, bean: Str) {
   _ = ask_for(user, list_packets(neighbor, bean, 1), :grow)
 }
 
+// The user gives to two askers at once, who then both ask again.
+fn give_to_both(name: Str, user: TestClient, neighbor: TestClient, clerk: TestClient) {
+  kale = list_packets(user, add_variety("Kale {number_of(name)}", 2), 4)
+  for asker in [neighbor, clerk] { _ = ask_for(asker, kale, :grow) }
+  expect user.send(handout(user, kale)).given == 2
+  _ = (ask_for(neighbor, kale, :grow), ask_for(clerk, kale, promising("2027-11-30")))
+}
+
 // ## Secrets
 // Each of these plays a scene twice, changing only a secret, and fails if any route then sends an
 // outsider something different.
@@ -153,6 +163,9 @@ fn try_the_gift(member: TestClient, id: Str) {
   seen = Seen.of(Stakes { id, put_back_refusal: none, holds_promise: false })
   expect member.post_call(Server.call_offs.by_giver(seen, true)).status() is 400 | 404
   expect member.post_call(Server.call_offs.by_asker(id)).status() == 404
+  again = Server.handouts.give([Offer { id, purpose: promising("2027-10-01"), message: "" }])
+  reply = member.post_call(again)
+  expect reply.status() == 404 or reply.int_at("given") == 0
   expect member.post_call(Server.delivery.mark_arrived(id)).status() == 404
   expect member.post_call(Server.delivery.report_lost(id)).status() == 404
   expect member.post_call(correction(id, "1 Oak Lane", "3 Fir Way")).status() == 404
@@ -273,10 +286,12 @@ test "someone whom Bo isn't waiting for can't tell that he's overdue" with scena
     cy.send(Server.giving.decline(seen_offer(bo, asked_of_cy)))
     wait(48h)
     cy.send(mailing(earlier))
+    try_the_gift(cy, earlier)
 
     // Cy is now waiting for Bo, which doesn't let her see his record either.
     _ = ask_for(cy, list_packets(bo, add_variety("Leek", 5), 1), promising("2027-10-01"))
     expect cy.send(gift(bo, asked_of_cy)) fails e and e.message.contains("declined")
+    expect cy.send(Server.handouts.give([seen_offer(bo, asked_of_cy).value])).given == 0
     _ = joined("di")
     reset_password("di")
   })
