@@ -10,7 +10,7 @@ import ./delivery { correction, give_to }
 import ./giving { Offer, gift, mailing, owe, seen_offer }
 import ./handouts { handout }
 import ./inbox
-import ./listings { list_packets, take_back }
+import ./listings { NewListing, list_packets, take_back }
 import ./main { play, skip_to }
 import ./people { id_of, invited }
 import ./promises { list_harvest, progress_of }
@@ -36,7 +36,29 @@ test "each route keeps users apart" with scenarios {
 
 test "no request breaks a rule or panics" (seed: request_search.Seed) with scenarios {
   set_time_limit(5m)
-  request_search.run(play, seed, set_up_users)
+  request_search.run(play, seed, set_up_with_resets)
+}
+
+// The search copies only what a customer's people send, and can't read mail, so it only has a code
+// that it has seen in a reply. This uses one code as an example, and leaves another for the search.
+fn set_up_with_resets(name: Str) -> Customer {
+  customer = set_up_users(name)
+  user = customer.people[0]
+  user.send(Server.reset.set_password(show_reset_code(user, "old-{name}"), "a-password"))
+  _ = joined("forgetful-{name}")
+  _ = show_reset_code(user, "forgetful-{name}")
+  customer
+}
+
+// Has a link mailed to `member`, and puts its code in the note of a listing, which `user` reads.
+fn show_reset_code(user: TestClient, member: Str) -> Text {
+  since = checkpoint()
+  user.send(Server.reset.send_link("{member}@example.com"))
+  code = mailed_code(member, since)
+  variety_id = copy user.send(Server.listings.mine())[0].variety_id
+  listing = NewListing { packets: 1, source: :company, year: 2024, note: code }
+  _ = user.send(Server.listings.add(variety_id, listing))
+  copy user.send(Server.listings.mine())[0].count.note
 }
 
 // List what a lower role may use after `except`, so that a route that's added later is refused too.
