@@ -8,6 +8,7 @@ import ./access
 import ./account
 import ./records
 import ./rows { Promise, Request, Variety }
+import ./rules
 import ./state { State }
 import ./stock
 
@@ -30,24 +31,102 @@ export mutation give(user: User, edit db: State, edit tx: Tx, seen: Seen<Offer>)
 
 // Gives one of this listing's packets to each of these requests, which `refusal` has allowed.
 pub fn hand_over(edit db: State, user: User, listing_id: Text, ids: [Text], now: Moment) {
-  listing = access.listing(db, user, listing_id, :give)
-  for id in ids {
-    request = access.waiting_request(db, user, id, :giver)
-    if listing.variety_id != request.variety_id { panic("a listing's variety never changes") }
-    db.requests.put(id, Request { ..request.moved_to(:given, now), given_at: now })
-    if request.purpose is :save_seed(due) {
-      Request { asker_id, giver_id, variety_id, .. } = request
-      made_on = time.date(now)
-      db.promises.insert(id, Promise { grower_id: asker_id, giver_id, variety_id, made_on, due })
+  proved require ids.strictly_sorted((a, b) => a < b)
+  proved require every id in ids { db.requests.row(id)?.listing_id == listing_id }
+  claim if succeeds {
+    every id: Text {
+      if ids.has(id) {
+        is_given(old db, db, user.id, id, now)
+      } else {
+        db.promises.row(id) == (old db).promises.row(id)
+          and (db.requests.row(id) == (old db).requests.row(id)
+            or ((old db).requests.row(id) is some(was)
+              and was.status is :waiting
+              and db.listings.row(was.listing_id) is none
+              and db.requests.row(id) == was.moved_to(:lapsed, now)))
+      }
     }
   }
 
+  claim if succeeds and rules.gifts_from((old db).requests, db.requests, listing_id) returns found {
+    found == ids
+  }
+
+  spec original = db
+  listing = access.listing(db, user, listing_id, :give)
+  for done, id in ids {
+    invariant every other: Text {
+      if ids[..done].has(other) {
+        is_given(original, db, user.id, other, now)
+      } else {
+        db.requests.row(other) == original.requests.row(other)
+          and db.promises.row(other) == original.promises.row(other)
+      }
+    }
+
+    request = access.waiting_request(db, user, id, :giver)
+    if listing.variety_id != request.variety_id { panic("a listing's variety never changes") }
+    db.requests.put(id, as_gift(request, now))
+    if request.purpose is :save_seed(due) { db.promises.insert(id, promise_of(request, due, now)) }
+  }
+
   stock.give_away(edit db, listing_id, ids.size, now)
+
+  // These tell the proofs of the rules that only this listing has changed, and by just these gifts.
+  prove db.listings.differs_only_at(original.listings, listing_id)
+  prove ids.has(ids[0]) and db.requests.row(ids[0])?.status == :given
+  prove every id: Text {
+    rules.is_gift_from(original.requests, db.requests, listing_id, id) == ids.has(id)
+  }
+
+  proof rules.gifts_are(original.requests, db.requests, listing_id, ids)
+}
+
+spec fn is_given(before: State, after: State, giver_id: Text, id: Text, now: Moment) -> Bool {
+  before.requests.row(id) is some(was)
+    and was.status is :waiting
+    and was.giver_id == giver_id
+    and before.listings.row(was.listing_id)?.variety_id == was.variety_id
+    and after.requests.row(id) == as_gift(was, now)
+    and if was.purpose is :save_seed(due) {
+      before.promises.row(id) is none and after.promises.row(id) == promise_of(was, due, now)
+    } else {
+      after.promises.row(id) == before.promises.row(id)
+    }
+}
+
+fn as_gift(request: Request, now: Moment) -> Request {
+  Request { ..request.moved_to(:given, now), given_at: now }
+}
+
+fn promise_of(request: Request, due: time.Date, now: Moment) -> Promise {
+  Request { asker_id, giver_id, variety_id, .. } = request
+  Promise { grower_id: asker_id, giver_id, variety_id, made_on: time.date(now), due }
+}
+
+// What the proofs of the rules know about a request that `refusal` has allowed.
+pub spec fn may_give(db: State, id: Text, today: time.Date, gifts_ahead: Int) -> Bool {
+  db.requests.row(id) is some(request)
+    and request.status is :waiting
+    and db.varieties.row(request.variety_id) is some(variety)
+    and if request.purpose is :save_seed(due) {
+      time.days_between(today, due) >= 60 and due <= purposes.latest_due(today)
+    }
+    and (stock.packets_left(db, request.variety_id)
+          - gifts_ahead
+          - 1
+          - stock.packets_of(db, request.asker_id, request.variety_id)
+        >= variety.scarce_level
+      or (request.purpose is :save_seed(_)
+        and not records.has_overdue(db, request.asker_id, today)
+        and not records.has_open_promise(db, request.asker_id, request.variety_id)))
 }
 
 // Returns why the user can't give a packet to this request today, or none if they can.
 // `gifts_ahead` is how many of the variety's packets go to others first, in the same change.
 pub fn refusal(db: State, user: User, id: Str, today: time.Date, gifts_ahead: Size = 0) -> Text? {
+  claim if succeeds and result is none { may_give(db, id, today, gifts_ahead) }
+
   request = access.waiting_request(db, user, id, :giver)
   variety = access.variety(db, request.variety_id)
   asker = Asker {

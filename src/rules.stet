@@ -151,8 +151,33 @@ fn every_gift(before: State, after: State, rule: fn(Text, Request) -> Bool) -> B
 
 // The ids of the requests that were given this listing's packets, in the order that they asked.
 pub fn gifts_from(before: Requests, after: Requests, listing_id: Text) -> List<Text> {
+  claim result.strictly_sorted((a, b) => a < b)
+  claim every id: Text {
+    result.has(id) == is_gift_from(before, after, listing_id, id)
+  }
+
   was_waiting = before.all_with_key(it => it.waiting_for, listing_id).keys()
   was_waiting.filter(id => after.get(id)?.status == :given)
+}
+
+pub spec fn is_gift_from(before: Requests, after: Requests, listing_id: Text, id: Text) -> Bool {
+  before.row(id) is some(request)
+    and request.status is :waiting
+    and request.listing_id == listing_id
+    and after.row(id)?.status == :given
+}
+
+// The rules find the same gifts as the code has made, in the same order.
+pub proof fn gifts_are(before: Requests, after: Requests, listing_id: Text, ids: [Text]) {
+  require ids.strictly_sorted((a, b) => a < b)
+  require every id: Text { ids.has(id) == is_gift_from(before, after, listing_id, id) }
+  claim if gifts_from(before, after, listing_id) returns found { found == ids }
+
+  if gifts_from(before, after, listing_id) returns found {
+    prove every id in found { ids.has(id) }
+    prove every id in ids { found.has(id) }
+    same_members_sorted(found, ids, (a, b) => a < b)
+  }
 }
 
 // Whether `rule` is true of each listing that this change has given from, and the ids of its gifts.
@@ -167,15 +192,11 @@ fn every_handout(before: State, after: State, rule: fn(Text, [Text]) -> Bool) ->
 
 // A gift is judged by what it leaves, which includes the packets for those who asked later.
 pub fn scarce_gifts_go_to_savers(before: State, after: State, today: time.Date) -> Bool {
-  every_handout(before, after, (_, ids) => {
-    for turn, id in ids {
-      gift = after.requests.get(id) else return false
-      left = (after.totals.get(gift.variety_id) else 0) + (ids.size - 1 - turn)
-      if not may_leave(before, gift, left, today) { return false }
-    }
-
-    true
-  })
+  every_handout(before, after, (_, ids) => List.filled_by(ids.size, turn => turn).all(turn => {
+    gift = after.requests.get(ids[turn]) else return false
+    left = (after.totals.get(gift.variety_id) else 0) + (ids.size - 1 - turn)
+    may_leave(before, gift, left, today)
+  }))
 }
 
 fn may_leave(before: State, gift: Request, left: Int, today: time.Date) -> Bool {
@@ -189,13 +210,24 @@ fn may_leave(before: State, gift: Request, left: Int, today: time.Date) -> Bool 
 // Otherwise the rule above would miss the promise that someone's first packet had just begun.
 pub fn nobody_gets_two_at_once(before: State, after: State) -> Bool {
   every_handout(before, after, (listing_id, ids) => {
-    askers = ids.map(id => after.requests.get(id)?.asker_id)
-    for turn, asker in askers {
-      if askers[..turn].has(asker) { return false }
-    }
-
-    every_gift(before, after, (_, gift) => gift.listing_id == listing_id)
+    have_different_askers(after.requests, ids)
+      and every_gift(before, after, (_, gift) => gift.listing_id == listing_id)
   })
+}
+
+fn have_different_askers(requests: Requests, ids: [Text]) -> Bool {
+  claim result == every j in 0..ids.size {
+    every i in 0..j {
+      requests.row(ids[i])?.asker_id != requests.row(ids[j])?.asker_id
+    }
+  }
+
+  askers = ids.map(id => requests.get(id)?.asker_id)
+  for turn, asker in askers {
+    if askers[..turn].has(asker) { return false }
+  }
+
+  true
 }
 
 pub fn gifts_come_from_owners(before: State, after: State, actor: Actor) -> Bool {

@@ -73,7 +73,14 @@ view PacketsScreen() at "/packets" in Shell {
     </section>
   }
   if @queue is some(queue) {
-    <HandoutDialog queue={queue} on.given={@queue = none; @handout = value} on.close={@queue = none}/>
+    <HandoutDialog
+      queue={queue}
+      on.given={
+        @queue = none
+        @handout = value
+      }
+      on.close={@queue = none}
+    />
   }
   if @handout is some(handout) {
     <OutcomeDialog handout={handout} on.close={@handout = none}/>
@@ -102,9 +109,11 @@ view ListedRow(listing: ShownListing, waiting: [Waiting], on.give_to_all: Queue)
         <button
           class="small give-to-all"
           aria-label="Give to everyone waiting for {@name}"
-          on.click={
-            on.give_to_all(Queue { listing_name: @name, packets: listing.count.packets, requests: waiting })
-          }
+          on.click={on.give_to_all(Queue {
+            listing_name: @name,
+            packets: listing.count.packets,
+            requests: waiting,
+          })}
         >
           "Give to everyone waiting"
         </button>
