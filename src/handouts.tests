@@ -281,7 +281,7 @@ test "those who asked first get the packets, and one of their gifts can be calle
   })
 }
 
-test "an open confirmation doesn't follow changes, and gives only to those who are as it shows"
+test "an open confirmation keeps its requests, and gives only to those that are as it shows"
     with scenarios, test_tabs {
   play(() => {
     scene = Setting(10)
@@ -293,6 +293,8 @@ test "an open confirmation doesn't follow changes, and gives only to those who a
     wait(10s)
     expect tab.texts(css(".request blockquote")) == ["Two, if you can"]
     expect named(tab) == ["bo", "cy", "di"] and tab.count(css("dialog .note")) == 0
+    expect tab.texts(css("dialog .badge"))
+      == ["No longer waiting", "0 kept", "0 overdue", "0 kept", "0 overdue"]
     tab.click(confirm)
     expect outcome(tab) == [
       "You gave 1 packet",

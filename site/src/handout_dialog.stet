@@ -8,7 +8,9 @@ import ./wording { packets, purpose_text }
 // A listing's requests as they were when the confirmation opened, in the order that they asked.
 pub data Queue { listing_name: Text, packets: Int, requests: List<Waiting> }
 
-pub view HandoutDialog(queue: Queue, on.given: Handout, on.close) {
+pub view HandoutDialog(queue: Queue, waiting_now: [Waiting], on.given: Handout, on.close) {
+  live waiting_ids = Set.of(waiting_now.map(request => request.offer.id))
+
   fn give() {
     handout = await Server.handouts.give(queue.requests.map(request => request.offer))
     await on.given(handout)
@@ -21,7 +23,9 @@ pub view HandoutDialog(queue: Queue, on.given: Handout, on.close) {
         "{queue.requests.size} people are waiting, and you have {packets(queue.packets)}. They get one each, in this order, until you run out. Anyone who can't be given one when their turn comes is passed over."
       </p>
       <ol class="askers" tabindex="0" aria-label="Who is waiting">
-        for request in queue.requests key request.offer.id { <AskerRow request={request}/> }
+        for request in queue.requests key request.offer.id {
+          <AskerRow request={request} is_waiting={@waiting_ids.has(request.offer.id)}/>
+        }
       </ol>
       <footer>
         <button type="button" on.click={on.close()}>"Cancel"</button>
@@ -31,12 +35,16 @@ pub view HandoutDialog(queue: Queue, on.given: Handout, on.close) {
   </dialog.Dialog>
 }
 
-view AskerRow(request: Waiting) {
+// A giver sees someone's record only for as long as they're waiting.
+view AskerRow(request: Waiting, is_waiting: Bool) {
   <li>
-    <div class="row"><strong>{request.asker_name}</strong><Tally entries={request.record}/></div>
+    <div class="row">
+      <strong>{request.asker_name}</strong>
+      if is_waiting { <Tally entries={request.record}/> } else { <span class="badge">"No longer waiting"</span> }
+    </div>
     <p class="purpose">{purpose_text(request.offer.purpose)}</p>
     if not request.offer.message.is_blank() { <p class="note muted">{request.offer.message}</p> }
-    if request.obstacle is some(reason) { <p class="alert warning">{reason}</p> }
+    if is_waiting and request.obstacle is some(reason) { <p class="alert warning">{reason}</p> }
   </li>
 }
 

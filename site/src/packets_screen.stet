@@ -75,6 +75,7 @@ view PacketsScreen() at "/packets" in Shell {
   if @queue is some(queue) {
     <HandoutDialog
       queue={queue}
+      waiting_now={@waiting}
       on.given={
         @queue = none
         @handout = value
