@@ -1,6 +1,6 @@
 # The Last Few Seeds
 
-A seed company's exchange for the varieties that it no longer sells. Customers list their spare packets, and others ask for one, either simply to grow or with a promise to save seed and list new packets by a date. Once a variety is down to the level that the curator has set, its packets go only to people who promise seed, have no overdue promise, and have no open promise for that variety. An asker's own packets don't count toward their gift, and a promise takes at least 60 days to keep. Each gift is followed to the mailbox, and one that's never sent can be called off, which ends its promise.
+A seed company's exchange for the varieties that it no longer sells. Customers list their spare packets, and others ask for one, either simply to grow or with a promise to save seed and list new packets by a date. Once a variety is down to the level that the curator has set, its packets go only to people who promise seed, have no overdue promise, and have no open promise for that variety. An asker's own packets don't count toward their gift, and a promise takes at least 60 days to keep. A giver can say yes to everyone who's waiting for a listing at once, under the same rules. Each gift is followed to the mailbox, and one that's never sent can be called off, which ends its promise.
 
 **Nobody can check that a listed packet exists, or that two accounts are two people.** Anyone may join. So a false listing can still keep a promise once its 60 days are up, and one under a second account can make a scarce variety look plentiful. Every listing stays in the variety's history, and a curator can take it down or disable its owner. Nor can anyone check the mail. If a giver mails a packet and never says so, its asker can call the gift off after 21 days and owe nothing.
 
@@ -22,8 +22,8 @@ The numbers are those of the rules in NOTES.md.
 ### Proved for every change
 No request or job can make a change that breaks one of these. Each is also checked before a change is saved.
 
-- A gift that leaves a variety below its scarce level, not counting the asker's own packets, goes to someone who promises seed, has no overdue promise, and has no open promise for that variety. The count of their own packets is proved to be at least that of each of their listings, and is only tested to be their exact sum. (1)
-- A gift is made by the owner of the listing, and takes one packet from it. (2, 3)
+- A gift that leaves a variety below its scarce level, not counting the asker's own packets, goes to someone who promises seed, has no overdue promise, and has no open promise for that variety. If several gifts are made at once, each is judged by what the gifts to earlier askers have left. The count of their own packets is proved to be at least that of each of their listings, and is only tested to be their exact sum. (1)
+- A gift is made by the owner of the listing, and takes one packet from it. Gifts that are made at once come from one listing, and go to different members. (2, 3)
 - A variety's total is the sum of its listings. (4)
 - Only a curator changes the catalog, a scarce level or someone else's name. (5)
 - Only its owner adds or changes a listing, though a curator can remove one. Its variety, source and year never change. (6)
@@ -49,6 +49,7 @@ These proofs stop in three places. They trust Stet's store, which makes changes 
 
 ### Proved about single functions
 - **Deciding on a gift.** The function that decides allows exactly the gifts that rule 1 does, provided that any promised date is from 60 days to three years off. A variety is marked scarce exactly when the next gift would fall under that rule, for an asker who has none of it listed. That the page is given the right figures for these is only tested.
+- **Giving to everyone (17).** That call gives only to requests that are still waiting, with the purpose, date and message that the page sent for them. So sending it again gives none of them a second packet. That the page sends just what its confirmation showed is only tested.
 - **Looking things up.** "Has an overdue promise", "has an open promise for this variety", "this listing keeps a promise" and "how many packets have been given from this listing", which the rules share with the code, are proved to mean just that. So are the indexes by which the rules find a member's listings, current or ended, a listing's requests and the promise that it has kept.
 - **Addresses (10).** Only one function can read a saved mailing address, and it answers only the asker, or the giver while the gift is unsent.
 - **Promises (11).** The functions that show a promise, or say whether someone is overdue or has an open promise for a variety, are called only for that member, a curator, or a giver whose answer they're waiting for. A promise can also be shown to its own giver. The function that shows why a grower asked to be released, or was, is called only for that grower or a curator.
@@ -59,7 +60,7 @@ The last two stop short of the replies. It's only tested that each query passes 
 These aren't proved. A change that broke one would be refused, and nothing would be saved. A new release also checks the last three against the rows that it finds, along with the totals.
 
 - A member lists or recounts up to 3,000 times in 24 hours. (12)
-- Each change to a listing's count adds one movement to the history, of that size, under its owner's name and at that time. No other movement is added. (6)
+- Each gift, and each other change to a listing's count, adds one movement to the history, of that size, under its owner's name and at that time. No other movement is added. (6)
 - Each movement starts from the total that the one before it left, and the last one ends at the variety's total. (6)
 - A variety that has been listed is in the catalog.
 - Two varieties of one crop don't share a name.
@@ -70,19 +71,20 @@ These aren't proved. A change that broke one would be refused, and nothing would
 - The cause that a movement gives, and that members can page back to every movement.
 - Closing the requests for a listing that's gone, what disabling a member does, and the limits on how many requests a member makes.
 - That a giver has seen the latest address before marking a gift mailed, and the warning before reopening their own promise. That the choice to put a packet back which is saved is the one that they made.
+- That giving to everyone passes over nobody who could have a packet, and the count and the reasons that the giver is told.
 - Which gifts the curator's desk lists, and that each side is told if the other is disabled.
 - Signing in, roles, the emails, and all that the page shows.
 
-src/model.tests plays random seasons on the server and on a plain model of the rules, and compares what they accept and show. src/races.tests races a gift against recounts, take-downs and a change of level, and a call-off against mailing, arrival and another call-off. test/flood.mjs has one member reach each limit in rule 12 on the built server and put a packet back, and then disables them. Other tests have givers who act at once, old screens, lost replies, crashes, and strangers who call the server directly.
+src/model.tests plays random seasons on the server and on a plain model of the rules, and compares what they accept and show. src/races.tests races a gift against recounts, take-downs and a change of level, a call-off against mailing, arrival and another call-off, and giving to everyone against a second tab, another giver and a withdrawal. test/flood.mjs has one member reach each limit in rule 12 on the built server and put a packet back, and then disables them. slow/crowd.mjs, which is run by hand, gives 999 packets at once. Other tests have givers who act at once, old screens, lost replies, crashes, and strangers who call the server directly.
 
-`stet test --thorough` reports three things as not tested, and each has another test in its place. The random search doesn't reset a password, so a scene in src/reset.tests does. A curator who has left has no private ids to try, so a disabled admin tries every route instead. The list of gifts whose other side is disabled is empty in the access tests, so a scene in src/call_offs.tests checks who is sent what.
+`stet test --thorough` reports two things as not tested, and each has another test in its place. A curator who has left has no private ids to try, so a disabled admin tries every route instead. The list of gifts whose other side is disabled is empty in the access tests, so a scene in src/call_offs.tests checks who is sent what.
 
 ## Finding your way
-- **src/** is the server. Start with rows.stet (the data), rules.stet (what every change has to satisfy) and giving.stet (the gift). delivery.stet and call_offs.stet have what follows a gift. access.stet says who may see and do what.
+- **src/** is the server. Start with rows.stet (the data), rules.stet (what every change has to satisfy) and giving.stet (the gift). handouts.stet gives to everyone who's waiting. delivery.stet and call_offs.stet have what follows a gift. access.stet says who may see and do what.
 - **share/** is used by both sides. scarcity.stet decides on a gift, so the page can warn an asker by the same rule.
 - **site/** is the page, with a file for each screen.
 
-The page uses Stet's look, data tables, dialogs, toasts, tabs, combobox, avatars and icons. It leaves out the data table for the catalog and a member's own rows, which are cards and short lists with pictures. The crops and the chart are drawn by hand, since the icons have no tomato or pea, and there's no part for charts.
+The page uses Stet's look, data tables, dialogs, toasts, tabs, combobox, avatars and icons. It leaves out the data table for the catalog and a member's own rows, which are cards and short lists with pictures, and for the askers in a confirmation, whose order is fixed. The crops and the chart are drawn by hand, since the icons have no tomato or pea, and there's no part for charts.
 
 ## Putting it online
 Stet's pages are experimental, and `stet doc KNOWN.pages` lists their known bugs.
