@@ -69,7 +69,7 @@
 - A giver who calls off says whether they still have the packet. It can't go back if its listing would have over 999 packets, or would return past rule 12's 10 or 2,000. They can still call off without it, and are warned first if that would reopen their own promise.
 - A listing that ran out returns with one packet, in its old place among its owner's listings. It can do so even if its owner has been disabled and enabled since. The history says that a packet was put back, and doesn't name the asker.
 - A lost packet still counts as given, and its promise stands. If it turns up, it can be marked arrived.
-- The curator's desk lists the gifts that are 21 days unsent, with or without a promise, and the lost ones whose promise is open, oldest gift first.
+- The curator's desk lists the gifts that are 21 days unsent, with or without a promise, and the lost ones whose promise is open, oldest gift first. Gifts that were made at once are in the order that they were asked for.
 
 ### Promises
 - A day ends at UTC's midnight. So seed that's listed in California on the evening of its date is kept late.

@@ -4,7 +4,8 @@ import server/scenarios { TestClient, becomes_true, checkpoint, move_clock, wait
 import ./account { joined, signed_in }
 import ./asking { Terms, ask_for, change_purpose, promising, request_of }
 import ./call_offs { calling_off }
-import ./giving { gift, owe, seen_offer }
+import ./delivery
+import ./giving { gift, mailing, owe, seen_offer }
 import ./history
 import ./inbox
 import ./listings { NewListing, count_of, list_packets, recount_to }
@@ -12,6 +13,7 @@ import ./main { play, skip_to }
 import ./notices { mail_to }
 import ./promises { grown_by_bo, list_harvest }
 import ./rows { Status }
+import ./stalled
 import ./varieties { add_variety, set_level, summary_of }
 import ../share/purposes { Purpose }
 
@@ -201,6 +203,20 @@ test "giving away all of the seed that kept a promise leaves it kept" with scena
     expect bo.send(handout(bo, harvest)).given == 2
     entry = copy bo.send(Server.promises.mine())[0].entry
     expect (entry.progress, entry.packets_returned) == (:kept, 2)
+  })
+}
+
+test "the desk lists gifts that were made at once in the order that they were asked for"
+    with scenarios {
+  play(() => {
+    scene = Setting(5)
+    [bo, cy] =
+      ["bo", "cy"].map(name => scene.asker(name, purpose: promising("2027-11-30"))) else never
+    _ = scene.ann.send(handout(scene.ann, scene.anns))
+    scene.ann.send(mailing(bo.id, address: "1 bo Lane"))
+    skip_to("2027-03-22")
+    bo.client.send(Server.delivery.report_lost(bo.id))
+    expect signed_in("admin").send(Server.stalled.gifts()).map(it => it.id) == [bo.id, cy.id]
   })
 }
 

@@ -27,7 +27,7 @@ export query gifts(staff: Staff, now: Now, db: State) -> List<StalledGift> {
   found = db.requests.all_by(it => it.unsent_or_lost).to_list()
   found
     .filter(((id, gift)) => is_stalled(db, id, gift, now))
-    .sorted_by(((id, gift)) => given_at(db, id, gift))
+    .sorted_by(((id, gift)) => (given_at(db, id, gift), copy id))
     .map(((id, gift)) => StalledGift {
       id,
       variety_name: access.variety(db, gift.variety_id).name,
