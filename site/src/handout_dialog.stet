@@ -40,7 +40,11 @@ view AskerRow(request: Waiting, is_waiting: Bool) {
   <li>
     <div class="row">
       <strong>{request.asker_name}</strong>
-      if is_waiting { <Tally entries={request.record}/> } else { <span class="badge">"No longer waiting"</span> }
+      if is_waiting {
+        <Tally entries={request.record}/>
+      } else {
+        <span class="badge">"No longer waiting"</span>
+      }
     </div>
     <p class="purpose">{purpose_text(request.offer.purpose)}</p>
     if not request.offer.message.is_blank() { <p class="note muted">{request.offer.message}</p> }
