@@ -309,6 +309,7 @@ test "someone whom Bo isn't waiting for can't tell that he's overdue" with scena
     wait(48h)
     cy.send(mailing(earlier))
     try_the_gift(cy, earlier)
+    cy.send(calling_off(cy, give_to(ann, cy, peas)))
 
     // Cy is now waiting for Bo, which doesn't let her see his record either.
     _ = ask_for(cy, list_packets(bo, add_variety("Leek", 5), 1), promising("2027-10-01"))
