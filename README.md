@@ -2,7 +2,7 @@
 
 A seed company's exchange for the varieties that it no longer sells. Customers list their spare packets, and others ask for one, either simply to grow or with a promise to save seed and list new packets by a date. Once a variety is down to the level that the curator has set, its packets go only to people who promise seed, have no overdue promise, and have no open promise for that variety. An asker's own packets don't count toward their gift, and a promise takes at least 60 days to keep. A giver can say yes to everyone who's waiting for a listing at once, under the same rules. Each gift is followed to the mailbox, and one that's never sent can be called off, which ends its promise.
 
-**Nobody can check that a listed packet exists, or that two accounts are two people.** Anyone may join. So a false listing can still keep a promise once its 60 days are up, and one under a second account can make a scarce variety look plentiful. Every listing stays in the variety's history, and a curator can take it down or disable its owner. Nor can anyone check the mail. If a giver mails a packet and never says so, its asker can call the gift off after 21 days and owe nothing.
+**Nobody can check that a listed packet exists, or that two accounts are two people.** Anyone may join. So a false listing can still keep a promise once its 60 days are up. A giver who overstates their own count, or anyone with a second account, can make a scarce variety look plentiful for long enough to make a gift. Every listing stays in the variety's history, and a curator can take it down or disable its owner. Nor can anyone check the mail. If a giver mails a packet and never says so, its asker can call the gift off after 21 days and owe nothing.
 
 [NOTES.md](NOTES.md) has who may do what, and the rules.
 
@@ -17,60 +17,72 @@ Open http://127.0.0.1:8081, sign in with those, and add a variety. It starts wit
     stet prove    # proves the claims
 
 ## What's proved, checked and tested
-The numbers are those of the rules in NOTES.md.
+The numbers are those of the rules in NOTES.md. Days are calendar days in UTC.
 
 ### Proved for every change
-No request or job can make a change that breaks one of these. Each is also checked before a change is saved.
+Nothing that the server saves can break one of these. Each is also checked before a change is saved.
 
-- A gift that leaves a variety below its scarce level, not counting the asker's own packets, goes to someone who promises seed, has no overdue promise, and has no open promise for that variety. If several gifts are made at once, each is judged by what the gifts to earlier askers have left. The count of their own packets is proved to be at least that of each of their listings, and is only tested to be their exact sum. (1)
-- A gift is made by the owner of the listing, and takes one packet from it. Gifts that are made at once come from one listing, and go to different members. (2, 3)
+**Gifts**
+- A gift that leaves a variety below its scarce level, not counting the asker's own packets, goes to someone who promises seed, has no overdue promise, and has no open promise for that variety. If the asker has several listings of it, the proof only shows that the largest is left out, and the rest is tested. (1)
+- Only a listing's owner gives from it, and each gift takes one packet. (2, 3)
+- Gifts that are made at once come from one listing, and go to different members. Each is judged by what the gifts to earlier askers have left. (1, 3)
+
+**Listings and the catalog**
 - A variety's total is the sum of its listings. (4)
 - Only a curator changes the catalog, a scarce level or someone else's name. (5)
-- Only its owner adds or changes a listing, though a curator can remove one. Its variety, source and year never change. (6)
-- Nothing in a history is ever edited or erased. (6)
-- Nobody asks in another's name or for their own packets. Only the asker changes a request or its address, though a curator can withdraw one. A request is answered at most once, by its giver. (3, 7)
-- A gift for a promise begins that promise. The promise is never erased, and its date never moves. (8)
-- A date is at least 60 days and at most three years off, both when it's offered and when its promise begins. (8)
-- No new promise is kept less than 60 days after its gift. Nor is a saved one that's open, unless it's due sooner than that. (9)
-- A promise is marked as kept only in the change in which its grower lists home-saved packets of that variety, from the year of the gift or later. It records that day and that number of packets, and the listing keeps no other promise. (9)
-- When a take-down or a call-off within 90 days leaves a kept promise's listing with no packet that's listed or given, the promise passes to a later listing of such seed that keeps no other, and is still listed or was shared before it ended. It keeps its day, and counts the packets that are listed there or were given, but no more than it did. It's reopened only if there's no such listing. Neither happens at any other time. (9)
-- When a listing ends, it's remembered just as it was if a packet was given from it, and otherwise it isn't. (9)
-- A recount, a take-down or a call-off in those 90 days lowers a promise's number of packets to those that are still listed or have been given. It never goes up. (9)
-- Only a curator releases a promise, and never their own. Only its grower asks for that. (9)
-- No listing is added, or returns, that would give a member over 2,000, or over 10 of one variety. (12)
-- Once a packet is given, its address changes at most three times, and only while the gift is unsent. (10)
-- Only an unsent gift is marked mailed or called off, and nothing follows a call-off or an arrival. So no gift is both called off and mailed or arrived. (13)
+- Only its owner adds or changes a listing, though a curator can take one down. Its variety, source and year never change. (6)
+- Nothing in a variety's history is ever edited or erased. (6)
+- No change takes a member over 2,000 listings, or over 10 of one variety. (12)
+
+**Requests**
+- Nobody asks in another's name or for their own packets. (7)
+- Only the asker changes a request or its address, though a curator can withdraw it, and it can be closed when its listing ends. (7)
+- A request is answered at most once, by its giver. (3)
+
+**Promises**
+- A promise begins with its gift. It's never erased, and its date never moves. (8)
+- That date is from 60 days to three years off, both when it's offered and on the day of the gift. (8)
+- A promise is kept only when its grower lists home-saved packets of that variety, from the year of the gift or later. It records the day and the number of packets. One listing keeps one promise. (9)
+- A promise can't be kept until 60 days after its gift. NOTES.md has the exceptions for those that an earlier release saved. (9)
+- For 90 days after it's kept, its number of packets goes down if fewer are listed or given. It never goes up. (9)
+- If none is left listed or given in those 90 days, the promise passes to the grower's later listing of such seed, and keeps its day. That listing has to keep no other promise, and be still listed or have had a packet given. If there's none, the promise is open again. Neither happens at any other time. (9)
+- Only a curator releases a promise, and never their own. Only its grower can ask for that. (9)
+
+**After a gift**
+- Its address changes at most three times, and only while it's unsent. (10)
+- Only an unsent gift is marked mailed or called off. A call-off and an arrival are both final. (13)
 - Only its asker marks a packet arrived or lost, and lost only from 21 days after it was marked mailed. (13)
-- Only its two sides call off a gift, and never while its promise is kept. The asker does so only while the giver is disabled, or from 21 days after a gift that wasn't saved by an earlier release. (14)
-- A call-off ends an open promise, and leaves a released one as it is. No change leaves a called-off gift with a promise that's open or kept, so it can't make its asker overdue or bar them. (15)
-- A call-off changes no listing, unless its giver puts the packet back, which adds just that one. A listing returns that way only if its last packet had been given. It's then as it was, with one packet, and doesn't keep an open promise. No closed request is reopened. (16)
+- Only its giver or its asker calls off a gift, and never while its promise is kept. The asker has to wait 21 days, unless the giver is disabled. (14)
+- A call-off ends an open promise, and leaves a released one as it is. So a called-off gift can't make its asker overdue or bar them. (15)
+- A call-off changes no listing, unless its giver puts that one packet back. A listing that had run out then returns as it was, with one packet, and doesn't count as new seed. One that was taken down doesn't return, and no closed request is reopened. (16)
 
-These proofs stop in three places. They trust Stet's store, which makes changes one at a time, and says who is making one, their role, the time and who is disabled. They're about this code's changes, and not about rows that an older release saved. And a server that refused everything would keep them too, so it's only tested that a fair request is accepted.
+**These proofs have three limits.** They trust Stet's store to make changes one at a time, and to say who is acting, their role, the time and who is disabled. They cover this code's changes, and not what an earlier release saved. And they say what can't happen, so it's only tested that a fair action is accepted.
 
-### Proved about single functions
-- **Deciding on a gift.** The function that decides allows exactly the gifts that rule 1 does, provided that any promised date is from 60 days to three years off. A variety is marked scarce exactly when the next gift would fall under that rule, for an asker who has none of it listed. That the page is given the right figures for these is only tested.
-- **Giving to everyone (17).** That call gives only to requests that are still waiting, with the purpose, date and message that the page sent for them. So sending it again gives none of them a second packet. That the page sends just what its confirmation showed is only tested.
-- **Looking things up.** "Has an overdue promise", "has an open promise for this variety", "this listing keeps a promise" and "how many packets have been given from this listing", which the rules share with the code, are proved to mean just that. So are the indexes by which the rules find a member's listings, current or ended, a listing's requests and the promise that it has kept.
-- **Addresses (10).** Only one function can read a saved mailing address, and it answers only the asker, or the giver while the gift is unsent.
-- **Promises (11).** The functions that show a promise, or say whether someone is overdue or has an open promise for a variety, are called only for that member, a curator, or a giver whose answer they're waiting for. A promise can also be shown to its own giver. The function that shows why a grower asked to be released, or was, is called only for that grower or a curator.
+### Proved about parts of the code
+- **The scarce level (1).** Given the right figures, and a promised date that's in range, the code allows exactly the gifts that rule 1 does. A variety is marked scarce exactly when the next gift would be a scarce one, for an asker who has none of it listed.
+- **Who is barred (1).** When a gift is decided, the asker's overdue promises, and their open ones for that variety, are found correctly.
+- **Giving to everyone (17).** A packet goes only to a request that's still waiting, with the purpose, date and message that the page sent. So confirming twice gives nobody a second packet.
+- **Addresses (10).** Only one function can read a mailing address. It answers only the asker, or the giver while the gift is unsent.
+- **Who sees a promise (11).** The functions that show someone's promises to other people serve only a curator, or a giver whose answer they're waiting for. A giver can also see the promise that was made for their own gift. The reason for a release, or for asking for one, is shown only to the grower or a curator.
 
-The last two stop short of the replies. It's only tested that each query passes on its real caller, and that none reads a promise's fields or an appeal for itself. Those tests run the server twice, with a different secret each time, and compare all that an outsider is sent.
+**These stop short of the screen.** It's only tested that the page gets the right figures, including each asker's kept and overdue promises, and that it sends what its confirmation showed. It's also only tested that each query says who is really asking, and reads promises in no other way. Those tests run the server twice, with a different secret each time, and compare all that an outsider is sent.
 
 ### Only checked at run time
-These aren't proved. A change that broke one would be refused, and nothing would be saved. A new release also checks the last three against the rows that it finds, along with the totals.
+These aren't proved. A change that broke one would be refused, and nothing would be saved. A new release also checks the last three, and the totals, against the data that it finds.
 
 - A member lists or recounts up to 3,000 times in 24 hours. (12)
-- Each gift, and each other change to a listing's count, adds one movement to the history, of that size, under its owner's name and at that time. No other movement is added. (6)
-- Each movement starts from the total that the one before it left, and the last one ends at the variety's total. (6)
+- Each gift, and each other change to a listing's count, adds one line to the history, with its size, its owner's name and its time. No other line is added. (6)
+- Each line starts from the total that the one before it left, and the last one ends at the variety's total. (6)
 - A variety that has been listed is in the catalog.
-- Two varieties of one crop don't share a name.
+- Two varieties of one crop don't share a name. Capitals don't matter, but a different apostrophe or a doubled space makes another name.
 
 ### Only tested
 - That listing seed does keep a promise, and which one, and which of several listings a promise passes to.
-- That a saved promise which is due within 60 days of its gift can be kept at any time.
-- The cause that a movement gives, and that members can page back to every movement.
+- That an earlier release's promise which is due within 60 days of its gift can be kept at any time.
+- The cause that each line of the history gives, and that members can page back to every line.
 - Closing the requests for a listing that's gone, what disabling a member does, and the limits on how many requests a member makes.
-- That a giver has seen the latest address before marking a gift mailed, and the warning before reopening their own promise. That the choice to put a packet back which is saved is the one that they made.
+- That a giver has seen a request's latest terms before giving it one packet, and the latest address before marking it mailed.
+- That a giver who calls off a gift is warned if that would reopen their own promise, and that the packet goes back only if they chose that. Taking down a listing has such a warning too, but it can be missed, as [REVIEWS.md](REVIEWS.md) shows.
 - That giving to everyone passes over nobody who could have a packet, and the count and the reasons that the giver is told.
 - Which gifts the curator's desk lists, and that each side is told if the other is disabled.
 - Signing in, roles, the emails, and all that the page shows.
