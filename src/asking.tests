@@ -1,4 +1,4 @@
-import test_tabs { css }
+import test_tabs { BrowserTab, css }
 import server/scenarios { TestClient, wait }
 import ./account { joined, signed_in }
 import ./giving { gift, owe }
@@ -175,5 +175,50 @@ test "a member isn't offered their own packets, or a second request" with scenar
     expect tab.texts(css(".one-request")) == [
       "You're waiting for ann, and can have one request waiting for each variety. To ask for other packets, withdraw that request.",
     ]
+  })
+}
+
+// Bo has asked for Pea before, so the form that he opens for Ann's Bean has his address, and he
+// needn't touch it. Returns the ids of the Bean and her listing, and his tab.
+fn open_untouched_form(ann: TestClient, bo: TestClient, packets: Int) -> (Text, Text, BrowserTab) {
+  _ = ask_for(bo, list_packets(ann, add_variety("Pea", 5), 1), :grow)
+  bean = add_variety("Bean", 5)
+  anns = list_packets(ann, bean, packets)
+  tab = bo.open_tab("/varieties/{bean}")
+  tab.click("Ask for one of ann's 2024 packets")
+  (bean, anns, tab)
+}
+
+test "an open form stays simply to grow when the variety becomes scarce, and warns of that"
+    with scenarios, test_tabs {
+  play(() => {
+    (ann, bo, cy) = (joined("ann"), joined("bo"), joined("cy"))
+    (bean, anns, tab) = open_untouched_form(ann, bo, 6)
+    expect tab.is_checked("Simply to grow") and tab.count(css("dialog .alert")) == 0
+    ann.send(gift(cy, ask_for(cy, anns, :grow)))
+    wait(10s)
+    expect tab.is_checked("Simply to grow") and tab.has_text(css("dialog .alert"), "Bean is scarce")
+    tab.click("Send request")
+    sent = copy bo.send(Server.asking.mine())[0]
+    expect sent.listing_id == anns and sent.terms.purpose is :grow
+    expect ann.send(gift(bo, sent.id)) fails e and e.message.contains("bo hasn't promised seed")
+
+    dis = joined("di").open_tab("/varieties/{bean}")
+    dis.click("Ask for one of ann's 2024 packets")
+    expect dis.is_checked("I promise to save seed and list new packets")
+    expect dis.value("I'll list them by") == "2027-11-30"
+  })
+}
+
+test "an open form keeps its promise when more is listed" with scenarios, test_tabs {
+  play(() => {
+    bo = joined("bo")
+    (bean, anns, tab) = open_untouched_form(joined("ann"), bo, 5)
+    expect tab.value("I'll list them by") == "2027-11-30"
+    _ = list_packets(joined("di"), bean, 3)
+    wait(10s)
+    tab.click("Send request")
+    sent = copy bo.send(Server.asking.mine())[0]
+    expect sent.listing_id == anns and sent.terms.purpose == promising("2027-11-30")
   })
 }
