@@ -28,6 +28,7 @@
 15. A called-off gift never leaves its asker overdue or barred. An open promise ends as Called off, and a released one stays released.
 16. A called-off packet no longer counts as given. It goes back on its listing once at most, only by its giver's choice, and never if the listing was taken down. Otherwise it counts as taken back that day, and no total changes. A listing that returns isn't new seed, and its closed requests stay closed.
 17. "Give to everyone waiting" gives only to requests that the giver was shown, just as they were shown. Confirming twice, or in two tabs at once, gives nobody a second packet.
+18. An open form never changes one of someone's answers by itself, even one that it suggested.
 
 ## Other rules
 ### Members
@@ -35,6 +36,10 @@
 - Two members may have the same name. A name can be "Admin" or a web address, and is shown in emails.
 - Disabling a member takes down their listings and withdraws their waiting requests. Enabling them again doesn't bring those back.
 - A giver is emailed each request, and an asker each answer. A grower is reminded 14 days before their date, and again on the day after it. They're also emailed why if a curator's take-down or an asker's call-off reopens their promise.
+
+### Forms
+- A choice that stops being offered while its form is open, such as putting back a packet whose listing has filled, is cleared. No other is chosen in its place.
+- A form that edits something saved shows a newer saved value in a field that hasn't been touched, so that saving doesn't undo a gift or someone else's edit. What's been typed stays.
 
 ### Varieties
 - A variety is marked scarce at its level, and not only below it. With a level of 5, that's once 5 packets are left, since the next gift would leave 4.
@@ -46,7 +51,7 @@
 
 ### Requests
 - A request is for one packet from one listing. A member can have one request waiting for each variety, which its screen tells them, and can make 20 in 24 hours.
-- Anyone may ask. Rule 1 is applied when the gift is made, and until then the asker is warned, and the giver is told why, if it can't be made. The form suggests a promise when the gift would be scarce.
+- Anyone may ask. Rule 1 is applied when the gift is made, and until then the asker is warned, and the giver is told why, if it can't be made. The form suggests a promise if the gift would be scarce when it opens. Its warning then follows the variety, and its answers don't.
 - A kept, released or called-off promise bars no gift, and nor does an open one for another variety, unless it's overdue. No promise bars a gift that isn't scarce.
 - A request can be changed or withdrawn until it's answered. If its promised date comes within 60 days while it waits, it can't be given until the asker picks a new one, and both sides' screens say so. The same goes for a date that's more than three years off because the server's clock was put back.
 - When a listing runs out or is taken down, the requests that were waiting for it are closed.

@@ -2,13 +2,13 @@
 // form whose answers could depend on the screen, and change what's under it.
 import calls { Edit }
 import random
-import sim
 import test_tabs { BrowserTab, css, role }
 import server/scenarios { TestClient, move_clock, wait }
 import ./account { joined, signed_in }
 import ./asking { Terms, ask_for, request_of }
 import ./delivery { correction, give_to }
 import ./giving { owe }
+import ./inbox
 import ./listings { count_of, list_packets, recount_to }
 import ./main { play, skip_to }
 import ./promises
@@ -58,8 +58,7 @@ fn Setting.apply(self, step: Int, change: Change) {
 
 type Form = asking | listing | calling_off
 
-fn Setting.open(self, form: Form) -> BrowserTab {
-  tab = @bo.open_tab(if form is :calling_off { "/packets" } else { "/varieties/{@bean}" })
+fn open(tab: BrowserTab, form: Form) {
   match form {
     :asking => tab.click("Ask for one of ann's 2024 packets")
     :listing => tab.click("List my packets")
@@ -68,8 +67,6 @@ fn Setting.open(self, form: Form) -> BrowserTab {
       tab.click(choice("gone"))
     }
   }
-
-  tab
 }
 
 fn choice(value: Str) -> Text { css("dialog input[value={value}]") }
@@ -88,15 +85,17 @@ fn answers(tab: BrowserTab) -> List<Text> {
     + fields.filter(it => tab.count(role(:field, it)) > 0).map(it => tab.value(it))
 }
 
-test "an open form keeps its answers, whatever happens meanwhile" (seed: sim.Seed)
-    with scenarios, test_tabs {
+test "an open form keeps its answers, whatever happens meanwhile" with scenarios, test_tabs {
   set_time_limit(3m)
   var changes = List.filled_by(2 * Change.all.size, step => Change.all[step / 2])
-  var dice = random.new(seed)
+  var dice = random.new(each(1, 2, 3))
   dice.shuffle(edit changes)
   play(() => {
-    scene = Setting(each(1, 9))
-    tab = scene.open(each(Form.asking, :listing, :calling_off))
+    (scene, form) = (Setting(each(1, 9)), each(Form.asking, :listing, :calling_off))
+    tab = scene.bo.open_tab(
+      if form is :calling_off { "/packets" } else { "/varieties/{scene.bean}" }
+    )
+    open(tab, form)
     opened_with = answers(tab)
     expect not opened_with.is_empty()
     for step, change in changes {
@@ -145,5 +144,34 @@ test "a form that edits something keeps what was typed, when that's saved elsewh
 
     wait(10s)
     expect tab.value(field) == typed
+  })
+}
+
+test "a form that's opened again suggests what's right by then" with scenarios, test_tabs {
+  play(() => {
+    scene = Setting(1)
+    (form, change, expected) = each<(Form, Change, Text)>(
+      (:asking, :level_moves, "save_seed"),
+      (:listing, :promise_begins, "home_saved"),
+    )
+    tab = scene.bo.open_tab("/varieties/{scene.bean}")
+    open(tab, form)
+    scene.apply(0, change)
+    tab.click("Cancel")
+    open(tab, form)
+    expect answers(tab)[0] == expected
+  })
+}
+
+test "a choice that's no longer offered isn't swapped for another" with scenarios, test_tabs {
+  play(() => {
+    scene = Setting(1)
+    tab = scene.bo.open_tab("/packets")
+    open(tab, :calling_off)
+    tab.click("Yes, put it back on its listing")
+    scene.apply(0, :listing_fills)
+    expect answers(tab).is_empty() and tab.has_text(css("dialog"), "The packet can't go back.")
+    tab.click("Call it off")
+    expect scene.bo.send(Server.inbox.gifts())[0].status is :given
   })
 }

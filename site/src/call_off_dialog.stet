@@ -38,18 +38,21 @@ view CallOffDialog(gift: Gift, stakes: Stakes, on.call_off: Packet, on.close) {
         <legend>"Do you still have the packet?"</legend>
         if stakes.put_back_refusal is some(reason) {
           <p class="hint">"The packet can't go back. {reason}"</p>
-          <label>
-            <input type="radio" name="packet" value="gone" required/>"Call off without it"
-          </label>
         } else {
           <label>
             <input type="radio" name="packet" value="kept" required/>
             "Yes, put it back on its listing"
           </label>
-          <label>
-            <input type="radio" name="packet" value="gone" required/>"No, I no longer have it"
-          </label>
         }
+        // This is one button either way, so that it stays chosen if the other comes or goes.
+        <label>
+          <input type="radio" name="packet" value="gone" required/>
+          if stakes.put_back_refusal is none {
+            "No, I no longer have it"
+          } else {
+            "Call off without it"
+          }
+        </label>
       </fieldset>
       if stakes.holds_promise {
         <p class="alert warning">

@@ -9,8 +9,10 @@ import ./layout { Field, LongField }
 
 // `owed` has the member's open promises for this variety, in the order that they're due.
 pub view ListPacketsDialog(variety_id: Text, variety_name: Text, owed: [Entry], on.close) {
+  // A preset follows whatever it reads, so it reads only this, which stays as the form opened.
+  var owed_seed = not owed.is_empty()
   var draft = Draft<NewListing>.blank()
-    .preset((edit new) => new.source.set(if owed.is_empty() { :company } else { :home_saved }))
+    .preset((edit new) => new.source.set(if @owed_seed { :home_saved } else { :company }))
 
   <dialog.Dialog aria-label="List {variety_name}" on.close={on.close()}>
     <form

@@ -10,12 +10,12 @@ import ../../src/varieties { Summary }
 import ./layout { Field, LongField }
 
 pub view AskDialog(variety: Summary, listing: ShownListing, standing: Standing, on.close) {
+  // A preset follows whatever it reads, so it reads only these, which stay as the form opened.
+  var suggested = suggested_purpose(variety, standing)
+  var last_address = standing.last_address
   var draft = Draft<Terms>.blank().preset((edit new) => {
-    suggested: Purpose = :save_seed(purposes.usual_due(standing.today))
-    asker = asker_for(variety, standing)
-    is_scarce = scarcity.is_scarce_gift(variety.packets_left, variety.scarce_level, asker)
-    new.purpose.set(if is_scarce { suggested } else { :grow })
-    if standing.last_address is some(address) { new.address.set(address) }
+    new.purpose.set(@suggested)
+    if @last_address is some(address) { new.address.set(address) }
   })
 
   <dialog.Dialog aria-label="Ask for a packet" on.close={on.close()}>
@@ -37,6 +37,12 @@ pub view AskDialog(variety: Summary, listing: ShownListing, standing: Standing, 
       </footer>
     </form>
   </dialog.Dialog>
+}
+
+fn suggested_purpose(variety: Summary, standing: Standing) -> Purpose {
+  asker = asker_for(variety, standing)
+  is_scarce = scarcity.is_scarce_gift(variety.packets_left, variety.scarce_level, asker)
+  if is_scarce { :save_seed(purposes.usual_due(standing.today)) } else { :grow }
 }
 
 pub view ChangeRequestDialog(request: MyRequest, standing: Standing, on.close) {
