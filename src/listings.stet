@@ -133,7 +133,16 @@ export mutation recount(
   count
 }
 
-export mutation take_down(user: User, edit db: State, edit tx: Tx, id: Text, seen: Seen<Count>) {
+// `was_warned` is whether the confirmation said that a promise would be open again.
+export mutation take_down(user: User, edit db: State, edit tx: Tx, id: Text, seen: Seen<Count>, was_warned: Bool = false) {
+  claim if succeeds and not was_warned {
+    every promise_id: Text {
+      if (old db).promises.row(promise_id)?.outcome is some(:kept(_)) {
+        db.promises.row(promise_id)?.outcome is some(:kept(_))
+      }
+    }
+  }
+
   saved = access.listing(db, user, id, :take_down)
   seen.check_unchanged(Count(saved))
   stock.remove_listing(edit db, id, tx.now)

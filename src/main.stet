@@ -13,11 +13,13 @@ import server/http
 import server/private_rows
 import server/saved_state
 import ./access
+import ./listings
 import ./people
 import ./records
 import ./routes
 import ./rows
 import ./state { database }
+import ./stock
 
 // Only access.address can look inside a saved mailing address.
 claim never uses private_rows.read_as except [access.address]
@@ -33,6 +35,9 @@ claim never uses rows.Promise.is_overdue except [
   records.has_overdue,
   access.own_overdue_count,
 ]
+
+// A listing ends only by a take-down, which has its warning, or by disabling its owner or a gift.
+claim never uses stock.remove_listing except [listings.take_down, people.set_disabled, stock.give_away]
 
 fn main() {
   system.private_file_modes()  // so that this machine's other users can't read what it saves

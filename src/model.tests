@@ -156,11 +156,15 @@ fn Model.recount(edit self, who: Int, lot: Int, packets: Int) -> Bool {
   true
 }
 
-fn Model.take_down(edit self, who: Int, lot: Int) -> Bool {
+fn Model.take_down(edit self, who: Int, lot: Int, was_warned: Bool) -> Bool {
   is_owner = who == @lots[lot].owner
   if @lots[lot].packets == 0 or not (is_owner or who == curator) { return false }
-  @set_count(lot, 0, if is_owner { :taken_back } else { :taken_down })
-  @drop_what_was_taken_back(lot)
+  var after = copy self
+  after.set_count(lot, 0, if is_owner { :taken_back } else { :taken_down })
+  after.drop_what_was_taken_back(lot)
+  reopens = after.pledges.count(it => it.is_open()) > @pledges.count(it => it.is_open())
+  if reopens and not was_warned { return false }
+  self = after
   true
 }
 
@@ -391,8 +395,12 @@ fn Season.change_lot(edit self, lot: Int, is_removal: Bool) {
   (who, packets) = (@actor(@model.lots[lot].owner), @one_of([1, 2, 3]))
   was = Count { packets: max(@model.lots[lot].packets, 1), note: "" }
   if is_removal {
-    is_allowed = @model.take_down(who, lot)
-    @expect_outcome(who, Server.listings.take_down(@lot_ids[lot], Seen.of(was)), is_allowed)
+    // It's tried from a confirmation with no warning, and then from one that has it, or only that.
+    for was_warned in @one_of<List<Bool>>([[false, true], [false, true], [true]]) {
+      is_allowed = @model.take_down(who, lot, was_warned)
+      call = Server.listings.take_down(@lot_ids[lot], Seen.of(was), was_warned: was_warned)
+      @expect_outcome(who, call, is_allowed)
+    }
   } else {
     is_allowed = @model.recount(who, lot, packets)
     change = Edit.of(was, Count { ..was, packets })

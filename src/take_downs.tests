@@ -74,3 +74,55 @@ test "a curator is stopped too, if the listing that would take the promise over 
     expect mail_to("bo", since).0 == 0 and is_told_why(tab)
   })
 }
+
+// Each of these leaves a listing as all that keeps a promise, or stops it from being that.
+type Meanwhile =
+  | nothing
+  | gift_is_called_off
+  | later_seed_goes
+  | later_gift_is_called_off
+  | promise_passes_to_it
+  | later_seed_comes
+
+test "a take-down goes ahead unless it would reopen a promise that its confirmation didn't mention"
+    with scenarios, test_tabs {
+  set_time_limit(2m)
+  play(() => {
+    bean = add_variety("Bean", 1)
+    (id, ann, bo) = grown_by_bo(bean)
+    meanwhile = each(Meanwhile.all)
+    earlier = if meanwhile is :promise_passes_to_it { list_harvest(bo, bean, 1) } else { "" }
+    harvest = list_harvest(bo, bean, 5)
+    other = match meanwhile {
+      :gift_is_called_off => give_to(ann, bo, harvest)
+      :later_seed_goes => list_harvest(bo, bean, 1)
+      :later_gift_is_called_off => give_to(ann, bo, list_harvest(bo, bean, 1))
+      else => earlier
+    }
+
+    tab = signed_in(each("bo", "admin")).open_tab("/varieties/{bean}")
+    row = "{count_of(bo, harvest).packets} packets · home-saved in 2027"
+    tab.click(in_row(row, "Take down bo's 2027 packets"))
+    (was_warned, page_hears) = (is_warned(tab), each(true, false))
+    if not page_hears { tab.set_network(:offline, optional: true) }
+    match meanwhile {
+      :nothing => {}
+      :gift_is_called_off | :later_gift_is_called_off => bo.send(calling_off(bo, other))
+      :later_seed_goes | :promise_passes_to_it => take_back(bo, other)
+      :later_seed_comes => _ = list_harvest(bo, bean, 1)
+    }
+
+    if page_hears { wait(10s) } else { tab.set_network(:ok) }
+    tab.click("Take them down")
+    expect was_warned or progress_of(bo, id) is :kept
+    expect is_told_why(tab) == (meanwhile is not (:nothing | :later_seed_comes))
+    if is_told_why(tab) {
+      tab.click(in_row(row, "Take down bo's 2027 packets"))
+      expect is_warned(tab)
+      tab.click("Take them down")
+    }
+
+    expect not bo.send(Server.listings.mine()).any(it => it.id == harvest)
+    expect progress_of(bo, id) == if meanwhile is :later_seed_comes { :kept } else { :growing }
+  })
+}
