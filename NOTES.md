@@ -29,6 +29,7 @@
 16. A called-off packet no longer counts as given. It goes back on its listing once at most, only by its giver's choice, and never if the listing was taken down. Otherwise it counts as taken back that day, and no total changes. A listing that returns isn't new seed, and its closed requests stay closed.
 17. "Give to everyone waiting" gives only to requests that the giver was shown, just as they were shown. Confirming twice, or in two tabs at once, gives nobody a second packet.
 18. An open form never changes one of someone's answers by itself, even one that it suggested.
+19. Taking down a listing never reopens a promise unless the confirmation warned of that, whatever has changed since it opened, and whether its owner or a curator confirms. Disabling a member needs no such warning.
 
 ## Other rules
 ### Members
@@ -84,6 +85,7 @@
 - Seed that's listed late keeps an overdue promise, and lifts the bar at once. The record says that it was late.
 - A kept promise has returned as many packets as were listed, less any that are taken back within 90 days. A packet that's given still counts, and a recount upward adds none.
 - A promise passes to the earliest listing that can take it over, whether or not that has ended. When a member is disabled, their promises pass in the order that they're due.
+- A take-down that rule 19 refuses changes nothing, and says why. Pressing "Take down" again shows the warning. One that was warned of and no longer reopens anything goes ahead.
 - A curator can release someone else's promise, as when a crop fails or a packet is lost in the mail.
 - A grower can ask to be released, which puts their promise at the top of the curators' list. It stands until one agrees. Only they and the curators see the reason.
 

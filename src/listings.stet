@@ -134,7 +134,14 @@ export mutation recount(
 }
 
 // `was_warned` is whether the confirmation said that a promise would be open again.
-export mutation take_down(user: User, edit db: State, edit tx: Tx, id: Text, seen: Seen<Count>, was_warned: Bool = false) {
+export mutation take_down(
+  user: User,
+  edit db: State,
+  edit tx: Tx,
+  id: Text,
+  seen: Seen<Count>,
+  was_warned: Bool = false,
+) {
   claim if succeeds and not was_warned {
     every promise_id: Text {
       if (old db).promises.row(promise_id)?.outcome is some(:kept(_)) {
@@ -145,8 +152,16 @@ export mutation take_down(user: User, edit db: State, edit tx: Tx, id: Text, see
 
   saved = access.listing(db, user, id, :take_down)
   seen.check_unchanged(Count(saved))
+  kept_ids = db.promises.all_with_key(it => it.kept_with, id).keys()
   stock.remove_listing(edit db, id, tx.now)
   promises.revise(edit db, saved.owner_id, [id], time.date(tx.now))
+
+  // A refusal saves nothing, so this can go by what has really become of the promise.
+  if not was_warned and kept_ids.any(it => db.promises.get(it)?.outcome == :open) {
+    fail calls.invalid(
+      "Nothing was taken down, since that would now reopen a promise. To go ahead anyway, press “Take down” again."
+    )
+  }
 }
 
 // For a member who has left. Their packets can't be had, so they mustn't hide that a variety is

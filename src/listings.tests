@@ -24,8 +24,10 @@ pub fn recount_to(owner: TestClient, id: Str, packets: Int) {
   _ = owner.send(Server.listings.recount(id, Edit.of(was, Count { ..was, packets })))
 }
 
+// Takes a listing down from a confirmation that has just opened.
 pub fn take_back(owner: TestClient, id: Str) {
-  owner.send(Server.listings.take_down(id, Seen.of(count_of(owner, id))))
+  shown = copy (owner.send(Server.listings.mine()).first_where(it => it.id == id) else never)
+  owner.send(Server.listings.take_down(id, Seen.of(shown.count), was_warned: shown.holds_promise))
 }
 
 test "a variety's total follows every member's listings, and it's scarce at its level"

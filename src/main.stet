@@ -37,7 +37,11 @@ claim never uses rows.Promise.is_overdue except [
 ]
 
 // A listing ends only by a take-down, which has its warning, or by disabling its owner or a gift.
-claim never uses stock.remove_listing except [listings.take_down, people.set_disabled, stock.give_away]
+claim never uses stock.remove_listing except [
+  listings.take_down,
+  people.set_disabled,
+  stock.give_away,
+]
 
 fn main() {
   system.private_file_modes()  // so that this machine's other users can't read what it saves

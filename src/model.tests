@@ -671,6 +671,12 @@ fn Season.check_member(self, member: Int) {
   expect client.send(Server.asking.mine()).reversed().map(it => it.status)
     == @model.asks.filter(it => it.asker == member).map(it => it.status)
 
+  for listing in client.send(Server.listings.mine()) {
+    var unwarned = copy @model
+    is_harmless = unwarned.take_down(member, @lot_ids.find(listing.id) else never, false)
+    expect listing.holds_promise == not is_harmless
+  }
+
   standing = client.send(Server.asking.standing())
   for variety, id in @variety_ids {
     own = @model.lots.filter(it => (it.owner, it.variety) == (member, variety))

@@ -156,8 +156,9 @@ test "both timed emails go out late if the server was down for them" with scenar
 }
 
 fn have_taken_down(listing_id: Str) {
-  signed_in("admin")
-    .send(Server.listings.take_down(listing_id, Seen.of(Count { packets: 2, note: "" })))
+  signed_in("admin").send(
+    Server.listings.take_down(listing_id, Seen.of(Count { packets: 2, note: "" }), was_warned: true)
+  )
 }
 
 test "a grower is told when a curator's take-down reopens their promise, but not of their own"

@@ -4,7 +4,7 @@
 import calls { Edit, ExportCall, Seen }
 import sim
 import tasks
-import server/scenarios { Reply, TestClient, kill, start }
+import server/scenarios { Reply, TestClient, checkpoint, kill, start, wait }
 import ./account { joined, signed_in }
 import ./asking { ask_for, promising, request_of }
 import ./call_offs { calling_off }
@@ -176,6 +176,28 @@ test "a gift of returned seed races its take-down, and the promise stays kept on
   })
 }
 
+test "a take-down with no warning races a call-off, and goes ahead only if it's first" (
+  _seed: sim.Seed,
+) with scenarios {
+  play(() => {
+    bean = add_variety("Bean", 1)
+    (promise, ann, bo) = grown_by_bo(bean)
+    harvest = list_harvest(bo, bean, 3)
+    id = give_to(ann, bo, harvest)
+    skip_to("2027-05-21")
+    (taking_down, since) = (Server.listings.take_down(harvest, Seen.of(two)), checkpoint())
+    (is_taken_down, is_called_off) = race(bo, taking_down, ann, Server.call_offs.by_asker(id))
+    expect is_called_off
+
+    // If the call-off comes second, it's what reopens the promise, and Bo is emailed that.
+    expect (progress_of(bo, promise), summary_of(bo, bean).packets_left)
+      == if is_taken_down { (:growing, 0) } else { (:kept, 2) }
+    wait(1m)
+    emails = since.outgoing_calls("MAIL bo@example.com")
+    expect emails.any(it => it.body.contains("so it no longer counts")) == is_taken_down
+  })
+}
+
 test "a scarce gift races the take-down of the seed that cleared its asker's record" (
   _seed: sim.Seed,
 ) with scenarios {
@@ -186,7 +208,7 @@ test "a scarce gift races the take-down of the seed that cleared its asker's rec
     (ann, bo) = (signed_in("ann"), signed_in("bo"))
     harvest = list_harvest(bo, bean, 2)
     giving = gift(bo, ask_for(bo, list_packets(ann, bean, 5), promising("2027-10-01")))
-    taking_back = Server.listings.take_down(harvest, Seen.of(two))
+    taking_back = Server.listings.take_down(harvest, Seen.of(two), was_warned: true)
     (given, _) =
       simulate(only: [], () => tasks.all(() => ann.post_call(giving), () => bo.send(taking_back)))
     totals = bo.send(Server.history.of_variety(bean)).movements.map(movement => movement.total)

@@ -126,3 +126,21 @@ test "a take-down goes ahead unless it would reopen a promise that its confirmat
     expect progress_of(bo, id) == if meanwhile is :later_seed_comes { :kept } else { :growing }
   })
 }
+
+test "the warning is shown next time, even if only the server's clock has changed"
+    with scenarios, test_tabs {
+  play(() => {
+    bean = add_variety("Bean", 1)
+    (id, _, bo) = grown_by_bo(bean)
+    _ = list_harvest(bo, bean, 2)
+    skip_to("2027-07-29")  // It has been listed for 90 days.
+    tab = signed_in("bo").open_tab("/packets")
+    tab.click("Take down your 2027 Bean")
+    expect not is_warned(tab)
+    skip_to("2027-07-28")
+    tab.click("Take them down")
+    expect is_told_why(tab) and progress_of(signed_in("bo"), id) is :kept
+    tab.click("Take down your 2027 Bean")
+    expect is_warned(tab)
+  })
+}

@@ -22,7 +22,8 @@ pub view ListingButtons(listing: ShownListing, name: Str) {
 
   fn take_down() {
     question = "Take down {packets(listing.count.packets)} of {listing.variety_name}?"
-    detail = if listing.holds_promise {
+    is_warned = listing.holds_promise  // The listing may change while the confirmation is open.
+    detail = if is_warned {
       "These kept a promise, and nobody has had one yet. That promise will be open again."
     } else {
       "They'll no longer count toward the variety's total."
@@ -34,7 +35,7 @@ pub view ListingButtons(listing: ShownListing, name: Str) {
       accept: "Take them down",
       is_destructive: true,
     ) {
-      await Server.listings.take_down(listing.id, @decision.seen)
+      await Server.listings.take_down(listing.id, @decision.seen, was_warned: is_warned)
     }
   }
 
