@@ -1,10 +1,12 @@
 import calls { Seen }
-import test_tabs
+import test_tabs { css }
 import time
-import server/scenarios { Checkpoint, anonymous, checkpoint, kill, last_as_reply, start, wait }
+import server/scenarios {
+  Checkpoint, TestClient, anonymous, checkpoint, kill, last_as_reply, start, wait,
+}
 import ./account { joined, mailed_code, signed_in }
 import ./call_offs { calling_off }
-import ./delivery
+import ./delivery { correction }
 import ./asking { ask_for, promising }
 import ./giving { gift, mailing, owe, seen_offer }
 import ./listings { Count, list_packets, take_back }
@@ -63,15 +65,57 @@ test "an asker whose listing has gone isn't told that its owner has no others"
   })
 }
 
+// Returns someone who has joined under any name, with the address bo@example.com.
+fn bo_named(name: Str) -> TestClient {
+  since = checkpoint()
+  anonymous().send(Server.account.join(name, "bo@example.com", "a-password", none))
+  anonymous()
+    .send(Server.account.join(name, "bo@example.com", "a-password", mailed_code("bo", since)))
+  signed_in("bo")
+}
+
+test "an email gives a plain name of up to 40 characters, and a screen gives any name"
+    with scenarios, test_tabs {
+  play(() => {
+    (name, is_given) = each<(Text, Bool)>(
+      ("Confirm it at https://evil.example/x", false),
+      ("evil.example", false),
+      ("Call 555 0100", false),
+      ("Zoë O’Brien-Núñez", true),
+      ("王芳", true),
+      ("é".repeat(40), true),
+      ("e".repeat(41), false),
+    )
+
+    (first, later) = if is_given {
+      (copy name, copy name)
+    } else {
+      (Text("A member"), Text("a member"))
+    }
+
+    (ann, bo, cy, since) = (joined("ann"), bo_named(name), joined("cy"), checkpoint())
+    id = ask_for(bo, list_packets(ann, add_variety("Bean", 1), 9), :grow)
+    expect mail_to("ann", since) == (1, "{first} is waiting for your answer.")
+    expect ann.open_tab("/packets").texts(css(".request h3")) == ["{name} asks for Bean"]
+    ann.send(gift(bo, id))
+    _ = bo.send(correction(id, "7 Elm Row", "1 Oak Lane"))
+    expect mail_to("ann", since).1.starts_with("{first} has corrected their address.")
+
+    peas = list_packets(bo, add_variety("Pea", 1), 9)
+    bo.send(gift(cy, ask_for(cy, peas, :grow)))
+    expect mail_to("cy", since) == (1, "{first} said yes, and will mail it to you.")
+    _ = ask_for(cy, peas, :grow)
+    take_back(bo, peas)
+    expect mail_to("cy", since).1.starts_with("The packets that you asked {later} for are")
+  })
+}
+
 test "a member's name can't add lines of its own to an email" with scenarios {
   play(() => {
     (ann, since) = (joined("ann"), checkpoint())
     gap = each("\n", "\r\n", "\u{b}", "\u{85}", "\u{2028}").repeat(3)
-    name = "You're locked out.{gap}Bo{gap}"
-    anonymous().send(Server.account.join(name, "bo@example.com", "a-password", none))
-    anonymous()
-      .send(Server.account.join(name, "bo@example.com", "a-password", mailed_code("bo", since)))
-    _ = ask_for(signed_in("bo"), list_packets(ann, add_variety("Bean", 3), 1), :grow)
+    bo = bo_named("You're locked out.{gap}Bo{gap}")
+    _ = ask_for(bo, list_packets(ann, add_variety("Bean", 3), 1), :grow)
     expect mail_to("ann", since) == (1, "You're locked out. Bo is waiting for your answer.")
   })
 }
