@@ -30,11 +30,13 @@
 17. "Give to everyone waiting" gives only to requests that the giver was shown, just as they were shown. Confirming twice, or in two tabs at once, gives nobody a second packet.
 18. An open form never changes one of someone's answers by itself, even one that it suggested.
 19. Taking down a listing never reopens a promise unless the confirmation warned of that, whatever has changed since it opened, and whether its owner or a curator confirms. Disabling a member needs no such warning.
+20. A member's name never puts a web address, an email address or a digit into an email. README.md has the rule for which names an email gives.
 
 ## Other rules
 ### Members
 - Anyone with an email address may join, so someone who is overdue can start again under another address. To have curators invite everyone, change share/joining.stet.
-- Two members may have the same name. A name can be "Admin" or a web address, and is shown in emails.
+- Two members may have the same name. A name can be "Admin" or a web address, and screens show it in full.
+- In the rule for names in emails, an accent is a mark that combines with a letter, as a Hindi vowel sign does, and counts as a character if it's stored apart from its letter. A space can be of any width, but a tab or a line break isn't one.
 - Disabling a member takes down their listings and withdraws their waiting requests. Enabling them again doesn't bring those back.
 - A giver is emailed each request, and an asker each answer. A grower is reminded 14 days before their date, and again on the day after it. They're also emailed why if a curator's take-down or an asker's call-off reopens their promise.
 

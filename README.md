@@ -4,6 +4,8 @@ A seed company's exchange for the varieties that it no longer sells. Customers l
 
 **Nobody can check that a listed packet exists, or that two accounts are two people.** Anyone may join. So a false listing can still keep a promise once its 60 days are up. A giver who overstates their own count, or anyone with a second account, can make a scarce variety look plentiful for long enough to make a gift. Every listing stays in the variety's history, and a curator can take it down or disable its owner. Nor can anyone check the mail. If a giver mails a packet and never says so, its asker can call the gift off after 21 days and owe nothing.
 
+**An email gives a member's name only if it's plain.** It has to have at most 40 characters, all of them letters of any alphabet, accents, spaces, hyphens or apostrophes, straight or curly. Otherwise the email says "a member". Screens show every name in full. Plain words can still mislead, as in "Your account is on hold" or "Visit evil dot example", and so can a rare letter or accent that looks like a dot or a digit.
+
 [NOTES.md](NOTES.md) has who may do what, and the rules.
 
 ## Starting it

@@ -61,7 +61,7 @@ fn write(db: State, site_url: Href, notice: Notice) -> Letter? {
   }
 
   variety = try db.varieties.get(request.variety_id)?.name
-  other = one_line(account.name_of(db, other_id))
+  other = plain_name(account.name_of(db, other_id))
   reminder = if not is_for_giver and due is some(date) {
     " You promised to list new packets by {date}."
   } else {
@@ -76,7 +76,27 @@ fn write(db: State, site_url: Href, notice: Notice) -> Letter? {
   }
 }
 
-// A name may have line breaks, which would make it look like a paragraph of ours.
+const max_name_length = 40
+
+// Anyone may join under any name, and an email's words seem to be the company's. So it gives only a
+// name that's too plain to hold an address or a number.
+fn plain_name(name: Str) -> Text? {
+  if name.char_count() > max_name_length { return none }
+  for character in name.chars {
+    if not is_plain(character) { return none }
+  }
+
+  one_line(name)
+}
+
+// That's a letter, an accent, a space, a hyphen or an apostrophe.
+fn is_plain(character: Char) -> Bool {
+  unicode.is_letter(character)
+    or unicode.category(character) is :nonspacing_mark | :spacing_mark | :space_separator
+    or character is '-' | '\u{2010}' | '\u{2011}' | '\'' | '‘' | '’'
+}
+
+// A variety's name may have line breaks, and a member's may have runs of spaces.
 fn one_line(text: Str) -> Text { unicode.words(text).join(" ") }
 
 fn open_due_date(db: State, promise_id: Str) -> time.Date? {
@@ -101,13 +121,14 @@ fn subject(news: News, variety: Str) -> Text {
   }
 }
 
-fn sentence(news: News, other: Str) -> Text {
+fn sentence(news: News, name: Text?) -> Text {
+  other = name else "A member"
   match news {
     :asked => "{other} is waiting for your answer."
     :given => "{other} said yes, and will mail it to you."
     :mailed => "{other} has mailed it."
     :declined => "{other} has declined. You're welcome to ask someone else."
-    :lapsed => "The packets that you asked {other} for are no longer listed. You're welcome to ask for others."
+    :lapsed => "The packets that you asked {name else "a member"} for are no longer listed. You're welcome to ask for others."
     :due_soon => "We hope that it has been a good season."
     :overdue => "You can't be given scarce packets until you list the seed. If the crop failed, ask a curator to release you."
     :reopened => "A curator has taken down the seed that you listed."

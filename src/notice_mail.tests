@@ -91,3 +91,25 @@ test "no character of Unicode does, in a name that's otherwise plain" {
     expect risky_marks(email(db, :asked)) == usual
   }
 }
+
+test "every email names a member in the same way, whatever their alphabet" {
+  news = each(News.all)
+  (name, is_given) = each(
+    ("Zoe\u{308} O'Brien", true),
+    ("अनीता देवी", true),
+    ("Мария Анна\u{2011}Ли", true),
+    ("Ka‘iulani", true),
+    ("王".repeat(40), true),
+    ("王".repeat(41), false),
+    ("Ann Jr.", false),
+    ("Henry Ⅷ", false),
+    ("Ann 🌱", false),
+    ("Ann\tLee", false),
+    ("Ann\u{202e}", false),
+  )
+
+  expected = if is_given { name } else if news is :lapsed { "a member" } else { "A member" }
+  expect email_with(name, news) == email_with("Bo", news).replace("Bo", expected)
+}
+
+expect email_with("山田\u{3000}太郎 ", :mailed).contains("\n山田 太郎 has mailed it.")

@@ -114,9 +114,9 @@ test "a member's name can't add lines of its own to an email" with scenarios {
   play(() => {
     (ann, since) = (joined("ann"), checkpoint())
     gap = each("\n", "\r\n", "\u{b}", "\u{85}", "\u{2028}").repeat(3)
-    bo = bo_named("You're locked out.{gap}Bo{gap}")
+    bo = bo_named("You're locked out{gap}Bo{gap}")
     _ = ask_for(bo, list_packets(ann, add_variety("Bean", 3), 1), :grow)
-    expect mail_to("ann", since) == (1, "You're locked out. Bo is waiting for your answer.")
+    expect mail_to("ann", since) == (1, "A member is waiting for your answer.")
   })
 }
 
