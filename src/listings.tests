@@ -1,4 +1,4 @@
-import test_tabs { BrowserTab, css }
+import test_tabs { BrowserTab, css, role }
 import server/scenarios { TestClient }
 import ./account { joined, signed_in }
 import ./main { play }
@@ -141,6 +141,32 @@ test "a member lists a variety by typing its name on their own screen" with scen
     tab.click("List them")
     expect tab.texts(css("#listed .title")) == ["Zuni Gold"]
       and summary_of(ann, zuni).packets_left == 3
+  })
+}
+
+const not_in_catalog = "That isn't in the catalog. A curator can add it."
+
+fn add_three_varieties() {
+  _ = (add_variety("Lazy Wife", 5), add_variety("Black-Eyed Susan", 5))
+  _ = add_variety("Aunt Ruby's German Green", 5, crop: :tomato)
+}
+
+// Types in "List packets of…", and returns what it offers.
+fn offered(tab: BrowserTab, typed: Str) -> List<Text> {
+  tab.type("List packets of", typed)
+  tab.texts(role(:option))
+}
+
+test "a member is offered a variety for any of its words, or its crop" with scenarios, test_tabs {
+  play(() => {
+    add_three_varieties()
+    tab = joined("ann").open_tab("/packets")
+    expect offered(tab, "Lazy Wife ") == ["Lazy Wife (Bean)"]
+    expect offered(tab, "Black Eyed Susan") == ["Black-Eyed Susan (Bean)"]
+    expect offered(tab, "ruby green") == ["Aunt Ruby's German Green (Tomato)"]
+    expect offered(tab, "bean") == ["Black-Eyed Susan (Bean)", "Lazy Wife (Bean)"]
+    expect not tab.is_visible(not_in_catalog)
+    expect offered(tab, "Brandywine").is_empty() and tab.is_visible(not_in_catalog)
   })
 }
 
