@@ -1,5 +1,6 @@
+import random
 import test_tabs { BrowserTab, css, role }
-import server/scenarios { TestClient }
+import server/scenarios { TestClient, wait }
 import ./account { joined, signed_in }
 import ./main { play }
 import ./varieties { Summary, add_variety, summary_of }
@@ -167,6 +168,41 @@ test "a member is offered a variety for any of its words, or its crop" with scen
     expect offered(tab, "bean") == ["Black-Eyed Susan (Bean)", "Lazy Wife (Bean)"]
     expect not tab.is_visible(not_in_catalog)
     expect offered(tab, "Brandywine").is_empty() and tab.is_visible(not_in_catalog)
+  })
+}
+
+const scraps: List<Text> = [
+  " ", "  ", "-", "lazy", "WIFE", "eyed", "rúby", "'s", "green", "bean", "tom", "an", "okra",
+]
+
+test "a member is offered just what the search on Varieties finds" with scenarios, test_tabs {
+  set_time_limit(2m)
+  var dice = random.new(1)  // This runs in Chromium, so it draws all its texts in one scene.
+  play(() => {
+    add_three_varieties()
+    ann = joined("ann")
+    (packets, catalog) = (ann.open_tab("/packets"), ann.open_tab("/"))
+    for _ in 0..60 {
+      words = List.filled_by(1 + dice.below(3), _ => copy scraps[dice.below(scraps.size)])
+      typed = words.join(if dice.below(4) == 0 { "" } else { " " })
+      catalog.type("Search", typed)
+      found = catalog.texts(css(".packet h2"))
+      expect offered(packets, typed).map(it => Text(it.cut_text(" (").0)) == found
+      expect packets.is_visible(not_in_catalog) == found.is_empty()
+    }
+  })
+}
+
+test "nobody is told that a variety isn't in the catalog before that has loaded"
+    with scenarios, test_tabs {
+  play(() => {
+    add_three_varieties()
+    tab = joined("ann").open_tab("/garden")
+    tab.set_network(:late_reply(5s), only: "/_calls/varieties/catalog")
+    tab.click("My packets")
+    expect offered(tab, "Lazy Wife").is_empty() and not tab.is_visible(not_in_catalog)
+    wait(10s)
+    expect tab.texts(role(:option)) == ["Lazy Wife (Bean)"]
   })
 }
 
