@@ -50,6 +50,7 @@
 - A scarce level is at least 1, so a variety's last packet always goes to a seed saver.
 - A variety's chart shows its latest 200 changes. Its list of changes goes back to the first, a page at a time.
 - Two varieties of one crop can't share a name.
+- The search on Varieties finds those whose name or crop has each word that's typed, in any order. "List packets of…" offers just the same ones.
 - A variety can be removed from the catalog only if nobody has ever listed it.
 
 ### Requests

@@ -52,7 +52,7 @@ view CatalogScreen(edit search: Text = "", edit only: Supply? = none) at "/" in 
   if @is_adding { <NewVarietyDialog on.close={@is_adding = false}/> }
 }
 
-fn matches(variety: Summary, search: Str) -> Bool {
+pub fn matches(variety: Summary, search: Str) -> Bool {
   search.words()
     .list()
     .all(word => text_search.contains("{variety.name} {variety.crop.label}", word))

@@ -1,9 +1,9 @@
 // Lets a member go through their seed drawer without leaving their screen: they type a variety's
 // name, and get the form that lists it.
-import text_search
 import widgets/combobox
 import ../../src/promises
 import ../../src/varieties { Summary }
+import ./catalog_screen
 import ./listing_forms { ListPacketsDialog }
 import ./record
 
@@ -12,13 +12,19 @@ pub view VarietyPicker() {
   var picked: Summary? = none
   live catalog = Server.varieties.catalog()
   live promised = Server.promises.mine()
-  live matches = (@catalog else []).filter(variety => text_search.contains(variety.name, @typed))
+  live matches = (@catalog else []).filter(variety => catalog_screen.matches(variety, @typed))
 
   <div class="picker">
     <combobox.Combobox
       aria-label="List packets of"
       placeholder="List packets of…"
-      no_options="That isn't in the catalog. A curator can add it."
+      no_options={
+        if @catalog is none {
+          "Loading the catalog…"
+        } else {
+          "That isn't in the catalog. A curator can add it."
+        }
+      }
       mode={:auto_highlight}
       text={@typed}
       options={@matches}
