@@ -1,9 +1,10 @@
-import test_tabs { css }
+import test_tabs { BrowserTab, css, in_row }
 import server/scenarios { wait }
 import ./account { joined, signed_in }
 import ./asking { ask_for, promising }
 import ./giving { mailing, owe }
-import ./listings { list_packets }
+import ./handouts { handout }
+import ./listings { list_packets, take_back }
 import ./main { play, skip_to }
 import ./promises { list_harvest }
 import ./varieties { add_variety }
@@ -39,6 +40,31 @@ test "a giver gives one packet and mails it, and declines another request"
     expect tab.texts(css("#given small")) == ["Mailed to bo on Mar 1, 2027", "Due Oct 1, 2027"]
     expect bo.open_tab("/garden").is_visible("ann mailed it on Mar 1, 2027")
     expect cy.open_tab("/garden").is_visible("ann declined on Mar 1, 2027")
+  })
+}
+
+// What the card for this asker's Bean says of its seed.
+fn seed_for(tab: BrowserTab, asker: Str) -> List<Text> {
+  tab.texts(in_row("Bean for {asker}", css(".seed")))
+}
+
+test "each card under To mail says which seed to send, though its listing has ended"
+    with scenarios, test_tabs {
+  play(() => {
+    (bean, ann) = (add_variety("Bean", 5), joined("ann"))
+    (bought, saved) = (list_packets(ann, bean, 2), list_harvest(ann, bean, 10, year: 2026))
+    for name in ["bo", "di"] { _ = ask_for(joined(name), bought, :grow) }
+    for name in ["cy", "ed"] { _ = ask_for(joined(name), saved, :grow) }
+    expect ann.send(handout(ann, bought)).has_run_out and ann.send(handout(ann, saved)).given == 2
+    take_back(ann, saved)
+
+    tab = ann.open_tab("/packets")
+    expect tab.count(css("#to-mail li")) == 4
+    for name in ["bo", "di"] {
+      expect seed_for(tab, name) == ["Seed packed by the company for 2024"]
+    }
+
+    for name in ["cy", "ed"] { expect seed_for(tab, name) == ["Seed home-saved in 2026"] }
   })
 }
 
