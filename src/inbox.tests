@@ -1,11 +1,15 @@
+import calls { Seen }
 import test_tabs { BrowserTab, css, in_row }
 import server/scenarios { wait }
 import ./account { joined, signed_in }
 import ./asking { ask_for, promising }
+import ./call_offs { calling_off }
+import ./delivery { give_to }
 import ./giving { mailing, owe }
 import ./handouts { handout }
-import ./listings { list_packets, take_back }
+import ./listings { NewListing, count_of, list_packets, take_back }
 import ./main { play, skip_to }
+import ./people { id_of }
 import ./promises { list_harvest }
 import ./varieties { add_variety }
 
@@ -65,6 +69,38 @@ test "each card under To mail says which seed to send, though its listing has en
     }
 
     for name in ["cy", "ed"] { expect seed_for(tab, name) == ["Seed home-saved in 2026"] }
+  })
+}
+
+type Fate = stays | runs_out | returns | is_taken_back | is_taken_down | loses_its_owner
+
+test "a card has its own listing's seed, whatever becomes of that listing"
+    with scenarios, test_tabs {
+  play(() => {
+    (bean, ann, admin) = (add_variety("Bean", 1), joined("ann"), signed_in("admin"))
+    (new, expected) = each(
+      (
+        NewListing { packets: 2, source: :company, year: 2011 },
+        "Seed packed by the company for 2011",
+      ),
+      (NewListing { packets: 2, source: :home_saved, year: 2024 }, "Seed home-saved in 2024"),
+    )
+
+    _ = (list_packets(ann, bean, 3), ann.send(Server.listings.add(bean, new)))
+    id = copy ann.send(Server.listings.mine())[0].id
+    _ = (list_harvest(ann, bean, 3), give_to(joined("bo"), ann, id))
+    match each(Fate.all) {
+      :stays => {}
+      :runs_out => _ = give_to(joined("cy"), ann, id)
+      :returns => ann.send(calling_off(ann, give_to(joined("cy"), ann, id), puts_back: true))
+      :is_taken_back => take_back(ann, id)
+      :is_taken_down => admin.send(Server.listings.take_down(id, Seen.of(count_of(ann, id))))
+      :loses_its_owner => for is_disabled in [true, false] {
+        admin.send(Server.people.set_disabled(id_of(admin, "ann"), is_disabled))
+      }
+    }
+
+    expect seed_for(signed_in("ann").open_tab("/packets"), "bo") == [expected]
   })
 }
 
