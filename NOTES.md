@@ -71,6 +71,7 @@
 
 ### Gifts
 - Both sides see each gift's state and its day. While it's unsent, each is told if the other is disabled. The asker's screen keeps it under Requests until it's arrived, lost or called off.
+- Each card under To mail gives its listing's year, and whether that's the company's or home-saved, even once the listing has ended.
 - The 7 and 21 days are whole days in UTC. So a gift on March 1, at any hour, can be called off by its asker from the start of March 22.
 - While a gift is unsent, its giver is reminded at 7 days, and at 21 its asker is emailed if they may call it off.
 - The giver is emailed each correction of the address, without the address, and has to have seen the latest to mark the gift mailed. Saving the same address again isn't a correction, and nor is a change while the request waits.
@@ -95,6 +96,6 @@
 ### What earlier releases saved
 - A saved promise keeps its date. An open one that's due less than 60 days after its gift can be kept at any time, and any other open one waits its 60 days.
 - A promise that was kept within 60 days of its gift stays kept. If its listing is taken down, rule 9 applies as usual, and a later listing can take it over even within those 60 days.
-- A listing that ended before the app remembered ended ones takes over no promise.
+- A listing that ended before the app remembered ended ones takes over no promise, and the cards under To mail give neither its year nor its source.
 - A gift from before gifts could be called off gets neither timed email, and its asker can call it off only while the giver is disabled. The desk lists it like any other. A request that was still waiting then becomes an ordinary gift.
 - A listing that had ended by then counts as taken down.

@@ -6,7 +6,7 @@ import ./account
 import ./call_offs { Stakes }
 import ./giving { Offer }
 import ./records { Entry }
-import ./rows { Request, Status }
+import ./rows { Request, Source, Status }
 import ./state { State }
 import ./varieties { Summary }
 
@@ -21,9 +21,13 @@ pub data Waiting {
   obstacle: Text?,  // why it can't be given today
 }
 
+// This tells a giver which of their listings a gift is from.
+pub data Seed { source: Source, year: Int }
+
 pub data Gift {
   key id: Text,
   variety: Summary,
+  seed: Seed?,  // while it's unsent
   asker_name: Text,
   status: Status,
   since: Moment,
@@ -63,6 +67,7 @@ fn gift(db: State, user: User, id: Str, request: Request, today: time.Date) -> G
   Gift {
     id,
     variety: varieties.summary(db, request.variety_id),
+    seed: if request.status is :given { seed_of(db, request.listing_id) } else { none },
     asker_name: account.name_of(db, request.asker_id),
     status: request.status,
     since: request.since,
@@ -70,6 +75,12 @@ fn gift(db: State, user: User, id: Str, request: Request, today: time.Date) -> G
     promise: access.entry_for_gift(db, user, id, today),
     stakes: if may_call_off { Stakes(db, id, request, today) } else { none },
   }
+}
+
+// Returns none if the listing ended under an earlier release, which didn't remember it.
+fn seed_of(db: State, listing_id: Str) -> Seed? {
+  listing = db.listings.get(listing_id) else try db.ended_listings.get(listing_id)
+  Seed { source: listing.source, year: listing.year }
 }
 
 // The numbers that the navigation shows.

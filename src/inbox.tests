@@ -148,3 +148,6 @@ test "a giver sees what became of each gift, with the latest first" with scenari
     expect tab.texts(css("#given .badge")) == ["Growing", "Overdue"]
   })
 }
+
+// No scene can save what an earlier release did, which forgot a listing once it had ended.
+expect seed_of(State {}, "forgotten") is none

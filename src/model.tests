@@ -39,6 +39,7 @@ data Lot {
   owner: Int,
   variety: Int,
   packets: Int,
+  year: Int,
   saved_in: Int?,
   listed_on: Int,
   is_taken_down: Bool = false,
@@ -128,6 +129,7 @@ fn Model.list(
     owner,
     variety,
     packets: 0,
+    year,
     saved_in: if is_saved { year } else { none },
     listed_on: @day,
   })
@@ -692,6 +694,9 @@ fn Season.check_member(self, member: Int) {
   for gift in client.send(Server.inbox.gifts()) {
     ask = @model.asks[@ask_ids.find(gift.id) else never]
     expect gift.status == ask.status
+    lot = @model.lots[ask.lot]
+    expect gift.seed.map(it => (it.year, it.source is :company))
+      == if ask.status is :given { some((lot.year, lot.saved_in is none)) } else { none }
     expect gift.address
       == if ask.status is :given { some(address_after(ask.corrections)) } else { none }
   }

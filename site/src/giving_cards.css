@@ -11,6 +11,6 @@ blockquote { margin: 0; border-left: 3px solid var(--border); color: inherit; fo
 @media (min-width: 48rem) { .request { grid-template-columns: minmax(0, 3fr) minmax(0, 2fr) } }
 
 .envelope { position: relative }
-.envelope h3 { padding-right: 3.5rem }
+.envelope h3, .seed { padding-right: 3.5rem }
 .stamp { position: absolute; top: 1rem; right: 1rem; border-radius: 0; outline: 3px dotted var(--card); outline-offset: -1.5px; rotate: 4deg }
 address { flex: 1; font-style: normal; font-size: 1.05rem; user-select: all }

@@ -10,7 +10,7 @@ import ./call_off_dialog { CallOffButton }
 import ./crop_art { CropArt }
 import ./record { Record }
 import ./supply { SupplyBadge }
-import ./wording { packets, purpose_text }
+import ./wording { origin, packets, purpose_text }
 
 pub view RequestCard(request: Waiting) {
   live (variety, asker) = (request.variety, request.asker_name)
@@ -98,6 +98,7 @@ pub view MailingCard(gift: Gift, is_asker_disabled: Bool) {
   <li class="card stack envelope">
     <CropArt crop={gift.variety.crop} class="thumb stamp"/>
     <h3 class="title">"{gift.variety.name} for {gift.asker_name}"</h3>
+    if gift.seed is some(seed) { <p class="seed">"Seed {origin(seed.source, seed.year)}"</p> }
     <small class="muted">"Unsent since {locale.moment_date(gift.since)}"</small>
     <address class="note">{gift.address else ""}</address>
     if is_asker_disabled {

@@ -3,14 +3,11 @@ import calls
 import widgets/dialog
 import ../../src/listings { ShownListing }
 import ./listing_forms { RecountDialog }
-import ./wording { packets }
+import ./wording { origin, packets }
 
 pub view ListingFacts(listing: ShownListing) {
   <small class="facts">
-    match listing.source {
-      :company => "{packets(listing.count.packets)} · packed by the company for {listing.year}"
-      :home_saved => "{packets(listing.count.packets)} · home-saved in {listing.year}"
-    }
+    "{packets(listing.count.packets)} · {origin(listing.source, listing.year)}"
   </small>
   if not listing.count.note.is_blank() { <p class="note">{listing.count.note}</p> }
 }
