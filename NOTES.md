@@ -1,8 +1,5 @@
 # Notes
 
-## Open questions
-- The ticket for "Give to everyone waiting" gives each asker a packet, and doesn't mention rules 1 and 8. They come first, so someone whom they bar is passed over and goes on waiting, and those behind them go ahead. A later asker's gift can then run the listing out, which closes the earlier request. Should the button stop at the first such asker instead?
-
 ## Who may see and do what
 - **A visitor** can only join, sign in or reset a password.
 - **A member** sees every variety, its total, its listings and its history. They list their own packets, ask for other people's, and answer the requests for their own.
@@ -64,7 +61,7 @@
 - On My packets, a listing has the button while two or more requests are waiting for it, even if some can't be given.
 - Its confirmation names them in the order that they asked, with each one's purpose, date, message, and kept and overdue promises, and any reason that they can't be given a packet today. It shows no address. While it's open its requests don't change, but one that's no longer waiting is marked so, in place of its asker's promises.
 - Confirming gives them one packet each, in that order, until the listing runs out. All of those gifts are saved or none is, and each is then an ordinary gift.
-- A request is passed over if it has been withdrawn, answered or closed since, if its purpose, date or message is no longer what was shown, or if rule 1 or 8 bars it when its turn comes. A change of address alone doesn't count. A request that came in since isn't given.
+- A request is passed over if it has been withdrawn, answered or closed since, if its purpose, date or message is no longer what was shown, or if rule 1 or 8 bars it when its turn comes. Those behind it go ahead. A change of address alone doesn't count. A request that came in since isn't given.
 - The server takes up to 2 MB in a call, which is about 1,500 requests if each has a message of 300 emoji. A longer confirmation is refused whole, until some are answered singly.
 - If the listing runs out, every request that's still waiting for it is closed, including those that were passed over or came in since.
 - The giver is then told how many were given, and why each of the others in the confirmation wasn't. That only mentions someone's promises if they were still waiting when the giver confirmed.

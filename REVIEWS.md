@@ -26,7 +26,7 @@ Each of these was seen. Most are deliberate or already written down, but could h
 - **An overdue member can lift their bar for a moment.** Bo lists one false packet of what he owes, is given the last Bean, and takes the listing down. He's overdue again, but the gift stands.
 - **To mail doesn't say which listing a packet comes from.** Ann gives to everyone from her 2024 company Bean and from her 2026 home-saved Bean. All four cards say just "Bean for" and a name, so she has to remember who gets which seed. The askers' screens don't say either.
 - **"Give to everyone waiting" can show an old record.** If Bo falls overdue while the confirmation is open, it still says "0 overdue", though his card behind it says 1. Unless the gift is scarce, he's given a packet.
-- **Its confirmation doesn't say who will be barred in their turn.** Bean has 22 at a level of 21, and Ann has 2. Bo promises, Cy asks to grow, and Di promises. Nobody has a warning, but Cy is passed over, Di takes the last packet, and Cy's request is closed. This is NOTES.md's open question.
+- **Its confirmation doesn't say who will be barred in their turn.** Bean has 22 at a level of 21, and Ann has 2. Bo promises, Cy asks to grow, and Di promises. Nobody has a warning, but Cy is passed over, Di takes the last packet, and Cy's request is closed. The owner has since decided that this stays.
 - **An asker can cancel an overdue promise** if the giver never marked the packet mailed. Bo did so nine months after the gift, and owed nothing. Nobody can tell whether it had come.
 - **A slip in a recount stays on the record.** Bo keeps a promise with 40 packets, types 4, and corrects it to 40 at once. His record says 4 from then on.
 - **A member who is disabled and enabled again can be overdue without an email.** Disabling Bo took down his seed and reopened his promise. He was enabled an hour later, and was never told.
