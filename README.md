@@ -64,6 +64,7 @@ Nothing that the server saves can break one of these. Each is also checked befor
 - **The scarce level (1).** Given the right figures, and a promised date that's in range, the code allows exactly the gifts that rule 1 does. A variety is marked scarce exactly when the next gift would be a scarce one, for an asker who has none of it listed.
 - **Who is barred (1).** When a gift is decided, the asker's overdue promises, and their open ones for that variety, are found correctly.
 - **Giving to everyone (17).** A packet goes only to a request that's still waiting, with the purpose, date and message that the page sent. So confirming twice gives nobody a second packet.
+- **Taking down a listing (19).** Unless the page says that it showed the warning, every promise that was kept is still kept afterward. That's checked on every call, and a take-down that fails the check saves nothing. The proof shows that the check misses no promise.
 - **Addresses (10).** Only one function can read a mailing address. It answers only the asker, or the giver while the gift is unsent.
 - **Who sees a promise (11).** The functions that show someone's promises to other people serve only a curator, or a giver whose answer they're waiting for. A giver can also see the promise that was made for their own gift. The reason for a release, or for asking for one, is shown only to the grower or a curator.
 
@@ -84,12 +85,15 @@ These aren't proved. A change that broke one would be refused, and nothing would
 - The cause that each line of the history gives, and that members can page back to every line.
 - Closing the requests for a listing that's gone, what disabling a member does, and the limits on how many requests a member makes.
 - That a giver has seen a request's latest terms before giving it one packet, and the latest address before marking it mailed.
-- That a giver who calls off a gift is warned if that would reopen their own promise, and that the packet goes back only if they chose that. Taking down a listing has such a warning too, but it can be missed, as [REVIEWS.md](REVIEWS.md) shows.
+- That a giver who calls off a gift is warned if that would reopen their own promise, and that the packet goes back only if they chose that.
+- That a take-down's confirmation has the warning just when a promise would be reopened, and that the page tells the server truly whether it did. (19)
+- That an open form keeps its answers. (18)
+- That a name puts no address or digit into an email. Drawn names are tried in each kind of email, and every character of Unicode in one. (20)
 - That giving to everyone passes over nobody who could have a packet, and the count and the reasons that the giver is told.
 - Which gifts the curator's desk lists, and that each side is told if the other is disabled.
 - Signing in, roles, the emails, and all that the page shows.
 
-src/model.tests plays random seasons on the server and on a plain model of the rules, and compares what they accept and show. src/races.tests races a gift against recounts, take-downs and a change of level, a call-off against mailing, arrival and another call-off, and giving to everyone against a second tab, another giver and a withdrawal. test/flood.mjs has one member reach each limit in rule 12 on the built server and put a packet back, and then disables them. slow/crowd.mjs, which is run by hand, gives 999 packets at once. Other tests have givers who act at once, old screens, lost replies, crashes, and strangers who call the server directly.
+src/model.tests plays random seasons on the server and on a plain model of the rules, and compares what they accept and show. src/races.tests races a gift against recounts, take-downs and a change of level, a call-off against mailing, arrival, a take-down and another call-off, and giving to everyone against a second tab, another giver and a withdrawal. src/forms.tests and src/take_downs.tests change things under an open form or confirmation. test/flood.mjs has one member reach each limit in rule 12 on the built server and put a packet back, and then disables them. slow/crowd.mjs, which is run by hand, gives 999 packets at once. Other tests have givers who act at once, old screens, lost replies, crashes, and strangers who call the server directly.
 
 `stet test --thorough` reports two things as not tested, and each has another test in its place. A curator who has left has no private ids to try, so a disabled admin tries every route instead. The list of gifts whose other side is disabled is empty in the access tests, so a scene in src/call_offs.tests checks who is sent what.
 

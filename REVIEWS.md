@@ -1,5 +1,7 @@
 # Reviews
 
+Since these were written, five of their points have been fixed: the take-down with no warning, the search in "List packets of…", the form that made a promise by itself, links in emails, and which seed to send under To mail. The rest stand.
+
 ## January 9, 2027, at 9e48936
 **What was tried.** Scenes, and the built server with Chromium: the edges of the scarce level and of a promise's date; two givers and repeated confirmations at once, and then a kill; visitors and members on routes that aren't theirs; dialogs left open while others act; double clicks; a shared browser; odd text and huge ids; and the searches. With 1,000 askers, 2,000 listings and 999 gifts at once, no screen took over about 3 seconds. Nothing lost a packet, gave one twice, leaked an address or panicked. Upgrading an earlier release's data wasn't tried.
 

@@ -83,7 +83,7 @@ try {
   assert.deepEqual(first.passed_over.map(it => it.asker_name), ["member 1000"])
 
   const gifts = await timed("the gifts", () => ann("inbox/gifts"))
-  assert.equal(gifts.filter(gift => gift.promise && gift.address).length, 999)
+  assert.equal(gifts.filter(gift => gift.promise && gift.address && gift.seed.year === 2024).length, 999)
   const { movements } = await ann("history/of_variety", { variety_id })
   assert.deepEqual(movements.slice(-3).map(it => [it.change, it.total]), [[-1, 2], [-1, 1], [-1, 0]])
   await timed("the emails", () => until(() => log.split("said yes").length - 1 === 999))
