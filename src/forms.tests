@@ -175,3 +175,18 @@ test "a choice that's no longer offered isn't swapped for another" with scenario
     expect scene.bo.send(Server.inbox.gifts())[0].status is :given
   })
 }
+
+test "the form that lists packets waits for the promises that its suggestion depends on"
+    with scenarios, test_tabs {
+  play(() => {
+    bo = joined("bo")
+    _ = owe(bo, joined("ann"), add_variety("Bean", 1), "2027-12-31")
+    tab = bo.open_tab("/")
+    tab.set_network(:late_reply(5s), only: "/_calls/promises/mine")
+    tab.click("My packets")
+    tab.type("List packets of", "bean")
+    tab.press("enter")
+    wait(10s)
+    expect tab.is_checked("I saved it myself")
+  })
+}

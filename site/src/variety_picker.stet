@@ -34,11 +34,13 @@ pub view VarietyPicker() {
       view row(variety) { "{variety.name} ({variety.crop.label})" }
     </combobox.Combobox>
   </div>
-  if @picked is some(variety) {
+
+  // The form takes its suggestion from the promises just once, so it waits for them.
+  if @picked is some(variety) and @promised is some(promised) {
     <ListPacketsDialog
       variety_id={variety.id}
       variety_name={variety.name}
-      owed={record.owed_for(@promised else [], variety.id)}
+      owed={record.owed_for(promised, variety.id)}
       on.close={@picked = none}
     />
   }
