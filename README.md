@@ -95,7 +95,7 @@ These aren't proved. A change that broke one would be refused, and nothing would
 
 src/model.tests plays random seasons on the server and on a plain model of the rules, and compares what they accept and show. src/races.tests races a gift against recounts, take-downs and a change of level, a call-off against mailing, arrival, a take-down and another call-off, and giving to everyone against a second tab, another giver and a withdrawal. src/forms.tests and src/take_downs.tests change things under an open form or confirmation. test/flood.mjs has one member reach each limit in rule 12 on the built server and put a packet back, and then disables them. slow/crowd.mjs, which is run by hand, gives 999 packets at once. Other tests have givers who act at once, old screens, lost replies, crashes, and strangers who call the server directly.
 
-`stet test --thorough` reports two things as not tested, and each has another test in its place. A curator who has left has no private ids to try, so a disabled admin tries every route instead. The list of gifts whose other side is disabled is empty in the access tests, so a scene in src/call_offs.tests checks who is sent what.
+`stet test --thorough` reports three things as not tested, and each has another test in its place. A curator who has left has no private ids to try, so a disabled admin tries every route instead. The list of gifts whose other side is disabled is empty in the access tests, so a scene in src/call_offs.tests checks who is sent what. The random search for a bad request never withdraws an invitation, which a scene in src/people.tests does.
 
 ## Finding your way
 - **src/** is the server. Start with rows.stet (the data), rules.stet (what every change has to satisfy) and giving.stet (the gift). handouts.stet gives to everyone who's waiting. delivery.stet and call_offs.stet have what follows a gift. access.stet says who may see and do what.
